@@ -1,0 +1,30 @@
+// What the technician supplies. Every amount is in its SI unit.
+import ./curve { Curve }
+
+pub const max_decibels = 1000
+pub const max_lines = 1_000_000_000
+
+pub type Decibels = Int where 0 <= it <= max_decibels
+pub type Lines = Int where 1 <= it <= max_lines
+
+pub data Cable { name: Text, area: F64, conductivity: Curve }
+
+pub data Plate {
+  name: Text,
+  length: F64,                  // of the span that comes down to this plate
+  cables: List<Cable>,          // the choices for that span
+  attenuators: List<Decibels>,  // the choices for this plate
+  cooling: Curve,
+  load: F64,   // the heat from everything but the lines
+  limit: F64,  // the warmest that it may be, which is on its cooling curve
+} where cables.size > 0
+
+pub data Fridge {
+  room: F64,  // the temperature at the top of the lines
+  lines: Lines,
+  signal: F64,  // the average power that enters each line
+  frequency: F64,
+  attenuation: Decibels,  // what each line's attenuators have to add up to
+  noise_limit: F64?,      // in thermal photons
+  plates: List<Plate>,    // from the top down
+} where plates.size > 0
