@@ -1,0 +1,109 @@
+// The fridge as both solvers read it.
+//
+// A cable carries `H(top) - H(bottom)` down its span, where H is the integral of its conductance.
+// So with its neighbors' temperatures held still, a plate balances where
+//
+//     cooling(T) + lines * (H_above(T) + H_below(T))
+//       == load + lines * (signal heat + H_above(T_above) + H_below(T_below))
+//
+// The left side is the plate's *uptake*, which rises with T, and the right side is its *demand*.
+// Each cooling curve is cut into *cells* wherever it or a conductivity bends. Within a cell the
+// uptake is a quadratic, so the balance has a closed form.
+import ./attenuator
+import ./curve { Curve }
+import ./fridge { Cable, Fridge, Plate }
+
+// A cell begins at `kelvin`, where the plate has `cooling` watts and gains `slope` for each kelvin.
+pub data Cell { kelvin: F64, cooling: F64, slope: F64 }
+
+// One cable's H within a cell, as a quadratic in the rise above the cell's beginning.
+pub data Piece { base: F64, linear: F64, square: F64 }
+
+pub data Stage {
+  // The last cell has no width, and marks the end of the curve.
+  cells: List<Cell>,
+  // These have a piece for each cell, for one choice of cable after another.
+  above: List<Piece>,
+  below: List<Piece>,
+  load: F64,
+  // The least cooling above zero that the curve has a point for.
+  small_cooling: F64,
+  cooling_at_limit: F64,
+}
+
+pub data Tables {
+  stages: List<Stage>,
+  // H at room temperature, for each choice of the top cable.
+  room_heats: List<F64>,
+  room_photons: F64,
+  photon_kelvin: F64,
+  signal: F64,
+}
+
+pub fn Tables.new(fridge: Fridge) -> Tables {
+  top = fridge.plates[0]
+  photon_kelvin = attenuator.photon_kelvin(fridge.frequency)
+  Tables {
+    stages: List.filled_by(fridge.plates.size, at => stage(fridge.plates, at)),
+    room_heats: top.cables.map(cable => pieces(cable, top.length, [fridge.room])[0].base),
+    room_photons: attenuator.thermal_photons(photon_kelvin, fridge.room),
+    photon_kelvin,
+    signal: fridge.signal,
+  }
+}
+
+fn stage(plates: [Plate], at: Size) -> Stage {
+  plate = plates[at]
+  cooling = plate.cooling
+  grid = bends(cooling, plates[at..].first_items(2))
+  below = if plates.get(at + 1) is some(next) {
+    next.cables.flat_map(cable => pieces(cable, next.length, grid))
+  } else {
+    // The last plate has one choice of cable below it, which carries nothing.
+    List.filled(grid.size, Piece { base: 0.0, linear: 0.0, square: 0.0 })
+  }
+
+  Stage {
+    cells: grid.map(kelvin => {
+      Cell { kelvin, cooling: cooling.value_at(kelvin), slope: cooling.slope_at(kelvin) }
+    }),
+    above: plate.cables.flat_map(cable => pieces(cable, plate.length, grid)),
+    below,
+    load: plate.load,
+    small_cooling: cooling.points[if cooling.points[0].value > 0.0 { 0 } else { 1 }].value,
+    cooling_at_limit: cooling.value_at(plate.limit),
+  }
+}
+
+// Returns the temperatures on `cooling` where it, or a cable that comes down to one of `plates`,
+// has a point.
+fn bends(cooling: Curve, plates: [Plate]) -> List<F64> {
+  var grid = cooling.points.map(point => point.kelvin)
+  for plate in plates {
+    for cable in plate.cables {
+      grid.append(cable.conductivity.points.map(point => point.kelvin))
+    }
+  }
+
+  grid.retain(kelvin => cooling.covers(kelvin))
+  grid.sort_by(kelvin => kelvin)
+  grid.dedup()
+  grid
+}
+
+fn pieces(cable: Cable, length: F64, grid: [F64]) -> List<Piece> {
+  conductivity = cable.conductivity
+  shape = cable.area / length
+  var all = List<Piece>(), integral = 0.0, from = conductivity.coldest()
+  for kelvin in grid {
+    integral += conductivity.integral(from, kelvin)
+    from = kelvin
+    all.push(Piece {
+      base: shape * integral,
+      linear: shape * conductivity.value_at(kelvin),
+      square: shape * conductivity.slope_at(kelvin) / 2.0,
+    })
+  }
+
+  all
+}
