@@ -1,7 +1,9 @@
 import ./fridge { Fridge }
 import ./heat
+import ./model { Kind, is_close }
 import ./plans { Plans }
 import ./samples
+import ./verdict
 
 fn solved(fridge: Fridge, max_sweeps: Size = 1000) -> Outcome {
   solve(Tables(fridge), Plan { cables: [0, 0], attenuators: [10, 10] }, fridge.lines, max_sweeps)
@@ -59,4 +61,52 @@ test "heat and cooling balance in the example" {
   }
 
   expect settled > 100
+}
+
+// Compares every `step`th plan with the model, and returns the verdicts that weren't close calls.
+fn compare_with_model(fridge: Fridge, step: Int = 1) -> List<Kind> {
+  (plans, tables) = (Plans(fridge), Tables(fridge))
+  var kinds = List<Kind>()
+  for turn in 0..plans.count.ceil_div(step) {
+    plan = plans.get(turn * step)
+    outcome = solve(tables, plan, fridge.lines, 1000)
+    expected = model.answer(fridge, plan)
+    if outcome.ending is :settled {
+      for at, kelvin in outcome.kelvin { expect is_close(kelvin, expected.kelvin[at]) }
+      expect is_close(outcome.photons, expected.photons)
+      expect outcome.strain.is_near(expected.strain, 1e-6)
+    }
+
+    if expected.is_close_call { continue }
+    kind: Kind? = match verdict.judge(fridge, outcome) {
+      :accepted => :accepted
+      :above_curve(_) | :below_curve(_) => :off_curve
+      :over_limit(_) => :over_limit
+      :too_noisy => :too_noisy
+      :unsettled => none
+    }
+
+    expect kind == expected.kind
+    kinds.push(expected.kind)
+  }
+
+  kinds
+}
+
+test "the example agrees with the model" {
+  kinds = compare_with_model(samples.example(), step: 101)
+  expect Kind.all.all(kind => kinds.has(kind))
+}
+
+test "a generated fridge agrees with the model" (seed: u32) {
+  _ = compare_with_model(samples.generated(seed))
+}
+
+test "generated fridges reach every verdict" {
+  var kinds = List<Kind>()
+  for seed in 0..200 {
+    kinds.append(compare_with_model(samples.generated(u32(seed))))
+  }
+
+  expect Kind.all.all(kind => kinds.count(found => found == kind) >= 30)
 }

@@ -1,5 +1,7 @@
 // Fridges for the tests to share.
-import ./fridge { Fridge }
+import random { Rng }
+import ./curve { Curve, Point }
+import ./fridge { Cable, Decibels, Fridge, Plate }
 import ./fridge_file
 
 const example_bytes: [u8] = embed "../examples/fridge.txt"
@@ -45,3 +47,61 @@ pub fn simple_text_with(edits: [(Str, Str)]) -> Text {
 }
 
 pub fn simple(edits: [(Str, Str)] = []) -> Fridge { fridge_file.parse(simple_text_with(edits)) }
+
+// Makes up a fridge of one to four plates, whose loads are near what its curves can take.
+// Its curves bend both ways, and neighbors' may overlap.
+pub fn generated(seed: u32) -> Fridge {
+  var rng = random.new(seed)
+  var plates = List<Plate>(), attenuation = 0, kelvin = 300.0
+  for at in 0..1 + rng.below(4) {
+    // This is about what ten lines carry down from the plate above.
+    watts = 1e-4 * kelvin * kelvin
+    kelvin /= between(edit rng, 1.5, 8.0)
+    cooling = generated_cooling(edit rng, kelvin, watts)
+    attenuators: List<Decibels> = [0, 3 + 7 * rng.below(2), 20][..1 + rng.below(3)].map(n => n)
+    attenuation += attenuators[rng.below(attenuators.size)]
+    plates.push(Plate {
+      name: "plate{at}",
+      length: between(edit rng, 0.1, 0.3),
+      cables: List.filled_by(1 + rng.below(2), n => generated_cable(edit rng, "cable{n}")),
+      attenuators,
+      limit: cooling.points[1 + rng.below(cooling.points.size - 1)].kelvin,
+      cooling,
+      load: watts * rng.float() * F64(rng.below(2)),
+    })
+  }
+
+  Fridge {
+    room: 300.0,
+    lines: 1 + rng.below(20),
+    signal: 1e-4 * kelvin * kelvin * between(edit rng, 0.01, 10.0),
+    frequency: between(edit rng, 1e9, 1e11),
+    attenuation,
+    noise_limit: if rng.below(2) == 0 { none } else { between(edit rng, 10.0, 1000.0) },
+    plates,
+  }
+}
+
+fn between(edit rng: Rng, low: F64, high: F64) -> F64 { low * (high / low).pow(rng.float()) }
+
+fn generated_cooling(edit rng: Rng, coldest: F64, watts: F64) -> Curve {
+  var point = Point { kelvin: coldest, value: if rng.below(4) == 0 { watts / 2.0 } else { 0.0 } }
+  var points: List<Point> = [point]
+  for _ in 0..1 + rng.below(6) {
+    point.kelvin *= between(edit rng, 1.02, 1.3)
+    point.value += watts * between(edit rng, 0.3, 3.0)
+    points.push(point)
+  }
+
+  Curve { points }
+}
+
+fn generated_cable(edit rng: Rng, name: Str) -> Cable {
+  var points = List<Point>(), kelvin = 0.01
+  while points.is_empty() or points[points.size - 1].kelvin < 1000.0 {
+    points.push(Point { kelvin, value: kelvin * between(edit rng, 0.3, 3.0) })
+    kelvin *= between(edit rng, 1.2, 6.0)
+  }
+
+  Cable { name, area: between(edit rng, 1e-6, 6e-6), conductivity: Curve { points } }
+}
