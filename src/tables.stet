@@ -64,9 +64,7 @@ fn stage(plates: [Plate], at: Size) -> Stage {
   }
 
   Stage {
-    cells: grid.map(kelvin => {
-      Cell { kelvin, cooling: cooling.value_at(kelvin), slope: cooling.slope_at(kelvin) }
-    }),
+    cells: cells(cooling, grid),
     above: plate.cables.flat_map(cable => pieces(cable, plate.length, grid)),
     below,
     load: plate.load,
@@ -89,6 +87,18 @@ fn bends(cooling: Curve, plates: [Plate]) -> List<F64> {
   grid.sort_by(kelvin => kelvin)
   grid.dedup()
   grid
+}
+
+// The solvers search the cells in different orders. They find the same one because the uptake never
+// falls from a cell to the next, so rounding mustn't make the cooling dip.
+fn cells(cooling: Curve, grid: [F64]) -> List<Cell> {
+  var all = List<Cell>(), watts = 0.0
+  for kelvin in grid {
+    watts = max(watts, cooling.value_at(kelvin))
+    all.push(Cell { kelvin, cooling: watts, slope: cooling.slope_at(kelvin) })
+  }
+
+  all
 }
 
 fn pieces(cable: Cable, length: F64, grid: [F64]) -> List<Piece> {

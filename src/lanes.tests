@@ -1,0 +1,60 @@
+import ./fridge { Fridge }
+import ./plain
+import ./plans { Plans }
+import ./samples
+
+// Checks that the two solvers agree to the last bit, and returns the endings.
+fn compare(fridge: Fridge, jobs: [Job], max_sweeps: Size = 1000) -> List<Ending> {
+  tables = Tables(fridge)
+  var outcomes = List.filled(jobs.size, Outcome.blank(fridge.plates.size))
+  solve_each(tables, jobs, max_sweeps, edit outcomes)
+  for at, job in jobs {
+    expect outcomes[at] == plain.solve(tables, job.plan, job.lines, max_sweeps)
+  }
+
+  outcomes.map(outcome => outcome.ending)
+}
+
+test "every plan of the example" {
+  fridge = samples.example()
+  plans = Plans(fridge)
+  jobs = List.filled_by(plans.count, n => Job { plan: plans.get(n), lines: fridge.lines })
+  expect compare(fridge, jobs).has(:settled)
+}
+
+// Neighboring lanes differ in their cables, attenuators and lines, and so end at different times.
+fn mixed_jobs(fridge: Fridge, count: Size) -> List<Job> {
+  plans = Plans(fridge)
+  List.filled_by(count, n => Job { plan: plans.get(n * 7 % plans.count), lines: 1 + n * n % 53 })
+}
+
+test "any number of jobs, with any number of sweeps" (seed: u32, count: u8, max_sweeps: u8) {
+  fridge = samples.generated(seed)
+  _ = compare(fridge, mixed_jobs(fridge, count), max_sweeps)
+}
+
+test "every ending comes up" {
+  var endings = List<Ending>()
+  for seed in 0..100 {
+    fridge = samples.generated(u32(seed))
+    endings.append(compare(fridge, mixed_jobs(fridge, 37), max_sweeps: 3 + seed % 5))
+  }
+
+  kinds: List<Ending> = [:settled, :unsettled, :above_curve(0), :above_curve(2), :below_curve(1)]
+  for kind in kinds { expect endings.count(ending => ending == kind) >= 10 }
+}
+
+test "the largest and smallest amounts that a file may have" {
+  fridge = samples.simple([
+    ("1mm2", each("1e-30m2", "1mm2", "1e30m2")),
+    ("10cm", each("1e-30m", "1e30m")),
+    ("1K 100", each("1e-30K 1e30", "1e-30K 1e-30")),
+    ("300K 100", "1e30K 100"),
+    ("120K 10W", each("1e30K 1e-30W", "300K 1e30W")),
+    ("2K 0W", "1e-30K 0W"),
+    ("12K 1W", each("2e-30K 1e30W", "1e30K 1e30W")),
+    ("6GHz", each("1e-30Hz", "1e30Hz")),
+  ])
+
+  _ = compare(fridge, mixed_jobs(fridge, 5), max_sweeps: 20)
+}
