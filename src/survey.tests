@@ -1,0 +1,53 @@
+import ./fridge { Fridge }
+import ./plain
+import ./plans { Plans }
+import ./samples
+import ./study { Method }
+import ./tables { Tables }
+import ./verdict
+
+// Solves the plans one by one, and sorts them all.
+fn slow_survey(fridge: Fridge, ranking: Ranking, top: Size) -> Survey {
+  (plans, tables) = (Plans(fridge), Tables(fridge))
+  var counts = Map<Verdict, Int>(), accepted = List<(Int, Outcome)>()
+  for number in 0..plans.count {
+    outcome = plain.solve(tables, plans.get(number), fridge.lines, 1000)
+    judged = verdict.judge(fridge, outcome)
+    counts.increment(judged)
+    if judged is :accepted { accepted.push((number, outcome)) }
+  }
+
+  accepted.sort_by(((_, outcome)) => match ranking {
+    :noise => (outcome.photons, outcome.strain)
+    :heat => (outcome.strain, outcome.photons)
+  })
+
+  Survey { counts, best: accepted.first_items(top).map(((number, _)) => number) }
+}
+
+test "the example, which takes several runs" {
+  fridge = samples.example()
+  ranking = each(Ranking.all)
+  study = Study(fridge)
+  expect study.plans.count > 2 * plans_per_run
+  expect survey(study, ranking, 300) == slow_survey(fridge, ranking, 300)
+}
+
+test "a generated fridge" (seed: u32, ranking: Ranking, top: u8, is_plain: Bool) {
+  fridge = samples.generated(seed)
+  study = Study(fridge, Method { is_plain })
+  found = survey(study, ranking, top)
+  expect found == slow_survey(fridge, ranking, top)
+  for number in found.best { expect study.pick(number).plan == study.plans.get(number) }
+}
+
+test "plans that tie keep their order" {
+  twin = "cable twin\narea 1mm2\nconductivity 1K 100\nconductivity 300K 100\nplate upper"
+  fridge = samples.simple([("plate upper", twin), ("cables wire", "cables wire twin")])
+  expect survey(Study(fridge), :noise, 5).best == [1, 4, 7, 10, 2]
+}
+
+test "no plans" {
+  expect survey(Study(samples.simple([("20dB", "19dB")])), :noise, 5)
+    == Survey { counts: Map(), best: [] }
+}
