@@ -10,6 +10,7 @@ import ./fridge_file
 import ./plans { TooManyPlans }
 import ./report
 import ./sections { Mistake }
+import ./spare
 import ./study { Method, Study, default_sweeps }
 import ./survey { Ranking }
 
@@ -34,7 +35,8 @@ fn print_report(study: Study, options: Options) -> Bool {
   found = survey.survey(study, options.rank, options.top)
   io.write_stdout(report.summary(study, found))
   for at, number in found.best {
-    io.write_stdout(report.plan(study.fridge, at + 1, study.pick(number)))
+    pick = study.pick(number)
+    io.write_stdout(report.plan(study.fridge, at + 1, pick, spare.find(study, pick.plan)))
   }
 
   found.count(:accepted) > 0

@@ -16,6 +16,7 @@ const simple_report = """
     plate  cable  dB  settles at  net heat  budget  main heat sources
     upper  wire   10     49.77 K   2.977 W     30%  cables from above 74%, attenuators 26%
     lower  wire   10     7.252 K  525.2 mW     53%  cables from above 81%, attenuators 17%
+    6 more lines would fit. With 17 lines, it's warmer than the cooling curve at lower.
 
   """
 
@@ -55,6 +56,19 @@ test "every kind of refusal is counted" with scenarios {
     expect cold.stdout.contains("  2  colder than the cooling curve at lower\n")
     hurried = run_command("simple --sweeps 1")
     expect hurried.exit_code == 1 and hurried.stdout.ends_with("  2  not settled\n")
+  })
+}
+
+test "a fridge that's full, and one that won't fill" with scenarios {
+  with_tool(() => {
+    full = samples.simple_text_with([("lines 10", "lines 16")])
+    expect run_command("", input: full).stdout.contains("\n  0 more lines would fit. With 17 lines")
+    thin = samples.simple_text_with([
+      ("lines 10", "lines 999999999"),
+      ("1mm2", "1e-9mm2"),
+      ("100mW", "0W"),
+    ])
+    expect run_command("", input: thin).stdout.ends_with("\n  At least 1 more line would fit.\n")
   })
 }
 

@@ -2,6 +2,7 @@
 import unicode
 import ./fridge { Fridge }
 import ./heat { Flow }
+import ./spare { Spare }
 import ./study { Pick, Study }
 import ./survey { Survey }
 import ./units
@@ -40,7 +41,7 @@ fn wording(fridge: Fridge, verdict: Verdict) -> Text {
 }
 
 // Describes an acceptable plan, plate by plate.
-pub fn plan(fridge: Fridge, rank: Int, pick: Pick) -> Text {
+pub fn plan(fridge: Fridge, rank: Int, pick: Pick, spare: Spare) -> Text {
   var rows: List<List<Text>> = [
     row(["plate", "cable", "dB", "settles at", "net heat", "budget", "main heat sources"]),
   ]
@@ -62,6 +63,14 @@ pub fn plan(fridge: Fridge, rank: Int, pick: Pick) -> Text {
   "\nPlan {rank}: {units.scientific(pick.outcome.photons)} photons of noise, "
     + "{percent(pick.outcome.strain)} of the tightest heat budget\n"
     + indented(unicode.format_table(rows, [:left, :left, :right, :right, :right, :right]))
+    + indented(room_left(fridge, spare))
+}
+
+fn room_left(fridge: Fridge, spare: Spare) -> Text {
+  more = counted(spare.lines, "more line")
+  obstacle = spare.obstacle else return "At least {more} would fit."
+  refused = counted(fridge.lines + spare.lines + 1, "line")
+  "{more} would fit. With {refused}, it's {wording(fridge, obstacle)}."
 }
 
 const main_share = 0.05
