@@ -7,6 +7,7 @@ import io
 import system
 import ./fridge { Fridge }
 import ./fridge_file
+import ./listing
 import ./plans { TooManyPlans }
 import ./report
 import ./sections { Mistake }
@@ -20,6 +21,7 @@ data Options {
   top: Size = 3,  // how many plans to list
   rank: Ranking = :noise,  // put first the plans with the least noise, or the most spare cooling
   sweeps: Size = default_sweeps,  // give up on a plan that hasn't settled after this many sweeps
+  csv: Bool,  // print every acceptable plan as CSV, in place of the report
   plain: Bool,  // solve one plan at a time, without SIMD
 }
 
@@ -31,12 +33,13 @@ fn read_fridge(file: cli.File?) -> Fridge {
 }
 
 // Returns whether any plan is acceptable.
-fn print_report(study: Study, options: Options) -> Bool {
+fn write_output(study: Study, options: Options, add: fn([u8]) fails io.Error) -> Bool {
+  if options.csv { return listing.write(study, add) }
   found = survey.survey(study, options.rank, options.top)
-  io.write_stdout(report.summary(study, found))
+  add(report.summary(study, found))
   for at, number in found.best {
     pick = study.pick(number)
-    io.write_stdout(report.plan(study.fridge, at + 1, pick, spare.find(study, pick.plan)))
+    add(report.plan(study.fridge, at + 1, pick, spare.find(study, pick.plan)))
   }
 
   found.count(:accepted) > 0
@@ -58,7 +61,8 @@ fn main() -> u8 {
     })
   }
 
-  is_any_acceptable = print_report(study, options) catch e {
+  var is_any_acceptable = false
+  io.with_stdout(add => { is_any_acceptable = write_output(study, options, add) }) catch e {
     return complain(3, "the output is incomplete: {e}")
   }
 

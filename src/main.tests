@@ -79,6 +79,25 @@ test "a total that the attenuators can't make" with scenarios {
   })
 }
 
+const csv_header = "photons,budget,upper cable,upper dB,upper K,lower cable,lower dB,lower K"
+
+test "CSV has every acceptable plan, whatever --top says" with scenarios {
+  with_tool(() => {
+    listed = run_command("simple --csv --top 1")
+    expect listed.exit_code == 0 and listed == run_command("simple --csv --plain")
+    [header, even, uneven] = listed.stdout.lines() else panic("expected two plans")
+    expect header == csv_header
+    expect shortened(even) == "48.14 0.53 wire 10.00 49.77 wire 10.00 7.25"
+    expect shortened(uneven) == "183.40 0.45 wire 20.00 50.46 wire 0.00 6.50"
+    expect run_command("simple --csv --sweeps 1")
+      == CommandResult { exit_code: 1, stdout: "{csv_header}\n" }
+  })
+}
+
+fn shortened(line: Str) -> Text {
+  line.split(',').map(field => field.to_float()?.to_fixed(2) else copy field).join(" ")
+}
+
 fn refused(message: Str) -> CommandResult {
   CommandResult { exit_code: 2, stderr: "heatbudget: {message}\n" }
 }
@@ -95,10 +114,10 @@ test "mistakes exit with 2" with scenarios {
   })
 }
 
-test "a reader that goes away" with scenarios {
+test "a reader that goes away ends the tool with 141" with scenarios {
   with_tool(() => {
     process = start_command("simple")
     process.close_output()
-    expect process.wait_for_exit(1m) == 3
+    expect process.wait_for_exit(1m) == 141
   })
 }

@@ -9,6 +9,12 @@ grep -qx '  5,043  acceptable' simd
 "$PROGRAM" --plain < "$example" > plain
 cmp simd plain
 
+# The real vector instructions give the plain solver's plans and temperatures, to the last digit.
+"$PROGRAM" --csv "$example" > simd.csv
+"$PROGRAM" --csv --plain "$example" > plain.csv
+cmp simd.csv plain.csv
+awk -F, 'NR > 1 && $4 + $7 + $10 + $13 + $16 == 60 { exact++ } END { exit !(exact == 5043 && NR == 5044) }' simd.csv
+
 code=0
 "$PROGRAM" missing 2> err || code=$?
 [ "$code" = 2 ]
