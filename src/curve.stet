@@ -36,11 +36,9 @@ pub fn Curve.value_at(self, kelvin: F64) -> F64 {
 pub fn Curve.integral(self, from: F64, to: F64) -> F64 {
   (low, high) = if from <= to { (from, to) } else { (to, from) }
   var area = 0.0, left = Point { kelvin: low, value: @value_at(low) }
-  for right in @points {
-    if low < right.kelvin < high {
-      area += trapezoid(left, right)
-      left = right
-    }
+  for right in @points[@segment(low) + 1..@segment(high) + 1] {
+    area += trapezoid(left, right)
+    left = right
   }
 
   area += trapezoid(left, Point { kelvin: high, value: @value_at(high) })
