@@ -21,3 +21,22 @@ SPEC.md is a short brief. These are the readings that the program follows, for t
    limits, or over my noise limit.
 5. The SIMD solver accepts exactly the plans that the plain solver accepts.
 6. If I'm told that N more lines fit, I can add any number up to N and the plan is still acceptable.
+
+## Other rules
+- A plan has settled when each plate's heat and cooling agree to a billionth of that cooling, or of
+  its curve's smallest cooling above zero if that's more. Plates that are tied together far more
+  strongly than they're cooled settle slowly, and may need `--sweeps`.
+- A plate that would be colder than its curve's first point is outside the curve too. A temperature
+  or a noise that's exactly at its limit is allowed.
+- A plan isn't refused just because a plate settles warmer than the one above. Heat then flows up.
+- A refused plan is counted once, under the first fault that's found. Curves come before temperature
+  limits, and those before noise.
+- Plans that tie on the ranking go by the other measure, and then by the order of the choices in the
+  file, cables first. `--csv` lists them in that last order, and ignores `--top` and `--rank`.
+- More lines are wired like the others, and stop at the first count that's refused for any reason.
+  After 100,000 more, or at a billion in all, the report says "at least".
+- A main heat source brings at least 5% of the heat that enters its plate.
+- Amounts are zero or from 1e-30 to 1e30 in SI units, decibels are at most 1,000, and lines at most a
+  billion, so that the arithmetic can't overflow. A file with 2^63 plans or more is refused.
+- A choice can't be listed twice, and a name can't have a comma, a quote or a control character.
+- A closed output pipe ends the program quietly, with 141.
