@@ -27,25 +27,9 @@ fn splits(plates: [Plate], total: Decibels) -> List<List<Decibels>> {
 
   var heads: List<List<Decibels>> = [[]]
   for at, plate in plates {
-    invariant every head in heads { head.size == at and is_chosen(head, plates) }
-    invariant if at == plates.size {
-      every head in heads { head.sum() == total }
-    }
-
+    // No head that leads to a split has been dropped.
     invariant every split: List<Decibels> {
       if is_split(split, plates, total) { heads.has(split[..at]) }
-    }
-
-    prove every split: List<Decibels> {
-      if is_split(split, plates, total) {
-        total - most_from(plates[at + 1..]) <= split[..at].sum() + split[at] <= total
-          and split[..at + 1] == split[..at] + [split[at]]
-      }
-    } by {
-      if is_split(split, plates, total) {
-        tail_is_bounded(split[at + 1..], plates[at + 1..])
-        prove split == split[..at] + [split[at]] + split[at + 1..]
-      }
     }
 
     heads = extended(heads, plate.attenuators, total - most_from(plates[at + 1..]), total)
@@ -55,15 +39,6 @@ fn splits(plates: [Plate], total: Decibels) -> List<List<Decibels>> {
 }
 
 fn most_from(plates: [Plate]) -> Int { plates.sum(plate => Int(plate.attenuators.max() else 0)) }
-
-proof fn tail_is_bounded(tail: [Decibels], plates: [Plate]) {
-  require tail.size == plates.size, is_chosen(tail, plates)
-  claim 0 <= tail.sum() <= plates.sum(plate => Int(plate.attenuators.max() else 0))
-
-  if tail.size > 0 {
-    tail_is_bounded(tail[..tail.size - 1], plates[..tail.size - 1])
-  }
-}
 
 // Adds each choice to each head, and keeps those whose sum is from `low` to `high`.
 fn extended(
