@@ -2,11 +2,15 @@
 //
 // A lane keeps the coefficients of the cell that each plate is in, so most sweeps read no table.
 // Once a lane has ended, its demands are held, and further sweeps leave it exactly as it was.
+import masks
 import ./attenuator
 import ./balance { Ending, Job, Outcome }
-import ./tables { Piece, Stage, Tables }
+import ./fridge { Decibels, Lines }
+import ./tables { Cell, Piece, Stage, Tables }
 
 pub const width = 16
+
+pub type Lane = Int where 0 <= it < width
 
 type Row = [F64; width]
 type IntRow = [Int; width]
@@ -17,6 +21,10 @@ type PieceRow { base: Row = zeros, linear: Row = zeros, square: Row = zeros }
 
 inline fn PieceRow.get(self, k: Size) -> Piece {
   Piece { base: @base[k], linear: @linear[k], square: @square[k] }
+}
+
+inline fn PieceRow.set(edit self, k: Lane, piece: Piece) {
+  (@base[k], @linear[k], @square[k]) = (piece.base, piece.linear, piece.square)
 }
 
 // The cell that a plate is in, which serves for any demand from `low` up to `high`.
@@ -42,7 +50,8 @@ type PlateRow {
   cooling: Row = zeros,
   demand: Row = zeros,
   from_below: Row = zeros,
-  // The uptake at the warm end of the curve.
+  // H_above at the cold end of the curve, and the uptake at the warm end.
+  coldest_heat: Row = zeros,
   most: Row = zeros,
   cell: CellRow = CellRow {},
 }
@@ -70,24 +79,42 @@ pub fn solve_each(tables: Tables, jobs: [Job], max_sweeps: Size, edit outcomes: 
     count = min(width, jobs.size - first)
 
     // Spare lanes repeat the last job.
-    for k in 0..width { batch.load(k, tables, jobs[first + min(k, count - 1)]) }
+    for k in 0..width {
+      job = jobs[first + min(k, count - 1)]
+      batch.load_cables(k, tables, job.plan.cables, job.lines)
+      batch.load_attenuators(k, job.plan.attenuators)
+    }
+
     batch.settle(tables, max_sweeps)
     for k in 0..count { batch.unload(k, edit outcomes[first + k]) }
   }
 }
 
-fn Batch.load(edit self, k: Size, tables: Tables, job: Job) {
-  require k < width
-
-  plan = job.plan
-  @lines[k] = F64(job.lines)
-  @room_heat[k] = tables.room_heats[plan.cables[0]]
+// A plate whose cables and lines haven't changed keeps its cell, which the next plan often needs
+// too.
+fn Batch.load_cables(edit self, k: Lane, tables: Tables, cables: [Size], lines: Lines) {
+  has_same_lines = @lines[k] == F64(lines)
+  @lines[k] = F64(lines)
+  @room_heat[k] = tables.room_heats[cables[0]]
   for at, stage in tables.stages {
     edit plate = @plates[at]
-    plate.first_above[k] = plan.cables[at] * stage.cells.size
-    plate.first_below[k] = (plan.cables.get(at + 1) else 0) * stage.cells.size
-    plate.passed[k] = attenuator.share_passed(plan.attenuators[at])
+    above = cables[at] * stage.cells.size
+    below = (cables.get(at + 1) else 0) * stage.cells.size
+    if has_same_lines and above == plate.first_above[k] and below == plate.first_below[k] {
+      continue
+    }
+
+    (plate.first_above[k], plate.first_below[k]) = (above, below)
+    plate.coldest_heat[k] = stage.above[above].base
+    plate.most[k] = plate.uptake(k, stage, F64(lines), stage.cells.size - 1)
+
+    // No demand is below this, so the first sweep looks for the cell.
+    plate.cell.high[k] = -F64.infinity()
   }
+}
+
+inline fn Batch.load_attenuators(edit self, k: Lane, attenuators: [Decibels]) {
+  for at, decibels in attenuators { @plates[at].passed[k] = attenuator.share_passed(decibels) }
 }
 
 fn Batch.unload(self, k: Size, edit outcome: Outcome) {
@@ -122,21 +149,15 @@ simd fn Batch.settle(edit self, tables: Tables, max_sweeps: Size) {
 
 inline fn Batch.cold_start(edit self, tables: Tables) {
   var signal: Row = [tables.signal; width]
-  lines = @lines
   @status = [running; width]
-  for at, stage in tables.stages {
-    edit plate = @plates[at]
+  for at, edit plate in @plates {
     passed = if at + 1 == tables.stages.size { zeros } else { plate.passed }
     for k in 0..width {
       plate.signal_heat[k] = signal[k] * (1.0 - passed[k])
       signal[k] *= passed[k]
     }
 
-    for k in 0..width { plate.heat_above[k] = stage.above[plate.first_above[k]].base }
-    plate.most = plate.uptakes(stage, lines, [stage.cells.size - 1; width])
-
-    // No demand is below this, so the first sweep looks for every cell.
-    plate.cell.high = [-F64.infinity(); width]
+    plate.heat_above = plate.coldest_heat
   }
 }
 
@@ -146,7 +167,7 @@ inline fn Batch.sweep(edit self, stages: [Stage]) {
   for at, stage in stages {
     from_below = if at + 1 < stages.size { @plates[at + 1].heat_above } else { zeros }
     edit plate = @plates[at]
-    var demand = plate.demand, strays = 0
+    var demand = plate.demand, strays: u32 = 0
     for k in 0..width {
       next =
         balance.demand(stage.load, lines[k], plate.signal_heat[k], from_above[k], from_below[k])
@@ -156,12 +177,12 @@ inline fn Batch.sweep(edit self, stages: [Stage]) {
 
     for k in 0..width {
       is_inside = (plate.cell.low[k] <= demand[k]) & (demand[k] < plate.cell.high[k])
-      strays |= Int((status[k] == running) & (not is_inside))
+      strays |= if (status[k] == running) & (not is_inside) { u32(1) << k } else { 0 }
     }
 
     plate.demand = demand
     plate.from_below = from_below
-    if strays != 0 { plate.find_cells(stage, lines) }
+    if strays != 0 { plate.find_cells(strays, stage, @lines) }
     plate.meet(lines)
     from_above = plate.heat_below
   }
@@ -169,54 +190,27 @@ inline fn Batch.sweep(edit self, stages: [Stage]) {
   @status = status
 }
 
-inline fn PlateRow.uptakes(self, stage: Stage, lines: Row, cell: IntRow) -> Row {
-  var uptakes = zeros
-  for k in 0..width {
-    above = stage.above[@first_above[k] + cell[k]].base
-    below = stage.below[@first_below[k] + cell[k]].base
-    uptakes[k] = balance.uptake(stage.cells[cell[k]].cooling, lines[k], above, below)
-  }
-
-  uptakes
+inline fn PlateRow.uptake(self, k: Lane, stage: Stage, lines: F64, cell: Size) -> F64 {
+  (above, below) = (stage.above[@first_above[k] + cell], stage.below[@first_below[k] + cell])
+  balance.uptake(stage.cells[cell].cooling, lines, above.base, below.base)
 }
 
-// All the lanes bisect in step, for the last cell that begins at or below their demand.
-inline fn PlateRow.find_cells(edit self, stage: Stage, lines: Row) {
-  var at: IntRow = [0; width], left = stage.cells.size - 1
-  while left > 1 {
-    half = left / 2
-    var middle = copy at
-    for k in 0..width { middle[k] += half }
-    uptakes = @uptakes(stage, lines, middle)
-    for k in 0..width {
-      at[k] = if uptakes[k] <= @demand[k] { middle[k] } else { at[k] }
-    }
-
-    left -= half
-  }
-
-  var next = copy at
-  for k in 0..width { next[k] += 1 }
-  @cell.high = @uptakes(stage, lines, next)
-  for k in 0..width {
-    @cell.kelvin[k] = stage.cells[at[k]].kelvin
-    @cell.cooling[k] = stage.cells[at[k]].cooling
-    @cell.slope[k] = stage.cells[at[k]].slope
-  }
-
-  @cell.above.gather(stage.above, @first_above, at)
-  @cell.below.gather(stage.below, @first_below, at)
-  for k in 0..width {
-    @cell.low[k] =
-      balance.uptake(@cell.cooling[k], lines[k], @cell.above.base[k], @cell.below.base[k])
-  }
-}
-
-inline fn PieceRow.gather(edit self, pieces: [Piece], first: IntRow, cell: IntRow) {
-  for k in 0..width {
-    @base[k] = pieces[first[k] + cell[k]].base
-    @linear[k] = pieces[first[k] + cell[k]].linear
-    @square[k] = pieces[first[k] + cell[k]].square
+// Moves each lane that has a bit in `strays` to the last cell that begins at or below its demand.
+inline fn PlateRow.find_cells(edit self, strays: u32, stage: Stage, lines: Row) {
+  var left: u64 = strays
+  while left != 0 {
+    k: Lane = masks.first_set_bit(left)
+    left = masks.clear_first_set_bit(left)
+    demand = @demand[k]
+    likely_cooling = demand - lines[k] * (@heat_above[k] + @heat_below[k])
+    at = stage.find_cell(likely_cooling, cell => @uptake(k, stage, lines[k], cell) <= demand)
+    (low, high) = (@uptake(k, stage, lines[k], at), @uptake(k, stage, lines[k], at + 1))
+    (above, below) = (stage.above[@first_above[k] + at], stage.below[@first_below[k] + at])
+    Cell { kelvin, cooling, slope } = stage.cells[at]
+    (@cell.low[k], @cell.high[k]) = (low, high)
+    (@cell.kelvin[k], @cell.cooling[k], @cell.slope[k]) = (kelvin, cooling, slope)
+    @cell.above.set(k, above)
+    @cell.below.set(k, below)
   }
 }
 

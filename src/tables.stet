@@ -29,6 +29,46 @@ pub data Stage {
   // The least cooling above zero that the curve has a point for.
   small_cooling: F64,
   cooling_at_limit: F64,
+  index: CellIndex,
+}
+
+// Cuts the range of cooling into equal steps, and has the cell in the middle of each.
+pub type CellIndex { steps_per_watt: F64, cells: List<u32> } where cells.size > 0
+
+const index_steps = 1024
+
+fn CellIndex.new(all: [Cell]) -> CellIndex {
+  steps_per_watt = F64(index_steps) / all[all.size - 1].cooling
+  var at = 0
+  found = List.filled_by(index_steps, step => {
+    while at + 2 < all.size and all[at + 1].cooling * steps_per_watt <= F64(step) + 0.5 { at += 1 }
+    u32(at)
+  })
+
+  CellIndex { steps_per_watt, cells: found }
+}
+
+// Returns the last cell with a width for which `is_reached` is true, or else the first cell. That
+// has to be true up to some cell, and false from there on. The search begins where the plate has
+// `cooling` watts, which only has to be a guess.
+pub inline fn Stage.find_cell(self, cooling: F64, is_reached: fn(Size) -> Bool) -> Size {
+  step = (cooling * @index.steps_per_watt).to_int_clamped(0, @index.cells.size - 1)
+  end = @cells.size - 1
+  var low: Size = @index.cells[step], high = low + 1, reach = 1
+  while low > 0 and not is_reached(low) {
+    (low, high, reach) = (max(low - reach, 0), low, 2 * reach)
+  }
+
+  while high < end and is_reached(high) {
+    (low, high, reach) = (high, min(high + reach, end), 2 * reach)
+  }
+
+  while high - low > 1 {
+    middle = (low + high) / 2
+    if is_reached(middle) { low = middle } else { high = middle }
+  }
+
+  low
 }
 
 pub data Tables {
@@ -63,8 +103,10 @@ fn stage(plates: [Plate], at: Size) -> Stage {
     List.filled(grid.size, Piece { base: 0.0, linear: 0.0, square: 0.0 })
   }
 
+  all = cells(cooling, grid)
   Stage {
-    cells: cells(cooling, grid),
+    index: CellIndex(all),
+    cells: all,
     above: plate.cables.flat_map(cable => pieces(cable, plate.length, grid)),
     below,
     load: plate.load,

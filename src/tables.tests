@@ -1,0 +1,11 @@
+import ./samples
+
+test "a cell is found from any guess" (seed: u32, guess: F64, share: u8, reached: u8) {
+  for stage in Tables(samples.generated(seed)).stages {
+    count = reached % (stage.cells.size + 1)
+    expected = (count - 1).clamp(0, stage.cells.size - 2)
+    for cooling in [guess, F64(share) / 128.0 * stage.cooling_at_limit] {
+      expect stage.find_cell(cooling, cell => cell < count) == expected
+    }
+  }
+}
