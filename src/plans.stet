@@ -17,99 +17,111 @@ spec fn is_chosen(head: [Decibels], plates: [Plate]) -> Bool {
   head.size <= plates.size and every at in 0..head.size { plates[at].attenuators.has(head[at]) }
 }
 
-// Lists the splits a plate at a time, and drops a head as soon as it can't reach the total.
-fn splits(plates: [Plate], total: Decibels) -> List<List<Decibels>> {
-  require plates.size > 0
-  claim every split in result { is_split(split, plates, total) }
-  claim every split: List<Decibels> {
-    if is_split(split, plates, total) { result.has(split) }
-  }
+// One plate's choices. `ways[left]` is the number of ways for the plates below it to make `left`
+// decibels. A count that's too large for a u64 stays at the largest, and makes for TooManyPlans if
+// any split leads to it.
+pub data Level { cables: Size, attenuators: List<Decibels>, ways: List<u64> }
 
-  var heads: List<List<Decibels>> = [[]]
-  for at, plate in plates {
-    // No head that leads to a split has been dropped.
-    invariant every split: List<Decibels> {
-      if is_split(split, plates, total) { heads.has(split[..at]) }
-    }
-
-    heads = extended(heads, plate.attenuators, total - most_from(plates[at + 1..]), total)
-  }
-
-  heads
+// Returns the number of ways to make `left` decibels from this plate down, with `choice` here.
+pub inline fn Level.ways_with(self, choice: Decibels, left: Int) -> u64 {
+  if choice <= left { @ways[left - choice] } else { 0 }
 }
 
-fn most_from(plates: [Plate]) -> Int { plates.sum(plate => Int(plate.attenuators.max() else 0)) }
-
-// Adds each choice to each head, and keeps those whose sum is from `low` to `high`.
-fn extended(
-  heads: [List<Decibels>],
-  choices: [Decibels],
-  low: Int,
-  high: Int,
-) -> List<List<Decibels>> {
-  claim every item in result {
-    item.size > 0
-      and heads.has(item[..item.size - 1])
-      and choices.has(item[item.size - 1])
-      and low <= item.sum() <= high
-  }
-
-  claim every head in heads {
-    every choice in choices {
-      if low <= head.sum() + choice <= high { result.has(head + [choice]) }
-    }
-  }
-
-  var longer = List<List<Decibels>>()
-  for head in heads {
-    so_far = head.sum(decibels => Int(decibels))
-    for choice in choices {
-      if low <= so_far + choice <= high { longer.push(head + [choice]) }
-    }
-  }
-
-  longer
+fn Level.all_ways(self, left: Int) -> u64 {
+  var count: u64 = 0
+  for choice in @attenuators { count = count.saturating_add(@ways_with(choice, left)) }
+  count
 }
 
-// The plans are numbered from 0, and only the splits are stored. Neighbors have the same cables.
+fn levels(plates: [Plate], total: Decibels) -> List<Level> {
+  var all = List<Level>(), ways = List.filled_by(total + 1, left => u64(Int(left == 0)))
+  for plate in reverse plates {
+    level = Level { cables: plate.cables.size, attenuators: plate.attenuators, ways }
+    ways = List.filled_by(total + 1, left => level.all_ways(left))
+    all.insert(0, level)
+  }
+
+  all
+}
+
+// The plans are numbered from 0, in the order of their cables and then of their attenuators, from
+// the top down. None is stored, since counting the ways to finish a plan is enough to find any.
 pub type Plans {
   pub readonly count: Int,
+  pub readonly split_count: Int,
   pub readonly total: Decibels,
-  splits: List<List<Decibels>>,
-  cable_counts: List<Size>,
+  pub readonly levels: List<Level>,
 }
-  claim every split in @splits { split.sum() == @total }
+  // Nothing is left to make up below the last plate.
+  claim @levels.size > 0
+  claim every left, ways in @levels[@levels.size - 1].ways { left == 0 or ways == 0 }
 
 pub data TooManyPlans {}
 
 pub fn Plans.new(fridge: Fridge) -> Plans {
   claim if succeeds { result.total == fridge.attenuation }
 
-  all_splits = splits(fridge.plates, fridge.attenuation)
-  cable_counts: List<Size> = fridge.plates.map(plate => plate.cables.size)
-  var count: Int = all_splits.size
-  for choices in cable_counts { count = count.checked_mul(choices) else fail TooManyPlans {} }
-  Plans { count, total: fridge.attenuation, splits: all_splits, cable_counts }
+  total = fridge.attenuation
+  all = levels(fridge.plates, total)
+  split_count = Int.of(all[0].all_ways(total)) else fail TooManyPlans {}
+  var count = split_count
+  for level in all {
+    count = count.checked_mul(level.cables) else fail TooManyPlans {}
+  }
+
+  Plans { count, split_count, total, levels: all }
+}
+
+// Of the ways to make `left` decibels from this plate down, takes the one at `rank`. Returns its
+// choice here, and its rank among the ways with that choice.
+inline fn Level.choose(self, left: Int, rank: u64) -> (Decibels, u64) {
+  var rest = rank
+  for choice in @attenuators {
+    ways = @ways_with(choice, left)
+    if rest < ways { return (choice, rest) }
+    rest -= ways
+  }
+
+  panic("a rank is less than the number of ways")
+}
+
+// Overwrites `attenuators` with those of plan `number`.
+pub fn Plans.fill_attenuators(self, number: Int, edit attenuators: [Decibels]) {
+  require 0 <= number < @count
+  require attenuators.size == @levels.size
+  tested claim attenuators.sum() == @total
+
+  var rank = u64(number % @split_count), left: Int = @total
+  for at, level in @levels {
+    (attenuators[at], rank) = level.choose(left, rank)
+    left -= attenuators[at]
+  }
+}
+
+// Overwrites `cables` with those of plan `number`.
+pub fn Plans.fill_cables(self, number: Int, edit cables: [Size]) {
+  require 0 <= number < @count
+  require cables.size == @levels.size
+
+  var rest = number / @split_count
+  for at, level in reverse @levels {
+    cables[at] = rest % level.cables
+    rest /= level.cables
+  }
 }
 
 // Overwrites `plan`, so that a survey needn't allocate for each one.
 pub fn Plans.fill(self, number: Int, edit plan: Plan) {
-  require 0 <= number < @count
-  require plan.cables.size == @cable_counts.size
-  claim plan.attenuators.sum() == @total
+  tested claim plan.attenuators.sum() == @total
 
-  plan.attenuators.copy_from(@splits[number % @splits.size])
-  var rest = number / @splits.size
-  for at, choices in reverse @cable_counts {
-    plan.cables[at] = rest % choices
-    rest /= choices
-  }
+  @fill_attenuators(number, edit plan.attenuators)
+  @fill_cables(number, edit plan.cables)
 }
 
 pub fn Plans.get(self, number: Int) -> Plan {
   claim result.attenuators.sum() == @total
 
-  var plan = Plan.blank(@cable_counts.size)
+  var plan = Plan.blank(@levels.size)
   @fill(number, edit plan)
   plan
 }

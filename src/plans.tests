@@ -59,3 +59,74 @@ test "more plans than can be numbered" {
   plates = List.filled(64, example.plates[0])
   expect Plans(Fridge { ..example, plates, attenuation: 0 }) fails TooManyPlans {}
 }
+
+test "more splits than can be numbered, unless the total rules them out" {
+  simple = samples.simple()
+  plates = List.filled(70, Plate { ..simple.plates[0], attenuators: [0, 1] })
+  expect Plans(Fridge { ..simple, plates, attenuation: 35 }) fails TooManyPlans {}
+  plans = Plans(Fridge { ..simple, plates, attenuation: 69 })
+  expect plans.count == 70
+  for number in 0..70 { expect plans.get(number).attenuators.find(0) == number }
+}
+
+// Lists the splits a plate at a time, and drops a head as soon as it can't reach the total.
+fn splits(plates: [Plate], total: Decibels) -> List<List<Decibels>> {
+  require plates.size > 0
+  claim every split in result { is_split(split, plates, total) }
+  claim every split: List<Decibels> {
+    if is_split(split, plates, total) { result.has(split) }
+  }
+
+  var heads: List<List<Decibels>> = [[]]
+  for at, plate in plates {
+    // No head that leads to a split has been dropped.
+    invariant every split: List<Decibels> {
+      if is_split(split, plates, total) { heads.has(split[..at]) }
+    }
+
+    heads = extended(heads, plate.attenuators, total - most_from(plates[at + 1..]), total)
+  }
+
+  heads
+}
+
+fn most_from(plates: [Plate]) -> Int { plates.sum(plate => Int(plate.attenuators.max() else 0)) }
+
+// Adds each choice to each head, and keeps those whose sum is from `low` to `high`.
+fn extended(
+  heads: [List<Decibels>],
+  choices: [Decibels],
+  low: Int,
+  high: Int,
+) -> List<List<Decibels>> {
+  claim every item in result {
+    item.size > 0
+      and heads.has(item[..item.size - 1])
+      and choices.has(item[item.size - 1])
+      and low <= item.sum() <= high
+  }
+
+  claim every head in heads {
+    every choice in choices {
+      if low <= head.sum() + choice <= high { result.has(head + [choice]) }
+    }
+  }
+
+  var longer = List<List<Decibels>>()
+  for head in heads {
+    so_far = head.sum(decibels => Int(decibels))
+    for choice in choices {
+      if low <= so_far + choice <= high { longer.push(head + [choice]) }
+    }
+  }
+
+  longer
+}
+
+test "the numbers follow the list of splits" (seed: u32) {
+  for fridge in [samples.example(), samples.generated(seed)] {
+    plans = Plans(fridge)
+    expect List.filled_by(plans.split_count, number => plans.get(number).attenuators)
+      == splits(fridge.plates, fridge.attenuation)
+  }
+}
