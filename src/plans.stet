@@ -74,7 +74,7 @@ pub fn Plans.new(fridge: Fridge) -> Plans {
 
 // Of the ways to make `left` decibels from this plate down, takes the one at `rank`. Returns its
 // choice here, and its rank among the ways with that choice.
-inline fn Level.choose(self, left: Int, rank: u64) -> (Decibels, u64) {
+pub inline fn Level.choose(self, left: Int, rank: u64) -> (Decibels, u64) {
   var rest = rank
   for choice in @attenuators {
     ways = @ways_with(choice, left)

@@ -1,0 +1,42 @@
+import random { Rng }
+import ./fridge { Fridge }
+import ./samples
+
+// Divides the family in a random order, and returns the numbers of its plans.
+fn members(edit family: Family, plans: Plans, edit rng: Rng) -> List<Int> {
+  choices = List.filled_by(plans.levels.size, at => Choice.cable(at)) + [Choice.attenuator]
+  open = choices.filter(choice => family.is_open(choice))
+  var numbers = List<Int>()
+  if rng.choice(open) is some(choice) {
+    before = copy family
+    family.each_part(
+      plans,
+      choice,
+      (edit part) => numbers.append(members(edit part, plans, edit rng)),
+    )
+    expect family == before
+  } else {
+    plan = plans.get(family.first)
+    expect family.attenuators == plan.attenuators
+    expect family.cables.filter_map(cable => cable) == plan.cables
+    numbers.push(family.first)
+  }
+
+  expect numbers.size == family.size() and numbers.min() == family.first
+  numbers
+}
+
+fn check_division(fridge: Fridge, seed: u32) {
+  plans = Plans(fridge)
+  var family = Family(plans), rng = random.new(seed), singles = List<Int>()
+  all = List.filled_by(plans.count, number => number)
+  expect members(edit family, plans, edit rng).sorted() == all
+  family.each_small_part(plans, 1, part => singles.push(part.first))
+  expect singles.sorted() == all
+}
+
+test "however a family is divided, each plan comes up once, with its own number" (seed: u32) {
+  check_division(samples.generated(seed), seed)
+}
+
+test "the same in the example" { check_division(samples.example(), 1) }
