@@ -82,6 +82,39 @@ pub fn generated(seed: u32) -> Fridge {
   }
 }
 
+// Makes up a fridge like the example, with up to a few thousand plans. Its cables run from much
+// thinner than the example's to as good as copper, and some of its curves begin too warm.
+pub fn catalogue(seed: u32) -> Fridge {
+  var rng = random.new(seed), fridge = example()
+  thickest = [1.0, 10.0, 3000.0][rng.below(3)]
+  fridge.lines = 1 + rng.below(150)
+  fridge.signal *= between(edit rng, 0.01, 10.0)
+  fridge.attenuation = 0
+  for edit plate in fridge.plates {
+    rng.shuffle(edit plate.attenuators)
+    plate.attenuators.truncate(3 + rng.below(3))
+    fridge.attenuation += plate.attenuators[0]
+    plate.load *= between(edit rng, 0.2, 2.0)
+    if rng.below(8) == 0 {
+      plate.cooling = Curve { points: copy plate.cooling.points[1..] }
+    }
+
+    for edit cable in plate.cables {
+      cable.area *= between(edit rng, 0.1, if rng.below(4) == 0 { thickest } else { 1.0 })
+    }
+  }
+
+  // The room has about a thousand photons.
+  least_noise = 1e3 * F64(10).pow(F64(-fridge.attenuation) / 10.0) + 1e-3
+  fridge.noise_limit = if rng.below(4) == 0 {
+    none
+  } else {
+    least_noise * between(edit rng, 1.0, 50.0)
+  }
+
+  fridge
+}
+
 fn between(edit rng: Rng, low: F64, high: F64) -> F64 { low * (high / low).pow(rng.float()) }
 
 fn generated_cooling(edit rng: Rng, coldest: F64, watts: F64) -> Curve {

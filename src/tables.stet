@@ -32,6 +32,8 @@ pub data Stage {
   index: CellIndex,
 }
 
+pub inline fn Stage.warm_end(self) -> Cell { @cells[@cells.size - 1] }
+
 // Cuts the range of cooling into equal steps, and has the cell in the middle of each.
 pub type CellIndex { steps_per_watt: F64, cells: List<u32> } where cells.size > 0
 
