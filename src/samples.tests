@@ -1,8 +1,10 @@
 // Fridges for the tests to share.
 import random { Rng }
 import ./curve { Curve, Point }
+import ./family { Choice, Family }
 import ./fridge { Cable, Decibels, Fridge, Plate }
 import ./fridge_file
+import ./plans { Plans }
 
 const example_bytes: [u8] = embed "../examples/fridge.txt"
 
@@ -137,4 +139,19 @@ fn generated_cable(edit rng: Rng, name: Str) -> Cable {
   }
 
   Cable { name, area: between(edit rng, 1e-6, 6e-6), conductivity: Curve { points } }
+}
+
+// Makes the choices in a random order, and returns each family on the way from all the plans to
+// one.
+pub fn lineage(plans: Plans, seed: u32) -> List<Family> {
+  var rng = random.new(seed), family = Family(plans), families = List<Family>()
+  choices = List.filled_by(plans.levels.size, at => Choice.cable(at)) + [Choice.attenuator]
+  loop {
+    families.push(family)
+    open = choices.filter(choice => family.is_open(choice))
+    next = rng.choice(open) else return families
+    var parts = List<Family>()
+    family.each_part(plans, next, (edit part) => parts.push(part))
+    family = copy parts[rng.below(parts.size)]
+  }
 }
