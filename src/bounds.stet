@@ -153,6 +153,27 @@ pub fn Extremes.narrow(self, tables: Tables, family: Family, edit plates: [Plate
   }
 }
 
+// Returns the least net heat that the first sweep can bring to plate `last`. It leaves out the heat
+// from below, since those plates are still at their coldest.
+pub fn Extremes.least_first_heat(
+  self,
+  tables: Tables,
+  family: Family,
+  plates: [PlateBounds],
+  last: Size,
+) -> F64 {
+  var from_above = @from_above(tables, family, plates, 0).low, plate = plates[0]
+  for at, stage in tables.stages[..last + 1] {
+    plate = plates[at]
+    least = plate.signal_heat.low + from_above - (plate.heat_above.high + plate.heat_below.high)
+    plate.heat.low = stage.load + @lines * least - @margins[at].watts
+    @place(stage, family, at, edit plate)
+    from_above = plate.heat_below.low
+  }
+
+  plate.heat.low
+}
+
 // A point on a cooling curve, as a rise above the beginning of a cell.
 data Place { cell: Size, rise: F64 }
 

@@ -1,0 +1,194 @@
+// Gives a whole family of plans the solvers' verdict, wherever its bounds leave no doubt of it.
+import ./attenuator
+import ./bounds { Extremes, PlateBounds }
+import ./family { Choice, Family }
+import ./fridge { Fridge }
+import ./margins
+import ./tables { Tables }
+import ./verdict { Verdict }
+
+pub type Screen { fridge: read Fridge, tables: read Tables, max_sweeps: Size, extremes: Extremes }
+
+// Returns none if the fridge is too extreme to bound.
+pub fn Screen.of(fridge: Fridge, tables: Tables, max_sweeps: Size) -> Screen? {
+  Screen { fridge, tables, max_sweeps, extremes: try Extremes.of(fridge, tables) }
+}
+
+// What's known of every plan in a family.
+pub type Bounds { plates: List<PlateBounds>, is_sure_to_end: Bool }
+
+// Each pass down the stack carries what's known of a plate to the one above it.
+const first_passes = 3
+
+pub fn Screen.bounds(self, family: Family) -> Bounds {
+  var plates = @extremes.whole_curves(@tables, family)
+  for _ in 0..first_passes { @extremes.narrow(@tables, family, edit plates) }
+  Bounds { is_sure_to_end: @is_sure_to_end(family, plates), plates }
+}
+
+// Overwrites `closer` with bounds on `part`, which `choice` has divided from the family of `wider`.
+pub fn Screen.narrow(self, wider: Bounds, choice: Choice, part: Family, edit closer: Bounds) {
+  closer.plates.copy_from(wider.plates)
+  @extremes.narrow(@tables, part, edit closer.plates)
+  closer.is_sure_to_end =
+    wider.is_sure_to_end or (choice is :cable(_) and @is_sure_to_end(part, closer.plates))
+}
+
+fn Screen.is_sure_to_end(self, family: Family, plates: [PlateBounds]) -> Bool {
+  margins.is_sure_to_end(@extremes.margins, family.cables, @max_sweeps, at => {
+    min(plates[at].heat.low, @tables.stages[at].warm_end().cooling)
+  })
+}
+
+// If the verdict is in doubt, the choice is the one that's likeliest to decide it. It's none if no
+// choice would help.
+pub type Finding = sure(Verdict) | doubt(Choice?)
+
+// Makes the tests in the order that the solvers and `verdict.judge` do.
+pub fn Screen.judge(self, family: Family, bounds: Bounds) -> Finding {
+  if @max_sweeps == 0 { return :sure(:unsettled) }
+  (plates, stages) = (bounds.plates[..], @tables.stages[..])
+  for at, plate in plates {
+    if @may_overheat(plate, at) {
+      if @overheats_first(family, bounds, at) { return :sure(:above_curve(at)) }
+      return :doubt(@choice_for_plate(family, plates, at))
+    }
+  }
+
+  if not bounds.is_sure_to_end {
+    return :doubt(family.cables.find_last_where(cable => cable is none).map(at => Choice.cable(at)))
+  }
+
+  for at, plate in plates {
+    least = stages[at].cells[0].cooling
+    if plate.heat.high < least { return :sure(:below_curve(at)) }
+    if not (plate.heat.low > least) { return :doubt(@choice_for_plate(family, plates, at)) }
+  }
+
+  for at, plate in plates {
+    limit = @fridge.plates[at].limit
+    if plate.kelvin.low > limit { return :sure(:over_limit(at)) }
+    if not (plate.kelvin.high <= limit) { return :doubt(@choice_for_plate(family, plates, at)) }
+  }
+
+  limit = @fridge.noise_limit else return :sure(:accepted)
+  if @least_photons(family, bounds) > limit { return :sure(:too_noisy) }
+  if @most_photons(family, bounds) <= limit { return :sure(:accepted) }
+  :doubt(@choice_for_noise(family, bounds))
+}
+
+inline fn Screen.may_overheat(self, plate: PlateBounds, at: Size) -> Bool {
+  not (plate.kelvin.high < @tables.stages[at].warm_end().kelvin)
+}
+
+// Given that no plate above it can, returns true only if plate `at` is the first to pass the end of
+// its curve. Either it has to and no other can, or it does in the very first sweep.
+fn Screen.overheats_first(self, family: Family, bounds: Bounds, at: Size) -> Bool {
+  most = @tables.stages[at].warm_end().cooling
+  if not (bounds.plates[at].heat.low > most) { return false }
+  var is_alone = true
+  for below in at + 1..bounds.plates.size {
+    if @may_overheat(bounds.plates[below], below) { is_alone = false }
+  }
+
+  (is_alone and bounds.is_sure_to_end)
+    or @extremes.least_first_heat(@tables, family, bounds.plates, at) > most
+}
+
+// The noise may be off by this share for rounding, and by this much for underflow.
+const noise_rounding = 1e-9
+const noise_underflow = 1e-300
+
+inline fn Screen.attenuated(self, photons: F64, decibels: Int, kelvin: F64) -> F64 {
+  if decibels == 0 { return photons }
+  own = attenuator.thermal_photons(@tables.photon_kelvin, kelvin)
+  attenuator.photons_after(photons, own, attenuator.share_passed(decibels))
+}
+
+// The decibels that are left do the most good as far down as they can go, provided that no plate is
+// warmer than one above it. So each is taken to be as cold as any open plate above it.
+pub fn Screen.least_photons(self, family: Family, bounds: Bounds) -> F64 {
+  var photons = @tables.room_photons, left = family.left, kelvin = F64.infinity()
+  for at, plate in bounds.plates {
+    if family.attenuators.get(at) is some(decibels) {
+      photons = @attenuated(photons, decibels, plate.kelvin.low)
+    } else {
+      below = @extremes.most_below(at, left)
+      kelvin = min(kelvin, plate.kelvin.low)
+      (photons, left) = (@attenuated(photons, left - below, kelvin), below)
+    }
+  }
+
+  photons * (1.0 - noise_rounding) - noise_underflow
+}
+
+// The decibels that are left do the least good if they're all at the warmest open plate.
+fn Screen.most_photons(self, family: Family, bounds: Bounds) -> F64 {
+  var photons = @tables.room_photons, warmest = 0.0
+  for at, plate in bounds.plates {
+    if family.attenuators.get(at) is some(decibels) {
+      photons = @attenuated(photons, decibels, plate.kelvin.high)
+    } else {
+      warmest = max(warmest, plate.kelvin.high)
+    }
+  }
+
+  @attenuated(photons, family.left, warmest) * (1.0 + noise_rounding) + noise_underflow
+}
+
+pub fn Screen.least_strain(self, bounds: Bounds) -> F64 {
+  var strain = 0.0
+  for at, plate in bounds.plates {
+    strain = max(strain, plate.heat.low / @tables.stages[at].cooling_at_limit)
+  }
+
+  strain
+}
+
+// The rest of this file picks the choices. They change how long a search takes, and no answer.
+
+pub fn Screen.choice_for_strain(self, family: Family, bounds: Bounds) -> Choice? {
+  tightest = largest(
+    bounds.plates.size,
+    at => bounds.plates[at].heat.high / @tables.stages[at].cooling_at_limit,
+  )
+  @choice_for_plate(family, bounds.plates, tightest)
+}
+
+pub fn Screen.choice_for_noise(self, family: Family, bounds: Bounds) -> Choice? {
+  if family.is_open(:attenuator) { return :attenuator }
+  var below: Int = @fridge.attenuation
+  vaguest = largest(bounds.plates.size, at => {
+    (kelvin, decibels) = (bounds.plates[at].kelvin, family.attenuators[at])
+    below -= decibels
+    spread = @attenuated(0.0, decibels, kelvin.high) - @attenuated(0.0, decibels, kelvin.low)
+    spread * attenuator.share_passed(below)
+  })
+
+  @choice_for_plate(family, bounds.plates, vaguest)
+}
+
+inline fn largest(count: Size, amount: fn(Size) -> F64) -> Size {
+  var found: Size = 0, most = 0.0
+  for at in 0..count {
+    next = amount(at)
+    if next > most { (found, most) = (at, next) }
+  }
+
+  found
+}
+
+// Follows the least certain of a plate's sources of heat, up the stack if need be, to a choice.
+fn Screen.choice_for_plate(self, family: Family, plates: [PlateBounds], doubtful: Size) -> Choice? {
+  for at in reverse 0..doubtful + 1 {
+    from_above = @extremes.from_above(@tables, family, plates, at).width()
+    signal = if family.is_open(:attenuator) { plates[at].signal_heat.width() } else { 0.0 }
+    has_open_cable_below = at + 1 < plates.size and family.is_open(:cable(at + 1))
+    to_below = if has_open_cable_below { plates[at].heat_below.width() } else { 0.0 }
+    if signal > max(max(from_above, to_below), 0.0) { return :attenuator }
+    if to_below > max(from_above, 0.0) { return :cable(at + 1) }
+    if family.is_open(:cable(at)) { return :cable(at) }
+  }
+
+  family.open_choice()
+}

@@ -1,0 +1,84 @@
+import ./plain
+import ./plans { Plans }
+import ./samples
+
+// Checks all that's said of the families that lead to one plan, and returns its verdict if the
+// screen was ever sure of it.
+fn check_lineage(fridge: Fridge, tables: Tables, path: u32, max_sweeps: Size) -> Verdict? {
+  plans = Plans(fridge)
+  screen = try Screen.of(fridge, tables, max_sweeps)
+  families = samples.lineage(plans, path)
+  outcome =
+    plain.solve(tables, plans.get(families[families.size - 1].first), fridge.lines, max_sweeps)
+  var bounds = screen.bounds(families[0]), found: Verdict? = none
+  for family in families {
+    screen.narrow(copy bounds, :cable(0), family, edit bounds)
+    match screen.judge(family, bounds) {
+      :sure(judged) => {
+        expect judged == verdict.judge(fridge, outcome)
+        found = judged
+      }
+      :doubt(choice) => if choice is some(next) { expect family.is_open(next) }
+    }
+
+    if outcome.ending is :settled {
+      expect screen.least_photons(family, bounds)
+        <= outcome.photons
+        <= screen.most_photons(family, bounds)
+      expect screen.least_strain(bounds) <= outcome.strain
+    }
+  }
+
+  found
+}
+
+test "a sure verdict is the plain solver's" (seed: u32, paths: [u32; 8], few_sweeps: u8) {
+  for fridge in [samples.generated(seed), samples.catalogue(seed)] {
+    tables = Tables(fridge)
+    for path in paths {
+      _ = check_lineage(fridge, tables, path, 1000)
+      _ = check_lineage(fridge, tables, path, few_sweeps % 12)
+    }
+  }
+}
+
+test "the screen is often sure, and of every kind of verdict" {
+  var sure = List<Verdict>()
+  for seed in 0..150 {
+    fridge = samples.catalogue(u32(seed))
+    tables = Tables(fridge)
+    for path in 0..10 {
+      if check_lineage(fridge, tables, u32(10 * seed + path), 1000) is some(judged) {
+        sure.push(judged)
+      }
+    }
+  }
+
+  expect sure.size > 1200
+  kinds: List<Verdict> = [
+    :accepted,
+    :too_noisy,
+    :over_limit(3),
+    :above_curve(3),
+    :above_curve(4),
+    :below_curve(1),
+  ]
+  for kind in kinds { expect sure.count(judged => judged == kind) >= 10 }
+}
+
+test "a plan that's exactly at a limit, or just past it, is left to a solver" {
+  var fridge = samples.simple([("attenuators 0 10 20", "attenuators 10")])
+  outcome = plain.solve(Tables(fridge), Plans(fridge).get(0), fridge.lines, 1000)
+  nudge = each(1.0, 1.0 - 1e-15)
+  if each(true, false) {
+    fridge.noise_limit = outcome.photons * nudge
+  } else {
+    fridge.plates[1].limit = outcome.kelvin[1] * nudge
+  }
+
+  (tables, family) = (Tables(fridge), Family(Plans(fridge)))
+  screen = Screen.of(fridge, tables, 1000) else panic("the simple fridge isn't extreme")
+  var bounds = screen.bounds(family)
+  for _ in 0..50 { screen.narrow(copy bounds, :attenuator, family, edit bounds) }
+  expect screen.judge(family, bounds) == :doubt(none)
+}
