@@ -37,6 +37,8 @@ pub fn Family.new(plans: Plans) -> Family {
 
 pub fn Family.size(self) -> Int { @split_count * @cabling_count }
 
+pub fn Family.cable(self, at: Size) -> Size { @cables[at] else panic("the cable has been chosen") }
+
 pub fn Family.is_open(self, choice: Choice) -> Bool {
   match choice {
     :attenuator => @split_count > 1

@@ -59,8 +59,11 @@ type PlateRow {
 // A lane's status is one of these, or else the index of the plate that went above its curve.
 const running = -1
 const balanced = -2
+const empty = -3
 
-type Batch {
+// The first `count` lanes have a plan.
+pub type Batch {
+  pub readonly count: Size = 0,
   plates: List<PlateRow>,
   lines: Row = zeros,
   room_heat: Row = zeros,
@@ -74,32 +77,56 @@ pub fn solve_each(tables: Tables, jobs: [Job], max_sweeps: Size, edit outcomes: 
   require outcomes.size == jobs.size
   require every outcome in outcomes { outcome.kelvin.size == tables.stages.size }
 
-  var batch = Batch { plates: List.filled(tables.stages.size, PlateRow {}) }
+  var batch = Batch(tables)
   for first in 0..jobs.size by width {
-    count = min(width, jobs.size - first)
-
-    // Spare lanes repeat the last job.
-    for k in 0..width {
-      job = jobs[first + min(k, count - 1)]
-      batch.load_cables(k, tables, job.plan.cables, job.lines)
-      batch.load_attenuators(k, job.plan.attenuators)
+    batch.clear()
+    for job in jobs[first..].first_items(width) {
+      batch.push(tables, at => job.plan.cables[at], job.plan.attenuators, job.lines)
     }
 
     batch.settle(tables, max_sweeps)
-    for k in 0..count { batch.unload(k, edit outcomes[first + k]) }
+    for k in 0..batch.count { batch.unload(k, edit outcomes[first + k]) }
   }
+}
+
+pub fn Batch.new(tables: Tables) -> Batch {
+  Batch { plates: List.filled(tables.stages.size, PlateRow {}) }
+}
+
+pub fn Batch.is_full(self) -> Bool { @count == width }
+pub fn Batch.clear(edit self) { @count = 0 }
+
+// Puts a plan in the next lane. `cable` gives its choice for the span down to each plate.
+pub inline fn Batch.push(
+  edit self,
+  tables: Tables,
+  cable: fn(Size) -> Size,
+  attenuators: [Decibels],
+  lines: Lines,
+) {
+  require not @is_full()
+
+  @load_cables(@count, tables, cable, lines)
+  @load_attenuators(@count, attenuators)
+  @count += 1
 }
 
 // A plate whose cables and lines haven't changed keeps its cell, which the next plan often needs
 // too.
-fn Batch.load_cables(edit self, k: Lane, tables: Tables, cables: [Size], lines: Lines) {
+inline fn Batch.load_cables(
+  edit self,
+  k: Lane,
+  tables: Tables,
+  cable: fn(Size) -> Size,
+  lines: Lines,
+) {
   has_same_lines = @lines[k] == F64(lines)
   @lines[k] = F64(lines)
-  @room_heat[k] = tables.room_heats[cables[0]]
+  @room_heat[k] = tables.room_heats[cable(0)]
   for at, stage in tables.stages {
     edit plate = @plates[at]
-    above = cables[at] * stage.cells.size
-    below = (cables.get(at + 1) else 0) * stage.cells.size
+    above = cable(at) * stage.cells.size
+    below = if at + 1 < tables.stages.size { cable(at + 1) * stage.cells.size } else { 0 }
     if has_same_lines and above == plate.first_above[k] and below == plate.first_below[k] {
       continue
     }
@@ -117,8 +144,9 @@ inline fn Batch.load_attenuators(edit self, k: Lane, attenuators: [Decibels]) {
   for at, decibels in attenuators { @plates[at].passed[k] = attenuator.share_passed(decibels) }
 }
 
-fn Batch.unload(self, k: Size, edit outcome: Outcome) {
-  require k < width
+// Gives the very outcome that the plain solver does.
+pub fn Batch.unload(self, k: Lane, edit outcome: Outcome) {
+  require k < @count
 
   outcome.ending = @ending(k)
   is_settled = outcome.ending is :settled
@@ -137,7 +165,7 @@ fn Batch.ending(self, k: Size) -> Ending {
   :below_curve(too_cold)
 }
 
-simd fn Batch.settle(edit self, tables: Tables, max_sweeps: Size) {
+pub simd fn Batch.settle(edit self, tables: Tables, max_sweeps: Size) {
   @cold_start(tables)
   for _ in 0..max_sweeps {
     @sweep(tables.stages)
@@ -149,7 +177,10 @@ simd fn Batch.settle(edit self, tables: Tables, max_sweeps: Size) {
 
 inline fn Batch.cold_start(edit self, tables: Tables) {
   var signal: Row = [tables.signal; width]
-  @status = [running; width]
+  for k in 0..width {
+    @status[k] = if k < @count { running } else { empty }
+  }
+
   for at, edit plate in @plates {
     passed = if at + 1 == tables.stages.size { zeros } else { plate.passed }
     for k in 0..width {

@@ -14,8 +14,8 @@ pub data Method { is_plain: Bool = false, max_sweeps: Size = default_sweeps }
 pub type Study {
   pub readonly fridge: Fridge,
   pub readonly plans: Plans,
-  tables: Tables,
-  method: Method,
+  pub readonly tables: Tables,
+  pub readonly method: Method,
 }
   claim @plans.total == @fridge.attenuation
 

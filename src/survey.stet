@@ -1,6 +1,10 @@
-// Tries every plan on all cores, counts the verdicts, and keeps the best plans.
+// Counts the verdicts on all the plans, and keeps the best plans.
 import parallel
 import ./balance { Outcome }
+import ./family { Family }
+import ./lanes { Batch }
+import ./screen { Bounds, Finding, Screen }
+import ./sieve { Collector }
 import ./study { Study }
 import ./verdict { Verdict }
 
@@ -22,20 +26,104 @@ fn is_worse(a: Score, b: Score) -> Bool {
   a.number > b.number
 }
 
-// The heap has the best plans so far, with the worst of them on top.
-type Tally { counts: Map<Verdict, Int> = Map(), best: Heap<Score> = Heap() }
+// The heap has the `top` best plans so far, with the worst of them first.
+type Tally {
+  ranking: Ranking,
+  top: Size,
+  counts: Map<Verdict, Int> = Map(),
+  best: Heap<Score> = Heap(),
+}
 
-fn Tally.offer(edit self, candidate: Score, top: Size) {
-  if @best.size < top {
+fn Tally.add(edit self, number: Int, outcome: Outcome, judged: Verdict) {
+  @counts.increment(judged)
+  if judged is :accepted { @offer(score(@ranking, outcome, number)) }
+}
+
+fn Tally.offer(edit self, candidate: Score) {
+  if @best.size < @top {
     @best.push(candidate, is_worse)
   } else if @best.peek() is some(worst) and is_worse(worst, candidate) {
     _ = @best.replace_first(candidate, is_worse)
   }
 }
 
-fn Tally.merge(edit self, other: Tally, top: Size) {
-  for verdict, count in other.counts { @counts.get_or_insert(verdict, 0) += count }
-  for candidate in other.best.unordered() { @offer(candidate, top) }
+// Returns false if no plan whose first measure is `least` or more can be among the best.
+fn Tally.has_room_for(self, least: F64) -> Bool {
+  @best.size < @top or (@best.peek() is some(worst) and least <= worst.first)
+}
+
+fn Tally.merge(edit self, other: Tally) {
+  for judged, count in other.counts { @counts.get_or_insert(judged, 0) += count }
+  for candidate in other.best.unordered() { @offer(candidate) }
+}
+
+// Counts whole families where it can, and solves the plans that are in doubt or may be among the
+// best. Those wait in the batch until it's full, and `numbers` says which is in each lane.
+type Search { tally: Tally, batch: Batch, numbers: [Int; lanes.width] = [0; lanes.width] }
+
+fn Search.solve_waiting(edit self, study: Study) {
+  if @batch.count == 0 { return }
+  var outcome = Outcome.blank(study.fridge.plates.size)
+  @batch.settle(study.tables, study.method.max_sweeps)
+  for k in 0..@batch.count {
+    @batch.unload(k, edit outcome)
+    @tally.add(@numbers[k], outcome, verdict.judge(study.fridge, outcome))
+  }
+
+  @batch.clear()
+}
+
+Search is Collector {
+  fn review(self, screen: Screen, family: Family, bounds: Bounds) -> Finding {
+    match @tally.ranking {
+      :noise if @tally.has_room_for(screen.least_photons(family, bounds)) =>
+        :doubt(screen.choice_for_noise(family, bounds))
+      :heat if @tally.has_room_for(screen.least_strain(bounds)) =>
+        :doubt(screen.choice_for_strain(family, bounds))
+      :noise | :heat => :sure(:accepted)
+    }
+  }
+
+  fn add_sure(edit self, _study: Study, family: Family, judged: Verdict) {
+    @tally.counts.get_or_insert(judged, 0) += family.size()
+  }
+
+  fn add_doubtful(edit self, study: Study, edit family: Family) {
+    family.each_small_part(study.plans, 1, plan => {
+      @numbers[@batch.count] = plan.first
+      @batch.push(study.tables, at => plan.cable(at), plan.attenuators, study.fridge.lines)
+      if @batch.is_full() { @solve_waiting(study) }
+    })
+  }
+
+  fn merge(edit self, study: Study, take other: Search) {
+    other.solve_waiting(study)
+    @tally.merge(other.tally)
+  }
+}
+
+fn sifted_tally(study: Study, empty: Tally) -> Tally {
+  var search = sieve.sift(study, Search { tally: empty, batch: Batch(study.tables) })
+  search.solve_waiting(study)
+  search.tally
+}
+
+const plans_per_run = 4096
+const parts = 64
+
+fn plain_tally(study: Study, empty: Tally) -> Tally {
+  total = study.plans.count
+  parallel.fold(
+    total.ceil_div(plans_per_run),
+    parts,
+    empty,
+    (edit part, run) => {
+      first = run * plans_per_run
+      end = first + min(plans_per_run, total - first)
+      study.try_plans(first, end, (number, _, outcome, judged) => part.add(number, outcome, judged))
+    },
+    (edit whole, take part) => whole.merge(part),
+  )
 }
 
 // `best` has the numbers of the best acceptable plans, with the very best first.
@@ -43,25 +131,13 @@ pub data Survey { counts: Map<Verdict, Int>, best: List<Int> }
 
 pub fn Survey.count(self, verdict: Verdict) -> Int { @counts.get(verdict) else 0 }
 
-const plans_per_run = 4096
-const parts = 64
-
 pub fn survey(study: Study, ranking: Ranking, top: Size) -> Survey {
-  total = study.plans.count
-  var tally = parallel.fold(
-    total.ceil_div(plans_per_run),
-    parts,
-    Tally {},
-    (edit part, run) => {
-      first = run * plans_per_run
-      end = first + min(plans_per_run, total - first)
-      study.try_plans(first, end, (number, _, outcome, verdict) => {
-        part.counts.increment(verdict)
-        if verdict is :accepted { part.offer(score(ranking, outcome, number), top) }
-      })
-    },
-    (edit whole, take part) => whole.merge(part, top),
-  )
+  empty = Tally { ranking, top }
+  var tally = if study.method.is_plain {
+    plain_tally(study, empty)
+  } else {
+    sifted_tally(study, empty)
+  }
 
   var best = List<Int>()
   while tally.best.pop(is_worse) is some(worst) { best.push(worst.number) }

@@ -4,14 +4,13 @@ import ./plans { Plans }
 import ./samples
 import ./study { Method }
 import ./tables { Tables }
-import ./verdict
 
 // Solves the plans one by one, and sorts them all.
-fn slow_survey(fridge: Fridge, ranking: Ranking, top: Size) -> Survey {
+fn slow_survey(fridge: Fridge, ranking: Ranking, top: Size, max_sweeps: Size = 1000) -> Survey {
   (plans, tables) = (Plans(fridge), Tables(fridge))
   var counts = Map<Verdict, Int>(), accepted = List<(Int, Outcome)>()
   for number in 0..plans.count {
-    outcome = plain.solve(tables, plans.get(number), fridge.lines, 1000)
+    outcome = plain.solve(tables, plans.get(number), fridge.lines, max_sweeps)
     judged = verdict.judge(fridge, outcome)
     counts.increment(judged)
     if judged is :accepted { accepted.push((number, outcome)) }
@@ -39,6 +38,13 @@ test "a generated fridge" (seed: u32, ranking: Ranking, top: u8, is_plain: Bool)
   found = survey(study, ranking, top)
   expect found == slow_survey(fridge, ranking, top)
   for number in found.best { expect study.pick(number).plan == study.plans.get(number) }
+}
+
+test "a generated catalogue" (seed: u32, ranking: Ranking, top: u8, few_sweeps: u8?) {
+  fridge = samples.catalogue(seed)
+  max_sweeps = few_sweeps.map(sweeps => Int(sweeps % 8)) else 1000
+  expect survey(Study(fridge, Method { max_sweeps }), ranking, top % 12)
+    == slow_survey(fridge, ranking, top % 12, max_sweeps)
 }
 
 test "plans that tie keep their order" {
