@@ -12,7 +12,7 @@ pub const width = 16
 
 pub type Lane = Int where 0 <= it < width
 
-type Row = [F64; width]
+pub type Row = [F64; width]
 type IntRow = [Int; width]
 
 const zeros: Row = [0.0; width]
