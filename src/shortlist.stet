@@ -1,0 +1,72 @@
+// The plans that the screen can't refuse, arranged so that they can be solved in order.
+import ./family { Family }
+import ./fridge { Decibels }
+import ./plans { Plans }
+import ./screen { Bounds, Finding, Screen }
+import ./sieve { Collector }
+import ./study { Study }
+import ./verdict { Verdict }
+
+// Has a bit for each choice of cable in each span. If there are more than 64, they share bits,
+// which only lets through some plans that a solver then refuses.
+pub type CableSet = u64
+
+// A span with no cable has all its choices in the set.
+pub fn cable_set(plans: Plans, cable: fn(Size) -> Size?) -> CableSet {
+  var set: CableSet = 0, bit: CableSet = 1
+  for at, level in plans.levels {
+    for choice in 0..level.cables {
+      if (cable(at) else choice) == choice { set |= bit }
+      bit = bit.rotate_left(1)
+    }
+  }
+
+  set
+}
+
+// Has an entry for each split that may be acceptable, in order.
+pub type Shortlist { plate_count: Size, cable_sets: List<CableSet>, attenuators: List<Decibels> }
+
+pub fn Shortlist.new(study: Study) -> Shortlist {
+  plate_count = study.fridge.plates.size
+  entries = sieve.sift(study, Survivors {}).by_split.entry_list().sorted_by(entry => entry.key)
+  var attenuators = List<Decibels>.filled(entries.size * plate_count, 0)
+  for at, entry in entries {
+    study.plans.fill_attenuators(entry.key, edit attenuators.chunk(at, plate_count))
+  }
+
+  Shortlist { plate_count, cable_sets: entries.map(entry => entry.value), attenuators }
+}
+
+pub fn Shortlist.size(self) -> Size { @cable_sets.size }
+
+pub inline fn Shortlist.split(self, entry: Size) -> [Decibels] {
+  @attenuators.chunk(entry, @plate_count)
+}
+
+// Returns false only if the plan with this entry's split and these cables is refused.
+pub inline fn Shortlist.may_accept(self, entry: Size, cables: CableSet) -> Bool {
+  (@cable_sets[entry] & cables) == cables
+}
+
+type Survivors { by_split: Map<Int, CableSet> = Map() }
+
+fn Survivors.add(edit self, plans: Plans, family: Family) {
+  cables = cable_set(plans, at => family.cables[at])
+  first = family.first % plans.split_count
+  for split in first..first + family.split_count { @by_split.get_or_insert(split, 0) |= cables }
+}
+
+Survivors is Collector {
+  fn review(self, _screen: Screen, _family: Family, _bounds: Bounds) -> Finding { :sure(:accepted) }
+
+  fn add_sure(edit self, study: Study, family: Family, verdict: Verdict) {
+    if verdict is :accepted { @add(study.plans, family) }
+  }
+
+  fn add_doubtful(edit self, study: Study, edit family: Family) { @add(study.plans, family) }
+
+  fn merge(edit self, _study: Study, take other: Survivors) {
+    for split, cables in other.by_split { @by_split.get_or_insert(split, 0) |= cables }
+  }
+}

@@ -1,0 +1,34 @@
+import ./fridge { Fridge }
+import ./samples
+
+// Checks that no acceptable plan is left out, and returns how many others are let through.
+fn check_shortlist(take fridge: Fridge) -> Int {
+  study = Study(fridge)
+  shortlist = Shortlist(study)
+  entries =
+    Map.of_pairs(List.filled_by(shortlist.size(), entry => (copy shortlist.split(entry), entry)))
+  var needless = 0
+  study.try_plans(0, study.plans.count, (_, plan, _, verdict) => {
+    cables = cable_set(study.plans, at => plan.cables[at])
+    is_listed = entries.get(plan.attenuators) is some(entry) and shortlist.may_accept(entry, cables)
+    if verdict is :accepted { expect is_listed } else if is_listed { needless += 1 }
+  })
+
+  needless
+}
+
+test "few of the example's 14,037 refused plans are listed" {
+  expect check_shortlist(samples.example()) < 500
+}
+
+test "no acceptable plan is left out" (seed: u32) { _ = check_shortlist(samples.catalogue(seed)) }
+
+test "more cables than a set has bits" {
+  var fridge = samples.simple()
+  for edit plate in fridge.plates {
+    plate.cables = List.filled(40, plate.cables[0])
+    for at, edit cable in plate.cables { cable.area *= F64(at + 1) / 10.0 }
+  }
+
+  _ = check_shortlist(fridge)
+}
