@@ -4,18 +4,22 @@
 // that product lost. The shortest digits are then the nearest multiple of 100, or else of 10, or
 // else of 1, that's within half a step of it. Close calls, and floats that are too large or small
 // for this, are left to the standard library.
+import hint
 import ./lanes { Lane, Row, width }
 
 // `write` needs this much room.
 pub const max_bytes = 32
 
+type TextSize = Int where 0 <= it < max_bytes
 type WordRow = [u64; width]
 
 // A lane's text is in its three words. Its size is 0 if it's left to the standard library.
 pub type Digits {
   values: Row = [0.0; width],
-  words: [WordRow; 3] = [[0; width]; 3],
-  sizes: WordRow = [0; width],
+  first_words: WordRow = [0; width],
+  second_words: WordRow = [0; width],
+  third_words: WordRow = [0; width],
+  sizes: [TextSize; width] = [0; width],
 }
 
 pub fn Digits.new() -> Digits { Digits {} }
@@ -94,24 +98,27 @@ pub simd fn Digits.set(edit self, values: Row) {
     point = 8 * (exponent + 1).clamp(1, 7)
     integer = front & ((u64(1) << point) - 1)
     above_one = ((integer | ((front ^ integer) <<% 8)) | ascii_zeros) ^ (u64('0' ^ '.') << point)
-    @words[0][k] = if exponent < 0 { zero_point_zeros | (front <<% up) } else { above_one }
-    @words[1][k] = (middle >> down) | ((last <<% 8) <<% up) | ascii_zeros
-    @words[2][k] = (last >> down) | ascii_zeros
+    @first_words[k] = if exponent < 0 { zero_point_zeros | (front <<% up) } else { above_one }
+    @second_words[k] = (middle >> down) | ((last <<% 8) <<% up) | ascii_zeros
+    @third_words[k] = (last >> down) | ascii_zeros
     has_fraction = 16 - unused > exponent
-    @sizes[k] = if is_sure & has_fraction { u64(start + 16 - unused) } else { 0 }
+    @sizes[k] = if is_sure & has_fraction { start + 16 - unused } else { 0 }
   }
 }
 
 // Writes one lane's text at the start of `out`, and returns its size. The rest is overwritten too.
-pub inline fn Digits.write(self, k: Lane, edit out: [u8]) -> Size {
+pub inline fn Digits.write(self, k: Lane, edit out: [u8]) -> TextSize {
   require out.size == max_bytes
 
   if @sizes[k] == 0 { return write_slowly(@values[k], edit out) }
-  for at in 0..3 { out.store_le64(8 * at, @words[at][k]) }
-  Size(@sizes[k])
+  out.store_le64(0, @first_words[k])
+  out.store_le64(8, @second_words[k])
+  out.store_le64(16, @third_words[k])
+  @sizes[k]
 }
 
-fn write_slowly(x: F64, edit out: [u8]) -> Size {
+fn write_slowly(x: F64, edit out: [u8]) -> TextSize {
+  hint.no_inline()
   text = "{x}"
   out[..text.size].copy_from(text)
   text.size

@@ -68,8 +68,9 @@ pub type Batch {
   lines: Row = zeros,
   room_heat: Row = zeros,
   status: IntRow = [running; width],
-  photons: Row = zeros,
-  strain: Row = zeros,
+  // These, and the temperatures, mean something only in a lane that has settled.
+  pub readonly photons: Row = zeros,
+  pub readonly strain: Row = zeros,
 }
 
 // Gives the very outcomes that the plain solver does.
@@ -107,7 +108,13 @@ pub inline fn Batch.push(
   require not @is_full()
 
   @load_cables(@count, tables, cable, lines)
-  @load_attenuators(@count, attenuators)
+  @push_attenuators(attenuators)
+}
+
+// Puts a plan in the next lane, with the cables and lines that the lane last had.
+pub inline fn Batch.push_attenuators(edit self, attenuators: [Decibels]) {
+  k: Lane = @count
+  for at, decibels in attenuators { @plates[at].passed[k] = attenuator.share_passed(decibels) }
   @count += 1
 }
 
@@ -140,9 +147,7 @@ inline fn Batch.load_cables(
   }
 }
 
-inline fn Batch.load_attenuators(edit self, k: Lane, attenuators: [Decibels]) {
-  for at, decibels in attenuators { @plates[at].passed[k] = attenuator.share_passed(decibels) }
-}
+pub inline fn Batch.kelvin(self, at: Size) -> read Row { @plates[at].kelvin }
 
 // Gives the very outcome that the plain solver does.
 pub fn Batch.unload(self, k: Lane, edit outcome: Outcome) {
