@@ -69,15 +69,18 @@ inline fn shortest(x: F64) -> Shortest {
 // Returns a whole number below 2^32, as it lies in the low bits of its sum with 2^52.
 inline fn whole(x: F64) -> u64 { (x + 4_503_599_627_370_496.0).bits() & 0xffff_ffff }
 
-// Spreads a number below 10^8 over eight bytes, with its first digit in the lowest. Each product
-// divides several fields of the word at once.
-inline fn spread(number: u64) -> u64 {
-  high = (number *% 109_951_163) >> 40
-  fours = high | ((number -% high *% 10_000) <<% 32)
-  hundreds = ((fours *% 10_486) >> 20) & 0x0000_007f_0000_007f
-  twos = hundreds | ((fours -% hundreds *% 100) <<% 16)
-  tens = ((twos *% 103) >> 10) & 0x000f_000f_000f_000f
-  tens | ((twos -% tens *% 10) <<% 8)
+// Turns a number below 10^4 into the one with the same digits in base 256. These three decimal
+// fractions all round up as floats, so the quotients are exact.
+inline fn four_bytes(number: F64) -> u64 {
+  (tens, hundreds, thousands) =
+    ((number * 0.1).floor(), (number * 0.01).floor(), (number * 0.001).floor())
+  whole(thousands.mul_add(256.0, hundreds).mul_add(256.0, tens).mul_add(246.0, number))
+}
+
+// Spreads a number below 10^8 over eight bytes, with its first digit in the lowest.
+inline fn spread(number: F64) -> u64 {
+  high = (number * 1e-4).floor()
+  ((four_bytes(high) << 32) | four_bytes(high.mul_add(-1e4, number))).swap_bytes()
 }
 
 const ascii_zeros: u64 = 0x3030_3030_3030_3030
@@ -88,7 +91,7 @@ pub simd fn Digits.set(edit self, values: Row) {
   for k in 0..width {
     Shortest { upper, lower, exponent, is_sure } = shortest(values[k])
     leading = ((upper + 0.5) * 1e-8).floor()
-    (middle, last) = (spread(whole(leading.mul_add(-1e8, upper))), spread(whole(lower)))
+    (middle, last) = (spread(leading.mul_add(-1e8, upper)), spread(lower))
     unused = (if last == 0 { 64 + middle.leading_zeros() } else { last.leading_zeros() }) >> 3
 
     // The second digit goes at byte `start`, unless it comes before the point.

@@ -1,4 +1,5 @@
 // Solves a run of shortlisted plans in lanes, and writes the acceptable ones as lines of CSV.
+import hint
 import ./balance { Outcome }
 import ./digits { Digits }
 import ./fridge { Fridge, max_decibels }
@@ -7,23 +8,29 @@ import ./shortlist { Shortlist }
 import ./study { Study }
 import ./verdict
 
-// Fields are copied in whole blocks, and the next field overwrites the padding.
-const block = 32
+// Each field is copied as a block of a fixed size, and the next one overwrites what it doesn't use.
+const name_block = 32
+const decibel_block = 8
+const plate_room = name_block + decibel_block + digits.max_bytes
 
-// A cable's name between its commas, padded to whole blocks.
-data Name { size: Size, padded: List<u8> }
+type NameSize = Int where 0 <= it <= name_block
+type DecibelSize = Int where 0 <= it <= decibel_block
 
-fn Name.new(name: Str) -> Name {
-  var padded = ",{name},".into_bytes()
-  size = padded.size
-  padded.grow_to(size.round_up(block), 0)
-  Name { size, padded }
+// A cable's name between its commas. Its size is 0 if it doesn't fit.
+data ShortName { bytes: [u8; name_block] = [0; name_block], size: NameSize = 0 }
+
+fn ShortName.new(name: Str) -> ShortName {
+  var short = ShortName {}
+  text = ",{name},"
+  short.size = NameSize.of(text.size) else return short
+  short.bytes[..text.size].copy_from(text)
+  short
 }
 
 // Each number of decibels with a comma after it, as a word of text and its size.
-const decibel_fields: List<(u64, u8)> = List.filled_by(max_decibels + 1, decibels => {
+const decibel_fields: List<(u64, DecibelSize)> = List.filled_by(max_decibels + 1, decibels => {
   text = "{decibels},"
-  (text.bytes.load_le64_padded(), u8(text.size))
+  (text.bytes.load_le64_padded(), DecibelSize(text.size))
 })
 
 // What all the sheets read. The *candidates* pair each cabling with each entry of the shortlist.
@@ -32,15 +39,16 @@ pub type Source {
   shortlist: Shortlist,
   pub readonly candidate_count: Int,
   // For each plate, the names of its choices of cable.
-  names: List<List<Name>>,
+  names: List<List<ShortName>>,
   // The most that writing one line can touch.
   line_room: Size,
 }
 
 pub fn Source.new(study: Study) -> Source {
   (plans, listed) = (study.plans, Shortlist(study))
-  names = study.fridge.plates.map(plate => plate.cables.map(cable => Name(cable.name)))
-  longest_names = names.sum(choices => choices.map(name => name.padded.size).max() else 0)
+  names = study.fridge.plates.map(plate => plate.cables.map(cable => ShortName(cable.name)))
+  longest_names =
+    study.fridge.plates.sum(plate => plate.cables.map(cable => cable.name.size).max() else 0)
   Source {
     study,
     candidate_count: if plans.count == 0 {
@@ -49,33 +57,37 @@ pub fn Source.new(study: Study) -> Source {
       plans.count / plans.split_count * listed.size()
     },
     shortlist: listed,
-    line_room: longest_names + (names.size + 2) * (digits.max_bytes + 8),
+    line_room: longest_names + (names.size + 2) * plate_room,
     names,
   }
 }
 
-// The lines are the first `size` of the bytes. For each lane of the batch, the sheet has its entry
-// in the shortlist, the number of its cabling, and a choice for each plate in `cables`.
+// One plate's fields, for each lane.
+type Column {
+  cables: [Size; width] = [0; width],
+  names: [ShortName; width] = [ShortName {}; width],
+  kelvin: Digits = Digits(),
+}
+
+// The lines are the first `size` of the bytes.
 pub type Sheet {
   bytes: List<u8> = [],
   size: Size = 0,
   batch: Batch,
+  // For each lane, its entry in the shortlist and the number of its cabling.
   entries: [Size; width] = [0; width],
   cablings: [Int?; width] = [none; width],
-  cables: List<Size>,
   outcome: Outcome,
   photons: Digits = Digits(),
   strain: Digits = Digits(),
-  kelvin: List<Digits>,
+  columns: List<Column>,
 }
 
 pub fn Sheet.new(source: Source) -> Sheet {
-  plate_count = source.names.size
   Sheet {
     batch: Batch(source.study.tables),
-    cables: List.filled(width * plate_count, 0),
-    outcome: Outcome.blank(plate_count),
-    kelvin: List.filled(plate_count, Digits()),
+    outcome: Outcome.blank(source.names.size),
+    columns: List.filled(source.names.size, Column {}),
   }
 }
 
@@ -86,7 +98,9 @@ pub fn Sheet.fill(edit self, source: Source, first: Int, end: Int) {
   (study, listed) = (source.study, source.shortlist)
   var cables = List<Size>.filled(source.names.size, 0)
   @size = 0
-  @bytes.grow_to((end - first) * source.line_room, 0)
+
+  // Only the part that lines reach is ever touched.
+  @bytes.reserve_exact(max((end - first) * source.line_room - @bytes.size, 0))
   for cabling in first / listed.size()..end.ceil_div(listed.size()) {
     study.plans.fill_cables(cabling * study.plans.split_count, edit cables)
     cable_set = shortlist.cable_set(study.plans, at => cables[at])
@@ -99,7 +113,10 @@ pub fn Sheet.fill(edit self, source: Source, first: Int, end: Int) {
         @batch.push_attenuators(listed.split(entry))
       } else {
         @cablings[k] = cabling
-        @cables.chunk(k, cables.size).copy_from(cables)
+        for at, edit column in @columns {
+          (column.cables[k], column.names[k]) = (cables[at], source.names[at][cables[at]])
+        }
+
         @batch.push(study.tables, at => cables[at], listed.split(entry), study.fridge.lines)
       }
 
@@ -115,7 +132,8 @@ simd fn Sheet.write_batch(edit self, source: Source) {
   @batch.settle(study.tables, study.method.max_sweeps)
   @photons.set(@batch.photons)
   @strain.set(@batch.strain)
-  for at, edit column in @kelvin { column.set(@batch.kelvin(at)) }
+  for at, edit column in @columns { column.kelvin.set(@batch.kelvin(at)) }
+  @bytes.grow_to(@size + @batch.count * source.line_room, 0)
   for k in 0..@batch.count {
     @batch.unload(k, edit @outcome)
     if verdict.judge(study.fridge, @outcome) is :accepted { @write_line(source, k) }
@@ -130,20 +148,28 @@ inline fn Sheet.write_line(edit self, source: Source, k: Lane) {
   out[end] = ','
   end += 1
   end += @strain.write(k, edit out[end..end + digits.max_bytes])
-  cables = @cables.chunk(k, source.names.size)
-  for at, decibels in source.shortlist.split(@entries[k]) {
-    name = source.names[at][cables[at]]
-    for from in 0..name.size by block {
-      out[end + from..end + from + block].copy_from(name.padded[from..from + block])
+  split = source.shortlist.split(@entries[k])[..@columns.size]
+  for at, column in @columns {
+    name = column.names[k]
+    if name.size == 0 {
+      end += write_long_name(source.study.fridge, at, column.cables[k], edit out[end..])
     }
 
-    end += name.size
-    (word, size) = decibel_fields[decibels]
-    out.store_le64(end, word)
-    end += size
-    end += @kelvin[at].write(k, edit out[end..end + digits.max_bytes])
+    edit room = out[end..end + plate_room]
+    (word, word_size) = decibel_fields[split[at]]
+    room[..name_block].copy_from(name.bytes)
+    room.store_le64(name.size, word)
+    start = name.size + word_size
+    end += start + column.kelvin.write(k, edit room[start..start + digits.max_bytes])
   }
 
   out[end] = '\n'
   @size += end + 1
+}
+
+fn write_long_name(fridge: Fridge, at: Size, cable: Size, edit out: [u8]) -> Size {
+  hint.no_inline()
+  text = ",{fridge.plates[at].cables[cable].name},"
+  out[..text.size].copy_from(text)
+  text.size
 }
