@@ -64,8 +64,8 @@ pub inline fn Family.each_part(edit self, plans: Plans, choice: Choice, visit: f
       for decibels in level.attenuators {
         ways = Int(level.ways_with(decibels, left))
         if ways == 0 { continue }
-        @attenuators.push(decibels)
-        (@left, @split_count) = (left - decibels, ways)
+        @left = left
+        @add_attenuator(plans, decibels)
         @finish_only_split(plans)
         visit(edit self)
         @attenuators.truncate(at)
@@ -88,12 +88,17 @@ pub inline fn Family.each_part(edit self, plans: Plans, choice: Choice, visit: f
   (@first, @left, @split_count, @cabling_count) = (first, left, split_count, cabling_count)
 }
 
+inline fn Family.add_attenuator(edit self, plans: Plans, decibels: Decibels) {
+  @split_count = Int(plans.levels[@attenuators.size].ways_with(decibels, @left))
+  @attenuators.push(decibels)
+  @left -= decibels
+}
+
 fn Family.finish_only_split(edit self, plans: Plans) {
   if @split_count > 1 { return }
   for level in plans.levels[@attenuators.size..] {
     (decibels, _) = level.choose(@left, 0)
-    @attenuators.push(decibels)
-    @left -= decibels
+    @add_attenuator(plans, decibels)
   }
 }
 
@@ -104,4 +109,42 @@ pub fn Family.each_small_part(edit self, plans: Plans, size: Int, visit: fn(Fami
   } else {
     visit(self)
   }
+}
+
+// A family in a few bytes. `open_spans` has a bit for each span with several choices of cable.
+// There are fewer than 63 of those, or there would be too many plans.
+pub type PackedFamily {
+  pub readonly size: Int,
+  first: Int,
+  attenuator_count: Size,
+  open_spans: u64,
+}
+
+pub fn Family.pack(self, plans: Plans) -> PackedFamily {
+  var open_spans: u64 = 0
+  for at, level in reverse plans.levels {
+    if level.cables > 1 { open_spans = 2 * open_spans + u64(Int(@is_open(:cable(at)))) }
+  }
+
+  PackedFamily { size: @size(), first: @first, attenuator_count: @attenuators.size, open_spans }
+}
+
+pub fn PackedFamily.unpack(self, plans: Plans) -> Family {
+  plan = plans.get(@first)
+  var family = Family { ..Family(plans), first: @first }, open_spans = @open_spans
+  for at, level in plans.levels {
+    if level.cables == 1 { continue }
+    if open_spans % 2 == 0 {
+      family.cables[at] = plan.cables[at]
+      family.cabling_count /= level.cables
+    }
+
+    open_spans /= 2
+  }
+
+  for at in family.attenuators.size..@attenuator_count {
+    family.add_attenuator(plans, plan.attenuators[at])
+  }
+
+  family
 }

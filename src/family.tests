@@ -6,6 +6,7 @@ import ./samples
 fn members(edit family: Family, plans: Plans, edit rng: Rng) -> List<Int> {
   choices = List.filled_by(plans.levels.size, at => Choice.cable(at)) + [Choice.attenuator]
   open = choices.filter(choice => family.is_open(choice))
+  expect family.pack(plans).unpack(plans) == family
   var numbers = List<Int>()
   if rng.choice(open) is some(choice) {
     before = copy family

@@ -1,9 +1,9 @@
 // The plans that the screen can't refuse, arranged so that they can be solved in order.
-import ./family { Family }
+import ./family { Choice, Family }
 import ./fridge { Decibels }
 import ./plans { Plans }
-import ./screen { Bounds, Finding, Screen }
-import ./sieve { Collector }
+import ./screen { Bounds, Screen }
+import ./sieve { Collector, Sieve }
 import ./study { Study }
 import ./verdict { Verdict }
 
@@ -29,7 +29,7 @@ pub type Shortlist { plate_count: Size, cable_sets: List<CableSet>, attenuators:
 
 pub fn Shortlist.new(study: Study) -> Shortlist {
   plate_count = study.fridge.plates.size
-  entries = sieve.sift(study, Survivors {}).by_split.entry_list().sorted_by(entry => entry.key)
+  entries = Sieve(study).sift_all(Survivors {}).by_split.entry_list().sorted_by(entry => entry.key)
   var attenuators = List<Decibels>.filled(entries.size * plate_count, 0)
   for at, entry in entries {
     study.plans.fill_attenuators(entry.key, edit attenuators.chunk(at, plate_count))
@@ -58,11 +58,18 @@ fn Survivors.add(edit self, plans: Plans, family: Family) {
 }
 
 Survivors is Collector {
-  fn review(self, _screen: Screen, _family: Family, _bounds: Bounds) -> Finding { :sure(:accepted) }
-
-  fn add_sure(edit self, study: Study, family: Family, verdict: Verdict) {
-    if verdict is :accepted { @add(study.plans, family) }
+  fn add_accepted(
+    edit self,
+    sifter: Sieve,
+    _screen: Screen,
+    edit family: Family,
+    _bounds: Bounds,
+  ) -> Choice? {
+    @add(sifter.study.plans, family)
+    none
   }
+
+  fn add_refused(edit self, _family: Family, _verdict: Verdict) {}
 
   fn add_doubtful(edit self, study: Study, edit family: Family) { @add(study.plans, family) }
 

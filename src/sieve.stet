@@ -1,75 +1,96 @@
 // Divides the plans into families, until the screen is sure of each or it's worth solving.
 import parallel
-import ./family { Family }
-import ./screen { Bounds, Finding, Screen }
+import ./family { Choice, Family, PackedFamily }
+import ./screen { Bounds, Screen }
 import ./study { Study }
 import ./verdict { Verdict }
 
-// Every plan reaches a collector once, in a family that's either sure or doubtful.
+// Every plan reaches a collector once, in a family that it adds in one of three ways.
 pub trait Collector {
-  // Every plan in `family` is acceptable. Returns a doubt if that isn't all that's wanted of them.
-  review(self, screen: Screen, family: Family, bounds: Bounds) -> Finding
-  add_sure(edit self, study: Study, family: Family, verdict: Verdict)
+  // This may instead return a choice, to have the family divided by it and be offered the parts.
+  add_accepted(
+    edit self,
+    sieve: Sieve,
+    screen: Screen,
+    edit family: Family,
+    bounds: Bounds,
+  ) -> Choice?
 
-  // This may divide the family, but has to leave it as it was.
+  add_refused(edit self, family: Family, verdict: Verdict)
   add_doubtful(edit self, study: Study, edit family: Family)
   merge(edit self, study: Study, take other: Self)
 }
 
 // Solving this many plans takes about as long as dividing them and bounding the parts.
-const few_plans = 4
+pub const few_plans = 4
 
 // The cores take portions of the plans, unless there are too few to be worth starting a thread for.
 const portion_count = 16
 const min_portion = 20_000
 
-pub fn sift<C: Collector + Copy + Owned>(study: Study, empty: C) -> C {
-  plans = study.plans
-  if plans.count == 0 { return empty }
-  var all = Family(plans), portions = List<Family>()
-  all.each_small_part(
-    plans,
-    max(plans.count / portion_count, min_portion),
-    part => portions.push(part),
-  )
-  any_screen = Screen.of(study.fridge, study.tables, study.method.max_sweeps)
+// Without a screen, every plan is doubtful.
+pub type Sieve { pub readonly study: read Study, screen: Screen? }
+
+pub fn Sieve.new(study: Study) -> Sieve {
+  Sieve { study, screen: Screen.of(study.fridge, study.tables, study.method.max_sweeps) }
+}
+
+// Sifts all the plans on all cores, each of which begins with a copy of `empty`.
+pub fn Sieve.sift_all<C: Collector + Copy + Owned>(self, empty: C) -> C {
+  plans = @study.plans
+  if plans.count == 0 { empty } else { @sift_each([Family(plans).pack(plans)], empty) }
+}
+
+// The same, for only these families.
+pub fn Sieve.sift_each<C: Collector + Copy + Owned>(self, families: [PackedFamily], empty: C) -> C {
+  plans = @study.plans
+  portion_size = max(plans.count / portion_count, min_portion)
+  var portions = List<PackedFamily>()
+  for packed in families {
+    if packed.size <= portion_size {
+      portions.push(packed)
+      continue
+    }
+
+    var family = packed.unpack(plans)
+    family.each_small_part(plans, portion_size, part => portions.push(part.pack(plans)))
+  }
+
   parallel.fold(
     portions.size,
-    portion_count,
+    4 * portion_count,
     empty,
-    (edit collector, at) => {
-      var portion = copy portions[at]
-      if any_screen is some(screen) {
-        var stack: List<Bounds> = [screen.bounds(portion)]
-        sift_family(study, screen, edit portion, edit stack, 0, edit collector)
-      } else {
-        collector.add_doubtful(study, edit portion)
-      }
-    },
-    (edit whole, take part) => whole.merge(study, part),
+    (edit collector, at) => @sift(portions[at], edit collector),
+    (edit whole, take part) => whole.merge(@study, part),
   )
 }
 
+pub fn Sieve.sift<C: Collector>(self, packed: PackedFamily, edit collector: C) {
+  var family = packed.unpack(@study.plans)
+  screen = @screen else return collector.add_doubtful(@study, edit family)
+  var stack: List<Bounds> = [screen.bounds(family)]
+  @sift_family(screen, edit family, edit stack, 0, edit collector)
+}
+
 // The family's bounds are `stack[depth]`, and those after them are scratch space.
-fn sift_family<C: Collector>(
-  study: Study,
+fn Sieve.sift_family<C: Collector>(
+  self,
   screen: Screen,
   edit family: Family,
   edit stack: List<Bounds>,
   depth: Size,
   edit collector: C,
 ) {
-  var finding = screen.judge(family, stack[depth])
-  if finding is :sure(:accepted) { finding = collector.review(screen, family, stack[depth]) }
-  match finding {
-    :sure(verdict) => collector.add_sure(study, family, verdict)
-    :doubt(some(choice)) if family.size() > few_plans => {
-      if stack.size == depth + 1 { stack.push(stack[depth]) }
-      family.each_part(study.plans, choice, (edit part) => {
-        screen.narrow(stack[depth], choice, part, edit stack[depth + 1])
-        sift_family(study, screen, edit part, edit stack, depth + 1, edit collector)
-      })
-    }
-    :doubt(_) => collector.add_doubtful(study, edit family)
+  choice = match screen.judge(family, stack[depth]) {
+    :sure(:accepted) => collector.add_accepted(self, screen, edit family, stack[depth]) else return
+    :sure(verdict) => return collector.add_refused(family, verdict)
+    :doubt(some(next)) if family.size() > few_plans => next
+    :doubt(_) => return collector.add_doubtful(@study, edit family)
   }
+
+  if stack.size == depth + 1 { stack.push(stack[depth]) }
+  family.each_part(@study.plans, choice, (edit part) => {
+    screen.narrow(stack[depth], choice, part, edit stack[depth + 1])
+    @sift_family(screen, edit part, edit stack, depth + 1, edit collector)
+  })
 }

@@ -1,10 +1,10 @@
 // Counts the verdicts on all the plans, and keeps the best plans.
 import parallel
 import ./balance { Outcome }
-import ./family { Family }
+import ./family { Choice, Family, PackedFamily }
 import ./lanes { Batch }
-import ./screen { Bounds, Finding, Screen }
-import ./sieve { Collector }
+import ./screen { Bounds, Screen }
+import ./sieve { Collector, Sieve }
 import ./study { Study }
 import ./verdict { Verdict }
 
@@ -34,6 +34,10 @@ type Tally {
   best: Heap<Score> = Heap(),
 }
 
+fn Tally.add_count(edit self, judged: Verdict, count: Int) {
+  @counts.get_or_insert(judged, 0) += count
+}
+
 fn Tally.add(edit self, number: Int, outcome: Outcome, judged: Verdict) {
   @counts.increment(judged)
   if judged is :accepted { @offer(score(@ranking, outcome, number)) }
@@ -47,64 +51,139 @@ fn Tally.offer(edit self, candidate: Score) {
   }
 }
 
-// Returns false if no plan whose first measure is `least` or more can be among the best.
-fn Tally.has_room_for(self, least: F64) -> Bool {
-  @best.size < @top or (@best.peek() is some(worst) and least <= worst.first)
+// A plan whose first measure is above this can't be among the best.
+fn Tally.cutoff(self) -> F64 {
+  if @best.size < @top { F64.infinity() } else { @best.peek()?.first else -F64.infinity() }
 }
 
 fn Tally.merge(edit self, other: Tally) {
-  for judged, count in other.counts { @counts.get_or_insert(judged, 0) += count }
+  for judged, count in other.counts { @add_count(judged, count) }
   for candidate in other.best.unordered() { @offer(candidate) }
 }
 
+// An acceptable family, in which no plan's first measure is below `least`.
+data Contender { least: F64, family: PackedFamily }
+
+const max_contenders = 128
+
 // Counts whole families where it can, and solves the plans that are in doubt or may be among the
-// best. Those wait in the batch until it's full, and `numbers` says which is in each lane.
-type Search { tally: Tally, batch: Batch, numbers: [Int; lanes.width] = [0; lanes.width] }
+// best. A family that may have some of the best is set aside as a contender, since most of them
+// needn't be divided once the most promising ones have been.
+type Search {
+  tally: Tally,
+  contenders: List<Contender> = [],
+  may_set_aside: Bool = true,
+  // Other searches have found enough plans whose first measure is no more than this.
+  known_cutoff: F64 = F64.infinity(),
+  // Plans wait in the batch until it's full, and `numbers` says which is in each lane.
+  batch: Batch? = none,
+  numbers: [Int; lanes.width] = [0; lanes.width],
+}
 
 fn Search.solve_waiting(edit self, study: Study) {
-  if @batch.count == 0 { return }
+  edit batch = @batch else return
+  if batch.count == 0 { return }
   var outcome = Outcome.blank(study.fridge.plates.size)
-  @batch.settle(study.tables, study.method.max_sweeps)
-  for k in 0..@batch.count {
-    @batch.unload(k, edit outcome)
+  batch.settle(study.tables, study.method.max_sweeps)
+  for k in 0..batch.count {
+    batch.unload(k, edit outcome)
     @tally.add(@numbers[k], outcome, verdict.judge(study.fridge, outcome))
   }
 
-  @batch.clear()
+  batch.clear()
+}
+
+fn Search.cutoff(self) -> F64 { min(@known_cutoff, @tally.cutoff()) }
+
+// Counts the contenders that have been beaten, and puts the most promising of the rest last.
+fn Search.sort_contenders(edit self) {
+  cutoff = @cutoff()
+  for contender in @contenders {
+    if contender.least > cutoff { @tally.add_count(:accepted, contender.family.size) }
+  }
+
+  @contenders.retain(contender => not (contender.least > cutoff))
+  @contenders.sort_by(contender => -contender.least)
+}
+
+// Divides the most promising contenders to the end, until no more than `count` are left unbeaten.
+fn Search.thin_out(edit self, sifter: Sieve, count: Int) {
+  @sort_contenders()
+  @may_set_aside = false
+  while @contenders.size > count and @contenders.pop() is some(best) {
+    sifter.sift(best.family, edit self)
+    @solve_waiting(sifter.study)
+    @sort_contenders()
+  }
+
+  @may_set_aside = true
 }
 
 Search is Collector {
-  fn review(self, screen: Screen, family: Family, bounds: Bounds) -> Finding {
-    match @tally.ranking {
-      :noise if @tally.has_room_for(screen.least_photons(family, bounds)) =>
-        :doubt(screen.choice_for_noise(family, bounds))
-      :heat if @tally.has_room_for(screen.least_strain(bounds)) =>
-        :doubt(screen.choice_for_strain(family, bounds))
-      :noise | :heat => :sure(:accepted)
+  fn add_accepted(
+    edit self,
+    sifter: Sieve,
+    screen: Screen,
+    edit family: Family,
+    bounds: Bounds,
+  ) -> Choice? {
+    least = match @tally.ranking {
+      :noise => screen.least_photons(family, bounds)
+      :heat => screen.least_strain(bounds)
     }
+
+    if least > @cutoff() {
+      @tally.add_count(:accepted, family.size())
+    } else if family.size() <= sieve.few_plans {
+      @add_doubtful(sifter.study, edit family)
+    } else if @may_set_aside {
+      @contenders.push(Contender { least, family: family.pack(sifter.study.plans) })
+      if @contenders.size >= max_contenders { @thin_out(sifter, max_contenders / 2) }
+    } else {
+      return match @tally.ranking {
+        :noise => screen.choice_for_noise(family, bounds)
+        :heat => screen.choice_for_strain(family, bounds)
+      }
+    }
+
+    none
   }
 
-  fn add_sure(edit self, _study: Study, family: Family, judged: Verdict) {
-    @tally.counts.get_or_insert(judged, 0) += family.size()
+  fn add_refused(edit self, family: Family, judged: Verdict) {
+    @tally.add_count(judged, family.size())
   }
 
   fn add_doubtful(edit self, study: Study, edit family: Family) {
     family.each_small_part(study.plans, 1, plan => {
-      @numbers[@batch.count] = plan.first
-      @batch.push(study.tables, at => plan.cable(at), plan.attenuators, study.fridge.lines)
-      if @batch.is_full() { @solve_waiting(study) }
+      if @batch is none { @batch = Batch(study.tables) }
+      edit batch = @batch else panic("it was just made")
+      @numbers[batch.count] = plan.first
+      batch.push(study.tables, at => plan.cable(at), plan.attenuators, study.fridge.lines)
+      if batch.is_full() { @solve_waiting(study) }
     })
   }
 
   fn merge(edit self, study: Study, take other: Search) {
     other.solve_waiting(study)
     @tally.merge(other.tally)
+    @contenders.append(other.contenders)
   }
 }
 
+// One core divides this many of the last contenders, for a cutoff that all of them can start from.
+const first_contenders = 4
+
 fn sifted_tally(study: Study, empty: Tally) -> Tally {
-  var search = sieve.sift(study, Search { tally: empty, batch: Batch(study.tables) })
+  sifter = Sieve(study)
+  var search = sifter.sift_all(Search { tally: empty })
   search.solve_waiting(study)
+  search.sort_contenders()
+  search.thin_out(sifter, search.contenders.size - first_contenders)
+  closing = Search { tally: empty, may_set_aside: false, known_cutoff: search.cutoff() }
+  search.merge(
+    study,
+    sifter.sift_each(search.contenders.map(contender => contender.family), closing),
+  )
   search.tally
 }
 
