@@ -53,7 +53,8 @@ fn combined(a: Piece, b: Piece, pick: fn(F64, F64) -> F64) -> Piece {
 data StageExtremes {
   above: Envelope,
   below: Envelope,
-  // The most that the attenuators below this plate can add up to.
+  // The plate's largest attenuator, and the most that those below it can add up to.
+  most_here: Decibels,
   most_below: Int,
 }
 
@@ -81,13 +82,18 @@ pub fn Extremes.of(fridge: Fridge, tables: Tables) -> Extremes? {
       StageExtremes {
         above: Envelope(stage.above, stage.cells.size),
         below: Envelope(stage.below, stage.cells.size),
+        most_here: fridge.plates[at].attenuators.max() else 0,
         most_below: fridge.plates[at + 1..].sum(plate => Int(plate.attenuators.max() else 0)),
       }
     }),
   }
 }
 
-// Of `left` decibels, returns the most that can go below plate `at`.
+// Of `left` decibels, these return the most that can go at plate `at`, and below it.
+pub inline fn Extremes.most_here(self, at: Size, left: Decibels) -> Decibels {
+  min(left, @stages[at].most_here)
+}
+
 pub inline fn Extremes.most_below(self, at: Size, left: Decibels) -> Decibels {
   min(left, @stages[at].most_below)
 }
@@ -112,13 +118,23 @@ pub fn Extremes.whole_curves(self, tables: Tables, family: Family) -> List<Plate
   plates
 }
 
-// Goes down the stack once, and narrows bounds that hold for `family` or a family that includes it.
-pub fn Extremes.narrow(self, tables: Tables, family: Family, edit plates: [PlateBounds]) {
-  require plates.size == tables.stages.size
+// Goes down the stack once from plate `first`, and narrows bounds that hold for `family` or a
+// family that includes it.
+pub fn Extremes.narrow(
+  self,
+  tables: Tables,
+  family: Family,
+  first: Size,
+  edit plates: [PlateBounds],
+) {
+  require plates.size == tables.stages.size, first <= family.attenuators.size
 
   // The signal that passes the chosen attenuators, and the most that enters the next plate.
-  var signal = tables.signal, entering = signal
-  for at, stage in tables.stages {
+  var signal = tables.signal
+  for decibels in family.attenuators[..first] { signal *= attenuator.share_passed(decibels) }
+  var entering = signal
+  for at in first..plates.size {
+    stage = tables.stages[at]
     from_above = @from_above(tables, family, plates, at)
     from_below = plates.get(at + 1)?.heat_above else nothing
     edit plate = plates[at]

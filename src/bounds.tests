@@ -9,11 +9,12 @@ test "a plan settles within the bounds of every family that it's in" (seed: u32,
     (plans, tables) = (Plans(fridge), Tables(fridge))
     extremes = Extremes.of(fridge, tables) else panic("these fridges aren't extreme")
     families = samples.lineage(plans, path)
-    outcome = plain.solve(tables, plans.get(families[families.size - 1].first), fridge.lines, 1000)
+    outcome =
+      plain.solve(tables, plans.get(families[families.size - 1].0.first), fridge.lines, 1000)
     if outcome.ending is not :settled { continue }
-    var plates = extremes.whole_curves(tables, families[0])
-    for family in families {
-      for _ in 0..3 { extremes.narrow(tables, family, edit plates) }
+    var plates = extremes.whole_curves(tables, families[0].0)
+    for (family, _) in families {
+      for _ in 0..3 { extremes.narrow(tables, family, 0, edit plates) }
       for at, plate in plates {
         expect plate.kelvin.has(outcome.kelvin[at])
         expect plate.heat.has(fridge.plates[at].cooling.value_at(outcome.kelvin[at]))
@@ -27,7 +28,7 @@ test "the bounds on one plan close in on it" {
   (family, tables) = (Family(Plans(fridge)), Tables(fridge))
   extremes = Extremes.of(fridge, tables) else panic("the simple fridge isn't extreme")
   var plates = extremes.whole_curves(tables, family)
-  for _ in 0..20 { extremes.narrow(tables, family, edit plates) }
+  for _ in 0..20 { extremes.narrow(tables, family, 0, edit plates) }
 
   // plain.tests works these out by hand.
   expect plates[0].kelvin.has(6520.0 / 131.0) and plates[1].kelvin.has(950.0 / 131.0)

@@ -142,14 +142,15 @@ fn generated_cable(edit rng: Rng, name: Str) -> Cable {
 }
 
 // Makes the choices in a random order, and returns each family on the way from all the plans to
-// one.
-pub fn lineage(plans: Plans, seed: u32) -> List<Family> {
-  var rng = random.new(seed), family = Family(plans), families = List<Family>()
+// one, with the choice that's made next.
+pub fn lineage(plans: Plans, seed: u32) -> List<(Family, Choice?)> {
+  var rng = random.new(seed), family = Family(plans), families = List<(Family, Choice?)>()
   choices = List.filled_by(plans.levels.size, at => Choice.cable(at)) + [Choice.attenuator]
   loop {
-    families.push(family)
     open = choices.filter(choice => family.is_open(choice))
-    next = rng.choice(open) else return families
+    chosen: Choice? = rng.choice(open)
+    families.push((family, chosen))
+    next = chosen else return families
     var parts = List<Family>()
     family.each_part(plans, next, (edit part) => parts.push(part))
     family = copy parts[rng.below(parts.size)]

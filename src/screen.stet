@@ -1,35 +1,82 @@
 // Gives a whole family of plans the solvers' verdict, wherever its bounds leave no doubt of it.
 import ./attenuator
-import ./bounds { Extremes, PlateBounds }
+import ./bounds { Extremes, PlateBounds, Range }
 import ./family { Choice, Family }
 import ./fridge { Fridge }
 import ./margins
+import ./plans { Plans }
 import ./tables { Tables }
 import ./verdict { Verdict }
 
-pub type Screen { fridge: read Fridge, tables: read Tables, max_sweeps: Size, extremes: Extremes }
-
-// Returns none if the fridge is too extreme to bound.
-pub fn Screen.of(fridge: Fridge, tables: Tables, max_sweeps: Size) -> Screen? {
-  Screen { fridge, tables, max_sweeps, extremes: try Extremes.of(fridge, tables) }
+pub type Screen {
+  fridge: read Fridge,
+  tables: read Tables,
+  max_sweeps: Size,
+  extremes: Extremes,
+  // What's known of all the plans.
+  widest: List<PlateBounds>,
+  do_all_end: Bool = false,
 }
 
-// What's known of every plan in a family.
-pub type Bounds { plates: List<PlateBounds>, is_sure_to_end: Bool }
+// Returns none if there are no plans, or the fridge is too extreme to bound.
+pub fn Screen.of(fridge: Fridge, tables: Tables, plans: Plans, max_sweeps: Size) -> Screen? {
+  if plans.count == 0 { return none }
+  all = Family(plans)
+  extremes = try Extremes.of(fridge, tables)
+  var screen = Screen {
+    fridge,
+    tables,
+    max_sweeps,
+    widest: extremes.whole_curves(tables, all),
+    extremes,
+  }
+
+  known = screen.bounds(all)
+  (screen.widest, screen.do_all_end) = (known.plates, known.is_sure_to_end)
+  screen
+}
+
+// What's known of every plan in a family. The plates above `first` have the bounds of the family
+// that it was divided from, and `photons` is the noise that comes down from them.
+pub type Bounds { plates: List<PlateBounds>, first: Size, photons: Range, is_sure_to_end: Bool }
 
 // Each pass down the stack carries what's known of a plate to the one above it.
-const first_passes = 3
+const first_passes = 2
 
 pub fn Screen.bounds(self, family: Family) -> Bounds {
-  var plates = @extremes.whole_curves(@tables, family)
-  for _ in 0..first_passes { @extremes.narrow(@tables, family, edit plates) }
-  Bounds { is_sure_to_end: @is_sure_to_end(family, plates), plates }
+  var plates = copy @widest
+  for _ in 0..first_passes { @extremes.narrow(@tables, family, 0, edit plates) }
+  Bounds {
+    is_sure_to_end: @do_all_end or @is_sure_to_end(family, plates),
+    plates,
+    first: 0,
+    photons: Range { low: @tables.room_photons, high: @tables.room_photons },
+  }
 }
 
-// Overwrites `closer` with bounds on `part`, which `choice` has divided from the family of `wider`.
-pub fn Screen.narrow(self, wider: Bounds, choice: Choice, part: Family, edit closer: Bounds) {
-  closer.plates.copy_from(wider.plates)
-  @extremes.narrow(@tables, part, edit closer.plates)
+// Readies `closer` for the parts that `choice` divides `family` into. A choice has little effect
+// above the plates that it touches, so the parts share their bounds there.
+pub fn Screen.prepare(self, family: Family, wider: Bounds, choice: Choice, edit closer: Bounds) {
+  closer.first = family.attenuators.size
+  if choice is :cable(at) { closer.first = min(closer.first, max(at - 1, 0)) }
+  closer.plates[..closer.first].copy_from(wider.plates[..closer.first])
+  var from = wider.first, photons = wider.photons
+  if from > closer.first {
+    (from, photons) = (0, Range { low: @tables.room_photons, high: @tables.room_photons })
+  }
+
+  for at in from..closer.first {
+    photons.low = @attenuated(photons.low, family.attenuators[at], wider.plates[at].kelvin.low)
+    photons.high = @attenuated(photons.high, family.attenuators[at], wider.plates[at].kelvin.high)
+  }
+
+  closer.photons = photons
+}
+
+// After `prepare`, makes `closer` the bounds on one of the parts.
+pub fn Screen.narrow(self, part: Family, wider: Bounds, choice: Choice, edit closer: Bounds) {
+  closer.plates[closer.first..].copy_from(wider.plates[closer.first..])
+  @extremes.narrow(@tables, part, closer.first, edit closer.plates)
   closer.is_sure_to_end =
     wider.is_sure_to_end or (choice is :cable(_) and @is_sure_to_end(part, closer.plates))
 }
@@ -108,8 +155,9 @@ inline fn Screen.attenuated(self, photons: F64, decibels: Int, kelvin: F64) -> F
 // The decibels that are left do the most good as far down as they can go, provided that no plate is
 // warmer than one above it. So each is taken to be as cold as any open plate above it.
 pub fn Screen.least_photons(self, family: Family, bounds: Bounds) -> F64 {
-  var photons = @tables.room_photons, left = family.left, kelvin = F64.infinity()
-  for at, plate in bounds.plates {
+  var photons = bounds.photons.low, left = family.left, kelvin = F64.infinity()
+  for at in bounds.first..bounds.plates.size {
+    plate = bounds.plates[at]
     if family.attenuators.get(at) is some(decibels) {
       photons = @attenuated(photons, decibels, plate.kelvin.low)
     } else {
@@ -122,18 +170,22 @@ pub fn Screen.least_photons(self, family: Family, bounds: Bounds) -> F64 {
   photons * (1.0 - noise_rounding) - noise_underflow
 }
 
-// The decibels that are left do the least good if they're all at the warmest open plate.
+// Likewise they do the least good as far up as they can go, with each open plate taken to be as
+// warm as any below it.
 fn Screen.most_photons(self, family: Family, bounds: Bounds) -> F64 {
-  var photons = @tables.room_photons, warmest = 0.0
-  for at, plate in bounds.plates {
+  var photons = bounds.photons.high, left = family.left
+  for at in bounds.first..bounds.plates.size {
+    var kelvin = bounds.plates[at].kelvin.high
     if family.attenuators.get(at) is some(decibels) {
-      photons = @attenuated(photons, decibels, plate.kelvin.high)
+      photons = @attenuated(photons, decibels, kelvin)
     } else {
-      warmest = max(warmest, plate.kelvin.high)
+      here = @extremes.most_here(at, left)
+      for below in bounds.plates[at + 1..] { kelvin = max(kelvin, below.kelvin.high) }
+      (photons, left) = (@attenuated(photons, here, kelvin), left - here)
     }
   }
 
-  @attenuated(photons, family.left, warmest) * (1.0 + noise_rounding) + noise_underflow
+  photons * (1.0 + noise_rounding) + noise_underflow
 }
 
 pub fn Screen.least_strain(self, bounds: Bounds) -> F64 {

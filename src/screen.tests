@@ -1,18 +1,16 @@
 import ./plain
-import ./plans { Plans }
 import ./samples
 
 // Checks all that's said of the families that lead to one plan, and returns its verdict if the
 // screen was ever sure of it.
 fn check_lineage(fridge: Fridge, tables: Tables, path: u32, max_sweeps: Size) -> Verdict? {
   plans = Plans(fridge)
-  screen = try Screen.of(fridge, tables, max_sweeps)
+  screen = try Screen.of(fridge, tables, plans, max_sweeps)
   families = samples.lineage(plans, path)
   outcome =
-    plain.solve(tables, plans.get(families[families.size - 1].first), fridge.lines, max_sweeps)
-  var bounds = screen.bounds(families[0]), found: Verdict? = none
-  for family in families {
-    screen.narrow(copy bounds, :cable(0), family, edit bounds)
+    plain.solve(tables, plans.get(families[families.size - 1].0.first), fridge.lines, max_sweeps)
+  var bounds = screen.bounds(families[0].0), found: Verdict? = none
+  for at, (family, made) in families {
     match screen.judge(family, bounds) {
       :sure(judged) => {
         expect judged == verdict.judge(fridge, outcome)
@@ -26,6 +24,12 @@ fn check_lineage(fridge: Fridge, tables: Tables, path: u32, max_sweeps: Size) ->
         <= outcome.photons
         <= screen.most_photons(family, bounds)
       expect screen.least_strain(bounds) <= outcome.strain
+    }
+
+    if made is some(choice) {
+      wider = copy bounds
+      screen.prepare(family, wider, choice, edit bounds)
+      screen.narrow(families[at + 1].0, wider, choice, edit bounds)
     }
   }
 
@@ -76,9 +80,10 @@ test "a plan that's exactly at a limit, or just past it, is left to a solver" {
     fridge.plates[1].limit = outcome.kelvin[1] * nudge
   }
 
-  (tables, family) = (Tables(fridge), Family(Plans(fridge)))
-  screen = Screen.of(fridge, tables, 1000) else panic("the simple fridge isn't extreme")
+  (tables, plans) = (Tables(fridge), Plans(fridge))
+  family = Family(plans)
+  screen = Screen.of(fridge, tables, plans, 1000) else panic("the simple fridge isn't extreme")
   var bounds = screen.bounds(family)
-  for _ in 0..50 { screen.narrow(copy bounds, :attenuator, family, edit bounds) }
+  for _ in 0..50 { screen.narrow(family, copy bounds, :attenuator, edit bounds) }
   expect screen.judge(family, bounds) == :doubt(none)
 }

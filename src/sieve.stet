@@ -1,7 +1,7 @@
 // Divides the plans into families, until the screen is sure of each or it's worth solving.
 import parallel
 import ./family { Choice, Family, PackedFamily }
-import ./screen { Bounds, Screen }
+import ./screen { Bounds, Finding, Screen }
 import ./study { Study }
 import ./verdict { Verdict }
 
@@ -32,7 +32,10 @@ const min_portion = 20_000
 pub type Sieve { pub readonly study: read Study, screen: Screen? }
 
 pub fn Sieve.new(study: Study) -> Sieve {
-  Sieve { study, screen: Screen.of(study.fridge, study.tables, study.method.max_sweeps) }
+  Sieve {
+    study,
+    screen: Screen.of(study.fridge, study.tables, study.plans, study.method.max_sweeps),
+  }
 }
 
 // Sifts all the plans on all cores, each of which begins with a copy of `empty`.
@@ -69,7 +72,7 @@ pub fn Sieve.sift<C: Collector>(self, packed: PackedFamily, edit collector: C) {
   var family = packed.unpack(@study.plans)
   screen = @screen else return collector.add_doubtful(@study, edit family)
   var stack: List<Bounds> = [screen.bounds(family)]
-  @sift_family(screen, edit family, edit stack, 0, edit collector)
+  @sift_family(screen, edit family, edit stack, 0, false, edit collector)
 }
 
 // The family's bounds are `stack[depth]`, and those after them are scratch space.
@@ -79,9 +82,11 @@ fn Sieve.sift_family<C: Collector>(
   edit family: Family,
   edit stack: List<Bounds>,
   depth: Size,
+  is_accepted: Bool,
   edit collector: C,
 ) {
-  choice = match screen.judge(family, stack[depth]) {
+  finding = if is_accepted { Finding.sure(:accepted) } else { screen.judge(family, stack[depth]) }
+  choice = match finding {
     :sure(:accepted) => collector.add_accepted(self, screen, edit family, stack[depth]) else return
     :sure(verdict) => return collector.add_refused(family, verdict)
     :doubt(some(next)) if family.size() > few_plans => next
@@ -89,8 +94,16 @@ fn Sieve.sift_family<C: Collector>(
   }
 
   if stack.size == depth + 1 { stack.push(stack[depth]) }
+  screen.prepare(family, stack[depth], choice, edit stack[depth + 1])
   family.each_part(@study.plans, choice, (edit part) => {
-    screen.narrow(stack[depth], choice, part, edit stack[depth + 1])
-    @sift_family(screen, edit part, edit stack, depth + 1, edit collector)
+    screen.narrow(part, stack[depth], choice, edit stack[depth + 1])
+    @sift_family(
+      screen,
+      edit part,
+      edit stack,
+      depth + 1,
+      finding is :sure(:accepted),
+      edit collector,
+    )
   })
 }
