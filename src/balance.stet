@@ -1,7 +1,5 @@
 // The arithmetic of balancing one plate. Both solvers use these very operations in the same order,
 // so that they agree to the last bit, even on a plan that's right at a limit.
-import ./fridge { Lines }
-import ./plans { Plan }
 import ./tables { Piece }
 
 // A plate has settled when its heat and its cooling agree to within this share of the cooling.
@@ -9,8 +7,6 @@ pub const tolerance = 1e-9
 
 // The share of a plate's demand that rounding may have lost.
 const rounding = 1e-15
-
-pub data Job { plan: Plan, lines: Lines }
 
 pub type Ending = settled | above_curve(plate: Size) | below_curve(plate: Size) | unsettled
 

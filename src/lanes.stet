@@ -4,7 +4,7 @@
 // Once a lane has ended, its demands are held, and further sweeps leave it exactly as it was.
 import masks
 import ./attenuator
-import ./balance { Ending, Job, Outcome }
+import ./balance { Ending, Outcome }
 import ./fridge { Decibels, Lines }
 import ./tables { Cell, Piece, Stage, Tables }
 
@@ -71,23 +71,6 @@ pub type Batch {
   // These, and the temperatures, mean something only in a lane that has settled.
   pub readonly photons: Row = zeros,
   pub readonly strain: Row = zeros,
-}
-
-// Gives the very outcomes that the plain solver does.
-pub fn solve_each(tables: Tables, jobs: [Job], max_sweeps: Size, edit outcomes: [Outcome]) {
-  require outcomes.size == jobs.size
-  require every outcome in outcomes { outcome.kelvin.size == tables.stages.size }
-
-  var batch = Batch(tables)
-  for first in 0..jobs.size by width {
-    batch.clear()
-    for job in jobs[first..].first_items(width) {
-      batch.push(tables, at => job.plan.cables[at], job.plan.attenuators, job.lines)
-    }
-
-    batch.settle(tables, max_sweeps)
-    for k in 0..batch.count { batch.unload(k, edit outcomes[first + k]) }
-  }
 }
 
 pub fn Batch.new(tables: Tables) -> Batch {

@@ -1,13 +1,25 @@
 import ./fridge { Fridge }
 import ./plain
-import ./plans { Plans }
+import ./plans { Plan, Plans }
 import ./samples
+
+data Job { plan: Plan, lines: Lines }
 
 // Checks that the two solvers agree to the last bit, and returns the endings.
 fn compare(fridge: Fridge, jobs: [Job], max_sweeps: Size = 1000) -> List<Ending> {
   tables = Tables(fridge)
   var outcomes = List.filled(jobs.size, Outcome.blank(fridge.plates.size))
-  solve_each(tables, jobs, max_sweeps, edit outcomes)
+  var batch = Batch(tables)
+  for first in 0..jobs.size by width {
+    batch.clear()
+    for job in jobs[first..].first_items(width) {
+      batch.push(tables, at => job.plan.cables[at], job.plan.attenuators, job.lines)
+    }
+
+    batch.settle(tables, max_sweeps)
+    for k in 0..batch.count { batch.unload(k, edit outcomes[first + k]) }
+  }
+
   for at, job in jobs {
     expect outcomes[at] == plain.solve(tables, job.plan, job.lines, max_sweeps)
   }

@@ -4,6 +4,7 @@
 // file, and 3 if output was lost.
 import cli
 import io
+import parallel
 import system
 import ./fridge { Fridge }
 import ./fridge_file
@@ -32,14 +33,21 @@ fn read_fridge(file: cli.File?) -> Fridge {
   fridge_file.parse(bytes.utf8() else fail Mistake { line: none, message: "the file isn't UTF-8" })
 }
 
+// The cores describe this many plans before any is written.
+const plans_at_once = 64
+
 // Returns whether any plan is acceptable.
 fn write_output(study: Study, options: Options, add: fn([u8]) fails io.Error) -> Bool {
   if options.csv { return listing.write(study, add) }
   found = survey.survey(study, options.rank, options.top)
   add(report.summary(study, found))
-  for at, number in found.best {
-    pick = study.pick(number)
-    add(report.plan(study.fridge, at + 1, pick, spare.find(study, pick.plan)))
+  for first in 0..found.best.size by plans_at_once {
+    texts = parallel.filled_by(min(plans_at_once, found.best.size - first), at => {
+      pick = study.pick(found.best[first + at])
+      report.plan(study.fridge, first + at + 1, pick, spare.find(study, pick.plan))
+    })
+
+    for text in texts { add(text) }
   }
 
   found.count(:accepted) > 0

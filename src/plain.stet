@@ -4,7 +4,7 @@
 // plate against its neighbors' latest temperatures (Gauss-Seidel). A warmer neighbor never cools a
 // plate, so temperatures only rise, and one that passes the end of its curve will never come back.
 import ./attenuator
-import ./balance { Ending, Job, Outcome }
+import ./balance { Ending, Outcome }
 import ./fridge { Lines }
 import ./plans { Plan }
 import ./tables { Stage, Tables }
@@ -23,14 +23,6 @@ type PlateState {
   demand: F64 = 0.0,
   from_below: F64 = 0.0,
   is_below_curve: Bool = false,
-}
-
-pub fn solve_each(tables: Tables, jobs: [Job], max_sweeps: Size, edit outcomes: [Outcome]) {
-  require outcomes.size == jobs.size
-
-  for at, job in jobs {
-    outcomes[at] = solve(tables, job.plan, job.lines, max_sweeps)
-  }
 }
 
 pub fn solve(tables: Tables, plan: Plan, lines: Lines, max_sweeps: Size) -> Outcome {

@@ -1,5 +1,7 @@
 // How many more lines would fit.
+import ./balance { Outcome }
 import ./fridge { max_lines }
+import ./lanes { Batch }
 import ./plans { Plan }
 import ./study { Study }
 import ./verdict { Verdict }
@@ -13,20 +15,28 @@ pub data Spare { lines: Int, obstacle: Verdict? }
 // Tries each count in turn, with one in each lane. Bisection could step over a count that's
 // refused, since more lines can cool a plate as well as warm it.
 pub fn find(study: Study, plan: Plan, search: Size = max_search) -> Spare {
-  present = study.fridge.lines
-  var spare = Spare { lines: 0, obstacle: none }
-  study.try_jobs(
-    min(search, max_lines - present),
-    (at, edit job) => {
-      job.plan.cables.copy_from(plan.cables)
-      job.plan.attenuators.copy_from(plan.attenuators)
-      job.lines = present + at + 1
-    },
-    (_, _, _, verdict) => {
-      if verdict is :accepted { spare.lines += 1 } else { spare.obstacle = verdict }
-      verdict is :accepted
-    },
-  )
+  (tables, present) = (study.tables, study.fridge.lines)
+  most = min(search, max_lines - present)
+  var batch = Batch(tables), outcome = Outcome.blank(plan.cables.size)
+  for extra in 0..most {
+    if study.method.is_plain {
+      outcome = study.solve_plainly(plan, present + extra + 1)
+    } else {
+      if extra % lanes.width == 0 {
+        batch.clear()
+        for next in extra..min(extra + lanes.width, most) {
+          batch.push(tables, at => plan.cables[at], plan.attenuators, present + next + 1)
+        }
 
-  spare
+        batch.settle(tables, study.method.max_sweeps)
+      }
+
+      batch.unload(extra % lanes.width, edit outcome)
+    }
+
+    judged = verdict.judge(study.fridge, outcome)
+    if judged is not :accepted { return Spare { lines: extra, obstacle: judged } }
+  }
+
+  Spare { lines: most, obstacle: none }
 }

@@ -1,7 +1,6 @@
 // A fridge with all that's needed to try its plans.
-import ./balance { Job, Outcome }
-import ./fridge { Fridge }
-import ./lanes
+import ./balance { Outcome }
+import ./fridge { Fridge, Lines }
 import ./plain
 import ./plans { Plan, Plans }
 import ./tables { Tables }
@@ -27,51 +26,23 @@ pub fn Study.new(take fridge: Fridge, method: Method = Method {}) -> Study {
   Study { fridge, plans, tables, method }
 }
 
-// A few batches of lanes, whose jobs and outcomes stay in the processor's cache.
-const jobs_at_once = 4 * lanes.width
-
-// Tries jobs 0 to `count`, which `fill` sets up, and passes them to `visit` in order until that
-// returns false.
-pub fn Study.try_jobs<E>(
-  self,
-  count: Size,
-  fill: fn(Int, edit Job),
-  visit: fn(Int, Job, Outcome, Verdict) -> Bool fails E,
-) {
-  plate_count = @fridge.plates.size
-  var jobs = List.filled(jobs_at_once, Job { plan: Plan.blank(plate_count), lines: @fridge.lines })
-  var outcomes = List.filled(jobs_at_once, Outcome.blank(plate_count))
-  for first in 0..count by jobs_at_once {
-    size = min(jobs_at_once, count - first)
-    for at in 0..size { fill(first + at, edit jobs[at]) }
-    if @method.is_plain {
-      plain.solve_each(@tables, jobs[..size], @method.max_sweeps, edit outcomes[..size])
-    } else {
-      lanes.solve_each(@tables, jobs[..size], @method.max_sweeps, edit outcomes[..size])
-    }
-
-    for at in 0..size {
-      judged = verdict.judge(@fridge, outcomes[at])
-      if not visit(first + at, jobs[at], outcomes[at], judged) { return }
-    }
-  }
+pub fn Study.solve_plainly(self, plan: Plan, lines: Lines) -> Outcome {
+  plain.solve(@tables, plan, lines, @method.max_sweeps)
 }
 
-// Tries the plans numbered from `first` up to `end`, in order.
+// Tries the plans numbered from `first` up to `end`, in order, with the plain solver.
 pub fn Study.try_plans<E>(
   self,
   first: Int,
   end: Int,
   visit: fn(Int, Plan, Outcome, Verdict) fails E,
 ) {
-  @try_jobs(
-    end - first,
-    (at, edit job) => @plans.fill(first + at, edit job.plan),
-    (at, job, outcome, judged) => {
-      visit(first + at, job.plan, outcome, judged)
-      true
-    },
-  )
+  var plan = Plan.blank(@fridge.plates.size)
+  for number in first..end {
+    @plans.fill(number, edit plan)
+    outcome = @solve_plainly(plan, @fridge.lines)
+    visit(number, plan, outcome, verdict.judge(@fridge, outcome))
+  }
 }
 
 pub data Pick { plan: Plan, outcome: Outcome }
@@ -82,7 +53,7 @@ pub fn Study.pick(self, number: Int) -> Pick {
   claim verdict.is_acceptable(@fridge, result.outcome)
 
   plan = @plans.get(number)
-  outcome = plain.solve(@tables, plan, @fridge.lines, @method.max_sweeps)
+  outcome = @solve_plainly(plan, @fridge.lines)
   if verdict.judge(@fridge, outcome) is not :accepted {
     panic("the plain solver refuses a plan that was accepted")
   }
