@@ -25,6 +25,7 @@ pub trait Collector {
 pub const few_plans = 4
 
 // The cores take portions of the plans, unless there are too few to be worth starting a thread for.
+const collector_count = 8
 const portion_count = 16
 const min_portion = 20_000
 
@@ -59,11 +60,14 @@ pub fn Sieve.sift_each<C: Collector + Copy + Owned>(self, families: [PackedFamil
     family.each_small_part(plans, portion_size, part => portions.push(part.pack(plans)))
   }
 
+  // Neighboring portions take about as long as each other, so they go to different collectors.
   parallel.fold(
-    portions.size,
-    4 * portion_count,
+    min(portions.size, collector_count),
+    collector_count,
     empty,
-    (edit collector, at) => @sift(portions[at], edit collector),
+    (edit collector, first) => {
+      for at in first..portions.size by collector_count { @sift(portions[at], edit collector) }
+    },
     (edit whole, take part) => whole.merge(@study, part),
   )
 }
