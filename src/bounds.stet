@@ -5,9 +5,10 @@
 // An upper bound holds after every sweep, and a lower one once the plan has balanced.
 import ./attenuator
 import ./balance
-import ./family { Family }
+import ./family { Cables, Family }
 import ./fridge { Decibels, Fridge }
 import ./margins { Margin }
+import ./plans { Plans }
 import ./tables { Piece, Stage, Tables }
 
 pub data Range { low: F64, high: F64 }
@@ -27,15 +28,21 @@ pub data PlateBounds {
   heat_below: Range = anything,
 }
 
-// For each cell, a quadratic that's below every choice of cable's, and one that's above.
+// For each cell, a quadratic that's below every cable's. `most` has one that's above the two
+// lightest cables' for each cell, then one for the three lightest, and so on.
 data Envelope { least: List<Piece>, most: List<Piece> }
 
-fn Envelope.new(pieces: [Piece], cell_count: Size) -> Envelope {
-  var least = copy pieces[..cell_count], most = copy pieces[..cell_count]
-  for cable in pieces.chunks(cell_count) {
-    for at, piece in cable {
+fn Envelope.new(pieces: [Piece], cell_count: Size, lightest_first: [Size]) -> Envelope {
+  if lightest_first.size < 2 { return Envelope { least: [], most: [] } }
+  lightest = pieces.chunk(lightest_first[0], cell_count)
+  var least = copy lightest, most = List<Piece>()
+  most.reserve_exact(pieces.size - cell_count)
+  for cable in lightest_first[1..] {
+    for at, piece in pieces.chunk(cable, cell_count) {
       least[at] = combined(least[at], piece, (a, b) => min(a, b))
-      most[at] = combined(most[at], piece, (a, b) => max(a, b))
+      most.push(
+        combined(most.get(most.size - cell_count) else lightest[at], piece, (a, b) => max(a, b))
+      )
     }
   }
 
@@ -61,27 +68,23 @@ data StageExtremes {
 // What bounds need to know of a fridge, beside the solvers' tables.
 pub type Extremes {
   pub readonly margins: List<Margin>,
-  room_heat: Range,
+  room: Envelope,
   lines: F64,
   stages: List<StageExtremes>,
 }
 
 // Returns none if the fridge has no margins.
-pub fn Extremes.of(fridge: Fridge, tables: Tables) -> Extremes? {
-  var room_heat = Range { low: F64.infinity(), high: 0.0 }
-  for heat in tables.room_heats {
-    room_heat = Range { low: min(room_heat.low, heat), high: max(room_heat.high, heat) }
-  }
-
+pub fn Extremes.of(fridge: Fridge, tables: Tables, plans: Plans) -> Extremes? {
+  room = tables.room_heats.map(base => Piece { base, linear: 0.0, square: 0.0 })
   Extremes {
     margins: try margins.find(tables, F64(fridge.lines)),
-    room_heat,
+    room: Envelope(room, 1, plans.levels[0].cables),
     lines: F64(fridge.lines),
     stages: List.filled_by(tables.stages.size, at => {
       stage = tables.stages[at]
       StageExtremes {
-        above: Envelope(stage.above, stage.cells.size),
-        below: Envelope(stage.below, stage.cells.size),
+        above: Envelope(stage.above, stage.cells.size, plans.levels[at].cables),
+        below: Envelope(stage.below, stage.cells.size, plans.levels.get(at + 1)?.cables else []),
         most_here: fridge.plates[at].attenuators.max() else 0,
         most_below: fridge.plates[at + 1..].sum(plate => Int(plate.attenuators.max() else 0)),
       }
@@ -107,8 +110,10 @@ pub inline fn Extremes.from_above(
   at: Size,
 ) -> Range {
   if at > 0 { return plates[at - 1].heat_below }
-  cable = family.cables[0] else return @room_heat
-  Range { low: tables.room_heats[cable], high: tables.room_heats[cable] }
+  match family.cables[0] {
+    :only(index) => Range { low: tables.room_heats[index], high: tables.room_heats[index] }
+    :lightest(count) => Range { low: @room.least[0].base, high: @room.most[count - 2].base }
+  }
 }
 
 // Returns the bounds that say only that each plate is somewhere on its curve.
@@ -226,15 +231,15 @@ inline fn Extremes.place(self, stage: Stage, family: Family, at: Size, edit plat
 inline fn cable_heat(
   pieces: [Piece],
   envelope: Envelope,
-  cable: Size?,
+  cables: Cables,
   cell_count: Size,
   low: Place,
   high: Place,
 ) -> Range {
-  (least, most) = if cable is some(chosen) {
-    (pieces[chosen * cell_count + low.cell], pieces[chosen * cell_count + high.cell])
-  } else {
-    (envelope.least[low.cell], envelope.most[high.cell])
+  (least, most) = match cables {
+    :only(index) => (pieces[index * cell_count + low.cell], pieces[index * cell_count + high.cell])
+    :lightest(count) =>
+      (envelope.least[low.cell], envelope.most[(count - 2) * cell_count + high.cell])
   }
 
   Range { low: balance.heat_at(least, low.rise), high: balance.heat_at(most, high.rise) }

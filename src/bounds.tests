@@ -1,5 +1,4 @@
 import ./plain
-import ./plans { Plans }
 import ./samples
 
 fn Range.has(self, amount: F64) -> Bool { @low <= amount <= @high }
@@ -7,10 +6,14 @@ fn Range.has(self, amount: F64) -> Bool { @low <= amount <= @high }
 test "a plan settles within the bounds of every family that it's in" (seed: u32, path: u32) {
   for fridge in [samples.generated(seed), samples.catalogue(seed)] {
     (plans, tables) = (Plans(fridge), Tables(fridge))
-    extremes = Extremes.of(fridge, tables) else panic("these fridges aren't extreme")
+    extremes = Extremes.of(fridge, tables, Plans(fridge)) else panic("these fridges aren't extreme")
     families = samples.lineage(plans, path)
-    outcome =
-      plain.solve(tables, plans.get(families[families.size - 1].0.first), fridge.lines, 1000)
+    outcome = plain.solve(
+      tables,
+      plans.get(families[families.size - 1].0.number(plans)),
+      fridge.lines,
+      1000,
+    )
     if outcome.ending is not :settled { continue }
     var plates = extremes.whole_curves(tables, families[0].0)
     for (family, _) in families {
@@ -26,7 +29,8 @@ test "a plan settles within the bounds of every family that it's in" (seed: u32,
 test "the bounds on one plan close in on it" {
   fridge = samples.simple([("attenuators 0 10 20", "attenuators 10")])
   (family, tables) = (Family(Plans(fridge)), Tables(fridge))
-  extremes = Extremes.of(fridge, tables) else panic("the simple fridge isn't extreme")
+  extremes =
+    Extremes.of(fridge, tables, Plans(fridge)) else panic("the simple fridge isn't extreme")
   var plates = extremes.whole_curves(tables, family)
   for _ in 0..20 { extremes.narrow(tables, family, 0, edit plates) }
 

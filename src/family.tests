@@ -17,13 +17,15 @@ fn members(edit family: Family, plans: Plans, edit rng: Rng) -> List<Int> {
     )
     expect family == before
   } else {
-    plan = plans.get(family.first)
+    number = family.number(plans)
+    plan = plans.get(number)
     expect family.attenuators == plan.attenuators
-    expect family.cables.filter_map(cable => cable) == plan.cables
-    numbers.push(family.first)
+    expect family.cables == plan.cables.map(index => Cables.only(index))
+    numbers.push(number)
   }
 
-  expect numbers.size == family.size() and numbers.min() == family.first
+  expect numbers.size == family.size()
+    and numbers.map(number => number % plans.split_count).min() == family.first_split
   numbers
 }
 
@@ -32,7 +34,9 @@ fn check_division(fridge: Fridge, seed: u32) {
   var family = Family(plans), rng = random.new(seed), singles = List<Int>()
   all = List.filled_by(plans.count, number => number)
   expect members(edit family, plans, edit rng).sorted() == all
-  family.each_small_part(plans, 1, part => singles.push(part.first))
+  family.each_small_part(plans, 1, part => singles.push(part.number(plans)))
+  expect singles.take().sorted() == all
+  family.each_plan(plans, part => singles.push(part.number(plans)))
   expect singles.sorted() == all
 }
 

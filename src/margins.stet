@@ -1,6 +1,8 @@
 // How far the solvers can stray from exact arithmetic, and how many sweeps they can take. Bounds on
 // a family's temperatures have to allow for the first, and can't give a verdict without the second.
 import ./balance { tolerance }
+import ./family { Family }
+import ./plans { Plans }
 import ./tables { Piece, Stage, Tables }
 
 // Balancing a plate loses less than this share of its demand. It's some ninety roundings' worth.
@@ -26,8 +28,10 @@ data PlateLimits { most_demand: F64, kelvin_error: F64, up: Couplings, down: Cou
 // change in the plate's demand that it passes on. `most_heat` is the largest H for all the lines.
 data Couplings { shares: List<F64>, largest_share: F64, most_heat: F64 }
 
-fn Couplings.share(self, cable: Size?) -> F64 {
-  if cable is some(chosen) { @shares[chosen] } else { @largest_share }
+fn Couplings.share(self, plans: Plans, family: Family, span: Size) -> F64 {
+  var largest = 0.0
+  family.each_cable(plans, span, index => { largest = max(largest, @shares[index]) })
+  largest
 }
 
 // Returns a margin for each plate, or none if the fridge is too extreme to bound.
@@ -98,15 +102,16 @@ fn couplings(stage: Stage, all_pieces: [Piece], lines: F64, kelvin_error: F64) -
 // Following more sweeps than this would take longer than solving the plans.
 const max_followed = 200
 
-// Returns true only if every plan with these cables balances or leaves a curve within `max_sweeps`.
-// A span with no cable may have any of its choices. `least_cooling` is what a plate is known to
+// Returns true only if every plan in the family balances or leaves a curve within `max_sweeps`.
+// `least_cooling` is what a plate is known to
 // have once no plate's imbalance is more than the tolerance of its whole curve.
 //
 // The first sweep changes a plate's demand by no more than its whole range. After that, it changes
 // only by what its neighbors pass on, and the part that comes from below is its imbalance.
 pub fn is_sure_to_end(
   margins: [Margin],
-  cables: [Size?],
+  plans: Plans,
+  family: Family,
   max_sweeps: Size,
   least_cooling: fn(Size) -> F64,
 ) -> Bool {
@@ -116,11 +121,11 @@ pub fn is_sure_to_end(
     for at, margin in margins {
       var from_above = 0.0, from_below = 0.0
       if at > 0 {
-        from_above = margins[at - 1].plate.down.share(cables[at]) * changes[at - 1]
+        from_above = margins[at - 1].plate.down.share(plans, family, at) * changes[at - 1]
       }
 
       if at + 1 < margins.size {
-        from_below = margins[at + 1].plate.up.share(cables[at + 1]) * changes[at + 1]
+        from_below = margins[at + 1].plate.up.share(plans, family, at + 1) * changes[at + 1]
       }
 
       changes[at] = from_above + from_below + margin.jitter

@@ -1,5 +1,5 @@
 // Every way to wire a fridge from its parts, with exactly the attenuation that was asked for.
-import ./fridge { Decibels, Fridge, Plate }
+import ./fridge { Cable, Decibels, Fridge, Plate }
 
 // For each plate, the index of its cable among that plate's choices, and its attenuator.
 pub data Plan { cables: List<Size>, attenuators: List<Decibels> }
@@ -17,10 +17,12 @@ spec fn is_chosen(head: [Decibels], plates: [Plate]) -> Bool {
   head.size <= plates.size and every at in 0..head.size { plates[at].attenuators.has(head[at]) }
 }
 
-// One plate's choices. `ways[left]` is the number of ways for the plates below it to make `left`
-// decibels. A count that's too large for a u64 stays at the largest, and makes for TooManyPlans if
-// any split leads to it.
-pub data Level { cables: Size, attenuators: List<Decibels>, ways: List<u64> }
+// One plate's choices, with the indexes of its cables from the one that conducts least.
+//
+// `ways[left]` is the number of ways for the plates below it to make `left` decibels. A count
+// that's too large for a u64 stays at the largest, and makes for TooManyPlans if any split leads to
+// it.
+pub data Level { cables: List<Size>, attenuators: List<Decibels>, ways: List<u64> }
 
 // Returns the number of ways to make `left` decibels from this plate down, with `choice` here.
 pub inline fn Level.ways_with(self, choice: Decibels, left: Int) -> u64 {
@@ -33,10 +35,17 @@ fn Level.all_ways(self, left: Int) -> u64 {
   count
 }
 
+fn lightest_first(plate: Plate) -> List<Size> {
+  List<Size>.filled_by(plate.cables.size, at => at).sorted_by(at => {
+    Cable { area, conductivity, .. } = plate.cables[at]
+    area * conductivity.value_at(plate.cooling.warmest())
+  })
+}
+
 fn levels(plates: [Plate], total: Decibels) -> List<Level> {
   var all = List<Level>(), ways = List.filled_by(total + 1, left => u64(Int(left == 0)))
   for plate in reverse plates {
-    level = Level { cables: plate.cables.size, attenuators: plate.attenuators, ways }
+    level = Level { cables: lightest_first(plate), attenuators: plate.attenuators, ways }
     ways = List.filled_by(total + 1, left => level.all_ways(left))
     all.insert(0, level)
   }
@@ -66,7 +75,7 @@ pub fn Plans.new(fridge: Fridge) -> Plans {
   split_count = Int.of(all[0].all_ways(total)) else fail TooManyPlans {}
   var count = split_count
   for level in all {
-    count = count.checked_mul(level.cables) else fail TooManyPlans {}
+    count = count.checked_mul(level.cables.size) else fail TooManyPlans {}
   }
 
   Plans { count, split_count, total, levels: all }
@@ -105,8 +114,8 @@ pub fn Plans.fill_cables(self, number: Int, edit cables: [Size]) {
 
   var rest = number / @split_count
   for at, level in reverse @levels {
-    cables[at] = rest % level.cables
-    rest /= level.cables
+    cables[at] = rest % level.cables.size
+    rest /= level.cables.size
   }
 }
 

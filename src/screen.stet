@@ -11,6 +11,7 @@ import ./verdict { Verdict }
 pub type Screen {
   fridge: read Fridge,
   tables: read Tables,
+  plans: read Plans,
   max_sweeps: Size,
   extremes: Extremes,
   // What's known of all the plans.
@@ -22,10 +23,11 @@ pub type Screen {
 pub fn Screen.of(fridge: Fridge, tables: Tables, plans: Plans, max_sweeps: Size) -> Screen? {
   if plans.count == 0 { return none }
   all = Family(plans)
-  extremes = try Extremes.of(fridge, tables)
+  extremes = try Extremes.of(fridge, tables, plans)
   var screen = Screen {
     fridge,
     tables,
+    plans,
     max_sweeps,
     widest: extremes.whole_curves(tables, all),
     extremes,
@@ -82,7 +84,7 @@ pub fn Screen.narrow(self, part: Family, wider: Bounds, choice: Choice, edit clo
 }
 
 fn Screen.is_sure_to_end(self, family: Family, plates: [PlateBounds]) -> Bool {
-  margins.is_sure_to_end(@extremes.margins, family.cables, @max_sweeps, at => {
+  margins.is_sure_to_end(@extremes.margins, @plans, family, @max_sweeps, at => {
     min(plates[at].heat.low, @tables.stages[at].warm_end().cooling)
   })
 }
@@ -102,9 +104,7 @@ pub fn Screen.judge(self, family: Family, bounds: Bounds) -> Finding {
     }
   }
 
-  if not bounds.is_sure_to_end {
-    return :doubt(family.cables.find_last_where(cable => cable is none).map(at => Choice.cable(at)))
-  }
+  if not bounds.is_sure_to_end { return :doubt(family.open_cable()) }
 
   for at, plate in plates {
     least = stages[at].cells[0].cooling
@@ -204,7 +204,7 @@ pub fn Screen.choice_for_strain(self, family: Family, bounds: Bounds) -> Choice?
     bounds.plates.size,
     at => bounds.plates[at].heat.high / @tables.stages[at].cooling_at_limit,
   )
-  @choice_for_plate(family, bounds.plates, tightest)
+  @choice_for_plate(family, bounds.plates, try tightest)
 }
 
 pub fn Screen.choice_for_noise(self, family: Family, bounds: Bounds) -> Choice? {
@@ -217,11 +217,12 @@ pub fn Screen.choice_for_noise(self, family: Family, bounds: Bounds) -> Choice? 
     spread * attenuator.share_passed(below)
   })
 
-  @choice_for_plate(family, bounds.plates, vaguest)
+  @choice_for_plate(family, bounds.plates, try vaguest)
 }
 
-inline fn largest(count: Size, amount: fn(Size) -> F64) -> Size {
-  var found: Size = 0, most = 0.0
+// Returns none if no amount is above zero.
+inline fn largest(count: Size, amount: fn(Size) -> F64) -> Size? {
+  var found: Size? = none, most = 0.0
   for at in 0..count {
     next = amount(at)
     if next > most { (found, most) = (at, next) }
@@ -236,9 +237,16 @@ fn Screen.choice_for_plate(self, family: Family, plates: [PlateBounds], doubtful
     from_above = @extremes.from_above(@tables, family, plates, at).width()
     signal = if family.is_open(:attenuator) { plates[at].signal_heat.width() } else { 0.0 }
     has_open_cable_below = at + 1 < plates.size and family.is_open(:cable(at + 1))
-    to_below = if has_open_cable_below { plates[at].heat_below.width() } else { 0.0 }
+    to_below = plates[at].heat_below.width()
     if signal > max(max(from_above, to_below), 0.0) { return :attenuator }
-    if to_below > max(from_above, 0.0) { return :cable(at + 1) }
+    if has_open_cable_below and to_below > from_above { return :cable(at + 1) }
+
+    // Bounds don't close in on a plate whose cables outweigh its cooling.
+    if not has_open_cable_below
+        and F64(@fridge.lines) * to_below > @tables.stages[at].warm_end().cooling {
+      return none
+    }
+
     if family.is_open(:cable(at)) { return :cable(at) }
   }
 

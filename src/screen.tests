@@ -7,8 +7,12 @@ fn check_lineage(fridge: Fridge, tables: Tables, path: u32, max_sweeps: Size) ->
   plans = Plans(fridge)
   screen = try Screen.of(fridge, tables, plans, max_sweeps)
   families = samples.lineage(plans, path)
-  outcome =
-    plain.solve(tables, plans.get(families[families.size - 1].0.first), fridge.lines, max_sweeps)
+  outcome = plain.solve(
+    tables,
+    plans.get(families[families.size - 1].0.number(plans)),
+    fridge.lines,
+    max_sweeps,
+  )
   var bounds = screen.bounds(families[0].0), found: Verdict? = none
   for at, (family, made) in families {
     match screen.judge(family, bounds) {

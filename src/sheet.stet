@@ -103,7 +103,7 @@ pub fn Sheet.fill(edit self, source: Source, first: Int, end: Int) {
   @bytes.reserve_exact(max((end - first) * source.line_room - @bytes.size, 0))
   for cabling in first / listed.size()..end.ceil_div(listed.size()) {
     study.plans.fill_cables(cabling * study.plans.split_count, edit cables)
-    cable_set = shortlist.cable_set(study.plans, at => cables[at])
+    cable_set = shortlist.cables_of_plan(study.plans, cables)
     start = cabling * listed.size()
     for entry in max(first - start, 0)..min(end - start, listed.size()) {
       if not listed.may_accept(entry, cable_set) { continue }

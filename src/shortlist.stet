@@ -11,17 +11,28 @@ import ./verdict { Verdict }
 // which only lets through some plans that a solver then refuses.
 pub type CableSet = u64
 
-// A span with no cable has all its choices in the set.
-pub fn cable_set(plans: Plans, cable: fn(Size) -> Size?) -> CableSet {
-  var set: CableSet = 0, bit: CableSet = 1
+fn cable_set(plans: Plans, bits: fn(Size) -> CableSet) -> CableSet {
+  var set: CableSet = 0, first = 0
   for at, level in plans.levels {
-    for choice in 0..level.cables {
-      if (cable(at) else choice) == choice { set |= bit }
-      bit = bit.rotate_left(1)
-    }
+    set |= bits(at).rotate_left(first)
+    first += level.cables.size
   }
 
   set
+}
+
+fn bit(cable: Size) -> CableSet { u64(1).rotate_left(cable) }
+
+pub fn cables_of_plan(plans: Plans, cables: [Size]) -> CableSet {
+  cable_set(plans, at => bit(cables[at]))
+}
+
+fn cables_of_family(plans: Plans, family: Family) -> CableSet {
+  cable_set(plans, at => {
+    var bits: CableSet = 0
+    family.each_cable(plans, at, cable => { bits |= bit(cable) })
+    bits
+  })
 }
 
 // Has an entry for each split that may be acceptable, in order.
@@ -52,8 +63,8 @@ pub inline fn Shortlist.may_accept(self, entry: Size, cables: CableSet) -> Bool 
 type Survivors { by_split: Map<Int, CableSet> = Map() }
 
 fn Survivors.add(edit self, plans: Plans, family: Family) {
-  cables = cable_set(plans, at => family.cables[at])
-  first = family.first % plans.split_count
+  cables = cables_of_family(plans, family)
+  first = family.first_split
   for split in first..first + family.split_count { @by_split.get_or_insert(split, 0) |= cables }
 }
 

@@ -27,7 +27,7 @@ pub const few_plans = 4
 // The cores take portions of the plans, unless there are too few to be worth starting a thread for.
 const collector_count = 8
 const portion_count = 16
-const min_portion = 20_000
+pub const min_portion = 20_000
 
 // Without a screen, every plan is doubtful.
 pub type Sieve { pub readonly study: read Study, screen: Screen? }

@@ -140,10 +140,13 @@ Search is Collector {
       @contenders.push(Contender { least, family: family.pack(sifter.study.plans) })
       if @contenders.size >= max_contenders { @thin_out(sifter, max_contenders / 2) }
     } else {
-      return match @tally.ranking {
+      choice = match @tally.ranking {
         :noise => screen.choice_for_noise(family, bounds)
         :heat => screen.choice_for_strain(family, bounds)
       }
+
+      if choice is not none { return choice }
+      @add_doubtful(sifter.study, edit family)
     }
 
     none
@@ -154,10 +157,10 @@ Search is Collector {
   }
 
   fn add_doubtful(edit self, study: Study, edit family: Family) {
-    family.each_small_part(study.plans, 1, plan => {
+    family.each_plan(study.plans, plan => {
       if @batch is none { @batch = Batch(study.tables) }
       edit batch = @batch else panic("it was just made")
-      @numbers[batch.count] = plan.first
+      @numbers[batch.count] = plan.number(study.plans)
       batch.push(study.tables, at => plan.cable(at), plan.attenuators, study.fridge.lines)
       if batch.is_full() { @solve_waiting(study) }
     })

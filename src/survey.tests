@@ -53,6 +53,24 @@ test "plans that tie keep their order" {
   expect survey(Study(fridge), :noise, 5).best == [1, 4, 7, 10, 2]
 }
 
+test "plans that all have no noise, so that no bound tells them apart" {
+  fridge = Fridge { ..samples.example(), frequency: 1e18 }
+  expect survey(Study(fridge), :noise, 10) == slow_survey(fridge, :noise, 10)
+}
+
+test "enough plans for several portions" {
+  var fridge = samples.example()
+  fridge.plates[0].attenuators.append([1, 2, 4])
+  ranking = each(Ranking.all)
+  expect Plans(fridge).count > sieve.min_portion
+  expect survey(Study(fridge), ranking, 10) == slow_survey(fridge, ranking, 10)
+}
+
+test "a fridge that's too extreme to bound" {
+  fridge = samples.simple([("1mm2", "1e20m2"), ("120K", "300K"), ("12K", "300K")])
+  expect survey(Study(fridge), :heat, 3) == slow_survey(fridge, :heat, 3)
+}
+
 test "no plans" {
   expect survey(Study(samples.simple([("20dB", "19dB")])), :noise, 5)
     == Survey { counts: Map(), best: [] }
