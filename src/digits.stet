@@ -11,6 +11,7 @@ import ./lanes { Lane, Row, width }
 pub const max_bytes = 32
 
 type TextSize = Int where 0 <= it < max_bytes
+type FullSize = Int where 18 <= it <= 24
 type WordRow = [u64; width]
 
 // A lane's text is in its three words. Its size is 0 if it's left to the standard library.
@@ -88,11 +89,12 @@ const zero_point_zeros: u64 = 0x3030_3030_3030_2e30
 
 pub simd fn Digits.set(edit self, values: Row) {
   @values = values
+  var middles: WordRow = [0; width], lasts: WordRow = [0; width]
+  var full_sizes: [FullSize; width] = [24; width], places = [0; width]
   for k in 0..width {
     Shortest { upper, lower, exponent, is_sure } = shortest(values[k])
     leading = ((upper + 0.5) * 1e-8).floor()
     (middle, last) = (spread(leading.mul_add(-1e8, upper)), spread(lower))
-    unused = (if last == 0 { 64 + middle.leading_zeros() } else { last.leading_zeros() }) >> 3
 
     // The second digit goes at byte `start`, unless it comes before the point.
     start = (2 - exponent).clamp(2, 8)
@@ -104,8 +106,17 @@ pub simd fn Digits.set(edit self, values: Row) {
     @first_words[k] = if exponent < 0 { zero_point_zeros | (front <<% up) } else { above_one }
     @second_words[k] = (middle >> down) | ((last <<% 8) <<% up) | ascii_zeros
     @third_words[k] = (last >> down) | ascii_zeros
-    has_fraction = 16 - unused > exponent
-    @sizes[k] = if is_sure & has_fraction { start + 16 - unused } else { 0 }
+    (middles[k], lasts[k]) = (middle, last)
+    full_sizes[k] = start + 16
+    places[k] = if is_sure { 16 - exponent } else { 0 }
+  }
+
+  // This drops the trailing zeros, and leaves out whole numbers. It has a loop of its own because
+  // AVX2 can't count bits in lanes.
+  for k in 0..width {
+    zeros =
+      (if lasts[k] == 0 { 64 + middles[k].leading_zeros() } else { lasts[k].leading_zeros() }) >> 3
+    @sizes[k] = if zeros < places[k] { full_sizes[k] - zeros } else { 0 }
   }
 }
 
