@@ -42,9 +42,22 @@ fn lightest_first(plate: Plate) -> List<Size> {
   })
 }
 
+// Nothing can be left to make up below the last plate.
+spec fn is_bottom(ways: [u64]) -> Bool {
+  every left in 1..ways.size { ways[left] == 0 }
+}
+
 fn levels(plates: [Plate], total: Decibels) -> List<Level> {
+  claim result.size == plates.size
+  claim every at, level in result { level.attenuators == plates[at].attenuators }
+  claim if result.last() is some(bottom) { is_bottom(bottom.ways) }
+
   var all = List<Level>(), ways = List.filled_by(total + 1, left => u64(Int(left == 0)))
-  for plate in reverse plates {
+  for at, plate in reverse plates {
+    invariant all.size == plates.size - at
+    invariant every below, level in all { level.attenuators == plates[at + below].attenuators }
+    invariant if all.last() is some(bottom) { is_bottom(bottom.ways) } else { is_bottom(ways) }
+
     level = Level { cables: lightest_first(plate), attenuators: plate.attenuators, ways }
     ways = List.filled_by(total + 1, left => level.all_ways(left))
     all.insert(0, level)
@@ -61,14 +74,18 @@ pub type Plans {
   pub readonly total: Decibels,
   pub readonly levels: List<Level>,
 }
-  // Nothing is left to make up below the last plate.
-  claim @levels.size > 0
-  claim every left, ways in @levels[@levels.size - 1].ways { left == 0 or ways == 0 }
+  claim @levels.size > 0 and is_bottom(@levels[@levels.size - 1].ways)
+
+pub spec fn Plans.are_for(self, fridge: Fridge) -> Bool {
+  @total == fridge.attenuation
+    and @levels.size == fridge.plates.size
+    and every at, level in @levels { level.attenuators == fridge.plates[at].attenuators }
+}
 
 pub data TooManyPlans {}
 
 pub fn Plans.new(fridge: Fridge) -> Plans {
-  claim if succeeds { result.total == fridge.attenuation }
+  claim if succeeds { result.are_for(fridge) }
 
   total = fridge.attenuation
   all = levels(fridge.plates, total)
@@ -84,6 +101,9 @@ pub fn Plans.new(fridge: Fridge) -> Plans {
 // Of the ways to make `left` decibels from this plate down, takes the one at `rank`. Returns its
 // choice here, and its rank among the ways with that choice.
 pub inline fn Level.choose(self, left: Int, rank: u64) -> (Decibels, u64) {
+  claim @attenuators.has(result.0)
+  claim 0 <= left - result.0 < @ways.size and @ways[left - result.0] > 0
+
   var rest = rank
   for choice in @attenuators {
     ways = @ways_with(choice, left)
@@ -98,10 +118,15 @@ pub inline fn Level.choose(self, left: Int, rank: u64) -> (Decibels, u64) {
 pub fn Plans.fill_attenuators(self, number: Int, edit attenuators: [Decibels]) {
   require 0 <= number < @count
   require attenuators.size == @levels.size
-  tested claim attenuators.sum() == @total
+  claim attenuators.sum() == @total
+  claim every at, level in @levels { level.attenuators.has(attenuators[at]) }
 
   var rank = u64(number % @split_count), left: Int = @total
   for at, level in @levels {
+    invariant attenuators[..at].sum() + left == @total
+    invariant every above in 0..at { @levels[above].attenuators.has(attenuators[above]) }
+    invariant at < @levels.size or left == 0
+
     (attenuators[at], rank) = level.choose(left, rank)
     left -= attenuators[at]
   }
@@ -121,14 +146,16 @@ pub fn Plans.fill_cables(self, number: Int, edit cables: [Size]) {
 
 // Overwrites `plan`, so that a survey needn't allocate for each one.
 pub fn Plans.fill(self, number: Int, edit plan: Plan) {
-  tested claim plan.attenuators.sum() == @total
+  claim plan.attenuators.sum() == @total and plan.attenuators.size == @levels.size
+  claim every at, level in @levels { level.attenuators.has(plan.attenuators[at]) }
 
   @fill_attenuators(number, edit plan.attenuators)
   @fill_cables(number, edit plan.cables)
 }
 
 pub fn Plans.get(self, number: Int) -> Plan {
-  claim result.attenuators.sum() == @total
+  claim result.attenuators.sum() == @total and result.attenuators.size == @levels.size
+  claim every at, level in @levels { level.attenuators.has(result.attenuators[at]) }
 
   var plan = Plan.blank(@levels.size)
   @fill(number, edit plan)

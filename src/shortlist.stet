@@ -1,7 +1,7 @@
 // The plans that the screen can't refuse, arranged so that they can be solved in order.
 import ./family { Choice, Family }
 import ./fridge { Decibels }
-import ./plans { Plans }
+import ./plans { Plans, is_split }
 import ./screen { Bounds, Screen }
 import ./sieve { Collector, Sieve }
 import ./study { Study }
@@ -35,29 +35,33 @@ fn cables_of_family(plans: Plans, family: Family) -> CableSet {
   })
 }
 
+data Entry { split: List<Decibels>, cables: CableSet }
+
 // Has an entry for each split that may be acceptable, in order.
-pub type Shortlist { plate_count: Size, cable_sets: List<CableSet>, attenuators: List<Decibels> }
+pub type Shortlist { entries: List<Entry> }
 
 pub fn Shortlist.new(study: Study) -> Shortlist {
-  plate_count = study.fridge.plates.size
-  entries = Sieve(study).sift_all(Survivors {}).by_split.entry_list().sorted_by(entry => entry.key)
-  var attenuators = List<Decibels>.filled(entries.size * plate_count, 0)
-  for at, entry in entries {
-    study.plans.fill_attenuators(entry.key, edit attenuators.chunk(at, plate_count))
+  claim every entry in result.entries {
+    is_split(entry.split, study.fridge.plates, study.fridge.attenuation)
   }
 
-  Shortlist { plate_count, cable_sets: entries.map(entry => entry.value), attenuators }
+  survivors =
+    Sieve(study).sift_all(Survivors {}).by_split.entry_list().sorted_by(entry => entry.key)
+  var entries = List<Entry>()
+  for survivor in survivors {
+    entries.push(Entry { split: study.plans.get(survivor.key).attenuators, cables: survivor.value })
+  }
+
+  Shortlist { entries }
 }
 
-pub fn Shortlist.size(self) -> Size { @cable_sets.size }
+pub fn Shortlist.size(self) -> Size { @entries.size }
 
-pub inline fn Shortlist.split(self, entry: Size) -> [Decibels] {
-  @attenuators.chunk(entry, @plate_count)
-}
+pub inline fn Shortlist.split(self, entry: Size) -> [Decibels] { @entries[entry].split }
 
 // Returns false only if the plan with this entry's split and these cables is refused.
 pub inline fn Shortlist.may_accept(self, entry: Size, cables: CableSet) -> Bool {
-  (@cable_sets[entry] & cables) == cables
+  (@entries[entry].cables & cables) == cables
 }
 
 type Survivors { by_split: Map<Int, CableSet> = Map() }

@@ -2,7 +2,7 @@
 import ./balance { Outcome }
 import ./fridge { Fridge, Lines }
 import ./plain
-import ./plans { Plan, Plans }
+import ./plans { Plan, Plans, is_split }
 import ./tables { Tables }
 import ./verdict { Verdict }
 
@@ -16,7 +16,7 @@ pub type Study {
   pub readonly tables: Tables,
   pub readonly method: Method,
 }
-  claim @plans.total == @fridge.attenuation
+  claim @plans.are_for(@fridge)
 
 pub fn Study.new(take fridge: Fridge, method: Method = Method {}) -> Study {
   claim if succeeds { identical(result.fridge, old fridge) }
@@ -49,7 +49,7 @@ pub data Pick { plan: Plan, outcome: Outcome }
 
 // Works an accepted plan out again, with the plain solver, so that it can be shown.
 pub fn Study.pick(self, number: Int) -> Pick {
-  claim result.plan.attenuators.sum() == @fridge.attenuation
+  claim is_split(result.plan.attenuators, @fridge.plates, @fridge.attenuation)
   claim verdict.is_acceptable(@fridge, result.outcome)
 
   plan = @plans.get(number)
