@@ -34,12 +34,12 @@ fn write_plainly(study: Study, add: fn([u8]) fails io.Error) -> Bool {
   is_any_acceptable
 }
 
-const sheet_size = 512
 const sheets_per_round = 6
 
 // In each round, one core writes out the last round's sheets while the others fill the next.
 // `add` can't be called there, but it's `io.with_stdout`'s, which reports any output that was lost.
 fn write_sheets(source: Source) -> Bool {
+  sheet_size = source.sheet_size()
   var filling = List<Sheet>(), filled = List<Sheet>(), done = 0, is_any_acceptable = false
   while done < source.candidate_count or not filled.is_empty() {
     (first, count) = (done, min(source.candidate_count - done, sheet_size * sheets_per_round))

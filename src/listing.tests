@@ -18,7 +18,9 @@ fn compare(fridge: Fridge, max_sweeps: Size = 1000) {
 }
 
 test "the example, which takes several rounds" {
-  expect Source(Study(samples.example())).candidate_count > sheet_size * sheets_per_round
+  study = Study(samples.example())
+  source = Source(study)
+  expect source.candidate_count > source.sheet_size() * sheets_per_round
   compare(samples.example())
 }
 

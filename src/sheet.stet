@@ -62,6 +62,11 @@ pub fn Source.new(study: Study) -> Source {
   }
 }
 
+const sheet_bytes = 300_000
+
+// Returns how many candidates a sheet should take at once.
+pub fn Source.sheet_size(self) -> Size { max((sheet_bytes / @line_room).round_down(width), 1) }
+
 // One plate's fields, for each lane.
 type Column {
   cables: [Size; width] = [0; width],
