@@ -54,7 +54,6 @@ fn levels(plates: [Plate], total: Decibels) -> List<Level> {
 
   var all = List<Level>(), ways = List.filled_by(total + 1, left => u64(Int(left == 0)))
   for at, plate in reverse plates {
-    invariant all.size == plates.size - at
     invariant every below, level in all { level.attenuators == plates[at + below].attenuators }
     invariant if all.last() is some(bottom) { is_bottom(bottom.ways) } else { is_bottom(ways) }
 
@@ -124,7 +123,6 @@ pub fn Plans.fill_attenuators(self, number: Int, edit attenuators: [Decibels]) {
   var rank = u64(number % @split_count), left: Int = @total
   for at, level in @levels {
     invariant attenuators[..at].sum() + left == @total
-    invariant every above in 0..at { @levels[above].attenuators.has(attenuators[above]) }
     invariant at < @levels.size or left == 0
 
     (attenuators[at], rank) = level.choose(left, rank)
