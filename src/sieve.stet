@@ -97,6 +97,7 @@ fn Sieve.sift_family<C: Collector>(
     :doubt(_) => return collector.add_doubtful(@study, edit family)
   }
 
+  if would_crumble(family, choice) { return collector.add_doubtful(@study, edit family) }
   if stack.size == depth + 1 { stack.push(stack[depth]) }
   screen.prepare(family, stack[depth], choice, edit stack[depth + 1])
   family.each_part(@study.plans, choice, (edit part) => {
@@ -110,4 +111,12 @@ fn Sieve.sift_family<C: Collector>(
       edit collector,
     )
   })
+}
+
+// With a long list of cables and few plans for each, setting one apart at a time costs too much.
+fn would_crumble(family: Family, choice: Choice) -> Bool {
+  choice is :cable(at)
+    and family.cables[at] is :lightest(count)
+    and count > few_plans
+    and family.size() / count < few_plans
 }

@@ -71,6 +71,17 @@ test "a fridge that's too extreme to bound" {
   expect survey(Study(fridge), :heat, 3) == slow_survey(fridge, :heat, 3)
 }
 
+test "a long list of cables" {
+  var fridge = samples.simple()
+  for edit plate in fridge.plates {
+    plate.cables = List.filled(30, plate.cables[0])
+    for at, edit cable in plate.cables { cable.area *= F64(1 + at * 7 % 30) / 10.0 }
+  }
+
+  ranking = each(Ranking.all)
+  expect survey(Study(fridge), ranking, 10) == slow_survey(fridge, ranking, 10)
+}
+
 test "no plans" {
   expect survey(Study(samples.simple([("20dB", "19dB")])), :noise, 5)
     == Survey { counts: Map(), best: [] }
