@@ -3,6 +3,8 @@
 ## Open questions
 SPEC.md is a short brief. These are the readings that the program follows, for the owner to confirm.
 
+- **Must every plan go through a lane?** No. Every plan that's listed does, and so does any whose
+  verdict or rank is in doubt. The rest are counted from bounds, with the plain solver's verdicts.
 - **What is a plan?** One cable for each span and one attenuator for each plate. Every line is wired
   alike. Other wiring is given as a plate's fixed load.
 - **What is acceptable?** A plan that settles on every cooling curve, with no plate over its
@@ -19,7 +21,8 @@ SPEC.md is a short brief. These are the readings that the program follows, for t
 3. I'm never offered a plan that didn't settle: on each plate, heat and cooling balance.
 4. I'm never offered a plan that settles outside my cooling curves, over one of my temperature
    limits, or over my noise limit.
-5. The SIMD solver accepts exactly the plans that the plain solver accepts.
+5. The SIMD solver accepts exactly the plans that the plain solver accepts, and no shortcut changes
+   a count, a ranking or a digit: I get the same output with `--plain`.
 6. If I'm told that N more lines fit, I can add any number up to N and the plan is still acceptable.
 
 ## Other rules

@@ -31,10 +31,10 @@ Plan 1: 1.326e-3 photons of noise, 83% of the tightest heat budget
 
 *Budget* is a plate's net heat, as a share of the cooling that it has at its temperature limit.
 
-With no file, it reads standard input. `--plain` solves one plan at a time, in place of one in each
-SIMD lane. `--sweeps N` gives plans more or fewer than 1,000 passes down the stack to settle. The exit
-code is 0 if some plan is acceptable, 1 if none is, 2 for a mistake in the input and 3 if output was
-lost.
+With no file, it reads standard input. `--plain` solves every plan, one at a time, with no SIMD and no
+shortcuts, and prints the same. `--sweeps N` gives plans more or fewer than 1,000 passes down the
+stack to settle. The exit code is 0 if some plan is acceptable, 1 if none is, 2 for a mistake in the
+input and 3 if output was lost.
 
 ## The fridge file
 
@@ -72,12 +72,17 @@ share `p` turns `n` photons of noise into `p n + (1 - p) n(T)`, where `n(T)` is 
 number at its plate. [src/tables.stet](src/tables.stet) and [src/plain.stet](src/plain.stet) explain
 the method.
 
+Most plans needn't be solved. The search bounds the temperatures and noise of a whole family of plans,
+allowing for rounding, and counts the family if they must all get the same verdict. Otherwise it
+divides the family. Each plan that's left in doubt, may be among the best or goes in the CSV is then
+settled in a SIMD lane. See [src/sieve.stet](src/sieve.stet) and [src/screen.stet](src/screen.stet).
+
 ## What's proved, and what isn't
 
 Proved:
-- Every plan's attenuators add up to exactly the total that you asked for.
-- The search for attenuators finds every choice of your parts that makes that total, and no other.
-  Pairing those with every choice of cables, once each, is only tested.
+- Each plan that's picked for the report or shortlisted for the CSV has one of your attenuators at
+  each plate, and they add up to exactly the total that you asked for. That no plan is overlooked or
+  counted twice is only tested.
 - A solver's answer is accepted if, and only if, it says that the plan settled, every temperature is
   on its cooling curve and within its limit, and the noise is within its limit. That the answer is
   right is only tested.
@@ -87,12 +92,25 @@ accepted again.
 
 Only tested:
 - The SIMD solver matches the plain one to the last bit, and so accepts the same plans.
+- A family that's counted by its bounds gets the verdict that the plain solver gives each of its
+  plans, and has none of the best.
 - Heat and cooling balance in a settled plan. Temperatures, noise and verdicts agree with a separate
   model that bisects, on the example and on generated fridges.
 - Reading the file, the ranking, the heat sources, the count of lines that would fit, and the output.
 
 ## Speed
 
-On four cores with AVX-512, the example takes about 5 ms. With every attenuator from 0 to 30 dB at
-each plate it has 31 million plans, which take 1.9 s and 72 MB, or 3.8 s with `--plain`. Memory grows
-with the ways to share out the attenuation, at about 170 bytes each, and not with the cables.
+These times are for four cores with AVX-512. The catalogue is what
+[bench/catalogue.sh](bench/catalogue.sh) prints, and [bench/load.sh](bench/load.sh) runs it.
+
+| Input | Time | Memory |
+|-|-|-|
+| The example, with 19,080 plans | 1.3 ms | 2.6 MB |
+| The ten best of a catalogue's 16 to 24 million | 3 to 7 ms | 3.4 MB |
+| The same with `--plain` | 2 to 3 s | 2.9 MB |
+| Its 549,038 acceptable plans, as a CSV file of 114 MB | 65 ms, or 90 ms with AVX2 | 4.7 MB |
+
+Bounds decide less where a cable outweighs a plate's cooling, as copper does, where most plans tie, or
+where `--sweeps` is too low for them to settle. If they decide nothing, the catalogue takes about 1.3 s.
+A report's memory doesn't grow with the number of plans. A CSV's grows with the ways to share out the
+attenuation that may be acceptable.
