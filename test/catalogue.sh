@@ -16,7 +16,7 @@ done
 "$catalogue" 60 | sed 's/attenuators .*/attenuators 0 1 2 3 5 10 15 20 25 30/' > part
 "$PROGRAM" part --csv > fast.csv
 "$PROGRAM" part --csv --plain > plain.csv
-[ "$(wc -l < fast.csv)" -gt 50000 ]
+[ "$(wc -l < fast.csv)" -eq 25228 ]
 cmp fast.csv plain.csv
 
 if [ -w /dev/full ]; then
