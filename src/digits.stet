@@ -4,7 +4,6 @@
 // that product lost. The shortest digits are then the nearest multiple of 100, or else of 10, or
 // else of 1, that's within half a step of it. Close calls, and floats that are too large or small
 // for this, are left to the standard library.
-import hint
 import ./lanes { Lane, Row, width }
 
 // `write` needs this much room.
@@ -132,7 +131,6 @@ pub inline fn Digits.write(self, k: Lane, edit out: [u8]) -> TextSize {
 }
 
 fn write_slowly(x: F64, edit out: [u8]) -> TextSize {
-  hint.no_inline()
   text = "{x}"
   out[..text.size].copy_from(text)
   text.size

@@ -1,5 +1,4 @@
 // Solves a run of shortlisted plans in lanes, and writes the acceptable ones as lines of CSV.
-import hint
 import ./balance { Outcome }
 import ./digits { Digits }
 import ./fridge { Fridge, max_decibels }
@@ -173,7 +172,6 @@ inline fn Sheet.write_line(edit self, source: Source, k: Lane) {
 }
 
 fn write_long_name(fridge: Fridge, at: Size, cable: Size, edit out: [u8]) -> Size {
-  hint.no_inline()
   text = ",{fridge.plates[at].cables[cable].name},"
   out[..text.size].copy_from(text)
   text.size
