@@ -26,8 +26,7 @@ test "the example, which takes several rounds" {
 
 test "a generated fridge" (seed: u32, few_sweeps: u8?) {
   max_sweeps = few_sweeps.map(sweeps => Int(sweeps % 8)) else 1000
-  compare(samples.generated(seed), max_sweeps)
-  compare(samples.catalogue(seed), max_sweeps)
+  for fridge in samples.assorted(seed) { compare(fridge, max_sweeps) }
 }
 
 test "names of any length" {

@@ -81,18 +81,24 @@ fn bose_einstein(frequency: F64, kelvin: F64) -> F64 {
 
 pub fn is_close(a: F64, b: F64, share: F64 = 1e-6) -> Bool { (a - b).abs() <= share * b.abs() }
 
-pub fn answer(fridge: Fridge, plan: Plan) -> Answer {
-  kelvin = temperatures(fridge, plan)
-
-  // Each source of noise is cut by all the attenuators below it.
+// Each source of noise is cut by all the attenuators below it.
+pub fn noise(fridge: Fridge, plan: Plan, kelvin: [F64]) -> F64 {
   var below = Int(fridge.attenuation)
   var photons = bose_einstein(fridge.frequency, fridge.room) / ratio(below)
+  for at, decibels in plan.attenuators {
+    below -= decibels
+    emitted = 1.0 - 1.0 / ratio(decibels)
+    photons += emitted * bose_einstein(fridge.frequency, kelvin[at]) / ratio(below)
+  }
+
+  photons
+}
+
+pub fn answer(fridge: Fridge, plan: Plan) -> Answer {
+  kelvin = temperatures(fridge, plan)
+  photons = noise(fridge, plan, kelvin)
   var is_off_curve = false, is_over_limit = false, is_close_call = false, strain = 0.0
   for at, plate in fridge.plates {
-    below -= plan.attenuators[at]
-    emitted = 1.0 - 1.0 / ratio(plan.attenuators[at])
-    photons += emitted * bose_einstein(fridge.frequency, kelvin[at]) / ratio(below)
-
     points = plate.cooling.points
     (first, last) = (points[0], points[points.size - 1])
     at_first = excess(fridge, plan, kelvin, at, first.kelvin)

@@ -100,6 +100,7 @@ test "the example agrees with the model" {
 
 test "a generated fridge agrees with the model" (seed: u32) {
   _ = compare_with_model(samples.generated(seed))
+  _ = compare_with_model(samples.overlapping(seed), step: 29)
 }
 
 test "generated fridges reach every verdict" {

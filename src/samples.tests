@@ -117,6 +117,51 @@ pub fn catalogue(seed: u32) -> Fridge {
   fridge
 }
 
+// Makes up a fridge of two to four plates that all cover the same range of temperature, so that any
+// of them may be the warmest. Each has three to eight attenuators, and the noise limit is near what
+// the plates give off.
+pub fn overlapping(seed: u32) -> Fridge {
+  var rng = random.new(seed)
+  var plates = List<Plate>(), attenuation = 0
+  for at in 0..2 + rng.below(3) {
+    var attenuators = List<Decibels>.filled_by(12, n => 2 * n)
+    rng.shuffle(edit attenuators)
+    attenuators.truncate(3 + rng.below(6))
+    attenuation += attenuators[0]
+    watts = between(edit rng, 3.0, 300.0)
+    cooling = Curve {
+      points: [
+        Point { kelvin: 2.0, value: 0.0 },
+        Point { kelvin: between(edit rng, 10.0, 50.0), value: watts / 3.0 },
+        Point { kelvin: 100.0, value: watts },
+      ],
+    }
+
+    plates.push(Plate {
+      name: "plate{at}",
+      length: between(edit rng, 0.3, 3.0),
+      cables: List.filled_by(1 + rng.below(2), n => generated_cable(edit rng, "cable{n}")),
+      attenuators,
+      cooling,
+      load: watts * between(edit rng, 0.02, 1.0),
+      limit: if rng.below(4) == 0 { between(edit rng, 30.0, 100.0) } else { 100.0 },
+    })
+  }
+
+  Fridge {
+    room: 300.0,
+    lines: 1 + rng.below(5),
+    signal: between(edit rng, 1e-3, 1.0),
+    frequency: 6e9,
+    attenuation,
+    noise_limit: between(edit rng, 20.0, 200.0),
+    plates,
+  }
+}
+
+// Returns one fridge of each kind that can be made up.
+pub fn assorted(seed: u32) -> List<Fridge> { [generated(seed), catalogue(seed), overlapping(seed)] }
+
 fn between(edit rng: Rng, low: F64, high: F64) -> F64 { low * (high / low).pow(rng.float()) }
 
 fn generated_cooling(edit rng: Rng, coldest: F64, watts: F64) -> Curve {

@@ -1,3 +1,5 @@
+import random
+import ./model
 import ./plain
 import ./samples
 
@@ -41,7 +43,7 @@ fn check_lineage(fridge: Fridge, tables: Tables, path: u32, max_sweeps: Size) ->
 }
 
 test "a sure verdict is the plain solver's" (seed: u32, paths: [u32; 8], few_sweeps: u8) {
-  for fridge in [samples.generated(seed), samples.catalogue(seed)] {
+  for fridge in samples.assorted(seed) {
     tables = Tables(fridge)
     for path in paths {
       _ = check_lineage(fridge, tables, path, 1000)
@@ -90,4 +92,24 @@ test "a plan that's exactly at a limit, or just past it, is left to a solver" {
   var bounds = screen.bounds(family)
   for _ in 0..50 { screen.narrow(family, copy bounds, :attenuator, edit bounds) }
   expect screen.judge(family, bounds) == :doubt(none)
+}
+
+// This leaves the solvers out, so the plates can be at any temperatures and in any order.
+test "the noise of every split is within its family's bounds" (seed: u32, path: u32) {
+  fridge = samples.overlapping(seed)
+  (plans, tables) = (Plans(fridge), Tables(fridge))
+  screen = Screen.of(fridge, tables, plans, 1000) else panic("these fridges aren't extreme")
+  var rng = random.new(path)
+  for (family, _) in samples.lineage(plans, path) {
+    var bounds = screen.bounds(family)
+    kelvin = fridge.plates.map(_ => 0.01 * F64(1e4).pow(rng.float()))
+    for at, edit plate in bounds.plates {
+      plate.kelvin = Range { low: kelvin[at], high: kelvin[at] }
+    }
+
+    for split in family.first_split..family.first_split + family.split_count {
+      photons = model.noise(fridge, plans.get(split), kelvin)
+      expect screen.least_photons(family, bounds) <= photons <= screen.most_photons(family, bounds)
+    }
+  }
 }

@@ -21,7 +21,9 @@ test "few of the example's 14,037 refused plans are listed" {
   expect check_shortlist(samples.example()) < 500
 }
 
-test "no acceptable plan is left out" (seed: u32) { _ = check_shortlist(samples.catalogue(seed)) }
+test "no acceptable plan is left out" (seed: u32) {
+  for fridge in samples.assorted(seed) { _ = check_shortlist(fridge) }
+}
 
 test "more cables than a set has bits" {
   var fridge = samples.simple()

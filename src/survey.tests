@@ -47,6 +47,17 @@ test "a generated catalogue" (seed: u32, ranking: Ranking, top: u8, few_sweeps: 
     == slow_survey(fridge, ranking, top % 12, max_sweeps)
 }
 
+// The seeds are fixed, so that even a quick run tries enough of them to catch an unsound bound.
+test "plates that cover the same range of temperature" {
+  ranking = each(Ranking.all)
+  for seed in 0..150 {
+    fridge = samples.overlapping(u32(seed))
+    (top, max_sweeps) = (1 + seed % 5, if seed % 4 == 0 { 1 + seed % 3 } else { 1000 })
+    expect survey(Study(fridge, Method { max_sweeps }), ranking, top)
+      == slow_survey(fridge, ranking, top, max_sweeps)
+  }
+}
+
 test "plans that tie keep their order" {
   twin = "cable twin\narea 1mm2\nconductivity 1K 100\nconductivity 300K 100\nplate upper"
   fridge = samples.simple([("plate upper", twin), ("cables wire", "cables wire twin")])
