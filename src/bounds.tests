@@ -38,3 +38,17 @@ test "the bounds on one plan close in on it" {
   expect plates[0].kelvin.has(6520.0 / 131.0) and plates[1].kelvin.has(950.0 / 131.0)
   expect plates.all(plate => plate.kelvin.width() < 1e-6)
 }
+
+// A lower bound holds only once the plan has balanced, so one that runs out of sweeps may never
+// reach it.
+test "an upper bound doesn't count on the plate having reached its lower one" {
+  fridge = samples.simple([("attenuators 0 10 20", "attenuators 10")])
+  (family, tables) = (Family(Plans(fridge)), Tables(fridge))
+  extremes =
+    Extremes.of(fridge, tables, Plans(fridge)) else panic("the simple fridge isn't extreme")
+  var plates = extremes.whole_curves(tables, family)
+  plates[0].heat.low = 9.0
+  extremes.place(tables.stages[0], family, 0, edit plates[0])
+  extremes.narrow(tables, family, 0, edit plates)
+  expect plates[0].kelvin.high >= 6520.0 / 131.0
+}

@@ -1,3 +1,4 @@
+import ./bounds { Extremes }
 import ./fridge { Fridge }
 import ./heat
 import ./model { Kind, is_close }
@@ -61,6 +62,30 @@ test "heat and cooling balance in the example" {
   }
 
   expect settled > 100
+}
+
+// The screen counts on this for a plan that never balances.
+test "no sweep takes a plate past its family's upper bound" (seed: u32, path: u32) {
+  for fridge in samples.assorted(seed) {
+    (plans, tables) = (Plans(fridge), Tables(fridge))
+    extremes = Extremes.of(fridge, tables, plans) else panic("these fridges aren't extreme")
+    families = samples.lineage(plans, path).map(((family, _)) => family)
+    plan = plans.get(families[families.size - 1].number(plans))
+    var plates = extremes.whole_curves(tables, families[0])
+    for family in families {
+      for _ in 0..3 { extremes.narrow(tables, family, 0, edit plates) }
+    }
+
+    for sweeps in 1..6 {
+      var states = cold_start(tables, plan)
+      room_heat = tables.room_heats[plan.cables[0]]
+      ending = settle(tables.stages, room_heat, F64(fridge.lines), sweeps, edit states)
+      for at, state in states { expect state.kelvin <= plates[at].kelvin.high }
+      if ending is :above_curve(at) {
+        expect plates[at].kelvin.high >= fridge.plates[at].cooling.warmest()
+      }
+    }
+  }
 }
 
 // Compares every `step`th plan with the model, and returns the verdicts that weren't close calls.

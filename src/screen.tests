@@ -113,3 +113,12 @@ test "the noise of every split is within its family's bounds" (seed: u32, path: 
     }
   }
 }
+
+// The first sweep puts the upper plate at 49.33 K, and the second takes it past 49.5 K.
+test "a plate that has to overheat may run out of sweeps first" {
+  fridge = samples.simple([("attenuators 0 10 20", "attenuators 10"), ("120K 10W", "49.5K 2.95W")])
+  tables = Tables(fridge)
+  expect plain.solve(tables, Plans(fridge).get(0), fridge.lines, 1).ending == :unsettled
+  expect check_lineage(fridge, tables, 0, 1) is none
+  expect check_lineage(fridge, tables, 0, 1000) == :above_curve(0)
+}

@@ -95,14 +95,24 @@ fn Search.solve_waiting(edit self, study: Study) {
 
 fn Search.cutoff(self) -> F64 { min(@known_cutoff, @tally.cutoff()) }
 
+// Returns whether no plan whose first measure is `least` or more can be among the best. One that
+// ties with the cutoff can still win on its second measure, or on its number.
+fn is_beaten(least: F64, cutoff: F64) -> Bool {
+  claim every last: Score, other: Score {
+    if result and last.first <= cutoff and least <= other.first { is_worse(other, last) }
+  }
+
+  least > cutoff
+}
+
 // Counts the contenders that have been beaten, and puts the most promising of the rest last.
 fn Search.sort_contenders(edit self) {
   cutoff = @cutoff()
   for contender in @contenders {
-    if contender.least > cutoff { @tally.add_count(:accepted, contender.family.size) }
+    if is_beaten(contender.least, cutoff) { @tally.add_count(:accepted, contender.family.size) }
   }
 
-  @contenders.retain(contender => not (contender.least > cutoff))
+  @contenders.retain(contender => not is_beaten(contender.least, cutoff))
   @contenders.sort_by(contender => -contender.least)
 }
 
@@ -132,7 +142,7 @@ Search is Collector {
       :heat => screen.least_strain(bounds)
     }
 
-    if least > @cutoff() {
+    if is_beaten(least, @cutoff()) {
       @tally.add_count(:accepted, family.size())
     } else if family.size() <= sieve.few_plans {
       @add_doubtful(sifter.study, edit family)

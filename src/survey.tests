@@ -64,6 +64,22 @@ test "plans that tie keep their order" {
   expect survey(Study(fridge), :noise, 5).best == [1, 4, 7, 10, 2]
 }
 
+test "a family whose bound ties with the cutoff is still solved" {
+  study = Study(samples.simple([("attenuators 0 10 20", "attenuators 10")]))
+  screen = Screen.of(study.fridge, study.tables, study.plans, 1000) else panic("it isn't extreme")
+  var family = Family(study.plans)
+  bounds = screen.bounds(family)
+  tally = Tally { ranking: :heat, top: 1 }
+  var search = Search { tally, known_cutoff: screen.least_strain(bounds) }
+  expect search.add_accepted(Sieve(study), screen, edit family, bounds) is none
+  search.solve_waiting(study)
+  expect search.tally.best.size == 1
+
+  search.contenders.push(Contender { least: search.cutoff(), family: family.pack(study.plans) })
+  search.sort_contenders()
+  expect search.contenders.size == 1
+}
+
 test "plans that all have no noise, so that no bound tells them apart" {
   fridge = Fridge { ..samples.example(), frequency: 1e18 }
   expect survey(Study(fridge), :noise, 10) == slow_survey(fridge, :noise, 10)
