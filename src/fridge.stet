@@ -17,7 +17,14 @@ pub data Plate {
   cooling: Curve,
   load: F64,   // the heat from everything but the lines
   limit: F64,  // the warmest that it may be, which is on its cooling curve
-} where cables.size > 0
+} where cables.size > 0 and has_no_repeats(attenuators)
+
+// A choice that was listed twice would make two plans of one.
+pub fn has_no_repeats(choices: [Decibels]) -> Bool {
+  every j in 0..choices.size {
+    every i in 0..j { choices[i] != choices[j] }
+  }
+}
 
 pub data Fridge {
   room: F64,  // the temperature at the top of the lines

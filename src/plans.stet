@@ -1,5 +1,7 @@
 // Every way to wire a fridge from its parts, with exactly the attenuation that was asked for.
-import ./fridge { Cable, Decibels, Fridge, Plate }
+part proofs/numbering
+
+import ./fridge { Cable, Decibels, Fridge, Plate, has_no_repeats }
 
 // For each plate, the index of its cable among that plate's choices, and its attenuator.
 pub data Plan { cables: List<Size>, attenuators: List<Decibels> }
@@ -17,6 +19,31 @@ spec fn is_chosen(head: [Decibels], plates: [Plate]) -> Bool {
   head.size <= plates.size and every at in 0..head.size { plates[at].attenuators.has(head[at]) }
 }
 
+// A plan that the technician could build, with the total that was asked for.
+pub spec fn is_buildable(plan: Plan, fridge: Fridge) -> Bool {
+  is_split(plan.attenuators, fridge.plates, fridge.attenuation)
+    and plan.cables.size == fridge.plates.size
+    and every at, plate in fridge.plates { plan.cables[at] < plate.cables.size }
+}
+
+// No plan is overlooked or counted twice: each one that can be built has just one number.
+pub proof fn each_plan_has_one_number(plans: Plans, fridge: Fridge, plan: Plan) {
+  require plans.are_for(fridge), is_buildable(plan, fridge)
+  claim 0 <= plans.number_of(plan) < plans.count
+  claim every number in 0..plans.count {
+    (plans.get(number) == plan) == (number == plans.number_of(plan))
+  }
+
+  prove plans.has(plan)
+
+  number_is_in_range(plans, plan)
+  prove every number in 0..plans.count {
+    if number == plans.number_of(plan) { plans.get(number) == plan }
+  } by {
+    numbers_differ(plans, plans.get(number), plan)
+  }
+}
+
 // One plate's choices, with the indexes of its cables from the one that conducts least.
 //
 // `ways[left]` is the number of ways for the plates below it to make `left` decibels. A count
@@ -30,32 +57,37 @@ pub inline fn Level.ways_with(self, choice: Decibels, left: Int) -> u64 {
 }
 
 fn Level.all_ways(self, left: Int) -> u64 {
+  claim result == min(@ways_before(@attenuators.size, left), u64.max_value())
+
   var count: u64 = 0
-  for choice in @attenuators { count = count.saturating_add(@ways_with(choice, left)) }
+  for at, choice in @attenuators {
+    invariant count == min(@ways_before(at, left), u64.max_value())
+
+    count = count.saturating_add(@ways_with(choice, left))
+  }
+
   count
 }
 
 fn lightest_first(plate: Plate) -> List<Size> {
+  claim result.size == plate.cables.size
+
   List<Size>.filled_by(plate.cables.size, at => at).sorted_by(at => {
     Cable { area, conductivity, .. } = plate.cables[at]
     area * conductivity.value_at(plate.cooling.warmest())
   })
 }
 
-// Nothing can be left to make up below the last plate.
-spec fn is_bottom(ways: [u64]) -> Bool {
-  every left in 1..ways.size { ways[left] == 0 }
-}
-
 fn levels(plates: [Plate], total: Decibels) -> List<Level> {
   claim result.size == plates.size
-  claim every at, level in result { level.attenuators == plates[at].attenuators }
-  claim if result.last() is some(bottom) { is_bottom(bottom.ways) }
+  claim every at, level in result { level.is_for(plates[at]) }
+  claim are_counted(result, total)
 
   var all = List<Level>(), ways = List.filled_by(total + 1, left => u64(Int(left == 0)))
   for at, plate in reverse plates {
-    invariant every below, level in all { level.attenuators == plates[at + below].attenuators }
-    invariant if all.last() is some(bottom) { is_bottom(bottom.ways) } else { is_bottom(ways) }
+    invariant all.size == plates.size - at
+    invariant every below, level in all { level.is_for(plates[at + below]) }
+    invariant are_counted(all, total) and are_ways(ways, all.first(), total)
 
     level = Level { cables: lightest_first(plate), attenuators: plate.attenuators, ways }
     ways = List.filled_by(total + 1, left => level.all_ways(left))
@@ -73,12 +105,28 @@ pub type Plans {
   pub readonly total: Decibels,
   pub readonly levels: List<Level>,
 }
-  claim @levels.size > 0 and is_bottom(@levels[@levels.size - 1].ways)
+  claim @levels.size > 0 and are_counted(@levels, @total)
+  claim every level in @levels { level.is_sound() }
+  claim @split_count == ways_from(@levels.first(), @total)
+  claim @count == @split_count * cabling_count(@levels)
 
 pub spec fn Plans.are_for(self, fridge: Fridge) -> Bool {
   @total == fridge.attenuation
     and @levels.size == fridge.plates.size
-    and every at, level in @levels { level.attenuators == fridge.plates[at].attenuators }
+    and every at, level in @levels { level.is_for(fridge.plates[at]) }
+}
+
+pub spec fn Level.is_for(self, plate: Plate) -> Bool {
+  @attenuators == plate.attenuators and @cables.size == plate.cables.size
+}
+
+// This is `is_buildable`, for the fridge that the plans are for.
+pub spec fn Plans.has(self, plan: Plan) -> Bool {
+  @has_split(plan.attenuators) and is_cabling(plan.cables, @levels)
+}
+
+pub spec fn Plans.number_of(self, plan: Plan) -> Int {
+  cabling_number(0, plan.cables, @levels) * @split_count + @first_split(plan.attenuators)
 }
 
 pub data TooManyPlans {}
@@ -90,7 +138,9 @@ pub fn Plans.new(fridge: Fridge) -> Plans {
   all = levels(fridge.plates, total)
   split_count = Int.of(all[0].all_ways(total)) else fail TooManyPlans {}
   var count = split_count
-  for level in all {
+  for at, level in all {
+    invariant count * cabling_count(all[at..]) == split_count * cabling_count(all)
+
     count = count.checked_mul(level.cables.size) else fail TooManyPlans {}
   }
 
@@ -100,11 +150,13 @@ pub fn Plans.new(fridge: Fridge) -> Plans {
 // Of the ways to make `left` decibels from this plate down, takes the one at `rank`. Returns its
 // choice here, and its rank among the ways with that choice.
 pub inline fn Level.choose(self, left: Int, rank: u64) -> (Decibels, u64) {
-  claim @attenuators.has(result.0)
-  claim 0 <= left - result.0 < @ways.size and @ways[left - result.0] > 0
+  claim @attenuators.has(result.0) and result.1 < @ways_of(result.0, left)
+  claim if @is_sound() { @ways_ahead_of(result.0, left) + result.1 == rank }
 
   var rest = rank
-  for choice in @attenuators {
+  for at, choice in @attenuators {
+    invariant @ways_before(at, left) + rest == rank
+
     ways = @ways_with(choice, left)
     if rest < ways { return (choice, rest) }
     rest -= ways
@@ -117,43 +169,61 @@ pub inline fn Level.choose(self, left: Int, rank: u64) -> (Decibels, u64) {
 pub fn Plans.fill_attenuators(self, number: Int, edit attenuators: [Decibels]) {
   require 0 <= number < @count
   require attenuators.size == @levels.size
-  claim attenuators.sum() == @total
-  claim every at, level in @levels { level.attenuators.has(attenuators[at]) }
+  claim never panics
+  claim @has_split(attenuators) and @first_split(attenuators) == number % @split_count
 
   var rank = u64(number % @split_count), left: Int = @total
   for at, level in @levels {
-    invariant attenuators[..at].sum() + left == @total
-    invariant at < @levels.size or left == 0
+    invariant @has_head(attenuators[..at]) and attenuators[..at].sum() + left == @total
+    invariant @first_split(attenuators[..at]) + rank == number % @split_count
+    invariant rank < @splits_with(attenuators[..at])
 
+    spec head = attenuators[..at]
+    proof run_is_exact(self, head)
     (attenuators[at], rank) = level.choose(left, rank)
     left -= attenuators[at]
+    prove attenuators[..at + 1] == head + [attenuators[at]]
+    proof next_head(self, head, attenuators[at])
   }
+
+  prove attenuators[..@levels.size] == attenuators
+  proof whole_head(self, attenuators)
 }
 
 // Overwrites `cables` with those of plan `number`.
 pub fn Plans.fill_cables(self, number: Int, edit cables: [Size]) {
   require 0 <= number < @count
   require cables.size == @levels.size
+  claim is_cabling(cables, @levels) and cabling_number(0, cables, @levels) == number / @split_count
 
   var rest = number / @split_count
   for at, level in reverse @levels {
+    invariant rest >= 0 and is_cabling(cables[at..], @levels[at..])
+    invariant cabling_number(rest, cables[at..], @levels[at..]) == number / @split_count
+
+    spec below = cables[at + 1..]
     cables[at] = rest % level.cables.size
     rest /= level.cables.size
+    prove cables[at..][1..] == below
   }
+
+  proof cabling_is_in_range(rest, cables, @levels)
+  prove number / @split_count < cabling_count(@levels)
+  prove rest == 0
 }
 
 // Overwrites `plan`, so that a survey needn't allocate for each one.
 pub fn Plans.fill(self, number: Int, edit plan: Plan) {
-  claim plan.attenuators.sum() == @total and plan.attenuators.size == @levels.size
-  claim every at, level in @levels { level.attenuators.has(plan.attenuators[at]) }
+  claim @has(plan) and @number_of(plan) == number
 
   @fill_attenuators(number, edit plan.attenuators)
   @fill_cables(number, edit plan.cables)
 }
 
 pub fn Plans.get(self, number: Int) -> Plan {
-  claim result.attenuators.sum() == @total and result.attenuators.size == @levels.size
-  claim every at, level in @levels { level.attenuators.has(result.attenuators[at]) }
+  require 0 <= number < @count
+  claim never panics
+  claim @has(result) and @number_of(result) == number
 
   var plan = Plan.blank(@levels.size)
   @fill(number, edit plan)

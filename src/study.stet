@@ -2,7 +2,7 @@
 import ./balance { Outcome }
 import ./fridge { Fridge, Lines }
 import ./plain
-import ./plans { Plan, Plans, is_split }
+import ./plans { Plan, Plans, is_buildable }
 import ./tables { Tables }
 import ./verdict { Verdict }
 
@@ -49,7 +49,7 @@ pub data Pick { plan: Plan, outcome: Outcome }
 
 // Works an accepted plan out again, with the plain solver, so that it can be shown.
 pub fn Study.pick(self, number: Int) -> Pick {
-  claim is_split(result.plan.attenuators, @fridge.plates, @fridge.attenuation)
+  claim is_buildable(result.plan, @fridge)
   claim verdict.is_acceptable(@fridge, result.outcome)
 
   plan = @plans.get(number)
