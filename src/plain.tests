@@ -76,10 +76,11 @@ test "no sweep takes a plate past its family's upper bound" (seed: u32, path: u3
       for _ in 0..3 { extremes.narrow(tables, family, 0, edit plates) }
     }
 
-    for sweeps in 1..6 {
-      var states = cold_start(tables, plan)
+    for count in 1..6 {
+      job: ProofOnly<Job> = proof_only(Job.of(tables, plan, fridge.lines))
+      var states = cold_start(tables, plan, job)
       room_heat = tables.room_heats[plan.cables[0]]
-      ending = settle(tables.stages, room_heat, F64(fridge.lines), sweeps, edit states)
+      ending = settle(tables.stages, room_heat, F64(fridge.lines), count, edit states, job)
       for at, state in states { expect state.kelvin <= plates[at].kelvin.high }
       if ending is :above_curve(at) {
         expect plates[at].kelvin.high >= fridge.plates[at].cooling.warmest()

@@ -1,0 +1,272 @@
+// What it means to solve a plan, sweep by sweep. Only claims read this, and both solvers are proved
+// to give `Job.outcome` to the last bit.
+import ./attenuator
+import ./balance { Ending, Outcome }
+import ./fridge { Decibels, Lines }
+import ./plans { Plan }
+import ./tables { Cell, Piece, Stage, Tables }
+
+// A plate with its two cables, which begin at these places in the stage's lists of pieces.
+pub spec data Wiring { stage: Stage, first_above: Int, first_below: Int, lines: F64 }
+
+// A cell with its cables' pieces. The uptake runs from `low` to `high` across it.
+pub spec data Segment { low: F64, high: F64, cell: Cell, above: Piece, below: Piece }
+
+// A plate's temperature, with its cooling and its two cables' H there.
+pub spec data Position { kelvin: F64, cooling: F64, heat_above: F64, heat_below: F64 }
+
+const no_cell = Cell { kelvin: 0.0, cooling: 0.0, slope: 0.0 }
+const no_piece = Piece { base: 0.0, linear: 0.0, square: 0.0 }
+
+pub spec fn Wiring.cell(self, at: Int) -> Cell { @stage.cells.get(at) else no_cell }
+
+pub spec fn Wiring.above(self, at: Int) -> Piece {
+  @stage.above.get(@first_above + at) else no_piece
+}
+
+pub spec fn Wiring.below(self, at: Int) -> Piece {
+  @stage.below.get(@first_below + at) else no_piece
+}
+
+pub spec fn Wiring.uptake(self, at: Int) -> F64 {
+  balance.uptake(@cell(at).cooling, @lines, @above(at).base, @below(at).base)
+}
+
+pub spec fn Wiring.most(self) -> F64 { @uptake(@stage.cells.size - 1) }
+
+// Goes up the curve from cell `at`, until the next cell begins above `demand`.
+pub spec fn Wiring.cell_for(self, demand: F64, at: Int) -> Int {
+  decreases @stage.cells.size - at
+
+  is_passed = at + 2 < @stage.cells.size and @uptake(at + 1) <= demand
+  if is_passed { @cell_for(demand, at + 1) } else { at }
+}
+
+pub spec fn Wiring.segment(self, at: Int) -> Segment {
+  Segment {
+    low: @uptake(at),
+    high: @uptake(at + 1),
+    cell: @cell(at),
+    above: @above(at),
+    below: @below(at),
+  }
+}
+
+pub spec fn Wiring.segment_for(self, demand: F64) -> Segment {
+  opaque
+
+  @segment(@cell_for(demand, 0))
+}
+
+// Where the uptake meets `demand`.
+pub spec fn Segment.position(self, lines: F64, demand: F64) -> Position {
+  opaque
+
+  linear = balance.uptake(@cell.slope, lines, @above.linear, @below.linear)
+  rise = balance.rise(demand - @low, linear, lines * (@above.square + @below.square))
+  Position {
+    kelvin: @cell.kelvin + rise,
+    cooling: @cell.cooling + rise * @cell.slope,
+    heat_above: balance.heat_at(@above, rise),
+    heat_below: balance.heat_at(@below, rise),
+  }
+}
+
+pub spec fn Wiring.position(self, demand: F64) -> Position {
+  @segment_for(demand).position(@lines, demand)
+}
+
+// One plan in a fridge, with some number of lines. Sweeps and plates are counted from 0.
+pub spec data Job { tables: Tables, cables: List<Size>, attenuators: List<Decibels>, lines: Lines }
+
+pub spec fn Job.of(tables: Tables, plan: Plan, lines: Lines) -> Job {
+  Job { tables, cables: plan.cables, attenuators: plan.attenuators, lines }
+}
+
+pub spec fn Job.size(self) -> Int { @tables.stages.size }
+
+pub spec fn Job.wiring(self, at: Int) -> Wiring {
+  require 0 <= at < @size()
+
+  stage = @tables.stages[at]
+  cable_below = if at + 1 < @size() { @cables.get(at + 1) else 0 } else { 0 }
+  Wiring {
+    stage,
+    first_above: (@cables.get(at) else 0) * stage.cells.size,
+    first_below: cable_below * stage.cells.size,
+    lines: F64(@lines),
+  }
+}
+
+pub spec fn Job.room_heat(self) -> F64 { @tables.room_heats.get(@cables.first() else 0) else 0.0 }
+
+pub spec fn Job.passed(self, at: Int) -> F64 {
+  attenuator.share_passed(@attenuators.get(at) else 0)
+}
+
+// The last plate also takes the signal that's delivered.
+pub spec fn Job.passed_down(self, at: Int) -> F64 {
+  if at + 1 == @size() { 0.0 } else { @passed(at) }
+}
+
+pub spec fn Job.signal_into(self, at: Int) -> F64 {
+  if at <= 0 { @tables.signal } else { @signal_into(at - 1) * @passed_down(at - 1) }
+}
+
+pub spec fn Job.signal_heat(self, at: Int) -> F64 { @signal_into(at) * (1.0 - @passed_down(at)) }
+
+// What a sweep balances a plate against. The plate above has had its turn, and the one below
+// hasn't.
+pub spec fn Job.demand(self, sweep: Int, at: Int) -> F64 {
+  require sweep >= 0, 0 <= at < @size()
+  decreases (sweep, 2 * at + 1)
+
+  (from_above, from_below) = (@from_above(sweep, at), @heat_above(sweep, at + 1))
+  balance.demand(@tables.stages[at].load, F64(@lines), @signal_heat(at), from_above, from_below)
+}
+
+pub spec fn Job.from_above(self, sweep: Int, at: Int) -> F64 {
+  require sweep >= 0, 0 <= at <= @size()
+  decreases (sweep, 2 * at)
+
+  if at == 0 { @room_heat() } else { @wiring(at - 1).position(@demand(sweep, at - 1)).heat_below }
+}
+
+// A plate's H_above as a sweep begins. It starts at the cold end of its curve.
+pub spec fn Job.heat_above(self, sweep: Int, at: Int) -> F64 {
+  require sweep >= 0, 0 <= at <= @size()
+  decreases (sweep, 0)
+
+  if at == @size() { return 0.0 }
+  if sweep == 0 { return @wiring(at).above(0).base }
+  @wiring(at).position(@demand(sweep - 1, at)).heat_above
+}
+
+pub spec fn Job.position(self, sweep: Int, at: Int) -> Position {
+  require sweep >= 0, 0 <= at < @size()
+
+  @wiring(at).position(@demand(sweep, at))
+}
+
+// The first of the top `count` plates that a sweep takes past the end of its curve.
+pub spec fn Job.overheated(self, sweep: Int, count: Int) -> Size? {
+  require sweep >= 0, 0 <= count <= @size()
+
+  if count == 0 { return none }
+  at = count - 1
+  if @overheated(sweep, at) is some(earlier) { return earlier }
+  if @demand(sweep, at) > @wiring(at).most() { Size(at) } else { none }
+}
+
+// Whether a plate is still in balance at the end of a sweep.
+pub spec fn Job.holds(self, sweep: Int, at: Int) -> Bool {
+  opaque
+
+  require sweep >= 0, 0 <= at < @size()
+
+  balance.holds(
+    @heat_above(sweep + 1, at + 1) - @heat_above(sweep, at + 1),
+    F64(@lines),
+    @demand(sweep, at),
+    @position(sweep, at).cooling,
+    @tables.stages[at].small_cooling,
+  )
+}
+
+pub spec fn Job.all_hold(self, sweep: Int) -> Bool {
+  require sweep >= 0
+
+  every at in 0..@size() { @holds(sweep, at) }
+}
+
+// The first of `count` sweeps that overheats a plate or balances them all.
+pub spec fn Job.last_sweep(self, count: Int) -> Int? {
+  claim if result is some(sweep) { 0 <= sweep < count }
+
+  if count <= 0 { return none }
+  sweep = count - 1
+  if @last_sweep(sweep) is some(earlier) { return earlier }
+  if @overheated(sweep, @size()) is not none or @all_hold(sweep) { sweep } else { none }
+}
+
+pub spec fn Job.is_below_curve(self, sweep: Int, at: Int) -> Bool {
+  require sweep >= 0, 0 <= at < @size()
+
+  @demand(sweep, at) < @wiring(at).segment_for(@demand(sweep, at)).low
+}
+
+// The first of the top `count` plates that a sweep leaves below its curve.
+pub spec fn Job.too_cold(self, sweep: Int, count: Int) -> Size? {
+  require sweep >= 0, 0 <= count <= @size()
+  claim match result {
+    some(first) => first < count and @is_below_curve(sweep, first)
+    none => true
+  }
+
+  claim every at in 0..(result else count) { not @is_below_curve(sweep, at) }
+
+  if count == 0 { return none }
+  at = count - 1
+  if @too_cold(sweep, at) is some(earlier) { return earlier }
+  if @is_below_curve(sweep, at) { Size(at) } else { none }
+}
+
+pub spec fn Job.ending(self, max_sweeps: Int) -> Ending {
+  last = @last_sweep(max_sweeps) else return :unsettled
+  if @overheated(last, @size()) is some(at) { return :above_curve(at) }
+  if @too_cold(last, @size()) is some(at) { :below_curve(at) } else { :settled }
+}
+
+// The noise that leaves the top `count` plates, and the greatest strain on any of them.
+pub spec fn Job.photons(self, sweep: Int, count: Int) -> F64 {
+  require sweep >= 0, 0 <= count <= @size()
+
+  if count == 0 { return @tables.room_photons }
+  at = count - 1
+  own = attenuator.thermal_photons(@tables.photon_kelvin, @position(sweep, at).kelvin)
+  attenuator.photons_after(@photons(sweep, at), own, @passed(at))
+}
+
+pub spec fn Job.strain(self, sweep: Int, count: Int) -> F64 {
+  require sweep >= 0, 0 <= count <= @size()
+
+  if count == 0 { return 0.0 }
+  at = count - 1
+  max(@strain(sweep, at), @position(sweep, at).cooling / @tables.stages[at].cooling_at_limit)
+}
+
+pub spec fn Job.kelvin(self, sweep: Int, at: Int) -> F64 {
+  if sweep >= 0 and 0 <= at < @size() { @position(sweep, at).kelvin } else { 0.0 }
+}
+
+pub spec fn Job.outcome(self, max_sweeps: Int) -> Outcome {
+  opaque
+
+  claim result.kelvin.size == @size()
+
+  (ending, last) = (@ending(max_sweeps), @last_sweep(max_sweeps) else 0)
+  is_settled = ending is :settled
+  Outcome {
+    ending,
+    kelvin: range_list(0, @size()).map(at => if is_settled { @kelvin(last, at) } else { 0.0 }),
+    photons: if is_settled { @photons(last, @size()) } else { 0.0 },
+    strain: if is_settled { @strain(last, @size()) } else { 0.0 },
+  }
+}
+
+// Once a plan has ended, more sweeps change nothing.
+pub proof fn stays_ended(job: Job, count: Int, more: Int) {
+  require job.last_sweep(count) is not none, count <= more
+  claim job.last_sweep(more) == job.last_sweep(count)
+  decreases more - count
+
+  if count < more { stays_ended(job, count, more - 1) }
+}
+
+pub proof fn stays_overheated(job: Job, sweep: Int, count: Int, more: Int) {
+  require sweep >= 0, 0 <= count <= more <= job.size(), job.overheated(sweep, count) is not none
+  claim job.overheated(sweep, more) == job.overheated(sweep, count)
+  decreases more - count
+
+  if count < more { stays_overheated(job, sweep, count, more - 1) }
+}
