@@ -2,10 +2,13 @@
 //
 // A lane keeps the coefficients of the cell that each plate is in, so most sweeps read no table.
 // Once a lane has ended, its demands are held, and further sweeps leave it exactly as it was.
+part proofs/lanes
+
 import masks
 import ./attenuator
 import ./balance { Ending, Outcome }
 import ./fridge { Decibels, Lines }
+import ./sweeps { Job, Position, Segment, Wiring }
 import ./tables { Cell, Piece, Stage, Tables }
 
 pub const width = 16
@@ -19,7 +22,7 @@ const zeros: Row = [0.0; width]
 
 type PieceRow { base: Row = zeros, linear: Row = zeros, square: Row = zeros }
 
-inline fn PieceRow.get(self, k: Size) -> Piece {
+inline fn PieceRow.get(self, k: Lane) -> Piece {
   Piece { base: @base[k], linear: @linear[k], square: @square[k] }
 }
 
@@ -63,7 +66,10 @@ const empty = -3
 
 // The first `count` lanes have a plan.
 pub type Batch {
+  pub readonly tables: Frozen<Tables>,
   pub readonly count: Size = 0,
+  // The plan that was last put in each lane that has ever had one.
+  pub readonly jobs: ProofOnly<List<Job>> = proof_only([]),
   plates: List<PlateRow>,
   lines: Row = zeros,
   room_heat: Row = zeros,
@@ -72,69 +78,139 @@ pub type Batch {
   pub readonly photons: Row = zeros,
   pub readonly strain: Row = zeros,
 }
+  claim @count <= @jobs.size <= width and @plates.size == @tables.stages.size
+  claim are_jobs(@jobs, @tables, @lines, @room_heat)
+  // What a lane keeps from one plan to the next is never stale.
+  claim every at, plate in @plates { plate.is_wired(@jobs, at) }
+  claim every at, plate in @plates { plate.has_attenuators(@jobs, @count, at) }
 
-pub fn Batch.new(tables: Tables) -> Batch {
-  Batch { plates: List.filled(tables.stages.size, PlateRow {}) }
+pub fn Batch.new(take tables: Frozen<Tables>) -> Batch {
+  claim identical(result.tables, tables) and result.count == 0 and result.jobs.size == 0
+
+  plates = List.filled(tables.stages.size, PlateRow {})
+  Batch { tables, plates }
 }
 
 pub fn Batch.is_full(self) -> Bool { @count == width }
 pub fn Batch.clear(edit self) { @count = 0 }
 
-// Puts a plan in the next lane. `cable` gives its choice for the span down to each plate.
-pub inline fn Batch.push(
-  edit self,
-  tables: Tables,
-  cable: fn(Size) -> Size,
-  attenuators: [Decibels],
-  lines: Lines,
-) {
-  require not @is_full()
+// Whether this is `before` with `job` in its next lane.
+pub spec fn Batch.has_added(self, before: Batch, job: Job) -> Bool {
+  identical(@tables, before.tables)
+    and @count == before.count + 1
+    and identical(@jobs, with_job(before.jobs, before.count, job))
+}
 
-  @load_cables(@count, tables, cable, lines)
+pub spec fn with_job(jobs: [Job], k: Size, job: Job) -> [Job] {
+  if k < jobs.size { jobs.with_item_at(k, job) } else { jobs + [job] }
+}
+
+// Puts a plan in the next lane.
+pub inline fn Batch.push(edit self, cables: [Size], attenuators: [Decibels], lines: Lines) {
+  require not @is_full()
+  claim @has_added(old self, Job { tables: @tables, cables, attenuators, lines })
+
+  @load_cables(@count, cables, lines)
   @push_attenuators(attenuators)
 }
 
 // Puts a plan in the next lane, with the cables and lines that the lane last had.
 pub inline fn Batch.push_attenuators(edit self, attenuators: [Decibels]) {
+  require attenuators.size == @plates.size, @count < width, @lines[@count] > 0.0
+  claim old @count < (old @jobs).size
+    and @has_added(old self, Job { ..(old @jobs)[old @count], attenuators })
+
+  spec job = Job { ..@jobs[@count], attenuators }
   k: Lane = @count
-  for at, decibels in attenuators { @plates[at].passed[k] = attenuator.share_passed(decibels) }
+  spec jobs = with_job(@jobs, k, job)
+  for at, edit plate in @plates {
+    invariant every done in 0..at {
+      @plates[done].is_wired(jobs, done) and @plates[done].has_attenuators(jobs, k + 1, done)
+    }
+
+    invariant every rest in at..@plates.size { identical(@plates[rest], (old @plates)[rest]) }
+
+    plate.passed[k] = attenuator.share_passed(attenuators[at])
+    proof attenuator_is_set((old @plates)[at], plate, @jobs, k, job, at)
+  }
+
+  @jobs = proof_only(jobs)
   @count += 1
 }
 
-// A plate whose cables and lines haven't changed keeps its cell, which the next plan often needs
-// too.
-inline fn Batch.load_cables(
-  edit self,
-  k: Lane,
-  tables: Tables,
-  cable: fn(Size) -> Size,
-  lines: Lines,
-) {
+inline fn Batch.load_cables(edit self, k: Lane, cables: [Size], lines: Lines) {
+  proved require k == @count
+  spec job = Job { tables: old @tables, cables, attenuators: [], lines }
+  claim identical(@jobs, with_job(old @jobs, k, job))
+
   has_same_lines = @lines[k] == F64(lines)
   @lines[k] = F64(lines)
-  @room_heat[k] = tables.room_heats[cable(0)]
-  for at, stage in tables.stages {
-    edit plate = @plates[at]
-    above = cable(at) * stage.cells.size
-    below = if at + 1 < tables.stages.size { cable(at + 1) * stage.cells.size } else { 0 }
-    if has_same_lines and above == plate.first_above[k] and below == plate.first_below[k] {
-      continue
+  @room_heat[k] = @tables.room_heats[cables[0]]
+  spec jobs = with_job(@jobs, k, job)
+  for at, stage in @tables.stages {
+    invariant @plates.size == job.size()
+    invariant every done in 0..at {
+      @plates[done].is_wired(jobs, done) and @plates[done].has_attenuators(jobs, k, done)
     }
 
-    (plate.first_above[k], plate.first_below[k]) = (above, below)
-    plate.coldest_heat[k] = stage.above[above].base
-    plate.most[k] = plate.uptake(k, stage, F64(lines), stage.cells.size - 1)
+    invariant every rest in at..@plates.size { identical(@plates[rest], (old @plates)[rest]) }
 
-    // No demand is below this, so the first sweep looks for the cell.
-    plate.cell.high[k] = -F64.infinity()
+    edit plate = @plates[at]
+    above = cables[at] * stage.cells.size
+    below = if at + 1 < @tables.stages.size { cables[at + 1] * stage.cells.size } else { 0 }
+
+    // A plate whose cables and lines haven't changed keeps its cell, which the next plan often
+    // needs too.
+    if not (has_same_lines and above == plate.first_above[k] and below == plate.first_below[k]) {
+      plate.wire(k, stage, F64(lines), above, below)
+      proof uptake_rises(job, at)
+    }
+
+    proof cables_are_set((old @plates)[at], plate, @jobs, k, job, at)
+  }
+
+  @jobs = proof_only(jobs)
+}
+
+inline fn PlateRow.wire(edit self, k: Lane, stage: Stage, lines: F64, above: Size, below: Size) {
+  spec wiring = Wiring { stage, first_above: above, first_below: below, lines }
+  claim wiring.is_in_stage() and @has_wiring(k, wiring)
+  claim @keeps_wirings_but(old self, k) and identical(@passed, old @passed)
+
+  (@first_above[k], @first_below[k]) = (above, below)
+  @coldest_heat[k] = stage.above[above].base
+  @most[k] = @uptake(k, stage, lines, stage.cells.size - 1)
+
+  // No demand is below this, so the first sweep looks for the cell.
+  @cell.high[k] = -F64.infinity()
+  proof unfold serves(@cell.segment(k), wiring)
+}
+
+pub inline fn Batch.kelvin(self, at: Size) -> read Row {
+  claim every k in 0..width { identical(result[k], @kelvin_at(at, k)) }
+
+  @plates[at].kelvin
+}
+
+pub spec fn Batch.kelvin_at(self, at: Int, k: Lane) -> F64 {
+  if 0 <= at < @plates.size { @plates[at].kelvin[k] } else { 0.0 }
+}
+
+// What lane `k` has found.
+pub spec fn Batch.outcome(self, k: Lane) -> Outcome {
+  ending = @lane_ending(k)
+  is_settled = ending is :settled
+  Outcome {
+    ending,
+    kelvin: range_list(0, @plates.size).map(at => if is_settled { @kelvin_at(at, k) } else { 0.0 }),
+    photons: if is_settled { @photons[k] } else { 0.0 },
+    strain: if is_settled { @strain[k] } else { 0.0 },
   }
 }
 
-pub inline fn Batch.kelvin(self, at: Size) -> read Row { @plates[at].kelvin }
-
-// Gives the very outcome that the plain solver does.
 pub fn Batch.unload(self, k: Lane, edit outcome: Outcome) {
-  require k < @count
+  require k < @count, outcome.kelvin.size == @plates.size
+  claim identical(outcome, @outcome(k))
 
   outcome.ending = @ending(k)
   is_settled = outcome.ending is :settled
@@ -146,95 +222,236 @@ pub fn Batch.unload(self, k: Lane, edit outcome: Outcome) {
   outcome.strain = if is_settled { @strain[k] } else { 0.0 }
 }
 
-fn Batch.ending(self, k: Size) -> Ending {
+fn Batch.ending(self, k: Lane) -> Ending {
+  claim result == @lane_ending(k)
+
   if @status[k] == running { return :unsettled }
   if @status[k] != balanced { return :above_curve(@status[k]) }
   too_cold = @plates.find_where(plate => plate.demand[k] < plate.cell.low[k]) else return :settled
   :below_curve(too_cold)
 }
 
-pub simd fn Batch.settle(edit self, tables: Tables, max_sweeps: Size) {
-  @cold_start(tables)
-  for _ in 0..max_sweeps {
-    @sweep(tables.stages)
-    if not @retire_balanced(tables.stages) { break }
+// Each lane gets the very outcome that the plain solver does, whatever the other lanes hold, and
+// whatever it held before.
+pub simd fn Batch.settle(edit self, max_sweeps: Size) {
+  claim every k in 0..@count { identical(@outcome(k), @jobs[k].outcome(max_sweeps)) }
+  claim @count == old @count and identical(@jobs, old @jobs) and identical(@tables, old @tables)
+
+  @cold_start()
+  spec var done = 0
+  for sweep in 0..max_sweeps {
+    invariant done == sweep and @is_before(sweep)
+
+    @sweep(proof_only(sweep))
+    spec done += 1
+    if not @retire_balanced(proof_only(sweep)) { break }
   }
 
-  @measure(tables)
+  prove @is_before(done)
+  prove every k in 0..@count { @jobs[k].last_sweep(max_sweeps) == @jobs[k].last_sweep(done) } by {
+    if done < max_sweeps { sweeps.stays_ended(@jobs[k], done, max_sweeps) }
+  }
+
+  @measure(proof_only(done))
+  prove every k in 0..@count { identical(@outcome(k), @jobs[k].outcome(max_sweeps)) } by {
+    lane_is_solved(self, k, done, max_sweeps)
+  }
 }
 
-inline fn Batch.cold_start(edit self, tables: Tables) {
-  var signal: Row = [tables.signal; width]
+inline fn Batch.cold_start(edit self) {
+  claim @is_before(0)
+
+  var signal: Row = [@tables.signal; width]
   for k in 0..width {
     @status[k] = if k < @count { running } else { empty }
   }
 
   for at, edit plate in @plates {
-    passed = if at + 1 == tables.stages.size { zeros } else { plate.passed }
-    for k in 0..width {
-      plate.signal_heat[k] = signal[k] * (1.0 - passed[k])
-      signal[k] *= passed[k]
+    invariant every k in 0..@count { identical(signal[k], @jobs[k].signal_into(at)) }
+    invariant every other, row in @plates {
+      row.is_wired(@jobs, other) and row.has_attenuators(@jobs, @count, other)
     }
 
-    plate.heat_above = plate.coldest_heat
+    invariant every above in 0..at { @plates[above].is_before(@jobs, @count, 0, above) }
+
+    spec before = plate
+    plate.cold_start(at + 1 == @tables.stages.size, edit signal)
+    proof plate_has_started(before, plate, @jobs, @count, at)
   }
 }
 
-inline fn Batch.sweep(edit self, stages: [Stage]) {
-  lines = @lines
+inline fn PlateRow.cold_start(edit self, is_last: Bool, edit signal: Row) {
+  spec share = if is_last { zeros } else { old @passed }
+  claim every k in 0..width {
+    identical(@signal_heat[k], (old signal)[k] * (1.0 - share[k]))
+  }
+
+  claim every k in 0..width { identical(signal[k], (old signal)[k] * share[k]) }
+  claim identical(@heat_above, @coldest_heat)
+  claim @has_same_plans(old self) and identical(@cell, old @cell)
+
+  passed = if is_last { zeros } else { @passed }
+  for k in 0..width {
+    @signal_heat[k] = signal[k] * (1.0 - passed[k])
+    signal[k] *= passed[k]
+  }
+
+  @heat_above = @coldest_heat
+}
+
+inline fn Batch.sweep(edit self, sweep: ProofOnly<Size>) {
+  proved require @is_before(sweep)
+  claim are_statuses(@status, @jobs, @count, sweep, @plates.size)
+  claim every at, plate in @plates { plate.is_after(@jobs, @count, sweep, at) }
+
+  (stages, lines) = (@tables.stages[..], @lines)
   var status = @status, from_above = @room_heat
   for at, stage in stages {
+    invariant @plates.size == stages.size
+    invariant every other, row in @plates {
+      row.is_wired(@jobs, other) and row.has_attenuators(@jobs, @count, other)
+    }
+
+    invariant every above in 0..at { @plates[above].is_after(@jobs, @count, sweep, above) }
+    invariant every rest in at..stages.size { @plates[rest].is_before(@jobs, @count, sweep, rest) }
+    invariant are_statuses(status, @jobs, @count, sweep, at)
+    invariant every k in 0..@count {
+      if status[k] == running { identical(from_above[k], @jobs[k].from_above(sweep, at)) }
+    }
+
     from_below = if at + 1 < stages.size { @plates[at + 1].heat_above } else { zeros }
+    prove every k in 0..@count {
+      if status[k] == running { identical(from_below[k], @jobs[k].heat_above(sweep, at + 1)) }
+    } by {
+      if at + 1 < stages.size {
+        unfold @plates[at + 1].is_before(@jobs, @count, sweep, at + 1)
+      }
+    }
+
     edit plate = @plates[at]
-    var demand = plate.demand, strays: u32 = 0
-    for k in 0..width {
-      next =
-        balance.demand(stage.load, lines[k], plate.signal_heat[k], from_above[k], from_below[k])
-      demand[k] = if status[k] == running { next } else { demand[k] }
-      status[k] = if (status[k] == running) & (next > plate.most[k]) { at } else { status[k] }
-    }
-
-    for k in 0..width {
-      is_inside = (plate.cell.low[k] <= demand[k]) & (demand[k] < plate.cell.high[k])
-      strays |= if (status[k] == running) & (not is_inside) { u32(1) << k } else { 0 }
-    }
-
-    plate.demand = demand
-    plate.from_below = from_below
-    if strays != 0 { plate.find_cells(strays, stage, @lines) }
-    plate.meet(lines)
+    spec turn = Turn { at, stage, lines, from_above, from_below, plate, status }
+    plate.take_turn(at, stage, lines, from_above, from_below, edit status)
+    proof turn_is_right(turn, plate, status, @jobs, @count, sweep)
     from_above = plate.heat_below
   }
 
   @status = status
 }
 
+// Balances plate `at` against its neighbors, in each lane that's running.
+inline fn PlateRow.take_turn(
+  edit self,
+  at: Size,
+  stage: Stage,
+  lines: Row,
+  from_above: Row,
+  from_below: Row,
+  edit status: IntRow,
+) {
+  spec turn = Turn { at, stage, lines, from_above, from_below, plate: old self, status: old status }
+  claim turn.gives(self, status)
+
+  var demand = @demand, strays: u32 = 0
+  for k in 0..width {
+    invariant every j in 0..k {
+      identical(demand[j], turn.demand(j)) and status[j] == turn.next_status(j)
+    }
+
+    invariant every j in k..width {
+      identical(demand[j], @demand[j]) and status[j] == turn.status[j]
+    }
+
+    next = balance.demand(stage.load, lines[k], @signal_heat[k], from_above[k], from_below[k])
+    demand[k] = if status[k] == running { next } else { demand[k] }
+    status[k] = if (status[k] == running) & (next > @most[k]) { at } else { status[k] }
+  }
+
+  proof zero_has_no_bits()
+  for k in 0..width {
+    invariant every j in 0..32 { has_bit32(strays, j) == (j < k and turn.is_stray(j)) }
+
+    is_inside = (@cell.low[k] <= demand[k]) & (demand[k] < @cell.high[k])
+    proof set_bit_if32(strays, k, status[k] == running and not is_inside)
+    strays |= if (status[k] == running) & (not is_inside) { u32(1) << k } else { 0 }
+  }
+
+  prove every k in 0..width { has_bit(strays, k) == turn.is_stray(k) } by {
+    prove has_bit(strays, k) == has_bit32(strays, k)
+  }
+
+  @demand = demand
+  @from_below = from_below
+  if strays != 0 { @find_cells(strays, stage, lines) }
+  prove every k in 0..width { turn.gives_cell(k, @cell.segment(k)) }
+  @meet(lines)
+}
+
 inline fn PlateRow.uptake(self, k: Lane, stage: Stage, lines: F64, cell: Size) -> F64 {
+  claim identical(result, @wiring(k, stage, lines).uptake(cell))
+
   (above, below) = (stage.above[@first_above[k] + cell], stage.below[@first_below[k] + cell])
   balance.uptake(stage.cells[cell].cooling, lines, above.base, below.base)
 }
 
 // Moves each lane that has a bit in `strays` to the last cell that begins at or below its demand.
 inline fn PlateRow.find_cells(edit self, strays: u32, stage: Stage, lines: Row) {
+  claim every k in 0..width {
+    if has_bit(strays, k) {
+      is_found(@cell.segment(k), @wiring(k, stage, lines[k]), @demand[k])
+    } else {
+      identical(@cell.segment(k), (old @cell).segment(k))
+    }
+  }
+
   var left: u64 = strays
   while left != 0 {
+    invariant every j in 0..width {
+      if has_bit(strays, j) and not has_bit(left, j) {
+        is_found(@cell.segment(j), @wiring(j, stage, lines[j]), @demand[j])
+      } else {
+        identical(@cell.segment(j), (old @cell).segment(j))
+      }
+    }
+
+    invariant every j in 0..64 { has_bit(strays, j) or not has_bit(left, j) }
+
     k: Lane = masks.first_set_bit(left)
     left = masks.clear_first_set_bit(left)
-    demand = @demand[k]
-    likely_cooling = demand - lines[k] * (@heat_above[k] + @heat_below[k])
-    at = stage.find_cell(likely_cooling, cell => @uptake(k, stage, lines[k], cell) <= demand)
-    (low, high) = (@uptake(k, stage, lines[k], at), @uptake(k, stage, lines[k], at + 1))
-    (above, below) = (stage.above[@first_above[k] + at], stage.below[@first_below[k] + at])
-    Cell { kelvin, cooling, slope } = stage.cells[at]
-    (@cell.low[k], @cell.high[k]) = (low, high)
-    (@cell.kelvin[k], @cell.cooling[k], @cell.slope[k]) = (kelvin, cooling, slope)
-    @cell.above.set(k, above)
-    @cell.below.set(k, below)
+    @find_cell(k, stage, lines[k])
   }
 }
 
+inline fn PlateRow.find_cell(edit self, k: Lane, stage: Stage, lines: F64) {
+  claim is_found(@cell.segment(k), @wiring(k, stage, lines), @demand[k])
+  claim every j in 0..width {
+    j == k or identical(@cell.segment(j), (old @cell).segment(j))
+  }
+
+  demand = @demand[k]
+  likely_cooling = demand - lines * (@heat_above[k] + @heat_below[k])
+  at = stage.find_cell(likely_cooling, cell => @uptake(k, stage, lines, cell) <= demand)
+  (low, high) = (@uptake(k, stage, lines, at), @uptake(k, stage, lines, at + 1))
+  (above, below) = (stage.above[@first_above[k] + at], stage.below[@first_below[k] + at])
+  Cell { kelvin, cooling, slope } = stage.cells[at]
+  (@cell.low[k], @cell.high[k]) = (low, high)
+  (@cell.kelvin[k], @cell.cooling[k], @cell.slope[k]) = (kelvin, cooling, slope)
+  @cell.above.set(k, above)
+  @cell.below.set(k, below)
+  prove identical(@cell.segment(k), @wiring(k, stage, lines).segment(at))
+  proof cell_is_found(@wiring(k, stage, lines), demand, at)
+}
+
 inline fn PlateRow.meet(edit self, lines: Row) {
+  claim every k in 0..width {
+    identical(@position(k), @cell.segment(k).position(lines[k], @demand[k]))
+  }
+
   for k in 0..width {
+    invariant every j in 0..k {
+      identical(@position(j), @cell.segment(j).position(lines[j], @demand[j]))
+    }
+
+    proof unfold @cell.segment(k).position(lines[k], @demand[k])
     (above, below) = (@cell.above.get(k), @cell.below.get(k))
     linear = balance.uptake(@cell.slope[k], lines[k], above.linear, below.linear)
     rise = balance.rise(@demand[k] - @cell.low[k], linear, lines[k] * (above.square + below.square))
@@ -246,42 +463,117 @@ inline fn PlateRow.meet(edit self, lines: Row) {
 }
 
 // Ends the lanes whose plates all balance, and returns whether any is still running.
-inline fn Batch.retire_balanced(edit self, stages: [Stage]) -> Bool {
+inline fn Batch.retire_balanced(edit self, sweep: ProofOnly<Size>) -> Bool {
+  proved require are_statuses(@status, @jobs, @count, sweep, @plates.size)
+  proved require every at, plate in @plates { plate.is_after(@jobs, @count, sweep, at) }
+  claim @is_before(sweep + 1)
+  claim result or every k in 0..@count { @jobs[k].last_sweep(sweep + 1) is not none }
+
+  stages = @tables.stages[..]
   var upset: IntRow = [0; width]
   for at, stage in stages {
+    invariant every k in 0..@count {
+      if @status[k] == running { (upset[k] == 0) == holds_above(@jobs[k], sweep, at) }
+    }
+
     from_below = if at + 1 < stages.size { @plates[at + 1].heat_above } else { zeros }
     plate = @plates[at]
+    spec earlier = upset
     for k in 0..width {
+      invariant every j in 0..k {
+        upset[j] == if plate.holds(j, from_below, @lines, stage) { earlier[j] } else { 1 }
+      }
+
+      invariant every j in k..width { upset[j] == earlier[j] }
+
       moved = from_below[k] - plate.from_below[k]
       holds =
         balance.holds(moved, @lines[k], plate.demand[k], plate.cooling[k], stage.small_cooling)
       upset[k] = if holds { upset[k] } else { 1 }
     }
+
+    prove every k in 0..@count {
+      if @status[k] == running {
+        plate.holds(k, from_below, @lines, stage) == @jobs[k].holds(sweep, at)
+      }
+    } by {
+      lane_holds(self, k, sweep, at, from_below)
+    }
   }
 
   var any_running = 0
   for k in 0..width {
+    invariant every j in 0..k {
+      @status[j]
+        == if (old @status)[j] == running and upset[j] == 0 { balanced } else { (old @status)[j] }
+    }
+
+    invariant every j in k..width { @status[j] == (old @status)[j] }
+    invariant 0 <= any_running <= 1
+      and every j in 0..k { any_running == 1 or @status[j] != running }
+
     @status[k] = if (@status[k] == running) & (upset[k] == 0) { balanced } else { @status[k] }
     any_running |= Int(@status[k] == running)
+  }
+
+  prove every k in 0..@count { @status[k] == status_of(@jobs[k], sweep + 1, 0) } by {
+    next_status(@jobs[k], sweep)
+  }
+
+  prove every at, plate in @plates { plate.is_before(@jobs, @count, sweep + 1, at) } by {
+    plate_is_ready(plate, @jobs, @count, sweep, at)
   }
 
   any_running != 0
 }
 
-inline fn Batch.measure(edit self, tables: Tables) {
-  var photons: Row = [tables.room_photons; width], strain = zeros
-  for at, stage in tables.stages {
-    plate = @plates[at]
-    for k in 0..width {
-      own = attenuator.thermal_photons(tables.photon_kelvin, plate.kelvin[k])
-      photons[k] = attenuator.photons_after(photons[k], own, plate.passed[k])
-    }
+inline fn Batch.measure(edit self, done: ProofOnly<Size>) {
+  proved require @is_before(done)
+  claim @is_before(done)
+  claim every k in 0..@count {
+    is_measured(@jobs[k], done, @plates.size, @photons[k], @strain[k])
+  }
 
-    for k in 0..width {
-      strain[k] = max(strain[k], plate.cooling[k] / stage.cooling_at_limit)
+  var photons: Row = [@tables.room_photons; width], strain = zeros
+  for at, stage in @tables.stages {
+    invariant every k in 0..@count { is_measured(@jobs[k], done, at, photons[k], strain[k]) }
+
+    plate = @plates[at]
+    spec (entering, strain_above) = (photons, strain)
+    plate.measure(@tables.photon_kelvin, stage, edit photons, edit strain)
+    prove every k in 0..@count { is_measured(@jobs[k], done, at + 1, photons[k], strain[k]) } by {
+      unfold plate.is_before(@jobs, @count, done, at)
+      unfold plate.has_attenuators(@jobs, @count, at)
+      prove plate.lane_is_before(k, @jobs[k], done, at)
     }
   }
 
   @photons = photons
   @strain = strain
+}
+
+inline fn PlateRow.measure(
+  self,
+  photon_kelvin: F64,
+  stage: Stage,
+  edit photons: Row,
+  edit strain: Row,
+) {
+  claim every k in 0..width {
+    own = attenuator.thermal_photons(photon_kelvin, @kelvin[k])
+    identical(photons[k], attenuator.photons_after((old photons)[k], own, @passed[k]))
+  }
+
+  claim every k in 0..width {
+    identical(strain[k], max((old strain)[k], @cooling[k] / stage.cooling_at_limit))
+  }
+
+  for k in 0..width {
+    own = attenuator.thermal_photons(photon_kelvin, @kelvin[k])
+    photons[k] = attenuator.photons_after(photons[k], own, @passed[k])
+  }
+
+  for k in 0..width {
+    strain[k] = max(strain[k], @cooling[k] / stage.cooling_at_limit)
+  }
 }

@@ -3,25 +3,25 @@ import ./plain
 import ./plans { Plan, Plans }
 import ./samples
 
-data Job { plan: Plan, lines: Lines }
+data Trial { plan: Plan, lines: Lines }
 
 // Checks that the two solvers agree to the last bit, and returns the endings.
-fn compare(fridge: Fridge, jobs: [Job], max_sweeps: Size = 1000) -> List<Ending> {
+fn compare(fridge: Fridge, trials: [Trial], max_sweeps: Size = 1000) -> List<Ending> {
   tables = Tables(fridge)
-  var outcomes = List.filled(jobs.size, Outcome.blank(fridge.plates.size))
-  var batch = Batch(tables)
-  for first in 0..jobs.size by width {
+  var outcomes = List.filled(trials.size, Outcome.blank(fridge.plates.size))
+  var batch = Batch(Frozen.of(tables))
+  for first in 0..trials.size by width {
     batch.clear()
-    for job in jobs[first..].first_items(width) {
-      batch.push(tables, at => job.plan.cables[at], job.plan.attenuators, job.lines)
+    for trial in trials[first..].first_items(width) {
+      batch.push(trial.plan.cables, trial.plan.attenuators, trial.lines)
     }
 
-    batch.settle(tables, max_sweeps)
+    batch.settle(max_sweeps)
     for k in 0..batch.count { batch.unload(k, edit outcomes[first + k]) }
   }
 
-  for at, job in jobs {
-    expect outcomes[at] == plain.solve(tables, job.plan, job.lines, max_sweeps)
+  for at, trial in trials {
+    expect outcomes[at] == plain.solve(tables, trial.plan, trial.lines, max_sweeps)
   }
 
   outcomes.map(outcome => outcome.ending)
@@ -30,26 +30,26 @@ fn compare(fridge: Fridge, jobs: [Job], max_sweeps: Size = 1000) -> List<Ending>
 test "every plan of the example" {
   fridge = samples.example()
   plans = Plans(fridge)
-  jobs = List.filled_by(plans.count, n => Job { plan: plans.get(n), lines: fridge.lines })
-  expect compare(fridge, jobs).has(:settled)
+  trials = List.filled_by(plans.count, n => Trial { plan: plans.get(n), lines: fridge.lines })
+  expect compare(fridge, trials).has(:settled)
 }
 
 // Neighboring lanes differ in their cables, attenuators and lines, and so end at different times.
-fn mixed_jobs(fridge: Fridge, count: Size) -> List<Job> {
+fn mixed_trials(fridge: Fridge, count: Size) -> List<Trial> {
   plans = Plans(fridge)
-  List.filled_by(count, n => Job { plan: plans.get(n * 7 % plans.count), lines: 1 + n * n % 53 })
+  List.filled_by(count, n => Trial { plan: plans.get(n * 7 % plans.count), lines: 1 + n * n % 53 })
 }
 
-test "any number of jobs, with any number of sweeps" (seed: u32, count: u8, max_sweeps: u8) {
+test "any number of trials, with any number of sweeps" (seed: u32, count: u8, max_sweeps: u8) {
   fridge = samples.generated(seed)
-  _ = compare(fridge, mixed_jobs(fridge, count), max_sweeps)
+  _ = compare(fridge, mixed_trials(fridge, count), max_sweeps)
 }
 
 test "every ending comes up" {
   var endings = List<Ending>()
   for seed in 0..100 {
     fridge = samples.generated(u32(seed))
-    endings.append(compare(fridge, mixed_jobs(fridge, 37), max_sweeps: 3 + seed % 5))
+    endings.append(compare(fridge, mixed_trials(fridge, 37), max_sweeps: 3 + seed % 5))
   }
 
   kinds: List<Ending> = [:settled, :unsettled, :above_curve(0), :above_curve(2), :below_curve(1)]
@@ -68,5 +68,5 @@ test "the largest and smallest amounts that a file may have" {
     ("6GHz", each("1e-30Hz", "1e30Hz")),
   ])
 
-  _ = compare(fridge, mixed_jobs(fridge, 5), max_sweeps: 20)
+  _ = compare(fridge, mixed_trials(fridge, 5), max_sweeps: 20)
 }

@@ -121,7 +121,7 @@ pub fn Sheet.fill(edit self, source: Source, first: Int, end: Int) {
           (column.cables[k], column.names[k]) = (cables[at], source.names[at][cables[at]])
         }
 
-        @batch.push(study.tables, at => cables[at], listed.split(entry), study.fridge.lines)
+        @batch.push(cables, listed.split(entry), study.fridge.lines)
       }
 
       if @batch.is_full() { @write_batch(source) }
@@ -133,7 +133,7 @@ pub fn Sheet.fill(edit self, source: Source, first: Int, end: Int) {
 
 simd fn Sheet.write_batch(edit self, source: Source) {
   study = source.study
-  @batch.settle(study.tables, study.method.max_sweeps)
+  @batch.settle(study.method.max_sweeps)
   @photons.set(@batch.photons)
   @strain.set(@batch.strain)
   for at, edit column in @columns { column.kelvin.set(@batch.kelvin(at)) }

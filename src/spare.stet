@@ -15,9 +15,9 @@ pub data Spare { lines: Int, obstacle: Verdict? }
 // Tries each count in turn, with one in each lane. Bisection could step over a count that's
 // refused, since more lines can cool a plate as well as warm it.
 pub fn find(study: Study, plan: Plan, search: Size = max_search) -> Spare {
-  (tables, present) = (study.tables, study.fridge.lines)
+  present = study.fridge.lines
   most = min(search, max_lines - present)
-  var batch = Batch(tables), outcome = Outcome.blank(plan.cables.size)
+  var batch = Batch(study.tables), outcome = Outcome.blank(plan.cables.size)
   for extra in 0..most {
     if study.method.is_plain {
       outcome = study.solve_plainly(plan, present + extra + 1)
@@ -25,10 +25,10 @@ pub fn find(study: Study, plan: Plan, search: Size = max_search) -> Spare {
       if extra % lanes.width == 0 {
         batch.clear()
         for next in extra..min(extra + lanes.width, most) {
-          batch.push(tables, at => plan.cables[at], plan.attenuators, present + next + 1)
+          batch.push(plan.cables, plan.attenuators, present + next + 1)
         }
 
-        batch.settle(tables, study.method.max_sweeps)
+        batch.settle(study.method.max_sweeps)
       }
 
       batch.unload(extra % lanes.width, edit outcome)

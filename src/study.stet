@@ -13,7 +13,7 @@ pub data Method { is_plain: Bool = false, max_sweeps: Size = default_sweeps }
 pub type Study {
   pub readonly fridge: Fridge,
   pub readonly plans: Plans,
-  pub readonly tables: Tables,
+  pub readonly tables: Frozen<Tables>,
   pub readonly method: Method,
 }
   claim @plans.are_for(@fridge)
@@ -22,7 +22,7 @@ pub fn Study.new(take fridge: Fridge, method: Method = Method {}) -> Study {
   claim if succeeds { identical(result.fridge, old fridge) }
 
   plans = Plans(fridge)
-  tables = Tables(fridge)
+  tables = Frozen.of(Tables(fridge))
   Study { fridge, plans, tables, method }
 }
 

@@ -78,13 +78,15 @@ type Search {
   // Plans wait in the batch until it's full, and `numbers` says which is in each lane.
   batch: Batch? = none,
   numbers: [Int; lanes.width] = [0; lanes.width],
+  // This is scratch space.
+  cables: List<Size> = [],
 }
 
 fn Search.solve_waiting(edit self, study: Study) {
   edit batch = @batch else return
   if batch.count == 0 { return }
   var outcome = Outcome.blank(study.fridge.plates.size)
-  batch.settle(study.tables, study.method.max_sweeps)
+  batch.settle(study.method.max_sweeps)
   for k in 0..batch.count {
     batch.unload(k, edit outcome)
     @tally.add(@numbers[k], outcome, verdict.judge(study.fridge, outcome))
@@ -171,7 +173,9 @@ Search is Collector {
       if @batch is none { @batch = Batch(study.tables) }
       edit batch = @batch else panic("it was just made")
       @numbers[batch.count] = plan.number(study.plans)
-      batch.push(study.tables, at => plan.cable(at), plan.attenuators, study.fridge.lines)
+      @cables.clear()
+      for at in 0..plan.cables.size { @cables.push(plan.cable(at)) }
+      batch.push(@cables, plan.attenuators, study.fridge.lines)
       if batch.is_full() { @solve_waiting(study) }
     })
   }

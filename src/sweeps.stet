@@ -18,6 +18,11 @@ pub spec data Position { kelvin: F64, cooling: F64, heat_above: F64, heat_below:
 const no_cell = Cell { kelvin: 0.0, cooling: 0.0, slope: 0.0 }
 const no_piece = Piece { base: 0.0, linear: 0.0, square: 0.0 }
 
+pub spec fn Wiring.is_in_stage(self) -> Bool {
+  0 <= @first_above <= @stage.above.size - @stage.cells.size
+    and 0 <= @first_below <= @stage.below.size - @stage.cells.size
+}
+
 pub spec fn Wiring.cell(self, at: Int) -> Cell { @stage.cells.get(at) else no_cell }
 
 pub spec fn Wiring.above(self, at: Int) -> Piece {

@@ -31,6 +31,23 @@ pub data Stage {
   cooling_at_limit: F64,
   index: CellIndex,
 }
+  where cells.size >= 2
+    and index.cells.all(cell => cell + 1 < cells.size)
+    and cooling_never_falls(cells)
+    and heat_never_falls(above, cells.size)
+    and heat_never_falls(below, cells.size)
+
+// The solvers search the cells in different orders. They find the same one because the uptake never
+// falls from a cell to the next.
+pub fn cooling_never_falls(cells: [Cell]) -> Bool {
+  every at in 1..cells.size { 0.0 <= cells[at - 1].cooling <= cells[at].cooling }
+}
+
+pub fn heat_never_falls(pieces: [Piece], cell_count: Size) -> Bool {
+  cell_count > 0 and every at in 1..pieces.size {
+    at % cell_count == 0 or 0.0 <= pieces[at - 1].base <= pieces[at].base
+  }
+}
 
 pub inline fn Stage.warm_end(self) -> Cell { @cells[@cells.size - 1] }
 
@@ -54,6 +71,10 @@ fn CellIndex.new(all: [Cell]) -> CellIndex {
 // has to be true up to some cell, and false from there on. The search begins where the plate has
 // `cooling` watts, which only has to be a guess.
 pub inline fn Stage.find_cell(self, cooling: F64, is_reached: fn(Size) -> Bool) -> Size {
+  claim result + 1 < @cells.size
+  claim result == 0 or is_reached(result)
+  claim result + 2 == @cells.size or not is_reached(result + 1)
+
   step = (cooling * @index.steps_per_watt).to_int_clamped(0, @index.cells.size - 1)
   end = @cells.size - 1
   var low: Size = @index.cells[step], high = low + 1, reach = 1
@@ -133,8 +154,7 @@ fn bends(cooling: Curve, plates: [Plate]) -> List<F64> {
   grid
 }
 
-// The solvers search the cells in different orders. They find the same one because the uptake never
-// falls from a cell to the next, so rounding mustn't make the cooling dip.
+// Rounding mustn't make the cooling dip.
 fn cells(cooling: Curve, grid: [F64]) -> List<Cell> {
   var all = List<Cell>(), watts = 0.0
   for kelvin in grid {

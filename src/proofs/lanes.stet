@@ -1,0 +1,569 @@
+// Why each lane follows its job's sweeps.
+part of lanes
+
+spec fn CellRow.segment(self, k: Lane) -> Segment {
+  Segment {
+    low: @low[k],
+    high: @high[k],
+    cell: Cell { kelvin: @kelvin[k], cooling: @cooling[k], slope: @slope[k] },
+    above: @above.get(k),
+    below: @below.get(k),
+  }
+}
+
+spec fn PlateRow.wiring(self, k: Lane, stage: Stage, lines: F64) -> Wiring {
+  Wiring { stage, first_above: @first_above[k], first_below: @first_below[k], lines }
+}
+
+spec fn PlateRow.position(self, k: Lane) -> Position {
+  Position {
+    kelvin: @kelvin[k],
+    cooling: @cooling[k],
+    heat_above: @heat_above[k],
+    heat_below: @heat_below[k],
+  }
+}
+
+// A lane searches for its cell from a guess, and keeps it for as long as it will do. The plain
+// solver goes up from the first. They agree because the uptake never falls.
+
+spec fn is_rising(wiring: Wiring) -> Bool {
+  opaque
+
+  every at in 1..wiring.stage.cells.size { wiring.uptake(at - 1) <= wiring.uptake(at) }
+}
+
+proof fn sums_rise(a: F64, next_a: F64, b: F64, next_b: F64) {
+  require 0.0 <= a <= next_a, 0.0 <= b <= next_b
+  claim 0.0 <= a + b <= next_a + next_b
+
+  prove 0.0 <= a + b
+  prove a + b <= next_a + b
+  prove next_a + b <= next_a + next_b
+}
+
+proof fn products_rise(lines: F64, a: F64, next_a: F64) {
+  require 1.0 <= lines <= 1e9, 0.0 <= a <= next_a
+  claim 0.0 <= lines * a <= lines * next_a
+}
+
+proof fn heat_rises(pieces: [Piece], cell_count: Size, cable: Size, at: Int) {
+  require pieces.size <= 1 << 48, tables.heat_never_falls(pieces, cell_count)
+  require 1 <= at < cell_count, cable * cell_count + at < pieces.size
+
+  spec place = cable * cell_count + at
+  claim 0.0 <= pieces[place - 1].base <= pieces[place].base
+
+  prove place % cell_count == at
+}
+
+proof fn uptake_rises(job: Job, plate: Int) {
+  require 0 <= plate < job.size(), job.wiring(plate).is_in_stage()
+  claim is_rising(job.wiring(plate))
+
+  wiring = job.wiring(plate)
+  count = wiring.stage.cells.size
+  cable_below = if plate + 1 < job.size() { job.cables.get(plate + 1) else 0 } else { 0 }
+  prove every at in 1..count { wiring.uptake(at - 1) <= wiring.uptake(at) } by {
+    heat_rises(wiring.stage.above, count, job.cables.get(plate) else 0, at)
+    heat_rises(wiring.stage.below, count, cable_below, at)
+    (above, next_above) = (wiring.above(at - 1).base, wiring.above(at).base)
+    (below, next_below) = (wiring.below(at - 1).base, wiring.below(at).base)
+    (heat, next_heat) = (above + below, next_above + next_below)
+    sums_rise(above, next_above, below, next_below)
+    products_rise(wiring.lines, heat, next_heat)
+    (cooling, next_cooling) = (wiring.cell(at - 1).cooling, wiring.cell(at).cooling)
+    sums_rise(cooling, next_cooling, wiring.lines * heat, wiring.lines * next_heat)
+  }
+
+  unfold is_rising(wiring)
+}
+
+// Whether `demand` is in cell `at`, or beyond the end of the curve that it's at.
+spec fn is_in_cell(wiring: Wiring, demand: F64, at: Int) -> Bool {
+  0 <= at < wiring.stage.cells.size - 1
+    and (at == 0 or wiring.uptake(at) <= demand)
+    and (at + 2 == wiring.stage.cells.size or not (wiring.uptake(at + 1) <= demand))
+}
+
+proof fn search_ends_at(wiring: Wiring, demand: F64, from: Int, at: Int) {
+  require is_rising(wiring), is_in_cell(wiring, demand, at), 0 <= from <= at
+  claim wiring.cell_for(demand, from) == at and (from == 0 or wiring.uptake(from) <= demand)
+  decreases at - from
+
+  unfold is_rising(wiring)
+  if from < at {
+    search_ends_at(wiring, demand, from + 1, at)
+    prove wiring.uptake(from) <= wiring.uptake(from + 1)
+  }
+}
+
+// A segment that's kept is the right one for every demand that it would be kept for.
+spec fn serves(segment: Segment, wiring: Wiring) -> Bool {
+  opaque
+
+  every demand: F64 {
+    if segment.low <= demand < segment.high { identical(segment, wiring.segment_for(demand)) }
+  }
+}
+
+spec fn is_found(segment: Segment, wiring: Wiring, demand: F64) -> Bool {
+  not is_rising(wiring)
+    or (serves(segment, wiring) and identical(segment, wiring.segment_for(demand)))
+}
+
+proof fn cell_is_found(wiring: Wiring, demand: F64, at: Int) {
+  require is_in_cell(wiring, demand, at)
+  claim is_found(wiring.segment(at), wiring, demand)
+
+  if is_rising(wiring) {
+    prove every other: F64 {
+      if is_in_cell(wiring, other, at) { identical(wiring.segment(at), wiring.segment_for(other)) }
+    } by {
+      search_ends_at(wiring, other, 0, at)
+      unfold wiring.segment_for(other)
+    }
+
+    unfold serves(wiring.segment(at), wiring)
+  }
+}
+
+// What putting a plan in a lane sets up.
+
+spec fn are_jobs(jobs: [Job], tables: Tables, lines: Row, room_heat: Row) -> Bool {
+  every k in 0..width {
+    if k < jobs.size {
+      identical(jobs[k].tables, tables)
+        and identical(lines[k], F64(jobs[k].lines))
+        and identical(room_heat[k], jobs[k].room_heat())
+    } else {
+      lines[k] == 0.0
+    }
+  }
+}
+
+spec fn PlateRow.has_wiring(self, k: Lane, wiring: Wiring) -> Bool {
+  @first_above[k] == wiring.first_above
+    and @first_below[k] == wiring.first_below
+    and identical(@coldest_heat[k], wiring.above(0).base)
+    and identical(@most[k], wiring.most())
+    and serves(@cell.segment(k), wiring)
+}
+
+spec fn PlateRow.lane_is_wired(self, k: Lane, job: Job, at: Int) -> Bool {
+  0 <= at < job.size() and is_rising(job.wiring(at)) and @has_wiring(k, job.wiring(at))
+}
+
+spec fn PlateRow.is_wired(self, jobs: [Job], at: Int) -> Bool {
+  opaque
+
+  every k in 0..width { k >= jobs.size or @lane_is_wired(k, jobs[k], at) }
+}
+
+spec fn PlateRow.has_attenuators(self, jobs: [Job], count: Int, at: Int) -> Bool {
+  opaque
+
+  every k in 0..width {
+    k >= min(count, jobs.size) or identical(@passed[k], jobs[k].passed(at))
+  }
+}
+
+spec fn PlateRow.has_same_plans(self, before: PlateRow) -> Bool {
+  identical(@first_above, before.first_above)
+    and identical(@first_below, before.first_below)
+    and identical(@coldest_heat, before.coldest_heat)
+    and identical(@most, before.most)
+    and identical(@passed, before.passed)
+}
+
+spec fn PlateRow.keeps_wirings_but(self, before: PlateRow, changed: Lane) -> Bool {
+  every k in 0..width {
+    if k != changed {
+      @first_above[k] == before.first_above[k]
+        and @first_below[k] == before.first_below[k]
+        and identical(@coldest_heat[k], before.coldest_heat[k])
+        and identical(@most[k], before.most[k])
+        and identical(@cell.segment(k), before.cell.segment(k))
+    }
+  }
+}
+
+proof fn cables_are_set(
+  before: PlateRow,
+  plate: PlateRow,
+  jobs: [Job],
+  k: Lane,
+  job: Job,
+  at: Int,
+) {
+  require k <= jobs.size, before.is_wired(jobs, at), before.has_attenuators(jobs, k, at)
+  require plate.keeps_wirings_but(before, k), identical(plate.passed, before.passed)
+  require plate.lane_is_wired(k, job, at)
+
+  spec next = with_job(jobs, k, job)
+  claim plate.is_wired(next, at) and plate.has_attenuators(next, k, at)
+
+  unfold before.is_wired(jobs, at)
+  unfold plate.is_wired(next, at)
+  unfold before.has_attenuators(jobs, k, at)
+  unfold plate.has_attenuators(next, k, at)
+}
+
+proof fn attenuator_is_set(
+  before: PlateRow,
+  plate: PlateRow,
+  jobs: [Job],
+  k: Lane,
+  job: Job,
+  at: Int,
+) {
+  require k < jobs.size, before.is_wired(jobs, at), before.has_attenuators(jobs, k, at)
+  require identical(job, Job { ..jobs[k], attenuators: job.attenuators })
+  require identical(plate, PlateRow { ..before, passed: plate.passed })
+  require every j in 0..width {
+    identical(plate.passed[j], if j == k { job.passed(at) } else { before.passed[j] })
+  }
+
+  spec next = with_job(jobs, k, job)
+  claim plate.is_wired(next, at) and plate.has_attenuators(next, k + 1, at)
+
+  unfold before.is_wired(jobs, at)
+  unfold plate.is_wired(next, at)
+  unfold before.has_attenuators(jobs, k, at)
+  unfold plate.has_attenuators(next, k + 1, at)
+}
+
+// Where the lanes are, as the sweeps go on.
+
+// A job's status once the top `count` plates have had their turn in a sweep.
+spec fn status_of(job: Job, sweep: Int, count: Int) -> Int {
+  if not (sweep >= 0 and 0 <= count <= job.size()) { return empty }
+  if job.last_sweep(sweep) is some(last) {
+    if job.overheated(last, job.size()) is some(at) { at } else { balanced }
+  } else {
+    if job.overheated(sweep, count) is some(at) { at } else { running }
+  }
+}
+
+spec fn are_statuses(status: IntRow, jobs: [Job], count: Int, sweep: Int, at: Int) -> Bool {
+  every k in 0..width {
+    status[k] == if k < min(count, jobs.size) { status_of(jobs[k], sweep, at) } else { empty }
+  }
+}
+
+// Whether lane `k` of plate `at` is where a sweep left it.
+spec fn PlateRow.is_at(self, k: Lane, job: Job, sweep: Int, at: Int) -> Bool {
+  sweep >= 0
+    and 0 <= at < job.size()
+    and identical(@demand[k], job.demand(sweep, at))
+    and identical(@cell.segment(k), job.wiring(at).segment_for(job.demand(sweep, at)))
+    and identical(@position(k), job.position(sweep, at))
+}
+
+// A lane that balanced in an earlier sweep has stayed there.
+spec fn PlateRow.is_held(self, k: Lane, job: Job, sweep: Int, at: Int) -> Bool {
+  status_of(job, sweep, 0) != balanced or @is_at(k, job, job.last_sweep(sweep) else 0, at)
+}
+
+spec fn PlateRow.lane_is_before(self, k: Lane, job: Job, sweep: Int, at: Int) -> Bool {
+  sweep >= 0
+    and 0 <= at < job.size()
+    and identical(@signal_heat[k], job.signal_heat(at))
+    and @is_held(k, job, sweep, at)
+    and (job.last_sweep(sweep) is not none or identical(@heat_above[k], job.heat_above(sweep, at)))
+}
+
+spec fn PlateRow.lane_is_after(self, k: Lane, job: Job, sweep: Int, at: Int) -> Bool {
+  sweep >= 0
+    and 0 <= at < job.size()
+    and identical(@signal_heat[k], job.signal_heat(at))
+    and @is_held(k, job, sweep, at)
+    and (status_of(job, sweep, at + 1) != running
+      or (@is_at(k, job, sweep, at) and identical(@from_below[k], job.heat_above(sweep, at + 1))))
+}
+
+// Whether a plate's turn in a sweep is still to come, or is over.
+spec fn PlateRow.is_before(self, jobs: [Job], count: Int, sweep: Int, at: Int) -> Bool {
+  opaque
+
+  every k in 0..width {
+    k >= min(count, jobs.size) or @lane_is_before(k, jobs[k], sweep, at)
+  }
+}
+
+spec fn PlateRow.is_after(self, jobs: [Job], count: Int, sweep: Int, at: Int) -> Bool {
+  opaque
+
+  every k in 0..width {
+    k >= min(count, jobs.size) or @lane_is_after(k, jobs[k], sweep, at)
+  }
+}
+
+spec fn Batch.is_before(self, sweep: Int) -> Bool {
+  are_statuses(@status, @jobs, @count, sweep, 0)
+    and every at, plate in @plates { plate.is_before(@jobs, @count, sweep, at) }
+}
+
+proof fn plate_has_started(before: PlateRow, plate: PlateRow, jobs: [Job], count: Int, at: Int) {
+  require count <= jobs.size <= width,
+    before.is_wired(jobs, at),
+    before.has_attenuators(jobs, count, at)
+  require plate.has_same_plans(before), identical(plate.cell, before.cell)
+  require identical(plate.heat_above, plate.coldest_heat)
+  require every k in 0..count { identical(plate.signal_heat[k], jobs[k].signal_heat(at)) }
+  claim plate.is_wired(jobs, at) and plate.has_attenuators(jobs, count, at)
+  claim plate.is_before(jobs, count, 0, at)
+
+  unfold before.is_wired(jobs, at)
+  unfold plate.is_wired(jobs, at)
+  unfold before.has_attenuators(jobs, count, at)
+  unfold plate.has_attenuators(jobs, count, at)
+  unfold plate.is_before(jobs, count, 0, at)
+}
+
+// What a plate's turn begins with. Its methods say what the code then does to each lane.
+spec data Turn {
+  at: Size,
+  stage: Stage,
+  lines: Row,
+  from_above: Row,
+  from_below: Row,
+  plate: PlateRow,
+  status: IntRow,
+}
+
+spec fn Turn.demand(self, k: Lane) -> F64 {
+  if @status[k] != running { return @plate.demand[k] }
+  balance.demand(@stage.load, @lines[k], @plate.signal_heat[k], @from_above[k], @from_below[k])
+}
+
+spec fn Turn.next_status(self, k: Lane) -> Int {
+  if @status[k] == running and @demand(k) > @plate.most[k] { @at } else { @status[k] }
+}
+
+spec fn Turn.is_stray(self, k: Lane) -> Bool {
+  @next_status(k) == running and not (@plate.cell.low[k] <= @demand(k) < @plate.cell.high[k])
+}
+
+spec fn Turn.gives_cell(self, k: Lane, segment: Segment) -> Bool {
+  if @is_stray(k) {
+    is_found(segment, @plate.wiring(k, @stage, @lines[k]), @demand(k))
+  } else {
+    identical(segment, @plate.cell.segment(k))
+  }
+}
+
+spec fn Turn.gives_lane(self, k: Lane, plate: PlateRow, status: IntRow) -> Bool {
+  status[k] == @next_status(k)
+    and identical(plate.demand[k], @demand(k))
+    and @gives_cell(k, plate.cell.segment(k))
+    and identical(plate.position(k), plate.cell.segment(k).position(@lines[k], plate.demand[k]))
+}
+
+spec fn Turn.gives(self, plate: PlateRow, status: IntRow) -> Bool {
+  plate.has_same_plans(@plate)
+    and identical(plate.signal_heat, @plate.signal_heat)
+    and identical(plate.from_below, @from_below)
+    and every k in 0..width { @gives_lane(k, plate, status) }
+}
+
+spec fn Turn.is_for(self, k: Lane, job: Job, sweep: Int) -> Bool {
+  sweep >= 0
+    and @at < job.size()
+    and identical(@stage, job.tables.stages[@at])
+    and identical(@lines[k], F64(job.lines))
+    and (@status[k] != running
+      or (identical(@from_above[k], job.from_above(sweep, @at))
+        and identical(@from_below[k], job.heat_above(sweep, @at + 1))))
+}
+
+proof fn lane_stays_wired(
+  turn: Turn,
+  plate: PlateRow,
+  status: IntRow,
+  k: Lane,
+  job: Job,
+  sweep: Int,
+) {
+  require turn.gives(plate, status), turn.is_for(k, job, sweep)
+  require turn.plate.lane_is_wired(k, job, turn.at)
+
+  spec wiring = job.wiring(turn.at)
+  claim plate.lane_is_wired(k, job, turn.at)
+  claim status[k] != running or identical(plate.cell.segment(k), wiring.segment_for(turn.demand(k)))
+
+  prove turn.gives_lane(k, plate, status)
+  prove identical(turn.plate.wiring(k, turn.stage, turn.lines[k]), wiring)
+  unfold serves(turn.plate.cell.segment(k), wiring)
+}
+
+proof fn lane_takes_turn(
+  turn: Turn,
+  plate: PlateRow,
+  status: IntRow,
+  k: Lane,
+  job: Job,
+  sweep: Int,
+) {
+  require turn.gives(plate, status), turn.is_for(k, job, sweep)
+  require turn.plate.lane_is_wired(k, job, turn.at),
+    turn.plate.lane_is_before(k, job, sweep, turn.at)
+  require turn.status[k] == status_of(job, sweep, turn.at)
+  claim plate.lane_is_after(k, job, sweep, turn.at)
+    and status[k] == status_of(job, sweep, turn.at + 1)
+  claim status[k] != running or identical(plate.heat_below[k], job.from_above(sweep, turn.at + 1))
+
+  lane_stays_wired(turn, plate, status, k, job, sweep)
+  prove turn.gives_lane(k, plate, status)
+  prove turn.status[k] != running or identical(turn.demand(k), job.demand(sweep, turn.at))
+  prove status[k] == status_of(job, sweep, turn.at + 1)
+}
+
+proof fn turn_is_right(
+  turn: Turn,
+  plate: PlateRow,
+  status: IntRow,
+  jobs: [Job],
+  count: Int,
+  sweep: Int,
+) {
+  spec at = turn.at
+
+  require 0 <= count <= jobs.size <= width, turn.gives(plate, status)
+  require every k in 0..jobs.size { turn.is_for(k, jobs[k], sweep) }
+  require turn.plate.is_wired(jobs, at), turn.plate.has_attenuators(jobs, count, at)
+  require turn.plate.is_before(jobs, count, sweep, at),
+    are_statuses(turn.status, jobs, count, sweep, at)
+
+  claim plate.is_wired(jobs, at) and plate.has_attenuators(jobs, count, at)
+  claim plate.is_after(jobs, count, sweep, at) and are_statuses(status, jobs, count, sweep, at + 1)
+  claim every k in 0..count {
+    if status[k] == running {
+      identical(plate.heat_below[k], jobs[k].from_above(sweep, at + 1))
+    }
+  }
+
+  unfold turn.plate.is_wired(jobs, at)
+  unfold plate.is_wired(jobs, at)
+  unfold turn.plate.has_attenuators(jobs, count, at)
+  unfold plate.has_attenuators(jobs, count, at)
+  unfold turn.plate.is_before(jobs, count, sweep, at)
+  unfold plate.is_after(jobs, count, sweep, at)
+  prove every k in 0..jobs.size { plate.lane_is_wired(k, jobs[k], at) } by {
+    lane_stays_wired(turn, plate, status, k, jobs[k], sweep)
+  }
+
+  prove every k in 0..count {
+    plate.lane_is_after(k, jobs[k], sweep, at)
+      and status[k] == status_of(jobs[k], sweep, at + 1)
+      and (status[k] != running
+        or identical(plate.heat_below[k], jobs[k].from_above(sweep, at + 1)))
+  } by {
+    lane_takes_turn(turn, plate, status, k, jobs[k], sweep)
+  }
+}
+
+// The end of a sweep.
+
+spec fn PlateRow.holds(self, k: Lane, from_below: Row, lines: Row, stage: Stage) -> Bool {
+  moved = from_below[k] - @from_below[k]
+  balance.holds(moved, lines[k], @demand[k], @cooling[k], stage.small_cooling)
+}
+
+spec fn holds_above(job: Job, sweep: Int, count: Int) -> Bool {
+  sweep >= 0 and every at in 0..min(count, job.size()) { job.holds(sweep, at) }
+}
+
+// A lane that's running at the end of a sweep was running all through it.
+proof fn was_running(job: Job, sweep: Int, count: Int) {
+  require 0 <= count <= job.size(), status_of(job, sweep, job.size()) == running
+  claim status_of(job, sweep, count) == running
+
+  if job.overheated(sweep, count) is not none {
+    sweeps.stays_overheated(job, sweep, count, job.size())
+  }
+}
+
+proof fn lane_holds(batch: Batch, k: Lane, sweep: Int, at: Size, from_below: Row) {
+  spec (plates, jobs) = (batch.plates, batch.jobs)
+
+  require k < batch.count, sweep >= 0, at < plates.size
+  require status_of(jobs[k], sweep, plates.size) == running
+  require every other, plate in plates { plate.is_after(jobs, batch.count, sweep, other) }
+  require identical(
+    from_below,
+    if at + 1 < plates.size { plates[at + 1].heat_above } else { zeros },
+  )
+
+  claim plates[at].holds(k, from_below, batch.lines, batch.tables.stages[at])
+    == jobs[k].holds(sweep, at)
+
+  was_running(jobs[k], sweep, at + 1)
+  unfold plates[at].is_after(jobs, batch.count, sweep, at)
+  prove plates[at].lane_is_after(k, jobs[k], sweep, at)
+  if at + 1 < plates.size {
+    was_running(jobs[k], sweep, at + 2)
+    unfold plates[at + 1].is_after(jobs, batch.count, sweep, at + 1)
+    prove plates[at + 1].lane_is_after(k, jobs[k], sweep, at + 1)
+  }
+
+  prove identical(from_below[k], jobs[k].heat_above(sweep + 1, at + 1))
+  unfold jobs[k].holds(sweep, at)
+}
+
+proof fn next_status(job: Job, sweep: Int) {
+  require sweep >= 0
+
+  spec status = status_of(job, sweep, job.size())
+  spec is_retired = status == running and holds_above(job, sweep, job.size())
+  claim status_of(job, sweep + 1, 0) == if is_retired { balanced } else { status }
+}
+
+proof fn plate_is_ready(plate: PlateRow, jobs: [Job], count: Int, sweep: Int, at: Int) {
+  require count <= jobs.size <= width, plate.is_after(jobs, count, sweep, at)
+  claim plate.is_before(jobs, count, sweep + 1, at)
+
+  unfold plate.is_after(jobs, count, sweep, at)
+  unfold plate.is_before(jobs, count, sweep + 1, at)
+  prove every k in 0..count { plate.lane_is_before(k, jobs[k], sweep + 1, at) } by {
+    prove plate.lane_is_after(k, jobs[k], sweep, at)
+    if status_of(jobs[k], sweep, jobs[k].size()) == running { was_running(jobs[k], sweep, at + 1) }
+  }
+}
+
+// The outcome.
+
+spec fn is_measured(job: Job, done: Int, count: Int, photons: F64, strain: F64) -> Bool {
+  last = job.last_sweep(done) else return true
+  0 <= count <= job.size()
+    and (status_of(job, done, 0) != balanced
+      or (identical(photons, job.photons(last, count))
+        and identical(strain, job.strain(last, count))))
+}
+
+spec fn Batch.lane_ending(self, k: Lane) -> Ending {
+  if Size.of(@status[k]) is some(at) { return :above_curve(at) }
+  if @status[k] != balanced { return :unsettled }
+  too_cold = @plates.find_where(plate => plate.demand[k] < plate.cell.low[k]) else return :settled
+  :below_curve(Size(too_cold))
+}
+
+proof fn lane_is_solved(batch: Batch, k: Lane, done: Int, max_sweeps: Size) {
+  require k < batch.count, done >= 0, batch.is_before(done)
+
+  spec job = batch.jobs[k]
+
+  require job.last_sweep(max_sweeps) == job.last_sweep(done)
+  require is_measured(job, done, batch.plates.size, batch.photons[k], batch.strain[k])
+
+  claim identical(batch.outcome(k), job.outcome(max_sweeps))
+
+  prove batch.status[k] == status_of(job, done, 0)
+  prove every at, plate in batch.plates { plate.is_held(k, job, done, at) } by {
+    unfold plate.is_before(batch.jobs, batch.count, done, at)
+    prove plate.lane_is_before(k, job, done, at)
+  }
+
+  prove batch.lane_ending(k) == job.ending(max_sweeps)
+  unfold job.outcome(max_sweeps)
+}
