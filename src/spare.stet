@@ -1,9 +1,10 @@
 // How many more lines would fit.
 import ./balance { Outcome }
-import ./fridge { max_lines }
+import ./fridge { Lines, max_lines }
 import ./lanes { Batch }
 import ./plans { Plan }
 import ./study { Study }
+import ./sweeps { Job }
 import ./verdict { Verdict }
 
 // With thin enough cables, lines could be added all but forever.
@@ -15,28 +16,70 @@ pub data Spare { lines: Int, obstacle: Verdict? }
 // Tries each count in turn, with one in each lane. Bisection could step over a count that's
 // refused, since more lines can cool a plate as well as warm it.
 pub fn find(study: Study, plan: Plan, search: Size = max_search) -> Spare {
+  spec total = study.fridge.lines + result.lines
+
+  // Any number of lines up to the promised count fits.
+  claim every lines in study.fridge.lines + 1..=total { study.accepts(plan, lines) }
+
+  // One more doesn't, unless the search has gone as far as it may.
+  claim match result.obstacle {
+    some(reason) => study.fridge.lines <= total < max_lines
+      and not study.accepts(plan, total + 1)
+      and reason == verdict.judge(study.fridge, study.outcome(plan, total + 1))
+    none => total == min(study.fridge.lines + search, max_lines)
+  }
+
   present = study.fridge.lines
   most = min(search, max_lines - present)
   var batch = Batch(study.tables), outcome = Outcome.blank(plan.cables.size)
   for extra in 0..most {
+    invariant every lines in present + 1..=present + extra { study.accepts(plan, lines) }
+    invariant identical(batch.tables, study.tables)
+    invariant study.method.is_plain
+      or extra % lanes.width == 0
+      or has_counts(batch, study, plan, present + extra - extra % lanes.width, present + most)
+
     if study.method.is_plain {
       outcome = study.solve_plainly(plan, present + extra + 1)
     } else {
       if extra % lanes.width == 0 {
-        batch.clear()
-        for next in extra..min(extra + lanes.width, most) {
-          batch.push(plan.cables, plan.attenuators, present + next + 1)
-        }
-
-        batch.settle(study.method.max_sweeps)
+        settle_counts(edit batch, study, plan, present + extra, present + most)
       }
 
       batch.unload(extra % lanes.width, edit outcome)
     }
 
+    prove identical(outcome, study.outcome(plan, present + extra + 1))
     judged = verdict.judge(study.fridge, outcome)
     if judged is not :accepted { return Spare { lines: extra, obstacle: judged } }
   }
 
   Spare { lines: most, obstacle: none }
+}
+
+// Solves the plan with each number of lines after `fewer`, up to `most` or until the lanes run out.
+fn settle_counts(edit batch: Batch, study: Study, plan: Plan, fewer: Lines, most: Lines) {
+  require fewer < most
+  proved require identical(batch.tables, study.tables)
+  claim identical(batch.tables, study.tables) and has_counts(batch, study, plan, fewer, most)
+
+  batch.clear()
+  for k in 0..min(lanes.width, most - fewer) {
+    invariant batch.count == k and identical(batch.tables, study.tables)
+    invariant every j in 0..k {
+      identical(batch.jobs[j], Job.of(study.tables, plan, fewer + j + 1))
+    }
+
+    batch.push(plan.cables, plan.attenuators, fewer + k + 1)
+  }
+
+  batch.settle(study.method.max_sweeps)
+}
+
+spec fn has_counts(batch: Batch, study: Study, plan: Plan, fewer: Int, most: Int) -> Bool {
+  0 < fewer < most <= max_lines
+    and batch.count == min(lanes.width, most - fewer)
+    and every k in 0..batch.count {
+      identical(batch.outcome(k), study.outcome(plan, fewer + k + 1))
+    }
 }

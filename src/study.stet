@@ -3,6 +3,7 @@ import ./balance { Outcome }
 import ./fridge { Fridge, Lines }
 import ./plain
 import ./plans { Plan, Plans, is_buildable }
+import ./sweeps { Job }
 import ./tables { Tables }
 import ./verdict { Verdict }
 
@@ -16,7 +17,7 @@ pub type Study {
   pub readonly tables: Frozen<Tables>,
   pub readonly method: Method,
 }
-  claim @plans.are_for(@fridge)
+  claim @plans.are_for(@fridge) and @tables.stages.size == @fridge.plates.size
 
 pub fn Study.new(take fridge: Fridge, method: Method = Method {}) -> Study {
   claim if succeeds { identical(result.fridge, old fridge) }
@@ -26,7 +27,18 @@ pub fn Study.new(take fridge: Fridge, method: Method = Method {}) -> Study {
   Study { fridge, plans, tables, method }
 }
 
+// What either solver finds for a plan with this many lines.
+pub spec fn Study.outcome(self, plan: Plan, lines: Lines) -> Outcome {
+  Job.of(@tables, plan, lines).outcome(@method.max_sweeps)
+}
+
+pub spec fn Study.accepts(self, plan: Plan, lines: Int) -> Bool {
+  Lines.of(lines) is some(count) and verdict.is_acceptable(@fridge, @outcome(plan, count))
+}
+
 pub fn Study.solve_plainly(self, plan: Plan, lines: Lines) -> Outcome {
+  claim identical(result, @outcome(plan, lines))
+
   plain.solve(@tables, plan, lines, @method.max_sweeps)
 }
 
@@ -51,6 +63,7 @@ pub data Pick { plan: Plan, outcome: Outcome }
 pub fn Study.pick(self, number: Int) -> Pick {
   claim is_buildable(result.plan, @fridge)
   claim verdict.is_acceptable(@fridge, result.outcome)
+  claim identical(result.outcome, @outcome(result.plan, @fridge.lines))
 
   plan = @plans.get(number)
   outcome = @solve_plainly(plan, @fridge.lines)
