@@ -10,6 +10,7 @@ import ./lanes { Lane, Row, width }
 pub const max_bytes = 32
 
 type TextSize = Int where 0 <= it < max_bytes
+type ShortSize = Int where 0 <= it <= 24
 type FullSize = Int where 18 <= it <= 24
 type WordRow = [u64; width]
 
@@ -19,7 +20,7 @@ pub type Digits {
   first_words: WordRow = [0; width],
   second_words: WordRow = [0; width],
   third_words: WordRow = [0; width],
-  sizes: [TextSize; width] = [0; width],
+  sizes: [ShortSize; width] = [0; width],
 }
 
 pub fn Digits.new() -> Digits { Digits {} }
@@ -86,52 +87,111 @@ inline fn spread(number: F64) -> u64 {
 const ascii_zeros: u64 = 0x3030_3030_3030_3030
 const zero_point_zeros: u64 = 0x3030_3030_3030_2e30
 
+// A float's text in three words, before its trailing zeros are dropped. `middle` and `last` are its
+// last sixteen digits, and `places` is how many come after the point, or 0 if it's a close call.
+data Layout { words: (u64, u64, u64), full_size: FullSize, middle: u64, last: u64, places: Int }
+
+inline fn lay_out(x: F64) -> Layout {
+  Shortest { upper, lower, exponent, is_sure } = shortest(x)
+  leading = ((upper + 0.5) * 1e-8).floor()
+  (middle, last) = (spread(leading.mul_add(-1e8, upper)), spread(lower))
+
+  // The second digit goes at byte `start`, unless it comes before the point.
+  start = (2 - exponent).clamp(2, 8)
+  (up, down) = (8 * start - 8, 64 - 8 * start)
+  front = whole(leading) | (middle <<% 8)
+  point = 8 * (exponent + 1).clamp(1, 7)
+  integer = front & ((u64(1) << point) - 1)
+  above_one = ((integer | ((front ^ integer) <<% 8)) | ascii_zeros) ^ (u64('0' ^ '.') << point)
+  Layout {
+    words: (
+      if exponent < 0 { zero_point_zeros | (front <<% up) } else { above_one },
+      (middle >> down) | ((last <<% 8) <<% up) | ascii_zeros,
+      (last >> down) | ascii_zeros,
+    ),
+    full_size: start + 16,
+    middle,
+    last,
+    places: if is_sure { 16 - exponent } else { 0 },
+  }
+}
+
+// Drops the trailing zeros, and leaves out whole numbers.
+inline fn short_size(full_size: FullSize, middle: u64, last: u64, places: Int) -> ShortSize {
+  zeros = (if last == 0 { 64 + middle.leading_zeros() } else { last.leading_zeros() }) >> 3
+  if zeros < places { full_size - zeros } else { 0 }
+}
+
+// What's written for a float, in whichever lane. That it's "{x}" is only tested.
+pub spec fn text(x: F64) -> [u8] {
+  opaque
+
+  Layout { words, full_size, middle, last, places } = lay_out(x)
+  text_from(x, words, short_size(full_size, middle, last, places))
+}
+
+spec fn text_from(x: F64, words: (u64, u64, u64), size: ShortSize) -> [u8] {
+  if size == 0 { return "{x}" }
+  (words.0.le_bytes() + words.1.le_bytes() + words.2.le_bytes())[..size]
+}
+
+pub spec fn Digits.text(self, k: Lane) -> [u8] {
+  text_from(@values[k], (@first_words[k], @second_words[k], @third_words[k]), @sizes[k])
+}
+
 pub simd fn Digits.set(edit self, values: Row) {
+  claim every k in 0..width { @text(k) == text(values[k]) }
+
   @values = values
   var middles: WordRow = [0; width], lasts: WordRow = [0; width]
   var full_sizes: [FullSize; width] = [24; width], places = [0; width]
   for k in 0..width {
-    Shortest { upper, lower, exponent, is_sure } = shortest(values[k])
-    leading = ((upper + 0.5) * 1e-8).floor()
-    (middle, last) = (spread(leading.mul_add(-1e8, upper)), spread(lower))
+    invariant every j in 0..k {
+      lay_out(values[j]) == Layout {
+        words: (@first_words[j], @second_words[j], @third_words[j]),
+        full_size: full_sizes[j],
+        middle: middles[j],
+        last: lasts[j],
+        places: places[j],
+      }
+    }
 
-    // The second digit goes at byte `start`, unless it comes before the point.
-    start = (2 - exponent).clamp(2, 8)
-    (up, down) = (8 * start - 8, 64 - 8 * start)
-    front = whole(leading) | (middle <<% 8)
-    point = 8 * (exponent + 1).clamp(1, 7)
-    integer = front & ((u64(1) << point) - 1)
-    above_one = ((integer | ((front ^ integer) <<% 8)) | ascii_zeros) ^ (u64('0' ^ '.') << point)
-    @first_words[k] = if exponent < 0 { zero_point_zeros | (front <<% up) } else { above_one }
-    @second_words[k] = (middle >> down) | ((last <<% 8) <<% up) | ascii_zeros
-    @third_words[k] = (last >> down) | ascii_zeros
-    (middles[k], lasts[k]) = (middle, last)
-    full_sizes[k] = start + 16
-    places[k] = if is_sure { 16 - exponent } else { 0 }
+    layout = lay_out(values[k])
+    (@first_words[k], @second_words[k], @third_words[k]) = layout.words
+    (middles[k], lasts[k]) = (layout.middle, layout.last)
+    (full_sizes[k], places[k]) = (layout.full_size, layout.places)
   }
 
-  // This drops the trailing zeros, and leaves out whole numbers. It has a loop of its own because
-  // AVX2 can't count bits in lanes.
+  // This has a loop of its own because AVX2 can't count bits in lanes.
   for k in 0..width {
-    zeros =
-      (if lasts[k] == 0 { 64 + middles[k].leading_zeros() } else { lasts[k].leading_zeros() }) >> 3
-    @sizes[k] = if zeros < places[k] { full_sizes[k] - zeros } else { 0 }
+    invariant every j in 0..k {
+      @sizes[j] == short_size(full_sizes[j], middles[j], lasts[j], places[j])
+    }
+
+    @sizes[k] = short_size(full_sizes[k], middles[k], lasts[k], places[k])
   }
+
+  prove every k in 0..width { @text(k) == text(values[k]) } by { unfold text(values[k]) }
 }
 
 // Writes one lane's text at the start of `out`, and returns its size. The rest is overwritten too.
 pub inline fn Digits.write(self, k: Lane, edit out: [u8]) -> TextSize {
   require out.size == max_bytes
+  claim out[..result] == @text(k)
 
   if @sizes[k] == 0 { return write_slowly(@values[k], edit out) }
   out.store_le64(0, @first_words[k])
   out.store_le64(8, @second_words[k])
   out.store_le64(16, @third_words[k])
+  prove out[..24]
+    == @first_words[k].le_bytes() + @second_words[k].le_bytes() + @third_words[k].le_bytes()
   @sizes[k]
 }
 
 fn write_slowly(x: F64, edit out: [u8]) -> TextSize {
-  text = "{x}"
-  out[..text.size].copy_from(text)
-  text.size
+  claim result <= out.size and out[..result] == "{x}"
+
+  written = "{x}"
+  out[..written.size].copy_from(written)
+  written.size
 }
