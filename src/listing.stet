@@ -48,7 +48,7 @@ fn write_sheets(source: Source) -> Bool {
     _ = parallel.both_complete(
       () => for sheet in filled { Stdout.write(sheet.lines()) },
       () => filling.parallel_each((at, edit sheet) => {
-        sheet.fill(source, first + at * sheet_size, first + min((at + 1) * sheet_size, count))
+        sheet.fill(first + at * sheet_size, first + min((at + 1) * sheet_size, count))
       }),
     )
 

@@ -15,7 +15,7 @@ fn cable_set(plans: Plans, bits: fn(Size) -> CableSet) -> CableSet {
   var set: CableSet = 0, first = 0
   for at, level in plans.levels {
     set |= bits(at).rotate_left(first)
-    first += level.cables.size
+    first = (first + level.cables.size) % 64
   }
 
   set
@@ -24,6 +24,9 @@ fn cable_set(plans: Plans, bits: fn(Size) -> CableSet) -> CableSet {
 fn bit(cable: Size) -> CableSet { u64(1).rotate_left(cable) }
 
 pub fn cables_of_plan(plans: Plans, cables: [Size]) -> CableSet {
+  require cables.size == plans.levels.size
+  claim never panics
+
   cable_set(plans, at => bit(cables[at]))
 }
 
@@ -35,10 +38,10 @@ fn cables_of_family(plans: Plans, family: Family) -> CableSet {
   })
 }
 
-data Entry { split: List<Decibels>, cables: CableSet }
+pub data Entry { split: List<Decibels>, cables: CableSet }
 
 // Has an entry for each split that may be acceptable, in order.
-pub type Shortlist { entries: List<Entry> }
+pub type Shortlist { pub readonly entries: List<Entry> }
 
 pub fn Shortlist.new(study: Study) -> Shortlist {
   claim every entry in result.entries {

@@ -195,7 +195,7 @@ proof fn cabling_is_in_range(above: Int, cables: [Size], levels: [Level]) {
   }
 }
 
-proof fn cablings_differ(above: Int, a: [Size], other: Int, b: [Size], levels: [Level]) {
+pub proof fn cablings_differ(above: Int, a: [Size], other: Int, b: [Size], levels: [Level]) {
   require is_cabling(a, levels), is_cabling(b, levels)
   require cabling_number(above, a, levels) == cabling_number(other, b, levels)
   claim above == other and a == b
