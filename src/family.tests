@@ -10,7 +10,7 @@ fn members(edit family: Family, plans: Plans, edit rng: Rng) -> List<Int> {
   var numbers = List<Int>()
   if rng.choice(open) is some(choice) {
     before = copy family
-    family.each_part(
+    _ = family.each_part(
       plans,
       choice,
       (edit part) => numbers.append(members(edit part, plans, edit rng)),

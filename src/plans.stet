@@ -70,12 +70,15 @@ fn Level.all_ways(self, left: Int) -> u64 {
 }
 
 fn lightest_first(plate: Plate) -> List<Size> {
-  claim result.size == plate.cables.size
+  claim result.size == plate.cables.size and is_order(result)
 
-  List<Size>.filled_by(plate.cables.size, at => at).sorted_by(at => {
+  order = List<Size>.filled_by(plate.cables.size, at => at).sorted_by(at => {
     Cable { area, conductivity, .. } = plate.cables[at]
     area * conductivity.value_at(plate.cooling.warmest())
   })
+
+  proof unfold is_order(order)
+  order
 }
 
 fn levels(plates: [Plate], total: Decibels) -> List<Level> {
@@ -117,7 +120,7 @@ pub spec fn Plans.are_for(self, fridge: Fridge) -> Bool {
 }
 
 pub spec fn Level.is_for(self, plate: Plate) -> Bool {
-  @attenuators == plate.attenuators and @cables.size == plate.cables.size
+  @attenuators == plate.attenuators and @cables.size == plate.cables.size and is_order(@cables)
 }
 
 // This is `is_buildable`, for the fridge that the plans are for.

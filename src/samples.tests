@@ -197,7 +197,7 @@ pub fn lineage(plans: Plans, seed: u32) -> List<(Family, Choice?)> {
     families.push((family, chosen))
     next = chosen else return families
     var parts = List<Family>()
-    family.each_part(plans, next, (edit part) => parts.push(part))
+    _ = family.each_part(plans, next, (edit part) => parts.push(part))
     family = copy parts[rng.below(parts.size)]
   }
 }

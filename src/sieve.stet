@@ -89,6 +89,8 @@ fn Sieve.sift_family<C: Collector>(
   is_accepted: Bool,
   edit collector: C,
 ) {
+  claim family == old family
+
   finding = if is_accepted { Finding.sure(:accepted) } else { screen.judge(family, stack[depth]) }
   choice = match finding {
     :sure(:accepted) => collector.add_accepted(self, screen, edit family, stack[depth]) else return
@@ -100,7 +102,7 @@ fn Sieve.sift_family<C: Collector>(
   if would_crumble(family, choice) { return collector.add_doubtful(@study, edit family) }
   if stack.size == depth + 1 { stack.push(stack[depth]) }
   screen.prepare(family, stack[depth], choice, edit stack[depth + 1])
-  family.each_part(@study.plans, choice, (edit part) => {
+  _ = family.each_part(@study.plans, choice, (edit part) => {
     screen.narrow(part, stack[depth], choice, edit stack[depth + 1])
     @sift_family(
       screen,

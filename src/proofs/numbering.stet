@@ -5,9 +5,20 @@
 part of plans
 
 pub spec fn Level.is_sound(self) -> Bool {
-  @cables.size > 0 and every j in 0..@attenuators.size {
+  @cables.size > 0 and is_order(@cables) and every j in 0..@attenuators.size {
     every i in 0..j { @attenuators[i] != @attenuators[j] }
   }
+}
+
+// An order has each of its own indexes once.
+pub spec fn is_order(order: [Size]) -> Bool {
+  opaque
+
+  (every index in order { index < order.size })
+    and (every index in 0..order.size { order.has(index) })
+    and every j in 0..order.size {
+      every i in 0..j { order[i] != order[j] }
+    }
 }
 
 // This is `ways_with`, for any `left`.
