@@ -3,8 +3,9 @@ part proofs/family
 
 import ./fridge { Decibels }
 import ./plans {
-  Level, Plan, Plans, are_ways, ways_from, cabling_count, cabling_number, is_order, next_head,
-  run_has_no_others, run_is_exact, split_is_in_range, split_is_in_run, whole_head,
+  Level, Plan, Plans, are_ways, ways_from, cabling_count, cabling_is_in_range, cabling_number,
+  is_order, next_head, run_has_no_others, run_is_exact, split_is_in_range, split_is_in_run,
+  whole_head,
 }
 
 // A span has just one of its cables, or any of the `count` that conduct least, which is two or
@@ -51,6 +52,8 @@ pub fn Family.new(plans: Plans) -> Family {
   require plans.count > 0
   claim result.is_sound(plans) and result.exact_size() == plans.count
   claim every plan: Plan { result.has(plans, plan) == plans.has(plan) }
+  claim result.split_count == plans.split_count
+  claim if plans.split_count > 1 { result.attenuators.is_empty() }
 
   var family = Family {
     cables: plans.levels.map(level => lightest(level.cables, level.cables.size)),
@@ -211,6 +214,7 @@ fn Family.finish_only_split(edit self, plans: Plans) {
   claim self
     == Family { ..before, attenuators: @attenuators, left: @left, split_count: @split_count }
   claim @attenuators.starts_with(before.attenuators)
+  claim if before.split_count > 1 { self == before }
   claim if before.has_run(plans) {
     @has_run(plans) and @is_finished(plans) and @split_count == before.split_count
   }
@@ -256,11 +260,24 @@ pub type PackedFamily {
   first_split: Int,
   attenuator_count: Size,
   cables: i128,
+  family: ProofOnly<Family>,
+}
+
+pub proof fn packing_loses_nothing(family: Family, plans: Plans) {
+  require family.is_sound(plans)
+  claim if family.pack(plans) returns small {
+    if small.unpack(plans) returns unpacked { unpacked == family }
+  }
 }
 
 pub fn Family.pack(self, plans: Plans) -> PackedFamily {
+  claim identical(result.family, self) and result.size == @exact_size()
+  claim if @is_sound(plans) { result.is_sound(plans) }
+
   var cables: i128 = 0
   for at, level in reverse plans.levels {
+    invariant if @is_sound(plans) { cables == packed(@cables, plans.levels, at) }
+
     digit = match @cables[at] {
       :only(index) => index
       :lightest(count) => level.cables.size + count - 2
@@ -274,14 +291,26 @@ pub fn Family.pack(self, plans: Plans) -> PackedFamily {
     first_split: @first_split,
     attenuator_count: @attenuators.size,
     cables,
+    family: proof_only(self),
   }
 }
 
 pub fn PackedFamily.unpack(self, plans: Plans) -> Family {
+  claim if @is_sound(plans) { result == @family }
+
   var family = Family(plans), rest = @cables
+  spec whole = family
   for at, level in plans.levels {
+    invariant family == Family { ..whole, cables: family.cables }
+    invariant family.cables.size == plans.levels.size
+    invariant if @is_sound(plans) {
+      rest == packed(@family.cables, plans.levels, at)
+        and every above in 0..at { family.cables[above] == @family.cables[above] }
+    }
+
     base = 2 * level.cables.size - 1
     digit = Int(rest % base)
+    proof if @is_sound(plans) { last_digit(@family.cables, plans.levels, at) }
     family.cables[at] = if digit < level.cables.size {
       :only(digit)
     } else {
@@ -292,7 +321,20 @@ pub fn PackedFamily.unpack(self, plans: Plans) -> Family {
   }
 
   split = plans.get(@first_split).attenuators
-  for at in family.attenuators.size..@attenuator_count { family.add_attenuator(plans, split[at]) }
+  proof if @is_sound(plans) { first_split_has_head(@family, whole, plans) }
+  for at in family.attenuators.size..@attenuator_count {
+    invariant if @is_sound(plans) {
+      family.cables == @family.cables
+        and family.attenuators == split[..at]
+        and family.attenuators.sum() + family.left == plans.total
+        and family.split_count == plans.splits_with(family.attenuators)
+    }
+
+    proof if @is_sound(plans) { next_head(plans, split[..at], split[at]) }
+    family.add_attenuator(plans, split[at])
+    prove if @is_sound(plans) { family.attenuators == split[..at + 1] }
+  }
+
   (family.first_split, family.cabling_count) = (@first_split, @size / family.split_count)
   family
 }

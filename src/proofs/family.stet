@@ -322,3 +322,57 @@ proof fn has_one_plan(family: Family, plans: Plans) {
   product_is_one(family.cables)
   whole_head(plans, family.attenuators)
 }
+
+spec fn PackedFamily.is_sound(self, plans: Plans) -> Bool {
+  @family.is_sound(plans)
+    and @size == @family.exact_size()
+    and @first_split == @family.first_split
+    and @attenuator_count == @family.attenuators.size
+    and @cables == packed(@family.cables, plans.levels, 0)
+}
+
+spec fn Cables.digit(self, level: Level) -> Int {
+  match self {
+    :only(index) => index
+    :lightest(count) => level.cables.size + count - 2
+  }
+}
+
+// The number that the spans from `at` down make, in which the top one is the last digit.
+spec fn packed(cables: [Cables], levels: [Level], at: Int) -> Int {
+  decreases cables.size - at
+
+  if not (0 <= at < min(cables.size, levels.size)) { return 0 }
+  packed(cables, levels, at + 1) * (2 * levels[at].cables.size - 1) + cables[at].digit(levels[at])
+}
+
+proof fn last_digit(cables: [Cables], levels: [Level], at: Int) {
+  require are_cables(cables, levels), 0 <= at < cables.size
+
+  spec (number, base) = (packed(cables, levels, at), 2 * levels[at].cables.size - 1)
+  claim number >= 0 and base > 0
+  claim number % base == cables[at].digit(levels[at])
+  claim number / base == packed(cables, levels, at + 1)
+
+  decreases cables.size - at
+
+  if at + 1 < cables.size { last_digit(cables, levels, at + 1) }
+}
+
+proof fn first_split_has_head(family: Family, whole: Family, plans: Plans) {
+  require family.is_sound(plans), whole.is_sound(plans), whole.split_count == plans.split_count
+  require if plans.split_count > 1 { whole.attenuators.is_empty() }
+  require family.first_split < plans.count
+
+  spec split = plans.get(family.first_split).attenuators
+  claim split.starts_with(family.attenuators) and split.starts_with(whole.attenuators)
+  claim whole.attenuators.size <= family.attenuators.size
+
+  run_is_exact(plans, family.attenuators)
+  run_is_exact(plans, whole.attenuators)
+  split_is_in_range(plans, split)
+  cabling_is_in_range(0, plans.get(family.first_split).cables, plans.levels)
+  prove plans.first_split(split) == family.first_split
+  run_has_no_others(plans, split, family.attenuators)
+  run_has_no_others(plans, split, whole.attenuators)
+}

@@ -191,7 +191,7 @@ pub spec fn cabling_number(above: Int, cables: [Size], levels: [Level]) -> Int {
   cabling_number(above * levels[0].cables.size + cables[0], cables[1..], levels[1..])
 }
 
-proof fn cabling_is_in_range(above: Int, cables: [Size], levels: [Level]) {
+pub proof fn cabling_is_in_range(above: Int, cables: [Size], levels: [Level]) {
   require is_cabling(cables, levels)
 
   spec count = cabling_count(levels)
