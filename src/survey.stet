@@ -228,11 +228,17 @@ pub data Survey { counts: Map<Verdict, Int>, best: List<Int> }
 pub fn Survey.count(self, verdict: Verdict) -> Int { @counts.get(verdict) else 0 }
 
 pub fn survey(study: Study, ranking: Ranking, top: Size) -> Survey {
+  claim result.counts.values().sum() == study.plans.count
+
   empty = Tally { ranking, top }
   var tally = if study.method.is_plain {
     plain_tally(study, empty)
   } else {
     sifted_tally(study, empty)
+  }
+
+  if tally.counts.values().sum() != study.plans.count {
+    panic("the verdicts don't add up to the number of plans")
   }
 
   var best = List<Int>()

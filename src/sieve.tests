@@ -1,0 +1,54 @@
+import ./fridge { Fridge }
+import ./samples
+import ./study { Method }
+
+// Notes each plan that it's given. It sends some acceptable families back, as a search does.
+type Recorder { study: Frozen<Study>, numbers: List<Int> = [] }
+
+fn Recorder.add(edit self, family: Family) {
+  var whole = copy family, numbers = List<Int>()
+  whole.each_plan(@study.plans, plan => numbers.push(plan.number(@study.plans)))
+  expect numbers.size == family.size()
+  @numbers.append(numbers)
+}
+
+Recorder is Collector {
+  fn add_accepted(
+    edit self,
+    _sieve: Sieve,
+    _screen: Screen,
+    edit family: Family,
+    _bounds: Bounds,
+  ) -> Choice? {
+    if family.size() % 3 == 0 { return family.open_choice() }
+    @add(family)
+    none
+  }
+
+  fn add_refused(edit self, family: Family, _verdict: Verdict) { @add(family) }
+
+  fn add_doubtful(edit self, _study: Study, edit family: Family) { @add(family) }
+
+  fn merge(edit self, _study: Study, take other: Recorder) { @numbers.append(other.numbers) }
+}
+
+fn check_each_comes_once(fridge: Fridge, max_sweeps: Size = 1000) {
+  study = Frozen.of(Study(fridge, Method { max_sweeps }))
+  numbers = Sieve(study).sift_all(Recorder { study }).numbers
+  expect numbers.sorted() == List.filled_by(study.plans.count, number => number)
+}
+
+test "each plan reaches a collector once" (seed: u32, few_sweeps: u8?) {
+  for fridge in samples.assorted(seed) {
+    check_each_comes_once(fridge, few_sweeps.map(sweeps => Int(sweeps % 8)) else 1000)
+  }
+}
+
+test "the same when each core takes several portions" {
+  var fridge = samples.example()
+  fridge.plates[0].attenuators.append([1, 2, 4, 5, 7, 8, 9])
+  fridge.plates[1].attenuators.append([2, 4])
+  for edit plate in fridge.plates { plate.cables.push(plate.cables[0]) }
+  expect Study(fridge).plans.count > collector_count * min_portion
+  check_each_comes_once(fridge)
+}
