@@ -47,6 +47,14 @@ pub inline fn heat_at(piece: Piece, rise: F64) -> F64 {
 // A sweep balances a plate and then moves the one below it. `moved` is what that did to H_below,
 // which is all that can have upset the balance. This is false for NaN.
 pub inline fn holds(moved: F64, lines: F64, demand: F64, cooling: F64, small_cooling: F64) -> Bool {
+  claim if result and not (demand < 0.0) {
+    is_within_a_billionth(lines * moved.abs(), cooling, small_cooling)
+  }
+
   scale = if cooling < small_cooling { small_cooling } else { cooling }
   lines * moved.abs() + rounding * demand <= tolerance * scale
+}
+
+pub spec fn is_within_a_billionth(watts: F64, cooling: F64, small_cooling: F64) -> Bool {
+  watts <= 1e-9 * cooling or watts <= 1e-9 * small_cooling
 }

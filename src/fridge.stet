@@ -19,6 +19,12 @@ pub data Plate {
   limit: F64,  // the warmest that it may be, which is on its cooling curve
 } where cables.size > 0 and has_no_repeats(attenuators)
 
+// Returns the least cooling above zero that its curve has a point for.
+pub fn Plate.small_cooling(self) -> F64 {
+  points = @cooling.points
+  points[if points[0].value > 0.0 { 0 } else { 1 }].value
+}
+
 // A choice that was listed twice would make two plans of one.
 pub fn has_no_repeats(choices: [Decibels]) -> Bool {
   every j in 0..choices.size {

@@ -37,6 +37,37 @@ pub fn flows(fridge: Fridge, plan: Plan, kelvin: [F64], at: Size) -> List<Flow> 
   all.sorted_by(flow => -flow.watts)
 }
 
+// Returns whether each plate's heat matches its cooling to a millionth, give or take the rounding
+// of the temperatures. That's far looser than the solvers are, so that only a fault can fail it.
+pub fn is_balanced(fridge: Fridge, plan: Plan, kelvin: [F64]) -> Bool {
+  (cooler, warmer) = (nudged(fridge, kelvin, -nudge), nudged(fridge, kelvin, nudge))
+  for at, plate in fridge.plates {
+    allowed = 1e-6 * max(plate.cooling.value_at(kelvin[at]), plate.small_cooling())
+    most = excess(fridge, plan, warmer, at, cooler[at])
+    least = excess(fridge, plan, cooler, at, warmer[at])
+    if not (least <= allowed and most >= -allowed) { return false }
+  }
+
+  true
+}
+
+const nudge = 1e-13
+
+fn nudged(fridge: Fridge, kelvin: [F64], share: F64) -> List<F64> {
+  List.filled_by(kelvin.size, at => {
+    cooling = fridge.plates[at].cooling
+    (kelvin[at] * (1.0 + share)).clamp(cooling.coldest(), cooling.warmest())
+  })
+}
+
+// Returns the heat that plate `at` would have beyond its cooling, if it alone were at `own`.
+fn excess(fridge: Fridge, plan: Plan, others: [F64], at: Size, own: F64) -> F64 {
+  kelvin = List.filled_by(others.size, plate => if plate == at { own } else { others[plate] })
+  var watts = -fridge.plates[at].cooling.value_at(own)
+  for flow in flows(fridge, plan, kelvin, at) { watts += flow.watts }
+  watts
+}
+
 // Returns the heat that one cable carries down to plate `at`.
 fn conducted(fridge: Fridge, plan: Plan, kelvin: [F64], at: Size) -> F64 {
   plate = fridge.plates[at]

@@ -1,4 +1,5 @@
 import ./samples
+import ./study { Study }
 import ./units
 
 fn described(kelvin: [F64], at: Size) -> Text {
@@ -19,4 +20,36 @@ test "the flows of the simple fridge, by hand" {
 test "heat flows up from a plate that's warmer than the one above" {
   expect described([20.0, 30.0], 0).ends_with("cables from below 100.0 mW")
   expect described([20.0, 30.0], 1).ends_with("cables from above -100.0 mW")
+}
+
+test "the simple fridge balances where it does by hand, and nowhere near" {
+  (fridge, plan) = (samples.simple(), Plan { cables: [0, 0], attenuators: [10, 10] })
+  var kelvin: List<F64> = [6520.0 / 131.0, 950.0 / 131.0]
+  expect is_balanced(fridge, plan, kelvin)
+  kelvin[each(0, 1)] *= each(0.99999, 1.00001)
+  expect not is_balanced(fridge, plan, kelvin)
+}
+
+// Returns how many plans were accepted.
+fn check_accepted_plans(take fridge: Fridge) -> Int {
+  study = Study(fridge)
+  var count = 0
+  study.try_plans(0, study.plans.count, (_, plan, outcome, verdict) => {
+    if verdict is not :accepted { return }
+    expect is_balanced(study.fridge, plan, outcome.kelvin)
+    count += 1
+  })
+
+  count
+}
+
+test "every acceptable plan balances" (seed: u32) {
+  for fridge in take samples.assorted(seed) { _ = check_accepted_plans(fridge) }
+  _ = check_accepted_plans(samples.extreme(seed))
+}
+
+test "so do those of fridges that strain the arithmetic" {
+  var count = 0
+  for seed in 0..4000 { count += check_accepted_plans(samples.extreme(u32(seed))) }
+  expect count > 1000
 }

@@ -1,5 +1,8 @@
 import system { FakeStdout }
 import ./fridge { Fridge }
+import ./heat
+import ./model
+import ./plans { Plan }
 import ./samples
 import ./study { Method }
 
@@ -40,3 +43,33 @@ test "floats that need an exponent, and zeros" {
 test "no plans, or none that's acceptable" {
   compare(samples.simple([("20dB", each("19dB", "20dB\nnoise 0"))]))
 }
+
+// Reads each line back, and checks it against the fridge as it was supplied.
+fn check_lines(fridge: Fridge) {
+  (_, text) = listed(fridge, Method {})
+  for line in text.lines()[1..] {
+    fields = line.split(',').list()
+    expect fields.size == 2 + 3 * fridge.plates.size
+    var plan = Plan.blank(fridge.plates.size), kelvin = List<F64>()
+    for at, plate in fridge.plates {
+      (name, decibels) = (fields[2 + 3 * at], fields[3 + 3 * at])
+      plan.cables[at] = plate.cables.find_where(cable => cable.name == name) else panic("{line}")
+      plan.attenuators[at] =
+        plate.attenuators.first_where(db => "{db}" == decibels) else panic("{line}")
+      kelvin.push(fields[4 + 3 * at].to_float() else panic("{line}"))
+      expect plate.cooling.coldest() <= kelvin[at] <= plate.limit
+    }
+
+    expect plan.attenuators.sum(decibels => Int(decibels)) == fridge.attenuation
+    expect heat.is_balanced(fridge, plan, kelvin)
+    photons = fields[0].to_float() else panic("{line}")
+    expect model.is_close(photons, model.noise(fridge, plan, kelvin))
+    expect photons <= (fridge.noise_limit else photons)
+  }
+}
+
+test "each line is a plan that balances at the line's temperatures" (seed: u32) {
+  for fridge in samples.assorted(seed) { check_lines(fridge) }
+}
+
+test "the same in the example" { check_lines(samples.example()) }

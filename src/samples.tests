@@ -159,7 +159,57 @@ pub fn overlapping(seed: u32) -> Fridge {
   }
 }
 
-// Returns one fridge of each kind that can be made up.
+// Makes up a fridge whose amounts span many orders of magnitude. Its curves may be very narrow, or
+// rise and fall very steeply, so that rounding matters as much as it can.
+pub fn extreme(seed: u32) -> Fridge {
+  var rng = random.new(seed), plates = List<Plate>()
+  (spread, kelvin) = (between(edit rng, 2.0, 1e12), between(edit rng, 1e-10, 1e10))
+  (watts, width) = (between(edit rng, 1e-15, 1e15), between(edit rng, 1e-13, 100.0))
+  for at in 0..1 + rng.below(3) {
+    var cooling = List<Point>(), conductivity = List<Point>()
+    var point = Point { kelvin, value: watts * F64(rng.below(2)) / spread }
+    for _ in 0..2 + rng.below(4) {
+      cooling.push(point)
+      point.kelvin *= 1.0 + between(edit rng, max(width / spread, 1e-15), width)
+      point.value += point.value * 1e-9 + watts * between(edit rng, 1.0 / spread, 1.0)
+    }
+
+    point.kelvin = if rng.below(2) == 0 { kelvin } else { kelvin / spread }
+    for _ in 0..1 + rng.below(5) {
+      conductivity.push(Point { ..point, value: between(edit rng, 1.0 / spread, spread) })
+      point.kelvin = max(point.kelvin, kelvin) * (1.0 + between(edit rng, width / 10.0, width))
+    }
+
+    conductivity.push(Point { kelvin: kelvin * 1e12, value: 1.0 })
+    cable = Cable {
+      name: "cable{at}",
+      area: (watts / (kelvin * width) * between(edit rng, 1e-6, 1e3)).clamp(1e-30, 1e30),
+      conductivity: Curve { points: conductivity },
+    }
+
+    plates.push(Plate {
+      name: "plate{at}",
+      length: 1.0,
+      cables: [cable],
+      attenuators: [0, 10],
+      load: cooling[rng.below(cooling.size)].value * rng.float(),
+      limit: cooling[cooling.size - 1].kelvin,
+      cooling: Curve { points: cooling },
+    })
+  }
+
+  Fridge {
+    room: kelvin * (1.0 + width * rng.float()),
+    lines: 1 + rng.below(3),
+    signal: watts * between(edit rng, 1e-12, 1.0),
+    frequency: kelvin * 1e10,
+    attenuation: 10,
+    noise_limit: none,
+    plates,
+  }
+}
+
+// Returns one fridge of each ordinary kind that can be made up.
 pub fn assorted(seed: u32) -> List<Fridge> { [generated(seed), catalogue(seed), overlapping(seed)] }
 
 fn between(edit rng: Rng, low: F64, high: F64) -> F64 { low * (high / low).pow(rng.float()) }

@@ -1,6 +1,7 @@
 // A fridge with all that's needed to try its plans.
 import ./balance { Outcome }
 import ./fridge { Fridge, Lines }
+import ./heat
 import ./plain
 import ./plans { Plan, Plans, is_buildable }
 import ./sweeps { Job }
@@ -59,16 +60,22 @@ pub fn Study.try_plans<E>(
 
 pub data Pick { plan: Plan, outcome: Outcome }
 
-// Works an accepted plan out again, with the plain solver, so that it can be shown.
+// Works an accepted plan out again, with the plain solver, so that it can be shown. Its balance is
+// checked against the supplied curves, and not the solvers' tables.
 pub fn Study.pick(self, number: Int) -> Pick {
   claim is_buildable(result.plan, @fridge)
   claim verdict.is_acceptable(@fridge, result.outcome)
   claim identical(result.outcome, @outcome(result.plan, @fridge.lines))
+  claim heat.is_balanced(@fridge, result.plan, result.outcome.kelvin)
 
   plan = @plans.get(number)
   outcome = @solve_plainly(plan, @fridge.lines)
   if verdict.judge(@fridge, outcome) is not :accepted {
     panic("the plain solver refuses a plan that was accepted")
+  }
+
+  if not heat.is_balanced(@fridge, plan, outcome.kelvin) {
+    panic("heat and cooling don't balance in a plan that was accepted")
   }
 
   Pick { plan, outcome }

@@ -259,6 +259,44 @@ pub spec fn Job.outcome(self, max_sweeps: Int) -> Outcome {
   }
 }
 
+// A sweep puts each plate where its uptake meets a demand. In a plan that has settled, that demand
+// is one that the plate's curve can meet, and it's still right: it has the final heat from the
+// plate above, and differs from the final heat from the one below by a billionth of the cooling at
+// most.
+pub proof fn settled_plans_balance(job: Job, max_sweeps: Int, at: Int) {
+  require job.outcome(max_sweeps).ending is :settled, 0 <= at < job.size()
+
+  spec last = job.last_sweep(max_sweeps) else 0
+  spec (stage, lines) = (job.tables.stages[at], F64(job.lines))
+  spec (here, demand) = (job.position(last, at), job.demand(last, at))
+  spec above = if at == 0 { job.room_heat() } else { job.position(last, at - 1).heat_below }
+  spec below = if at + 1 == job.size() { 0.0 } else { job.position(last, at + 1).heat_above }
+  spec below_before = job.heat_above(last, at + 1)
+  spec upset = lines * (below - below_before).abs()
+  claim identical(job.outcome(max_sweeps).kelvin[at], here.kelvin)
+  claim identical(demand, stage.load + lines * (job.signal_heat(at) + above + below_before))
+  claim not (demand < job.wiring(at).segment_for(demand).low or demand > job.wiring(at).most())
+
+  // A demand is a sum of heats, and no file can make one of those negative.
+  claim demand < 0.0 or balance.is_within_a_billionth(upset, here.cooling, stage.small_cooling)
+
+  unfold job.outcome(max_sweeps)
+  last_sweep_ends(job, max_sweeps)
+  if job.overheated(last, at + 1) is not none { stays_overheated(job, last, at + 1, job.size()) }
+  prove job.holds(last, at)
+  unfold job.holds(last, at)
+}
+
+proof fn last_sweep_ends(job: Job, count: Int) {
+  claim if job.last_sweep(count) is some(sweep) {
+    job.overheated(sweep, job.size()) is not none or job.all_hold(sweep)
+  }
+
+  decreases count
+
+  if count > 0 { last_sweep_ends(job, count - 1) }
+}
+
 // Once a plan has ended, more sweeps change nothing.
 pub proof fn stays_ended(job: Job, count: Int, more: Int) {
   require job.last_sweep(count) is not none, count <= more

@@ -133,7 +133,7 @@ fn stage(plates: [Plate], at: Size) -> Stage {
     above: plate.cables.flat_map(cable => pieces(cable, plate.length, grid)),
     below,
     load: plate.load,
-    small_cooling: cooling.points[if cooling.points[0].value > 0.0 { 0 } else { 1 }].value,
+    small_cooling: plate.small_cooling(),
     cooling_at_limit: cooling.value_at(plate.limit),
   }
 }
