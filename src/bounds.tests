@@ -52,3 +52,49 @@ test "an upper bound doesn't count on the plate having reached its lower one" {
   extremes.narrow(tables, family, 0, edit plates)
   expect plates[0].kelvin.high >= 6520.0 / 131.0
 }
+
+// Bounds that have closed in as far as they can have only their margins left.
+test "the closest bounds on a plan allow for its rounding" {
+  var checked = 0
+  for seed in 0..4000 {
+    fridge = samples.extreme(u32(seed))
+    (plans, tables) = (Plans(fridge), Tables(fridge))
+    extremes = Extremes.of(fridge, tables, plans) else continue
+    families = samples.lineage(plans, u32(seed))
+    family = families[families.size - 1].0
+    outcome = plain.solve(tables, plans.get(family.number(plans)), fridge.lines, 1000)
+    if outcome.ending is not :settled { continue }
+    var plates = extremes.whole_curves(tables, family)
+    for _ in 0..30 { extremes.narrow(tables, family, 0, edit plates) }
+    for at, plate in plates { expect plate.kelvin.has(outcome.kelvin[at]) }
+    checked += 1
+  }
+
+  expect checked > 500
+}
+
+// The upper plate's heat is then its load, which the solver's cooling matches only to a few bits.
+test "with cables that carry nothing, the bounds still allow for rounding" {
+  var fridge = samples.simple([
+    ("attenuators 0 10 20", "attenuators 10"),
+    ("1mm2", "1e-30m2"),
+    ("100mW", "0W"),
+  ])
+  for step in 1..200 {
+    fridge.plates[0].load = F64(step) / 21.0
+    (plans, tables) = (Plans(fridge), Tables(fridge))
+    family = Family(plans)
+    extremes = Extremes.of(fridge, tables, plans) else panic("the simple fridge isn't extreme")
+    outcome = plain.solve(tables, plans.get(0), fridge.lines, 1000)
+    var plates = extremes.whole_curves(tables, family)
+    extremes.narrow(tables, family, 0, edit plates)
+    heat = plates[0].heat
+    expect heat.low / 10.0 <= outcome.strain <= heat.high / 10.0
+    expect extremes.least_first_heat(tables, family, plates, 0) / 10.0 <= outcome.strain
+
+    // Even if the heat were known exactly, the temperature wouldn't be.
+    plates[0].heat = Range { low: outcome.strain * 10.0, high: outcome.strain * 10.0 }
+    extremes.place(tables.stages[0], family, 0, edit plates[0])
+    expect plates[0].kelvin.has(outcome.kelvin[0])
+  }
+}

@@ -43,3 +43,30 @@ test "a tolerance that's finer than the rounding is never sure to be met" {
   expect least_sure_sweeps(fridge, all_plans(fridge)) is none
   expect least_sure_sweeps(fridge, all_plans(fridge), least_cooling: 0.1) is not none
 }
+
+// Both plates cover the same range, so a strong cable between them makes a plan settle slowly.
+fn check_tied_plates(cables: Str, choices: Str) {
+  fridge = samples.simple([
+    ("plate upper", "{cables}\nplate upper"),
+    (
+      "cables wire\n  attenuators 0 10 20\n  cooling 2K",
+      "cables {choices}\nattenuators 10\ncooling 2K",
+    ),
+    ("cooling 20K 0W", "cooling 2K 0W"),
+    ("12K 1W", "120K 10W"),
+  ])
+  (plans, tables) = (Plans(fridge), Tables(fridge))
+  sweeps = least_sure_sweeps(fridge, Family(plans)) else panic("they aren't tied so strongly")
+  for number in 0..plans.count {
+    expect plain.solve(tables, plans.get(number), fridge.lines, sweeps).ending == :settled
+  }
+}
+
+test "a cable that conducts far more at the warm end of a cell than at its beginning" {
+  check_tied_plates("cable steep\narea 1mm2\nconductivity 2K 1e-6\nconductivity 300K 9000", "steep")
+}
+
+test "a cable that counts as the lighter one, but ties the plates more strongly" {
+  falling = "conductivity 2K 3000\nconductivity 119K 3000\nconductivity 120K 1"
+  check_tied_plates("cable falling\narea 1mm2\n{falling}", "wire falling")
+}

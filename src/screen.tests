@@ -122,3 +122,14 @@ test "a plate that has to overheat may run out of sweeps first" {
   expect check_lineage(fridge, tables, 0, 1) is none
   expect check_lineage(fridge, tables, 0, 1000) == :above_curve(0)
 }
+
+test "noise that's so faint that it has lost most of its digits" {
+  var fridge = Fridge { ..samples.example(), attenuation: 90, signal: 0.0 }
+  fridge.plates[4].attenuators = [0, 1, 2, 3]
+  for path in 0..100 {
+    fridge.frequency = 4.35e15 + F64(path) * 1e11
+    (plans, tables) = (Plans(fridge), Tables(fridge))
+    expect 0.0 < plain.solve(tables, plans.get(0), fridge.lines, 1000).photons < 1e-315
+    _ = check_lineage(fridge, tables, u32(path), 1000)
+  }
+}

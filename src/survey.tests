@@ -113,3 +113,12 @@ test "no plans" {
   expect survey(Study(samples.simple([("20dB", "19dB")])), :noise, 5)
     == Survey { counts: Map(), best: [] }
 }
+
+test "fridges that strain the arithmetic" {
+  for seed in 0..4000 {
+    (fridge, ranking) = (samples.extreme(u32(seed)), Ranking.all[seed % 2])
+    max_sweeps = if seed % 3 == 0 { 1 + seed % 7 } else { 1000 }
+    expect survey(Study(fridge, Method { max_sweeps }), ranking, 1)
+      == slow_survey(fridge, ranking, 1, max_sweeps)
+  }
+}
