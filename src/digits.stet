@@ -146,16 +146,6 @@ pub simd fn Digits.set(edit self, values: Row) {
   var middles: WordRow = [0; width], lasts: WordRow = [0; width]
   var full_sizes: [FullSize; width] = [24; width], places = [0; width]
   for k in 0..width {
-    invariant every j in 0..k {
-      lay_out(values[j]) == Layout {
-        words: (@first_words[j], @second_words[j], @third_words[j]),
-        full_size: full_sizes[j],
-        middle: middles[j],
-        last: lasts[j],
-        places: places[j],
-      }
-    }
-
     layout = lay_out(values[k])
     (@first_words[k], @second_words[k], @third_words[k]) = layout.words
     (middles[k], lasts[k]) = (layout.middle, layout.last)
@@ -171,7 +161,7 @@ pub simd fn Digits.set(edit self, values: Row) {
     @sizes[k] = short_size(full_sizes[k], middles[k], lasts[k], places[k])
   }
 
-  prove every k in 0..width { @text(k) == text(values[k]) } by { unfold text(values[k]) }
+  prove every k in 0..width { @text(k) == text(values[k]) }
 }
 
 // Writes one lane's text at the start of `out`, and returns its size. The rest is overwritten too.
@@ -183,8 +173,6 @@ pub inline fn Digits.write(self, k: Lane, edit out: [u8]) -> TextSize {
   out.store_le64(0, @first_words[k])
   out.store_le64(8, @second_words[k])
   out.store_le64(16, @third_words[k])
-  prove out[..24]
-    == @first_words[k].le_bytes() + @second_words[k].le_bytes() + @third_words[k].le_bytes()
   @sizes[k]
 }
 

@@ -3,9 +3,8 @@ part proofs/family
 
 import ./fridge { Decibels }
 import ./plans {
-  Level, Plan, Plans, are_ways, ways_from, cabling_count, cabling_is_in_range, cabling_number,
-  is_order, next_head, run_has_no_others, run_is_exact, split_is_in_range, split_is_in_run,
-  whole_head,
+  Level, Plan, Plans, cabling_count, cabling_number, is_order, next_head, run_has_no_others,
+  run_is_exact, split_is_in_range, split_is_in_run, ways_from, whole_head,
 }
 
 // A span has just one of its cables, or any of the `count` that conduct least, which is two or
@@ -108,7 +107,6 @@ pub fn Family.number(self, plans: Plans) -> Int {
   spec chosen = @only_plan().cables
   var cabling = 0
   for at, level in plans.levels {
-    invariant at <= @cables.size and every above in 0..at { @cables[above] is :only(_) }
     invariant cabling_number(cabling, chosen[at..], plans.levels[at..])
       == cabling_number(0, chosen, plans.levels)
 
@@ -154,7 +152,6 @@ pub inline fn Family.each_part(
   match choice {
     :attenuator => {
       (at, left, first_split, split_count) = (@attenuators.size, @left, @first_split, @split_count)
-      proof no_runs(whole, plans)
       for index, decibels in plans.levels[at].attenuators {
         invariant self == Family { ..whole, first_split: @first_split, split_count: @split_count }
         invariant if whole.is_sound(plans) {
@@ -221,9 +218,6 @@ fn Family.finish_only_split(edit self, plans: Plans) {
 
   if @split_count > 1 { return }
   for at in @attenuators.size..plans.levels.size {
-    invariant @attenuators.size == at and @attenuators.starts_with(before.attenuators)
-    invariant if before.has_run(plans) { @has_run(plans) and @split_count == 1 }
-
     spec wider = self
     is_last = at + 1 == plans.levels.size
     @add_attenuator(plans, if is_last { @left } else { plans.levels[at].choose(@left, 0).0 })
@@ -301,8 +295,6 @@ pub fn PackedFamily.unpack(self, plans: Plans) -> Family {
   var family = Family(plans), rest = @cables
   spec whole = family
   for at, level in plans.levels {
-    invariant family == Family { ..whole, cables: family.cables }
-    invariant family.cables.size == plans.levels.size
     invariant if @is_sound(plans) {
       rest == packed(@family.cables, plans.levels, at)
         and every above in 0..at { family.cables[above] == @family.cables[above] }
@@ -310,7 +302,6 @@ pub fn PackedFamily.unpack(self, plans: Plans) -> Family {
 
     base = 2 * level.cables.size - 1
     digit = Int(rest % base)
-    proof if @is_sound(plans) { last_digit(@family.cables, plans.levels, at) }
     family.cables[at] = if digit < level.cables.size {
       :only(digit)
     } else {
@@ -330,9 +321,7 @@ pub fn PackedFamily.unpack(self, plans: Plans) -> Family {
         and family.split_count == plans.splits_with(family.attenuators)
     }
 
-    proof if @is_sound(plans) { next_head(plans, split[..at], split[at]) }
     family.add_attenuator(plans, split[at])
-    prove if @is_sound(plans) { family.attenuators == split[..at + 1] }
   }
 
   (family.first_split, family.cabling_count) = (@first_split, @size / family.split_count)

@@ -124,10 +124,6 @@ pub inline fn Batch.push_attenuators(edit self, attenuators: [Decibels]) {
   k: Lane = @count
   spec jobs = with_job(@jobs, k, job)
   for at, edit plate in @plates {
-    invariant every done in 0..at {
-      @plates[done].is_wired(jobs, done) and @plates[done].has_attenuators(jobs, k + 1, done)
-    }
-
     invariant every rest in at..@plates.size { identical(@plates[rest], (old @plates)[rest]) }
 
     plate.passed[k] = attenuator.share_passed(attenuators[at])
@@ -183,7 +179,6 @@ inline fn PlateRow.wire(edit self, k: Lane, stage: Stage, lines: F64, above: Siz
 
   // No demand is below this, so the first sweep looks for the cell.
   @cell.high[k] = -F64.infinity()
-  proof unfold serves(@cell.segment(k), wiring)
 }
 
 pub inline fn Batch.kelvin(self, at: Size) -> read Row {
@@ -240,14 +235,11 @@ pub simd fn Batch.settle(edit self, max_sweeps: Size) {
   @cold_start()
   spec var done = 0
   for sweep in 0..max_sweeps {
-    invariant done == sweep and @is_before(sweep)
-
     @sweep(proof_only(sweep))
     spec done += 1
     if not @retire_balanced(proof_only(sweep)) { break }
   }
 
-  prove @is_before(done)
   prove every k in 0..@count { @jobs[k].last_sweep(max_sweeps) == @jobs[k].last_sweep(done) } by {
     if done < max_sweeps { sweeps.stays_ended(@jobs[k], done, max_sweeps) }
   }
@@ -268,11 +260,6 @@ inline fn Batch.cold_start(edit self) {
 
   for at, edit plate in @plates {
     invariant every k in 0..@count { identical(signal[k], @jobs[k].signal_into(at)) }
-    invariant every other, row in @plates {
-      row.is_wired(@jobs, other) and row.has_attenuators(@jobs, @count, other)
-    }
-
-    invariant every above in 0..at { @plates[above].is_before(@jobs, @count, 0, above) }
 
     spec before = plate
     plate.cold_start(at + 1 == @tables.stages.size, edit signal)
@@ -307,11 +294,8 @@ inline fn Batch.sweep(edit self, sweep: ProofOnly<Size>) {
   (stages, lines) = (@tables.stages[..], @lines)
   var status = @status, from_above = @room_heat
   for at, stage in stages {
-    invariant @plates.size == stages.size
-    invariant every other, row in @plates {
-      row.is_wired(@jobs, other) and row.has_attenuators(@jobs, @count, other)
-    }
-
+    // The plates above have had their turn in this sweep, and the rest are as the last one left
+    // them.
     invariant every above in 0..at { @plates[above].is_after(@jobs, @count, sweep, above) }
     invariant every rest in at..stages.size { @plates[rest].is_before(@jobs, @count, sweep, rest) }
     invariant are_statuses(status, @jobs, @count, sweep, at)
@@ -322,10 +306,6 @@ inline fn Batch.sweep(edit self, sweep: ProofOnly<Size>) {
     from_below = if at + 1 < stages.size { @plates[at + 1].heat_above } else { zeros }
     prove every k in 0..@count {
       if status[k] == running { identical(from_below[k], @jobs[k].heat_above(sweep, at + 1)) }
-    } by {
-      if at + 1 < stages.size {
-        unfold @plates[at + 1].is_before(@jobs, @count, sweep, at + 1)
-      }
     }
 
     edit plate = @plates[at]
@@ -366,23 +346,16 @@ inline fn PlateRow.take_turn(
     status[k] = if (status[k] == running) & (next > @most[k]) { at } else { status[k] }
   }
 
-  proof zero_has_no_bits()
   for k in 0..width {
     invariant every j in 0..32 { has_bit32(strays, j) == (j < k and turn.is_stray(j)) }
 
     is_inside = (@cell.low[k] <= demand[k]) & (demand[k] < @cell.high[k])
-    proof set_bit_if32(strays, k, status[k] == running and not is_inside)
     strays |= if (status[k] == running) & (not is_inside) { u32(1) << k } else { 0 }
-  }
-
-  prove every k in 0..width { has_bit(strays, k) == turn.is_stray(k) } by {
-    prove has_bit(strays, k) == has_bit32(strays, k)
   }
 
   @demand = demand
   @from_below = from_below
   if strays != 0 { @find_cells(strays, stage, lines) }
-  prove every k in 0..width { turn.gives_cell(k, @cell.segment(k)) }
   @meet(lines)
 }
 
@@ -437,7 +410,6 @@ inline fn PlateRow.find_cell(edit self, k: Lane, stage: Stage, lines: F64) {
   (@cell.kelvin[k], @cell.cooling[k], @cell.slope[k]) = (kelvin, cooling, slope)
   @cell.above.set(k, above)
   @cell.below.set(k, below)
-  prove identical(@cell.segment(k), @wiring(k, stage, lines).segment(at))
   proof cell_is_found(@wiring(k, stage, lines), demand, at)
 }
 
@@ -447,11 +419,6 @@ inline fn PlateRow.meet(edit self, lines: Row) {
   }
 
   for k in 0..width {
-    invariant every j in 0..k {
-      identical(@position(j), @cell.segment(j).position(lines[j], @demand[j]))
-    }
-
-    proof unfold @cell.segment(k).position(lines[k], @demand[k])
     (above, below) = (@cell.above.get(k), @cell.below.get(k))
     linear = balance.uptake(@cell.slope[k], lines[k], above.linear, below.linear)
     rise = balance.rise(@demand[k] - @cell.low[k], linear, lines[k] * (above.square + below.square))
@@ -478,14 +445,7 @@ inline fn Batch.retire_balanced(edit self, sweep: ProofOnly<Size>) -> Bool {
 
     from_below = if at + 1 < stages.size { @plates[at + 1].heat_above } else { zeros }
     plate = @plates[at]
-    spec earlier = upset
     for k in 0..width {
-      invariant every j in 0..k {
-        upset[j] == if plate.holds(j, from_below, @lines, stage) { earlier[j] } else { 1 }
-      }
-
-      invariant every j in k..width { upset[j] == earlier[j] }
-
       moved = from_below[k] - plate.from_below[k]
       holds =
         balance.holds(moved, @lines[k], plate.demand[k], plate.cooling[k], stage.small_cooling)
@@ -503,12 +463,6 @@ inline fn Batch.retire_balanced(edit self, sweep: ProofOnly<Size>) -> Bool {
 
   var any_running = 0
   for k in 0..width {
-    invariant every j in 0..k {
-      @status[j]
-        == if (old @status)[j] == running and upset[j] == 0 { balanced } else { (old @status)[j] }
-    }
-
-    invariant every j in k..width { @status[j] == (old @status)[j] }
     invariant 0 <= any_running <= 1
       and every j in 0..k { any_running == 1 or @status[j] != running }
 
@@ -516,9 +470,7 @@ inline fn Batch.retire_balanced(edit self, sweep: ProofOnly<Size>) -> Bool {
     any_running |= Int(@status[k] == running)
   }
 
-  prove every k in 0..@count { @status[k] == status_of(@jobs[k], sweep + 1, 0) } by {
-    next_status(@jobs[k], sweep)
-  }
+  prove every k in 0..@count { @status[k] == status_of(@jobs[k], sweep + 1, 0) }
 
   prove every at, plate in @plates { plate.is_before(@jobs, @count, sweep + 1, at) } by {
     plate_is_ready(plate, @jobs, @count, sweep, at)
@@ -544,7 +496,6 @@ inline fn Batch.measure(edit self, done: ProofOnly<Size>) {
     prove every k in 0..@count { is_measured(@jobs[k], done, at + 1, photons[k], strain[k]) } by {
       unfold plate.is_before(@jobs, @count, done, at)
       unfold plate.has_attenuators(@jobs, @count, at)
-      prove plate.lane_is_before(k, @jobs[k], done, at)
     }
   }
 

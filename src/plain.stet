@@ -40,8 +40,6 @@ pub fn solve(tables: Tables, plan: Plan, lines: Lines, max_sweeps: Size) -> Outc
   spec last = job.last_sweep(max_sweeps) else 0
   outcome.photons = tables.room_photons
   for at, state in states {
-    invariant outcome.ending is :settled and outcome.kelvin.size == states.size
-    invariant every above in 0..at { identical(outcome.kelvin[above], job.kelvin(last, above)) }
     invariant identical(outcome.photons, job.photons(last, at))
     invariant identical(outcome.strain, job.strain(last, at))
 
@@ -94,9 +92,6 @@ fn cold_start(tables: Tables, plan: Plan, job: ProofOnly<Job>) -> List<PlateStat
   var states = List<PlateState>(), signal = tables.signal
   for at, stage in tables.stages {
     invariant states.size == at and identical(signal, job.signal_into(at))
-    invariant every above, state in states {
-      state.is_for(job, above) and identical(state.heat_above, job.heat_above(0, above))
-    }
 
     is_last = at + 1 == tables.stages.size
     first_above = plan.cables[at] * stage.cells.size
@@ -140,16 +135,12 @@ fn settle(
       invariant job.overheated(sweep, at) is none
       invariant every other, state in states { state.is_for(job, other) }
       invariant every above in 0..at { states[above].is_after(job, sweep, above) }
-      invariant every below in at..states.size {
-        identical(states[below].heat_above, job.heat_above(sweep, below))
-      }
 
       from_above = if at == 0 { room_heat } else { states[at - 1].heat_below }
       from_below = states.get(at + 1)?.heat_above else 0.0
       demand = balance.demand(stage.load, lines, states[at].signal_heat, from_above, from_below)
       prove identical(from_above, job.from_above(sweep, at))
       prove identical(from_below, job.heat_above(sweep, at + 1))
-      prove identical(demand, job.demand(sweep, at))
       if not states[at].meet(stage, lines, demand) {
         proof sweeps.stays_overheated(job, sweep, at + 1, job.size())
         proof sweeps.stays_ended(job, sweep + 1, max_sweeps)
@@ -159,7 +150,6 @@ fn settle(
       states[at].from_below = from_below
     }
 
-    prove are_before(states, job, sweep + 1)
     if is_balanced(stages, lines, states, proof_only(job), proof_only(sweep)) {
       proof sweeps.stays_ended(job, sweep + 1, max_sweeps)
       too_cold = states.find_where(state => state.is_below_curve) else return :settled
@@ -187,7 +177,6 @@ fn is_balanced(
 
     moved = (states.get(at + 1)?.heat_above else 0.0) - state.from_below
     prove identical(moved, job.heat_above(sweep + 1, at + 1) - job.heat_above(sweep, at + 1))
-    proof unfold job.holds(sweep, at)
     if not balance.holds(moved, lines, state.demand, state.cooling, stages[at].small_cooling) {
       return false
     }
@@ -217,9 +206,7 @@ fn PlateState.meet(edit self, stage: Stage, lines: F64, demand: F64) -> Bool {
     at += 1
   }
 
-  prove identical(wiring.segment_for(demand), wiring.segment(at)) by {
-    unfold wiring.segment_for(demand)
-  }
+  prove identical(wiring.segment_for(demand), wiring.segment(at))
 
   proof unfold wiring.segment(at).position(lines, demand)
   cell = stage.cells[at]

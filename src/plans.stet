@@ -34,8 +34,6 @@ pub proof fn each_plan_has_one_number(plans: Plans, fridge: Fridge, plan: Plan) 
     (plans.get(number) == plan) == (number == plans.number_of(plan))
   }
 
-  prove plans.has(plan)
-
   number_is_in_range(plans, plan)
   prove every number in 0..plans.count {
     if number == plans.number_of(plan) { plans.get(number) == plan }
@@ -60,11 +58,7 @@ fn Level.all_ways(self, left: Int) -> u64 {
   claim result == min(@ways_before(@attenuators.size, left), u64.max_value())
 
   var count: u64 = 0
-  for at, choice in @attenuators {
-    invariant count == min(@ways_before(at, left), u64.max_value())
-
-    count = count.saturating_add(@ways_with(choice, left))
-  }
+  for choice in @attenuators { count = count.saturating_add(@ways_with(choice, left)) }
 
   count
 }
@@ -72,13 +66,10 @@ fn Level.all_ways(self, left: Int) -> u64 {
 fn lightest_first(plate: Plate) -> List<Size> {
   claim result.size == plate.cables.size and is_order(result)
 
-  order = List<Size>.filled_by(plate.cables.size, at => at).sorted_by(at => {
+  List<Size>.filled_by(plate.cables.size, at => at).sorted_by(at => {
     Cable { area, conductivity, .. } = plate.cables[at]
     area * conductivity.value_at(plate.cooling.warmest())
   })
-
-  proof unfold is_order(order)
-  order
 }
 
 fn levels(plates: [Plate], total: Decibels) -> List<Level> {
@@ -88,7 +79,6 @@ fn levels(plates: [Plate], total: Decibels) -> List<Level> {
 
   var all = List<Level>(), ways = List.filled_by(total + 1, left => u64(Int(left == 0)))
   for at, plate in reverse plates {
-    invariant all.size == plates.size - at
     invariant every below, level in all { level.is_for(plates[at + below]) }
     invariant are_counted(all, total) and are_ways(ways, all.first(), total)
 
@@ -185,11 +175,8 @@ pub fn Plans.fill_attenuators(self, number: Int, edit attenuators: [Decibels]) {
     proof run_is_exact(self, head)
     (attenuators[at], rank) = level.choose(left, rank)
     left -= attenuators[at]
-    prove attenuators[..at + 1] == head + [attenuators[at]]
-    proof next_head(self, head, attenuators[at])
   }
 
-  prove attenuators[..@levels.size] == attenuators
   proof whole_head(self, attenuators)
 }
 
@@ -204,15 +191,11 @@ pub fn Plans.fill_cables(self, number: Int, edit cables: [Size]) {
     invariant rest >= 0 and is_cabling(cables[at..], @levels[at..])
     invariant cabling_number(rest, cables[at..], @levels[at..]) == number / @split_count
 
-    spec below = cables[at + 1..]
     cables[at] = rest % level.cables.size
     rest /= level.cables.size
-    prove cables[at..][1..] == below
   }
 
   proof cabling_is_in_range(rest, cables, @levels)
-  prove number / @split_count < cabling_count(@levels)
-  prove rest == 0
 }
 
 // Overwrites `plan`, so that a survey needn't allocate for each one.

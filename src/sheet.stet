@@ -208,7 +208,6 @@ pub fn Sheet.fill(edit self, first: Int, end: Int) {
     proof cables_are_known(source, next, cables)
     cable_set = shortlist.cables_of_plan(study.plans, cables)
     for entry in skipped..skipped + count {
-      invariant identical(@source, source)
       invariant @lines() + @waiting() == source.lines(first, next + entry - skipped)
 
       proof next_candidate(source, first, next + entry - skipped, cabling, entry)
@@ -343,9 +342,7 @@ inline fn Column.write(
   room[..name_block].copy_from(name.bytes)
   room.store_le64(name.size, field.word)
   start = name.size + field.size
-  prove room[..start] == name.bytes[..name.size] + decibel_field(decibels)
   end = start + @kelvin.write(k, edit room[start..start + digits.max_bytes])
-  prove room[..end] == name.bytes[..name.size] + decibel_field(decibels) + @kelvin.text(k)
   first + end
 }
 

@@ -33,8 +33,8 @@ pub fn find(study: Study, plan: Plan, search: Size = max_search) -> Spare {
   most = min(search, max_lines - present)
   var batch = Batch(study.tables), outcome = Outcome.blank(plan.cables.size)
   for extra in 0..most {
+    // No count is skipped, since one that's refused may lie between two that fit.
     invariant every lines in present + 1..=present + extra { study.accepts(plan, lines) }
-    invariant identical(batch.tables, study.tables)
     invariant study.method.is_plain
       or extra % lanes.width == 0
       or has_counts(batch, study, plan, present + extra - extra % lanes.width, present + most)
@@ -49,7 +49,6 @@ pub fn find(study: Study, plan: Plan, search: Size = max_search) -> Spare {
       batch.unload(extra % lanes.width, edit outcome)
     }
 
-    prove identical(outcome, study.outcome(plan, present + extra + 1))
     judged = verdict.judge(study.fridge, outcome)
     if judged is not :accepted { return Spare { lines: extra, obstacle: judged } }
   }

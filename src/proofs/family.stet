@@ -86,8 +86,6 @@ proof fn count_is_product(cables: [Cables], at: Int, new: Cables) {
   if at > 0 {
     count_is_product(cables[1..], at - 1, new)
     prove replaced(cables, at, new)[1..] == replaced(cables[1..], at - 1, new)
-  } else {
-    prove replaced(cables, at, new)[1..] == cables[1..]
   }
 }
 
@@ -102,18 +100,12 @@ proof fn all_cablings(cables: [Cables], levels: [Level]) {
   claim are_cables(cables, levels) and product(cables) == cabling_count(levels)
   decreases cables.size
 
-  if cables.size > 0 {
-    all_cablings(cables[1..], levels[1..])
-    unfold is_order(levels[0].cables)
-  }
+  if cables.size > 0 { all_cablings(cables[1..], levels[1..]) }
 }
 
 proof fn each_is_ranked(level: Level, cable: Size) {
   require level.is_sound(), cable < level.cables.size
   claim lightest(level.cables, level.cables.size).has(level, cable)
-
-  unfold is_order(level.cables)
-  prove level.cables.has(cable)
 }
 
 proof fn all_are_allowed(cables: [Cables], plans: Plans, plan: Plan) {
@@ -165,9 +157,6 @@ proof fn next_run(whole: Family, plans: Plans, index: Int, part: Family) {
   require part.split_count > 0
 
   claim part.has_run(plans)
-
-  prove level.attenuators.find(level.attenuators[index]) == index
-  next_head(plans, whole.attenuators, level.attenuators[index])
 }
 
 // With one split left, the next plate's attenuator is the first that leads anywhere.
@@ -197,7 +186,6 @@ proof fn last_choice(plans: Plans, count: Int, left: Decibels) {
 
   claim level.attenuators.has(left) and level.ways_of(left, left) > 0
 
-  prove are_ways(level.ways, none, plans.total)
   if level.ways_before(count - 1, left) > 0 { last_choice(plans, count - 1, left) }
 }
 
@@ -213,12 +201,6 @@ spec fn are_runs(parts: [Family], whole: Family, plans: Plans, end: Int) -> Bool
     }
 }
 
-proof fn no_runs(whole: Family, plans: Plans) {
-  claim are_runs([], whole, plans, whole.first_split)
-
-  unfold are_runs([], whole, plans, whole.first_split)
-}
-
 proof fn one_more_run(parts: [Family], whole: Family, plans: Plans, next: Family) {
   require are_runs(parts, whole, plans, next.first_split), next.is_sound(plans)
   require next.cables == whole.cables, next.cabling_count == whole.cabling_count
@@ -226,14 +208,11 @@ proof fn one_more_run(parts: [Family], whole: Family, plans: Plans, next: Family
   spec end = next.first_split + next.split_count
   claim are_runs(parts + [next], whole, plans, end)
 
-  unfold are_runs(parts, whole, plans, next.first_split)
   prove every plan: Plan {
     (parts + [next]).count(part => part.has(plans, plan)) == Int(whole.has_before(plans, plan, end))
   } by {
     has_by_number(next, plans, plan)
   }
-
-  unfold are_runs(parts + [next], whole, plans, end)
 }
 
 proof fn runs_divide(parts: [Family], whole: Family, plans: Plans) {
@@ -246,7 +225,6 @@ proof fn runs_divide(parts: [Family], whole: Family, plans: Plans) {
   claim whole.divides_into(plans, parts)
 
   run_is_exact(plans, whole.attenuators)
-  unfold are_runs(parts, whole, plans, end)
   prove every plan: Plan { whole.has(plans, plan) == whole.has_before(plans, plan, end) } by {
     has_by_number(whole, plans, plan)
   }
@@ -346,19 +324,6 @@ spec fn packed(cables: [Cables], levels: [Level], at: Int) -> Int {
   packed(cables, levels, at + 1) * (2 * levels[at].cables.size - 1) + cables[at].digit(levels[at])
 }
 
-proof fn last_digit(cables: [Cables], levels: [Level], at: Int) {
-  require are_cables(cables, levels), 0 <= at < cables.size
-
-  spec (number, base) = (packed(cables, levels, at), 2 * levels[at].cables.size - 1)
-  claim number >= 0 and base > 0
-  claim number % base == cables[at].digit(levels[at])
-  claim number / base == packed(cables, levels, at + 1)
-
-  decreases cables.size - at
-
-  if at + 1 < cables.size { last_digit(cables, levels, at + 1) }
-}
-
 proof fn first_split_has_head(family: Family, whole: Family, plans: Plans) {
   require family.is_sound(plans), whole.is_sound(plans), whole.split_count == plans.split_count
   require if plans.split_count > 1 { whole.attenuators.is_empty() }
@@ -371,8 +336,6 @@ proof fn first_split_has_head(family: Family, whole: Family, plans: Plans) {
   run_is_exact(plans, family.attenuators)
   run_is_exact(plans, whole.attenuators)
   split_is_in_range(plans, split)
-  cabling_is_in_range(0, plans.get(family.first_split).cables, plans.levels)
-  prove plans.first_split(split) == family.first_split
   run_has_no_others(plans, split, family.attenuators)
   run_has_no_others(plans, split, whole.attenuators)
 }

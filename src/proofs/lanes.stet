@@ -37,9 +37,7 @@ proof fn sums_rise(a: F64, next_a: F64, b: F64, next_b: F64) {
   require 0.0 <= a <= next_a, 0.0 <= b <= next_b
   claim 0.0 <= a + b <= next_a + next_b
 
-  prove 0.0 <= a + b
   prove a + b <= next_a + b
-  prove next_a + b <= next_a + next_b
 }
 
 proof fn products_rise(lines: F64, a: F64, next_a: F64) {
@@ -53,8 +51,6 @@ proof fn heat_rises(pieces: [Piece], cell_count: Size, cable: Size, at: Int) {
 
   spec place = cable * cell_count + at
   claim 0.0 <= pieces[place - 1].base <= pieces[place].base
-
-  prove place % cell_count == at
 }
 
 proof fn uptake_rises(job: Job, plate: Int) {
@@ -91,11 +87,7 @@ proof fn search_ends_at(wiring: Wiring, demand: F64, from: Int, at: Int) {
   claim wiring.cell_for(demand, from) == at and (from == 0 or wiring.uptake(from) <= demand)
   decreases at - from
 
-  unfold is_rising(wiring)
-  if from < at {
-    search_ends_at(wiring, demand, from + 1, at)
-    prove wiring.uptake(from) <= wiring.uptake(from + 1)
-  }
+  if from < at { search_ends_at(wiring, demand, from + 1, at) }
 }
 
 // A segment that's kept is the right one for every demand that it would be kept for.
@@ -121,7 +113,6 @@ proof fn cell_is_found(wiring: Wiring, demand: F64, at: Int) {
       if is_in_cell(wiring, other, at) { identical(wiring.segment(at), wiring.segment_for(other)) }
     } by {
       search_ends_at(wiring, other, 0, at)
-      unfold wiring.segment_for(other)
     }
 
     unfold serves(wiring.segment(at), wiring)
@@ -202,11 +193,6 @@ proof fn cables_are_set(
 
   spec next = with_job(jobs, k, job)
   claim plate.is_wired(next, at) and plate.has_attenuators(next, k, at)
-
-  unfold before.is_wired(jobs, at)
-  unfold plate.is_wired(next, at)
-  unfold before.has_attenuators(jobs, k, at)
-  unfold plate.has_attenuators(next, k, at)
 }
 
 proof fn attenuator_is_set(
@@ -226,11 +212,6 @@ proof fn attenuator_is_set(
 
   spec next = with_job(jobs, k, job)
   claim plate.is_wired(next, at) and plate.has_attenuators(next, k + 1, at)
-
-  unfold before.is_wired(jobs, at)
-  unfold plate.is_wired(next, at)
-  unfold before.has_attenuators(jobs, k, at)
-  unfold plate.has_attenuators(next, k + 1, at)
 }
 
 // Where the lanes are, as the sweeps go on.
@@ -313,12 +294,6 @@ proof fn plate_has_started(before: PlateRow, plate: PlateRow, jobs: [Job], count
   require every k in 0..count { identical(plate.signal_heat[k], jobs[k].signal_heat(at)) }
   claim plate.is_wired(jobs, at) and plate.has_attenuators(jobs, count, at)
   claim plate.is_before(jobs, count, 0, at)
-
-  unfold before.is_wired(jobs, at)
-  unfold plate.is_wired(jobs, at)
-  unfold before.has_attenuators(jobs, count, at)
-  unfold plate.has_attenuators(jobs, count, at)
-  unfold plate.is_before(jobs, count, 0, at)
 }
 
 // What a plate's turn begins with. Its methods say what the code then does to each lane.
@@ -393,8 +368,6 @@ proof fn lane_stays_wired(
   claim status[k] != running or identical(plate.cell.segment(k), wiring.segment_for(turn.demand(k)))
 
   prove turn.gives_lane(k, plate, status)
-  prove identical(turn.plate.wiring(k, turn.stage, turn.lines[k]), wiring)
-  unfold serves(turn.plate.cell.segment(k), wiring)
 }
 
 proof fn lane_takes_turn(
@@ -414,9 +387,6 @@ proof fn lane_takes_turn(
   claim status[k] != running or identical(plate.heat_below[k], job.from_above(sweep, turn.at + 1))
 
   lane_stays_wired(turn, plate, status, k, job, sweep)
-  prove turn.gives_lane(k, plate, status)
-  prove turn.status[k] != running or identical(turn.demand(k), job.demand(sweep, turn.at))
-  prove status[k] == status_of(job, sweep, turn.at + 1)
 }
 
 proof fn turn_is_right(
@@ -443,12 +413,6 @@ proof fn turn_is_right(
     }
   }
 
-  unfold turn.plate.is_wired(jobs, at)
-  unfold plate.is_wired(jobs, at)
-  unfold turn.plate.has_attenuators(jobs, count, at)
-  unfold plate.has_attenuators(jobs, count, at)
-  unfold turn.plate.is_before(jobs, count, sweep, at)
-  unfold plate.is_after(jobs, count, sweep, at)
   prove every k in 0..jobs.size { plate.lane_is_wired(k, jobs[k], at) } by {
     lane_stays_wired(turn, plate, status, k, jobs[k], sweep)
   }
@@ -501,32 +465,16 @@ proof fn lane_holds(batch: Batch, k: Lane, sweep: Int, at: Size, from_below: Row
   was_running(jobs[k], sweep, at + 1)
   unfold plates[at].is_after(jobs, batch.count, sweep, at)
   prove plates[at].lane_is_after(k, jobs[k], sweep, at)
-  if at + 1 < plates.size {
-    was_running(jobs[k], sweep, at + 2)
-    unfold plates[at + 1].is_after(jobs, batch.count, sweep, at + 1)
-    prove plates[at + 1].lane_is_after(k, jobs[k], sweep, at + 1)
-  }
+  if at + 1 < plates.size { was_running(jobs[k], sweep, at + 2) }
 
   prove identical(from_below[k], jobs[k].heat_above(sweep + 1, at + 1))
-  unfold jobs[k].holds(sweep, at)
-}
-
-proof fn next_status(job: Job, sweep: Int) {
-  require sweep >= 0
-
-  spec status = status_of(job, sweep, job.size())
-  spec is_retired = status == running and holds_above(job, sweep, job.size())
-  claim status_of(job, sweep + 1, 0) == if is_retired { balanced } else { status }
 }
 
 proof fn plate_is_ready(plate: PlateRow, jobs: [Job], count: Int, sweep: Int, at: Int) {
   require count <= jobs.size <= width, plate.is_after(jobs, count, sweep, at)
   claim plate.is_before(jobs, count, sweep + 1, at)
 
-  unfold plate.is_after(jobs, count, sweep, at)
-  unfold plate.is_before(jobs, count, sweep + 1, at)
   prove every k in 0..count { plate.lane_is_before(k, jobs[k], sweep + 1, at) } by {
-    prove plate.lane_is_after(k, jobs[k], sweep, at)
     if status_of(jobs[k], sweep, jobs[k].size()) == running { was_running(jobs[k], sweep, at + 1) }
   }
 }
@@ -559,10 +507,7 @@ proof fn lane_is_solved(batch: Batch, k: Lane, done: Int, max_sweeps: Size) {
   claim identical(batch.outcome(k), job.outcome(max_sweeps))
 
   prove batch.status[k] == status_of(job, done, 0)
-  prove every at, plate in batch.plates { plate.is_held(k, job, done, at) } by {
-    unfold plate.is_before(batch.jobs, batch.count, done, at)
-    prove plate.lane_is_before(k, job, done, at)
-  }
+  prove every at, plate in batch.plates { plate.is_held(k, job, done, at) }
 
   prove batch.lane_ending(k) == job.ending(max_sweeps)
   unfold job.outcome(max_sweeps)

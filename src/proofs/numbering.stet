@@ -95,15 +95,12 @@ pub proof fn next_head(plans: Plans, head: [Decibels], choice: Decibels) {
     == plans.first_split(head) + level.ways_ahead_of(choice, left)
   claim level.ways_ahead_of(choice, left) + level.ways_of(choice, left) <= ways_from(level, left)
 
-  prove (head + [choice])[..head.size] == head
   ways_grow(level, level.attenuators.find(choice) else 0, level.attenuators.size, left)
 }
 
 pub proof fn whole_head(plans: Plans, head: [Decibels]) {
   require head.size == plans.levels.size
   claim plans.splits_with(head) == Int(head.sum() == plans.total)
-
-  prove are_ways(plans.levels[head.size - 1].ways, none, plans.total)
 }
 
 // A head's run is among the splits' numbers. So its count isn't one that was too large to keep.
@@ -115,10 +112,8 @@ pub proof fn run_is_exact(plans: Plans, head: [Decibels]) {
 
   if head.size > 0 {
     at = head.size - 1
-    prove head == head[..at] + [head[at]]
     run_is_exact(plans, head[..at])
     next_head(plans, head[..at], head[at])
-    prove are_ways(plans.levels[at].ways, plans.levels.get(at + 1), plans.total)
   }
 }
 
@@ -132,12 +127,8 @@ pub proof fn split_is_in_run(plans: Plans, split: [Decibels], at: Int) {
 
   decreases split.size - at
 
-  if at == split.size {
-    prove split[..at] == split
-    whole_head(plans, split)
-  } else {
+  if at < split.size {
     split_is_in_run(plans, split, at + 1)
-    prove split[..at + 1] == split[..at] + [split[at]]
     next_head(plans, split[..at], split[at])
     run_is_exact(plans, split[..at])
   }
@@ -157,18 +148,15 @@ pub proof fn run_has_no_others(plans: Plans, split: [Decibels], head: [Decibels]
 
   if head.size > 0 {
     at = head.size - 1
-    prove head == head[..at] + [head[at]]
     run_is_exact(plans, head[..at])
     next_head(plans, head[..at], head[at])
     run_has_no_others(plans, split, head[..at])
-    prove split[..at + 1] == head[..at] + [split[at]]
     split_is_in_run(plans, split, at + 1)
     next_head(plans, head[..at], split[at])
     (level, left) = (plans.levels[at], plans.total - head[..at].sum())
     (i, j) = (level.attenuators.find(head[at]) else 0, level.attenuators.find(split[at]) else 0)
     if i < j { ways_grow(level, i, j, left) }
     if j < i { ways_grow(level, j, i, left) }
-    prove i == j
   }
 }
 
@@ -191,7 +179,7 @@ pub spec fn cabling_number(above: Int, cables: [Size], levels: [Level]) -> Int {
   cabling_number(above * levels[0].cables.size + cables[0], cables[1..], levels[1..])
 }
 
-pub proof fn cabling_is_in_range(above: Int, cables: [Size], levels: [Level]) {
+proof fn cabling_is_in_range(above: Int, cables: [Size], levels: [Level]) {
   require is_cabling(cables, levels)
 
   spec count = cabling_count(levels)
@@ -202,7 +190,6 @@ pub proof fn cabling_is_in_range(above: Int, cables: [Size], levels: [Level]) {
   if cables.size > 0 {
     (base, rest) = (levels[0].cables.size, cabling_count(levels[1..]))
     cabling_is_in_range(above * base + cables[0], cables[1..], levels[1..])
-    prove (cables[0] + 1) * rest <= base * rest
   }
 }
 
@@ -215,14 +202,7 @@ pub proof fn cablings_differ(above: Int, a: [Size], other: Int, b: [Size], level
   if a.size > 0 {
     base = levels[0].cables.size
     cablings_differ(above * base + a[0], a[1..], other * base + b[0], b[1..], levels[1..])
-    digits_differ(above, a[0], other, b[0], base)
   }
-}
-
-proof fn digits_differ(high: Int, low: Int, other_high: Int, other_low: Int, base: Int) {
-  require 0 <= low < base, 0 <= other_low < base
-  require high * base + low == other_high * base + other_low
-  claim high == other_high and low == other_low
 }
 
 pub proof fn split_is_in_range(plans: Plans, split: [Decibels]) {
@@ -238,7 +218,6 @@ pub proof fn number_is_in_range(plans: Plans, plan: Plan) {
 
   split_is_in_range(plans, plan.attenuators)
   cabling_is_in_range(0, plan.cables, plans.levels)
-  prove (cabling_number(0, plan.cables, plans.levels) + 1) * plans.split_count <= plans.count
 }
 
 pub proof fn numbers_differ(plans: Plans, a: Plan, b: Plan) {
@@ -247,13 +226,6 @@ pub proof fn numbers_differ(plans: Plans, a: Plan, b: Plan) {
 
   split_is_in_range(plans, a.attenuators)
   split_is_in_range(plans, b.attenuators)
-  digits_differ(
-    cabling_number(0, a.cables, plans.levels),
-    plans.first_split(a.attenuators),
-    cabling_number(0, b.cables, plans.levels),
-    plans.first_split(b.attenuators),
-    plans.split_count,
-  )
   cablings_differ(0, a.cables, 0, b.cables, plans.levels)
   whole_head(plans, b.attenuators)
   run_has_no_others(plans, a.attenuators, b.attenuators)

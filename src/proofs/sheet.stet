@@ -55,8 +55,6 @@ proof fn next_candidate(source: Source, first: Int, candidate: Int, cabling: Int
   }
 
   claim source.lines(first, candidate + 1) == source.lines(first, candidate) + added
-
-  prove candidate / size == cabling and candidate % size == entry
 }
 
 spec fn are_cablings(cablings: [Int?; width], jobs: [Job], source: Source) -> Bool {
