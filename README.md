@@ -79,24 +79,55 @@ settled in a SIMD lane. See [src/sieve.stet](src/sieve.stet) and [src/screen.ste
 
 ## What's proved, and what isn't
 
-Proved:
-- Each plan that's picked for the report or shortlisted for the CSV has one of your attenuators at
-  each plate, and they add up to exactly the total that you asked for. That no plan is overlooked or
-  counted twice is only tested.
-- A solver's answer is accepted if, and only if, it says that the plan settled, every temperature is
-  on its cooling curve and within its limit, and the noise is within its limit. That the answer is
-  right is only tested.
+`stet prove` proves these, for every call that returns. That the program doesn't panic is only
+tested.
 
-Checked on every run: each plan in the report is solved again by the plain solver, and has to be
-accepted again.
+- **Every plan has one number.** Each plan that you could build, with exactly the total attenuation
+  that you asked for, has just one number below the count of plans, and each number is such a plan.
+  ([src/plans.stet](src/plans.stet))
+- **Dividing a family loses no plan and repeats none.** The first family has every plan. Each plan
+  of a family is in just one of its parts, and their sizes add up to its own. A family of one has
+  its plan's number, and packing a family for another core doesn't change it. That the search then
+  passes every part on is only tested. ([src/family.stet](src/family.stet))
+- **The SIMD solver gives the plain solver's answer,** to the last bit, whatever is in the other
+  lanes. So it accepts the same plans. Both are proved equal to one definition, which shares their
+  arithmetic for a single plate, so this doesn't show that the arithmetic is right.
+  ([src/sweeps.stet](src/sweeps.stet), [src/lanes.stet](src/lanes.stet))
+- **A plan is called settled only when its plates have stopped upsetting each other.** The heat that
+  each plate was balanced against is what its neighbors finally give it, to a billionth of its
+  cooling, or of its curve's smallest cooling above zero if that's more. The proof takes it that
+  this heat isn't negative. It stops at the solvers' tables and their formula for one plate's
+  temperature. ([src/sweeps.stet](src/sweeps.stet))
+- **An answer is accepted if, and only if,** the plan settled, every temperature is on its cooling
+  curve and within its limit, and the noise is within its limit.
+  ([src/verdict.stet](src/verdict.stet))
+- **Each line of the CSV is an acceptable plan that you could build,** with that very plan's cables
+  and attenuators, and the temperatures, noise and budget that the plain solver would find for it.
+  A sheet of lines leaves out no acceptable plan that the bounds let through. That no plan is listed
+  twice, that a float's digits are the right ones, that the sheets are all written out in order, and
+  the CSV of `--plain`, are only tested. ([src/sheet.stet](src/sheet.stet))
+- **Every number of lines up to the promised count is acceptable,** and one more is refused for the
+  reason that's given, unless the report says "at least". ([src/spare.stet](src/spare.stet))
+
+Checked on every run, which panics if one fails:
+- The report's counts add up to the number of plans.
+- Each plan in the report is solved again by the plain solver, and has to be accepted again.
+- In each plan in the report, heat and cooling agree to a millionth on every plate, give or take the
+  rounding of the temperatures. This check reads your curves, and not the solvers' tables. The CSV's
+  plans get it only in tests.
+- The tables' cooling and heat never fall as the temperature rises, which the proof of the SIMD
+  solver needs.
 
 Only tested:
-- The SIMD solver matches the plain one to the last bit, and so accepts the same plans.
-- A family that's counted by its bounds gets the verdict that the plain solver gives each of its
-  plans, and has none of the best.
-- Heat and cooling balance in a settled plan. Temperatures, noise and verdicts agree with a separate
-  model that bisects, on the example and on generated fridges.
-- Reading the file, the ranking, the heat sources, the count of lines that would fit, and the output.
+- **The bounds are sound,** though they decide most verdicts. A family that's counted by its bounds
+  gets the verdict that the plain solver gives each of its plans, has none of the best, and takes no
+  acceptable plan from the CSV. The tests compare with solving every plan, on fridges like the
+  example, on plates that cover the same range of temperature, and on extreme amounts. `--plain`
+  uses no bounds.
+- The physics. Temperatures, noise and verdicts agree with a separate model that bisects, on the
+  example and on generated fridges.
+- Reading the file, the search's record of which plan is in which lane, the count under each
+  verdict, the ranking, the heat sources and the report's text.
 
 ## Speed
 
