@@ -1,3 +1,4 @@
+import ./fridge_file
 import ./samples
 import ./study { Study }
 import ./units
@@ -52,4 +53,55 @@ test "so do those of fridges that strain the arithmetic" {
   var count = 0
   for seed in 0..4000 { count += check_accepted_plans(samples.extreme(u32(seed))) }
   expect count > 1000
+}
+
+// At 3 K the cables carry nothing, and the cooling is a hair above the load.
+const shelf = """
+  room 3K
+  lines 7
+  signal 0W
+  frequency 6GHz
+  attenuation 0dB
+  cable wire
+    area 1e-14m2
+    conductivity 0.5K 1
+    conductivity 1K 1
+    conductivity 2.9K 1
+    conductivity 4K 1
+  plate only
+    length 1m
+    cables wire
+    attenuators 0
+    load 0.30000000000000027W
+    cooling 1K 0W
+    cooling 2K 0.3W
+    cooling 3K 0.3000000000000003W
+    cooling 4K 100W
+  """
+
+test "a plate that settles where a flat stretch of its curve turns steep" {
+  expect check_accepted_plans(fridge_file.parse(shelf)) == 1
+}
+
+const full_load = """
+  room 4.2K
+  lines 1
+  signal 0W
+  frequency 6GHz
+  attenuation 0dB
+  cable wire
+    area 1mm2
+    conductivity 0.1K 1
+    conductivity 40K 1
+  plate only
+    length 1m
+    cables wire
+    attenuators 0
+    load 1.5W
+    cooling 1.1K 0W
+    cooling 4.2K 1.5W
+  """
+
+test "a plate that settles exactly at the end of its curve" {
+  expect check_accepted_plans(fridge_file.parse(full_load)) == 1
 }
