@@ -1,6 +1,6 @@
 import ./fridge_file
 import ./samples
-import ./study { Study }
+import ./study { Method, Study }
 import ./units
 
 fn described(kelvin: [F64], at: Size) -> Text {
@@ -32,8 +32,8 @@ test "the simple fridge balances where it does by hand, and nowhere near" {
 }
 
 // Returns how many plans were accepted.
-fn check_accepted_plans(take fridge: Fridge) -> Int {
-  study = Study(fridge)
+fn check_accepted_plans(take fridge: Fridge, method: Method = Method {}) -> Int {
+  study = Study(fridge, method)
   var count = 0
   study.try_plans(0, study.plans.count, (_, plan, outcome, verdict) => {
     if verdict is not :accepted { return }
@@ -104,4 +104,11 @@ const full_load = """
 
 test "a plate that settles exactly at the end of its curve" {
   expect check_accepted_plans(fridge_file.parse(full_load)) == 1
+}
+
+// Two neighbors on flat stretches are tied more strongly than they're cooled, and need many sweeps.
+test "a plan that settles at the bends of its curves is accepted, and balances" {
+  for seed in 0..20_000 {
+    expect check_accepted_plans(samples.at_bends(u32(seed)), Method { max_sweeps: 1_000_000 }) == 1
+  }
 }

@@ -4,7 +4,8 @@ import ./curve { Curve, Point }
 import ./family { Choice, Family }
 import ./fridge { Cable, Decibels, Fridge, Plate }
 import ./fridge_file
-import ./plans { Plans }
+import ./heat
+import ./plans { Plan, Plans }
 
 const example_bytes: [u8] = embed "../examples/fridge.txt"
 
@@ -207,6 +208,61 @@ pub fn extreme(seed: u32) -> Fridge {
     noise_limit: none,
     plates,
   }
+}
+
+// Makes up a fridge with one plan, which is acceptable. Its loads are worked out backwards, so that
+// each plate settles within a few bits of a sharp bend in its cooling curve.
+pub fn at_bends(seed: u32) -> Fridge {
+  var rng = random.new(seed), plates = List<Plate>(), kelvin = List<F64>()
+  for at in 0..1 + rng.below(3) {
+    first = Point { kelvin: between(edit rng, 1.5, 2.0), value: between(edit rng, 0.3, 3.0) }
+    second = Point {
+      kelvin: between(edit rng, 2.5, 3.0),
+      value: first.value * (1.0 + between(edit rng, 1e-15, 1e-3)),
+    }
+
+    kelvin.push(if rng.below(4) == 0 { first.kelvin } else { second.kelvin })
+    least = if rng.below(2) == 0 { 0.1 } else { 1e-20 }
+    conductivity = [0.5, between(edit rng, 0.6, 1.4), kelvin[at], 4.0].map(point => {
+      Point { kelvin: point, value: between(edit rng, least, 1.0) }
+    })
+
+    area = between(edit rng, 1e-17, 1e-3)
+    plates.push(Plate {
+      name: "plate{at}",
+      length: 1.0,
+      cables: [Cable { name: "cable{at}", area, conductivity: Curve { points: conductivity } }],
+      attenuators: [0],
+      cooling: Curve {
+        points: [
+          Point { kelvin: 1.0, value: 0.0 },
+          first,
+          second,
+          Point { kelvin: 4.0, value: 100.0 },
+        ],
+      },
+      load: 0.0,
+      limit: 4.0,
+    })
+  }
+
+  var fridge = Fridge {
+    room: between(edit rng, 1.0, 3.9),
+    lines: 1 + rng.below(10),
+    signal: 0.0,
+    frequency: 6e9,
+    attenuation: 0,
+    noise_limit: none,
+    plates,
+  }
+
+  for at, settled in kelvin {
+    conducted = heat.flows(fridge, Plan.blank(kelvin.size), kelvin, at).sum(flow => flow.watts)
+    load = fridge.plates[at].cooling.value_at(settled) - conducted
+    fridge.plates[at].load = load * (1.0 + F64(rng.below(5) - 3) * F64.epsilon() / 2.0)
+  }
+
+  fridge
 }
 
 // Returns one fridge of each ordinary kind that can be made up.
