@@ -35,9 +35,15 @@ pub inline fn uptake(cooling: F64, lines: F64, above: F64, below: F64) -> F64 {
 
 // Returns the rise at which `linear * rise + square * rise^2` makes up the shortfall, or 0 if there
 // isn't one. This form of the root doesn't cancel when `square` is small.
-pub inline fn rise(shortfall: F64, linear: F64, square: F64) -> F64 {
+//
+// Where the uptake is nearly flat, rounding can put the root far past the cell's `width`, or make
+// it NaN. The shortfall is then made up at the cell's end, to within that rounding.
+pub inline fn rise(shortfall: F64, linear: F64, square: F64, width: F64) -> F64 {
+  claim if width >= 0.0 { result <= width }
+
   wanted = if shortfall < 0.0 { 0.0 } else { shortfall }
-  2.0 * wanted / (linear + (linear * linear + 4.0 * square * wanted).sqrt())
+  root = 2.0 * wanted / (linear + (linear * linear + 4.0 * square * wanted).sqrt())
+  if root < width { root } else { width }
 }
 
 pub inline fn heat_at(piece: Piece, rise: F64) -> F64 {

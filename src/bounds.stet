@@ -204,10 +204,7 @@ inline fn locate(stage: Stage, watts: F64) -> Place {
   if watts <= stage.cells[0].cooling { return Place { cell: 0, rise: 0.0 } }
   at = stage.find_cell(watts, cell => stage.cells[cell].cooling <= watts)
   cell = stage.cells[at]
-  Place {
-    cell: at,
-    rise: min((watts - cell.cooling) / cell.slope, stage.cells[at + 1].kelvin - cell.kelvin),
-  }
+  Place { cell: at, rise: min((watts - cell.cooling) / cell.slope, cell.width) }
 }
 
 // Works out the bounds on a plate's temperature and its cables' H, from those on its heat.

@@ -35,6 +35,7 @@ type CellRow {
   low: Row = zeros,
   high: Row = zeros,
   kelvin: Row = zeros,
+  width: Row = zeros,
   cooling: Row = zeros,
   slope: Row = zeros,
   above: PieceRow = PieceRow {},
@@ -405,9 +406,10 @@ inline fn PlateRow.find_cell(edit self, k: Lane, stage: Stage, lines: F64) {
   at = stage.find_cell(likely_cooling, cell => @uptake(k, stage, lines, cell) <= demand)
   (low, high) = (@uptake(k, stage, lines, at), @uptake(k, stage, lines, at + 1))
   (above, below) = (stage.above[@first_above[k] + at], stage.below[@first_below[k] + at])
-  Cell { kelvin, cooling, slope } = stage.cells[at]
+  cell = stage.cells[at]
   (@cell.low[k], @cell.high[k]) = (low, high)
-  (@cell.kelvin[k], @cell.cooling[k], @cell.slope[k]) = (kelvin, cooling, slope)
+  (@cell.kelvin[k], @cell.width[k]) = (cell.kelvin, cell.width)
+  (@cell.cooling[k], @cell.slope[k]) = (cell.cooling, cell.slope)
   @cell.above.set(k, above)
   @cell.below.set(k, below)
   proof cell_is_found(@wiring(k, stage, lines), demand, at)
@@ -421,7 +423,8 @@ inline fn PlateRow.meet(edit self, lines: Row) {
   for k in 0..width {
     (above, below) = (@cell.above.get(k), @cell.below.get(k))
     linear = balance.uptake(@cell.slope[k], lines[k], above.linear, below.linear)
-    rise = balance.rise(@demand[k] - @cell.low[k], linear, lines[k] * (above.square + below.square))
+    square = lines[k] * (above.square + below.square)
+    rise = balance.rise(@demand[k] - @cell.low[k], linear, square, @cell.width[k])
     @kelvin[k] = @cell.kelvin[k] + rise
     @cooling[k] = @cell.cooling[k] + rise * @cell.slope[k]
     @heat_above[k] = balance.heat_at(above, rise)

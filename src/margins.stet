@@ -82,12 +82,11 @@ fn couplings(stage: Stage, all_pieces: [Piece], lines: F64, kelvin_error: F64) -
     var ratio = 0.0
     for at in 0..stage.cells.size - 1 {
       (cell, piece) = (stage.cells[at], pieces[at])
-
-      // Rounding can carry a plate just past the end of its cell, on the same quadratic.
-      reach = stage.cells[at + 1].kelvin - cell.kelvin + kelvin_error
       bend = 2.0 * lines * piece.square.abs()
+
+      // A conductance has to be all but constant within the rounding of a temperature.
       if not (bend * kelvin_error * max_coupling <= cell.slope) { return none }
-      ratio = max(ratio, (lines * piece.linear + bend * reach) / cell.slope)
+      ratio = max(ratio, (lines * piece.linear + bend * cell.width) / cell.slope)
     }
 
     if not (ratio <= max_coupling) { return none }

@@ -213,7 +213,7 @@ fn PlateState.meet(edit self, stage: Stage, lines: F64, demand: F64) -> Bool {
   (above, below) = (stage.above[@first_above + at], stage.below[@first_below + at])
   shortfall = demand - @uptake(stage, lines, at)
   linear = balance.uptake(cell.slope, lines, above.linear, below.linear)
-  rise = balance.rise(shortfall, linear, lines * (above.square + below.square))
+  rise = balance.rise(shortfall, linear, lines * (above.square + below.square), cell.width)
   @kelvin = cell.kelvin + rise
   @cooling = cell.cooling + rise * cell.slope
   @heat_above = balance.heat_at(above, rise)

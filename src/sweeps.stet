@@ -15,7 +15,7 @@ pub spec data Segment { low: F64, high: F64, cell: Cell, above: Piece, below: Pi
 // A plate's temperature, with its cooling and its two cables' H there.
 pub spec data Position { kelvin: F64, cooling: F64, heat_above: F64, heat_below: F64 }
 
-const no_cell = Cell { kelvin: 0.0, cooling: 0.0, slope: 0.0 }
+const no_cell = Cell { kelvin: 0.0, width: 0.0, cooling: 0.0, slope: 0.0 }
 const no_piece = Piece { base: 0.0, linear: 0.0, square: 0.0 }
 
 pub spec fn Wiring.is_in_stage(self) -> Bool {
@@ -68,7 +68,7 @@ pub spec fn Segment.position(self, lines: F64, demand: F64) -> Position {
   opaque
 
   linear = balance.uptake(@cell.slope, lines, @above.linear, @below.linear)
-  rise = balance.rise(demand - @low, linear, lines * (@above.square + @below.square))
+  rise = balance.rise(demand - @low, linear, lines * (@above.square + @below.square), @cell.width)
   Position {
     kelvin: @cell.kelvin + rise,
     cooling: @cell.cooling + rise * @cell.slope,

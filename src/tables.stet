@@ -14,7 +14,7 @@ import ./curve { Curve }
 import ./fridge { Cable, Fridge, Plate }
 
 // A cell begins at `kelvin`, where the plate has `cooling` watts and gains `slope` for each kelvin.
-pub data Cell { kelvin: F64, cooling: F64, slope: F64 }
+pub data Cell { kelvin: F64, width: F64, cooling: F64, slope: F64 }
 
 // One cable's H within a cell, as a quadratic in the rise above the cell's beginning.
 pub data Piece { base: F64, linear: F64, square: F64 }
@@ -157,12 +157,19 @@ fn bends(cooling: Curve, plates: [Plate]) -> List<F64> {
 // Rounding mustn't make the cooling dip.
 fn cells(cooling: Curve, grid: [F64]) -> List<Cell> {
   var all = List<Cell>(), watts = 0.0
-  for kelvin in grid {
+  for at, kelvin in grid {
     watts = max(watts, cooling.value_at(kelvin))
-    all.push(Cell { kelvin, cooling: watts, slope: cooling.slope_at(kelvin) })
+    width = width_between(kelvin, grid.get(at + 1) else kelvin)
+    all.push(Cell { kelvin, width, cooling: watts, slope: cooling.slope_at(kelvin) })
   }
 
   all
+}
+
+// Adding this to `from` never gives more than `to`.
+fn width_between(from: F64, to: F64) -> F64 {
+  width = to - from
+  if from + width > to { width.nextafter(0.0) } else { width }
 }
 
 fn pieces(cable: Cable, length: F64, grid: [F64]) -> List<Piece> {

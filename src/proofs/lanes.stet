@@ -5,7 +5,7 @@ spec fn CellRow.segment(self, k: Lane) -> Segment {
   Segment {
     low: @low[k],
     high: @high[k],
-    cell: Cell { kelvin: @kelvin[k], cooling: @cooling[k], slope: @slope[k] },
+    cell: Cell { kelvin: @kelvin[k], width: @width[k], cooling: @cooling[k], slope: @slope[k] },
     above: @above.get(k),
     below: @below.get(k),
   }
