@@ -112,3 +112,27 @@ test "a plan that settles at the bends of its curves is accepted, and balances" 
     expect check_accepted_plans(samples.at_bends(u32(seed)), Method { max_sweeps: 1_000_000 }) == 1
   }
 }
+
+const barely_cooled = """
+  room 300K
+  lines 10
+  signal 0W
+  frequency 6GHz
+  attenuation 0dB
+  cable wire
+    area 1mm2
+    conductivity 1K 100
+    conductivity 300K 100
+  plate only
+    length 10cm
+    cables wire
+    attenuators 0
+    cooling 20K 0W
+    cooling 300K 3.5uW
+  """
+
+test "a plate that's barely cooled, with 100,000 points on its curve" {
+  var fridge = fridge_file.parse(barely_cooled)
+  fridge.plates[0].cooling = samples.refined(fridge.plates[0].cooling, 100_000)
+  expect check_accepted_plans(fridge) == 1
+}

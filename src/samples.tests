@@ -265,6 +265,22 @@ pub fn at_bends(seed: u32) -> Fridge {
   fridge
 }
 
+// Returns the same curve with each segment cut into `count` equal ones, as a data logger might.
+pub fn refined(coarse: Curve, count: Int) -> Curve {
+  var points: List<Point> = [coarse.points[0]]
+  for at, end in coarse.points[1..] {
+    start = coarse.points[at].kelvin
+    for step in 1..count {
+      kelvin = start + (end.kelvin - start) * F64(step) / F64(count)
+      points.push(Point { kelvin, value: coarse.value_at(kelvin) })
+    }
+
+    points.push(end)
+  }
+
+  Curve { points }
+}
+
 // Returns one fridge of each ordinary kind that can be made up.
 pub fn assorted(seed: u32) -> List<Fridge> { [generated(seed), catalogue(seed), overlapping(seed)] }
 
