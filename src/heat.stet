@@ -37,12 +37,19 @@ pub fn flows(fridge: Fridge, plan: Plan, kelvin: [F64], at: Size) -> List<Flow> 
   all.sorted_by(flow => -flow.watts)
 }
 
-// Returns whether each plate's heat matches its cooling to a millionth, give or take the rounding
-// of the temperatures. That's far looser than the solvers are, so that only a fault can fail it.
-pub fn is_balanced(fridge: Fridge, plan: Plan, kelvin: [F64]) -> Bool {
+// Returns whether each plate's heat matches its cooling to within `share`, give or take a share
+// `nudge` of the temperatures, for their rounding. The defaults are far looser than the solvers
+// are, so that only a fault can fail them.
+pub fn is_balanced(
+  fridge: Fridge,
+  plan: Plan,
+  kelvin: [F64],
+  share: F64 = 1e-6,
+  nudge: F64 = 1e-13,
+) -> Bool {
   (cooler, warmer) = (nudged(fridge, kelvin, -nudge), nudged(fridge, kelvin, nudge))
   for at, plate in fridge.plates {
-    allowed = 1e-6 * max(plate.cooling.value_at(kelvin[at]), plate.small_cooling())
+    allowed = share * max(plate.cooling.value_at(kelvin[at]), plate.small_cooling())
     most = excess(fridge, plan, warmer, at, cooler[at])
     least = excess(fridge, plan, cooler, at, warmer[at])
     if not (least <= allowed and most >= -allowed) { return false }
@@ -50,8 +57,6 @@ pub fn is_balanced(fridge: Fridge, plan: Plan, kelvin: [F64]) -> Bool {
 
   true
 }
-
-const nudge = 1e-13
 
 fn nudged(fridge: Fridge, kelvin: [F64], share: F64) -> List<F64> {
   List.filled_by(kelvin.size, at => {

@@ -31,13 +31,13 @@ test "the simple fridge balances where it does by hand, and nowhere near" {
   expect not is_balanced(fridge, plan, kelvin)
 }
 
-// Returns how many plans were accepted.
+// Holds each accepted plan to the billionth that's promised, and returns how many there were.
 fn check_accepted_plans(take fridge: Fridge, method: Method = Method {}) -> Int {
   study = Study(fridge, method)
   var count = 0
   study.try_plans(0, study.plans.count, (_, plan, outcome, verdict) => {
     if verdict is not :accepted { return }
-    expect is_balanced(study.fridge, plan, outcome.kelvin)
+    expect is_balanced(study.fridge, plan, outcome.kelvin, share: 1e-9, nudge: 1e-15)
     count += 1
   })
 
@@ -135,4 +135,25 @@ test "a plate that's barely cooled, with 100,000 points on its curve" {
   var fridge = fridge_file.parse(barely_cooled)
   fridge.plates[0].cooling = samples.refined(fridge.plates[0].cooling, 100_000)
   expect check_accepted_plans(fridge) == 1
+}
+
+// The room is within the plates' range here, so that even the thickest cables can't overheat them.
+test "however many points the curves have, and however thick the cables are" {
+  var accepted = 0
+  for seed in 0..60 {
+    var fridge = Fridge { ..samples.overlapping(u32(seed)), room: 30.0, noise_limit: none }
+    count = [1, 100, 20_000][seed % 3]
+    for edit plate in fridge.plates {
+      plate.attenuators.truncate(1)
+      plate.cables.truncate(1)
+      plate.cooling = samples.refined(plate.cooling, count)
+      edit cable = plate.cables[0]
+      cable.area *= F64(10).powi(5 + seed % 4)
+      cable.conductivity = samples.refined(cable.conductivity, count)
+    }
+
+    accepted += check_accepted_plans(fridge)
+  }
+
+  expect accepted > 50
 }
