@@ -1,4 +1,5 @@
 // A quantity that was measured at some temperatures, and runs straight between them.
+import math
 
 pub data Point { kelvin: F64, value: F64 }
 
@@ -35,14 +36,14 @@ pub fn Curve.value_at(self, kelvin: F64) -> F64 {
 // Returns the area under the curve, which is negative if `to` is colder than `from`.
 pub fn Curve.integral(self, from: F64, to: F64) -> F64 {
   (low, high) = if from <= to { (from, to) } else { (to, from) }
-  var area = 0.0, left = Point { kelvin: low, value: @value_at(low) }
+  var area = math.ExactSum.new(), left = Point { kelvin: low, value: @value_at(low) }
   for right in @points[@segment(low) + 1..@segment(high) + 1] {
-    area += trapezoid(left, right)
+    area.add(trapezoid(left, right))
     left = right
   }
 
-  area += trapezoid(left, Point { kelvin: high, value: @value_at(high) })
-  if from <= to { area } else { -area }
+  area.add(trapezoid(left, Point { kelvin: high, value: @value_at(high) }))
+  if from <= to { area.value() } else { -area.value() }
 }
 
 fn trapezoid(left: Point, right: Point) -> F64 {

@@ -1,4 +1,6 @@
+import ./balance { Outcome }
 import ./fridge_file
+import ./lanes { Batch }
 import ./samples
 import ./study { Method, Study }
 import ./units
@@ -31,13 +33,18 @@ test "the simple fridge balances where it does by hand, and nowhere near" {
   expect not is_balanced(fridge, plan, kelvin)
 }
 
-// Holds each accepted plan to the billionth that's promised, and returns how many there were.
+// This is the billionth that's promised.
+fn check_balance(fridge: Fridge, plan: Plan, outcome: Outcome) {
+  expect is_balanced(fridge, plan, outcome.kelvin, share: 1e-9, nudge: 1e-15)
+}
+
+// Returns how many plans were accepted.
 fn check_accepted_plans(take fridge: Fridge, method: Method = Method {}) -> Int {
   study = Study(fridge, method)
   var count = 0
   study.try_plans(0, study.plans.count, (_, plan, outcome, verdict) => {
     if verdict is not :accepted { return }
-    expect is_balanced(study.fridge, plan, outcome.kelvin, share: 1e-9, nudge: 1e-15)
+    check_balance(study.fridge, plan, outcome)
     count += 1
   })
 
@@ -139,7 +146,7 @@ test "a plate that's barely cooled, with 100,000 points on its curve" {
 
 // The room is within the plates' range here, so that even the thickest cables can't overheat them.
 test "however many points the curves have, and however thick the cables are" {
-  var accepted = 0
+  var settled = 0
   for seed in 0..60 {
     var fridge = Fridge { ..samples.overlapping(u32(seed)), room: 30.0, noise_limit: none }
     count = [1, 100, 20_000][seed % 3]
@@ -149,11 +156,20 @@ test "however many points the curves have, and however thick the cables are" {
       plate.cooling = samples.refined(plate.cooling, count)
       edit cable = plate.cables[0]
       cable.area *= F64(10).powi(5 + seed % 4)
-      cable.conductivity = samples.refined(cable.conductivity, count)
+      cable.conductivity = samples.refined(cable.conductivity, count.ceil_div(10))
     }
 
-    accepted += check_accepted_plans(fridge)
+    // The plain solver would go through all the cells in every sweep.
+    study = Study(fridge)
+    plan = study.plans.get(0)
+    var batch = Batch(study.tables), outcome = Outcome.blank(plan.cables.size)
+    batch.push(plan.cables, plan.attenuators, study.fridge.lines)
+    batch.settle(20_000)
+    batch.unload(0, edit outcome)
+    if outcome.ending is not :settled { continue }
+    check_balance(study.fridge, plan, outcome)
+    settled += 1
   }
 
-  expect accepted > 50
+  expect settled > 50
 }

@@ -9,6 +9,7 @@
 // The left side is the plate's *uptake*, which rises with T, and the right side is its *demand*.
 // Each cooling curve is cut into *cells* wherever it or a conductivity bends. Within a cell the
 // uptake is a quadratic, so the balance has a closed form.
+import math
 import ./attenuator
 import ./curve { Curve }
 import ./fridge { Cable, Fridge, Plate }
@@ -172,15 +173,17 @@ fn width_between(from: F64, to: F64) -> F64 {
   if from + width > to { width.nextafter(0.0) } else { width }
 }
 
+// A cable's heat is a difference of two H's, so their rounding mustn't grow with the number of
+// cells.
 fn pieces(cable: Cable, length: F64, grid: [F64]) -> List<Piece> {
   conductivity = cable.conductivity
   shape = cable.area / length
-  var all = List<Piece>(), integral = 0.0, from = conductivity.coldest()
+  var all = List<Piece>(), integral = math.ExactSum.new(), from = conductivity.coldest()
   for kelvin in grid {
-    integral += conductivity.integral(from, kelvin)
+    integral.add(conductivity.integral(from, kelvin))
     from = kelvin
     all.push(Piece {
-      base: shape * integral,
+      base: shape * integral.value(),
       linear: shape * conductivity.value_at(kelvin),
       square: shape * conductivity.slope_at(kelvin) / 2.0,
     })
