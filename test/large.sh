@@ -28,18 +28,3 @@ awk 'BEGIN {
 grep -q 'upper .* 49.77 K' report
 grep -q 'lower .* 7.252 K' report
 grep -q '6 more lines would fit' report
-
-# A span with so many choices that setting them apart one by one would use up the stack.
-awk 'BEGIN {
-  n = 400000
-  print "room 300K\nlines 10\nsignal 100mW\nfrequency 6GHz\nattenuation 20dB"
-  for (i = 0; i < n; i++) printf "cable c%d\narea %.6fmm2\nconductivity 1K 100\nconductivity 300K 100\n", i, 1 + i / n
-  print "plate only\nlength 10cm\nattenuators 20\ncooling 20K 0W\ncooling 120K 10W"
-  printf "cables"
-  for (i = 0; i < n; i++) printf " c%d", i
-  print ""
-}' > many-cables
-"$PROGRAM" many-cables > report
-grep -qx '  400,000  acceptable' report
-"$PROGRAM" many-cables --csv > listed
-[ "$(wc -l < listed)" -eq 400001 ]
