@@ -20,12 +20,17 @@ pub type Study {
 }
   claim @plans.are_for(@fridge) and @tables.stages.size == @fridge.plates.size
 
+// The search can nest a few calls for each choice of cable. With more than this many, that might
+// not fit on a stack, so every plan is solved plainly.
+const max_cables = 30_000
+
 pub fn Study.new(take fridge: Fridge, method: Method = Method {}) -> Study {
   claim if succeeds { identical(result.fridge, old fridge) }
 
   plans = Plans(fridge)
   tables = Frozen.of(Tables(fridge))
-  Study { fridge, plans, tables, method }
+  is_plain = method.is_plain or fridge.plates.sum(plate => plate.cables.size) > max_cables
+  Study { fridge, plans, tables, method: Method { ..method, is_plain } }
 }
 
 // What either solver finds for a plan with this many lines.

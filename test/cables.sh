@@ -32,6 +32,7 @@ compare() {
   done
 }
 
+# The first count is just short of `max_cables` in src/study.stet.
 for count in 29000 400000; do
   compare $count 0.000001 1 10  # Most cables are acceptable.
   compare $count 0.01 1 '0 10 20'  # Few are.
