@@ -29,6 +29,7 @@ test "what isn't a temperature" {
 
 expect parse("1e9223372036854775807GHz", :frequency) is none
 expect parse("9999dBm", :power) is none
+expect parse("-1e-400W", :power) is none
 
 test "four digits and a prefix" {
   expect show(0.0125, "K") == "12.50 mK"
