@@ -31,6 +31,18 @@ expect parse("1e9223372036854775807GHz", :frequency) is none
 expect parse("9999dBm", :power) is none
 expect parse("-1e-400W", :power) is none
 
+test "an amount is read just if it's zero or in range, whatever its exponent" {
+  for exponent in -1000..=1000 {
+    is_in_range = -30 <= exponent < 30
+    expected = if is_in_range { F64.from_decimal(25, exponent - 1) } else { none }
+    expect parse("2.5e{exponent}W", :power) == expected
+    expect parse("0.025E{exponent + 5}mW", :power) == expected
+    expect parse("-2.5e{exponent}W", :power) is none
+    expect parse("0.00e{exponent}W", :power) == 0.0
+    expect (parse("{10 * exponent + 34}dBm", :power) is not none) == is_in_range
+  }
+}
+
 test "four digits and a prefix" {
   expect show(0.0125, "K") == "12.50 mK"
   expect show(300.0, "K") == "300.0 K"
