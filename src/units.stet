@@ -47,7 +47,9 @@ pub fn parse(word: Str, quantity: Quantity) -> F64? {
     try scaled(number, try scale(quantity, unit))
   }
 
-  if amount == 0.0 or smallest <= amount <= largest { amount.abs() } else { none }
+  // An amount that has underflowed is 0.0 too, so this goes by the digits.
+  is_zero = unit != "dBm" and not number.lower_ascii().cut('e').0.bytes.any(c => c is '1'..='9')
+  if is_zero { 0.0 } else if smallest <= amount <= largest { amount } else { none }
 }
 
 // Moves the exponent in place of multiplying, so that 4.2mK and 0.0042K are the very same float.
