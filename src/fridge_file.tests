@@ -58,6 +58,11 @@ test "mistakes in a cable" {
   expect complaint("1K 100", "3K 100") == "18: wire's conductivity has to cover 2.000 K to 120.0 K"
   expect complaint("300K 100", "299K 100")
     == "12: wire's conductivity has to cover 20.00 K to 300.0 K"
+
+  // The warm end of a cable may be its lower one.
+  expect complaint("room 300K", "room 0.5K")
+    == "12: wire's conductivity has to cover 500.0 mK to 120.0 K"
+  expect complaint("12K 1W", "400K 1W") == "18: wire's conductivity has to cover 2.000 K to 400.0 K"
 }
 
 test "mistakes in a plate" {

@@ -1,5 +1,5 @@
 import system { FakeStdout }
-import ./fridge { Fridge }
+import ./fridge { Cable, Fridge }
 import ./heat
 import ./model
 import ./plans { Plan }
@@ -30,6 +30,16 @@ test "the example, which takes several rounds" {
 test "a generated fridge" (seed: u32, few_sweeps: u8?) {
   max_sweeps = few_sweeps.map(sweeps => Int(sweeps % 8)) else 1000
   for fridge in samples.assorted(seed) { compare(fridge, max_sweeps) }
+}
+
+test "acceptable plans in the first round, and none in the last" {
+  var fridge = samples.simple()
+  edit upper = fridge.plates[0]
+  upper.cables.grow_to(20_000, Cable { ..upper.cables[0], area: 1e-3 })
+  study = Study(fridge)
+  source = Source(study)
+  expect source.candidate_count > source.sheet_size() * sheets_per_round
+  expect listed(fridge, Method {}).0
 }
 
 test "names of any length" {

@@ -1,6 +1,9 @@
 // These tests run the real main on a simulated machine.
 import server/scenarios { CommandResult, run_command, start_command, write_file }
+import ./model
+import ./plans { Plan }
 import ./samples
+import ./units
 
 fn with_tool(scene: fn()) {
   scenarios.run(main, autostart: false, files: [("simple", samples.simple_text)], scene)
@@ -25,6 +28,70 @@ test "a report, from a file or from standard input" with scenarios {
     expect run_command("simple -n 1") == CommandResult { stdout: simple_report }
     expect run_command("--top 1 --plain", input: samples.simple_text)
       == CommandResult { stdout: simple_report }
+  })
+}
+
+const example_report = """
+  Tried 19,080 plans for 48 lines with 60 dB of attenuation:
+    5,043  acceptable
+    9,357  over the noise limit
+      360  over the temperature limit at cold
+    3,168  warmer than the cooling curve at cold
+    1,152  over the temperature limit at mixing
+
+  Plan 1: 1.326e-3 photons of noise, 83% of the tightest heat budget
+    plate   cable      dB  settles at  net heat  budget  main heat sources
+    50K     stainless   0     33.84 K   9.218 W     31%  fixed load 87%, cables from above 13%
+    4K      stainless  10     2.906 K  325.0 mW     22%  fixed load 92%, cables from above 6%
+    still   NbTi        7    871.2 mK  12.66 mW     32%  fixed load 95%
+    cold    NbTi       13    128.7 mK  166.0 uW     83%  attenuators 87%, fixed load 12%
+    mixing  stainless  30    14.56 mK  8.913 uW     47%  attenuators 85%, fixed load 11%
+    11 more lines would fit. With 60 lines, it's over the temperature limit at cold.
+
+  """
+
+test "the report in the README" with scenarios {
+  with_tool(() => {
+    expect run_command("--top 1", input: samples.example_text()).stdout == example_report
+  })
+}
+
+// Reads a plan back from its paragraph, and checks what's said of it against the model.
+fn read_plan(fridge: Fridge, rank: Int, paragraph: Str) -> Plan {
+  lines = paragraph.lines()
+  rows = lines[2..lines.size - 1].map(line => line.words().list())
+  var plan = Plan.blank(fridge.plates.size)
+  for at, plate in fridge.plates {
+    plan.cables[at] =
+      plate.cables.find_where(cable => cable.name == rows[at][1]) else panic("{paragraph}")
+    plan.attenuators[at] = rows[at][2].to_int() else panic("{paragraph}")
+    expect plate.attenuators.has(plan.attenuators[at])
+  }
+
+  expect plan.attenuators.sum(decibels => Int(decibels)) == fridge.attenuation
+  answer = model.answer(fridge, plan)
+  expect answer.kind == :accepted
+  expect lines[0].starts_with("Plan {rank}: {units.scientific(answer.photons)} photons")
+  for at, row in rows {
+    expect "{row[3]} {row[4]}" == units.show(answer.kelvin[at], "K")
+  }
+
+  more = lines[lines.size - 1].trim().cut(' ').0.to_int() else panic("{paragraph}")
+  expect model.answer(Fridge { ..fridge, lines: fridge.lines + more }, plan).kind == :accepted
+  expect model.answer(Fridge { ..fridge, lines: fridge.lines + more + 1 }, plan).kind != :accepted
+  plan
+}
+
+test "a long report has different plans, each with its own results" with scenarios {
+  with_tool(() => {
+    (fridge, count) = (samples.example(), plans_at_once + 6)
+    text = run_command("--top {count}", input: samples.example_text()).stdout
+    var seen = List<Plan>()
+    for at, paragraph in text.split_text("\n\n").list()[1..] {
+      seen.push_unique(read_plan(fridge, at + 1, paragraph))
+    }
+
+    expect seen.size == count
   })
 }
 

@@ -133,3 +133,13 @@ test "noise that's so faint that it has lost most of its digits" {
     _ = check_lineage(fridge, tables, u32(path), 1000)
   }
 }
+
+// The upper plate is below its curve in every plan. The lower one has too little cooling to settle
+// on, unless the whole signal reaches it.
+test "a family in which only the warmest plans can settle" {
+  fridge = samples.simple([("20K 0W", "110K 9W"), ("12K 1W", "300K 10W"), ("2K 0W", "200K 1e-20W")])
+  (plans, tables) = (Plans(fridge), Tables(fridge))
+  expect plain.solve(tables, plans.get(0), fridge.lines, 1000).ending == :below_curve(0)
+  expect plain.solve(tables, plans.get(1), fridge.lines, 1000).ending == :unsettled
+  for path in 0..10 { _ = check_lineage(fridge, tables, u32(path), 1000) }
+}

@@ -21,6 +21,7 @@ test "the search can end before the room does" {
   expect find(Study(samples.simple()), even, search: 6) == Spare { lines: 6, obstacle: none }
   thin = samples.simple([("lines 10", "lines 999999900"), ("1mm2", "1e-9mm2"), ("100mW", "0W")])
   expect find(Study(thin), even) == Spare { lines: 100, obstacle: none }
+  expect find(Study(Fridge { ..thin, lines: 10 }), even) == Spare { lines: 100_000, obstacle: none }
 }
 
 // The middle plate is drained by the cold plate below it, until the top plate warms enough to

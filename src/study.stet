@@ -26,6 +26,7 @@ const max_cables = 30_000
 
 pub fn Study.new(take fridge: Fridge, method: Method = Method {}) -> Study {
   claim if succeeds { identical(result.fridge, old fridge) }
+  claim if succeeds and method.is_plain { result.method == method }
 
   plans = Plans(fridge)
   tables = Frozen.of(Tables(fridge))

@@ -9,3 +9,12 @@ test "a cell is found from any guess" (seed: u32, guess: F64, share: u8, reached
     }
   }
 }
+
+test "a cell ends at the next one, or a bit short of it" {
+  for tenths in 1..50 {
+    for more in 1..50 {
+      (from, to) = (F64(tenths) / 10.0, F64(tenths + more) / 10.0)
+      expect to * (1.0 - 1e-15) <= from + width_between(from, to) <= to
+    }
+  }
+}
