@@ -13,6 +13,20 @@ SPEC.md is a short brief. These are the readings that the program follows, for t
 - **Does a cable attenuate?** No. The total counts only the attenuators.
 - **Where does the signal end?** All that passes the last attenuator heats the coldest plate. That
   overstates the heat of a line whose signal is reflected, which is the safe side.
+- **Which plate is blamed when one is colder than its curve?** That plate is held at its curve's
+  first point, which is warmer than it would be. If that overheats a neighbor, the report names the
+  neighbor. The plan is rightly refused, but the curve to extend is the cold plate's. The alternative
+  is for both solvers to keep sweeping, and name a plate that stays below its curve first.
+- **Must a plate with almost no cooling settle?** No. If it has less than a millionth of the heat
+  that its cables would carry down to their coldest listed temperature, rounding hides the balance.
+  The plan is "not settled" with any `--sweeps`. The alternative is a tolerance on the heat that
+  passes through the plate, which would allow uncooled plates.
+- **Should each CSV line be checked against the curves, as the report's plans are?** No, since
+  that's a second, plain calculation for every line.
+- **Is a catalogue ever large enough for the memory in README.md's last table to matter?** No.
+  Otherwise the CSV needs a shortlist of ranges, and the tables a grid for each pair of cables.
+- **May a name begin with `=`, `+`, `-` or `@`?** Yes, and the CSV has it unchanged, so a spreadsheet
+  may take it for a formula. If files come from other people, such names should be refused.
 
 ## Rules that must always hold
 1. Every plan that I'm offered has exactly the total attenuation that I asked for, from parts that I
@@ -30,7 +44,8 @@ SPEC.md is a short brief. These are the readings that the program follows, for t
   its curve's smallest cooling above zero if that's more. Plates that are tied together far more
   strongly than they're cooled settle slowly, and may need `--sweeps`.
 - A plate that would be colder than its curve's first point is outside the curve too. A temperature
-  or a noise that's exactly at its limit is allowed.
+  or a noise that's exactly at its limit is allowed. That goes by the solver's figures, so a plan
+  that's within their tolerance of a limit, or of a curve's end, may fall on either side.
 - A plan isn't refused just because a plate settles warmer than the one above. Heat then flows up.
 - A refused plan is counted once, under the first fault that's found. Curves come before temperature
   limits, and those before noise.

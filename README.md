@@ -126,6 +126,8 @@ Only tested:
   uses no bounds.
 - The physics. Temperatures, noise and verdicts agree with a separate model that bisects, on the
   example and on generated fridges.
+- That heat and cooling agree to a billionth on your own curves, give or take the rounding of the
+  temperatures. The tests include plates that settle at sharp bends, and curves of 100,000 points.
 - Reading the file, the search's record of which plan is in which lane, the count under each
   verdict, the ranking, the heat sources and the report's text.
 
@@ -144,4 +146,11 @@ These times are for four cores with AVX-512. The catalogue is what
 Bounds decide less where a cable outweighs a plate's cooling, as copper does, where most plans tie, or
 where `--sweeps` is too low for them to settle. If they decide nothing, the catalogue takes about 1.3 s.
 A report's memory doesn't grow with the number of plans. A CSV's grows with the ways to share out the
-attenuation that may be acceptable.
+attenuation that may be acceptable, unless it's written with `--plain`. With more than 30,000 choices
+of cable in all, every run is a plain one.
+
+| What takes much memory | It grows with | Example |
+|-|-|-|
+| A CSV, before its first plan | the ways to share out the attenuation | 3.9 GB for 37 million |
+| Cables measured at different temperatures | a span's cables times all their points | 1.5 GB for 1,000 cables of 40 points |
+| Plates | their square | 90 MB for 1,000 |
