@@ -84,11 +84,11 @@ tested.
 
 - **Every plan has one number.** Each plan that you could build, with exactly the total attenuation
   that you asked for, has just one number below the count of plans, and each number is such a plan.
-  ([src/plans.stet](src/plans.stet))
+  ([src/layouts.stet](src/layouts.stet))
 - **Dividing a family loses no plan and repeats none.** The first family has every plan. Each plan
   of a family is in just one of its parts, and their sizes add up to its own. A family of one has
   its plan's number, and packing a family for another core doesn't change it. That the search then
-  passes every part on is only tested. ([src/family.stet](src/family.stet))
+  passes every part on is only tested. ([src/layout_set.stet](src/layout_set.stet))
 - **The SIMD solver gives the plain solver's answer,** to the last bit, whatever is in the other
   lanes. So it accepts the same plans. Both are proved equal to one definition, which shares their
   arithmetic for a single plate, so this doesn't show that the arithmetic is right.

@@ -5,10 +5,10 @@
 // An upper bound holds after every sweep, and a lower one once the plan has balanced.
 import ./attenuator
 import ./balance
-import ./family { Cables, Family }
+import ./layout_set { Cables, LayoutSet }
 import ./fridge { Decibels, Fridge }
 import ./margins { Margin }
-import ./plans { Plans }
+import ./layouts { Layouts }
 import ./tables { Piece, Stage, Tables }
 
 pub data Range { low: F64, high: F64 }
@@ -74,7 +74,7 @@ pub type Extremes {
 }
 
 // Returns none if the fridge has no margins.
-pub fn Extremes.of(fridge: Fridge, tables: Tables, plans: Plans) -> Extremes? {
+pub fn Extremes.of(fridge: Fridge, tables: Tables, plans: Layouts) -> Extremes? {
   room = tables.room_heats.map(base => Piece { base, linear: 0.0, square: 0.0 })
   Extremes {
     margins: try margins.find(tables, F64(fridge.lines)),
@@ -105,7 +105,7 @@ pub inline fn Extremes.most_below(self, at: Size, left: Decibels) -> Decibels {
 pub inline fn Extremes.from_above(
   self,
   tables: Tables,
-  family: Family,
+  family: LayoutSet,
   plates: [PlateBounds],
   at: Size,
 ) -> Range {
@@ -117,7 +117,7 @@ pub inline fn Extremes.from_above(
 }
 
 // Returns the bounds that say only that each plate is somewhere on its curve.
-pub fn Extremes.whole_curves(self, tables: Tables, family: Family) -> List<PlateBounds> {
+pub fn Extremes.whole_curves(self, tables: Tables, family: LayoutSet) -> List<PlateBounds> {
   var plates = List.filled(tables.stages.size, PlateBounds {})
   for at, edit plate in plates { @place(tables.stages[at], family, at, edit plate) }
   plates
@@ -128,7 +128,7 @@ pub fn Extremes.whole_curves(self, tables: Tables, family: Family) -> List<Plate
 pub fn Extremes.narrow(
   self,
   tables: Tables,
-  family: Family,
+  family: LayoutSet,
   first: Size,
   edit plates: [PlateBounds],
 ) {
@@ -179,7 +179,7 @@ pub fn Extremes.narrow(
 pub fn Extremes.least_first_heat(
   self,
   tables: Tables,
-  family: Family,
+  family: LayoutSet,
   plates: [PlateBounds],
   last: Size,
 ) -> F64 {
@@ -208,7 +208,7 @@ inline fn locate(stage: Stage, watts: F64) -> Place {
 }
 
 // Works out the bounds on a plate's temperature and its cables' H, from those on its heat.
-inline fn Extremes.place(self, stage: Stage, family: Family, at: Size, edit plate: PlateBounds) {
+inline fn Extremes.place(self, stage: Stage, family: LayoutSet, at: Size, edit plate: PlateBounds) {
   (low, high) = (locate(stage, plate.heat.low), locate(stage, plate.heat.high))
   margin = @margins[at].kelvin
   plate.kelvin = Range {

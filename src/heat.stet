@@ -2,7 +2,7 @@
 // supplied, and shares none of the solvers' tables.
 import ./attenuator
 import ./fridge { Fridge }
-import ./plans { Plan }
+import ./layouts { Layout }
 
 pub table Source | label: Str {
   fixed_load     | "fixed load"
@@ -16,7 +16,7 @@ pub table Source | label: Str {
 pub data Flow { source: Source, watts: F64 }
 
 // Returns the flows into plate `at`, for all the lines together, with the largest first.
-pub fn flows(fridge: Fridge, plan: Plan, kelvin: [F64], at: Size) -> List<Flow> {
+pub fn flows(fridge: Fridge, plan: Layout, kelvin: [F64], at: Size) -> List<Flow> {
   lines = F64(fridge.lines)
   var arriving = lines * fridge.signal
   for decibels in plan.attenuators[..at] { arriving *= attenuator.share_passed(decibels) }
@@ -42,7 +42,7 @@ pub fn flows(fridge: Fridge, plan: Plan, kelvin: [F64], at: Size) -> List<Flow> 
 // are, so that only a fault can fail them.
 pub fn is_balanced(
   fridge: Fridge,
-  plan: Plan,
+  plan: Layout,
   kelvin: [F64],
   share: F64 = 1e-6,
   nudge: F64 = 1e-13,
@@ -66,7 +66,7 @@ fn nudged(fridge: Fridge, kelvin: [F64], share: F64) -> List<F64> {
 }
 
 // Returns the heat that plate `at` would have beyond its cooling, if it alone were at `own`.
-fn excess(fridge: Fridge, plan: Plan, others: [F64], at: Size, own: F64) -> F64 {
+fn excess(fridge: Fridge, plan: Layout, others: [F64], at: Size, own: F64) -> F64 {
   kelvin = List.filled_by(others.size, plate => if plate == at { own } else { others[plate] })
   var watts = -fridge.plates[at].cooling.value_at(own)
   for flow in flows(fridge, plan, kelvin, at) { watts += flow.watts }
@@ -74,7 +74,7 @@ fn excess(fridge: Fridge, plan: Plan, others: [F64], at: Size, own: F64) -> F64 
 }
 
 // Returns the heat that one cable carries down to plate `at`.
-fn conducted(fridge: Fridge, plan: Plan, kelvin: [F64], at: Size) -> F64 {
+fn conducted(fridge: Fridge, plan: Layout, kelvin: [F64], at: Size) -> F64 {
   plate = fridge.plates[at]
   cable = plate.cables[plan.cables[at]]
   top = if at == 0 { fridge.room } else { kelvin[at - 1] }

@@ -7,7 +7,7 @@ import ./units
 
 fn described(kelvin: [F64], at: Size) -> Text {
   fridge = samples.simple([("cooling 20K", "load 2W\ncooling 20K")])
-  plan = Plan { cables: [0, 0], attenuators: [10, 10] }
+  plan = Layout { cables: [0, 0], attenuators: [10, 10] }
   all = flows(fridge, plan, kelvin, at)
   all.map(flow => "{flow.source.label} {units.show(flow.watts, "W")}").join(", ")
 }
@@ -26,7 +26,7 @@ test "heat flows up from a plate that's warmer than the one above" {
 }
 
 test "the simple fridge balances where it does by hand, and nowhere near" {
-  (fridge, plan) = (samples.simple(), Plan { cables: [0, 0], attenuators: [10, 10] })
+  (fridge, plan) = (samples.simple(), Layout { cables: [0, 0], attenuators: [10, 10] })
   var kelvin: List<F64> = [6520.0 / 131.0, 950.0 / 131.0]
   expect is_balanced(fridge, plan, kelvin)
   kelvin[each(0, 1)] *= each(0.99999, 1.00001)
@@ -34,7 +34,7 @@ test "the simple fridge balances where it does by hand, and nowhere near" {
 }
 
 // This is the billionth that's promised.
-fn check_balance(fridge: Fridge, plan: Plan, outcome: Outcome) {
+fn check_balance(fridge: Fridge, plan: Layout, outcome: Outcome) {
   expect is_balanced(fridge, plan, outcome.kelvin, share: 1e-9, nudge: 1e-15)
 }
 

@@ -1,9 +1,9 @@
 import ./fridge { Fridge }
 import ./plain
-import ./plans { Plan, Plans }
+import ./layouts { Layout, Layouts }
 import ./samples
 
-data Trial { plan: Plan, lines: Lines }
+data Trial { plan: Layout, lines: Lines }
 
 // Checks that the two solvers agree to the last bit, and returns the endings.
 fn compare(fridge: Fridge, trials: [Trial], max_sweeps: Size = 1000) -> List<Ending> {
@@ -29,14 +29,14 @@ fn compare(fridge: Fridge, trials: [Trial], max_sweeps: Size = 1000) -> List<End
 
 test "every plan of the example" {
   fridge = samples.example()
-  plans = Plans(fridge)
+  plans = Layouts(fridge)
   trials = List.filled_by(plans.count, n => Trial { plan: plans.get(n), lines: fridge.lines })
   expect compare(fridge, trials).has(:settled)
 }
 
 // Neighboring lanes differ in their cables, attenuators and lines, and so end at different times.
 fn mixed_trials(fridge: Fridge, count: Size) -> List<Trial> {
-  plans = Plans(fridge)
+  plans = Layouts(fridge)
   List.filled_by(count, n => Trial { plan: plans.get(n * 7 % plans.count), lines: 1 + n * n % 53 })
 }
 

@@ -2,7 +2,7 @@ import system { FakeStdout }
 import ./fridge { Cable, Fridge }
 import ./heat
 import ./model
-import ./plans { Plan }
+import ./layouts { Layout }
 import ./samples
 import ./study { Method }
 
@@ -60,7 +60,7 @@ fn check_lines(fridge: Fridge) {
   for line in text.lines()[1..] {
     fields = line.split(',').list()
     expect fields.size == 2 + 3 * fridge.plates.size
-    var plan = Plan.blank(fridge.plates.size), kelvin = List<F64>()
+    var plan = Layout.blank(fridge.plates.size), kelvin = List<F64>()
     for at, plate in fridge.plates {
       (name, decibels) = (fields[2 + 3 * at], fields[3 + 3 * at])
       plan.cables[at] = plate.cables.find_where(cable => cable.name == name) else panic("{line}")

@@ -9,7 +9,7 @@ import system
 import ./fridge { Fridge }
 import ./fridge_file
 import ./listing
-import ./plans { TooManyPlans }
+import ./layouts { TooManyPlans }
 import ./report
 import ./sections { Mistake }
 import ./spare

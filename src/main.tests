@@ -1,7 +1,7 @@
 // These tests run the real main on a simulated machine.
 import server/scenarios { CommandResult, run_command, start_command, write_file }
 import ./model
-import ./plans { Plan }
+import ./layouts { Layout }
 import ./samples
 import ./units
 
@@ -57,10 +57,10 @@ test "the report in the README" with scenarios {
 }
 
 // Reads a plan back from its paragraph, and checks what's said of it against the model.
-fn read_plan(fridge: Fridge, rank: Int, paragraph: Str) -> Plan {
+fn read_plan(fridge: Fridge, rank: Int, paragraph: Str) -> Layout {
   lines = paragraph.lines()
   rows = lines[2..lines.size - 1].map(line => line.words().list())
-  var plan = Plan.blank(fridge.plates.size)
+  var plan = Layout.blank(fridge.plates.size)
   for at, plate in fridge.plates {
     plan.cables[at] =
       plate.cables.find_where(cable => cable.name == rows[at][1]) else panic("{paragraph}")
@@ -86,7 +86,7 @@ test "a long report has different plans, each with its own results" with scenari
   with_tool(() => {
     (fridge, count) = (samples.example(), plans_at_once + 6)
     text = run_command("--top {count}", input: samples.example_text()).stdout
-    var seen = List<Plan>()
+    var seen = List<Layout>()
     for at, paragraph in text.split_text("\n\n").list()[1..] {
       seen.push_unique(read_plan(fridge, at + 1, paragraph))
     }

@@ -1,8 +1,8 @@
 // How far the solvers can stray from exact arithmetic, and how many sweeps they can take. Bounds on
 // a family's temperatures have to allow for the first, and can't give a verdict without the second.
 import ./balance { tolerance }
-import ./family { Family }
-import ./plans { Plans }
+import ./layout_set { LayoutSet }
+import ./layouts { Layouts }
 import ./tables { Piece, Stage, Tables }
 
 // Balancing a plate loses less than this share of its demand. It's some ninety roundings' worth.
@@ -28,7 +28,7 @@ data PlateLimits { most_demand: F64, kelvin_error: F64, up: Couplings, down: Cou
 // change in the plate's demand that it passes on. `most_heat` is the largest H for all the lines.
 data Couplings { shares: List<F64>, largest_share: F64, most_heat: F64 }
 
-fn Couplings.share(self, plans: Plans, family: Family, span: Size) -> F64 {
+fn Couplings.share(self, plans: Layouts, family: LayoutSet, span: Size) -> F64 {
   var largest = 0.0
   family.each_cable(plans, span, index => { largest = max(largest, @shares[index]) })
   largest
@@ -109,8 +109,8 @@ const max_followed = 200
 // only by what its neighbors pass on, and the part that comes from below is its imbalance.
 pub fn is_sure_to_end(
   margins: [Margin],
-  plans: Plans,
-  family: Family,
+  plans: Layouts,
+  family: LayoutSet,
   max_sweeps: Size,
   least_cooling: fn(Size) -> F64,
 ) -> Bool {

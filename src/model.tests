@@ -2,7 +2,7 @@
 // the solvers start cold, and bisects where they use a closed form.
 import ./curve { Point }
 import ./fridge { Fridge }
-import ./plans { Plan }
+import ./layouts { Layout }
 
 pub type Kind = accepted | off_curve | over_limit | too_noisy
 
@@ -32,17 +32,17 @@ fn area(points: [Point], from: F64, to: F64) -> F64 {
 
 fn ratio(decibels: Int) -> F64 { F64(10).pow(F64(decibels) / 10.0) }
 
-fn conducted(fridge: Fridge, plan: Plan, span: Int, top: F64, bottom: F64) -> F64 {
+fn conducted(fridge: Fridge, plan: Layout, span: Int, top: F64, bottom: F64) -> F64 {
   cable = fridge.plates[span].cables[plan.cables[span]]
   area(cable.conductivity.points, bottom, top) * cable.area / fridge.plates[span].length
 }
 
-fn signal_into(fridge: Fridge, plan: Plan, at: Int) -> F64 {
+fn signal_into(fridge: Fridge, plan: Layout, at: Int) -> F64 {
   fridge.signal / ratio(plan.attenuators[..at].sum(decibels => Int(decibels)))
 }
 
 // Returns how much the heat exceeds the cooling, if plate `at` were at `trial`.
-fn excess(fridge: Fridge, plan: Plan, kelvin: [F64], at: Int, trial: F64) -> F64 {
+fn excess(fridge: Fridge, plan: Layout, kelvin: [F64], at: Int, trial: F64) -> F64 {
   top = if at == 0 { fridge.room } else { kelvin[at - 1] }
   var watts = conducted(fridge, plan, at, top, trial) + signal_into(fridge, plan, at)
   if at + 1 < kelvin.size {
@@ -55,7 +55,7 @@ fn excess(fridge: Fridge, plan: Plan, kelvin: [F64], at: Int, trial: F64) -> F64
 }
 
 // A plate that can't balance on its curve is left at the nearer end.
-fn temperatures(fridge: Fridge, plan: Plan) -> List<F64> {
+fn temperatures(fridge: Fridge, plan: Layout) -> List<F64> {
   var kelvin =
     fridge.plates.map(plate => plate.cooling.points[plate.cooling.points.size - 1].kelvin)
   loop {
@@ -82,7 +82,7 @@ fn bose_einstein(frequency: F64, kelvin: F64) -> F64 {
 pub fn is_close(a: F64, b: F64, share: F64 = 1e-6) -> Bool { (a - b).abs() <= share * b.abs() }
 
 // Each source of noise is cut by all the attenuators below it.
-pub fn noise(fridge: Fridge, plan: Plan, kelvin: [F64]) -> F64 {
+pub fn noise(fridge: Fridge, plan: Layout, kelvin: [F64]) -> F64 {
   var below = Int(fridge.attenuation)
   var photons = bose_einstein(fridge.frequency, fridge.room) / ratio(below)
   for at, decibels in plan.attenuators {
@@ -94,7 +94,7 @@ pub fn noise(fridge: Fridge, plan: Plan, kelvin: [F64]) -> F64 {
   photons
 }
 
-pub fn answer(fridge: Fridge, plan: Plan) -> Answer {
+pub fn answer(fridge: Fridge, plan: Layout) -> Answer {
   kelvin = temperatures(fridge, plan)
   photons = noise(fridge, plan, kelvin)
   var is_off_curve = false, is_over_limit = false, is_close_call = false, strain = 0.0

@@ -6,7 +6,7 @@
 import ./attenuator
 import ./balance { Ending, Outcome }
 import ./fridge { Lines }
-import ./plans { Plan }
+import ./layouts { Layout }
 import ./sweeps { Job, Position, Wiring }
 import ./tables { Stage, Tables }
 
@@ -26,7 +26,7 @@ type PlateState {
   is_below_curve: Bool = false,
 }
 
-pub fn solve(tables: Tables, plan: Plan, lines: Lines, max_sweeps: Size) -> Outcome {
+pub fn solve(tables: Tables, plan: Layout, lines: Lines, max_sweeps: Size) -> Outcome {
   spec job = Job.of(tables, plan, lines)
   claim identical(result, job.outcome(max_sweeps))
 
@@ -84,7 +84,7 @@ spec fn are_before(states: [PlateState], job: Job, sweep: Int) -> Bool {
   }
 }
 
-fn cold_start(tables: Tables, plan: Plan, job: ProofOnly<Job>) -> List<PlateState> {
+fn cold_start(tables: Tables, plan: Layout, job: ProofOnly<Job>) -> List<PlateState> {
   proved require identical(job.tables, tables)
   proved require job.cables == plan.cables and job.attenuators == plan.attenuators
   claim are_before(result, job, 0)

@@ -2,12 +2,12 @@ import ./bounds { Extremes }
 import ./fridge { Fridge }
 import ./heat
 import ./model { Kind, is_close }
-import ./plans { Plans }
+import ./layouts { Layouts }
 import ./samples
 import ./verdict
 
 fn solved(fridge: Fridge, max_sweeps: Size = 1000) -> Outcome {
-  solve(Tables(fridge), Plan { cables: [0, 0], attenuators: [10, 10] }, fridge.lines, max_sweeps)
+  solve(Tables(fridge), Layout { cables: [0, 0], attenuators: [10, 10] }, fridge.lines, max_sweeps)
 }
 
 // The upper plate has 0.1 (U - 20) == 0.01 (300 - U) - 0.01 (U - L) + 0.9,
@@ -46,7 +46,7 @@ test "cooling that's lost in rounding isn't taken for a balance" {
 
 test "heat and cooling balance in the example" {
   fridge = samples.example()
-  (plans, tables) = (Plans(fridge), Tables(fridge))
+  (plans, tables) = (Layouts(fridge), Tables(fridge))
   var settled = 0
   for number in 0..plans.count by 23 {
     plan = plans.get(number)
@@ -67,7 +67,7 @@ test "heat and cooling balance in the example" {
 // The screen counts on this for a plan that never balances.
 test "no sweep takes a plate past its family's upper bound" (seed: u32, path: u32) {
   for fridge in samples.assorted(seed) {
-    (plans, tables) = (Plans(fridge), Tables(fridge))
+    (plans, tables) = (Layouts(fridge), Tables(fridge))
     extremes = Extremes.of(fridge, tables, plans) else panic("these fridges aren't extreme")
     families = samples.lineage(plans, path).map(((family, _)) => family)
     plan = plans.get(families[families.size - 1].number(plans))
@@ -91,7 +91,7 @@ test "no sweep takes a plate past its family's upper bound" (seed: u32, path: u3
 
 // Compares every `step`th plan with the model, and returns the verdicts that weren't close calls.
 fn compare_with_model(fridge: Fridge, step: Int = 1) -> List<Kind> {
-  (plans, tables) = (Plans(fridge), Tables(fridge))
+  (plans, tables) = (Layouts(fridge), Tables(fridge))
   var kinds = List<Kind>()
   for turn in 0..plans.count.ceil_div(step) {
     plan = plans.get(turn * step)

@@ -1,11 +1,11 @@
 // Fridges for the tests to share.
 import random { Rng }
 import ./curve { Curve, Point }
-import ./family { Choice, Family }
+import ./layout_set { Cut, LayoutSet }
 import ./fridge { Cable, Decibels, Fridge, Plate }
 import ./fridge_file
 import ./heat
-import ./plans { Plan, Plans }
+import ./layouts { Layout, Layouts }
 
 const example_bytes: [u8] = embed "../examples/fridge.txt"
 
@@ -257,7 +257,7 @@ pub fn at_bends(seed: u32) -> Fridge {
   }
 
   for at, settled in kelvin {
-    conducted = heat.flows(fridge, Plan.blank(kelvin.size), kelvin, at).sum(flow => flow.watts)
+    conducted = heat.flows(fridge, Layout.blank(kelvin.size), kelvin, at).sum(flow => flow.watts)
     load = fridge.plates[at].cooling.value_at(settled) - conducted
     fridge.plates[at].load = load * (1.0 + F64(rng.below(5) - 3) * F64.epsilon() / 2.0)
   }
@@ -310,15 +310,15 @@ fn generated_cable(edit rng: Rng, name: Str) -> Cable {
 
 // Makes the choices in a random order, and returns each family on the way from all the plans to
 // one, with the choice that's made next.
-pub fn lineage(plans: Plans, seed: u32) -> List<(Family, Choice?)> {
-  var rng = random.new(seed), family = Family(plans), families = List<(Family, Choice?)>()
-  choices = List.filled_by(plans.levels.size, at => Choice.cable(at)) + [Choice.attenuator]
+pub fn lineage(plans: Layouts, seed: u32) -> List<(LayoutSet, Cut?)> {
+  var rng = random.new(seed), family = LayoutSet(plans), families = List<(LayoutSet, Cut?)>()
+  choices = List.filled_by(plans.levels.size, at => Cut.cable(at)) + [Cut.attenuator]
   loop {
     open = choices.filter(choice => family.is_open(choice))
-    chosen: Choice? = rng.choice(open)
+    chosen: Cut? = rng.choice(open)
     families.push((family, chosen))
     next = chosen else return families
-    var parts = List<Family>()
+    var parts = List<LayoutSet>()
     _ = family.each_part(plans, next, (edit part) => parts.push(part))
     family = copy parts[rng.below(parts.size)]
   }

@@ -1,17 +1,17 @@
 // Gives a whole family of plans the solvers' verdict, wherever its bounds leave no doubt of it.
 import ./attenuator
 import ./bounds { Extremes, PlateBounds, Range }
-import ./family { Choice, Family }
+import ./layout_set { Cut, LayoutSet }
 import ./fridge { Fridge }
 import ./margins
-import ./plans { Plans }
+import ./layouts { Layouts }
 import ./tables { Tables }
 import ./verdict { Verdict }
 
 pub type Screen {
   fridge: read Fridge,
   tables: read Tables,
-  plans: read Plans,
+  plans: read Layouts,
   max_sweeps: Size,
   extremes: Extremes,
   // What's known of all the plans.
@@ -20,9 +20,9 @@ pub type Screen {
 }
 
 // Returns none if there are no plans, or the fridge is too extreme to bound.
-pub fn Screen.of(fridge: Fridge, tables: Tables, plans: Plans, max_sweeps: Size) -> Screen? {
+pub fn Screen.of(fridge: Fridge, tables: Tables, plans: Layouts, max_sweeps: Size) -> Screen? {
   if plans.count == 0 { return none }
-  all = Family(plans)
+  all = LayoutSet(plans)
   extremes = try Extremes.of(fridge, tables, plans)
   var screen = Screen {
     fridge,
@@ -45,7 +45,7 @@ pub type Bounds { plates: List<PlateBounds>, first: Size, photons: Range, is_sur
 // Each pass down the stack carries what's known of a plate to the one above it.
 const first_passes = 2
 
-pub fn Screen.bounds(self, family: Family) -> Bounds {
+pub fn Screen.bounds(self, family: LayoutSet) -> Bounds {
   var plates = copy @widest
   for _ in 0..first_passes { @extremes.narrow(@tables, family, 0, edit plates) }
   Bounds {
@@ -58,7 +58,7 @@ pub fn Screen.bounds(self, family: Family) -> Bounds {
 
 // Readies `closer` for the parts that `choice` divides `family` into. A choice has little effect
 // above the plates that it touches, so the parts share their bounds there.
-pub fn Screen.prepare(self, family: Family, wider: Bounds, choice: Choice, edit closer: Bounds) {
+pub fn Screen.prepare(self, family: LayoutSet, wider: Bounds, choice: Cut, edit closer: Bounds) {
   closer.first = family.attenuators.size
   if choice is :cable(at) { closer.first = min(closer.first, max(at - 1, 0)) }
   closer.plates[..closer.first].copy_from(wider.plates[..closer.first])
@@ -76,14 +76,14 @@ pub fn Screen.prepare(self, family: Family, wider: Bounds, choice: Choice, edit 
 }
 
 // After `prepare`, makes `closer` the bounds on one of the parts.
-pub fn Screen.narrow(self, part: Family, wider: Bounds, choice: Choice, edit closer: Bounds) {
+pub fn Screen.narrow(self, part: LayoutSet, wider: Bounds, choice: Cut, edit closer: Bounds) {
   closer.plates[closer.first..].copy_from(wider.plates[closer.first..])
   @extremes.narrow(@tables, part, closer.first, edit closer.plates)
   closer.is_sure_to_end =
     wider.is_sure_to_end or (choice is :cable(_) and @is_sure_to_end(part, closer.plates))
 }
 
-fn Screen.is_sure_to_end(self, family: Family, plates: [PlateBounds]) -> Bool {
+fn Screen.is_sure_to_end(self, family: LayoutSet, plates: [PlateBounds]) -> Bool {
   margins.is_sure_to_end(@extremes.margins, @plans, family, @max_sweeps, at => {
     min(plates[at].heat.low, @tables.stages[at].warm_end().cooling)
   })
@@ -91,10 +91,10 @@ fn Screen.is_sure_to_end(self, family: Family, plates: [PlateBounds]) -> Bool {
 
 // If the verdict is in doubt, the choice is the one that's likeliest to decide it. It's none if no
 // choice would help.
-pub type Finding = sure(Verdict) | doubt(Choice?)
+pub type Finding = sure(Verdict) | doubt(Cut?)
 
 // Makes the tests in the order that the solvers and `verdict.judge` do.
-pub fn Screen.judge(self, family: Family, bounds: Bounds) -> Finding {
+pub fn Screen.judge(self, family: LayoutSet, bounds: Bounds) -> Finding {
   if @max_sweeps == 0 { return :sure(:unsettled) }
   (plates, stages) = (bounds.plates[..], @tables.stages[..])
   for at, plate in plates {
@@ -130,7 +130,7 @@ inline fn Screen.may_overheat(self, plate: PlateBounds, at: Size) -> Bool {
 
 // Given that no plate above it can, returns true only if plate `at` is the first to pass the end of
 // its curve. Either it has to and no other can, or it does in the very first sweep.
-fn Screen.overheats_first(self, family: Family, bounds: Bounds, at: Size) -> Bool {
+fn Screen.overheats_first(self, family: LayoutSet, bounds: Bounds, at: Size) -> Bool {
   most = @tables.stages[at].warm_end().cooling
   if not (bounds.plates[at].heat.low > most) { return false }
   var is_alone = true
@@ -154,7 +154,7 @@ inline fn Screen.attenuated(self, photons: F64, decibels: Int, kelvin: F64) -> F
 
 // The decibels that are left do the most good as far down as they can go, provided that no plate is
 // warmer than one above it. So each is taken to be as cold as any open plate above it.
-pub fn Screen.least_photons(self, family: Family, bounds: Bounds) -> F64 {
+pub fn Screen.least_photons(self, family: LayoutSet, bounds: Bounds) -> F64 {
   var photons = bounds.photons.low, left = family.left, kelvin = F64.infinity()
   for at in bounds.first..bounds.plates.size {
     plate = bounds.plates[at]
@@ -172,7 +172,7 @@ pub fn Screen.least_photons(self, family: Family, bounds: Bounds) -> F64 {
 
 // Likewise they do the least good as far up as they can go, with each open plate taken to be as
 // warm as any below it.
-fn Screen.most_photons(self, family: Family, bounds: Bounds) -> F64 {
+fn Screen.most_photons(self, family: LayoutSet, bounds: Bounds) -> F64 {
   var photons = bounds.photons.high, left = family.left
   for at in bounds.first..bounds.plates.size {
     var kelvin = bounds.plates[at].kelvin.high
@@ -199,7 +199,7 @@ pub fn Screen.least_strain(self, bounds: Bounds) -> F64 {
 
 // The rest of this file picks the choices. They change how long a search takes, and no answer.
 
-pub fn Screen.choice_for_strain(self, family: Family, bounds: Bounds) -> Choice? {
+pub fn Screen.choice_for_strain(self, family: LayoutSet, bounds: Bounds) -> Cut? {
   tightest = largest(
     bounds.plates.size,
     at => bounds.plates[at].heat.high / @tables.stages[at].cooling_at_limit,
@@ -207,7 +207,7 @@ pub fn Screen.choice_for_strain(self, family: Family, bounds: Bounds) -> Choice?
   @choice_for_plate(family, bounds.plates, try tightest)
 }
 
-pub fn Screen.choice_for_noise(self, family: Family, bounds: Bounds) -> Choice? {
+pub fn Screen.choice_for_noise(self, family: LayoutSet, bounds: Bounds) -> Cut? {
   if family.is_open(:attenuator) { return :attenuator }
   var below: Int = @fridge.attenuation
   vaguest = largest(bounds.plates.size, at => {
@@ -232,7 +232,7 @@ inline fn largest(count: Size, amount: fn(Size) -> F64) -> Size? {
 }
 
 // Follows the least certain of a plate's sources of heat, up the stack if need be, to a choice.
-fn Screen.choice_for_plate(self, family: Family, plates: [PlateBounds], doubtful: Size) -> Choice? {
+fn Screen.choice_for_plate(self, family: LayoutSet, plates: [PlateBounds], doubtful: Size) -> Cut? {
   for at in reverse 0..doubtful + 1 {
     from_above = @extremes.from_above(@tables, family, plates, at).width()
     signal = if family.is_open(:attenuator) { plates[at].signal_heat.width() } else { 0.0 }
@@ -250,5 +250,5 @@ fn Screen.choice_for_plate(self, family: Family, plates: [PlateBounds], doubtful
     if family.is_open(:cable(at)) { return :cable(at) }
   }
 
-  family.open_choice()
+  family.open_cut()
 }

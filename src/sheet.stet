@@ -5,7 +5,7 @@ import ./balance { Outcome }
 import ./digits { Digits }
 import ./fridge { Decibels, Fridge, max_decibels }
 import ./lanes { Batch, Lane, width }
-import ./plans { Plan, is_buildable, is_split }
+import ./layouts { Layout, is_buildable, is_split }
 import ./shortlist { Shortlist }
 import ./study { Study }
 import ./sweeps { Job }
@@ -98,12 +98,12 @@ spec fn Source.cabling_count(self) -> Int {
 }
 
 // The plan that a candidate stands for. It's one that the technician could build.
-pub spec fn Source.plan(self, candidate: Int) -> Plan {
+pub spec fn Source.plan(self, candidate: Int) -> Layout {
   require 0 <= candidate < @candidate_count
   claim is_buildable(result, @study.fridge)
 
   size = @shortlist.entries.size
-  Plan {
+  Layout {
     cables: @cables(candidate / size),
     attenuators: @shortlist.entries[candidate % size].split,
   }

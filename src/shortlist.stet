@@ -1,7 +1,7 @@
 // The plans that the screen can't refuse, arranged so that they can be solved in order.
-import ./family { Choice, Family }
+import ./layout_set { Cut, LayoutSet }
 import ./fridge { Decibels }
-import ./plans { Plans, is_split }
+import ./layouts { Layouts, is_split }
 import ./screen { Bounds, Screen }
 import ./sieve { Collector, Sieve }
 import ./study { Study }
@@ -11,7 +11,7 @@ import ./verdict { Verdict }
 // which only lets through some plans that a solver then refuses.
 pub type CableSet = u64
 
-fn cable_set(plans: Plans, bits: fn(Size) -> CableSet) -> CableSet {
+fn cable_set(plans: Layouts, bits: fn(Size) -> CableSet) -> CableSet {
   var set: CableSet = 0, first = 0
   for at, level in plans.levels {
     set |= bits(at).rotate_left(first)
@@ -23,14 +23,14 @@ fn cable_set(plans: Plans, bits: fn(Size) -> CableSet) -> CableSet {
 
 fn bit(cable: Size) -> CableSet { u64(1).rotate_left(cable) }
 
-pub fn cables_of_plan(plans: Plans, cables: [Size]) -> CableSet {
+pub fn cables_of_plan(plans: Layouts, cables: [Size]) -> CableSet {
   require cables.size == plans.levels.size
   claim never panics
 
   cable_set(plans, at => bit(cables[at]))
 }
 
-fn cables_of_family(plans: Plans, family: Family) -> CableSet {
+fn cables_of_family(plans: Layouts, family: LayoutSet) -> CableSet {
   cable_set(plans, at => {
     var bits: CableSet = 0
     family.each_cable(plans, at, cable => { bits |= bit(cable) })
@@ -69,7 +69,7 @@ pub inline fn Shortlist.may_accept(self, entry: Size, cables: CableSet) -> Bool 
 
 type Survivors { by_split: Map<Int, CableSet> = Map() }
 
-fn Survivors.add(edit self, plans: Plans, family: Family) {
+fn Survivors.add(edit self, plans: Layouts, family: LayoutSet) {
   cables = cables_of_family(plans, family)
   first = family.first_split
   for split in first..first + family.split_count { @by_split.get_or_insert(split, 0) |= cables }
@@ -80,16 +80,16 @@ Survivors is Collector {
     edit self,
     sifter: Sieve,
     _screen: Screen,
-    edit family: Family,
+    edit family: LayoutSet,
     _bounds: Bounds,
-  ) -> Choice? {
+  ) -> Cut? {
     @add(sifter.study.plans, family)
     none
   }
 
-  fn add_refused(edit self, _family: Family, _verdict: Verdict) {}
+  fn add_refused(edit self, _family: LayoutSet, _verdict: Verdict) {}
 
-  fn add_doubtful(edit self, study: Study, edit family: Family) { @add(study.plans, family) }
+  fn add_doubtful(edit self, study: Study, edit family: LayoutSet) { @add(study.plans, family) }
 
   fn merge(edit self, _study: Study, take other: Survivors) {
     for split, cables in other.by_split { @by_split.get_or_insert(split, 0) |= cables }

@@ -1,6 +1,6 @@
 // Divides the plans into families, until the screen is sure of each or it's worth solving.
 import parallel
-import ./family { Choice, Family, PackedFamily }
+import ./layout_set { Cut, LayoutSet, PackedSet }
 import ./screen { Bounds, Finding, Screen }
 import ./study { Study }
 import ./verdict { Verdict }
@@ -12,12 +12,12 @@ pub trait Collector {
     edit self,
     sieve: Sieve,
     screen: Screen,
-    edit family: Family,
+    edit family: LayoutSet,
     bounds: Bounds,
-  ) -> Choice?
+  ) -> Cut?
 
-  add_refused(edit self, family: Family, verdict: Verdict)
-  add_doubtful(edit self, study: Study, edit family: Family)
+  add_refused(edit self, family: LayoutSet, verdict: Verdict)
+  add_doubtful(edit self, study: Study, edit family: LayoutSet)
   merge(edit self, study: Study, take other: Self)
 }
 
@@ -42,14 +42,14 @@ pub fn Sieve.new(study: Study) -> Sieve {
 // Sifts all the plans on all cores, each of which begins with a copy of `empty`.
 pub fn Sieve.sift_all<C: Collector + Copy + Owned>(self, empty: C) -> C {
   plans = @study.plans
-  if plans.count == 0 { empty } else { @sift_each([Family(plans).pack(plans)], empty) }
+  if plans.count == 0 { empty } else { @sift_each([LayoutSet(plans).pack(plans)], empty) }
 }
 
 // The same, for only these families.
-pub fn Sieve.sift_each<C: Collector + Copy + Owned>(self, families: [PackedFamily], empty: C) -> C {
+pub fn Sieve.sift_each<C: Collector + Copy + Owned>(self, families: [PackedSet], empty: C) -> C {
   plans = @study.plans
   portion_size = max(plans.count / portion_count, min_portion)
-  var portions = List<PackedFamily>()
+  var portions = List<PackedSet>()
   for packed in families {
     if packed.size <= portion_size {
       portions.push(packed)
@@ -72,7 +72,7 @@ pub fn Sieve.sift_each<C: Collector + Copy + Owned>(self, families: [PackedFamil
   )
 }
 
-pub fn Sieve.sift<C: Collector>(self, packed: PackedFamily, edit collector: C) {
+pub fn Sieve.sift<C: Collector>(self, packed: PackedSet, edit collector: C) {
   var family = packed.unpack(@study.plans)
   screen = @screen else return collector.add_doubtful(@study, edit family)
   var stack: List<Bounds> = [screen.bounds(family)]
@@ -83,7 +83,7 @@ pub fn Sieve.sift<C: Collector>(self, packed: PackedFamily, edit collector: C) {
 fn Sieve.sift_family<C: Collector>(
   self,
   screen: Screen,
-  edit family: Family,
+  edit family: LayoutSet,
   edit stack: List<Bounds>,
   depth: Size,
   is_accepted: Bool,
@@ -116,7 +116,7 @@ fn Sieve.sift_family<C: Collector>(
 }
 
 // With a long list of cables and few plans for each, setting one apart at a time costs too much.
-fn would_crumble(family: Family, choice: Choice) -> Bool {
+fn would_crumble(family: LayoutSet, choice: Cut) -> Bool {
   choice is :cable(at)
     and family.cables[at] is :lightest(count)
     and count > few_plans

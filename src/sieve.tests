@@ -5,9 +5,9 @@ import ./study { Method }
 // Notes each plan that it's given. It sends some acceptable families back, as a search does.
 type Recorder { study: Frozen<Study>, numbers: List<Int> = [] }
 
-fn Recorder.add(edit self, family: Family) {
+fn Recorder.add(edit self, family: LayoutSet) {
   var whole = copy family, numbers = List<Int>()
-  whole.each_plan(@study.plans, plan => numbers.push(plan.number(@study.plans)))
+  whole.each_layout(@study.plans, plan => numbers.push(plan.number(@study.plans)))
   expect numbers.size == family.size()
   @numbers.append(numbers)
 }
@@ -17,17 +17,17 @@ Recorder is Collector {
     edit self,
     _sieve: Sieve,
     _screen: Screen,
-    edit family: Family,
+    edit family: LayoutSet,
     _bounds: Bounds,
-  ) -> Choice? {
-    if family.size() % 3 == 0 { return family.open_choice() }
+  ) -> Cut? {
+    if family.size() % 3 == 0 { return family.open_cut() }
     @add(family)
     none
   }
 
-  fn add_refused(edit self, family: Family, _verdict: Verdict) { @add(family) }
+  fn add_refused(edit self, family: LayoutSet, _verdict: Verdict) { @add(family) }
 
-  fn add_doubtful(edit self, _study: Study, edit family: Family) { @add(family) }
+  fn add_doubtful(edit self, _study: Study, edit family: LayoutSet) { @add(family) }
 
   fn merge(edit self, _study: Study, take other: Recorder) { @numbers.append(other.numbers) }
 }

@@ -2,7 +2,7 @@
 import ./balance { Outcome }
 import ./fridge { Lines, max_lines }
 import ./lanes { Batch }
-import ./plans { Plan }
+import ./layouts { Layout }
 import ./study { Study }
 import ./sweeps { Job }
 import ./verdict { Verdict }
@@ -15,7 +15,7 @@ pub data Spare { lines: Int, obstacle: Verdict? }
 
 // Tries each count in turn, with one in each lane. Bisection could step over a count that's
 // refused, since more lines can cool a plate as well as warm it.
-pub fn find(study: Study, plan: Plan, search: Size = max_search) -> Spare {
+pub fn find(study: Study, plan: Layout, search: Size = max_search) -> Spare {
   spec total = study.fridge.lines + result.lines
 
   // Any number of lines up to the promised count fits.
@@ -57,7 +57,7 @@ pub fn find(study: Study, plan: Plan, search: Size = max_search) -> Spare {
 }
 
 // Solves the plan with each number of lines after `fewer`, up to `most` or until the lanes run out.
-fn settle_counts(edit batch: Batch, study: Study, plan: Plan, fewer: Lines, most: Lines) {
+fn settle_counts(edit batch: Batch, study: Study, plan: Layout, fewer: Lines, most: Lines) {
   require fewer < most
   proved require identical(batch.tables, study.tables)
   claim identical(batch.tables, study.tables) and has_counts(batch, study, plan, fewer, most)
@@ -75,7 +75,7 @@ fn settle_counts(edit batch: Batch, study: Study, plan: Plan, fewer: Lines, most
   batch.settle(study.method.max_sweeps)
 }
 
-spec fn has_counts(batch: Batch, study: Study, plan: Plan, fewer: Int, most: Int) -> Bool {
+spec fn has_counts(batch: Batch, study: Study, plan: Layout, fewer: Int, most: Int) -> Bool {
   0 < fewer < most <= max_lines
     and batch.count == min(lanes.width, most - fewer)
     and every k in 0..batch.count {

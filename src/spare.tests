@@ -8,7 +8,7 @@ import ./survey
 import ./tables { Tables }
 import ./verdict
 
-const even = Plan { cables: [0, 0], attenuators: [10, 10] }
+const even = Layout { cables: [0, 0], attenuators: [10, 10] }
 
 // With N lines, the lower plate is at its 12 K end if N (U - 2) == 1000 and
 // 100 (U - 20) == N (402 - 2 U). That's at N == 16.1.
@@ -65,7 +65,7 @@ test "a refused count ends the room, even if larger ones are accepted" {
   expect verdict_with(fridge, plan, 20) == :accepted
 }
 
-fn verdict_with(fridge: Fridge, plan: Plan, lines: Int) -> Verdict {
+fn verdict_with(fridge: Fridge, plan: Layout, lines: Int) -> Verdict {
   verdict.judge(fridge, plain.solve(Tables(fridge), plan, lines, 1000))
 }
 

@@ -3,7 +3,7 @@ import ./balance { Outcome }
 import ./fridge { Fridge, Lines }
 import ./heat
 import ./plain
-import ./plans { Plan, Plans, is_buildable }
+import ./layouts { Layout, Layouts, is_buildable }
 import ./sweeps { Job }
 import ./tables { Tables }
 import ./verdict { Verdict }
@@ -14,7 +14,7 @@ pub data Method { is_plain: Bool = false, max_sweeps: Size = default_sweeps }
 
 pub type Study {
   pub readonly fridge: Fridge,
-  pub readonly plans: Plans,
+  pub readonly plans: Layouts,
   pub readonly tables: Frozen<Tables>,
   pub readonly method: Method,
 }
@@ -28,22 +28,22 @@ pub fn Study.new(take fridge: Fridge, method: Method = Method {}) -> Study {
   claim if succeeds { identical(result.fridge, old fridge) }
   claim if succeeds and method.is_plain { result.method == method }
 
-  plans = Plans(fridge)
+  plans = Layouts(fridge)
   tables = Frozen.of(Tables(fridge))
   is_plain = method.is_plain or fridge.plates.sum(plate => plate.cables.size) > max_cables
   Study { fridge, plans, tables, method: Method { ..method, is_plain } }
 }
 
 // What either solver finds for a plan with this many lines.
-pub spec fn Study.outcome(self, plan: Plan, lines: Lines) -> Outcome {
+pub spec fn Study.outcome(self, plan: Layout, lines: Lines) -> Outcome {
   Job.of(@tables, plan, lines).outcome(@method.max_sweeps)
 }
 
-pub spec fn Study.accepts(self, plan: Plan, lines: Int) -> Bool {
+pub spec fn Study.accepts(self, plan: Layout, lines: Int) -> Bool {
   Lines.of(lines) is some(count) and verdict.is_acceptable(@fridge, @outcome(plan, count))
 }
 
-pub fn Study.solve_plainly(self, plan: Plan, lines: Lines) -> Outcome {
+pub fn Study.solve_plainly(self, plan: Layout, lines: Lines) -> Outcome {
   claim identical(result, @outcome(plan, lines))
 
   plain.solve(@tables, plan, lines, @method.max_sweeps)
@@ -54,9 +54,9 @@ pub fn Study.try_plans<E>(
   self,
   first: Int,
   end: Int,
-  visit: fn(Int, Plan, Outcome, Verdict) fails E,
+  visit: fn(Int, Layout, Outcome, Verdict) fails E,
 ) {
-  var plan = Plan.blank(@fridge.plates.size)
+  var plan = Layout.blank(@fridge.plates.size)
   for number in first..end {
     @plans.fill(number, edit plan)
     outcome = @solve_plainly(plan, @fridge.lines)
@@ -64,7 +64,7 @@ pub fn Study.try_plans<E>(
   }
 }
 
-pub data Pick { plan: Plan, outcome: Outcome }
+pub data Pick { plan: Layout, outcome: Outcome }
 
 // Works an accepted plan out again, with the plain solver, so that it can be shown. Its balance is
 // checked against the supplied curves, and not the solvers' tables.

@@ -1,7 +1,7 @@
 // Counts the verdicts on all the plans, and keeps the best plans.
 import parallel
 import ./balance { Outcome }
-import ./family { Choice, Family, PackedFamily }
+import ./layout_set { Cut, LayoutSet, PackedSet }
 import ./lanes { Batch }
 import ./screen { Bounds, Screen }
 import ./sieve { Collector, Sieve }
@@ -62,7 +62,7 @@ fn Tally.merge(edit self, other: Tally) {
 }
 
 // An acceptable family, in which no plan's first measure is below `least`.
-data Contender { least: F64, family: PackedFamily }
+data Contender { least: F64, family: PackedSet }
 
 const max_contenders = 128
 
@@ -136,9 +136,9 @@ Search is Collector {
     edit self,
     sifter: Sieve,
     screen: Screen,
-    edit family: Family,
+    edit family: LayoutSet,
     bounds: Bounds,
-  ) -> Choice? {
+  ) -> Cut? {
     least = match @tally.ranking {
       :noise => screen.least_photons(family, bounds)
       :heat => screen.least_strain(bounds)
@@ -164,12 +164,12 @@ Search is Collector {
     none
   }
 
-  fn add_refused(edit self, family: Family, judged: Verdict) {
+  fn add_refused(edit self, family: LayoutSet, judged: Verdict) {
     @tally.add_count(judged, family.size())
   }
 
-  fn add_doubtful(edit self, study: Study, edit family: Family) {
-    family.each_plan(study.plans, plan => {
+  fn add_doubtful(edit self, study: Study, edit family: LayoutSet) {
+    family.each_layout(study.plans, plan => {
       if @batch is none { @batch = Batch(study.tables) }
       edit batch = @batch else panic("it was just made")
       @numbers[batch.count] = plan.number(study.plans)

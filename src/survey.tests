@@ -1,13 +1,13 @@
 import ./fridge { Fridge }
 import ./plain
-import ./plans { Plans }
+import ./layouts { Layouts }
 import ./samples
 import ./study { Method }
 import ./tables { Tables }
 
 // Solves the plans one by one, and sorts them all.
 fn slow_survey(fridge: Fridge, ranking: Ranking, top: Size, max_sweeps: Size = 1000) -> Survey {
-  (plans, tables) = (Plans(fridge), Tables(fridge))
+  (plans, tables) = (Layouts(fridge), Tables(fridge))
   var counts = Map<Verdict, Int>(), accepted = List<(Int, Outcome)>()
   for number in 0..plans.count {
     outcome = plain.solve(tables, plans.get(number), fridge.lines, max_sweeps)
@@ -67,7 +67,7 @@ test "plans that tie keep their order" {
 test "a family whose bound ties with the cutoff is still solved" {
   study = Study(samples.simple([("attenuators 0 10 20", "attenuators 10")]))
   screen = Screen.of(study.fridge, study.tables, study.plans, 1000) else panic("it isn't extreme")
-  var family = Family(study.plans)
+  var family = LayoutSet(study.plans)
   bounds = screen.bounds(family)
   tally = Tally { ranking: :heat, top: 1 }
   var search = Search { tally, known_cutoff: screen.least_strain(bounds) }
@@ -89,7 +89,7 @@ test "enough plans for several portions" {
   var fridge = samples.example()
   fridge.plates[0].attenuators.append([1, 2, 4])
   ranking = each(Ranking.all)
-  expect Plans(fridge).count > sieve.min_portion
+  expect Layouts(fridge).count > sieve.min_portion
   expect survey(Study(fridge), ranking, 10) == slow_survey(fridge, ranking, 10)
 }
 

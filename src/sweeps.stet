@@ -3,7 +3,7 @@
 import ./attenuator
 import ./balance { Ending, Outcome }
 import ./fridge { Decibels, Lines }
-import ./plans { Plan }
+import ./layouts { Layout }
 import ./tables { Cell, Piece, Stage, Tables }
 
 // A plate with its two cables, which begin at these places in the stage's lists of pieces.
@@ -84,7 +84,7 @@ pub spec fn Wiring.position(self, demand: F64) -> Position {
 // One plan in a fridge, with some number of lines. Sweeps and plates are counted from 0.
 pub spec data Job { tables: Tables, cables: List<Size>, attenuators: List<Decibels>, lines: Lines }
 
-pub spec fn Job.of(tables: Tables, plan: Plan, lines: Lines) -> Job {
+pub spec fn Job.of(tables: Tables, plan: Layout, lines: Lines) -> Job {
   Job { tables, cables: plan.cables, attenuators: plan.attenuators, lines }
 }
 

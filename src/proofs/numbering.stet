@@ -1,8 +1,8 @@
-// Why each plan has just one number.
+// Why each layout has just one number.
 //
 // A *head* is the attenuators of the top few plates. The splits that begin with a head have a run
 // of numbers, which the next plate's choices share out in order. A whole split's run is one number.
-part of plans
+part of layouts
 
 pub spec fn Level.is_sound(self) -> Bool {
   @cables.size > 0 and is_order(@cables) and every j in 0..@attenuators.size {
@@ -61,16 +61,16 @@ pub spec fn are_counted(levels: [Level], total: Int) -> Bool {
   every at, level in levels { are_ways(level.ways, levels.get(at + 1), total) }
 }
 
-pub spec fn Plans.has_head(self, head: [Decibels]) -> Bool {
+pub spec fn Layouts.has_head(self, head: [Decibels]) -> Bool {
   head.size <= @levels.size and every at in 0..head.size { @levels[at].attenuators.has(head[at]) }
 }
 
-pub spec fn Plans.has_split(self, split: [Decibels]) -> Bool {
+pub spec fn Layouts.has_split(self, split: [Decibels]) -> Bool {
   split.size == @levels.size and @has_head(split) and split.sum() == @total
 }
 
 // These two give a head's run of numbers.
-pub spec fn Plans.first_split(self, head: [Decibels]) -> Int {
+pub spec fn Layouts.first_split(self, head: [Decibels]) -> Int {
   claim result >= 0
 
   if not (0 < head.size <= @levels.size) { return 0 }
@@ -78,69 +78,70 @@ pub spec fn Plans.first_split(self, head: [Decibels]) -> Int {
   @first_split(head[..at]) + @levels[at].ways_ahead_of(head[at], @total - head[..at].sum())
 }
 
-pub spec fn Plans.splits_with(self, head: [Decibels]) -> Int {
+pub spec fn Layouts.splits_with(self, head: [Decibels]) -> Int {
   if not (0 < head.size <= @levels.size) { return @split_count }
   @levels[head.size - 1].ways_of(0, @total - head.sum())
 }
 
-pub proof fn next_head(plans: Plans, head: [Decibels], choice: Decibels) {
-  require plans.has_head(head), head.size < plans.levels.size
-  require plans.levels[head.size].attenuators.has(choice)
+pub proof fn next_head(layouts: Layouts, head: [Decibels], choice: Decibels) {
+  require layouts.has_head(head), head.size < layouts.levels.size
+  require layouts.levels[head.size].attenuators.has(choice)
 
-  spec level = plans.levels[head.size]
-  spec left = plans.total - head.sum()
-  claim plans.has_head(head + [choice])
-  claim plans.splits_with(head + [choice]) == level.ways_of(choice, left)
-  claim plans.first_split(head + [choice])
-    == plans.first_split(head) + level.ways_ahead_of(choice, left)
+  spec level = layouts.levels[head.size]
+  spec left = layouts.total - head.sum()
+  claim layouts.has_head(head + [choice])
+  claim layouts.splits_with(head + [choice]) == level.ways_of(choice, left)
+  claim layouts.first_split(head + [choice])
+    == layouts.first_split(head) + level.ways_ahead_of(choice, left)
   claim level.ways_ahead_of(choice, left) + level.ways_of(choice, left) <= ways_from(level, left)
 
   ways_grow(level, level.attenuators.find(choice) else 0, level.attenuators.size, left)
 }
 
-pub proof fn whole_head(plans: Plans, head: [Decibels]) {
-  require head.size == plans.levels.size
-  claim plans.splits_with(head) == Int(head.sum() == plans.total)
+pub proof fn whole_head(layouts: Layouts, head: [Decibels]) {
+  require head.size == layouts.levels.size
+  claim layouts.splits_with(head) == Int(head.sum() == layouts.total)
 }
 
 // A head's run is among the splits' numbers. So its count isn't one that was too large to keep.
-pub proof fn run_is_exact(plans: Plans, head: [Decibels]) {
-  require plans.has_head(head), head.sum() <= plans.total
-  claim plans.first_split(head) + plans.splits_with(head) <= plans.split_count
-  claim plans.splits_with(head) == ways_from(plans.levels.get(head.size), plans.total - head.sum())
+pub proof fn run_is_exact(layouts: Layouts, head: [Decibels]) {
+  require layouts.has_head(head), head.sum() <= layouts.total
+  claim layouts.first_split(head) + layouts.splits_with(head) <= layouts.split_count
+  claim layouts.splits_with(head)
+    == ways_from(layouts.levels.get(head.size), layouts.total - head.sum())
   decreases head.size
 
   if head.size > 0 {
     at = head.size - 1
-    run_is_exact(plans, head[..at])
-    next_head(plans, head[..at], head[at])
+    run_is_exact(layouts, head[..at])
+    next_head(layouts, head[..at], head[at])
   }
 }
 
 // A split's number is in the run of each of its heads.
-pub proof fn split_is_in_run(plans: Plans, split: [Decibels], at: Int) {
-  require plans.has_split(split), 0 <= at <= split.size
+pub proof fn split_is_in_run(layouts: Layouts, split: [Decibels], at: Int) {
+  require layouts.has_split(split), 0 <= at <= split.size
 
-  spec first = plans.first_split(split[..at])
-  claim first <= plans.first_split(split) < first + plans.splits_with(split[..at])
-  claim split[..at].sum() <= plans.total
+  spec first = layouts.first_split(split[..at])
+  claim first <= layouts.first_split(split) < first + layouts.splits_with(split[..at])
+  claim split[..at].sum() <= layouts.total
 
   decreases split.size - at
 
   if at < split.size {
-    split_is_in_run(plans, split, at + 1)
-    next_head(plans, split[..at], split[at])
-    run_is_exact(plans, split[..at])
+    split_is_in_run(layouts, split, at + 1)
+    next_head(layouts, split[..at], split[at])
+    run_is_exact(layouts, split[..at])
   }
 }
 
 // It's in the run of no other head.
-pub proof fn run_has_no_others(plans: Plans, split: [Decibels], head: [Decibels]) {
-  require plans.has_split(split), plans.has_head(head), head.sum() <= plans.total
+pub proof fn run_has_no_others(layouts: Layouts, split: [Decibels], head: [Decibels]) {
+  require layouts.has_split(split), layouts.has_head(head), head.sum() <= layouts.total
 
-  spec first = plans.first_split(head)
+  spec first = layouts.first_split(head)
 
-  require first <= plans.first_split(split) < first + plans.splits_with(head)
+  require first <= layouts.first_split(split) < first + layouts.splits_with(head)
 
   claim split[..head.size] == head
 
@@ -148,12 +149,12 @@ pub proof fn run_has_no_others(plans: Plans, split: [Decibels], head: [Decibels]
 
   if head.size > 0 {
     at = head.size - 1
-    run_is_exact(plans, head[..at])
-    next_head(plans, head[..at], head[at])
-    run_has_no_others(plans, split, head[..at])
-    split_is_in_run(plans, split, at + 1)
-    next_head(plans, head[..at], split[at])
-    (level, left) = (plans.levels[at], plans.total - head[..at].sum())
+    run_is_exact(layouts, head[..at])
+    next_head(layouts, head[..at], head[at])
+    run_has_no_others(layouts, split, head[..at])
+    split_is_in_run(layouts, split, at + 1)
+    next_head(layouts, head[..at], split[at])
+    (level, left) = (layouts.levels[at], layouts.total - head[..at].sum())
     (i, j) = (level.attenuators.find(head[at]) else 0, level.attenuators.find(split[at]) else 0)
     if i < j { ways_grow(level, i, j, left) }
     if j < i { ways_grow(level, j, i, left) }
@@ -205,28 +206,28 @@ pub proof fn cablings_differ(above: Int, a: [Size], other: Int, b: [Size], level
   }
 }
 
-pub proof fn split_is_in_range(plans: Plans, split: [Decibels]) {
-  require plans.has_split(split)
-  claim plans.first_split(split) < plans.split_count
+pub proof fn split_is_in_range(layouts: Layouts, split: [Decibels]) {
+  require layouts.has_split(split)
+  claim layouts.first_split(split) < layouts.split_count
 
-  split_is_in_run(plans, split, 0)
+  split_is_in_run(layouts, split, 0)
 }
 
-pub proof fn number_is_in_range(plans: Plans, plan: Plan) {
-  require plans.has(plan)
-  claim 0 <= plans.number_of(plan) < plans.count
+pub proof fn number_is_in_range(layouts: Layouts, layout: Layout) {
+  require layouts.has(layout)
+  claim 0 <= layouts.number_of(layout) < layouts.count
 
-  split_is_in_range(plans, plan.attenuators)
-  cabling_is_in_range(0, plan.cables, plans.levels)
+  split_is_in_range(layouts, layout.attenuators)
+  cabling_is_in_range(0, layout.cables, layouts.levels)
 }
 
-pub proof fn numbers_differ(plans: Plans, a: Plan, b: Plan) {
-  require plans.has(a), plans.has(b), plans.number_of(a) == plans.number_of(b)
+pub proof fn numbers_differ(layouts: Layouts, a: Layout, b: Layout) {
+  require layouts.has(a), layouts.has(b), layouts.number_of(a) == layouts.number_of(b)
   claim a == b
 
-  split_is_in_range(plans, a.attenuators)
-  split_is_in_range(plans, b.attenuators)
-  cablings_differ(0, a.cables, 0, b.cables, plans.levels)
-  whole_head(plans, b.attenuators)
-  run_has_no_others(plans, a.attenuators, b.attenuators)
+  split_is_in_range(layouts, a.attenuators)
+  split_is_in_range(layouts, b.attenuators)
+  cablings_differ(0, a.cables, 0, b.cables, layouts.levels)
+  whole_head(layouts, b.attenuators)
+  run_has_no_others(layouts, a.attenuators, b.attenuators)
 }

@@ -13,8 +13,8 @@ spec fn DecibelField.stands_for(self, text: [u8]) -> Bool { @word.le_bytes()[..@
 
 spec fn Source.cables(self, cabling: Int) -> [Size] {
   require 0 <= cabling < @cabling_count()
-  claim plans.is_cabling(result, @study.plans.levels)
-  claim plans.cabling_number(0, result, @study.plans.levels) == cabling
+  claim layouts.is_cabling(result, @study.plans.levels)
+  claim layouts.cabling_number(0, result, @study.plans.levels) == cabling
 
   @study.plans.get(cabling * @study.plans.split_count).cables
 }
@@ -33,11 +33,11 @@ proof fn cables_are_known(source: Source, candidate: Int, cables: [Size]) {
 
   spec (cabling, levels) = (candidate / source.shortlist.entries.size, source.study.plans.levels)
 
-  require plans.is_cabling(cables, levels), plans.cabling_number(0, cables, levels) == cabling
+  require layouts.is_cabling(cables, levels), layouts.cabling_number(0, cables, levels) == cabling
 
   claim 0 <= cabling < source.cabling_count() and cables == source.cables(cabling)
 
-  plans.cablings_differ(0, cables, 0, source.cables(cabling), levels)
+  layouts.cablings_differ(0, cables, 0, source.cables(cabling), levels)
 }
 
 proof fn next_candidate(source: Source, first: Int, candidate: Int, cabling: Int, entry: Int) {

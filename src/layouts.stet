@@ -1,13 +1,14 @@
-// Every way to wire a fridge from its parts, with exactly the attenuation that was asked for.
+// Every way to wire a group of lines from its parts, with exactly the attenuation that was asked
+// for.
 part proofs/numbering
 
 import ./fridge { Cable, Decibels, Fridge, Plate, has_no_repeats }
 
 // For each plate, the index of its cable among that plate's choices, and its attenuator.
-pub data Plan { cables: List<Size>, attenuators: List<Decibels> }
+pub data Layout { cables: List<Size>, attenuators: List<Decibels> }
 
-pub fn Plan.blank(plate_count: Size) -> Plan {
-  Plan { cables: List.filled(plate_count, 0), attenuators: List.filled(plate_count, 0) }
+pub fn Layout.blank(plate_count: Size) -> Layout {
+  Layout { cables: List.filled(plate_count, 0), attenuators: List.filled(plate_count, 0) }
 }
 
 // A split shares the total among the plates, with one of its own choices for each.
@@ -19,26 +20,26 @@ spec fn is_chosen(head: [Decibels], plates: [Plate]) -> Bool {
   head.size <= plates.size and every at in 0..head.size { plates[at].attenuators.has(head[at]) }
 }
 
-// A plan that the technician could build, with the total that was asked for.
-pub spec fn is_buildable(plan: Plan, fridge: Fridge) -> Bool {
-  is_split(plan.attenuators, fridge.plates, fridge.attenuation)
-    and plan.cables.size == fridge.plates.size
-    and every at, plate in fridge.plates { plan.cables[at] < plate.cables.size }
+// A layout that the technician could build, with the total that was asked for.
+pub spec fn is_buildable(layout: Layout, fridge: Fridge) -> Bool {
+  is_split(layout.attenuators, fridge.plates, fridge.attenuation)
+    and layout.cables.size == fridge.plates.size
+    and every at, plate in fridge.plates { layout.cables[at] < plate.cables.size }
 }
 
-// No plan is overlooked or counted twice: each one that can be built has just one number.
-pub proof fn each_plan_has_one_number(plans: Plans, fridge: Fridge, plan: Plan) {
-  require plans.are_for(fridge), is_buildable(plan, fridge)
-  claim 0 <= plans.number_of(plan) < plans.count
-  claim every number in 0..plans.count {
-    (plans.get(number) == plan) == (number == plans.number_of(plan))
+// No layout is overlooked or counted twice: each one that can be built has just one number.
+pub proof fn each_layout_has_one_number(layouts: Layouts, fridge: Fridge, layout: Layout) {
+  require layouts.are_for(fridge), is_buildable(layout, fridge)
+  claim 0 <= layouts.number_of(layout) < layouts.count
+  claim every number in 0..layouts.count {
+    (layouts.get(number) == layout) == (number == layouts.number_of(layout))
   }
 
-  number_is_in_range(plans, plan)
-  prove every number in 0..plans.count {
-    if number == plans.number_of(plan) { plans.get(number) == plan }
+  number_is_in_range(layouts, layout)
+  prove every number in 0..layouts.count {
+    if number == layouts.number_of(layout) { layouts.get(number) == layout }
   } by {
-    numbers_differ(plans, plans.get(number), plan)
+    numbers_differ(layouts, layouts.get(number), layout)
   }
 }
 
@@ -90,9 +91,9 @@ fn levels(plates: [Plate], total: Decibels) -> List<Level> {
   all
 }
 
-// The plans are numbered from 0, in the order of their cables and then of their attenuators, from
-// the top down. None is stored, since counting the ways to finish a plan is enough to find any.
-pub type Plans {
+// The layouts are numbered from 0, in the order of their cables and then of their attenuators, from
+// the top down. None is stored, since counting the ways to finish a layout is enough to find any.
+pub type Layouts {
   pub readonly count: Int,
   pub readonly split_count: Int,
   pub readonly total: Decibels,
@@ -103,7 +104,7 @@ pub type Plans {
   claim @split_count == ways_from(@levels.first(), @total)
   claim @count == @split_count * cabling_count(@levels)
 
-pub spec fn Plans.are_for(self, fridge: Fridge) -> Bool {
+pub spec fn Layouts.are_for(self, fridge: Fridge) -> Bool {
   @total == fridge.attenuation
     and @levels.size == fridge.plates.size
     and every at, level in @levels { level.is_for(fridge.plates[at]) }
@@ -113,18 +114,18 @@ pub spec fn Level.is_for(self, plate: Plate) -> Bool {
   @attenuators == plate.attenuators and @cables.size == plate.cables.size and is_order(@cables)
 }
 
-// This is `is_buildable`, for the fridge that the plans are for.
-pub spec fn Plans.has(self, plan: Plan) -> Bool {
-  @has_split(plan.attenuators) and is_cabling(plan.cables, @levels)
+// This is `is_buildable`, for the fridge that the layouts are for.
+pub spec fn Layouts.has(self, layout: Layout) -> Bool {
+  @has_split(layout.attenuators) and is_cabling(layout.cables, @levels)
 }
 
-pub spec fn Plans.number_of(self, plan: Plan) -> Int {
-  cabling_number(0, plan.cables, @levels) * @split_count + @first_split(plan.attenuators)
+pub spec fn Layouts.number_of(self, layout: Layout) -> Int {
+  cabling_number(0, layout.cables, @levels) * @split_count + @first_split(layout.attenuators)
 }
 
 pub data TooManyPlans {}
 
-pub fn Plans.new(fridge: Fridge) -> Plans {
+pub fn Layouts.new(fridge: Fridge) -> Layouts {
   claim if succeeds { result.are_for(fridge) }
 
   total = fridge.attenuation
@@ -137,7 +138,7 @@ pub fn Plans.new(fridge: Fridge) -> Plans {
     count = count.checked_mul(level.cables.size) else fail TooManyPlans {}
   }
 
-  Plans { count, split_count, total, levels: all }
+  Layouts { count, split_count, total, levels: all }
 }
 
 // Of the ways to make `left` decibels from this plate down, takes the one at `rank`. Returns its
@@ -158,8 +159,8 @@ pub inline fn Level.choose(self, left: Int, rank: u64) -> (Decibels, u64) {
   panic("a rank is less than the number of ways")
 }
 
-// Overwrites `attenuators` with those of plan `number`.
-pub fn Plans.fill_attenuators(self, number: Int, edit attenuators: [Decibels]) {
+// Overwrites `attenuators` with those of layout `number`.
+pub fn Layouts.fill_attenuators(self, number: Int, edit attenuators: [Decibels]) {
   require 0 <= number < @count
   require attenuators.size == @levels.size
   claim never panics
@@ -180,8 +181,8 @@ pub fn Plans.fill_attenuators(self, number: Int, edit attenuators: [Decibels]) {
   proof whole_head(self, attenuators)
 }
 
-// Overwrites `cables` with those of plan `number`.
-pub fn Plans.fill_cables(self, number: Int, edit cables: [Size]) {
+// Overwrites `cables` with those of layout `number`.
+pub fn Layouts.fill_cables(self, number: Int, edit cables: [Size]) {
   require 0 <= number < @count
   require cables.size == @levels.size
   claim is_cabling(cables, @levels) and cabling_number(0, cables, @levels) == number / @split_count
@@ -198,20 +199,20 @@ pub fn Plans.fill_cables(self, number: Int, edit cables: [Size]) {
   proof cabling_is_in_range(rest, cables, @levels)
 }
 
-// Overwrites `plan`, so that a survey needn't allocate for each one.
-pub fn Plans.fill(self, number: Int, edit plan: Plan) {
-  claim @has(plan) and @number_of(plan) == number
+// Overwrites `layout`, so that a survey needn't allocate for each one.
+pub fn Layouts.fill(self, number: Int, edit layout: Layout) {
+  claim @has(layout) and @number_of(layout) == number
 
-  @fill_attenuators(number, edit plan.attenuators)
-  @fill_cables(number, edit plan.cables)
+  @fill_attenuators(number, edit layout.attenuators)
+  @fill_cables(number, edit layout.cables)
 }
 
-pub fn Plans.get(self, number: Int) -> Plan {
+pub fn Layouts.get(self, number: Int) -> Layout {
   require 0 <= number < @count
   claim never panics
   claim @has(result) and @number_of(result) == number
 
-  var plan = Plan.blank(@levels.size)
-  @fill(number, edit plan)
-  plan
+  var layout = Layout.blank(@levels.size)
+  @fill(number, edit layout)
+  layout
 }

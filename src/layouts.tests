@@ -1,29 +1,33 @@
 import ./samples
 
-fn all_plans(fridge: Fridge) -> List<Plan> {
-  plans = Plans(fridge)
-  List.filled_by(plans.count, number => plans.get(number))
+fn all_layouts(fridge: Fridge) -> List<Layout> {
+  layouts = Layouts(fridge)
+  List.filled_by(layouts.count, number => layouts.get(number))
 }
 
-test "the simple fridge has three plans" {
-  expect all_plans(samples.simple()).map(plan => "{plan.attenuators}").join(" ")
+test "the simple fridge has three layouts" {
+  expect all_layouts(samples.simple()).map(layout => "{layout.attenuators}").join(" ")
     == "[0, 20] [10, 10] [20, 0]"
 }
 
-test "a total that no parts add up to has no plans" {
-  expect Plans(samples.simple([("20dB", each("19dB", "41dB"))])).count == 0
+test "a total that no parts add up to has no layouts" {
+  expect Layouts(samples.simple([("20dB", each("19dB", "41dB"))])).count == 0
 }
 
-test "a total of nothing has one plan" {
-  expect all_plans(samples.simple([("20dB", "0dB")]))
-    == [Plan { cables: [0, 0], attenuators: [0, 0] }]
+test "a total of nothing has one layout" {
+  expect all_layouts(samples.simple([("20dB", "0dB")]))
+    == [Layout { cables: [0, 0], attenuators: [0, 0] }]
 }
 
 type Small = Int where 0 <= it <= 4
 data Parts { more_cables: Bool, attenuators: [Small; 3] }
 type Stack = List<Parts> where 1 <= it.size <= 4
 
-test "each plan that can be built comes up exactly once" (stack: Stack, total: Small, more: Small) {
+test "each layout that can be built comes up exactly once" (
+  stack: Stack,
+  total: Small,
+  more: Small,
+) {
   simple = samples.simple()
   plates = stack.map(parts => Plate {
     ..simple.plates[0],
@@ -32,15 +36,15 @@ test "each plan that can be built comes up exactly once" (stack: Stack, total: S
   })
 
   // Build every combination, and only then look at the totals.
-  var built: List<Plan> = [Plan.blank(0)]
+  var built: List<Layout> = [Layout.blank(0)]
   for plate in plates {
-    var longer = List<Plan>()
-    for plan in built {
+    var longer = List<Layout>()
+    for layout in built {
       for cable in 0..plate.cables.size {
         for decibels in plate.attenuators {
-          longer.push(Plan {
-            cables: plan.cables + [cable],
-            attenuators: plan.attenuators + [decibels],
+          longer.push(Layout {
+            cables: layout.cables + [cable],
+            attenuators: layout.attenuators + [decibels],
           })
         }
       }
@@ -49,24 +53,24 @@ test "each plan that can be built comes up exactly once" (stack: Stack, total: S
     built = longer
   }
 
-  built.retain(plan => plan.attenuators.sum(decibels => Int(decibels)) == total + more)
-  found = all_plans(Fridge { ..simple, plates, attenuation: total + more })
-  expect found.map(plan => "{plan}").sorted() == built.map(plan => "{plan}").sorted()
+  built.retain(layout => layout.attenuators.sum(decibels => Int(decibels)) == total + more)
+  found = all_layouts(Fridge { ..simple, plates, attenuation: total + more })
+  expect found.map(layout => "{layout}").sorted() == built.map(layout => "{layout}").sorted()
 }
 
-test "more plans than can be numbered" {
+test "more layouts than can be numbered" {
   example = samples.example()
   plates = List.filled(64, example.plates[0])
-  expect Plans(Fridge { ..example, plates, attenuation: 0 }) fails TooManyPlans {}
+  expect Layouts(Fridge { ..example, plates, attenuation: 0 }) fails TooManyPlans {}
 }
 
 test "more splits than can be numbered, unless the total rules them out" {
   simple = samples.simple()
   plates = List.filled(70, Plate { ..simple.plates[0], attenuators: [0, 1] })
-  expect Plans(Fridge { ..simple, plates, attenuation: 35 }) fails TooManyPlans {}
-  plans = Plans(Fridge { ..simple, plates, attenuation: 69 })
-  expect plans.count == 70
-  for number in 0..70 { expect plans.get(number).attenuators.find(0) == number }
+  expect Layouts(Fridge { ..simple, plates, attenuation: 35 }) fails TooManyPlans {}
+  layouts = Layouts(Fridge { ..simple, plates, attenuation: 69 })
+  expect layouts.count == 70
+  for number in 0..70 { expect layouts.get(number).attenuators.find(0) == number }
 }
 
 // Lists the splits a plate at a time, and drops a head as soon as it can't reach the total.
@@ -125,8 +129,8 @@ fn extended(
 
 test "the numbers follow the list of splits" (seed: u32) {
   for fridge in [samples.example(), samples.generated(seed)] {
-    plans = Plans(fridge)
-    expect List.filled_by(plans.split_count, number => plans.get(number).attenuators)
+    layouts = Layouts(fridge)
+    expect List.filled_by(layouts.split_count, number => layouts.get(number).attenuators)
       == splits(fridge.plates, fridge.attenuation)
   }
 }
