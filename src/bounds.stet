@@ -77,16 +77,18 @@ pub type Extremes {
 pub fn Extremes.of(fridge: Fridge, tables: Tables, plans: Layouts) -> Extremes? {
   room = tables.room_heats.map(base => Piece { base, linear: 0.0, square: 0.0 })
   Extremes {
-    margins: try margins.find(tables, F64(fridge.lines)),
+    margins: try margins.find(tables, F64(fridge.groups[0].lines)),
     room: Envelope(room, 1, plans.levels[0].cables),
-    lines: F64(fridge.lines),
+    lines: F64(fridge.groups[0].lines),
     stages: List.filled_by(tables.stages.size, at => {
       stage = tables.stages[at]
       StageExtremes {
         above: Envelope(stage.above, stage.cells.size, plans.levels[at].cables),
         below: Envelope(stage.below, stage.cells.size, plans.levels.get(at + 1)?.cables else []),
-        most_here: fridge.plates[at].attenuators.max() else 0,
-        most_below: fridge.plates[at + 1..].sum(plate => Int(plate.attenuators.max() else 0)),
+        most_here: fridge.groups[0].choices[at].attenuators.max() else 0,
+        most_below: fridge.groups[0].choices[at + 1..].sum(
+          plate => Int(plate.attenuators.max() else 0)
+        ),
       }
     }),
   }

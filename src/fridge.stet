@@ -11,19 +11,21 @@ pub data Cable { name: Text, area: F64, conductivity: Curve }
 
 pub data Plate {
   name: Text,
-  length: F64,                  // of the span that comes down to this plate
-  cables: List<Cable>,          // the choices for that span
-  attenuators: List<Decibels>,  // the choices for this plate
+  length: F64,  // of the span that comes down to this plate
   cooling: Curve,
   load: F64,   // the heat from everything but the lines
   limit: F64,  // the warmest that it may be, which is on its cooling curve
-} where cables.size > 0 and has_no_repeats(attenuators)
+}
 
 // Returns the least cooling above zero that its curve has a point for.
 pub fn Plate.small_cooling(self) -> F64 {
   points = @cooling.points
   points[if points[0].value > 0.0 { 0 } else { 1 }].value
 }
+
+// What a group may have at one plate, and in the span that comes down to it.
+pub data Choices { cables: List<Cable>, attenuators: List<Decibels> }
+  where cables.size > 0 and has_no_repeats(attenuators)
 
 // A choice that was listed twice would make two plans of one.
 pub fn has_no_repeats(choices: [Decibels]) -> Bool {
@@ -32,12 +34,22 @@ pub fn has_no_repeats(choices: [Decibels]) -> Bool {
   }
 }
 
-pub data Fridge {
-  room: F64,  // the temperature at the top of the lines
+// Lines that are wired alike.
+pub data Group {
+  name: Text,
   lines: Lines,
   signal: F64,  // the average power that enters each line
   frequency: F64,
-  attenuation: Decibels,  // what each line's attenuators have to add up to
-  noise_limit: F64?,      // in thermal photons
-  plates: List<Plate>,    // from the top down
-} where plates.size > 0
+  attenuation: Decibels,   // what each line's attenuators have to add up to
+  noise_limit: F64?,       // in thermal photons
+  choices: List<Choices>,  // for each plate
+}
+
+pub data Fridge {
+  room: F64,            // the temperature at the top of the lines
+  plates: List<Plate>,  // from the top down
+  groups: List<Group>,  // in the file's order
+}
+  where plates.size > 0
+    and groups.size > 0
+    and groups.all(group => group.choices.size == plates.size)

@@ -1,6 +1,6 @@
 // Reads a fridge file, and refuses one that the solvers would have to guess about.
 import ./curve { Curve, Point }
-import ./fridge { Cable, Decibels, Fridge, Lines, Plate, max_decibels, max_lines }
+import ./fridge { Cable, Choices, Decibels, Fridge, Group, Lines, Plate, max_decibels, max_lines }
 import ./sections { Entry, Section }
 import ./units { Quantity }
 
@@ -9,17 +9,7 @@ pub fn parse(text: Str) -> Fridge {
   top = all[0]
   top.allow_only(["room", "lines", "signal", "frequency", "attenuation", "noise"])
   room = top.positive("room", :temperature)
-  lines = read_lines(top.required("lines"))
-  signal = read_amount(top.required("signal"), :power)
-  frequency = top.positive("frequency", :frequency)
-  total = top.required("attenuation")
-  attenuation = read_decibels(total, total.value())
-  noise_limit = if top.optional("noise") is some(entry) {
-    read_amount(entry, :number)
-  } else {
-    none
-  }
-
+  var first = read_settings("main", top)
   var cables = Map<Text, Cable>(), plates = List<Plate>()
   for section in all {
     if section.heading is some(heading) and heading.key == "cable" {
@@ -36,14 +26,31 @@ pub fn parse(text: Str) -> Fridge {
         fail heading.mistake("there's already a plate named {name}")
       }
 
-      plate = read_plate(name, section, cables)
-      check_coverage(section, plate, plates.last()?.cooling, room)
+      (plate, choices) = read_plate(name, section, cables)
       plates.push(plate)
+      check_coverage(section.required("cables"), choices.cables, plates, room)
+      first.choices.push(choices)
     }
   }
 
   if plates.is_empty() { fail top.mistake("there's no plate") }
-  Fridge { room, lines, signal, frequency, attenuation, noise_limit, plates }
+  Fridge { room, plates, groups: [first] }
+}
+
+// Returns a group that has no choices yet.
+fn read_settings(name: Str, section: Section) -> Group {
+  lines = read_lines(section.required("lines"))
+  signal = read_amount(section.required("signal"), :power)
+  frequency = section.positive("frequency", :frequency)
+  total = section.required("attenuation")
+  attenuation = read_decibels(total, total.value())
+  noise_limit = if section.optional("noise") is some(entry) {
+    read_amount(entry, :number)
+  } else {
+    none
+  }
+
+  Group { name, lines, signal, frequency, attenuation, noise_limit, choices: [] }
 }
 
 fn read_cable(name: Str, section: Section) -> Cable {
@@ -59,22 +66,33 @@ fn read_cable(name: Str, section: Section) -> Cable {
   Cable { name, area, conductivity }
 }
 
-fn read_plate(name: Str, section: Section, known: Map<Text, Cable>) -> Plate {
+fn read_plate(name: Str, section: Section, known: Map<Text, Cable>) -> (Plate, Choices) {
   section.allow_only(["length", "cables", "attenuators", "cooling", "load", "limit"])
   length = section.positive("length", :length)
   named = section.required("cables")
-  cables = named.values.map(word => {
-    copy (known.get(word) else fail named.mistake("there's no cable named {word}"))
-  })
-
-  check_choices(named, named.values)
+  cables = read_cables(named, named.values, known)
   listed = section.required("attenuators")
-  attenuators = listed.values.map(word => read_decibels(listed, word))
-  check_choices(listed, attenuators)
+  attenuators = read_attenuators(listed, listed.values)
   cooling = read_cooling(section)
   load = if section.optional("load") is some(entry) { read_amount(entry, :power) } else { 0.0 }
   limit = read_limit(section, cooling)
-  Plate { name, length, cables, attenuators, cooling, load, limit }
+  (Plate { name, length, cooling, load, limit }, Choices { cables, attenuators })
+}
+
+// These two read `words`, which are among the entry's values.
+fn read_cables(entry: Entry, words: [Text], known: Map<Text, Cable>) -> List<Cable> {
+  cables = words.map(word => {
+    copy (known.get(word) else fail entry.mistake("there's no cable named {word}"))
+  })
+
+  check_choices(entry, words)
+  cables
+}
+
+fn read_attenuators(entry: Entry, words: [Text]) -> List<Decibels> {
+  attenuators = words.map(word => read_decibels(entry, word))
+  check_choices(entry, attenuators)
+  attenuators
 }
 
 // Cooling that rises with temperature gives a plan at most one set of temperatures to settle at.
@@ -118,13 +136,16 @@ fn read_curve(section: Section, key: Str, quantity: Quantity) -> Curve {
 }
 
 // A conductivity is never extrapolated, so it has to be known wherever a cable's ends can be.
-fn check_coverage(section: Section, plate: Plate, above: Curve?, room: F64) {
-  coldest = min(plate.cooling.coldest(), above?.coldest() else room)
-  warmest = max(plate.cooling.warmest(), above?.warmest() else room)
-  for cable in plate.cables {
+// The cables come down to the last of `plates`.
+fn check_coverage(entry: Entry, cables: [Cable], plates: [Plate], room: F64) {
+  above: read Plate? = plates.get(plates.size - 2)
+  below = plates[plates.size - 1]
+  coldest = min(below.cooling.coldest(), above?.cooling.coldest() else room)
+  warmest = max(below.cooling.warmest(), above?.cooling.warmest() else room)
+  for cable in cables {
     if not (cable.conductivity.covers(coldest) and cable.conductivity.covers(warmest)) {
       range = "{units.show(coldest, "K")} to {units.show(warmest, "K")}"
-      fail section.required("cables").mistake("{cable.name}'s conductivity has to cover {range}")
+      fail entry.mistake("{cable.name}'s conductivity has to cover {range}")
     }
   }
 }

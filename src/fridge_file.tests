@@ -3,22 +3,23 @@ import ./sections { Mistake }
 
 test "the example" {
   example = samples.example()
-  expect (example.room, example.lines, example.frequency) == (295.0, 48, 6e9)
-  expect (example.attenuation, example.noise_limit) == (60, some(0.01))
-  expect example.signal.is_near(158.489e-6, 1e-9)
+  [group] = example.groups else panic("expected one group")
+  expect (example.room, group.lines, group.frequency) == (295.0, 48, 6e9)
+  expect (group.attenuation, group.noise_limit) == (60, some(0.01))
+  expect group.signal.is_near(158.489e-6, 1e-9)
   expect example.plates.map(plate => plate.name).join(" ") == "50K 4K still cold mixing"
-  mixing = example.plates[4]
+  (mixing, choices) = (example.plates[4], group.choices[4])
   expect (mixing.length, mixing.load, mixing.limit) == (0.14, 1e-6, 0.02)
-  expect mixing.attenuators == [0, 10, 20, 23, 30, 40]
+  expect choices.attenuators == [0, 10, 20, 23, 30, 40]
   expect mixing.cooling.points[1] == Point { kelvin: 0.01, value: 2.8e-6 }
-  expect mixing.cables.map(cable => cable.name).join(" ") == "stainless NbTi"
-  expect mixing.cables[1].area == 1.8e-6
-  expect mixing.cables[1].conductivity.points[4] == Point { kelvin: 4.0, value: 0.2 }
+  expect choices.cables.map(cable => cable.name).join(" ") == "stainless NbTi"
+  expect choices.cables[1].area == 1.8e-6
+  expect choices.cables[1].conductivity.points[4] == Point { kelvin: 4.0, value: 0.2 }
 }
 
 test "what's left out has a default" {
   simple = samples.simple()
-  expect simple.noise_limit is none
+  expect simple.groups[0].noise_limit is none
   expect (simple.plates[0].load, simple.plates[0].limit) == (0.0, 120.0)
 }
 

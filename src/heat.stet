@@ -17,8 +17,8 @@ pub data Flow { source: Source, watts: F64 }
 
 // Returns the flows into plate `at`, for all the lines together, with the largest first.
 pub fn flows(fridge: Fridge, plan: Layout, kelvin: [F64], at: Size) -> List<Flow> {
-  lines = F64(fridge.lines)
-  var arriving = lines * fridge.signal
+  lines = F64(fridge.groups[0].lines)
+  var arriving = lines * fridge.groups[0].signal
   for decibels in plan.attenuators[..at] { arriving *= attenuator.share_passed(decibels) }
   passed = attenuator.share_passed(plan.attenuators[at])
   last_flow = if at + 1 < fridge.plates.size {
@@ -76,7 +76,7 @@ fn excess(fridge: Fridge, plan: Layout, others: [F64], at: Size, own: F64) -> F6
 // Returns the heat that one cable carries down to plate `at`.
 fn conducted(fridge: Fridge, plan: Layout, kelvin: [F64], at: Size) -> F64 {
   plate = fridge.plates[at]
-  cable = plate.cables[plan.cables[at]]
+  cable = fridge.groups[0].choices[at].cables[plan.cables[at]]
   top = if at == 0 { fridge.room } else { kelvin[at - 1] }
   cable.area / plate.length * cable.conductivity.integral(kelvin[at], top)
 }

@@ -148,13 +148,14 @@ test "a plate that's barely cooled, with 100,000 points on its curve" {
 test "however many points the curves have, and however thick the cables are" {
   var settled = 0
   for seed in 0..60 {
-    var fridge = Fridge { ..samples.overlapping(u32(seed)), room: 30.0, noise_limit: none }
+    var fridge = Fridge { ..samples.overlapping(u32(seed)), room: 30.0 }
+    fridge.groups[0].noise_limit = none
     count = [1, 100, 20_000][seed % 3]
-    for edit plate in fridge.plates {
-      plate.attenuators.truncate(1)
-      plate.cables.truncate(1)
-      plate.cooling = samples.refined(plate.cooling, count)
-      edit cable = plate.cables[0]
+    for edit plate in fridge.plates { plate.cooling = samples.refined(plate.cooling, count) }
+    for edit choices in fridge.groups[0].choices {
+      choices.attenuators.truncate(1)
+      choices.cables.truncate(1)
+      edit cable = choices.cables[0]
       cable.area *= F64(10).powi(5 + seed % 4)
       cable.conductivity = samples.refined(cable.conductivity, count.ceil_div(10))
     }
@@ -163,7 +164,7 @@ test "however many points the curves have, and however thick the cables are" {
     study = Study(fridge)
     plan = study.plans.get(0)
     var batch = Batch(study.tables), outcome = Outcome.blank(plan.cables.size)
-    batch.push(plan.cables, plan.attenuators, study.fridge.lines)
+    batch.push(plan.cables, plan.attenuators, study.fridge.groups[0].lines)
     batch.settle(20_000)
     batch.unload(0, edit outcome)
     if outcome.ending is not :settled { continue }

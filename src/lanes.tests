@@ -29,14 +29,15 @@ fn compare(fridge: Fridge, trials: [Trial], max_sweeps: Size = 1000) -> List<End
 
 test "every plan of the example" {
   fridge = samples.example()
-  plans = Layouts(fridge)
-  trials = List.filled_by(plans.count, n => Trial { plan: plans.get(n), lines: fridge.lines })
+  plans = Layouts(fridge, 0)
+  trials =
+    List.filled_by(plans.count, n => Trial { plan: plans.get(n), lines: fridge.groups[0].lines })
   expect compare(fridge, trials).has(:settled)
 }
 
 // Neighboring lanes differ in their cables, attenuators and lines, and so end at different times.
 fn mixed_trials(fridge: Fridge, count: Size) -> List<Trial> {
-  plans = Layouts(fridge)
+  plans = Layouts(fridge, 0)
   List.filled_by(count, n => Trial { plan: plans.get(n * 7 % plans.count), lines: 1 + n * n % 53 })
 }
 

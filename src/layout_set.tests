@@ -30,7 +30,7 @@ fn members(edit set: LayoutSet, layouts: Layouts, edit rng: Rng) -> List<Int> {
 }
 
 fn check_division(fridge: Fridge, seed: u32) {
-  layouts = Layouts(fridge)
+  layouts = Layouts(fridge, 0)
   var set = LayoutSet(layouts), rng = random.new(seed), singles = List<Int>()
   all = List.filled_by(layouts.count, number => number)
   expect members(edit set, layouts, edit rng).sorted() == all

@@ -2,7 +2,7 @@
 // for.
 part proofs/numbering
 
-import ./fridge { Cable, Decibels, Fridge, Plate, has_no_repeats }
+import ./fridge { Cable, Choices, Decibels, Fridge, Group, Plate, has_no_repeats }
 
 // For each plate, the index of its cable among that plate's choices, and its attenuator.
 pub data Layout { cables: List<Size>, attenuators: List<Decibels> }
@@ -12,24 +12,24 @@ pub fn Layout.blank(plate_count: Size) -> Layout {
 }
 
 // A split shares the total among the plates, with one of its own choices for each.
-pub spec fn is_split(split: [Decibels], plates: [Plate], total: Int) -> Bool {
+pub spec fn is_split(split: [Decibels], plates: [Choices], total: Int) -> Bool {
   split.size == plates.size and is_chosen(split, plates) and split.sum() == total
 }
 
-spec fn is_chosen(head: [Decibels], plates: [Plate]) -> Bool {
+spec fn is_chosen(head: [Decibels], plates: [Choices]) -> Bool {
   head.size <= plates.size and every at in 0..head.size { plates[at].attenuators.has(head[at]) }
 }
 
 // A layout that the technician could build, with the total that was asked for.
-pub spec fn is_buildable(layout: Layout, fridge: Fridge) -> Bool {
-  is_split(layout.attenuators, fridge.plates, fridge.attenuation)
-    and layout.cables.size == fridge.plates.size
-    and every at, plate in fridge.plates { layout.cables[at] < plate.cables.size }
+pub spec fn is_buildable(layout: Layout, group: Group) -> Bool {
+  is_split(layout.attenuators, group.choices, group.attenuation)
+    and layout.cables.size == group.choices.size
+    and every at, choices in group.choices { layout.cables[at] < choices.cables.size }
 }
 
 // No layout is overlooked or counted twice: each one that can be built has just one number.
-pub proof fn each_layout_has_one_number(layouts: Layouts, fridge: Fridge, layout: Layout) {
-  require layouts.are_for(fridge), is_buildable(layout, fridge)
+pub proof fn each_layout_has_one_number(layouts: Layouts, group: Group, layout: Layout) {
+  require layouts.are_for(group), is_buildable(layout, group)
   claim 0 <= layouts.number_of(layout) < layouts.count
   claim every number in 0..layouts.count {
     (layouts.get(number) == layout) == (number == layouts.number_of(layout))
@@ -64,26 +64,31 @@ fn Level.all_ways(self, left: Int) -> u64 {
   count
 }
 
-fn lightest_first(plate: Plate) -> List<Size> {
-  claim result.size == plate.cables.size and is_order(result)
+fn lightest_first(cables: [Cable], plate: Plate) -> List<Size> {
+  claim result.size == cables.size and is_order(result)
 
-  List<Size>.filled_by(plate.cables.size, at => at).sorted_by(at => {
-    Cable { area, conductivity, .. } = plate.cables[at]
+  List<Size>.filled_by(cables.size, at => at).sorted_by(at => {
+    Cable { area, conductivity, .. } = cables[at]
     area * conductivity.value_at(plate.cooling.warmest())
   })
 }
 
-fn levels(plates: [Plate], total: Decibels) -> List<Level> {
-  claim result.size == plates.size
-  claim every at, level in result { level.is_for(plates[at]) }
+fn levels(choices: [Choices], plates: [Plate], total: Decibels) -> List<Level> {
+  claim result.size == choices.size
+  claim every at, level in result { level.is_for(choices[at]) }
   claim are_counted(result, total)
 
   var all = List<Level>(), ways = List.filled_by(total + 1, left => u64(Int(left == 0)))
-  for at, plate in reverse plates {
-    invariant every below, level in all { level.is_for(plates[at + below]) }
+  for at, here in reverse choices {
+    invariant every below, level in all { level.is_for(choices[at + below]) }
     invariant are_counted(all, total) and are_ways(ways, all.first(), total)
 
-    level = Level { cables: lightest_first(plate), attenuators: plate.attenuators, ways }
+    level = Level {
+      cables: lightest_first(here.cables, plates[at]),
+      attenuators: here.attenuators,
+      ways,
+    }
+
     ways = List.filled_by(total + 1, left => level.all_ways(left))
     all.insert(0, level)
   }
@@ -104,17 +109,17 @@ pub type Layouts {
   claim @split_count == ways_from(@levels.first(), @total)
   claim @count == @split_count * cabling_count(@levels)
 
-pub spec fn Layouts.are_for(self, fridge: Fridge) -> Bool {
-  @total == fridge.attenuation
-    and @levels.size == fridge.plates.size
-    and every at, level in @levels { level.is_for(fridge.plates[at]) }
+pub spec fn Layouts.are_for(self, group: Group) -> Bool {
+  @total == group.attenuation
+    and @levels.size == group.choices.size
+    and every at, level in @levels { level.is_for(group.choices[at]) }
 }
 
-pub spec fn Level.is_for(self, plate: Plate) -> Bool {
-  @attenuators == plate.attenuators and @cables.size == plate.cables.size and is_order(@cables)
+pub spec fn Level.is_for(self, choices: Choices) -> Bool {
+  @attenuators == choices.attenuators and @cables.size == choices.cables.size and is_order(@cables)
 }
 
-// This is `is_buildable`, for the fridge that the layouts are for.
+// This is `is_buildable`, for the group that the layouts are for.
 pub spec fn Layouts.has(self, layout: Layout) -> Bool {
   @has_split(layout.attenuators) and is_cabling(layout.cables, @levels)
 }
@@ -125,11 +130,11 @@ pub spec fn Layouts.number_of(self, layout: Layout) -> Int {
 
 pub data TooManyPlans {}
 
-pub fn Layouts.new(fridge: Fridge) -> Layouts {
-  claim if succeeds { result.are_for(fridge) }
+pub fn Layouts.new(fridge: Fridge, group: Size) -> Layouts {
+  claim if succeeds { result.are_for(fridge.groups[group]) }
 
-  total = fridge.attenuation
-  all = levels(fridge.plates, total)
+  total = fridge.groups[group].attenuation
+  all = levels(fridge.groups[group].choices, fridge.plates, total)
   split_count = Int.of(all[0].all_ways(total)) else fail TooManyPlans {}
   var count = split_count
   for at, level in all {

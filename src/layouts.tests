@@ -1,7 +1,7 @@
 import ./samples
 
 fn all_layouts(fridge: Fridge) -> List<Layout> {
-  layouts = Layouts(fridge)
+  layouts = Layouts(fridge, 0)
   List.filled_by(layouts.count, number => layouts.get(number))
 }
 
@@ -11,12 +11,22 @@ test "the simple fridge has three layouts" {
 }
 
 test "a total that no parts add up to has no layouts" {
-  expect Layouts(samples.simple([("20dB", each("19dB", "41dB"))])).count == 0
+  expect Layouts(samples.simple([("20dB", each("19dB", "41dB"))]), 0).count == 0
 }
 
 test "a total of nothing has one layout" {
   expect all_layouts(samples.simple([("20dB", "0dB")]))
     == [Layout { cables: [0, 0], attenuators: [0, 0] }]
+}
+
+// Returns a fridge with a plate for each of `choices`.
+fn stacked(choices: [Choices], attenuation: Decibels) -> Fridge {
+  simple = samples.simple()
+  Fridge {
+    ..simple,
+    plates: List.filled(choices.size, simple.plates[0]),
+    groups: [Group { ..simple.groups[0], choices, attenuation }],
+  }
 }
 
 type Small = Int where 0 <= it <= 4
@@ -28,10 +38,9 @@ test "each layout that can be built comes up exactly once" (
   total: Small,
   more: Small,
 ) {
-  simple = samples.simple()
-  plates = stack.map(parts => Plate {
-    ..simple.plates[0],
-    cables: List.filled(if parts.more_cables { 3 } else { 1 }, simple.plates[0].cables[0]),
+  wire = samples.simple().groups[0].choices[0].cables[0]
+  plates = stack.map(parts => Choices {
+    cables: List.filled(if parts.more_cables { 3 } else { 1 }, wire),
     attenuators: Set.of(parts.attenuators.map(small => Decibels(small))).keys(),
   })
 
@@ -54,27 +63,27 @@ test "each layout that can be built comes up exactly once" (
   }
 
   built.retain(layout => layout.attenuators.sum(decibels => Int(decibels)) == total + more)
-  found = all_layouts(Fridge { ..simple, plates, attenuation: total + more })
+  found = all_layouts(stacked(plates, total + more))
   expect found.map(layout => "{layout}").sorted() == built.map(layout => "{layout}").sorted()
 }
 
 test "more layouts than can be numbered" {
   example = samples.example()
-  plates = List.filled(64, example.plates[0])
-  expect Layouts(Fridge { ..example, plates, attenuation: 0 }) fails TooManyPlans {}
+  plates = List.filled(64, example.groups[0].choices[0])
+  expect Layouts(stacked(plates, 0), 0) fails TooManyPlans {}
 }
 
 test "more splits than can be numbered, unless the total rules them out" {
   simple = samples.simple()
-  plates = List.filled(70, Plate { ..simple.plates[0], attenuators: [0, 1] })
-  expect Layouts(Fridge { ..simple, plates, attenuation: 35 }) fails TooManyPlans {}
-  layouts = Layouts(Fridge { ..simple, plates, attenuation: 69 })
+  plates = List.filled(70, Choices { ..simple.groups[0].choices[0], attenuators: [0, 1] })
+  expect Layouts(stacked(plates, 35), 0) fails TooManyPlans {}
+  layouts = Layouts(stacked(plates, 69), 0)
   expect layouts.count == 70
   for number in 0..70 { expect layouts.get(number).attenuators.find(0) == number }
 }
 
 // Lists the splits a plate at a time, and drops a head as soon as it can't reach the total.
-fn splits(plates: [Plate], total: Decibels) -> List<List<Decibels>> {
+fn splits(plates: [Choices], total: Decibels) -> List<List<Decibels>> {
   require plates.size > 0
   claim every split in result { is_split(split, plates, total) }
   claim every split: List<Decibels> {
@@ -94,7 +103,7 @@ fn splits(plates: [Plate], total: Decibels) -> List<List<Decibels>> {
   heads
 }
 
-fn most_from(plates: [Plate]) -> Int { plates.sum(plate => Int(plate.attenuators.max() else 0)) }
+fn most_from(plates: [Choices]) -> Int { plates.sum(plate => Int(plate.attenuators.max() else 0)) }
 
 // Adds each choice to each head, and keeps those whose sum is from `low` to `high`.
 fn extended(
@@ -129,8 +138,8 @@ fn extended(
 
 test "the numbers follow the list of splits" (seed: u32) {
   for fridge in [samples.example(), samples.generated(seed)] {
-    layouts = Layouts(fridge)
+    layouts = Layouts(fridge, 0)
     expect List.filled_by(layouts.split_count, number => layouts.get(number).attenuators)
-      == splits(fridge.plates, fridge.attenuation)
+      == splits(fridge.groups[0].choices, fridge.groups[0].attenuation)
   }
 }

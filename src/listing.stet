@@ -23,7 +23,7 @@ fn write_plainly(study: Study, add: fn([u8]) fails io.Error) -> Bool {
     is_any_acceptable = true
     line.clear()
     line.add("{outcome.photons},{outcome.strain}")
-    for at, plate in study.fridge.plates {
+    for at, plate in study.fridge.groups[0].choices {
       line.add(",{plate.cables[plan.cables[at]].name},{plan.attenuators[at]},{outcome.kelvin[at]}")
     }
 

@@ -34,7 +34,7 @@ test "a generated fridge" (seed: u32, few_sweeps: u8?) {
 
 test "acceptable plans in the first round, and none in the last" {
   var fridge = samples.simple()
-  edit upper = fridge.plates[0]
+  edit upper = fridge.groups[0].choices[0]
   upper.cables.grow_to(20_000, Cable { ..upper.cables[0], area: 1e-3 })
   study = Study(fridge)
   source = Source(study)
@@ -63,18 +63,20 @@ fn check_lines(fridge: Fridge) {
     var plan = Layout.blank(fridge.plates.size), kelvin = List<F64>()
     for at, plate in fridge.plates {
       (name, decibels) = (fields[2 + 3 * at], fields[3 + 3 * at])
-      plan.cables[at] = plate.cables.find_where(cable => cable.name == name) else panic("{line}")
-      plan.attenuators[at] =
-        plate.attenuators.first_where(db => "{db}" == decibels) else panic("{line}")
+      plan.cables[at] = fridge.groups[0].choices[at].cables.find_where(cable => cable.name == name)
+        else panic("{line}")
+      plan.attenuators[at] = fridge.groups[0].choices[at].attenuators.first_where(
+        db => "{db}" == decibels
+      ) else panic("{line}")
       kelvin.push(fields[4 + 3 * at].to_float() else panic("{line}"))
       expect plate.cooling.coldest() <= kelvin[at] <= plate.limit
     }
 
-    expect plan.attenuators.sum(decibels => Int(decibels)) == fridge.attenuation
+    expect plan.attenuators.sum(decibels => Int(decibels)) == fridge.groups[0].attenuation
     expect heat.is_balanced(fridge, plan, kelvin)
     photons = fields[0].to_float() else panic("{line}")
     expect model.is_close(photons, model.noise(fridge, plan, kelvin))
-    expect photons <= (fridge.noise_limit else photons)
+    expect photons <= (fridge.groups[0].noise_limit else photons)
   }
 }
 

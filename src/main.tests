@@ -62,13 +62,14 @@ fn read_plan(fridge: Fridge, rank: Int, paragraph: Str) -> Layout {
   rows = lines[2..lines.size - 1].map(line => line.words().list())
   var plan = Layout.blank(fridge.plates.size)
   for at, plate in fridge.plates {
-    plan.cables[at] =
-      plate.cables.find_where(cable => cable.name == rows[at][1]) else panic("{paragraph}")
+    plan.cables[at] = fridge.groups[0].choices[at].cables.find_where(
+      cable => cable.name == rows[at][1]
+    ) else panic("{paragraph}")
     plan.attenuators[at] = rows[at][2].to_int() else panic("{paragraph}")
-    expect plate.attenuators.has(plan.attenuators[at])
+    expect fridge.groups[0].choices[at].attenuators.has(plan.attenuators[at])
   }
 
-  expect plan.attenuators.sum(decibels => Int(decibels)) == fridge.attenuation
+  expect plan.attenuators.sum(decibels => Int(decibels)) == fridge.groups[0].attenuation
   answer = model.answer(fridge, plan)
   expect answer.kind == :accepted
   expect lines[0].starts_with("Plan {rank}: {units.scientific(answer.photons)} photons")
@@ -77,8 +78,10 @@ fn read_plan(fridge: Fridge, rank: Int, paragraph: Str) -> Layout {
   }
 
   more = lines[lines.size - 1].trim().cut(' ').0.to_int() else panic("{paragraph}")
-  expect model.answer(Fridge { ..fridge, lines: fridge.lines + more }, plan).kind == :accepted
-  expect model.answer(Fridge { ..fridge, lines: fridge.lines + more + 1 }, plan).kind != :accepted
+  expect model.answer(samples.with_lines(fridge, 0, fridge.groups[0].lines + more), plan).kind
+    == :accepted
+  expect model.answer(samples.with_lines(fridge, 0, fridge.groups[0].lines + more + 1), plan).kind
+    != :accepted
   plan
 }
 

@@ -3,7 +3,7 @@ import ./plain
 import ./samples
 
 fn least_sure_sweeps(fridge: Fridge, family: LayoutSet, least_cooling: F64 = 0.0) -> Int? {
-  (margins, plans) = (try find(Tables(fridge), F64(fridge.lines)), Layouts(fridge))
+  (margins, plans) = (try find(Tables(fridge), F64(fridge.groups[0].lines)), Layouts(fridge, 0))
   for sweeps in 0..=max_followed {
     if is_sure_to_end(margins, plans, family, sweeps, _ => least_cooling) { return sweeps }
   }
@@ -11,7 +11,7 @@ fn least_sure_sweeps(fridge: Fridge, family: LayoutSet, least_cooling: F64 = 0.0
   none
 }
 
-fn all_plans(fridge: Fridge) -> LayoutSet { LayoutSet(Layouts(fridge)) }
+fn all_plans(fridge: Fridge) -> LayoutSet { LayoutSet(Layouts(fridge, 0)) }
 
 test "the example is sure to end in a few sweeps" {
   fridge = samples.example()
@@ -20,14 +20,18 @@ test "the example is sure to end in a few sweeps" {
 
 test "a plan ends within the sweeps that it's sure to" (seed: u32, draws: [u16; 8]) {
   for fridge in samples.assorted(seed) {
-    (plans, tables) = (Layouts(fridge), Tables(fridge))
+    (plans, tables) = (Layouts(fridge, 0), Tables(fridge))
     for draw in draws {
       families = samples.lineage(plans, draw).map(((family, _)) => family)
       one = families[families.size - 1]
       for family in [families[0], families[families.size / 2], one] {
         sweeps = least_sure_sweeps(fridge, family) else continue
-        expect plain.solve(tables, plans.get(one.number(plans)), fridge.lines, sweeps).ending
-          != :unsettled
+        expect plain.solve(
+          tables,
+          plans.get(one.number(plans)),
+          fridge.groups[0].lines,
+          sweeps,
+        ).ending != :unsettled
       }
     }
   }
@@ -55,10 +59,10 @@ fn check_tied_plates(cables: Str, choices: Str) {
     ("cooling 20K 0W", "cooling 2K 0W"),
     ("12K 1W", "120K 10W"),
   ])
-  (plans, tables) = (Layouts(fridge), Tables(fridge))
+  (plans, tables) = (Layouts(fridge, 0), Tables(fridge))
   sweeps = least_sure_sweeps(fridge, LayoutSet(plans)) else panic("they aren't tied so strongly")
   for number in 0..plans.count {
-    expect plain.solve(tables, plans.get(number), fridge.lines, sweeps).ending == :settled
+    expect plain.solve(tables, plans.get(number), fridge.groups[0].lines, sweeps).ending == :settled
   }
 }
 

@@ -33,12 +33,12 @@ fn area(points: [Point], from: F64, to: F64) -> F64 {
 fn ratio(decibels: Int) -> F64 { F64(10).pow(F64(decibels) / 10.0) }
 
 fn conducted(fridge: Fridge, plan: Layout, span: Int, top: F64, bottom: F64) -> F64 {
-  cable = fridge.plates[span].cables[plan.cables[span]]
+  cable = fridge.groups[0].choices[span].cables[plan.cables[span]]
   area(cable.conductivity.points, bottom, top) * cable.area / fridge.plates[span].length
 }
 
 fn signal_into(fridge: Fridge, plan: Layout, at: Int) -> F64 {
-  fridge.signal / ratio(plan.attenuators[..at].sum(decibels => Int(decibels)))
+  fridge.groups[0].signal / ratio(plan.attenuators[..at].sum(decibels => Int(decibels)))
 }
 
 // Returns how much the heat exceeds the cooling, if plate `at` were at `trial`.
@@ -51,7 +51,7 @@ fn excess(fridge: Fridge, plan: Layout, kelvin: [F64], at: Int, trial: F64) -> F
   }
 
   plate = fridge.plates[at]
-  plate.load + F64(fridge.lines) * watts - value(plate.cooling.points, trial)
+  plate.load + F64(fridge.groups[0].lines) * watts - value(plate.cooling.points, trial)
 }
 
 // A plate that can't balance on its curve is left at the nearer end.
@@ -83,12 +83,12 @@ pub fn is_close(a: F64, b: F64, share: F64 = 1e-6) -> Bool { (a - b).abs() <= sh
 
 // Each source of noise is cut by all the attenuators below it.
 pub fn noise(fridge: Fridge, plan: Layout, kelvin: [F64]) -> F64 {
-  var below = Int(fridge.attenuation)
-  var photons = bose_einstein(fridge.frequency, fridge.room) / ratio(below)
+  var below = Int(fridge.groups[0].attenuation)
+  var photons = bose_einstein(fridge.groups[0].frequency, fridge.room) / ratio(below)
   for at, decibels in plan.attenuators {
     below -= decibels
     emitted = 1.0 - 1.0 / ratio(decibels)
-    photons += emitted * bose_einstein(fridge.frequency, kelvin[at]) / ratio(below)
+    photons += emitted * bose_einstein(fridge.groups[0].frequency, kelvin[at]) / ratio(below)
   }
 
   photons
@@ -110,12 +110,15 @@ pub fn answer(fridge: Fridge, plan: Layout) -> Answer {
     strain = max(strain, value(points, kelvin[at]) / value(points, plate.limit))
   }
 
-  if fridge.noise_limit is some(limit) and is_close(photons, limit) { is_close_call = true }
+  if fridge.groups[0].noise_limit is some(limit) and is_close(photons, limit) {
+    is_close_call = true
+  }
+
   kind: Kind = if is_off_curve {
     :off_curve
   } else if is_over_limit {
     :over_limit
-  } else if fridge.noise_limit is some(most) and photons > most {
+  } else if fridge.groups[0].noise_limit is some(most) and photons > most {
     :too_noisy
   } else {
     :accepted

@@ -7,7 +7,12 @@ import ./samples
 import ./verdict
 
 fn solved(fridge: Fridge, max_sweeps: Size = 1000) -> Outcome {
-  solve(Tables(fridge), Layout { cables: [0, 0], attenuators: [10, 10] }, fridge.lines, max_sweeps)
+  solve(
+    Tables(fridge),
+    Layout { cables: [0, 0], attenuators: [10, 10] },
+    fridge.groups[0].lines,
+    max_sweeps,
+  )
 }
 
 // The upper plate has 0.1 (U - 20) == 0.01 (300 - U) - 0.01 (U - L) + 0.9,
@@ -46,11 +51,11 @@ test "cooling that's lost in rounding isn't taken for a balance" {
 
 test "heat and cooling balance in the example" {
   fridge = samples.example()
-  (plans, tables) = (Layouts(fridge), Tables(fridge))
+  (plans, tables) = (Layouts(fridge, 0), Tables(fridge))
   var settled = 0
   for number in 0..plans.count by 23 {
     plan = plans.get(number)
-    outcome = solve(tables, plan, fridge.lines, 1000)
+    outcome = solve(tables, plan, fridge.groups[0].lines, 1000)
     if outcome.ending is not :settled { continue }
     settled += 1
     for at, plate in fridge.plates {
@@ -67,7 +72,7 @@ test "heat and cooling balance in the example" {
 // The screen counts on this for a plan that never balances.
 test "no sweep takes a plate past its family's upper bound" (seed: u32, path: u32) {
   for fridge in samples.assorted(seed) {
-    (plans, tables) = (Layouts(fridge), Tables(fridge))
+    (plans, tables) = (Layouts(fridge, 0), Tables(fridge))
     extremes = Extremes.of(fridge, tables, plans) else panic("these fridges aren't extreme")
     families = samples.lineage(plans, path).map(((family, _)) => family)
     plan = plans.get(families[families.size - 1].number(plans))
@@ -77,10 +82,11 @@ test "no sweep takes a plate past its family's upper bound" (seed: u32, path: u3
     }
 
     for count in 1..6 {
-      job: ProofOnly<Job> = proof_only(Job.of(tables, plan, fridge.lines))
+      job: ProofOnly<Job> = proof_only(Job.of(tables, plan, fridge.groups[0].lines))
       var states = cold_start(tables, plan, job)
       room_heat = tables.room_heats[plan.cables[0]]
-      ending = settle(tables.stages, room_heat, F64(fridge.lines), count, edit states, job)
+      ending =
+        settle(tables.stages, room_heat, F64(fridge.groups[0].lines), count, edit states, job)
       for at, state in states { expect state.kelvin <= plates[at].kelvin.high }
       if ending is :above_curve(at) {
         expect plates[at].kelvin.high >= fridge.plates[at].cooling.warmest()
@@ -91,11 +97,11 @@ test "no sweep takes a plate past its family's upper bound" (seed: u32, path: u3
 
 // Compares every `step`th plan with the model, and returns the verdicts that weren't close calls.
 fn compare_with_model(fridge: Fridge, step: Int = 1) -> List<Kind> {
-  (plans, tables) = (Layouts(fridge), Tables(fridge))
+  (plans, tables) = (Layouts(fridge, 0), Tables(fridge))
   var kinds = List<Kind>()
   for turn in 0..plans.count.ceil_div(step) {
     plan = plans.get(turn * step)
-    outcome = solve(tables, plan, fridge.lines, 1000)
+    outcome = solve(tables, plan, fridge.groups[0].lines, 1000)
     expected = model.answer(fridge, plan)
     if outcome.ending is :settled {
       for at, kelvin in outcome.kelvin { expect is_close(kelvin, expected.kelvin[at]) }

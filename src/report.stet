@@ -12,7 +12,7 @@ import ./verdict { Verdict }
 pub fn summary(study: Study, survey: Survey) -> Text {
   fridge = study.fridge
   if study.plans.count == 0 {
-    return "No choice of attenuators adds up to {fridge.attenuation} dB.\n"
+    return "No choice of attenuators adds up to {fridge.groups[0].attenuation} dB.\n"
   }
 
   var verdicts: List<Verdict> = [:accepted, :too_noisy]
@@ -24,8 +24,8 @@ pub fn summary(study: Study, survey: Survey) -> Text {
   verdicts.retain(verdict => verdict is :accepted or survey.count(verdict) > 0)
   rows =
     verdicts.map(verdict => row([survey.count(verdict).with_commas(), wording(fridge, verdict)]))
-  "Tried {counted(study.plans.count, "plan")} for {counted(fridge.lines, "line")} "
-    + "with {fridge.attenuation} dB of attenuation:\n"
+  "Tried {counted(study.plans.count, "plan")} for {counted(fridge.groups[0].lines, "line")} "
+    + "with {fridge.groups[0].attenuation} dB of attenuation:\n"
     + indented(unicode.format_table(rows, [:right]))
 }
 
@@ -51,7 +51,7 @@ pub fn plan(fridge: Fridge, rank: Int, pick: Pick, spare: Spare) -> Text {
     watts = plate.cooling.value_at(kelvin)
     rows.push([
       plate.name,
-      plate.cables[pick.plan.cables[at]].name,
+      fridge.groups[0].choices[at].cables[pick.plan.cables[at]].name,
       "{pick.plan.attenuators[at]}",
       units.show(kelvin, "K"),
       units.show(watts, "W"),
@@ -69,7 +69,7 @@ pub fn plan(fridge: Fridge, rank: Int, pick: Pick, spare: Spare) -> Text {
 fn room_left(fridge: Fridge, spare: Spare) -> Text {
   more = counted(spare.lines, "more line")
   obstacle = spare.obstacle else return "At least {more} would fit."
-  refused = counted(fridge.lines + spare.lines + 1, "line")
+  refused = counted(fridge.groups[0].lines + spare.lines + 1, "line")
   "{more} would fit. With {refused}, it's {wording(fridge, obstacle)}."
 }
 

@@ -2,7 +2,7 @@
 import random { Rng }
 import ./curve { Curve, Point }
 import ./layout_set { Cut, LayoutSet }
-import ./fridge { Cable, Decibels, Fridge, Plate }
+import ./fridge { Cable, Choices, Decibels, Fridge, Group, Lines, Plate }
 import ./fridge_file
 import ./heat
 import ./layouts { Layout, Layouts }
@@ -51,11 +51,16 @@ pub fn simple_text_with(edits: [(Str, Str)]) -> Text {
 
 pub fn simple(edits: [(Str, Str)] = []) -> Fridge { fridge_file.parse(simple_text_with(edits)) }
 
+pub fn with_lines(take fridge: Fridge, group: Size, lines: Lines) -> Fridge {
+  fridge.groups[group].lines = lines
+  fridge
+}
+
 // Makes up a fridge of one to four plates, whose loads are near what its curves can take.
 // Its curves bend both ways, and neighbors' may overlap.
 pub fn generated(seed: u32) -> Fridge {
   var rng = random.new(seed)
-  var plates = List<Plate>(), attenuation = 0, kelvin = 300.0
+  var plates = List<Plate>(), choices = List<Choices>(), attenuation = 0, kelvin = 300.0
   for at in 0..1 + rng.below(4) {
     // This is about what ten lines carry down from the plate above.
     watts = 1e-4 * kelvin * kelvin
@@ -63,26 +68,29 @@ pub fn generated(seed: u32) -> Fridge {
     cooling = generated_cooling(edit rng, kelvin, watts)
     attenuators: List<Decibels> = [0, 3 + 7 * rng.below(2), 20][..1 + rng.below(3)].map(n => n)
     attenuation += attenuators[rng.below(attenuators.size)]
+    length = between(edit rng, 0.1, 0.3)
+    cables = List.filled_by(1 + rng.below(2), n => generated_cable(edit rng, "cable{n}"))
+    choices.push(Choices { cables, attenuators })
     plates.push(Plate {
       name: "plate{at}",
-      length: between(edit rng, 0.1, 0.3),
-      cables: List.filled_by(1 + rng.below(2), n => generated_cable(edit rng, "cable{n}")),
-      attenuators,
+      length,
       limit: cooling.points[1 + rng.below(cooling.points.size - 1)].kelvin,
       cooling,
       load: watts * rng.float() * F64(rng.below(2)),
     })
   }
 
-  Fridge {
-    room: 300.0,
+  group = Group {
+    name: "main",
     lines: 1 + rng.below(20),
     signal: 1e-4 * kelvin * kelvin * between(edit rng, 0.01, 10.0),
     frequency: between(edit rng, 1e9, 1e11),
     attenuation,
     noise_limit: if rng.below(2) == 0 { none } else { between(edit rng, 10.0, 1000.0) },
-    plates,
+    choices,
   }
+
+  Fridge { room: 300.0, plates, groups: [group] }
 }
 
 // Makes up a fridge like the example, with up to a few thousand plans. Its cables run from much
@@ -90,32 +98,34 @@ pub fn generated(seed: u32) -> Fridge {
 pub fn catalogue(seed: u32) -> Fridge {
   var rng = random.new(seed), fridge = example()
   thickest = [1.0, 10.0, 3000.0][rng.below(3)]
-  fridge.lines = 1 + rng.below(150)
-  fridge.signal *= between(edit rng, 0.01, 10.0)
-  fridge.attenuation = 0
-  for edit plate in fridge.plates {
-    rng.shuffle(edit plate.attenuators)
-    plate.attenuators.truncate(3 + rng.below(3))
-    fridge.attenuation += plate.attenuators[0]
+  var group = copy fridge.groups[0]
+  group.lines = 1 + rng.below(150)
+  group.signal *= between(edit rng, 0.01, 10.0)
+  group.attenuation = 0
+  for at, edit plate in fridge.plates {
+    edit choices = group.choices[at]
+    rng.shuffle(edit choices.attenuators)
+    choices.attenuators.truncate(3 + rng.below(3))
+    group.attenuation += choices.attenuators[0]
     plate.load *= between(edit rng, 0.2, 2.0)
     if rng.below(8) == 0 {
       plate.cooling = Curve { points: copy plate.cooling.points[1..] }
     }
 
-    for edit cable in plate.cables {
+    for edit cable in choices.cables {
       cable.area *= between(edit rng, 0.1, if rng.below(4) == 0 { thickest } else { 1.0 })
     }
   }
 
   // The room has about a thousand photons.
-  least_noise = 1e3 * F64(10).pow(F64(-fridge.attenuation) / 10.0) + 1e-3
-  fridge.noise_limit = if rng.below(4) == 0 {
+  least_noise = 1e3 * F64(10).pow(F64(-group.attenuation) / 10.0) + 1e-3
+  group.noise_limit = if rng.below(4) == 0 {
     none
   } else {
     least_noise * between(edit rng, 1.0, 50.0)
   }
 
-  fridge
+  Fridge { ..fridge, groups: [group] }
 }
 
 // Makes up a fridge of two to four plates that all cover the same range of temperature, so that any
@@ -123,7 +133,7 @@ pub fn catalogue(seed: u32) -> Fridge {
 // the plates give off.
 pub fn overlapping(seed: u32) -> Fridge {
   var rng = random.new(seed)
-  var plates = List<Plate>(), attenuation = 0
+  var plates = List<Plate>(), choices = List<Choices>(), attenuation = 0
   for at in 0..2 + rng.below(3) {
     var attenuators = List<Decibels>.filled_by(12, n => 2 * n)
     rng.shuffle(edit attenuators)
@@ -138,32 +148,35 @@ pub fn overlapping(seed: u32) -> Fridge {
       ],
     }
 
+    length = between(edit rng, 0.3, 3.0)
+    cables = List.filled_by(1 + rng.below(2), n => generated_cable(edit rng, "cable{n}"))
+    choices.push(Choices { cables, attenuators })
     plates.push(Plate {
       name: "plate{at}",
-      length: between(edit rng, 0.3, 3.0),
-      cables: List.filled_by(1 + rng.below(2), n => generated_cable(edit rng, "cable{n}")),
-      attenuators,
+      length,
       cooling,
       load: watts * between(edit rng, 0.02, 1.0),
       limit: if rng.below(4) == 0 { between(edit rng, 30.0, 100.0) } else { 100.0 },
     })
   }
 
-  Fridge {
-    room: 300.0,
+  group = Group {
+    name: "main",
     lines: 1 + rng.below(5),
     signal: between(edit rng, 1e-3, 1.0),
     frequency: 6e9,
     attenuation,
     noise_limit: between(edit rng, 20.0, 200.0),
-    plates,
+    choices,
   }
+
+  Fridge { room: 300.0, plates, groups: [group] }
 }
 
 // Makes up a fridge whose amounts span many orders of magnitude. Its curves may be very narrow, or
 // rise and fall very steeply, so that rounding matters as much as it can.
 pub fn extreme(seed: u32) -> Fridge {
-  var rng = random.new(seed), plates = List<Plate>()
+  var rng = random.new(seed), plates = List<Plate>(), choices = List<Choices>()
   (spread, kelvin) = (between(edit rng, 2.0, 1e12), between(edit rng, 1e-10, 1e10))
   (watts, width) = (between(edit rng, 1e-15, 1e15), between(edit rng, 1e-13, 100.0))
   for at in 0..1 + rng.below(3) {
@@ -188,32 +201,37 @@ pub fn extreme(seed: u32) -> Fridge {
       conductivity: Curve { points: conductivity },
     }
 
+    choices.push(Choices { cables: [cable], attenuators: [0, 10] })
     plates.push(Plate {
       name: "plate{at}",
       length: 1.0,
-      cables: [cable],
-      attenuators: [0, 10],
       load: cooling[rng.below(cooling.size)].value * rng.float(),
       limit: cooling[cooling.size - 1].kelvin,
       cooling: Curve { points: cooling },
     })
   }
 
-  Fridge {
-    room: kelvin * (1.0 + width * rng.float()),
+  room = kelvin * (1.0 + width * rng.float())
+  group = Group {
+    name: "main",
     lines: 1 + rng.below(3),
     signal: watts * between(edit rng, 1e-12, 1.0),
     frequency: kelvin * 1e10,
     attenuation: 10,
     noise_limit: none,
-    plates,
+    choices,
   }
+
+  Fridge { room, plates, groups: [group] }
 }
 
 // Makes up a fridge with one plan, which is acceptable. Its loads are worked out backwards, so that
 // each plate settles within a few bits of a sharp bend in its cooling curve.
 pub fn at_bends(seed: u32) -> Fridge {
-  var rng = random.new(seed), plates = List<Plate>(), kelvin = List<F64>()
+  var rng = random.new(seed)
+  var plates = List<Plate>()
+  var choices = List<Choices>()
+  var kelvin = List<F64>()
   for at in 0..1 + rng.below(3) {
     first = Point { kelvin: between(edit rng, 1.5, 2.0), value: between(edit rng, 0.3, 3.0) }
     second = Point {
@@ -228,11 +246,11 @@ pub fn at_bends(seed: u32) -> Fridge {
     })
 
     area = between(edit rng, 1e-17, 1e-3)
+    cable = Cable { name: "cable{at}", area, conductivity: Curve { points: conductivity } }
+    choices.push(Choices { cables: [cable], attenuators: [0] })
     plates.push(Plate {
       name: "plate{at}",
       length: 1.0,
-      cables: [Cable { name: "cable{at}", area, conductivity: Curve { points: conductivity } }],
-      attenuators: [0],
       cooling: Curve {
         points: [
           Point { kelvin: 1.0, value: 0.0 },
@@ -246,15 +264,18 @@ pub fn at_bends(seed: u32) -> Fridge {
     })
   }
 
-  var fridge = Fridge {
-    room: between(edit rng, 1.0, 3.9),
+  room = between(edit rng, 1.0, 3.9)
+  group = Group {
+    name: "main",
     lines: 1 + rng.below(10),
     signal: 0.0,
     frequency: 6e9,
     attenuation: 0,
     noise_limit: none,
-    plates,
+    choices,
   }
+
+  var fridge = Fridge { room, plates, groups: [group] }
 
   for at, settled in kelvin {
     conducted = heat.flows(fridge, Layout.blank(kelvin.size), kelvin, at).sum(flow => flow.watts)

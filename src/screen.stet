@@ -118,7 +118,7 @@ pub fn Screen.judge(self, family: LayoutSet, bounds: Bounds) -> Finding {
     if not (plate.kelvin.high <= limit) { return :doubt(@choice_for_plate(family, plates, at)) }
   }
 
-  limit = @fridge.noise_limit else return :sure(:accepted)
+  limit = @fridge.groups[0].noise_limit else return :sure(:accepted)
   if @least_photons(family, bounds) > limit { return :sure(:too_noisy) }
   if @most_photons(family, bounds) <= limit { return :sure(:accepted) }
   :doubt(@choice_for_noise(family, bounds))
@@ -209,7 +209,7 @@ pub fn Screen.choice_for_strain(self, family: LayoutSet, bounds: Bounds) -> Cut?
 
 pub fn Screen.choice_for_noise(self, family: LayoutSet, bounds: Bounds) -> Cut? {
   if family.is_open(:attenuator) { return :attenuator }
-  var below: Int = @fridge.attenuation
+  var below: Int = @fridge.groups[0].attenuation
   vaguest = largest(bounds.plates.size, at => {
     (kelvin, decibels) = (bounds.plates[at].kelvin, family.attenuators[at])
     below -= decibels
@@ -243,7 +243,7 @@ fn Screen.choice_for_plate(self, family: LayoutSet, plates: [PlateBounds], doubt
 
     // Bounds don't close in on a plate whose cables outweigh its cooling.
     if not has_open_cable_below
-        and F64(@fridge.lines) * to_below > @tables.stages[at].warm_end().cooling {
+        and F64(@fridge.groups[0].lines) * to_below > @tables.stages[at].warm_end().cooling {
       return none
     }
 

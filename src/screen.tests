@@ -6,13 +6,13 @@ import ./samples
 // Checks all that's said of the families that lead to one plan, and returns its verdict if the
 // screen was ever sure of it.
 fn check_lineage(fridge: Fridge, tables: Tables, path: u32, max_sweeps: Size) -> Verdict? {
-  plans = Layouts(fridge)
+  plans = Layouts(fridge, 0)
   screen = try Screen.of(fridge, tables, plans, max_sweeps)
   families = samples.lineage(plans, path)
   outcome = plain.solve(
     tables,
     plans.get(families[families.size - 1].0.number(plans)),
-    fridge.lines,
+    fridge.groups[0].lines,
     max_sweeps,
   )
   var bounds = screen.bounds(families[0].0), found: Verdict? = none
@@ -78,15 +78,15 @@ test "the screen is often sure, and of every kind of verdict" {
 
 test "a plan that's exactly at a limit, or just past it, is left to a solver" {
   var fridge = samples.simple([("attenuators 0 10 20", "attenuators 10")])
-  outcome = plain.solve(Tables(fridge), Layouts(fridge).get(0), fridge.lines, 1000)
+  outcome = plain.solve(Tables(fridge), Layouts(fridge, 0).get(0), fridge.groups[0].lines, 1000)
   nudge = each(1.0, 1.0 - 1e-15)
   if each(true, false) {
-    fridge.noise_limit = outcome.photons * nudge
+    fridge.groups[0].noise_limit = outcome.photons * nudge
   } else {
     fridge.plates[1].limit = outcome.kelvin[1] * nudge
   }
 
-  (tables, plans) = (Tables(fridge), Layouts(fridge))
+  (tables, plans) = (Tables(fridge), Layouts(fridge, 0))
   family = LayoutSet(plans)
   screen = Screen.of(fridge, tables, plans, 1000) else panic("the simple fridge isn't extreme")
   var bounds = screen.bounds(family)
@@ -97,7 +97,7 @@ test "a plan that's exactly at a limit, or just past it, is left to a solver" {
 // This leaves the solvers out, so the plates can be at any temperatures and in any order.
 test "the noise of every split is within its family's bounds" (seed: u32, path: u32) {
   fridge = samples.overlapping(seed)
-  (plans, tables) = (Layouts(fridge), Tables(fridge))
+  (plans, tables) = (Layouts(fridge, 0), Tables(fridge))
   screen = Screen.of(fridge, tables, plans, 1000) else panic("these fridges aren't extreme")
   var rng = random.new(path)
   for (family, _) in samples.lineage(plans, path) {
@@ -118,18 +118,20 @@ test "the noise of every split is within its family's bounds" (seed: u32, path: 
 test "a plate that has to overheat may run out of sweeps first" {
   fridge = samples.simple([("attenuators 0 10 20", "attenuators 10"), ("120K 10W", "49.5K 2.95W")])
   tables = Tables(fridge)
-  expect plain.solve(tables, Layouts(fridge).get(0), fridge.lines, 1).ending == :unsettled
+  expect plain.solve(tables, Layouts(fridge, 0).get(0), fridge.groups[0].lines, 1).ending
+    == :unsettled
   expect check_lineage(fridge, tables, 0, 1) is none
   expect check_lineage(fridge, tables, 0, 1000) == :above_curve(0)
 }
 
 test "noise that's so faint that it has lost most of its digits" {
-  var fridge = Fridge { ..samples.example(), attenuation: 90, signal: 0.0 }
-  fridge.plates[4].attenuators = [0, 1, 2, 3]
+  var fridge = samples.example()
+  (fridge.groups[0].attenuation, fridge.groups[0].signal) = (90, 0.0)
+  fridge.groups[0].choices[4].attenuators = [0, 1, 2, 3]
   for path in 0..100 {
-    fridge.frequency = 4.35e15 + F64(path) * 1e11
-    (plans, tables) = (Layouts(fridge), Tables(fridge))
-    expect 0.0 < plain.solve(tables, plans.get(0), fridge.lines, 1000).photons < 1e-315
+    fridge.groups[0].frequency = 4.35e15 + F64(path) * 1e11
+    (plans, tables) = (Layouts(fridge, 0), Tables(fridge))
+    expect 0.0 < plain.solve(tables, plans.get(0), fridge.groups[0].lines, 1000).photons < 1e-315
     _ = check_lineage(fridge, tables, u32(path), 1000)
   }
 }
@@ -138,8 +140,8 @@ test "noise that's so faint that it has lost most of its digits" {
 // on, unless the whole signal reaches it.
 test "a family in which only the warmest plans can settle" {
   fridge = samples.simple([("20K 0W", "110K 9W"), ("12K 1W", "300K 10W"), ("2K 0W", "200K 1e-20W")])
-  (plans, tables) = (Layouts(fridge), Tables(fridge))
-  expect plain.solve(tables, plans.get(0), fridge.lines, 1000).ending == :below_curve(0)
-  expect plain.solve(tables, plans.get(1), fridge.lines, 1000).ending == :unsettled
+  (plans, tables) = (Layouts(fridge, 0), Tables(fridge))
+  expect plain.solve(tables, plans.get(0), fridge.groups[0].lines, 1000).ending == :below_curve(0)
+  expect plain.solve(tables, plans.get(1), fridge.groups[0].lines, 1000).ending == :unsettled
   for path in 0..10 { _ = check_lineage(fridge, tables, u32(path), 1000) }
 }

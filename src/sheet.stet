@@ -35,7 +35,7 @@ spec fn plate_fields(fridge: Fridge, job: Job, kelvin: [F64], count: Int) -> [u8
 }
 
 spec fn name_field(fridge: Fridge, at: Int, cable: Int) -> [u8] {
-  plate = fridge.plates.get(at) else return []
+  plate = fridge.groups[0].choices.get(at) else return []
   if plate.cables.get(cable) is some(chosen) { ",{chosen.name}," } else { [] }
 }
 
@@ -87,7 +87,7 @@ pub type Source {
   line_room: Size,
 }
   claim every entry in @shortlist.entries {
-    is_split(entry.split, @study.fridge.plates, @study.fridge.attenuation)
+    is_split(entry.split, @study.fridge.groups[0].choices, @study.fridge.groups[0].attenuation)
   }
 
   claim @candidate_count == @cabling_count() * @shortlist.entries.size
@@ -100,7 +100,7 @@ spec fn Source.cabling_count(self) -> Int {
 // The plan that a candidate stands for. It's one that the technician could build.
 pub spec fn Source.plan(self, candidate: Int) -> Layout {
   require 0 <= candidate < @candidate_count
-  claim is_buildable(result, @study.fridge)
+  claim is_buildable(result, @study.fridge.groups[0])
 
   size = @shortlist.entries.size
   Layout {
@@ -117,7 +117,7 @@ pub spec fn Source.lines(self, first: Int, end: Int) -> [u8] {
   plan = @plan(end - 1)
   cable_set = shortlist.cables_of_plan(@study.plans, plan.cables)
   is_listed = @shortlist.may_accept((end - 1) % @shortlist.entries.size, cable_set)
-  job = Job.of(@study.tables, plan, @study.fridge.lines)
+  job = Job.of(@study.tables, plan, @study.fridge.groups[0].lines)
   @lines(first, end - 1) + if is_listed { line(@study, job) } else { [] }
 }
 
@@ -125,9 +125,11 @@ pub fn Source.new(study: Study) -> Source {
   claim identical(result.study, study)
 
   (plans, listed) = (study.plans, Shortlist(study))
-  names = study.fridge.plates.map(plate => plate.cables.map(cable => ShortName(cable.name)))
-  longest_names =
-    study.fridge.plates.sum(plate => plate.cables.map(cable => cable.name.size).max() else 0)
+  names =
+    study.fridge.groups[0].choices.map(plate => plate.cables.map(cable => ShortName(cable.name)))
+  longest_names = study.fridge.groups[0].choices.sum(
+    plate => plate.cables.map(cable => cable.name.size).max() else 0
+  )
   Source {
     study,
     candidate_count: if plans.count == 0 {
@@ -252,7 +254,7 @@ inline fn Sheet.add(edit self, cabling: Int, cables: [Size], entry: Size) {
       (column.cables[k], column.names[k]) = (cables[at], source.names[at][cables[at]])
     }
 
-    @batch.push(cables, source.shortlist.split(entry), source.study.fridge.lines)
+    @batch.push(cables, source.shortlist.split(entry), source.study.fridge.groups[0].lines)
   }
 
   prove identical(@batch.jobs, lanes.with_job(old @batch.jobs, k, job))
@@ -349,7 +351,7 @@ inline fn Column.write(
 fn write_long_name(fridge: Fridge, at: Size, cable: Size, edit out: [u8]) -> Size {
   claim result <= out.size and out[..result] == name_field(fridge, at, cable)
 
-  text = ",{fridge.plates[at].cables[cable].name},"
+  text = ",{fridge.groups[0].choices[at].cables[cable].name},"
   out[..text.size].copy_from(text)
   text.size
 }

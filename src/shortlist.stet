@@ -45,7 +45,7 @@ pub type Shortlist { pub readonly entries: List<Entry> }
 
 pub fn Shortlist.new(study: Study) -> Shortlist {
   claim every entry in result.entries {
-    is_split(entry.split, study.fridge.plates, study.fridge.attenuation)
+    is_split(entry.split, study.fridge.groups[0].choices, study.fridge.groups[0].attenuation)
   }
 
   survivors =

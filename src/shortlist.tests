@@ -27,9 +27,9 @@ test "no acceptable plan is left out" (seed: u32) {
 
 test "more cables than a set has bits" {
   var fridge = samples.simple()
-  for edit plate in fridge.plates {
-    plate.cables = List.filled(40, plate.cables[0])
-    for at, edit cable in plate.cables { cable.area *= F64(at + 1) / 10.0 }
+  for edit choices in fridge.groups[0].choices {
+    choices.cables = List.filled(40, choices.cables[0])
+    for at, edit cable in choices.cables { cable.area *= F64(at + 1) / 10.0 }
   }
 
   _ = check_shortlist(fridge)

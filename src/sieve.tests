@@ -46,9 +46,9 @@ test "each plan reaches a collector once" (seed: u32, few_sweeps: u8?) {
 
 test "the same when each core takes several portions" {
   var fridge = samples.example()
-  fridge.plates[0].attenuators.append([1, 2, 4, 5, 7, 8, 9])
-  fridge.plates[1].attenuators.append([2, 4])
-  for edit plate in fridge.plates { plate.cables.push(plate.cables[0]) }
+  fridge.groups[0].choices[0].attenuators.append([1, 2, 4, 5, 7, 8, 9])
+  fridge.groups[0].choices[1].attenuators.append([2, 4])
+  for edit choices in fridge.groups[0].choices { choices.cables.push(choices.cables[0]) }
   expect Study(fridge).plans.count > collector_count * min_portion
   check_each_comes_once(fridge)
 }

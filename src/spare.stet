@@ -16,20 +16,20 @@ pub data Spare { lines: Int, obstacle: Verdict? }
 // Tries each count in turn, with one in each lane. Bisection could step over a count that's
 // refused, since more lines can cool a plate as well as warm it.
 pub fn find(study: Study, plan: Layout, search: Size = max_search) -> Spare {
-  spec total = study.fridge.lines + result.lines
+  spec total = study.fridge.groups[0].lines + result.lines
 
   // Any number of lines up to the promised count fits.
-  claim every lines in study.fridge.lines + 1..=total { study.accepts(plan, lines) }
+  claim every lines in study.fridge.groups[0].lines + 1..=total { study.accepts(plan, lines) }
 
   // One more doesn't, unless the search has gone as far as it may.
   claim match result.obstacle {
-    some(reason) => study.fridge.lines <= total < max_lines
+    some(reason) => study.fridge.groups[0].lines <= total < max_lines
       and not study.accepts(plan, total + 1)
       and reason == verdict.judge(study.fridge, study.outcome(plan, total + 1))
-    none => total == min(study.fridge.lines + search, max_lines)
+    none => total == min(study.fridge.groups[0].lines + search, max_lines)
   }
 
-  present = study.fridge.lines
+  present = study.fridge.groups[0].lines
   most = min(search, max_lines - present)
   var batch = Batch(study.tables), outcome = Outcome.blank(plan.cables.size)
   for extra in 0..most {

@@ -21,7 +21,8 @@ test "the search can end before the room does" {
   expect find(Study(samples.simple()), even, search: 6) == Spare { lines: 6, obstacle: none }
   thin = samples.simple([("lines 10", "lines 999999900"), ("1mm2", "1e-9mm2"), ("100mW", "0W")])
   expect find(Study(thin), even) == Spare { lines: 100, obstacle: none }
-  expect find(Study(Fridge { ..thin, lines: 10 }), even) == Spare { lines: 100_000, obstacle: none }
+  expect find(Study(samples.with_lines(thin, 0, 10)), even)
+    == Spare { lines: 100_000, obstacle: none }
 }
 
 // The middle plate is drained by the cold plate below it, until the top plate warms enough to
@@ -74,9 +75,12 @@ fn check_spare(fridge: Fridge, is_plain: Bool) {
   for number in survey.survey(study, :heat, 2).best {
     plan = study.pick(number).plan
     spare = find(study, plan, search: 150)
-    most = fridge.lines + spare.lines
-    for lines in fridge.lines..=most { expect verdict_with(fridge, plan, lines) == :accepted }
-    fullest = model.answer(Fridge { ..fridge, lines: most }, plan)
+    most = fridge.groups[0].lines + spare.lines
+    for lines in fridge.groups[0].lines..=most {
+      expect verdict_with(fridge, plan, lines) == :accepted
+    }
+
+    fullest = model.answer(samples.with_lines(fridge, 0, most), plan)
     expect fullest.is_close_call or fullest.kind == :accepted
     if spare.obstacle is some(obstacle) {
       expect obstacle != :accepted and verdict_with(fridge, plan, most + 1) == obstacle

@@ -18,7 +18,7 @@ pub type Study {
   pub readonly tables: Frozen<Tables>,
   pub readonly method: Method,
 }
-  claim @plans.are_for(@fridge) and @tables.stages.size == @fridge.plates.size
+  claim @plans.are_for(@fridge.groups[0]) and @tables.stages.size == @fridge.plates.size
 
 // The search can nest a few calls for each choice of cable. With more than this many, that might
 // not fit on a stack, so every plan is solved plainly.
@@ -28,9 +28,10 @@ pub fn Study.new(take fridge: Fridge, method: Method = Method {}) -> Study {
   claim if succeeds { identical(result.fridge, old fridge) }
   claim if succeeds and method.is_plain { result.method == method }
 
-  plans = Layouts(fridge)
+  plans = Layouts(fridge, 0)
   tables = Frozen.of(Tables(fridge))
-  is_plain = method.is_plain or fridge.plates.sum(plate => plate.cables.size) > max_cables
+  is_plain =
+    method.is_plain or fridge.groups[0].choices.sum(plate => plate.cables.size) > max_cables
   Study { fridge, plans, tables, method: Method { ..method, is_plain } }
 }
 
@@ -59,7 +60,7 @@ pub fn Study.try_plans<E>(
   var plan = Layout.blank(@fridge.plates.size)
   for number in first..end {
     @plans.fill(number, edit plan)
-    outcome = @solve_plainly(plan, @fridge.lines)
+    outcome = @solve_plainly(plan, @fridge.groups[0].lines)
     visit(number, plan, outcome, verdict.judge(@fridge, outcome))
   }
 }
@@ -69,13 +70,13 @@ pub data Pick { plan: Layout, outcome: Outcome }
 // Works an accepted plan out again, with the plain solver, so that it can be shown. Its balance is
 // checked against the supplied curves, and not the solvers' tables.
 pub fn Study.pick(self, number: Int) -> Pick {
-  claim is_buildable(result.plan, @fridge)
+  claim is_buildable(result.plan, @fridge.groups[0])
   claim verdict.is_acceptable(@fridge, result.outcome)
-  claim identical(result.outcome, @outcome(result.plan, @fridge.lines))
+  claim identical(result.outcome, @outcome(result.plan, @fridge.groups[0].lines))
   claim heat.is_balanced(@fridge, result.plan, result.outcome.kelvin)
 
   plan = @plans.get(number)
-  outcome = @solve_plainly(plan, @fridge.lines)
+  outcome = @solve_plainly(plan, @fridge.groups[0].lines)
   if verdict.judge(@fridge, outcome) is not :accepted {
     panic("the plain solver refuses a plan that was accepted")
   }

@@ -175,7 +175,7 @@ Search is Collector {
       @numbers[batch.count] = plan.number(study.plans)
       @cables.clear()
       for at in 0..plan.cables.size { @cables.push(plan.cable(at)) }
-      batch.push(@cables, plan.attenuators, study.fridge.lines)
+      batch.push(@cables, plan.attenuators, study.fridge.groups[0].lines)
       if batch.is_full() { @solve_waiting(study) }
     })
   }

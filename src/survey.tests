@@ -7,10 +7,10 @@ import ./tables { Tables }
 
 // Solves the plans one by one, and sorts them all.
 fn slow_survey(fridge: Fridge, ranking: Ranking, top: Size, max_sweeps: Size = 1000) -> Survey {
-  (plans, tables) = (Layouts(fridge), Tables(fridge))
+  (plans, tables) = (Layouts(fridge, 0), Tables(fridge))
   var counts = Map<Verdict, Int>(), accepted = List<(Int, Outcome)>()
   for number in 0..plans.count {
-    outcome = plain.solve(tables, plans.get(number), fridge.lines, max_sweeps)
+    outcome = plain.solve(tables, plans.get(number), fridge.groups[0].lines, max_sweeps)
     judged = verdict.judge(fridge, outcome)
     counts.increment(judged)
     if judged is :accepted { accepted.push((number, outcome)) }
@@ -81,15 +81,16 @@ test "a family whose bound ties with the cutoff is still solved" {
 }
 
 test "plans that all have no noise, so that no bound tells them apart" {
-  fridge = Fridge { ..samples.example(), frequency: 1e18 }
+  var fridge = samples.example()
+  fridge.groups[0].frequency = 1e18
   expect survey(Study(fridge), :noise, 10) == slow_survey(fridge, :noise, 10)
 }
 
 test "enough plans for several portions" {
   var fridge = samples.example()
-  fridge.plates[0].attenuators.append([1, 2, 4])
+  fridge.groups[0].choices[0].attenuators.append([1, 2, 4])
   ranking = each(Ranking.all)
-  expect Layouts(fridge).count > sieve.min_portion
+  expect Layouts(fridge, 0).count > sieve.min_portion
   expect survey(Study(fridge), ranking, 10) == slow_survey(fridge, ranking, 10)
 }
 
@@ -100,9 +101,9 @@ test "a fridge that's too extreme to bound" {
 
 test "a long list of cables" {
   var fridge = samples.simple()
-  for edit plate in fridge.plates {
-    plate.cables = List.filled(30, plate.cables[0])
-    for at, edit cable in plate.cables { cable.area *= F64(1 + at * 7 % 30) / 10.0 }
+  for edit choices in fridge.groups[0].choices {
+    choices.cables = List.filled(30, choices.cables[0])
+    for at, edit cable in choices.cables { cable.area *= F64(1 + at * 7 % 30) / 10.0 }
   }
 
   ranking = each(Ranking.all)

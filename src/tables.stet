@@ -12,7 +12,7 @@
 import math
 import ./attenuator
 import ./curve { Curve }
-import ./fridge { Cable, Fridge, Plate }
+import ./fridge { Cable, Choices, Fridge, Plate }
 
 // A cell begins at `kelvin`, where the plate has `cooling` watts and gains `slope` for each kelvin.
 pub data Cell { kelvin: F64, width: F64, cooling: F64, slope: F64 }
@@ -105,23 +105,23 @@ pub data Tables {
 }
 
 pub fn Tables.new(fridge: Fridge) -> Tables {
-  top = fridge.plates[0]
-  photon_kelvin = attenuator.photon_kelvin(fridge.frequency)
+  (top, choices) = (fridge.plates[0], fridge.groups[0].choices)
+  photon_kelvin = attenuator.photon_kelvin(fridge.groups[0].frequency)
   Tables {
-    stages: List.filled_by(fridge.plates.size, at => stage(fridge.plates, at)),
-    room_heats: top.cables.map(cable => pieces(cable, top.length, [fridge.room])[0].base),
+    stages: List.filled_by(fridge.plates.size, at => stage(fridge.plates, choices, at)),
+    room_heats: choices[0].cables.map(cable => pieces(cable, top.length, [fridge.room])[0].base),
     room_photons: attenuator.thermal_photons(photon_kelvin, fridge.room),
     photon_kelvin,
-    signal: fridge.signal,
+    signal: fridge.groups[0].signal,
   }
 }
 
-fn stage(plates: [Plate], at: Size) -> Stage {
+fn stage(plates: [Plate], choices: [Choices], at: Size) -> Stage {
   plate = plates[at]
   cooling = plate.cooling
-  grid = bends(cooling, plates[at..].first_items(2))
+  grid = bends(cooling, choices[at..].first_items(2))
   below = if plates.get(at + 1) is some(next) {
-    next.cables.flat_map(cable => pieces(cable, next.length, grid))
+    choices[at + 1].cables.flat_map(cable => pieces(cable, next.length, grid))
   } else {
     // The last plate has one choice of cable below it, which carries nothing.
     List.filled(grid.size, Piece { base: 0.0, linear: 0.0, square: 0.0 })
@@ -131,7 +131,7 @@ fn stage(plates: [Plate], at: Size) -> Stage {
   Stage {
     index: CellIndex(all),
     cells: all,
-    above: plate.cables.flat_map(cable => pieces(cable, plate.length, grid)),
+    above: choices[at].cables.flat_map(cable => pieces(cable, plate.length, grid)),
     below,
     load: plate.load,
     small_cooling: plate.small_cooling(),
@@ -141,7 +141,7 @@ fn stage(plates: [Plate], at: Size) -> Stage {
 
 // Returns the temperatures on `cooling` where it, or a cable that comes down to one of `plates`,
 // has a point.
-fn bends(cooling: Curve, plates: [Plate]) -> List<F64> {
+fn bends(cooling: Curve, plates: [Choices]) -> List<F64> {
   var grid = cooling.points.map(point => point.kelvin)
   for plate in plates {
     for cable in plate.cables {

@@ -17,7 +17,7 @@ pub spec fn is_acceptable(fridge: Fridge, outcome: Outcome) -> Bool {
     and (every at, plate in fridge.plates {
       plate.cooling.covers(outcome.kelvin[at]) and outcome.kelvin[at] <= plate.limit
     })
-    and (if fridge.noise_limit is some(limit) { outcome.photons <= limit } else { true })
+    and (if fridge.groups[0].noise_limit is some(limit) { outcome.photons <= limit } else { true })
 }
 
 // Each test is written so that NaN fails it.
@@ -52,6 +52,9 @@ pub fn judge(fridge: Fridge, outcome: Outcome) -> Verdict {
     if not (outcome.kelvin[at] <= plate.limit) { return :over_limit(at) }
   }
 
-  if fridge.noise_limit is some(limit) and not (outcome.photons <= limit) { return :too_noisy }
+  if fridge.groups[0].noise_limit is some(limit) and not (outcome.photons <= limit) {
+    return :too_noisy
+  }
+
   :accepted
 }

@@ -24,7 +24,7 @@ spec fn Source.job(self, cables: [Size], entry: Int) -> Job {
     tables: @study.tables,
     cables,
     attenuators: if @shortlist.entries.get(entry) is some(found) { found.split } else { [] },
-    lines: @study.fridge.lines,
+    lines: @study.fridge.groups[0].lines,
   }
 }
 
@@ -63,7 +63,7 @@ spec fn are_cablings(cablings: [Int?; width], jobs: [Job], source: Source) -> Bo
       k < jobs.size
         and 0 <= cabling < source.cabling_count()
         and jobs[k].cables == source.cables(cabling)
-        and jobs[k].lines == source.study.fridge.lines
+        and jobs[k].lines == source.study.fridge.groups[0].lines
     }
   }
 }
