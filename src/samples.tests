@@ -305,6 +305,59 @@ pub fn refined(coarse: Curve, count: Int) -> Curve {
 // Returns one fridge of each ordinary kind that can be made up.
 pub fn assorted(seed: u32) -> List<Fridge> { [generated(seed), catalogue(seed), overlapping(seed)] }
 
+// Adds one to three groups to a fridge, with a few thousand plans at most. Each has settings and
+// choices of its own, which are near the first group's, and some of its cables are the same.
+pub fn grouped(take fridge: Fridge, seed: u32) -> Fridge {
+  var rng = random.new(seed)
+  count = 2 + rng.below(3)
+  fridge.groups[0].lines = fridge.groups[0].lines.ceil_div(count)
+  for at in 1..count {
+    fridge.groups.push(varied(edit rng, fridge.groups[0], "group{at}"))
+  }
+
+  while plan_count(fridge) > 3000.0 {
+    group = rng.below(count)
+    drop_choice(edit rng, Layouts(fridge, group).get(0), edit fridge.groups[group])
+  }
+
+  fridge
+}
+
+fn varied(edit rng: Rng, take group: Group, name: Str) -> Group {
+  total = group.attenuation
+  (group.name, group.lines, group.attenuation) = (name, 1 + rng.below(2 * group.lines), 0)
+  group.signal *= between(edit rng, 0.1, 3.0)
+  group.frequency *= between(edit rng, 0.5, 2.0)
+  for edit choices in group.choices {
+    rng.shuffle(edit choices.attenuators)
+    rng.shuffle(edit choices.cables)
+    group.attenuation += choices.attenuators[0]
+    if rng.below(2) == 0 { choices.cables[0].area *= between(edit rng, 0.3, 3.0) }
+  }
+
+  scale = F64(10).pow(F64(max(total - group.attenuation, 0)) / 20.0) * between(edit rng, 0.5, 4.0)
+  group.noise_limit = if rng.below(4) == 0 { none } else { group.noise_limit.map(n => n * scale) }
+  group
+}
+
+fn plan_count(fridge: Fridge) -> F64 {
+  var size = 1.0
+  for group in 0..fridge.groups.size { size *= F64(Layouts(fridge, group).count) }
+  size
+}
+
+// May drop one of the group's choices, but not one that its first layout has.
+fn drop_choice(edit rng: Rng, first: Layout, edit group: Group) {
+  at = rng.below(group.choices.size)
+  edit choices = group.choices[at]
+  if rng.below(2) == 0 {
+    choices.cables.truncate(max(choices.cables.size - 1, 1))
+  } else {
+    dropped = choices.attenuators[rng.below(choices.attenuators.size)]
+    choices.attenuators.retain(decibels => decibels != dropped or decibels == first.attenuators[at])
+  }
+}
+
 fn between(edit rng: Rng, low: F64, high: F64) -> F64 { low * (high / low).pow(rng.float()) }
 
 fn generated_cooling(edit rng: Rng, coldest: F64, watts: F64) -> Curve {

@@ -1,0 +1,90 @@
+// Every way to wire a fridge: each combination of one layout for each group.
+part proofs/plans
+
+import ./fridge { Fridge }
+import ./layouts { Layout, Layouts, TooManyPlans }
+
+pub data Plan { layouts: List<Layout> }
+
+pub fn Plan.blank(fridge: Fridge) -> Plan {
+  Plan { layouts: List.filled(fridge.groups.size, Layout.blank(fridge.plates.size)) }
+}
+
+// A plan that gives each group exactly its own total, from its own choices.
+pub spec fn is_buildable(plan: Plan, fridge: Fridge) -> Bool {
+  plan.layouts.size == fridge.groups.size
+    and every at, group in fridge.groups { layouts.is_buildable(plan.layouts[at], group) }
+}
+
+// No combination is overlooked or counted twice: each one that can be built has just one number.
+pub proof fn each_plan_has_one_number(plans: Plans, fridge: Fridge, plan: Plan) {
+  require plans.are_for(fridge), is_buildable(plan, fridge)
+  claim 0 <= plans.number_of(plan) < plans.count
+  claim every number in 0..plans.count {
+    (plans.get(number) == plan) == (number == plans.number_of(plan))
+  }
+
+  number_is_in_range(0, plan.layouts, plans.groups)
+  prove every number in 0..plans.count {
+    if number == plans.number_of(plan) { plans.get(number) == plan }
+  } by {
+    numbers_differ(0, plans.get(number).layouts, 0, plan.layouts, plans.groups)
+  }
+}
+
+// The plans are numbered from 0, in the order of the first group's layouts, then of the second's,
+// and so on.
+pub type Plans { pub readonly count: Int, pub readonly groups: List<Layouts> }
+  claim @groups.size > 0 and @count == combinations(@groups)
+
+pub spec fn Plans.are_for(self, fridge: Fridge) -> Bool {
+  @groups.size == fridge.groups.size
+    and every at, group in fridge.groups { @groups[at].are_for(group) }
+}
+
+// This is `is_buildable`, for the fridge that the plans are for.
+pub spec fn Plans.has(self, plan: Plan) -> Bool { are_layouts(plan.layouts, @groups) }
+
+pub spec fn Plans.number_of(self, plan: Plan) -> Int { plan_number(0, plan.layouts, @groups) }
+
+pub fn Plans.new(fridge: Fridge) -> Plans {
+  claim if succeeds { result.are_for(fridge) }
+
+  var groups = List<Layouts>()
+  for group in 0..fridge.groups.size { groups.push(Layouts(fridge, group)) }
+
+  // A group with no layouts leaves no plans, however many the others have.
+  var count = Int(groups.all(group => group.count > 0))
+  for group in reverse groups {
+    count = count.checked_mul(group.count) else fail TooManyPlans {}
+  }
+
+  Plans { count, groups }
+}
+
+// Overwrites `plan`, so that a survey needn't allocate for each one.
+pub fn Plans.fill(self, number: Int, edit plan: Plan) {
+  require 0 <= number < @count, plan.layouts.size == @groups.size
+  claim @has(plan) and @number_of(plan) == number
+
+  var rest = number
+  for at, group in reverse @groups {
+    invariant rest >= 0 and are_layouts(plan.layouts[at..], @groups[at..])
+    invariant plan_number(rest, plan.layouts[at..], @groups[at..]) == number
+
+    group.fill(rest % group.count, edit plan.layouts[at])
+    rest /= group.count
+  }
+
+  proof number_is_in_range(rest, plan.layouts, @groups)
+}
+
+pub fn Plans.get(self, number: Int) -> Plan {
+  require 0 <= number < @count
+  claim never panics
+  claim @has(result) and @number_of(result) == number
+
+  var plan = Plan { layouts: @groups.map(group => Layout.blank(group.levels.size)) }
+  @fill(number, edit plan)
+  plan
+}
