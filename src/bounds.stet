@@ -28,17 +28,23 @@ pub data PlateBounds {
   heat_below: Range = anything,
 }
 
-// For each cell, a quadratic that's below every cable's. `most` has one that's above the two
-// lightest cables' for each cell, then one for the three lightest, and so on.
-data Envelope { least: List<Piece>, most: List<Piece> }
+// One group's choices for a span. `least` has a quadratic for each cell that's below every cable's.
+// `most` has one that's above the two lightest cables' for each cell, then one for the three
+// lightest, and so on.
+data Envelope { kinds: List<Size> = [], least: List<Piece> = [], most: List<Piece> = [] }
 
-fn Envelope.new(pieces: [Piece], cell_count: Size, lightest_first: [Size]) -> Envelope {
-  if lightest_first.size < 2 { return Envelope { least: [], most: [] } }
-  lightest = pieces.chunk(lightest_first[0], cell_count)
+fn Envelope.new(
+  pieces: [Piece],
+  cell_count: Size,
+  kinds: [Size],
+  lightest_first: [Size],
+) -> Envelope {
+  if lightest_first.size < 2 { return Envelope { kinds } }
+  lightest = pieces.chunk(kinds[lightest_first[0]], cell_count)
   var least = copy lightest, most = List<Piece>()
   most.reserve_exact(pieces.size - cell_count)
   for cable in lightest_first[1..] {
-    for at, piece in pieces.chunk(cable, cell_count) {
+    for at, piece in pieces.chunk(kinds[cable], cell_count) {
       least[at] = combined(least[at], piece, (a, b) => min(a, b))
       most.push(
         combined(most.get(most.size - cell_count) else lightest[at], piece, (a, b) => max(a, b))
@@ -46,7 +52,7 @@ fn Envelope.new(pieces: [Piece], cell_count: Size, lightest_first: [Size]) -> En
     }
   }
 
-  Envelope { least, most }
+  Envelope { kinds, least, most }
 }
 
 fn combined(a: Piece, b: Piece, pick: fn(F64, F64) -> F64) -> Piece {
@@ -75,16 +81,20 @@ pub type Extremes {
 
 // Returns none if the fridge has no margins.
 pub fn Extremes.of(fridge: Fridge, tables: Tables, plans: Layouts) -> Extremes? {
-  room = tables.room_heats.map(base => Piece { base, linear: 0.0, square: 0.0 })
+  kinds = tables.groups[0].kinds
   Extremes {
     margins: try margins.find(tables, F64(fridge.groups[0].lines)),
-    room: Envelope(room, 1, plans.levels[0].cables),
+    room: Envelope(tables.room, 1, kinds[0], plans.levels[0].cables),
     lines: F64(fridge.groups[0].lines),
     stages: List.filled_by(tables.stages.size, at => {
       stage = tables.stages[at]
       StageExtremes {
-        above: Envelope(stage.above, stage.cells.size, plans.levels[at].cables),
-        below: Envelope(stage.below, stage.cells.size, plans.levels.get(at + 1)?.cables else []),
+        above: Envelope(stage.above, stage.cells.size, kinds[at], plans.levels[at].cables),
+        below: if plans.levels.get(at + 1) is some(next) {
+          Envelope(stage.below, stage.cells.size, kinds[at + 1], next.cables)
+        } else {
+          Envelope {}
+        },
         most_here: fridge.groups[0].choices[at].attenuators.max() else 0,
         most_below: fridge.groups[0].choices[at + 1..].sum(
           plate => Int(plate.attenuators.max() else 0)
@@ -112,10 +122,8 @@ pub inline fn Extremes.from_above(
   at: Size,
 ) -> Range {
   if at > 0 { return plates[at - 1].heat_below }
-  match family.cables[0] {
-    :only(index) => Range { low: tables.room_heats[index], high: tables.room_heats[index] }
-    :lightest(count) => Range { low: @room.least[0].base, high: @room.most[count - 2].base }
-  }
+  room = Place { cell: 0, rise: 0.0 }
+  cable_heat(tables.room, @room, family.cables[0], 1, room, room)
 }
 
 // Returns the bounds that say only that each plate is somewhere on its curve.
@@ -137,7 +145,7 @@ pub fn Extremes.narrow(
   require plates.size == tables.stages.size, first <= family.attenuators.size
 
   // The signal that passes the chosen attenuators, and the most that enters the next plate.
-  var signal = tables.signal
+  var signal = tables.groups[0].signal
   for decibels in family.attenuators[..first] { signal *= attenuator.share_passed(decibels) }
   var entering = signal
   for at in first..plates.size {
@@ -236,7 +244,10 @@ inline fn cable_heat(
   high: Place,
 ) -> Range {
   (least, most) = match cables {
-    :only(index) => (pieces[index * cell_count + low.cell], pieces[index * cell_count + high.cell])
+    :only(index) => {
+      first = envelope.kinds[index] * cell_count
+      (pieces[first + low.cell], pieces[first + high.cell])
+    }
     :lightest(count) =>
       (envelope.least[low.cell], envelope.most[(count - 2) * cell_count + high.cell])
   }

@@ -142,7 +142,7 @@ inline fn Batch.load_cables(edit self, k: Lane, cables: [Size], lines: Lines) {
 
   has_same_lines = @lines[k] == F64(lines)
   @lines[k] = F64(lines)
-  @room_heat[k] = @tables.room_heats[cables[0]]
+  @room_heat[k] = @tables.room[@tables.groups[0].kinds[0][cables[0]]].base
   spec jobs = with_job(@jobs, k, job)
   for at, stage in @tables.stages {
     invariant @plates.size == job.size()
@@ -153,8 +153,12 @@ inline fn Batch.load_cables(edit self, k: Lane, cables: [Size], lines: Lines) {
     invariant every rest in at..@plates.size { identical(@plates[rest], (old @plates)[rest]) }
 
     edit plate = @plates[at]
-    above = cables[at] * stage.cells.size
-    below = if at + 1 < @tables.stages.size { cables[at + 1] * stage.cells.size } else { 0 }
+    above = @tables.groups[0].kinds[at][cables[at]] * stage.cells.size
+    below = if at + 1 < @tables.stages.size {
+      @tables.groups[0].kinds[at + 1][cables[at + 1]] * stage.cells.size
+    } else {
+      0
+    }
 
     // A plate whose cables and lines haven't changed keeps its cell, which the next plan often
     // needs too.
@@ -254,7 +258,7 @@ pub simd fn Batch.settle(edit self, max_sweeps: Size) {
 inline fn Batch.cold_start(edit self) {
   claim @is_before(0)
 
-  var signal: Row = [@tables.signal; width]
+  var signal: Row = [@tables.groups[0].signal; width]
   for k in 0..width {
     @status[k] = if k < @count { running } else { empty }
   }
@@ -489,13 +493,13 @@ inline fn Batch.measure(edit self, done: ProofOnly<Size>) {
     is_measured(@jobs[k], done, @plates.size, @photons[k], @strain[k])
   }
 
-  var photons: Row = [@tables.room_photons; width], strain = zeros
+  var photons: Row = [@tables.groups[0].room_photons; width], strain = zeros
   for at, stage in @tables.stages {
     invariant every k in 0..@count { is_measured(@jobs[k], done, at, photons[k], strain[k]) }
 
     plate = @plates[at]
     spec (entering, strain_above) = (photons, strain)
-    plate.measure(@tables.photon_kelvin, stage, edit photons, edit strain)
+    plate.measure(@tables.groups[0].photon_kelvin, stage, edit photons, edit strain)
     prove every k in 0..@count { is_measured(@jobs[k], done, at + 1, photons[k], strain[k]) } by {
       unfold plate.is_before(@jobs, @count, done, at)
       unfold plate.has_attenuators(@jobs, @count, at)

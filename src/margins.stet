@@ -37,7 +37,10 @@ fn Couplings.share(self, plans: Layouts, family: LayoutSet, span: Size) -> F64 {
 // Returns a margin for each plate, or none if the fridge is too extreme to bound.
 pub fn find(tables: Tables, lines: F64) -> List<Margin>? {
   var plates = List<PlateLimits>()
-  for stage in tables.stages { plates.push(try plate_limits(stage, lines)) }
+  for at, stage in tables.stages {
+    plates.push(try plate_limits(stage, tables.groups[0].kinds[at..], lines))
+  }
+
   List.filled_by(plates.size, at => {
     (plate, stage) = (plates[at], tables.stages[at])
     var conducted = plate.up.most_heat + plate.down.most_heat
@@ -57,7 +60,7 @@ pub fn find(tables: Tables, lines: F64) -> List<Margin>? {
   })
 }
 
-fn plate_limits(stage: Stage, lines: F64) -> PlateLimits? {
+fn plate_limits(stage: Stage, kinds: [List<Size>], lines: F64) -> PlateLimits? {
   most_demand = stage.warm_end().cooling + lines * (most_heat(stage.above) + most_heat(stage.below))
   var least_slope = F64.infinity()
   for cell in stage.cells { least_slope = min(least_slope, cell.slope) }
@@ -65,8 +68,8 @@ fn plate_limits(stage: Stage, lines: F64) -> PlateLimits? {
   PlateLimits {
     most_demand,
     kelvin_error,
-    up: try couplings(stage, stage.above, lines, kelvin_error),
-    down: try couplings(stage, stage.below, lines, kelvin_error),
+    up: try couplings(stage, stage.above, kinds[0], lines, kelvin_error),
+    down: try couplings(stage, stage.below, kinds.get(1) else [], lines, kelvin_error),
   }
 }
 
@@ -76,9 +79,16 @@ fn most_heat(pieces: [Piece]) -> F64 {
   most
 }
 
-fn couplings(stage: Stage, all_pieces: [Piece], lines: F64, kelvin_error: F64) -> Couplings? {
+fn couplings(
+  stage: Stage,
+  all_pieces: [Piece],
+  kinds: [Size],
+  lines: F64,
+  kelvin_error: F64,
+) -> Couplings? {
   var shares = List<F64>(), largest_share = 0.0
-  for pieces in all_pieces.chunks(stage.cells.size) {
+  for kind in kinds {
+    pieces = all_pieces.chunk(kind, stage.cells.size)
     var ratio = 0.0
     for at in 0..stage.cells.size - 1 {
       (cell, piece) = (stage.cells[at], pieces[at])

@@ -31,19 +31,19 @@ pub fn solve(tables: Tables, plan: Layout, lines: Lines, max_sweeps: Size) -> Ou
   claim identical(result, job.outcome(max_sweeps))
 
   var states = cold_start(tables, plan, proof_only(job))
-  room_heat = tables.room_heats[plan.cables[0]]
+  room_heat = tables.room[tables.groups[0].kinds[0][plan.cables[0]]].base
   ending = settle(tables.stages, room_heat, F64(lines), max_sweeps, edit states, proof_only(job))
   proof unfold job.outcome(max_sweeps)
   var outcome = Outcome { ..Outcome.blank(states.size), ending }
   if ending is not :settled { return outcome }
 
   spec last = job.last_sweep(max_sweeps) else 0
-  outcome.photons = tables.room_photons
+  outcome.photons = tables.groups[0].room_photons
   for at, state in states {
     invariant identical(outcome.photons, job.photons(last, at))
     invariant identical(outcome.strain, job.strain(last, at))
 
-    own = attenuator.thermal_photons(tables.photon_kelvin, state.kelvin)
+    own = attenuator.thermal_photons(tables.groups[0].photon_kelvin, state.kelvin)
     passed = attenuator.share_passed(plan.attenuators[at])
     outcome.kelvin[at] = state.kelvin
     outcome.photons = attenuator.photons_after(outcome.photons, own, passed)
@@ -89,13 +89,17 @@ fn cold_start(tables: Tables, plan: Layout, job: ProofOnly<Job>) -> List<PlateSt
   proved require job.cables == plan.cables and job.attenuators == plan.attenuators
   claim are_before(result, job, 0)
 
-  var states = List<PlateState>(), signal = tables.signal
+  var states = List<PlateState>(), signal = tables.groups[0].signal
   for at, stage in tables.stages {
     invariant states.size == at and identical(signal, job.signal_into(at))
 
     is_last = at + 1 == tables.stages.size
-    first_above = plan.cables[at] * stage.cells.size
-    first_below = if is_last { 0 } else { plan.cables[at + 1] * stage.cells.size }
+    first_above = tables.groups[0].kinds[at][plan.cables[at]] * stage.cells.size
+    first_below = if is_last {
+      0
+    } else {
+      tables.groups[0].kinds[at + 1][plan.cables[at + 1]] * stage.cells.size
+    }
 
     // The last plate also takes the signal that's delivered.
     passed = if is_last { 0.0 } else { attenuator.share_passed(plan.attenuators[at]) }

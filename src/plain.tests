@@ -84,7 +84,7 @@ test "no sweep takes a plate past its family's upper bound" (seed: u32, path: u3
     for count in 1..6 {
       job: ProofOnly<Job> = proof_only(Job.of(tables, plan, fridge.groups[0].lines))
       var states = cold_start(tables, plan, job)
-      room_heat = tables.room_heats[plan.cables[0]]
+      room_heat = tables.room[tables.groups[0].kinds[0][plan.cables[0]]].base
       ending =
         settle(tables.stages, room_heat, F64(fridge.groups[0].lines), count, edit states, job)
       for at, state in states { expect state.kelvin <= plates[at].kelvin.high }

@@ -52,7 +52,7 @@ pub fn Screen.bounds(self, family: LayoutSet) -> Bounds {
     is_sure_to_end: @do_all_end or @is_sure_to_end(family, plates),
     plates,
     first: 0,
-    photons: Range { low: @tables.room_photons, high: @tables.room_photons },
+    photons: Range { low: @tables.groups[0].room_photons, high: @tables.groups[0].room_photons },
   }
 }
 
@@ -64,7 +64,8 @@ pub fn Screen.prepare(self, family: LayoutSet, wider: Bounds, choice: Cut, edit 
   closer.plates[..closer.first].copy_from(wider.plates[..closer.first])
   var from = wider.first, photons = wider.photons
   if from > closer.first {
-    (from, photons) = (0, Range { low: @tables.room_photons, high: @tables.room_photons })
+    (from, photons) =
+      (0, Range { low: @tables.groups[0].room_photons, high: @tables.groups[0].room_photons })
   }
 
   for at in from..closer.first {
@@ -148,7 +149,7 @@ const noise_underflow = 1e-300
 
 inline fn Screen.attenuated(self, photons: F64, decibels: Int, kelvin: F64) -> F64 {
   if decibels == 0 { return photons }
-  own = attenuator.thermal_photons(@tables.photon_kelvin, kelvin)
+  own = attenuator.thermal_photons(@tables.groups[0].photon_kelvin, kelvin)
   attenuator.photons_after(photons, own, attenuator.share_passed(decibels))
 }
 

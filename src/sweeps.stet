@@ -90,20 +90,24 @@ pub spec fn Job.of(tables: Tables, plan: Layout, lines: Lines) -> Job {
 
 pub spec fn Job.size(self) -> Int { @tables.stages.size }
 
+pub spec fn Job.kind(self, span: Int) -> Size {
+  @tables.groups[0].kinds[span].get(@cables.get(span) else 0) else 0
+}
+
 pub spec fn Job.wiring(self, at: Int) -> Wiring {
   require 0 <= at < @size()
 
   stage = @tables.stages[at]
-  cable_below = if at + 1 < @size() { @cables.get(at + 1) else 0 } else { 0 }
+  cable_below = if at + 1 < @size() { @kind(at + 1) } else { 0 }
   Wiring {
     stage,
-    first_above: (@cables.get(at) else 0) * stage.cells.size,
+    first_above: @kind(at) * stage.cells.size,
     first_below: cable_below * stage.cells.size,
     lines: F64(@lines),
   }
 }
 
-pub spec fn Job.room_heat(self) -> F64 { @tables.room_heats.get(@cables.first() else 0) else 0.0 }
+pub spec fn Job.room_heat(self) -> F64 { @tables.room.get(@kind(0))?.base else 0.0 }
 
 pub spec fn Job.passed(self, at: Int) -> F64 {
   attenuator.share_passed(@attenuators.get(at) else 0)
@@ -115,7 +119,7 @@ pub spec fn Job.passed_down(self, at: Int) -> F64 {
 }
 
 pub spec fn Job.signal_into(self, at: Int) -> F64 {
-  if at <= 0 { @tables.signal } else { @signal_into(at - 1) * @passed_down(at - 1) }
+  if at <= 0 { @tables.groups[0].signal } else { @signal_into(at - 1) * @passed_down(at - 1) }
 }
 
 pub spec fn Job.signal_heat(self, at: Int) -> F64 { @signal_into(at) * (1.0 - @passed_down(at)) }
@@ -226,9 +230,9 @@ pub spec fn Job.ending(self, max_sweeps: Int) -> Ending {
 pub spec fn Job.photons(self, sweep: Int, count: Int) -> F64 {
   require sweep >= 0, 0 <= count <= @size()
 
-  if count == 0 { return @tables.room_photons }
+  if count == 0 { return @tables.groups[0].room_photons }
   at = count - 1
-  own = attenuator.thermal_photons(@tables.photon_kelvin, @position(sweep, at).kelvin)
+  own = attenuator.thermal_photons(@tables.groups[0].photon_kelvin, @position(sweep, at).kelvin)
   attenuator.photons_after(@photons(sweep, at), own, @passed(at))
 }
 

@@ -12,7 +12,7 @@
 import math
 import ./attenuator
 import ./curve { Curve }
-import ./fridge { Cable, Choices, Fridge, Plate }
+import ./fridge { Cable, Fridge, Group, Plate }
 
 // A cell begins at `kelvin`, where the plate has `cooling` watts and gains `slope` for each kelvin.
 pub data Cell { kelvin: F64, width: F64, cooling: F64, slope: F64 }
@@ -23,7 +23,7 @@ pub data Piece { base: F64, linear: F64, square: F64 }
 pub data Stage {
   // The last cell has no width, and marks the end of the curve.
   cells: List<Cell>,
-  // These have a piece for each cell, for one choice of cable after another.
+  // These have a piece for each cell, for one kind of cable after another.
   above: List<Piece>,
   below: List<Piece>,
   load: F64,
@@ -95,35 +95,72 @@ pub inline fn Stage.find_cell(self, cooling: F64, is_reached: fn(Size) -> Bool) 
   low
 }
 
-pub data Tables {
-  stages: List<Stage>,
-  // H at room temperature, for each choice of the top cable.
-  room_heats: List<F64>,
+pub data GroupTable {
+  // For each span, the kind of each of the group's choices of cable.
+  kinds: List<List<Size>>,
   room_photons: F64,
   photon_kelvin: F64,
   signal: F64,
 }
 
+pub data Tables {
+  stages: List<Stage>,
+  // A piece that begins at room temperature, for each kind of top cable.
+  room: List<Piece>,
+  groups: List<GroupTable>,
+}
+
 pub fn Tables.new(fridge: Fridge) -> Tables {
-  (top, choices) = (fridge.plates[0], fridge.groups[0].choices)
-  photon_kelvin = attenuator.photon_kelvin(fridge.groups[0].frequency)
+  spans = List.filled_by(fridge.plates.size, at => Span(fridge.groups, at))
   Tables {
-    stages: List.filled_by(fridge.plates.size, at => stage(fridge.plates, choices, at)),
-    room_heats: choices[0].cables.map(cable => pieces(cable, top.length, [fridge.room])[0].base),
-    room_photons: attenuator.thermal_photons(photon_kelvin, fridge.room),
-    photon_kelvin,
-    signal: fridge.groups[0].signal,
+    stages: List.filled_by(fridge.plates.size, at => stage(fridge.plates, spans, at)),
+    room: spans[0].cables.flat_map(cable => pieces(cable, fridge.plates[0].length, [fridge.room])),
+    groups: List.filled_by(fridge.groups.size, group => {
+      photon_kelvin = attenuator.photon_kelvin(fridge.groups[group].frequency)
+      GroupTable {
+        kinds: spans.map(span => copy span.kinds[group]),
+        room_photons: attenuator.thermal_photons(photon_kelvin, fridge.room),
+        photon_kelvin,
+        signal: fridge.groups[group].signal,
+      }
+    }),
   }
 }
 
-fn stage(plates: [Plate], choices: [Choices], at: Size) -> Stage {
+// Cables that conduct alike are of one *kind*, whatever their names and whichever groups list them.
+// This has a cable of each kind in a span, and for each group, the kind of each of its choices.
+data Span { cables: List<read Cable>, kinds: List<List<Size>> }
+
+fn Span.new(groups: [Group], at: Size) -> Span {
+  var span = Span { cables: [], kinds: [] }, known = Map<List<u64>, Size>()
+  for group in groups {
+    var kinds = List<Size>()
+    for cable in group.choices[at].cables {
+      kind = known.get_or_insert(measurements(cable), span.cables.size)
+      if kind == span.cables.size { span.cables.push(cable) }
+      kinds.push(kind)
+    }
+
+    span.kinds.push(kinds)
+  }
+
+  span
+}
+
+fn measurements(cable: Cable) -> List<u64> {
+  var all: List<u64> = [cable.area.bits()]
+  for point in cable.conductivity.points { all.extend([point.kelvin.bits(), point.value.bits()]) }
+  all
+}
+
+fn stage(plates: [Plate], spans: [Span], at: Size) -> Stage {
   plate = plates[at]
   cooling = plate.cooling
-  grid = bends(cooling, choices[at..].first_items(2))
+  grid = bends(cooling, spans[at..].first_items(2))
   below = if plates.get(at + 1) is some(next) {
-    choices[at + 1].cables.flat_map(cable => pieces(cable, next.length, grid))
+    spans[at + 1].cables.flat_map(cable => pieces(cable, next.length, grid))
   } else {
-    // The last plate has one choice of cable below it, which carries nothing.
+    // The last plate has one kind of cable below it, which carries nothing.
     List.filled(grid.size, Piece { base: 0.0, linear: 0.0, square: 0.0 })
   }
 
@@ -131,7 +168,7 @@ fn stage(plates: [Plate], choices: [Choices], at: Size) -> Stage {
   Stage {
     index: CellIndex(all),
     cells: all,
-    above: choices[at].cables.flat_map(cable => pieces(cable, plate.length, grid)),
+    above: spans[at].cables.flat_map(cable => pieces(cable, plate.length, grid)),
     below,
     load: plate.load,
     small_cooling: plate.small_cooling(),
@@ -139,12 +176,11 @@ fn stage(plates: [Plate], choices: [Choices], at: Size) -> Stage {
   }
 }
 
-// Returns the temperatures on `cooling` where it, or a cable that comes down to one of `plates`,
-// has a point.
-fn bends(cooling: Curve, plates: [Choices]) -> List<F64> {
+// Returns the temperatures on `cooling` where it, or a cable in one of `spans`, has a point.
+fn bends(cooling: Curve, spans: [Span]) -> List<F64> {
   var grid = cooling.points.map(point => point.kelvin)
-  for plate in plates {
-    for cable in plate.cables {
+  for span in spans {
+    for cable in span.cables {
       grid.append(cable.conductivity.points.map(point => point.kelvin))
     }
   }

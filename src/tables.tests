@@ -18,3 +18,20 @@ test "a cell ends at the next one, or a bit short of it" {
     }
   }
 }
+
+test "cables that conduct alike are of one kind, in whichever groups" {
+  var fridge = samples.simple(), other = copy fridge.groups[0]
+  wire = copy other.choices[0].cables[0]
+  other.choices[0].cables = [
+    Cable { ..wire, area: 2.0 * wire.area },
+    Cable { ..wire, name: "twin" },
+    Cable { ..wire, conductivity: samples.example().groups[0].choices[0].cables[0].conductivity },
+  ]
+
+  fridge.groups.push(other)
+  tables = Tables(fridge)
+  expect tables.groups.map(group => "{group.kinds}").join(" ") == "[[0], [0]] [[1, 0, 2], [0]]"
+
+  // Only the second group has a cable that bends here.
+  expect tables.stages[0].cells.any(cell => cell.kelvin == 50.0)
+}
