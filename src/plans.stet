@@ -10,6 +10,8 @@ pub fn Plan.blank(fridge: Fridge) -> Plan {
   Plan { layouts: List.filled(fridge.groups.size, Layout.blank(fridge.plates.size)) }
 }
 
+pub spec fn Plan.cables(self) -> [List<Size>] { @layouts.map(layout => layout.cables) }
+
 // A plan that gives each group exactly its own total, from its own choices.
 pub spec fn is_buildable(plan: Plan, fridge: Fridge) -> Bool {
   plan.layouts.size == fridge.groups.size

@@ -1,0 +1,165 @@
+// The cables that a plan has in one span, as both solvers add them up.
+//
+// A bundle counts the lines of each kind, in the order of the kinds and not of the groups. So plans
+// that differ only in which group has which cable get the very same figures, and tie.
+import ./fridge { Lines }
+import ./plans { Plan }
+import ./tables { Piece, Tables }
+
+// Given each group's lines, these return how many copies of a bundle a span has, and how many of a
+// group's lines are in each. A lone group has a copy for each line, so there's nothing to add up.
+pub inline fn copies(lines: [Lines]) -> Lines {
+  if lines.size == 1 { lines[0] } else { 1 }
+}
+
+pub inline fn per_copy(lines: [Lines], group: Size) -> Lines {
+  require group < lines.size
+
+  if lines.size == 1 { 1 } else { lines[group] }
+}
+
+type Count = Int where it >= 1
+
+pub data Strand { kind: Size = 0, count: Count = 1 }
+
+// The first strand is apart from the rest, so that a bundle of one kind needs no memory.
+pub type Bundle { first: Strand = Strand {}, rest: List<Strand> = [] }
+
+pub spec fn Bundle.strands(self) -> [Strand] { [@first] + @rest }
+
+// This is what's below the last plate, where the tables' only kind carries nothing.
+pub inline fn Bundle.blank() -> Bundle { Bundle {} }
+
+pub inline fn Bundle.new(tables: Tables, plan: Plan, lines: [Lines], span: Size) -> Bundle {
+  require tables.groups.size > 0
+  claim result.strands() == in_span(tables, plan.cables(), lines, span)
+
+  if span == tables.stages.size { return Bundle.blank() }
+  var bundle = Bundle { first: strand(tables, plan, lines, span, 0) }
+  for group in 1..tables.groups.size {
+    invariant bundle.strands() == gathered(tables, plan.cables(), lines, span, group)
+
+    bundle.add(strand(tables, plan, lines, span, group))
+  }
+
+  bundle
+}
+
+inline fn strand(tables: Tables, plan: Plan, lines: [Lines], span: Size, group: Size) -> Strand {
+  claim result == strand_of(tables, plan.cables(), lines, span, group)
+
+  kind = tables.groups[group].kinds[span][plan.layouts[group].cables[span]]
+  Strand { kind, count: per_copy(lines, group) }
+}
+
+fn Bundle.add(edit self, new: Strand) {
+  claim @strands() == with_strand((old self).strands(), new)
+
+  if new.kind == @first.kind {
+    @first.count += new.count
+  } else if new.kind < @first.kind {
+    @rest.insert(0, replace(edit @first, new))
+  } else {
+    at = @rest.find_where(other => other.kind >= new.kind) else @rest.size
+    if @rest.get(at)?.kind == new.kind {
+      @rest[at].count += new.count
+    } else {
+      @rest.insert(at, new)
+    }
+  }
+}
+
+// Returns the whole bundle's H in a cell, from a list that has `cell_count` pieces for each kind.
+pub inline fn Bundle.piece(self, pieces: [Piece], cell_count: Size, cell: Size) -> Piece {
+  claim identical(result, total(@strands(), pieces, cell_count, cell, @strands().size))
+
+  var sum = times(@first.count, pieces[@first.kind * cell_count + cell])
+  for at, next in @rest {
+    invariant identical(sum, total(@strands(), pieces, cell_count, cell, at + 1))
+
+    sum = plus(sum, times(next.count, pieces[next.kind * cell_count + cell]))
+  }
+
+  sum
+}
+
+inline fn times(count: Count, piece: Piece) -> Piece {
+  n = F64(count)
+  Piece { base: n * piece.base, linear: n * piece.linear, square: n * piece.square }
+}
+
+inline fn plus(a: Piece, b: Piece) -> Piece {
+  Piece { base: a.base + b.base, linear: a.linear + b.linear, square: a.square + b.square }
+}
+
+// The rest of this file says the same for claims. `cables` has each group's choice for each span.
+
+pub spec fn in_span(tables: Tables, cables: [List<Size>], lines: [Lines], span: Int) -> [Strand] {
+  opaque
+
+  if span == tables.stages.size { return [Strand {}] }
+  gathered(tables, cables, lines, span, tables.groups.size)
+}
+
+// The strands of the first `count` groups.
+spec fn gathered(
+  tables: Tables,
+  cables: [List<Size>],
+  lines: [Lines],
+  span: Int,
+  count: Int,
+) -> [Strand] {
+  if count <= 0 { return [] }
+  last = strand_of(tables, cables, lines, span, count - 1)
+  with_strand(gathered(tables, cables, lines, span, count - 1), last)
+}
+
+spec fn strand_of(
+  tables: Tables,
+  cables: [List<Size>],
+  lines: [Lines],
+  span: Int,
+  group: Int,
+) -> Strand {
+  chosen = cables.get(group) else return Strand {}
+  kinds = tables.groups.get(group)?.kinds.get(span) else return Strand {}
+  Strand { kind: kinds.get(chosen.get(span) else 0) else 0, count: count_of(lines, group) }
+}
+
+pub spec fn count_of(lines: [Lines], group: Int) -> Lines {
+  if lines.size == 1 { 1 } else { lines.get(group) else 1 }
+}
+
+spec fn with_strand(strands: [Strand], new: Strand) -> [Strand] {
+  at = strands.find_where(other => other.kind >= new.kind) else strands.size
+  if at < strands.size and strands[at].kind == new.kind {
+    strands.with_item_at(at, Strand {
+      ..new,
+      count: Count.of(strands[at].count + new.count) else 1,
+    })
+  } else {
+    strands[..at] + [new] + strands[at..]
+  }
+}
+
+const no_piece = Piece { base: 0.0, linear: 0.0, square: 0.0 }
+
+// The H of the first `count` strands.
+pub spec fn total(
+  strands: [Strand],
+  pieces: [Piece],
+  cell_count: Int,
+  cell: Int,
+  count: Int,
+) -> Piece {
+  decreases count
+
+  if not (0 < count <= strands.size) { return no_piece }
+  last = strands[count - 1]
+  piece = times(last.count, pieces.get(last.kind * cell_count + cell) else no_piece)
+  if count == 1 {
+    piece
+  } else {
+    plus(total(strands, pieces, cell_count, cell, count - 1), piece)
+  }
+}
