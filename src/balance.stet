@@ -1,6 +1,6 @@
 // The arithmetic of balancing one plate. Both solvers use these very operations in the same order,
 // so that they agree to the last bit, even on a plan that's right at a limit.
-import ./tables { Piece }
+import ./tables { Piece, Tables }
 
 // A plate has settled when its heat and its cooling agree to within this share of the cooling.
 pub const tolerance = 1e-9
@@ -14,14 +14,19 @@ pub type Ending = settled | above_curve(plate: Size) | below_curve(plate: Size) 
 pub data Outcome {
   ending: Ending,
   kelvin: List<F64>,
-  // The noise that reaches the device.
-  photons: F64,
+  // The noise that reaches the device, on each group.
+  photons: List<F64>,
   // The largest share that any plate uses of the cooling that it would have at its limit.
   strain: F64,
 }
 
-pub fn Outcome.blank(plate_count: Size) -> Outcome {
-  Outcome { ending: :unsettled, kelvin: List.filled(plate_count, 0.0), photons: 0.0, strain: 0.0 }
+pub fn Outcome.blank(tables: Tables) -> Outcome {
+  Outcome {
+    ending: :unsettled,
+    kelvin: List.filled(tables.stages.size, 0.0),
+    photons: List.filled(tables.groups.size, 0.0),
+    strain: 0.0,
+  }
 }
 
 pub inline fn demand(load: F64, lines: F64, signal_heat: F64, above: F64, below: F64) -> F64 {

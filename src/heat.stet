@@ -2,7 +2,7 @@
 // supplied, and shares none of the solvers' tables.
 import ./attenuator
 import ./fridge { Fridge }
-import ./layouts { Layout }
+import ./plans { Plan }
 
 pub table Source | label: Str {
   fixed_load     | "fixed load"
@@ -12,29 +12,37 @@ pub table Source | label: Str {
   spent_signal   | "delivered signal"
 }
 
-// The watts are negative if the source takes heat away, as the cables below usually do.
-pub data Flow { source: Source, watts: F64 }
+// The watts are negative if the source takes heat away, as the cables below usually do. The fixed
+// load has no group.
+pub data Flow { group: Size?, source: Source, watts: F64 }
 
-// Returns the flows into plate `at`, for all the lines together, with the largest first.
-pub fn flows(fridge: Fridge, plan: Layout, kelvin: [F64], at: Size) -> List<Flow> {
-  lines = F64(fridge.groups[0].lines)
-  var arriving = lines * fridge.groups[0].signal
-  for decibels in plan.attenuators[..at] { arriving *= attenuator.share_passed(decibels) }
-  passed = attenuator.share_passed(plan.attenuators[at])
+// Returns the flows into plate `at`, with the largest first. Ties go to the fixed load, and then by
+// the groups' order.
+pub fn flows(fridge: Fridge, plan: Plan, kelvin: [F64], at: Size) -> List<Flow> {
+  var all: List<Flow> = [Flow { group: none, source: :fixed_load, watts: fridge.plates[at].load }]
+  for group in 0..fridge.groups.size { all.extend(group_flows(fridge, plan, group, kelvin, at)) }
+  all.sorted_by(flow => -flow.watts)
+}
+
+// These are for all of a group's lines together.
+fn group_flows(fridge: Fridge, plan: Plan, group: Size, kelvin: [F64], at: Size) -> [Flow; 3] {
+  (lines, attenuators) = (F64(fridge.groups[group].lines), plan.layouts[group].attenuators[..])
+  var arriving = lines * fridge.groups[group].signal
+  for decibels in attenuators[..at] { arriving *= attenuator.share_passed(decibels) }
+  passed = attenuator.share_passed(attenuators[at])
   last_flow = if at + 1 < fridge.plates.size {
-    Flow { source: :cables_below, watts: -lines * conducted(fridge, plan, kelvin, at + 1) }
+    carried_on = lines * conducted(fridge, plan, group, kelvin, at + 1)
+    Flow { group, source: :cables_below, watts: -carried_on }
   } else {
-    Flow { source: :spent_signal, watts: arriving * passed }
+    Flow { group, source: :spent_signal, watts: arriving * passed }
   }
 
-  all = [
-    Flow { source: :fixed_load, watts: fridge.plates[at].load },
-    Flow { source: :cables_above, watts: lines * conducted(fridge, plan, kelvin, at) },
-    Flow { source: :attenuators, watts: arriving * (1.0 - passed) },
+  brought = lines * conducted(fridge, plan, group, kelvin, at)
+  [
+    Flow { group, source: :cables_above, watts: brought },
+    Flow { group, source: :attenuators, watts: arriving * (1.0 - passed) },
     last_flow,
   ]
-
-  all.sorted_by(flow => -flow.watts)
 }
 
 // Returns whether each plate's heat matches its cooling to within `share`, give or take a share
@@ -42,7 +50,7 @@ pub fn flows(fridge: Fridge, plan: Layout, kelvin: [F64], at: Size) -> List<Flow
 // are, so that only a fault can fail them.
 pub fn is_balanced(
   fridge: Fridge,
-  plan: Layout,
+  plan: Plan,
   kelvin: [F64],
   share: F64 = 1e-6,
   nudge: F64 = 1e-13,
@@ -66,17 +74,17 @@ fn nudged(fridge: Fridge, kelvin: [F64], share: F64) -> List<F64> {
 }
 
 // Returns the heat that plate `at` would have beyond its cooling, if it alone were at `own`.
-fn excess(fridge: Fridge, plan: Layout, others: [F64], at: Size, own: F64) -> F64 {
+fn excess(fridge: Fridge, plan: Plan, others: [F64], at: Size, own: F64) -> F64 {
   kelvin = List.filled_by(others.size, plate => if plate == at { own } else { others[plate] })
   var watts = -fridge.plates[at].cooling.value_at(own)
   for flow in flows(fridge, plan, kelvin, at) { watts += flow.watts }
   watts
 }
 
-// Returns the heat that one cable carries down to plate `at`.
-fn conducted(fridge: Fridge, plan: Layout, kelvin: [F64], at: Size) -> F64 {
+// Returns the heat that one of a group's cables carries down to plate `at`.
+fn conducted(fridge: Fridge, plan: Plan, group: Size, kelvin: [F64], at: Size) -> F64 {
   plate = fridge.plates[at]
-  cable = fridge.groups[0].choices[at].cables[plan.cables[at]]
+  cable = fridge.groups[group].choices[at].cables[plan.layouts[group].cables[at]]
   top = if at == 0 { fridge.room } else { kelvin[at - 1] }
   cable.area / plate.length * cable.conductivity.integral(kelvin[at], top)
 }

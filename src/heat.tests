@@ -4,11 +4,12 @@ import ./lanes { Batch }
 import ./samples
 import ./study { Method, Study }
 import ./units
+import ./layouts { Layout }
 
 fn described(kelvin: [F64], at: Size) -> Text {
   fridge = samples.simple([("cooling 20K", "load 2W\ncooling 20K")])
   plan = Layout { cables: [0, 0], attenuators: [10, 10] }
-  all = flows(fridge, plan, kelvin, at)
+  all = flows(fridge, Plan { layouts: [plan] }, kelvin, at)
   all.map(flow => "{flow.source.label} {units.show(flow.watts, "W")}").join(", ")
 }
 
@@ -25,17 +26,26 @@ test "heat flows up from a plate that's warmer than the one above" {
   expect described([20.0, 30.0], 1).ends_with("cables from above -100.0 mW")
 }
 
+test "each group has its own flows, and ties go to the fixed load and then by group" {
+  var fridge = samples.simple([("100mW", "0.5W"), ("cooling 2K", "load 5W\ncooling 2K")])
+  fridge.groups.grow_to(3, fridge.groups[0])
+  fridge.groups[2].lines = 20
+  all = flows(fridge, Plan.blank(fridge), [50.0, 10.0], 1)
+  expect all[..5].map(flow => "{flow.group else -1} {units.show(flow.watts, "W")}").join(", ")
+    == "2 10.00 W, -1 5.000 W, 0 5.000 W, 1 5.000 W, 2 800.0 mW"
+}
+
 test "the simple fridge balances where it does by hand, and nowhere near" {
   (fridge, plan) = (samples.simple(), Layout { cables: [0, 0], attenuators: [10, 10] })
   var kelvin: List<F64> = [6520.0 / 131.0, 950.0 / 131.0]
-  expect is_balanced(fridge, plan, kelvin)
+  expect is_balanced(fridge, Plan { layouts: [plan] }, kelvin)
   kelvin[each(0, 1)] *= each(0.99999, 1.00001)
-  expect not is_balanced(fridge, plan, kelvin)
+  expect not is_balanced(fridge, Plan { layouts: [plan] }, kelvin)
 }
 
 // This is the billionth that's promised.
 fn check_balance(fridge: Fridge, plan: Layout, outcome: Outcome) {
-  expect is_balanced(fridge, plan, outcome.kelvin, share: 1e-9, nudge: 1e-15)
+  expect is_balanced(fridge, Plan { layouts: [plan] }, outcome.kelvin, share: 1e-9, nudge: 1e-15)
 }
 
 // Returns how many plans were accepted.
@@ -163,7 +173,7 @@ test "however many points the curves have, and however thick the cables are" {
     // The plain solver would go through all the cells in every sweep.
     study = Study(fridge)
     plan = study.plans.get(0)
-    var batch = Batch(study.tables), outcome = Outcome.blank(plan.cables.size)
+    var batch = Batch(study.tables), outcome = Outcome.blank(study.tables)
     batch.push(plan.cables, plan.attenuators, study.fridge.groups[0].lines)
     batch.settle(20_000)
     batch.unload(0, edit outcome)

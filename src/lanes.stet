@@ -203,7 +203,7 @@ pub spec fn Batch.outcome(self, k: Lane) -> Outcome {
   Outcome {
     ending,
     kelvin: range_list(0, @plates.size).map(at => if is_settled { @kelvin_at(at, k) } else { 0.0 }),
-    photons: if is_settled { @photons[k] } else { 0.0 },
+    photons: [if is_settled { @photons[k] } else { 0.0 }],
     strain: if is_settled { @strain[k] } else { 0.0 },
   }
 }
@@ -218,7 +218,7 @@ pub fn Batch.unload(self, k: Lane, edit outcome: Outcome) {
     outcome.kelvin[at] = if is_settled { plate.kelvin[k] } else { 0.0 }
   }
 
-  outcome.photons = if is_settled { @photons[k] } else { 0.0 }
+  outcome.photons[0] = if is_settled { @photons[k] } else { 0.0 }
   outcome.strain = if is_settled { @strain[k] } else { 0.0 }
 }
 

@@ -8,7 +8,7 @@ data Trial { plan: Layout, lines: Lines }
 // Checks that the two solvers agree to the last bit, and returns the endings.
 fn compare(fridge: Fridge, trials: [Trial], max_sweeps: Size = 1000) -> List<Ending> {
   tables = Tables(fridge)
-  var outcomes = List.filled(trials.size, Outcome.blank(fridge.plates.size))
+  var outcomes = List.filled(trials.size, Outcome.blank(tables))
   var batch = Batch(Frozen.of(tables))
   for first in 0..trials.size by width {
     batch.clear()

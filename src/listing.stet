@@ -22,7 +22,7 @@ fn write_plainly(study: Study, add: fn([u8]) fails io.Error) -> Bool {
     if verdict is not :accepted { return }
     is_any_acceptable = true
     line.clear()
-    line.add("{outcome.photons},{outcome.strain}")
+    line.add("{outcome.photons[0]},{outcome.strain}")
     for at, plate in study.fridge.groups[0].choices {
       line.add(",{plate.cables[plan.cables[at]].name},{plan.attenuators[at]},{outcome.kelvin[at]}")
     }

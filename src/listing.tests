@@ -1,4 +1,5 @@
 import system { FakeStdout }
+import ./plans { Plan }
 import ./fridge { Cable, Fridge }
 import ./heat
 import ./model
@@ -73,9 +74,9 @@ fn check_lines(fridge: Fridge) {
     }
 
     expect plan.attenuators.sum(decibels => Int(decibels)) == fridge.groups[0].attenuation
-    expect heat.is_balanced(fridge, plan, kelvin)
+    expect heat.is_balanced(fridge, Plan { layouts: [plan] }, kelvin)
     photons = fields[0].to_float() else panic("{line}")
-    expect model.is_close(photons, model.noise(fridge, plan, kelvin))
+    expect model.is_close(photons, model.noise(fridge, Plan { layouts: [plan] }, kelvin)[0])
     expect photons <= (fridge.groups[0].noise_limit else photons)
   }
 }

@@ -1,5 +1,6 @@
 // These tests run the real main on a simulated machine.
 import server/scenarios { CommandResult, run_command, start_command, write_file }
+import ./plans { Plan }
 import ./model
 import ./layouts { Layout }
 import ./samples
@@ -70,18 +71,22 @@ fn read_plan(fridge: Fridge, rank: Int, paragraph: Str) -> Layout {
   }
 
   expect plan.attenuators.sum(decibels => Int(decibels)) == fridge.groups[0].attenuation
-  answer = model.answer(fridge, plan)
+  answer = model.answer(fridge, Plan { layouts: [plan] })
   expect answer.kind == :accepted
-  expect lines[0].starts_with("Plan {rank}: {units.scientific(answer.photons)} photons")
+  expect lines[0].starts_with("Plan {rank}: {units.scientific(answer.photons[0])} photons")
   for at, row in rows {
     expect "{row[3]} {row[4]}" == units.show(answer.kelvin[at], "K")
   }
 
   more = lines[lines.size - 1].trim().cut(' ').0.to_int() else panic("{paragraph}")
-  expect model.answer(samples.with_lines(fridge, 0, fridge.groups[0].lines + more), plan).kind
-    == :accepted
-  expect model.answer(samples.with_lines(fridge, 0, fridge.groups[0].lines + more + 1), plan).kind
-    != :accepted
+  expect model.answer(samples.with_lines(fridge, 0, fridge.groups[0].lines + more), Plan {
+    layouts: [plan],
+  }).kind == :accepted
+
+  expect model.answer(samples.with_lines(fridge, 0, fridge.groups[0].lines + more + 1), Plan {
+    layouts: [plan],
+  }).kind != :accepted
+
   plan
 }
 

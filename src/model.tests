@@ -1,13 +1,20 @@
 // A slow model of the physics, which uses none of the program's arithmetic. It starts warm where
 // the solvers start cold, and bisects where they use a closed form.
 import ./curve { Point }
-import ./fridge { Fridge }
+import ./fridge { Fridge, Group }
 import ./layouts { Layout }
+import ./plans { Plan }
 
 pub type Kind = accepted | off_curve | over_limit | too_noisy
 
 // A plan is a close call if it's so near a limit that either verdict is fair.
-pub data Answer { kind: Kind, kelvin: List<F64>, photons: F64, strain: F64, is_close_call: Bool }
+pub data Answer {
+  kind: Kind,
+  kelvin: List<F64>,
+  photons: List<F64>,
+  strain: F64,
+  is_close_call: Bool,
+}
 
 fn on_line(a: Point, b: Point, kelvin: F64) -> F64 {
   a.value + (b.value - a.value) * (kelvin - a.kelvin) / (b.kelvin - a.kelvin)
@@ -32,30 +39,35 @@ fn area(points: [Point], from: F64, to: F64) -> F64 {
 
 fn ratio(decibels: Int) -> F64 { F64(10).pow(F64(decibels) / 10.0) }
 
-fn conducted(fridge: Fridge, plan: Layout, span: Int, top: F64, bottom: F64) -> F64 {
-  cable = fridge.groups[0].choices[span].cables[plan.cables[span]]
+fn conducted(fridge: Fridge, plan: Plan, group: Int, span: Int, top: F64, bottom: F64) -> F64 {
+  cable = fridge.groups[group].choices[span].cables[plan.layouts[group].cables[span]]
   area(cable.conductivity.points, bottom, top) * cable.area / fridge.plates[span].length
 }
 
-fn signal_into(fridge: Fridge, plan: Layout, at: Int) -> F64 {
-  fridge.groups[0].signal / ratio(plan.attenuators[..at].sum(decibels => Int(decibels)))
+fn signal_into(group: Group, layout: Layout, at: Int) -> F64 {
+  group.signal / ratio(layout.attenuators[..at].sum(decibels => Int(decibels)))
 }
 
 // Returns how much the heat exceeds the cooling, if plate `at` were at `trial`.
-fn excess(fridge: Fridge, plan: Layout, kelvin: [F64], at: Int, trial: F64) -> F64 {
+fn excess(fridge: Fridge, plan: Plan, kelvin: [F64], at: Int, trial: F64) -> F64 {
   top = if at == 0 { fridge.room } else { kelvin[at - 1] }
-  var watts = conducted(fridge, plan, at, top, trial) + signal_into(fridge, plan, at)
-  if at + 1 < kelvin.size {
-    watts -= conducted(fridge, plan, at + 1, trial, kelvin[at + 1])
-    watts -= signal_into(fridge, plan, at + 1)
+  var heat = fridge.plates[at].load
+  for index, group in fridge.groups {
+    layout = plan.layouts[index]
+    var watts = conducted(fridge, plan, index, at, top, trial) + signal_into(group, layout, at)
+    if at + 1 < kelvin.size {
+      watts -= conducted(fridge, plan, index, at + 1, trial, kelvin[at + 1])
+      watts -= signal_into(group, layout, at + 1)
+    }
+
+    heat += F64(group.lines) * watts
   }
 
-  plate = fridge.plates[at]
-  plate.load + F64(fridge.groups[0].lines) * watts - value(plate.cooling.points, trial)
+  heat - value(fridge.plates[at].cooling.points, trial)
 }
 
 // A plate that can't balance on its curve is left at the nearer end.
-fn temperatures(fridge: Fridge, plan: Layout) -> List<F64> {
+fn temperatures(fridge: Fridge, plan: Plan) -> List<F64> {
   var kelvin =
     fridge.plates.map(plate => plate.cooling.points[plate.cooling.points.size - 1].kelvin)
   loop {
@@ -82,19 +94,25 @@ fn bose_einstein(frequency: F64, kelvin: F64) -> F64 {
 pub fn is_close(a: F64, b: F64, share: F64 = 1e-6) -> Bool { (a - b).abs() <= share * b.abs() }
 
 // Each source of noise is cut by all the attenuators below it.
-pub fn noise(fridge: Fridge, plan: Layout, kelvin: [F64]) -> F64 {
-  var below = Int(fridge.groups[0].attenuation)
-  var photons = bose_einstein(fridge.groups[0].frequency, fridge.room) / ratio(below)
-  for at, decibels in plan.attenuators {
+pub fn group_noise(room: F64, group: Group, layout: Layout, kelvin: [F64]) -> F64 {
+  var below = Int(group.attenuation)
+  var photons = bose_einstein(group.frequency, room) / ratio(below)
+  for at, decibels in layout.attenuators {
     below -= decibels
     emitted = 1.0 - 1.0 / ratio(decibels)
-    photons += emitted * bose_einstein(fridge.groups[0].frequency, kelvin[at]) / ratio(below)
+    photons += emitted * bose_einstein(group.frequency, kelvin[at]) / ratio(below)
   }
 
   photons
 }
 
-pub fn answer(fridge: Fridge, plan: Layout) -> Answer {
+pub fn noise(fridge: Fridge, plan: Plan, kelvin: [F64]) -> List<F64> {
+  List.filled_by(fridge.groups.size, at => {
+    group_noise(fridge.room, fridge.groups[at], plan.layouts[at], kelvin)
+  })
+}
+
+pub fn answer(fridge: Fridge, plan: Plan) -> Answer {
   kelvin = temperatures(fridge, plan)
   photons = noise(fridge, plan, kelvin)
   var is_off_curve = false, is_over_limit = false, is_close_call = false, strain = 0.0
@@ -110,15 +128,18 @@ pub fn answer(fridge: Fridge, plan: Layout) -> Answer {
     strain = max(strain, value(points, kelvin[at]) / value(points, plate.limit))
   }
 
-  if fridge.groups[0].noise_limit is some(limit) and is_close(photons, limit) {
-    is_close_call = true
+  var is_too_noisy = false
+  for at, group in fridge.groups {
+    limit = group.noise_limit else continue
+    if photons[at] > limit { is_too_noisy = true }
+    if is_close(photons[at], limit) { is_close_call = true }
   }
 
   kind: Kind = if is_off_curve {
     :off_curve
   } else if is_over_limit {
     :over_limit
-  } else if fridge.groups[0].noise_limit is some(most) and photons > most {
+  } else if is_too_noisy {
     :too_noisy
   } else {
     :accepted

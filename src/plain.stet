@@ -34,19 +34,19 @@ pub fn solve(tables: Tables, plan: Layout, lines: Lines, max_sweeps: Size) -> Ou
   room_heat = tables.room[tables.groups[0].kinds[0][plan.cables[0]]].base
   ending = settle(tables.stages, room_heat, F64(lines), max_sweeps, edit states, proof_only(job))
   proof unfold job.outcome(max_sweeps)
-  var outcome = Outcome { ..Outcome.blank(states.size), ending }
+  var outcome = Outcome { ..Outcome.blank(tables), ending }
   if ending is not :settled { return outcome }
 
   spec last = job.last_sweep(max_sweeps) else 0
-  outcome.photons = tables.groups[0].room_photons
+  outcome.photons[0] = tables.groups[0].room_photons
   for at, state in states {
-    invariant identical(outcome.photons, job.photons(last, at))
+    invariant identical(outcome.photons[0], job.photons(last, at))
     invariant identical(outcome.strain, job.strain(last, at))
 
     own = attenuator.thermal_photons(tables.groups[0].photon_kelvin, state.kelvin)
     passed = attenuator.share_passed(plan.attenuators[at])
     outcome.kelvin[at] = state.kelvin
-    outcome.photons = attenuator.photons_after(outcome.photons, own, passed)
+    outcome.photons[0] = attenuator.photons_after(outcome.photons[0], own, passed)
     outcome.strain = max(outcome.strain, state.cooling / tables.stages[at].cooling_at_limit)
   }
 

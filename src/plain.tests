@@ -1,3 +1,4 @@
+import ./plans { Plan }
 import ./bounds { Extremes }
 import ./fridge { Fridge }
 import ./heat
@@ -25,7 +26,7 @@ test "the simple fridge, by hand" {
   expect outcome.strain.is_near((lower - 2.0) / 10.0, 1e-8)
 
   // 1041.33 photons at 300 K, 172.34 at the upper plate and 24.687 at the lower.
-  expect outcome.photons.is_near(10.4133 + 0.09 * 172.34 + 0.9 * 24.687, 0.002)
+  expect outcome.photons[0].is_near(10.4133 + 0.09 * 172.34 + 0.9 * 24.687, 0.002)
 }
 
 test "a plan that would settle off a curve" {
@@ -60,7 +61,10 @@ test "heat and cooling balance in the example" {
     settled += 1
     for at, plate in fridge.plates {
       var watts = 0.0
-      for flow in heat.flows(fridge, plan, outcome.kelvin, at) { watts += flow.watts }
+      for flow in heat.flows(fridge, Plan { layouts: [plan] }, outcome.kelvin, at) {
+        watts += flow.watts
+      }
+
       cooling = plate.cooling.value_at(outcome.kelvin[at])
       expect watts.is_near(cooling, 1e-9 * max(cooling, plate.cooling.points[1].value))
     }
@@ -102,10 +106,10 @@ fn compare_with_model(fridge: Fridge, step: Int = 1) -> List<Kind> {
   for turn in 0..plans.count.ceil_div(step) {
     plan = plans.get(turn * step)
     outcome = solve(tables, plan, fridge.groups[0].lines, 1000)
-    expected = model.answer(fridge, plan)
+    expected = model.answer(fridge, Plan { layouts: [plan] })
     if outcome.ending is :settled {
       for at, kelvin in outcome.kelvin { expect is_close(kelvin, expected.kelvin[at]) }
-      expect is_close(outcome.photons, expected.photons)
+      for at, photons in expected.photons { expect is_close(outcome.photons[at], photons) }
       expect outcome.strain.is_near(expected.strain, 1e-6)
     }
 
@@ -114,7 +118,7 @@ fn compare_with_model(fridge: Fridge, step: Int = 1) -> List<Kind> {
       :accepted => :accepted
       :above_curve(_) | :below_curve(_) => :off_curve
       :over_limit(_) => :over_limit
-      :too_noisy => :too_noisy
+      :too_noisy(_) => :too_noisy
       :unsettled => none
     }
 

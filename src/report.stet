@@ -1,5 +1,6 @@
 // What the technician reads.
 import unicode
+import ./plans { Plan }
 import ./fridge { Fridge }
 import ./heat { Flow }
 import ./spare { Spare }
@@ -15,7 +16,7 @@ pub fn summary(study: Study, survey: Survey) -> Text {
     return "No choice of attenuators adds up to {fridge.groups[0].attenuation} dB.\n"
   }
 
-  var verdicts: List<Verdict> = [:accepted, :too_noisy]
+  var verdicts: List<Verdict> = [:accepted, :too_noisy(0)]
   for at in 0..fridge.plates.size {
     verdicts.append([:over_limit(at), :above_curve(at), :below_curve(at)])
   }
@@ -32,7 +33,7 @@ pub fn summary(study: Study, survey: Survey) -> Text {
 fn wording(fridge: Fridge, verdict: Verdict) -> Text {
   match verdict {
     :accepted => "acceptable"
-    :too_noisy => "over the noise limit"
+    :too_noisy(_) => "over the noise limit"
     :over_limit(at) => "over the temperature limit at {fridge.plates[at].name}"
     :above_curve(at) => "warmer than the cooling curve at {fridge.plates[at].name}"
     :below_curve(at) => "colder than the cooling curve at {fridge.plates[at].name}"
@@ -56,11 +57,11 @@ pub fn plan(fridge: Fridge, rank: Int, pick: Pick, spare: Spare) -> Text {
       units.show(kelvin, "K"),
       units.show(watts, "W"),
       percent(watts / plate.cooling.value_at(plate.limit)),
-      main_sources(heat.flows(fridge, pick.plan, pick.outcome.kelvin, at)),
+      main_sources(heat.flows(fridge, Plan { layouts: [copy pick.plan] }, pick.outcome.kelvin, at)),
     ])
   }
 
-  "\nPlan {rank}: {units.scientific(pick.outcome.photons)} photons of noise, "
+  "\nPlan {rank}: {units.scientific(pick.outcome.photons[0])} photons of noise, "
     + "{percent(pick.outcome.strain)} of the tightest heat budget\n"
     + indented(unicode.format_table(rows, [:left, :left, :right, :right, :right, :right]))
     + indented(room_left(fridge, spare))

@@ -1,5 +1,6 @@
 // Fridges for the tests to share.
 import random { Rng }
+import ./plans { Plan }
 import ./curve { Curve, Point }
 import ./layout_set { Cut, LayoutSet }
 import ./fridge { Cable, Choices, Decibels, Fridge, Group, Lines, Plate }
@@ -278,7 +279,8 @@ pub fn at_bends(seed: u32) -> Fridge {
   var fridge = Fridge { room, plates, groups: [group] }
 
   for at, settled in kelvin {
-    conducted = heat.flows(fridge, Layout.blank(kelvin.size), kelvin, at).sum(flow => flow.watts)
+    conducted = heat.flows(fridge, Plan { layouts: [Layout.blank(kelvin.size)] }, kelvin, at)
+      .sum(flow => flow.watts)
     load = fridge.plates[at].cooling.value_at(settled) - conducted
     fridge.plates[at].load = load * (1.0 + F64(rng.below(5) - 3) * F64.epsilon() / 2.0)
   }

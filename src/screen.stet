@@ -120,7 +120,7 @@ pub fn Screen.judge(self, family: LayoutSet, bounds: Bounds) -> Finding {
   }
 
   limit = @fridge.groups[0].noise_limit else return :sure(:accepted)
-  if @least_photons(family, bounds) > limit { return :sure(:too_noisy) }
+  if @least_photons(family, bounds) > limit { return :sure(:too_noisy(0)) }
   if @most_photons(family, bounds) <= limit { return :sure(:accepted) }
   :doubt(@choice_for_noise(family, bounds))
 }

@@ -1,4 +1,5 @@
 import random
+import ./plans { Plan }
 import ./model
 import ./plain
 import ./samples
@@ -27,7 +28,7 @@ fn check_lineage(fridge: Fridge, tables: Tables, path: u32, max_sweeps: Size) ->
 
     if outcome.ending is :settled {
       expect screen.least_photons(family, bounds)
-        <= outcome.photons
+        <= outcome.photons[0]
         <= screen.most_photons(family, bounds)
       expect screen.least_strain(bounds) <= outcome.strain
     }
@@ -67,7 +68,7 @@ test "the screen is often sure, and of every kind of verdict" {
   expect sure.size > 1200
   kinds: List<Verdict> = [
     :accepted,
-    :too_noisy,
+    :too_noisy(0),
     :over_limit(3),
     :above_curve(3),
     :above_curve(4),
@@ -81,7 +82,7 @@ test "a plan that's exactly at a limit, or just past it, is left to a solver" {
   outcome = plain.solve(Tables(fridge), Layouts(fridge, 0).get(0), fridge.groups[0].lines, 1000)
   nudge = each(1.0, 1.0 - 1e-15)
   if each(true, false) {
-    fridge.groups[0].noise_limit = outcome.photons * nudge
+    fridge.groups[0].noise_limit = outcome.photons[0] * nudge
   } else {
     fridge.plates[1].limit = outcome.kelvin[1] * nudge
   }
@@ -108,7 +109,7 @@ test "the noise of every split is within its family's bounds" (seed: u32, path: 
     }
 
     for split in family.first_split..family.first_split + family.split_count {
-      photons = model.noise(fridge, plans.get(split), kelvin)
+      photons = model.noise(fridge, Plan { layouts: [plans.get(split)] }, kelvin)[0]
       expect screen.least_photons(family, bounds) <= photons <= screen.most_photons(family, bounds)
     }
   }
@@ -131,7 +132,7 @@ test "noise that's so faint that it has lost most of its digits" {
   for path in 0..100 {
     fridge.groups[0].frequency = 4.35e15 + F64(path) * 1e11
     (plans, tables) = (Layouts(fridge, 0), Tables(fridge))
-    expect 0.0 < plain.solve(tables, plans.get(0), fridge.groups[0].lines, 1000).photons < 1e-315
+    expect 0.0 < plain.solve(tables, plans.get(0), fridge.groups[0].lines, 1000).photons[0] < 1e-315
     _ = check_lineage(fridge, tables, u32(path), 1000)
   }
 }

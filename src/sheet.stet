@@ -17,7 +17,7 @@ pub spec fn line(study: Study, job: Job) -> [u8] {
 
   outcome = job.outcome(study.method.max_sweeps)
   if not verdict.is_acceptable(study.fridge, outcome) { return [] }
-  digits.text(outcome.photons)
+  digits.text(outcome.photons[0])
     + ","
     + digits.text(outcome.strain)
     + plate_fields(study.fridge, job, outcome.kelvin, study.fridge.plates.size)
@@ -179,7 +179,7 @@ pub fn Sheet.new(source: Source) -> Sheet {
   Sheet {
     source,
     batch: Batch(source.study.tables),
-    outcome: Outcome.blank(source.names.size),
+    outcome: Outcome.blank(source.study.tables),
     columns: List.filled(source.names.size, Column {}),
   }
 }
@@ -297,7 +297,7 @@ inline fn Sheet.write_line(edit self, k: Lane) {
   spec fridge = (old @source).study.fridge
   spec job = (old @batch).jobs[k]
   spec outcome = (old @batch).outcome(k)
-  spec head = digits.text(outcome.photons) + "," + digits.text(outcome.strain)
+  spec head = digits.text(outcome.photons[0]) + "," + digits.text(outcome.strain)
   claim @lines()
     == (old self).lines() + head + plate_fields(fridge, job, outcome.kelvin, @columns.size) + "\n"
 

@@ -31,7 +31,7 @@ pub fn find(study: Study, plan: Layout, search: Size = max_search) -> Spare {
 
   present = study.fridge.groups[0].lines
   most = min(search, max_lines - present)
-  var batch = Batch(study.tables), outcome = Outcome.blank(plan.cables.size)
+  var batch = Batch(study.tables), outcome = Outcome.blank(study.tables)
   for extra in 0..most {
     // No count is skipped, since one that's refused may lie between two that fit.
     invariant every lines in present + 1..=present + extra { study.accepts(plan, lines) }

@@ -1,3 +1,4 @@
+import ./plans { Plan }
 import ./fridge { Fridge }
 import ./fridge_file
 import ./model
@@ -80,7 +81,7 @@ fn check_spare(fridge: Fridge, is_plain: Bool) {
       expect verdict_with(fridge, plan, lines) == :accepted
     }
 
-    fullest = model.answer(samples.with_lines(fridge, 0, most), plan)
+    fullest = model.answer(samples.with_lines(fridge, 0, most), Plan { layouts: [plan] })
     expect fullest.is_close_call or fullest.kind == :accepted
     if spare.obstacle is some(obstacle) {
       expect obstacle != :accepted and verdict_with(fridge, plan, most + 1) == obstacle

@@ -1,4 +1,5 @@
 // A fridge with all that's needed to try its plans.
+import ./plans { Plan }
 import ./balance { Outcome }
 import ./fridge { Fridge, Lines }
 import ./heat
@@ -73,7 +74,7 @@ pub fn Study.pick(self, number: Int) -> Pick {
   claim is_buildable(result.plan, @fridge.groups[0])
   claim verdict.is_acceptable(@fridge, result.outcome)
   claim identical(result.outcome, @outcome(result.plan, @fridge.groups[0].lines))
-  claim heat.is_balanced(@fridge, result.plan, result.outcome.kelvin)
+  claim heat.is_balanced(@fridge, Plan { layouts: [result.plan] }, result.outcome.kelvin)
 
   plan = @plans.get(number)
   outcome = @solve_plainly(plan, @fridge.groups[0].lines)
@@ -81,7 +82,7 @@ pub fn Study.pick(self, number: Int) -> Pick {
     panic("the plain solver refuses a plan that was accepted")
   }
 
-  if not heat.is_balanced(@fridge, plan, outcome.kelvin) {
+  if not heat.is_balanced(@fridge, Plan { layouts: [plan] }, outcome.kelvin) {
     panic("heat and cooling don't balance in a plan that was accepted")
   }
 

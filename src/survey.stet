@@ -15,8 +15,8 @@ type Score { first: F64, second: F64, number: Int }
 
 fn score(ranking: Ranking, outcome: Outcome, number: Int) -> Score {
   match ranking {
-    :noise => Score { first: outcome.photons, second: outcome.strain, number }
-    :heat => Score { first: outcome.strain, second: outcome.photons, number }
+    :noise => Score { first: outcome.photons[0], second: outcome.strain, number }
+    :heat => Score { first: outcome.strain, second: outcome.photons[0], number }
   }
 }
 
@@ -85,7 +85,7 @@ type Search {
 fn Search.solve_waiting(edit self, study: Study) {
   edit batch = @batch else return
   if batch.count == 0 { return }
-  var outcome = Outcome.blank(study.fridge.plates.size)
+  var outcome = Outcome.blank(study.tables)
   batch.settle(study.method.max_sweeps)
   for k in 0..batch.count {
     batch.unload(k, edit outcome)

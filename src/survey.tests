@@ -17,8 +17,8 @@ fn slow_survey(fridge: Fridge, ranking: Ranking, top: Size, max_sweeps: Size = 1
   }
 
   accepted.sort_by(((_, outcome)) => match ranking {
-    :noise => (outcome.photons, outcome.strain)
-    :heat => (outcome.strain, outcome.photons)
+    :noise => (outcome.photons[0], outcome.strain)
+    :heat => (outcome.strain, outcome.photons[0])
   })
 
   Survey { counts, best: accepted.first_items(top).map(((number, _)) => number) }

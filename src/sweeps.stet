@@ -258,7 +258,7 @@ pub spec fn Job.outcome(self, max_sweeps: Int) -> Outcome {
   Outcome {
     ending,
     kelvin: range_list(0, @size()).map(at => if is_settled { @kelvin(last, at) } else { 0.0 }),
-    photons: if is_settled { @photons(last, @size()) } else { 0.0 },
+    photons: [if is_settled { @photons(last, @size()) } else { 0.0 }],
     strain: if is_settled { @strain(last, @size()) } else { 0.0 },
   }
 }

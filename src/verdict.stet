@@ -2,14 +2,15 @@
 import ./balance { Outcome }
 import ./fridge { Fridge }
 
-// A plan with several faults gets the first of these, at the highest plate that has it.
+// A plan with several faults gets the first of these, at the highest plate or on the first group
+// that has it.
 pub type Verdict =
   | accepted
   | unsettled
   | above_curve(plate: Size)
   | below_curve(plate: Size)
   | over_limit(plate: Size)
-  | too_noisy
+  | too_noisy(group: Size)
 
 pub spec fn is_acceptable(fridge: Fridge, outcome: Outcome) -> Bool {
   outcome.ending is :settled
@@ -17,12 +18,15 @@ pub spec fn is_acceptable(fridge: Fridge, outcome: Outcome) -> Bool {
     and (every at, plate in fridge.plates {
       plate.cooling.covers(outcome.kelvin[at]) and outcome.kelvin[at] <= plate.limit
     })
-    and (if fridge.groups[0].noise_limit is some(limit) { outcome.photons <= limit } else { true })
+    and outcome.photons.size == fridge.groups.size
+    and every at, group in fridge.groups {
+      if group.noise_limit is some(limit) { outcome.photons[at] <= limit }
+    }
 }
 
 // Each test is written so that NaN fails it.
 pub fn judge(fridge: Fridge, outcome: Outcome) -> Verdict {
-  require outcome.kelvin.size == fridge.plates.size
+  require outcome.kelvin.size == fridge.plates.size, outcome.photons.size == fridge.groups.size
   claim (result is :accepted) == is_acceptable(fridge, outcome)
 
   // No plate of an accepted plan is at a temperature that the supplied points don't enclose.
@@ -52,8 +56,9 @@ pub fn judge(fridge: Fridge, outcome: Outcome) -> Verdict {
     if not (outcome.kelvin[at] <= plate.limit) { return :over_limit(at) }
   }
 
-  if fridge.groups[0].noise_limit is some(limit) and not (outcome.photons <= limit) {
-    return :too_noisy
+  for at, group in fridge.groups {
+    limit = group.noise_limit else continue
+    if not (outcome.photons[at] <= limit) { return :too_noisy(at) }
   }
 
   :accepted

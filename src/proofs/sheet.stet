@@ -123,7 +123,7 @@ spec fn Column.has_kelvin(self, batch: Batch, at: Int) -> Bool {
 spec fn Sheet.has_digits(self, k: Lane) -> Bool {
   outcome = @batch.outcome(k)
   outcome.kelvin.size == @columns.size
-    and @photons.text(k) == digits.text(outcome.photons)
+    and @photons.text(k) == digits.text(outcome.photons[0])
     and @strain.text(k) == digits.text(outcome.strain)
     and every at, column in @columns { column.kelvin.text(k) == digits.text(outcome.kelvin[at]) }
 }
