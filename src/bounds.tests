@@ -1,4 +1,5 @@
 import ./plain
+import ./plans as all_plans { Plan, Plans }
 import ./samples
 
 fn Range.has(self, amount: F64) -> Bool { @low <= amount <= @high }
@@ -11,8 +12,8 @@ test "a plan settles within the bounds of every family that it's in" (seed: u32,
     families = samples.lineage(plans, path)
     outcome = plain.solve(
       tables,
-      plans.get(families[families.size - 1].0.number(plans)),
-      fridge.groups[0].lines,
+      Plans(fridge).get(families[families.size - 1].0.number(plans)),
+      fridge.lines(),
       1000,
     )
     if outcome.ending is not :settled { continue }
@@ -63,7 +64,7 @@ test "the closest bounds on a plan allow for its rounding" {
     extremes = Extremes.of(fridge, tables, plans) else continue
     families = samples.lineage(plans, u32(seed))
     family = families[families.size - 1].0
-    outcome = plain.solve(tables, plans.get(family.number(plans)), fridge.groups[0].lines, 1000)
+    outcome = plain.solve(tables, Plans(fridge).get(family.number(plans)), fridge.lines(), 1000)
     if outcome.ending is not :settled { continue }
     var plates = extremes.whole_curves(tables, family)
     for _ in 0..30 { extremes.narrow(tables, family, 0, edit plates) }
@@ -86,7 +87,7 @@ test "with cables that carry nothing, the bounds still allow for rounding" {
     (plans, tables) = (Layouts(fridge, 0), Tables(fridge))
     family = LayoutSet(plans)
     extremes = Extremes.of(fridge, tables, plans) else panic("the simple fridge isn't extreme")
-    outcome = plain.solve(tables, plans.get(0), fridge.groups[0].lines, 1000)
+    outcome = plain.solve(tables, Plans(fridge).get(0), fridge.lines(), 1000)
     var plates = extremes.whole_curves(tables, family)
     extremes.narrow(tables, family, 0, edit plates)
     heat = plates[0].heat

@@ -4,7 +4,7 @@
 // that differ only in which group has which cable get the very same figures, and tie.
 import ./fridge { Lines }
 import ./plans { Plan }
-import ./tables { Piece, Tables }
+import ./tables { Piece, Stage, Tables }
 
 // Given each group's lines, these return how many copies of a bundle a span has, and how many of a
 // group's lines are in each. A lone group has a copy for each line, so there's nothing to add up.
@@ -16,6 +16,11 @@ pub inline fn per_copy(lines: [Lines], group: Size) -> Lines {
   require group < lines.size
 
   if lines.size == 1 { 1 } else { lines[group] }
+}
+
+// Returns the power that enters a group's lines, in each copy.
+pub inline fn signal(tables: Tables, lines: [Lines], group: Size) -> F64 {
+  F64(per_copy(lines, group)) * tables.groups[group].signal
 }
 
 type Count = Int where it >= 1
@@ -69,8 +74,17 @@ fn Bundle.add(edit self, new: Strand) {
   }
 }
 
+// Returns the H of the bundles above and below a plate, in one of its cells.
+pub inline fn in_cell(stage: Stage, upper: Bundle, lower: Bundle, cell: Size) -> (Piece, Piece) {
+  count = stage.cells.size
+  (upper.piece(stage.above, count, cell), lower.piece(stage.below, count, cell))
+}
+
+// This is for the top span's bundle.
+pub inline fn Bundle.room_heat(self, tables: Tables) -> F64 { @piece(tables.room, 1, 0).base }
+
 // Returns the whole bundle's H in a cell, from a list that has `cell_count` pieces for each kind.
-pub inline fn Bundle.piece(self, pieces: [Piece], cell_count: Size, cell: Size) -> Piece {
+inline fn Bundle.piece(self, pieces: [Piece], cell_count: Size, cell: Size) -> Piece {
   claim identical(result, total(@strands(), pieces, cell_count, cell, @strands().size))
 
   var sum = times(@first.count, pieces[@first.kind * cell_count + cell])

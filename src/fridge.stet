@@ -53,3 +53,5 @@ pub data Fridge {
   where plates.size > 0
     and groups.size > 0
     and groups.all(group => group.choices.size == plates.size)
+
+pub fn Fridge.lines(self) -> List<Lines> { @groups.map(group => group.lines) }

@@ -4,12 +4,11 @@ import ./lanes { Batch }
 import ./samples
 import ./study { Method, Study }
 import ./units
-import ./layouts { Layout }
 
 fn described(kelvin: [F64], at: Size) -> Text {
   fridge = samples.simple([("cooling 20K", "load 2W\ncooling 20K")])
-  plan = Layout { cables: [0, 0], attenuators: [10, 10] }
-  all = flows(fridge, Plan { layouts: [plan] }, kelvin, at)
+  plan = samples.even
+  all = flows(fridge, plan, kelvin, at)
   all.map(flow => "{flow.source.label} {units.show(flow.watts, "W")}").join(", ")
 }
 
@@ -36,16 +35,16 @@ test "each group has its own flows, and ties go to the fixed load and then by gr
 }
 
 test "the simple fridge balances where it does by hand, and nowhere near" {
-  (fridge, plan) = (samples.simple(), Layout { cables: [0, 0], attenuators: [10, 10] })
+  (fridge, plan) = (samples.simple(), samples.even)
   var kelvin: List<F64> = [6520.0 / 131.0, 950.0 / 131.0]
-  expect is_balanced(fridge, Plan { layouts: [plan] }, kelvin)
+  expect is_balanced(fridge, plan, kelvin)
   kelvin[each(0, 1)] *= each(0.99999, 1.00001)
-  expect not is_balanced(fridge, Plan { layouts: [plan] }, kelvin)
+  expect not is_balanced(fridge, plan, kelvin)
 }
 
 // This is the billionth that's promised.
-fn check_balance(fridge: Fridge, plan: Layout, outcome: Outcome) {
-  expect is_balanced(fridge, Plan { layouts: [plan] }, outcome.kelvin, share: 1e-9, nudge: 1e-15)
+fn check_balance(fridge: Fridge, plan: Plan, outcome: Outcome) {
+  expect is_balanced(fridge, plan, outcome.kelvin, share: 1e-9, nudge: 1e-15)
 }
 
 // Returns how many plans were accepted.
@@ -64,6 +63,11 @@ fn check_accepted_plans(take fridge: Fridge, method: Method = Method {}) -> Int 
 test "every acceptable plan balances" (seed: u32) {
   for fridge in take samples.assorted(seed) { _ = check_accepted_plans(fridge) }
   _ = check_accepted_plans(samples.extreme(seed))
+}
+
+test "so does each that has several groups" (seed: u32) {
+  for fridge in take samples.assorted_groups(seed) { _ = check_accepted_plans(fridge) }
+  _ = check_accepted_plans(samples.grouped(samples.extreme(seed), seed))
 }
 
 test "so do those of fridges that strain the arithmetic" {
@@ -174,7 +178,7 @@ test "however many points the curves have, and however thick the cables are" {
     study = Study(fridge)
     plan = study.plans.get(0)
     var batch = Batch(study.tables), outcome = Outcome.blank(study.tables)
-    batch.push(plan.cables, plan.attenuators, study.fridge.groups[0].lines)
+    batch.push(plan, study.lines)
     batch.settle(20_000)
     batch.unload(0, edit outcome)
     if outcome.ending is not :settled { continue }

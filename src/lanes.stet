@@ -6,10 +6,12 @@ part proofs/lanes
 
 import masks
 import ./attenuator
-import ./balance { Ending, Outcome }
+import ./balance { Ending, Outcome, Sum }
+import ./bundle { Bundle, Strand }
 import ./fridge { Decibels, Lines }
+import ./plans { Plan }
 import ./sweeps { Job, Position, Segment, Wiring }
-import ./tables { Cell, Piece, Stage, Tables }
+import ./tables { Cell, GroupTable, Piece, Stage, Tables }
 
 pub const width = 16
 
@@ -44,9 +46,8 @@ type CellRow {
 
 // These mean what they do in the plain solver's PlateState.
 type PlateRow {
-  first_above: IntRow = [0; width],
-  first_below: IntRow = [0; width],
-  passed: Row = zeros,
+  upper: [Bundle; width] = [Bundle.blank(); width],
+  lower: [Bundle; width] = [Bundle.blank(); width],
   signal_heat: Row = zeros,
   heat_above: Row = zeros,
   heat_below: Row = zeros,
@@ -60,6 +61,11 @@ type PlateRow {
   cell: CellRow = CellRow {},
 }
 
+// One group's attenuator at a plate, with the signal heat that the group leaves there.
+type AttenuatorRow { passed: Row = zeros, heat: Row = zeros }
+
+type GroupRow { signal: Row = zeros, attenuators: List<AttenuatorRow> }
+
 // A lane's status is one of these, or else the index of the plate that went above its curve.
 const running = -1
 const balanced = -2
@@ -72,24 +78,28 @@ pub type Batch {
   // The plan that was last put in each lane that has ever had one.
   pub readonly jobs: ProofOnly<List<Job>> = proof_only([]),
   plates: List<PlateRow>,
-  lines: Row = zeros,
+  groups: List<GroupRow>,
+  copies: Row = zeros,
   room_heat: Row = zeros,
   status: IntRow = [running; width],
   // These, and the temperatures, mean something only in a lane that has settled.
-  pub readonly photons: Row = zeros,
+  pub readonly photons: List<Row>,
   pub readonly strain: Row = zeros,
 }
   claim @count <= @jobs.size <= width and @plates.size == @tables.stages.size
-  claim are_jobs(@jobs, @tables, @lines, @room_heat)
+  claim are_jobs(@jobs, @tables, @copies, @room_heat)
   // What a lane keeps from one plan to the next is never stale.
   claim every at, plate in @plates { plate.is_wired(@jobs, at) }
-  claim every at, plate in @plates { plate.has_attenuators(@jobs, @count, at) }
+  claim @groups.size == @tables.groups.size and @photons.size == @groups.size
+  claim every group, row in @groups { row.is_loaded(@jobs, group) }
 
 pub fn Batch.new(take tables: Frozen<Tables>) -> Batch {
   claim identical(result.tables, tables) and result.count == 0 and result.jobs.size == 0
 
   plates = List.filled(tables.stages.size, PlateRow {})
-  Batch { tables, plates }
+  attenuators = List.filled(plates.size, AttenuatorRow {})
+  groups = List.filled(tables.groups.size, GroupRow { attenuators })
+  Batch { tables, plates, photons: List.filled(groups.size, zeros), groups }
 }
 
 pub fn Batch.is_full(self) -> Bool { @count == width }
@@ -106,81 +116,101 @@ pub spec fn with_job(jobs: [Job], k: Size, job: Job) -> [Job] {
   if k < jobs.size { jobs.with_item_at(k, job) } else { jobs + [job] }
 }
 
-// Puts a plan in the next lane.
-pub inline fn Batch.push(edit self, cables: [Size], attenuators: [Decibels], lines: Lines) {
-  require not @is_full()
-  claim @has_added(old self, Job { tables: @tables, cables, attenuators, lines })
+// Puts a plan in the next lane, with these many lines in its groups.
+pub inline fn Batch.push(edit self, plan: Plan, lines: [Lines]) {
+  require not @is_full(), plan.layouts.size == @groups.size
+  spec job = Job.of(old @tables, plan, lines)
+  claim @has_added(old self, job)
 
-  @load_cables(@count, cables, lines)
-  @push_attenuators(attenuators)
-}
-
-// Puts a plan in the next lane, with the cables and lines that the lane last had.
-pub inline fn Batch.push_attenuators(edit self, attenuators: [Decibels]) {
-  require attenuators.size == @plates.size, @count < width, @lines[@count] > 0.0
-  claim old @count < (old @jobs).size
-    and @has_added(old self, Job { ..(old @jobs)[old @count], attenuators })
-
-  spec job = Job { ..@jobs[@count], attenuators }
-  k: Lane = @count
+  (k, copies) = (Lane(@count), F64(bundle.copies(lines)))
+  has_same_copies = @copies[k] == copies
+  var upper = Bundle(@tables, plan, lines, 0)
+  (@copies[k], @room_heat[k]) = (copies, upper.room_heat(@tables))
   spec jobs = with_job(@jobs, k, job)
-  for at, edit plate in @plates {
+  for at, stage in @tables.stages {
+    invariant @plates.size == job.size() and upper.strands() == job.strands(at)
+    invariant every done in 0..at { @plates[done].is_wired(jobs, done) }
     invariant every rest in at..@plates.size { identical(@plates[rest], (old @plates)[rest]) }
 
-    plate.passed[k] = attenuator.share_passed(attenuators[at])
-    proof attenuator_is_set((old @plates)[at], plate, @jobs, k, job, at)
+    edit plate = @plates[at]
+    lower = Bundle(@tables, plan, lines, at + 1)
+
+    // A plate whose cables and lines haven't changed keeps its cell, which the next plan often
+    // needs too.
+    if not (has_same_copies and upper == plate.upper[k] and lower == plate.lower[k]) {
+      plate.wire(k, stage, copies, upper, lower)
+    }
+
+    proof cables_are_set((old @plates)[at], plate, @jobs, k, job, at)
+    upper = lower
+  }
+
+  for group, edit row in @groups {
+    invariant every done in 0..group { @groups[done].is_loaded(jobs, done) }
+    invariant every rest in group..@groups.size { identical(@groups[rest], (old @groups)[rest]) }
+
+    row.load(k, bundle.signal(@tables, lines, group), plan.layouts[group].attenuators)
+    proof attenuators_are_set((old @groups)[group], row, @jobs, k, job, group)
   }
 
   @jobs = proof_only(jobs)
   @count += 1
 }
 
-inline fn Batch.load_cables(edit self, k: Lane, cables: [Size], lines: Lines) {
-  proved require k == @count
-  spec job = Job { tables: old @tables, cables, attenuators: [], lines }
-  claim identical(@jobs, with_job(old @jobs, k, job))
+// Puts in the next lane the plan and the lines that it last had, but with one group's attenuators
+// changed.
+pub inline fn Batch.push_attenuators(edit self, group: Size, attenuators: [Decibels]) {
+  require @count < width, @copies[@count] > 0.0
+  claim old @count < (old @jobs).size
+    and @has_added(old self, (old @jobs)[old @count].with_split(group, attenuators))
 
-  has_same_lines = @lines[k] == F64(lines)
-  @lines[k] = F64(lines)
-  @room_heat[k] = @tables.room[@tables.groups[0].kinds[0][cables[0]]].base
+  k: Lane = @count
+  spec job = @jobs[k].with_split(group, attenuators)
   spec jobs = with_job(@jobs, k, job)
-  for at, stage in @tables.stages {
-    invariant @plates.size == job.size()
-    invariant every done in 0..at {
-      @plates[done].is_wired(jobs, done) and @plates[done].has_attenuators(jobs, k, done)
-    }
+  edit row = @groups[group]
+  row.load(k, row.signal[k], attenuators)
+  prove every other, each in @groups { each.is_loaded(jobs, other) } by {
+    attenuators_are_set((old @groups)[other], each, @jobs, k, job, other)
+  }
 
-    invariant every rest in at..@plates.size { identical(@plates[rest], (old @plates)[rest]) }
-
-    edit plate = @plates[at]
-    above = @tables.groups[0].kinds[at][cables[at]] * stage.cells.size
-    below = if at + 1 < @tables.stages.size {
-      @tables.groups[0].kinds[at + 1][cables[at + 1]] * stage.cells.size
-    } else {
-      0
-    }
-
-    // A plate whose cables and lines haven't changed keeps its cell, which the next plan often
-    // needs too.
-    if not (has_same_lines and above == plate.first_above[k] and below == plate.first_below[k]) {
-      plate.wire(k, stage, F64(lines), above, below)
-      proof uptake_rises(job, at)
-    }
-
-    proof cables_are_set((old @plates)[at], plate, @jobs, k, job, at)
+  prove every at, plate in @plates { plate.is_wired(jobs, at) } by {
+    cables_are_set(plate, plate, @jobs, k, job, at)
   }
 
   @jobs = proof_only(jobs)
+  @count += 1
 }
 
-inline fn PlateRow.wire(edit self, k: Lane, stage: Stage, lines: F64, above: Size, below: Size) {
-  spec wiring = Wiring { stage, first_above: above, first_below: below, lines }
-  claim wiring.is_in_stage() and @has_wiring(k, wiring)
-  claim @keeps_wirings_but(old self, k) and identical(@passed, old @passed)
+inline fn GroupRow.load(edit self, k: Lane, entering: F64, split: [Decibels]) {
+  require split.size == @attenuators.size
+  claim @has_split(k, entering, split) and @keeps_splits_but(old self, k)
 
-  (@first_above[k], @first_below[k]) = (above, below)
-  @coldest_heat[k] = stage.above[above].base
-  @most[k] = @uptake(k, stage, lines, stage.cells.size - 1)
+  @signal[k] = entering
+  var signal = entering
+  for at, edit row in @attenuators {
+    invariant identical(signal, sweeps.signal_into(entering, split, at))
+
+    row.passed[k] = attenuator.share_passed(split[at])
+    passed = if at + 1 == split.size { 0.0 } else { row.passed[k] }
+    row.heat[k] = signal * (1.0 - passed)
+    signal *= passed
+  }
+}
+
+inline fn PlateRow.wire(
+  edit self,
+  k: Lane,
+  stage: Stage,
+  copies: F64,
+  take upper: Bundle,
+  lower: Bundle,
+) {
+  spec wiring = Wiring { stage, upper: (old upper).strands(), lower: lower.strands(), copies }
+  claim @has_wiring(k, wiring) and @keeps_wirings_but(old self, k)
+
+  @coldest_heat[k] = bundle.in_cell(stage, upper, lower, 0).0.base
+  (@upper[k], @lower[k]) = (upper, lower)
+  @most[k] = @uptake(k, stage, copies, stage.cells.size - 1)
 
   // No demand is below this, so the first sweep looks for the cell.
   @cell.high[k] = -F64.infinity()
@@ -203,13 +233,13 @@ pub spec fn Batch.outcome(self, k: Lane) -> Outcome {
   Outcome {
     ending,
     kelvin: range_list(0, @plates.size).map(at => if is_settled { @kelvin_at(at, k) } else { 0.0 }),
-    photons: [if is_settled { @photons[k] } else { 0.0 }],
+    photons: @photons.map(row => if is_settled { row[k] } else { 0.0 }),
     strain: if is_settled { @strain[k] } else { 0.0 },
   }
 }
 
 pub fn Batch.unload(self, k: Lane, edit outcome: Outcome) {
-  require k < @count, outcome.kelvin.size == @plates.size
+  require k < @count, outcome.kelvin.size == @plates.size, outcome.photons.size == @photons.size
   claim identical(outcome, @outcome(k))
 
   outcome.ending = @ending(k)
@@ -218,7 +248,10 @@ pub fn Batch.unload(self, k: Lane, edit outcome: Outcome) {
     outcome.kelvin[at] = if is_settled { plate.kelvin[k] } else { 0.0 }
   }
 
-  outcome.photons[0] = if is_settled { @photons[k] } else { 0.0 }
+  for group, row in @photons {
+    outcome.photons[group] = if is_settled { row[k] } else { 0.0 }
+  }
+
   outcome.strain = if is_settled { @strain[k] } else { 0.0 }
 }
 
@@ -249,7 +282,17 @@ pub simd fn Batch.settle(edit self, max_sweeps: Size) {
     if done < max_sweeps { sweeps.stays_ended(@jobs[k], done, max_sweeps) }
   }
 
-  @measure(proof_only(done))
+  @strain = @measure_strain(proof_only(done))
+  for group in 0..@groups.size {
+    invariant every earlier in 0..group {
+      every k in 0..@count {
+        is_noise(@jobs[k], earlier, done, @plates.size, @photons[earlier][k])
+      }
+    }
+
+    @photons[group] = @measure_noise(group, proof_only(done))
+  }
+
   prove every k in 0..@count { identical(@outcome(k), @jobs[k].outcome(max_sweeps)) } by {
     lane_is_solved(self, k, done, max_sweeps)
   }
@@ -258,37 +301,40 @@ pub simd fn Batch.settle(edit self, max_sweeps: Size) {
 inline fn Batch.cold_start(edit self) {
   claim @is_before(0)
 
-  var signal: Row = [@tables.groups[0].signal; width]
   for k in 0..width {
     @status[k] = if k < @count { running } else { empty }
   }
 
   for at, edit plate in @plates {
-    invariant every k in 0..@count { identical(signal[k], @jobs[k].signal_into(at)) }
-
     spec before = plate
-    plate.cold_start(at + 1 == @tables.stages.size, edit signal)
+    plate.signal_heat = signal_heat(@groups, at, @jobs)
+    plate.heat_above = plate.coldest_heat
     proof plate_has_started(before, plate, @jobs, @count, at)
   }
 }
 
-inline fn PlateRow.cold_start(edit self, is_last: Bool, edit signal: Row) {
-  spec share = if is_last { zeros } else { old @passed }
-  claim every k in 0..width {
-    identical(@signal_heat[k], (old signal)[k] * (1.0 - share[k]))
+// Adds up what the groups leave at plate `at`.
+inline fn signal_heat(groups: [GroupRow], at: Size, jobs: ProofOnly<List<Job>>) -> Row {
+  proved require jobs.size <= width and every group, row in groups { row.is_loaded(jobs, group) }
+  claim every k, job in jobs {
+    identical(result[k], job.signal_sum(at, groups.size).value())
   }
 
-  claim every k in 0..width { identical(signal[k], (old signal)[k] * share[k]) }
-  claim identical(@heat_above, @coldest_heat)
-  claim @has_same_plans(old self) and identical(@cell, old @cell)
+  var total = zeros, lost = zeros
+  for group, row in groups {
+    invariant every k, job in jobs {
+      identical(Sum { total: total[k], lost: lost[k] }, job.signal_sum(at, group))
+    }
 
-  passed = if is_last { zeros } else { @passed }
-  for k in 0..width {
-    @signal_heat[k] = signal[k] * (1.0 - passed[k])
-    signal[k] *= passed[k]
+    heat = row.attenuators[at].heat
+    for k in 0..width {
+      sum = Sum { total: total[k], lost: lost[k] }.plus(heat[k])
+      (total[k], lost[k]) = (sum.total, sum.lost)
+    }
   }
 
-  @heat_above = @coldest_heat
+  for k in 0..width { total[k] = Sum { total: total[k], lost: lost[k] }.value() }
+  total
 }
 
 inline fn Batch.sweep(edit self, sweep: ProofOnly<Size>) {
@@ -296,7 +342,7 @@ inline fn Batch.sweep(edit self, sweep: ProofOnly<Size>) {
   claim are_statuses(@status, @jobs, @count, sweep, @plates.size)
   claim every at, plate in @plates { plate.is_after(@jobs, @count, sweep, at) }
 
-  (stages, lines) = (@tables.stages[..], @lines)
+  (stages, copies) = (@tables.stages[..], @copies)
   var status = @status, from_above = @room_heat
   for at, stage in stages {
     // The plates above have had their turn in this sweep, and the rest are as the last one left
@@ -314,8 +360,8 @@ inline fn Batch.sweep(edit self, sweep: ProofOnly<Size>) {
     }
 
     edit plate = @plates[at]
-    spec turn = Turn { at, stage, lines, from_above, from_below, plate, status }
-    plate.take_turn(at, stage, lines, from_above, from_below, edit status)
+    spec turn = Turn { at, stage, copies, from_above, from_below, plate, status }
+    plate.take_turn(at, stage, copies, from_above, from_below, edit status)
     proof turn_is_right(turn, plate, status, @jobs, @count, sweep)
     from_above = plate.heat_below
   }
@@ -328,12 +374,21 @@ inline fn PlateRow.take_turn(
   edit self,
   at: Size,
   stage: Stage,
-  lines: Row,
+  copies: Row,
   from_above: Row,
   from_below: Row,
   edit status: IntRow,
 ) {
-  spec turn = Turn { at, stage, lines, from_above, from_below, plate: old self, status: old status }
+  spec turn = Turn {
+    at,
+    stage,
+    copies,
+    from_above,
+    from_below,
+    plate: old self,
+    status: old status,
+  }
+
   claim turn.gives(self, status)
 
   var demand = @demand, strays: u32 = 0
@@ -346,7 +401,7 @@ inline fn PlateRow.take_turn(
       identical(demand[j], @demand[j]) and status[j] == turn.status[j]
     }
 
-    next = balance.demand(stage.load, lines[k], @signal_heat[k], from_above[k], from_below[k])
+    next = balance.demand(stage.load, copies[k], @signal_heat[k], from_above[k], from_below[k])
     demand[k] = if status[k] == running { next } else { demand[k] }
     status[k] = if (status[k] == running) & (next > @most[k]) { at } else { status[k] }
   }
@@ -360,22 +415,22 @@ inline fn PlateRow.take_turn(
 
   @demand = demand
   @from_below = from_below
-  if strays != 0 { @find_cells(strays, stage, lines) }
-  @meet(lines)
+  if strays != 0 { @find_cells(strays, stage, copies) }
+  @meet(copies)
 }
 
-inline fn PlateRow.uptake(self, k: Lane, stage: Stage, lines: F64, cell: Size) -> F64 {
-  claim identical(result, @wiring(k, stage, lines).uptake(cell))
+inline fn PlateRow.uptake(self, k: Lane, stage: Stage, copies: F64, cell: Size) -> F64 {
+  claim identical(result, @wiring(k, stage, copies).uptake(cell))
 
-  (above, below) = (stage.above[@first_above[k] + cell], stage.below[@first_below[k] + cell])
-  balance.uptake(stage.cells[cell].cooling, lines, above.base, below.base)
+  (above, below) = bundle.in_cell(stage, @upper[k], @lower[k], cell)
+  balance.uptake(stage.cells[cell].cooling, copies, above.base, below.base)
 }
 
 // Moves each lane that has a bit in `strays` to the last cell that begins at or below its demand.
-inline fn PlateRow.find_cells(edit self, strays: u32, stage: Stage, lines: Row) {
+inline fn PlateRow.find_cells(edit self, strays: u32, stage: Stage, copies: Row) {
   claim every k in 0..width {
     if has_bit(strays, k) {
-      is_found(@cell.segment(k), @wiring(k, stage, lines[k]), @demand[k])
+      is_found(@cell.segment(k), @wiring(k, stage, copies[k]), @demand[k])
     } else {
       identical(@cell.segment(k), (old @cell).segment(k))
     }
@@ -385,7 +440,7 @@ inline fn PlateRow.find_cells(edit self, strays: u32, stage: Stage, lines: Row) 
   while left != 0 {
     invariant every j in 0..width {
       if has_bit(strays, j) and not has_bit(left, j) {
-        is_found(@cell.segment(j), @wiring(j, stage, lines[j]), @demand[j])
+        is_found(@cell.segment(j), @wiring(j, stage, copies[j]), @demand[j])
       } else {
         identical(@cell.segment(j), (old @cell).segment(j))
       }
@@ -395,39 +450,39 @@ inline fn PlateRow.find_cells(edit self, strays: u32, stage: Stage, lines: Row) 
 
     k: Lane = masks.first_set_bit(left)
     left = masks.clear_first_set_bit(left)
-    @find_cell(k, stage, lines[k])
+    @find_cell(k, stage, copies[k])
   }
 }
 
-inline fn PlateRow.find_cell(edit self, k: Lane, stage: Stage, lines: F64) {
-  claim is_found(@cell.segment(k), @wiring(k, stage, lines), @demand[k])
+inline fn PlateRow.find_cell(edit self, k: Lane, stage: Stage, copies: F64) {
+  claim is_found(@cell.segment(k), @wiring(k, stage, copies), @demand[k])
   claim every j in 0..width {
     j == k or identical(@cell.segment(j), (old @cell).segment(j))
   }
 
   demand = @demand[k]
-  likely_cooling = demand - lines * (@heat_above[k] + @heat_below[k])
-  at = stage.find_cell(likely_cooling, cell => @uptake(k, stage, lines, cell) <= demand)
-  (low, high) = (@uptake(k, stage, lines, at), @uptake(k, stage, lines, at + 1))
-  (above, below) = (stage.above[@first_above[k] + at], stage.below[@first_below[k] + at])
+  likely_cooling = demand - copies * (@heat_above[k] + @heat_below[k])
+  at = stage.find_cell(likely_cooling, cell => @uptake(k, stage, copies, cell) <= demand)
+  (low, high) = (@uptake(k, stage, copies, at), @uptake(k, stage, copies, at + 1))
+  (above, below) = bundle.in_cell(stage, @upper[k], @lower[k], at)
   cell = stage.cells[at]
   (@cell.low[k], @cell.high[k]) = (low, high)
   (@cell.kelvin[k], @cell.width[k]) = (cell.kelvin, cell.width)
   (@cell.cooling[k], @cell.slope[k]) = (cell.cooling, cell.slope)
   @cell.above.set(k, above)
   @cell.below.set(k, below)
-  proof cell_is_found(@wiring(k, stage, lines), demand, at)
+  proof cell_is_found(@wiring(k, stage, copies), demand, at)
 }
 
-inline fn PlateRow.meet(edit self, lines: Row) {
+inline fn PlateRow.meet(edit self, copies: Row) {
   claim every k in 0..width {
-    identical(@position(k), @cell.segment(k).position(lines[k], @demand[k]))
+    identical(@position(k), @cell.segment(k).position(copies[k], @demand[k]))
   }
 
   for k in 0..width {
     (above, below) = (@cell.above.get(k), @cell.below.get(k))
-    linear = balance.uptake(@cell.slope[k], lines[k], above.linear, below.linear)
-    square = lines[k] * (above.square + below.square)
+    linear = balance.uptake(@cell.slope[k], copies[k], above.linear, below.linear)
+    square = copies[k] * (above.square + below.square)
     rise = balance.rise(@demand[k] - @cell.low[k], linear, square, @cell.width[k])
     @kelvin[k] = @cell.kelvin[k] + rise
     @cooling[k] = @cell.cooling[k] + rise * @cell.slope[k]
@@ -454,14 +509,13 @@ inline fn Batch.retire_balanced(edit self, sweep: ProofOnly<Size>) -> Bool {
     plate = @plates[at]
     for k in 0..width {
       moved = from_below[k] - plate.from_below[k]
-      holds =
-        balance.holds(moved, @lines[k], plate.demand[k], plate.cooling[k], stage.small_cooling)
+      holds = balance.holds(moved, @copies[k], plate.demand[k], plate.cooling[k], stage)
       upset[k] = if holds { upset[k] } else { 1 }
     }
 
     prove every k in 0..@count {
       if @status[k] == running {
-        plate.holds(k, from_below, @lines, stage) == @jobs[k].holds(sweep, at)
+        plate.holds(k, from_below, @copies, stage) == @jobs[k].holds(sweep, at)
       }
     } by {
       lane_holds(self, k, sweep, at, from_below)
@@ -486,52 +540,43 @@ inline fn Batch.retire_balanced(edit self, sweep: ProofOnly<Size>) -> Bool {
   any_running != 0
 }
 
-inline fn Batch.measure(edit self, done: ProofOnly<Size>) {
+inline fn Batch.measure_strain(self, done: ProofOnly<Size>) -> Row {
   proved require @is_before(done)
-  claim @is_before(done)
-  claim every k in 0..@count {
-    is_measured(@jobs[k], done, @plates.size, @photons[k], @strain[k])
-  }
+  claim every k in 0..@count { is_strain(@jobs[k], done, @plates.size, result[k]) }
 
-  var photons: Row = [@tables.groups[0].room_photons; width], strain = zeros
+  var strain = zeros
   for at, stage in @tables.stages {
-    invariant every k in 0..@count { is_measured(@jobs[k], done, at, photons[k], strain[k]) }
+    invariant every k in 0..@count { is_strain(@jobs[k], done, at, strain[k]) }
 
     plate = @plates[at]
-    spec (entering, strain_above) = (photons, strain)
-    plate.measure(@tables.groups[0].photon_kelvin, stage, edit photons, edit strain)
-    prove every k in 0..@count { is_measured(@jobs[k], done, at + 1, photons[k], strain[k]) } by {
-      unfold plate.is_before(@jobs, @count, done, at)
-      unfold plate.has_attenuators(@jobs, @count, at)
+    for k in 0..width {
+      strain[k] = max(strain[k], plate.cooling[k] / stage.cooling_at_limit)
     }
+
+    proof unfold plate.is_before(@jobs, @count, done, at)
   }
 
-  @photons = photons
-  @strain = strain
+  strain
 }
 
-inline fn PlateRow.measure(
-  self,
-  photon_kelvin: F64,
-  stage: Stage,
-  edit photons: Row,
-  edit strain: Row,
-) {
-  claim every k in 0..width {
-    own = attenuator.thermal_photons(photon_kelvin, @kelvin[k])
-    identical(photons[k], attenuator.photons_after((old photons)[k], own, @passed[k]))
+inline fn Batch.measure_noise(self, group: Size, done: ProofOnly<Size>) -> Row {
+  proved require @is_before(done)
+  claim every k in 0..@count { is_noise(@jobs[k], group, done, @plates.size, result[k]) }
+
+  GroupTable { room_photons, photon_kelvin, .. } = @tables.groups[group]
+  var photons: Row = [room_photons; width]
+  for at, plate in @plates {
+    invariant every k in 0..@count { is_noise(@jobs[k], group, done, at, photons[k]) }
+
+    passed = @groups[group].attenuators[at].passed
+    for k in 0..width {
+      own = attenuator.thermal_photons(photon_kelvin, plate.kelvin[k])
+      photons[k] = attenuator.photons_after(photons[k], own, passed[k])
+    }
+
+    proof unfold plate.is_before(@jobs, @count, done, at)
+    proof unfold @groups[group].is_loaded(@jobs, group)
   }
 
-  claim every k in 0..width {
-    identical(strain[k], max((old strain)[k], @cooling[k] / stage.cooling_at_limit))
-  }
-
-  for k in 0..width {
-    own = attenuator.thermal_photons(photon_kelvin, @kelvin[k])
-    photons[k] = attenuator.photons_after(photons[k], own, @passed[k])
-  }
-
-  for k in 0..width {
-    strain[k] = max(strain[k], @cooling[k] / stage.cooling_at_limit)
-  }
+  photons
 }

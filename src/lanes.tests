@@ -1,9 +1,9 @@
 import ./fridge { Fridge }
 import ./plain
-import ./layouts { Layout, Layouts }
+import ./plans { Plans }
 import ./samples
 
-data Trial { plan: Layout, lines: Lines }
+data Trial { plan: Plan, lines: List<Lines> }
 
 // Checks that the two solvers agree to the last bit, and returns the endings.
 fn compare(fridge: Fridge, trials: [Trial], max_sweeps: Size = 1000) -> List<Ending> {
@@ -12,9 +12,7 @@ fn compare(fridge: Fridge, trials: [Trial], max_sweeps: Size = 1000) -> List<End
   var batch = Batch(Frozen.of(tables))
   for first in 0..trials.size by width {
     batch.clear()
-    for trial in trials[first..].first_items(width) {
-      batch.push(trial.plan.cables, trial.plan.attenuators, trial.lines)
-    }
+    for trial in trials[first..].first_items(width) { batch.push(trial.plan, trial.lines) }
 
     batch.settle(max_sweeps)
     for k in 0..batch.count { batch.unload(k, edit outcomes[first + k]) }
@@ -29,21 +27,29 @@ fn compare(fridge: Fridge, trials: [Trial], max_sweeps: Size = 1000) -> List<End
 
 test "every plan of the example" {
   fridge = samples.example()
-  plans = Layouts(fridge, 0)
-  trials =
-    List.filled_by(plans.count, n => Trial { plan: plans.get(n), lines: fridge.groups[0].lines })
+  plans = Plans(fridge)
+  trials = List.filled_by(plans.count, n => Trial { plan: plans.get(n), lines: fridge.lines() })
   expect compare(fridge, trials).has(:settled)
 }
 
 // Neighboring lanes differ in their cables, attenuators and lines, and so end at different times.
 fn mixed_trials(fridge: Fridge, count: Size) -> List<Trial> {
-  plans = Layouts(fridge, 0)
-  List.filled_by(count, n => Trial { plan: plans.get(n * 7 % plans.count), lines: 1 + n * n % 53 })
+  plans = Plans(fridge)
+  List.filled_by(count, n => Trial {
+    plan: plans.get(n * 7 % plans.count),
+    lines: List.filled_by(fridge.groups.size, at => 1 + (n * n + at) % (53 / fridge.groups.size)),
+  })
 }
 
 test "any number of trials, with any number of sweeps" (seed: u32, count: u8, max_sweeps: u8) {
   fridge = samples.generated(seed)
   _ = compare(fridge, mixed_trials(fridge, count), max_sweeps)
+}
+
+test "the same with several groups" (seed: u32, count: u8, max_sweeps: u8) {
+  for fridge in samples.assorted_groups(seed) {
+    _ = compare(fridge, mixed_trials(fridge, count), max_sweeps)
+  }
 }
 
 test "every ending comes up" {

@@ -24,7 +24,9 @@ fn write_plainly(study: Study, add: fn([u8]) fails io.Error) -> Bool {
     line.clear()
     line.add("{outcome.photons[0]},{outcome.strain}")
     for at, plate in study.fridge.groups[0].choices {
-      line.add(",{plate.cables[plan.cables[at]].name},{plan.attenuators[at]},{outcome.kelvin[at]}")
+      line.add(
+        ",{plate.cables[plan.layouts[0].cables[at]].name},{plan.layouts[0].attenuators[at]},{outcome.kelvin[at]}"
+      )
     }
 
     line.push('\n')

@@ -3,7 +3,6 @@ import ./plans { Plan }
 import ./fridge { Cable, Fridge }
 import ./heat
 import ./model
-import ./layouts { Layout }
 import ./samples
 import ./study { Method }
 
@@ -61,22 +60,24 @@ fn check_lines(fridge: Fridge) {
   for line in text.lines()[1..] {
     fields = line.split(',').list()
     expect fields.size == 2 + 3 * fridge.plates.size
-    var plan = Layout.blank(fridge.plates.size), kelvin = List<F64>()
+    var plan = Plan.blank(fridge), kelvin = List<F64>()
     for at, plate in fridge.plates {
       (name, decibels) = (fields[2 + 3 * at], fields[3 + 3 * at])
-      plan.cables[at] = fridge.groups[0].choices[at].cables.find_where(cable => cable.name == name)
-        else panic("{line}")
-      plan.attenuators[at] = fridge.groups[0].choices[at].attenuators.first_where(
+      plan.layouts[0].cables[at] = fridge.groups[0].choices[at].cables.find_where(
+        cable => cable.name == name
+      ) else panic("{line}")
+      plan.layouts[0].attenuators[at] = fridge.groups[0].choices[at].attenuators.first_where(
         db => "{db}" == decibels
       ) else panic("{line}")
       kelvin.push(fields[4 + 3 * at].to_float() else panic("{line}"))
       expect plate.cooling.coldest() <= kelvin[at] <= plate.limit
     }
 
-    expect plan.attenuators.sum(decibels => Int(decibels)) == fridge.groups[0].attenuation
-    expect heat.is_balanced(fridge, Plan { layouts: [plan] }, kelvin)
+    expect plan.layouts[0].attenuators.sum(decibels => Int(decibels))
+      == fridge.groups[0].attenuation
+    expect heat.is_balanced(fridge, plan, kelvin)
     photons = fields[0].to_float() else panic("{line}")
-    expect model.is_close(photons, model.noise(fridge, Plan { layouts: [plan] }, kelvin)[0])
+    expect model.is_close(photons, model.noise(fridge, plan, kelvin)[0])
     expect photons <= (fridge.groups[0].noise_limit else photons)
   }
 }

@@ -44,7 +44,7 @@ fn write_output(study: Study, options: Options, add: fn([u8]) fails io.Error) ->
   for first in 0..found.best.size by plans_at_once {
     texts = parallel.filled_by(min(plans_at_once, found.best.size - first), at => {
       pick = study.pick(found.best[first + at])
-      report.plan(study.fridge, first + at + 1, pick, spare.find(study, pick.plan))
+      report.plan(study.fridge, first + at + 1, pick, spare.find(study, pick.plan, 0))
     })
 
     for text in texts { add(text) }

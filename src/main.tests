@@ -2,7 +2,6 @@
 import server/scenarios { CommandResult, run_command, start_command, write_file }
 import ./plans { Plan }
 import ./model
-import ./layouts { Layout }
 import ./samples
 import ./units
 
@@ -58,20 +57,20 @@ test "the report in the README" with scenarios {
 }
 
 // Reads a plan back from its paragraph, and checks what's said of it against the model.
-fn read_plan(fridge: Fridge, rank: Int, paragraph: Str) -> Layout {
+fn read_plan(fridge: Fridge, rank: Int, paragraph: Str) -> Plan {
   lines = paragraph.lines()
   rows = lines[2..lines.size - 1].map(line => line.words().list())
-  var plan = Layout.blank(fridge.plates.size)
+  var plan = Plan.blank(fridge)
   for at, plate in fridge.plates {
-    plan.cables[at] = fridge.groups[0].choices[at].cables.find_where(
+    plan.layouts[0].cables[at] = fridge.groups[0].choices[at].cables.find_where(
       cable => cable.name == rows[at][1]
     ) else panic("{paragraph}")
-    plan.attenuators[at] = rows[at][2].to_int() else panic("{paragraph}")
-    expect fridge.groups[0].choices[at].attenuators.has(plan.attenuators[at])
+    plan.layouts[0].attenuators[at] = rows[at][2].to_int() else panic("{paragraph}")
+    expect fridge.groups[0].choices[at].attenuators.has(plan.layouts[0].attenuators[at])
   }
 
-  expect plan.attenuators.sum(decibels => Int(decibels)) == fridge.groups[0].attenuation
-  answer = model.answer(fridge, Plan { layouts: [plan] })
+  expect plan.layouts[0].attenuators.sum(decibels => Int(decibels)) == fridge.groups[0].attenuation
+  answer = model.answer(fridge, plan)
   expect answer.kind == :accepted
   expect lines[0].starts_with("Plan {rank}: {units.scientific(answer.photons[0])} photons")
   for at, row in rows {
@@ -79,14 +78,9 @@ fn read_plan(fridge: Fridge, rank: Int, paragraph: Str) -> Layout {
   }
 
   more = lines[lines.size - 1].trim().cut(' ').0.to_int() else panic("{paragraph}")
-  expect model.answer(samples.with_lines(fridge, 0, fridge.groups[0].lines + more), Plan {
-    layouts: [plan],
-  }).kind == :accepted
-
-  expect model.answer(samples.with_lines(fridge, 0, fridge.groups[0].lines + more + 1), Plan {
-    layouts: [plan],
-  }).kind != :accepted
-
+  most = fridge.groups[0].lines + more
+  expect model.answer(samples.with_lines(fridge, 0, most), plan).kind == :accepted
+  expect model.answer(samples.with_lines(fridge, 0, most + 1), plan).kind != :accepted
   plan
 }
 
@@ -94,7 +88,7 @@ test "a long report has different plans, each with its own results" with scenari
   with_tool(() => {
     (fridge, count) = (samples.example(), plans_at_once + 6)
     text = run_command("--top {count}", input: samples.example_text()).stdout
-    var seen = List<Layout>()
+    var seen = List<Plan>()
     for at, paragraph in text.split_text("\n\n").list()[1..] {
       seen.push_unique(read_plan(fridge, at + 1, paragraph))
     }

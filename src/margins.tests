@@ -1,5 +1,6 @@
 import ./fridge { Fridge }
 import ./plain
+import ./plans as all_plans { Plan, Plans }
 import ./samples
 
 fn least_sure_sweeps(fridge: Fridge, family: LayoutSet, least_cooling: F64 = 0.0) -> Int? {
@@ -28,8 +29,8 @@ test "a plan ends within the sweeps that it's sure to" (seed: u32, draws: [u16; 
         sweeps = least_sure_sweeps(fridge, family) else continue
         expect plain.solve(
           tables,
-          plans.get(one.number(plans)),
-          fridge.groups[0].lines,
+          Plans(fridge).get(one.number(plans)),
+          fridge.lines(),
           sweeps,
         ).ending != :unsettled
       }
@@ -62,7 +63,7 @@ fn check_tied_plates(cables: Str, choices: Str) {
   (plans, tables) = (Layouts(fridge, 0), Tables(fridge))
   sweeps = least_sure_sweeps(fridge, LayoutSet(plans)) else panic("they aren't tied so strongly")
   for number in 0..plans.count {
-    expect plain.solve(tables, plans.get(number), fridge.groups[0].lines, sweeps).ending == :settled
+    expect plain.solve(tables, Plans(fridge).get(number), fridge.lines(), sweeps).ending == :settled
   }
 }
 

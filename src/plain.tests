@@ -1,19 +1,14 @@
-import ./plans { Plan }
 import ./bounds { Extremes }
 import ./fridge { Fridge }
 import ./heat
 import ./model { Kind, is_close }
 import ./layouts { Layouts }
+import ./plans as all_plans { Plan, Plans }
 import ./samples
 import ./verdict
 
 fn solved(fridge: Fridge, max_sweeps: Size = 1000) -> Outcome {
-  solve(
-    Tables(fridge),
-    Layout { cables: [0, 0], attenuators: [10, 10] },
-    fridge.groups[0].lines,
-    max_sweeps,
-  )
+  solve(Tables(fridge), samples.even, fridge.lines(), max_sweeps)
 }
 
 // The upper plate has 0.1 (U - 20) == 0.01 (300 - U) - 0.01 (U - L) + 0.9,
@@ -55,15 +50,13 @@ test "heat and cooling balance in the example" {
   (plans, tables) = (Layouts(fridge, 0), Tables(fridge))
   var settled = 0
   for number in 0..plans.count by 23 {
-    plan = plans.get(number)
-    outcome = solve(tables, plan, fridge.groups[0].lines, 1000)
+    plan = Plans(fridge).get(number)
+    outcome = solve(tables, plan, fridge.lines(), 1000)
     if outcome.ending is not :settled { continue }
     settled += 1
     for at, plate in fridge.plates {
       var watts = 0.0
-      for flow in heat.flows(fridge, Plan { layouts: [plan] }, outcome.kelvin, at) {
-        watts += flow.watts
-      }
+      for flow in heat.flows(fridge, plan, outcome.kelvin, at) { watts += flow.watts }
 
       cooling = plate.cooling.value_at(outcome.kelvin[at])
       expect watts.is_near(cooling, 1e-9 * max(cooling, plate.cooling.points[1].value))
@@ -79,18 +72,24 @@ test "no sweep takes a plate past its family's upper bound" (seed: u32, path: u3
     (plans, tables) = (Layouts(fridge, 0), Tables(fridge))
     extremes = Extremes.of(fridge, tables, plans) else panic("these fridges aren't extreme")
     families = samples.lineage(plans, path).map(((family, _)) => family)
-    plan = plans.get(families[families.size - 1].number(plans))
+    plan = Plans(fridge).get(families[families.size - 1].number(plans))
     var plates = extremes.whole_curves(tables, families[0])
     for family in families {
       for _ in 0..3 { extremes.narrow(tables, family, 0, edit plates) }
     }
 
     for count in 1..6 {
-      job: ProofOnly<Job> = proof_only(Job.of(tables, plan, fridge.groups[0].lines))
-      var states = cold_start(tables, plan, job)
-      room_heat = tables.room[tables.groups[0].kinds[0][plan.cables[0]]].base
-      ending =
-        settle(tables.stages, room_heat, F64(fridge.groups[0].lines), count, edit states, job)
+      job: ProofOnly<Job> = proof_only(Job.of(tables, plan, fridge.lines()))
+      var states = cold_start(tables, plan, fridge.lines(), job)
+      room_heat = states[0].upper.room_heat(tables)
+      ending = settle(
+        tables.stages,
+        room_heat,
+        F64(bundle.copies(fridge.lines())),
+        count,
+        edit states,
+        job,
+      )
       for at, state in states { expect state.kelvin <= plates[at].kelvin.high }
       if ending is :above_curve(at) {
         expect plates[at].kelvin.high >= fridge.plates[at].cooling.warmest()
@@ -101,12 +100,12 @@ test "no sweep takes a plate past its family's upper bound" (seed: u32, path: u3
 
 // Compares every `step`th plan with the model, and returns the verdicts that weren't close calls.
 fn compare_with_model(fridge: Fridge, step: Int = 1) -> List<Kind> {
-  (plans, tables) = (Layouts(fridge, 0), Tables(fridge))
+  (plans, tables) = (Plans(fridge), Tables(fridge))
   var kinds = List<Kind>()
   for turn in 0..plans.count.ceil_div(step) {
     plan = plans.get(turn * step)
-    outcome = solve(tables, plan, fridge.groups[0].lines, 1000)
-    expected = model.answer(fridge, Plan { layouts: [plan] })
+    outcome = solve(tables, plan, fridge.lines(), 1000)
+    expected = model.answer(fridge, plan)
     if outcome.ending is :settled {
       for at, kelvin in outcome.kelvin { expect is_close(kelvin, expected.kelvin[at]) }
       for at, photons in expected.photons { expect is_close(outcome.photons[at], photons) }
@@ -137,6 +136,12 @@ test "the example agrees with the model" {
 test "a generated fridge agrees with the model" (seed: u32) {
   _ = compare_with_model(samples.generated(seed))
   _ = compare_with_model(samples.overlapping(seed), step: 29)
+}
+
+test "so does one with several groups" (seed: u32) {
+  for fridge in samples.assorted_groups(seed) {
+    _ = compare_with_model(fridge, step: 1 + Plans(fridge).count / 7)
+  }
 }
 
 test "generated fridges reach every verdict" {

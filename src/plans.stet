@@ -1,7 +1,7 @@
 // Every way to wire a fridge: each combination of one layout for each group.
 part proofs/plans
 
-import ./fridge { Fridge }
+import ./fridge { Decibels, Fridge }
 import ./layouts { Layout, Layouts, TooManyPlans }
 
 pub data Plan { layouts: List<Layout> }
@@ -11,6 +11,10 @@ pub fn Plan.blank(fridge: Fridge) -> Plan {
 }
 
 pub spec fn Plan.cables(self) -> [List<Size>] { @layouts.map(layout => layout.cables) }
+
+pub spec fn Plan.attenuators(self) -> [List<Decibels>] {
+  @layouts.map(layout => layout.attenuators)
+}
 
 // A plan that gives each group exactly its own total, from its own choices.
 pub spec fn is_buildable(plan: Plan, fridge: Fridge) -> Bool {

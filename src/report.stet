@@ -1,6 +1,5 @@
 // What the technician reads.
 import unicode
-import ./plans { Plan }
 import ./fridge { Fridge }
 import ./heat { Flow }
 import ./spare { Spare }
@@ -52,12 +51,12 @@ pub fn plan(fridge: Fridge, rank: Int, pick: Pick, spare: Spare) -> Text {
     watts = plate.cooling.value_at(kelvin)
     rows.push([
       plate.name,
-      fridge.groups[0].choices[at].cables[pick.plan.cables[at]].name,
-      "{pick.plan.attenuators[at]}",
+      fridge.groups[0].choices[at].cables[pick.plan.layouts[0].cables[at]].name,
+      "{pick.plan.layouts[0].attenuators[at]}",
       units.show(kelvin, "K"),
       units.show(watts, "W"),
       percent(watts / plate.cooling.value_at(plate.limit)),
-      main_sources(heat.flows(fridge, Plan { layouts: [copy pick.plan] }, pick.outcome.kelvin, at)),
+      main_sources(heat.flows(fridge, pick.plan, pick.outcome.kelvin, at)),
     ])
   }
 

@@ -52,6 +52,9 @@ pub fn simple_text_with(edits: [(Str, Str)]) -> Text {
 
 pub fn simple(edits: [(Str, Str)] = []) -> Fridge { fridge_file.parse(simple_text_with(edits)) }
 
+// The simple fridge's plan with 10 dB at each plate.
+pub const even = Plan { layouts: [Layout { cables: [0, 0], attenuators: [10, 10] }] }
+
 pub fn with_lines(take fridge: Fridge, group: Size, lines: Lines) -> Fridge {
   fridge.groups[group].lines = lines
   fridge
@@ -279,8 +282,7 @@ pub fn at_bends(seed: u32) -> Fridge {
   var fridge = Fridge { room, plates, groups: [group] }
 
   for at, settled in kelvin {
-    conducted = heat.flows(fridge, Plan { layouts: [Layout.blank(kelvin.size)] }, kelvin, at)
-      .sum(flow => flow.watts)
+    conducted = heat.flows(fridge, Plan.blank(fridge), kelvin, at).sum(flow => flow.watts)
     load = fridge.plates[at].cooling.value_at(settled) - conducted
     fridge.plates[at].load = load * (1.0 + F64(rng.below(5) - 3) * F64.epsilon() / 2.0)
   }
@@ -323,6 +325,10 @@ pub fn grouped(take fridge: Fridge, seed: u32) -> Fridge {
   }
 
   fridge
+}
+
+pub fn assorted_groups(seed: u32) -> List<Fridge> {
+  assorted(seed).map(one => grouped(copy one, seed))
 }
 
 fn varied(edit rng: Rng, take group: Group, name: Str) -> Group {

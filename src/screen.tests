@@ -1,7 +1,7 @@
 import random
-import ./plans { Plan }
 import ./model
 import ./plain
+import ./plans as all_plans { Plan, Plans }
 import ./samples
 
 // Checks all that's said of the families that lead to one plan, and returns its verdict if the
@@ -12,8 +12,8 @@ fn check_lineage(fridge: Fridge, tables: Tables, path: u32, max_sweeps: Size) ->
   families = samples.lineage(plans, path)
   outcome = plain.solve(
     tables,
-    plans.get(families[families.size - 1].0.number(plans)),
-    fridge.groups[0].lines,
+    Plans(fridge).get(families[families.size - 1].0.number(plans)),
+    fridge.lines(),
     max_sweeps,
   )
   var bounds = screen.bounds(families[0].0), found: Verdict? = none
@@ -79,7 +79,7 @@ test "the screen is often sure, and of every kind of verdict" {
 
 test "a plan that's exactly at a limit, or just past it, is left to a solver" {
   var fridge = samples.simple([("attenuators 0 10 20", "attenuators 10")])
-  outcome = plain.solve(Tables(fridge), Layouts(fridge, 0).get(0), fridge.groups[0].lines, 1000)
+  outcome = plain.solve(Tables(fridge), Plans(fridge).get(0), fridge.lines(), 1000)
   nudge = each(1.0, 1.0 - 1e-15)
   if each(true, false) {
     fridge.groups[0].noise_limit = outcome.photons[0] * nudge
@@ -119,8 +119,7 @@ test "the noise of every split is within its family's bounds" (seed: u32, path: 
 test "a plate that has to overheat may run out of sweeps first" {
   fridge = samples.simple([("attenuators 0 10 20", "attenuators 10"), ("120K 10W", "49.5K 2.95W")])
   tables = Tables(fridge)
-  expect plain.solve(tables, Layouts(fridge, 0).get(0), fridge.groups[0].lines, 1).ending
-    == :unsettled
+  expect plain.solve(tables, Plans(fridge).get(0), fridge.lines(), 1).ending == :unsettled
   expect check_lineage(fridge, tables, 0, 1) is none
   expect check_lineage(fridge, tables, 0, 1000) == :above_curve(0)
 }
@@ -132,7 +131,7 @@ test "noise that's so faint that it has lost most of its digits" {
   for path in 0..100 {
     fridge.groups[0].frequency = 4.35e15 + F64(path) * 1e11
     (plans, tables) = (Layouts(fridge, 0), Tables(fridge))
-    expect 0.0 < plain.solve(tables, plans.get(0), fridge.groups[0].lines, 1000).photons[0] < 1e-315
+    expect 0.0 < plain.solve(tables, Plans(fridge).get(0), fridge.lines(), 1000).photons[0] < 1e-315
     _ = check_lineage(fridge, tables, u32(path), 1000)
   }
 }
@@ -142,7 +141,7 @@ test "noise that's so faint that it has lost most of its digits" {
 test "a family in which only the warmest plans can settle" {
   fridge = samples.simple([("20K 0W", "110K 9W"), ("12K 1W", "300K 10W"), ("2K 0W", "200K 1e-20W")])
   (plans, tables) = (Layouts(fridge, 0), Tables(fridge))
-  expect plain.solve(tables, plans.get(0), fridge.groups[0].lines, 1000).ending == :below_curve(0)
-  expect plain.solve(tables, plans.get(1), fridge.groups[0].lines, 1000).ending == :unsettled
+  expect plain.solve(tables, Plans(fridge).get(0), fridge.lines(), 1000).ending == :below_curve(0)
+  expect plain.solve(tables, Plans(fridge).get(1), fridge.lines(), 1000).ending == :unsettled
   for path in 0..10 { _ = check_lineage(fridge, tables, u32(path), 1000) }
 }

@@ -6,6 +6,7 @@ import ./digits { Digits }
 import ./fridge { Decibels, Fridge, max_decibels }
 import ./lanes { Batch, Lane, width }
 import ./layouts { Layout, is_buildable, is_split }
+import ./plans as all_plans { Plan }
 import ./shortlist { Shortlist }
 import ./study { Study }
 import ./sweeps { Job }
@@ -29,8 +30,8 @@ spec fn plate_fields(fridge: Fridge, job: Job, kelvin: [F64], count: Int) -> [u8
   if count <= 0 { return [] }
   at = count - 1
   plate_fields(fridge, job, kelvin, at)
-    + name_field(fridge, at, job.cables.get(at) else 0)
-    + decibel_field(job.attenuators.get(at) else 0)
+    + name_field(fridge, at, job.cables[0].get(at) else 0)
+    + decibel_field(job.attenuators[0].get(at) else 0)
     + digits.text(kelvin.get(at) else 0.0)
 }
 
@@ -94,7 +95,7 @@ pub type Source {
   claim are_names(@names, @study.fridge)
 
 spec fn Source.cabling_count(self) -> Int {
-  if @study.plans.count == 0 { 0 } else { @study.plans.count / @study.plans.split_count }
+  if @study.plans.count == 0 { 0 } else { @study.plans.count / @study.plans.groups[0].split_count }
 }
 
 // The plan that a candidate stands for. It's one that the technician could build.
@@ -115,16 +116,16 @@ pub spec fn Source.lines(self, first: Int, end: Int) -> [u8] {
 
   if not (0 <= first < end <= @candidate_count) { return [] }
   plan = @plan(end - 1)
-  cable_set = shortlist.cables_of_plan(@study.plans, plan.cables)
+  cable_set = shortlist.cables_of_plan(@study.plans.groups[0], plan.cables)
   is_listed = @shortlist.may_accept((end - 1) % @shortlist.entries.size, cable_set)
-  job = Job.of(@study.tables, plan, @study.fridge.groups[0].lines)
+  job = Job.of(@study.tables, Plan { layouts: [plan] }, @study.lines)
   @lines(first, end - 1) + if is_listed { line(@study, job) } else { [] }
 }
 
 pub fn Source.new(study: Study) -> Source {
   claim identical(result.study, study)
 
-  (plans, listed) = (study.plans, Shortlist(study))
+  (plans, listed) = (study.plans.groups[0], Shortlist(study))
   names =
     study.fridge.groups[0].choices.map(plate => plate.cables.map(cable => ShortName(cable.name)))
   longest_names = study.fridge.groups[0].choices.sum(
@@ -206,9 +207,9 @@ pub fn Sheet.fill(edit self, first: Int, end: Int) {
 
     (cabling, skipped) = (next / listed.size(), next % listed.size())
     count = min(end - next, listed.size() - skipped)
-    study.plans.fill_cables(cabling * study.plans.split_count, edit cables)
+    study.plans.groups[0].fill_cables(cabling * study.plans.groups[0].split_count, edit cables)
     proof cables_are_known(source, next, cables)
-    cable_set = shortlist.cables_of_plan(study.plans, cables)
+    cable_set = shortlist.cables_of_plan(study.plans.groups[0], cables)
     for entry in skipped..skipped + count {
       invariant @lines() + @waiting() == source.lines(first, next + entry - skipped)
 
@@ -235,7 +236,7 @@ inline fn Sheet.add(edit self, cabling: Int, cables: [Size], entry: Size) {
   (source, k) = (@source, Lane(@batch.count))
   @entries[k] = entry
   if @cablings[k] == cabling {
-    @batch.push_attenuators(source.shortlist.split(entry))
+    @batch.push_attenuators(0, source.shortlist.split(entry))
   } else {
     @cablings[k] = cabling
     for at, edit column in @columns {
@@ -254,7 +255,10 @@ inline fn Sheet.add(edit self, cabling: Int, cables: [Size], entry: Size) {
       (column.cables[k], column.names[k]) = (cables[at], source.names[at][cables[at]])
     }
 
-    @batch.push(cables, source.shortlist.split(entry), source.study.fridge.groups[0].lines)
+    @batch.push(
+      Plan { layouts: [Layout { cables, attenuators: source.shortlist.split(entry) }] },
+      source.study.lines,
+    )
   }
 
   prove identical(@batch.jobs, lanes.with_job(old @batch.jobs, k, job))
@@ -268,7 +272,7 @@ simd fn Sheet.write_batch(edit self) {
   source = @source
   study = source.study
   @batch.settle(study.method.max_sweeps)
-  @photons.set(@batch.photons)
+  @photons.set(@batch.photons[0])
   @strain.set(@batch.strain)
   for at, edit column in @columns {
     invariant every above in 0..at { @columns[above].has_kelvin(@batch, above) }
@@ -312,7 +316,7 @@ inline fn Sheet.write_line(edit self, k: Lane) {
     invariant 0 <= end <= out.size
     invariant out[..end] == head + plate_fields(fridge, job, outcome.kelvin, at)
 
-    prove column.has_cable(k, fridge, at, job.cables[at]) and split[at] == job.attenuators[at]
+    prove column.has_cable(k, fridge, at, job.cables[0][at]) and split[at] == job.attenuators[0][at]
     prove column.kelvin.text(k) == digits.text(outcome.kelvin[at])
     spec (before, start) = (out[..end], end)
     end += column.write(k, @source.study.fridge, at, split[at], edit out[end..])

@@ -52,7 +52,10 @@ pub fn Shortlist.new(study: Study) -> Shortlist {
     Sieve(study).sift_all(Survivors {}).by_split.entry_list().sorted_by(entry => entry.key)
   var entries = List<Entry>()
   for survivor in survivors {
-    entries.push(Entry { split: study.plans.get(survivor.key).attenuators, cables: survivor.value })
+    entries.push(Entry {
+      split: study.plans.groups[0].get(survivor.key).attenuators,
+      cables: survivor.value,
+    })
   }
 
   Shortlist { entries }
@@ -83,13 +86,15 @@ Survivors is Collector {
     edit family: LayoutSet,
     _bounds: Bounds,
   ) -> Cut? {
-    @add(sifter.study.plans, family)
+    @add(sifter.study.plans.groups[0], family)
     none
   }
 
   fn add_refused(edit self, _family: LayoutSet, _verdict: Verdict) {}
 
-  fn add_doubtful(edit self, study: Study, edit family: LayoutSet) { @add(study.plans, family) }
+  fn add_doubtful(edit self, study: Study, edit family: LayoutSet) {
+    @add(study.plans.groups[0], family)
+  }
 
   fn merge(edit self, _study: Study, take other: Survivors) {
     for split, cables in other.by_split { @by_split.get_or_insert(split, 0) |= cables }

@@ -9,8 +9,9 @@ fn check_shortlist(take fridge: Fridge) -> Int {
     Map.of_pairs(List.filled_by(shortlist.size(), entry => (copy shortlist.split(entry), entry)))
   var needless = 0
   study.try_plans(0, study.plans.count, (_, plan, _, verdict) => {
-    cables = cables_of_plan(study.plans, plan.cables)
-    is_listed = entries.get(plan.attenuators) is some(entry) and shortlist.may_accept(entry, cables)
+    cables = cables_of_plan(study.plans.groups[0], plan.layouts[0].cables)
+    is_listed = entries.get(plan.layouts[0].attenuators) is some(entry)
+      and shortlist.may_accept(entry, cables)
     if verdict is :accepted { expect is_listed } else if is_listed { needless += 1 }
   })
 

@@ -35,19 +35,19 @@ pub type Sieve { pub readonly study: read Study, screen: Screen? }
 pub fn Sieve.new(study: Study) -> Sieve {
   Sieve {
     study,
-    screen: Screen.of(study.fridge, study.tables, study.plans, study.method.max_sweeps),
+    screen: Screen.of(study.fridge, study.tables, study.plans.groups[0], study.method.max_sweeps),
   }
 }
 
 // Sifts all the plans on all cores, each of which begins with a copy of `empty`.
 pub fn Sieve.sift_all<C: Collector + Copy + Owned>(self, empty: C) -> C {
-  plans = @study.plans
+  plans = @study.plans.groups[0]
   if plans.count == 0 { empty } else { @sift_each([LayoutSet(plans).pack(plans)], empty) }
 }
 
 // The same, for only these families.
 pub fn Sieve.sift_each<C: Collector + Copy + Owned>(self, families: [PackedSet], empty: C) -> C {
-  plans = @study.plans
+  plans = @study.plans.groups[0]
   portion_size = max(plans.count / portion_count, min_portion)
   var portions = List<PackedSet>()
   for packed in families {
@@ -73,7 +73,7 @@ pub fn Sieve.sift_each<C: Collector + Copy + Owned>(self, families: [PackedSet],
 }
 
 pub fn Sieve.sift<C: Collector>(self, packed: PackedSet, edit collector: C) {
-  var family = packed.unpack(@study.plans)
+  var family = packed.unpack(@study.plans.groups[0])
   screen = @screen else return collector.add_doubtful(@study, edit family)
   var stack: List<Bounds> = [screen.bounds(family)]
   @sift_family(screen, edit family, edit stack, 0, false, edit collector)
@@ -102,7 +102,7 @@ fn Sieve.sift_family<C: Collector>(
   if would_crumble(family, choice) { return collector.add_doubtful(@study, edit family) }
   if stack.size == depth + 1 { stack.push(stack[depth]) }
   screen.prepare(family, stack[depth], choice, edit stack[depth + 1])
-  _ = family.each_part(@study.plans, choice, (edit part) => {
+  _ = family.each_part(@study.plans.groups[0], choice, (edit part) => {
     screen.narrow(part, stack[depth], choice, edit stack[depth + 1])
     @sift_family(
       screen,

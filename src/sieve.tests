@@ -7,7 +7,10 @@ type Recorder { study: Frozen<Study>, numbers: List<Int> = [] }
 
 fn Recorder.add(edit self, family: LayoutSet) {
   var whole = copy family, numbers = List<Int>()
-  whole.each_layout(@study.plans, plan => numbers.push(plan.number(@study.plans)))
+  whole.each_layout(
+    @study.plans.groups[0],
+    plan => numbers.push(plan.number(@study.plans.groups[0])),
+  )
   expect numbers.size == family.size()
   @numbers.append(numbers)
 }

@@ -1,8 +1,8 @@
-// How many more lines would fit.
+// How many more of one group's lines would fit, with the other groups unchanged.
 import ./balance { Outcome }
 import ./fridge { Lines, max_lines }
 import ./lanes { Batch }
-import ./layouts { Layout }
+import ./plans { Plan }
 import ./study { Study }
 import ./sweeps { Job }
 import ./verdict { Verdict }
@@ -15,35 +15,47 @@ pub data Spare { lines: Int, obstacle: Verdict? }
 
 // Tries each count in turn, with one in each lane. Bisection could step over a count that's
 // refused, since more lines can cool a plate as well as warm it.
-pub fn find(study: Study, plan: Layout, search: Size = max_search) -> Spare {
-  spec total = study.fridge.groups[0].lines + result.lines
+pub fn find(study: Study, plan: Plan, group: Size, search: Size = max_search) -> Spare {
+  require group < study.fridge.groups.size
+  spec total = study.fridge.groups[group].lines + result.lines
 
   // Any number of lines up to the promised count fits.
-  claim every lines in study.fridge.groups[0].lines + 1..=total { study.accepts(plan, lines) }
+  claim every lines in study.fridge.groups[group].lines + 1..=total {
+    study.accepts(plan, group, lines)
+  }
 
   // One more doesn't, unless the search has gone as far as it may.
   claim match result.obstacle {
-    some(reason) => study.fridge.groups[0].lines <= total < max_lines
-      and not study.accepts(plan, total + 1)
-      and reason == verdict.judge(study.fridge, study.outcome(plan, total + 1))
-    none => total == min(study.fridge.groups[0].lines + search, max_lines)
+    some(reason) => study.fridge.groups[group].lines <= total < max_lines
+      and not study.accepts(plan, group, total + 1)
+      and reason
+        == verdict.judge(study.fridge, study.outcome(plan, study.lines_with(group, total + 1)))
+    none => total == min(study.fridge.groups[group].lines + search, max_lines)
   }
 
-  present = study.fridge.groups[0].lines
+  present = study.fridge.groups[group].lines
   most = min(search, max_lines - present)
-  var batch = Batch(study.tables), outcome = Outcome.blank(study.tables)
+  var batch = Batch(study.tables), outcome = Outcome.blank(study.tables), trial = copy study.lines
   for extra in 0..most {
     // No count is skipped, since one that's refused may lie between two that fit.
-    invariant every lines in present + 1..=present + extra { study.accepts(plan, lines) }
+    invariant every lines in present + 1..=present + extra { study.accepts(plan, group, lines) }
     invariant study.method.is_plain
       or extra % lanes.width == 0
-      or has_counts(batch, study, plan, present + extra - extra % lanes.width, present + most)
+      or has_counts(
+        batch,
+        study,
+        plan,
+        group,
+        present + extra - extra % lanes.width,
+        present + most,
+      )
 
     if study.method.is_plain {
-      outcome = study.solve_plainly(plan, present + extra + 1)
+      trial[group] = present + extra + 1
+      outcome = study.solve_plainly(plan, trial)
     } else {
       if extra % lanes.width == 0 {
-        settle_counts(edit batch, study, plan, present + extra, present + most)
+        settle_counts(edit batch, study, plan, group, present + extra, present + most)
       }
 
       batch.unload(extra % lanes.width, edit outcome)
@@ -57,28 +69,44 @@ pub fn find(study: Study, plan: Layout, search: Size = max_search) -> Spare {
 }
 
 // Solves the plan with each number of lines after `fewer`, up to `most` or until the lanes run out.
-fn settle_counts(edit batch: Batch, study: Study, plan: Layout, fewer: Lines, most: Lines) {
+fn settle_counts(
+  edit batch: Batch,
+  study: Study,
+  plan: Plan,
+  group: Size,
+  fewer: Lines,
+  most: Lines,
+) {
   require fewer < most
   proved require identical(batch.tables, study.tables)
-  claim identical(batch.tables, study.tables) and has_counts(batch, study, plan, fewer, most)
+  claim identical(batch.tables, study.tables) and has_counts(batch, study, plan, group, fewer, most)
 
+  var trial = copy study.lines
   batch.clear()
   for k in 0..min(lanes.width, most - fewer) {
     invariant batch.count == k and identical(batch.tables, study.tables)
     invariant every j in 0..k {
-      identical(batch.jobs[j], Job.of(study.tables, plan, fewer + j + 1))
+      identical(batch.jobs[j], Job.of(study.tables, plan, study.lines_with(group, fewer + j + 1)))
     }
 
-    batch.push(plan.cables, plan.attenuators, fewer + k + 1)
+    trial[group] = fewer + k + 1
+    batch.push(plan, trial)
   }
 
   batch.settle(study.method.max_sweeps)
 }
 
-spec fn has_counts(batch: Batch, study: Study, plan: Layout, fewer: Int, most: Int) -> Bool {
+spec fn has_counts(
+  batch: Batch,
+  study: Study,
+  plan: Plan,
+  group: Size,
+  fewer: Int,
+  most: Int,
+) -> Bool {
   0 < fewer < most <= max_lines
     and batch.count == min(lanes.width, most - fewer)
     and every k in 0..batch.count {
-      identical(batch.outcome(k), study.outcome(plan, fewer + k + 1))
+      identical(batch.outcome(k), study.outcome(plan, study.lines_with(group, fewer + k + 1)))
     }
 }

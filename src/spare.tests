@@ -1,28 +1,25 @@
-import ./plans { Plan }
 import ./fridge { Fridge }
 import ./fridge_file
 import ./model
 import ./plain
-import ./samples
+import ./samples { even }
 import ./study { Method }
 import ./survey
 import ./tables { Tables }
 import ./verdict
 
-const even = Layout { cables: [0, 0], attenuators: [10, 10] }
-
 // With N lines, the lower plate is at its 12 K end if N (U - 2) == 1000 and
 // 100 (U - 20) == N (402 - 2 U). That's at N == 16.1.
 test "the simple fridge, by hand" {
-  expect find(Study(samples.simple()), even) == Spare { lines: 6, obstacle: :above_curve(1) }
-  expect find(Study(samples.simple([("lines 10", "lines 16")])), even).lines == 0
+  expect find(Study(samples.simple()), even, 0) == Spare { lines: 6, obstacle: :above_curve(1) }
+  expect find(Study(samples.simple([("lines 10", "lines 16")])), even, 0).lines == 0
 }
 
 test "the search can end before the room does" {
-  expect find(Study(samples.simple()), even, search: 6) == Spare { lines: 6, obstacle: none }
+  expect find(Study(samples.simple()), even, 0, search: 6) == Spare { lines: 6, obstacle: none }
   thin = samples.simple([("lines 10", "lines 999999900"), ("1mm2", "1e-9mm2"), ("100mW", "0W")])
-  expect find(Study(thin), even) == Spare { lines: 100, obstacle: none }
-  expect find(Study(samples.with_lines(thin, 0, 10)), even)
+  expect find(Study(thin), even, 0) == Spare { lines: 100, obstacle: none }
+  expect find(Study(samples.with_lines(thin, 0, 10)), even, 0)
     == Spare { lines: 100_000, obstacle: none }
 }
 
@@ -63,31 +60,33 @@ test "a refused count ends the room, even if larger ones are accepted" {
   fridge = fridge_file.parse(dipping)
   study = Study(fridge)
   plan = study.pick(0).plan
-  expect find(study, plan) == Spare { lines: 0, obstacle: :below_curve(1) }
-  expect verdict_with(fridge, plan, 20) == :accepted
+  expect find(study, plan, 0) == Spare { lines: 0, obstacle: :below_curve(1) }
+  expect verdict_with(fridge, plan, 0, 20) == :accepted
 }
 
-fn verdict_with(fridge: Fridge, plan: Layout, lines: Int) -> Verdict {
-  verdict.judge(fridge, plain.solve(Tables(fridge), plan, lines, 1000))
+fn verdict_with(fridge: Fridge, plan: Plan, group: Size, lines: Int) -> Verdict {
+  fuller = samples.with_lines(fridge, group, lines)
+  verdict.judge(fuller, plain.solve(Tables(fuller), plan, fuller.lines(), 1000))
 }
 
 fn check_spare(fridge: Fridge, is_plain: Bool) {
   study = Study(fridge, Method { is_plain })
   for number in survey.survey(study, :heat, 2).best {
-    plan = study.pick(number).plan
-    spare = find(study, plan, search: 150)
-    most = fridge.groups[0].lines + spare.lines
-    for lines in fridge.groups[0].lines..=most {
-      expect verdict_with(fridge, plan, lines) == :accepted
-    }
+    for group in 0..fridge.groups.size { check_group(study, study.pick(number).plan, group) }
+  }
+}
 
-    fullest = model.answer(samples.with_lines(fridge, 0, most), Plan { layouts: [plan] })
-    expect fullest.is_close_call or fullest.kind == :accepted
-    if spare.obstacle is some(obstacle) {
-      expect obstacle != :accepted and verdict_with(fridge, plan, most + 1) == obstacle
-    } else {
-      expect spare.lines == 150
-    }
+fn check_group(study: Study, plan: Plan, group: Size) {
+  (fridge, present) = (study.fridge, study.fridge.groups[group].lines)
+  spare = find(study, plan, group, search: 150)
+  most = present + spare.lines
+  for lines in present..=most { expect verdict_with(fridge, plan, group, lines) == :accepted }
+  fullest = model.answer(samples.with_lines(fridge, group, most), plan)
+  expect fullest.is_close_call or fullest.kind == :accepted
+  if spare.obstacle is some(obstacle) {
+    expect obstacle != :accepted and verdict_with(fridge, plan, group, most + 1) == obstacle
+  } else {
+    expect spare.lines == 150
   }
 }
 

@@ -3,6 +3,8 @@ import parallel
 import ./balance { Outcome }
 import ./layout_set { Cut, LayoutSet, PackedSet }
 import ./lanes { Batch }
+import ./layouts { Layout }
+import ./plans { Plan }
 import ./screen { Bounds, Screen }
 import ./sieve { Collector, Sieve }
 import ./study { Study }
@@ -149,7 +151,7 @@ Search is Collector {
     } else if family.size() <= sieve.few_plans {
       @add_doubtful(sifter.study, edit family)
     } else if @may_set_aside {
-      @contenders.push(Contender { least, family: family.pack(sifter.study.plans) })
+      @contenders.push(Contender { least, family: family.pack(sifter.study.plans.groups[0]) })
       if @contenders.size >= max_contenders { @thin_out(sifter, max_contenders / 2) }
     } else {
       choice = match @tally.ranking {
@@ -169,13 +171,16 @@ Search is Collector {
   }
 
   fn add_doubtful(edit self, study: Study, edit family: LayoutSet) {
-    family.each_layout(study.plans, plan => {
+    family.each_layout(study.plans.groups[0], plan => {
       if @batch is none { @batch = Batch(study.tables) }
       edit batch = @batch else panic("it was just made")
-      @numbers[batch.count] = plan.number(study.plans)
+      @numbers[batch.count] = plan.number(study.plans.groups[0])
       @cables.clear()
       for at in 0..plan.cables.size { @cables.push(plan.cable(at)) }
-      batch.push(@cables, plan.attenuators, study.fridge.groups[0].lines)
+      batch.push(
+        Plan { layouts: [Layout { cables: copy @cables, attenuators: copy plan.attenuators }] },
+        study.lines,
+      )
       if batch.is_full() { @solve_waiting(study) }
     })
   }

@@ -1,16 +1,17 @@
 import ./fridge { Fridge }
 import ./plain
 import ./layouts { Layouts }
+import ./plans { Plans }
 import ./samples
 import ./study { Method }
 import ./tables { Tables }
 
 // Solves the plans one by one, and sorts them all.
 fn slow_survey(fridge: Fridge, ranking: Ranking, top: Size, max_sweeps: Size = 1000) -> Survey {
-  (plans, tables) = (Layouts(fridge, 0), Tables(fridge))
+  (plans, tables) = (Plans(fridge), Tables(fridge))
   var counts = Map<Verdict, Int>(), accepted = List<(Int, Outcome)>()
   for number in 0..plans.count {
-    outcome = plain.solve(tables, plans.get(number), fridge.groups[0].lines, max_sweeps)
+    outcome = plain.solve(tables, plans.get(number), fridge.lines(), max_sweeps)
     judged = verdict.judge(fridge, outcome)
     counts.increment(judged)
     if judged is :accepted { accepted.push((number, outcome)) }
@@ -66,8 +67,9 @@ test "plans that tie keep their order" {
 
 test "a family whose bound ties with the cutoff is still solved" {
   study = Study(samples.simple([("attenuators 0 10 20", "attenuators 10")]))
-  screen = Screen.of(study.fridge, study.tables, study.plans, 1000) else panic("it isn't extreme")
-  var family = LayoutSet(study.plans)
+  screen = Screen.of(study.fridge, study.tables, study.plans.groups[0], 1000)
+    else panic("it isn't extreme")
+  var family = LayoutSet(study.plans.groups[0])
   bounds = screen.bounds(family)
   tally = Tally { ranking: :heat, top: 1 }
   var search = Search { tally, known_cutoff: screen.least_strain(bounds) }
@@ -75,7 +77,11 @@ test "a family whose bound ties with the cutoff is still solved" {
   search.solve_waiting(study)
   expect search.tally.best.size == 1
 
-  search.contenders.push(Contender { least: search.cutoff(), family: family.pack(study.plans) })
+  search.contenders.push(Contender {
+    least: search.cutoff(),
+    family: family.pack(study.plans.groups[0]),
+  })
+
   search.sort_contenders()
   expect search.contenders.size == 1
 }

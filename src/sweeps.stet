@@ -1,13 +1,14 @@
 // What it means to solve a plan, sweep by sweep. Only claims read this, and both solvers are proved
 // to give `Job.outcome` to the last bit.
 import ./attenuator
-import ./balance { Ending, Outcome }
+import ./balance { Ending, Outcome, Sum }
+import ./bundle { Strand }
 import ./fridge { Decibels, Lines }
-import ./layouts { Layout }
+import ./plans { Plan }
 import ./tables { Cell, Piece, Stage, Tables }
 
-// A plate with its two cables, which begin at these places in the stage's lists of pieces.
-pub spec data Wiring { stage: Stage, first_above: Int, first_below: Int, lines: F64 }
+// A plate with the bundles above and below it.
+pub spec data Wiring { stage: Stage, upper: List<Strand>, lower: List<Strand>, copies: F64 }
 
 // A cell with its cables' pieces. The uptake runs from `low` to `high` across it.
 pub spec data Segment { low: F64, high: F64, cell: Cell, above: Piece, below: Piece }
@@ -16,25 +17,19 @@ pub spec data Segment { low: F64, high: F64, cell: Cell, above: Piece, below: Pi
 pub spec data Position { kelvin: F64, cooling: F64, heat_above: F64, heat_below: F64 }
 
 const no_cell = Cell { kelvin: 0.0, width: 0.0, cooling: 0.0, slope: 0.0 }
-const no_piece = Piece { base: 0.0, linear: 0.0, square: 0.0 }
-
-pub spec fn Wiring.is_in_stage(self) -> Bool {
-  0 <= @first_above <= @stage.above.size - @stage.cells.size
-    and 0 <= @first_below <= @stage.below.size - @stage.cells.size
-}
 
 pub spec fn Wiring.cell(self, at: Int) -> Cell { @stage.cells.get(at) else no_cell }
 
 pub spec fn Wiring.above(self, at: Int) -> Piece {
-  @stage.above.get(@first_above + at) else no_piece
+  bundle.total(@upper, @stage.above, @stage.cells.size, at, @upper.size)
 }
 
 pub spec fn Wiring.below(self, at: Int) -> Piece {
-  @stage.below.get(@first_below + at) else no_piece
+  bundle.total(@lower, @stage.below, @stage.cells.size, at, @lower.size)
 }
 
 pub spec fn Wiring.uptake(self, at: Int) -> F64 {
-  balance.uptake(@cell(at).cooling, @lines, @above(at).base, @below(at).base)
+  balance.uptake(@cell(at).cooling, @copies, @above(at).base, @below(at).base)
 }
 
 pub spec fn Wiring.most(self) -> F64 { @uptake(@stage.cells.size - 1) }
@@ -64,11 +59,11 @@ pub spec fn Wiring.segment_for(self, demand: F64) -> Segment {
 }
 
 // Where the uptake meets `demand`.
-pub spec fn Segment.position(self, lines: F64, demand: F64) -> Position {
+pub spec fn Segment.position(self, copies: F64, demand: F64) -> Position {
   opaque
 
-  linear = balance.uptake(@cell.slope, lines, @above.linear, @below.linear)
-  rise = balance.rise(demand - @low, linear, lines * (@above.square + @below.square), @cell.width)
+  linear = balance.uptake(@cell.slope, copies, @above.linear, @below.linear)
+  rise = balance.rise(demand - @low, linear, copies * (@above.square + @below.square), @cell.width)
   Position {
     kelvin: @cell.kelvin + rise,
     cooling: @cell.cooling + rise * @cell.slope,
@@ -78,51 +73,87 @@ pub spec fn Segment.position(self, lines: F64, demand: F64) -> Position {
 }
 
 pub spec fn Wiring.position(self, demand: F64) -> Position {
-  @segment_for(demand).position(@lines, demand)
+  @segment_for(demand).position(@copies, demand)
 }
 
-// One plan in a fridge, with some number of lines. Sweeps and plates are counted from 0.
-pub spec data Job { tables: Tables, cables: List<Size>, attenuators: List<Decibels>, lines: Lines }
+// One plan in a fridge, with some number of lines. The lists have an item for each group. Sweeps
+// and plates are counted from 0.
+pub spec data Job {
+  tables: Tables,
+  cables: List<List<Size>>,
+  attenuators: List<List<Decibels>>,
+  lines: List<Lines>,
+}
 
-pub spec fn Job.of(tables: Tables, plan: Layout, lines: Lines) -> Job {
-  Job { tables, cables: plan.cables, attenuators: plan.attenuators, lines }
+pub spec fn Job.of(tables: Tables, plan: Plan, lines: [Lines]) -> Job {
+  Job { tables, cables: plan.cables(), attenuators: plan.attenuators(), lines }
+}
+
+pub spec fn Job.with_split(self, group: Int, split: [Decibels]) -> Job {
+  if not (0 <= group < @attenuators.size) { return self }
+  Job { ..self, attenuators: @attenuators.with_item_at(group, split) }
 }
 
 pub spec fn Job.size(self) -> Int { @tables.stages.size }
 
-pub spec fn Job.kind(self, span: Int) -> Size {
-  @tables.groups[0].kinds[span].get(@cables.get(span) else 0) else 0
+pub spec fn Job.copies(self) -> F64 {
+  F64(if @lines.size == 1 { @lines[0] } else { 1 })
+}
+
+pub spec fn Job.strands(self, span: Int) -> [Strand] {
+  bundle.in_span(@tables, @cables, @lines, span)
 }
 
 pub spec fn Job.wiring(self, at: Int) -> Wiring {
   require 0 <= at < @size()
 
-  stage = @tables.stages[at]
-  cable_below = if at + 1 < @size() { @kind(at + 1) } else { 0 }
-  Wiring {
-    stage,
-    first_above: @kind(at) * stage.cells.size,
-    first_below: cable_below * stage.cells.size,
-    lines: F64(@lines),
-  }
+  (upper, lower) = (@strands(at), @strands(at + 1))
+  Wiring { stage: @tables.stages[at], upper, lower, copies: @copies() }
 }
 
-pub spec fn Job.room_heat(self) -> F64 { @tables.room.get(@kind(0))?.base else 0.0 }
+pub spec fn Job.room_heat(self) -> F64 {
+  bundle.total(@strands(0), @tables.room, 1, 0, @strands(0).size).base
+}
 
-pub spec fn Job.passed(self, at: Int) -> F64 {
-  attenuator.share_passed(@attenuators.get(at) else 0)
+pub spec fn Job.split(self, group: Int) -> [Decibels] {
+  if 0 <= group < @attenuators.size { @attenuators[group] } else { [] }
+}
+
+pub spec fn Job.signal(self, group: Int) -> F64 {
+  F64(bundle.count_of(@lines, group)) * (@tables.groups.get(group)?.signal else 0.0)
+}
+
+pub spec fn passed(split: [Decibels], at: Int) -> F64 {
+  attenuator.share_passed(split.get(at) else 0)
 }
 
 // The last plate also takes the signal that's delivered.
-pub spec fn Job.passed_down(self, at: Int) -> F64 {
-  if at + 1 == @size() { 0.0 } else { @passed(at) }
+pub spec fn passed_down(split: [Decibels], at: Int) -> F64 {
+  if at + 1 == split.size { 0.0 } else { passed(split, at) }
 }
 
-pub spec fn Job.signal_into(self, at: Int) -> F64 {
-  if at <= 0 { @tables.groups[0].signal } else { @signal_into(at - 1) * @passed_down(at - 1) }
+pub spec fn signal_into(signal: F64, split: [Decibels], at: Int) -> F64 {
+  if at <= 0 {
+    signal
+  } else {
+    signal_into(signal, split, at - 1) * passed_down(split, at - 1)
+  }
 }
 
-pub spec fn Job.signal_heat(self, at: Int) -> F64 { @signal_into(at) * (1.0 - @passed_down(at)) }
+pub spec fn signal_spent(signal: F64, split: [Decibels], at: Int) -> F64 {
+  signal_into(signal, split, at) * (1.0 - passed_down(split, at))
+}
+
+// The signal that the first `count` groups leave at a plate.
+pub spec fn Job.signal_sum(self, at: Int, count: Int) -> Sum {
+  decreases count
+
+  if count <= 0 { return Sum {} }
+  group = count - 1
+  @signal_sum(at, group).plus(signal_spent(@signal(group), @split(group), at))
+}
+
+pub spec fn Job.signal_heat(self, at: Int) -> F64 { @signal_sum(at, @tables.groups.size).value() }
 
 // What a sweep balances a plate against. The plate above has had its turn, and the one below
 // hasn't.
@@ -131,7 +162,7 @@ pub spec fn Job.demand(self, sweep: Int, at: Int) -> F64 {
   decreases (sweep, 2 * at + 1)
 
   (from_above, from_below) = (@from_above(sweep, at), @heat_above(sweep, at + 1))
-  balance.demand(@tables.stages[at].load, F64(@lines), @signal_heat(at), from_above, from_below)
+  balance.demand(@tables.stages[at].load, @copies(), @signal_heat(at), from_above, from_below)
 }
 
 pub spec fn Job.from_above(self, sweep: Int, at: Int) -> F64 {
@@ -175,10 +206,10 @@ pub spec fn Job.holds(self, sweep: Int, at: Int) -> Bool {
 
   balance.holds(
     @heat_above(sweep + 1, at + 1) - @heat_above(sweep, at + 1),
-    F64(@lines),
+    @copies(),
     @demand(sweep, at),
     @position(sweep, at).cooling,
-    @tables.stages[at].small_cooling,
+    @tables.stages[at],
   )
 }
 
@@ -226,14 +257,15 @@ pub spec fn Job.ending(self, max_sweeps: Int) -> Ending {
   if @too_cold(last, @size()) is some(at) { :below_curve(at) } else { :settled }
 }
 
-// The noise that leaves the top `count` plates, and the greatest strain on any of them.
-pub spec fn Job.photons(self, sweep: Int, count: Int) -> F64 {
+// A group's noise that leaves the top `count` plates, and the greatest strain on any of them.
+pub spec fn Job.photons(self, group: Int, sweep: Int, count: Int) -> F64 {
   require sweep >= 0, 0 <= count <= @size()
 
-  if count == 0 { return @tables.groups[0].room_photons }
+  if count == 0 { return @tables.groups.get(group)?.room_photons else 0.0 }
   at = count - 1
-  own = attenuator.thermal_photons(@tables.groups[0].photon_kelvin, @position(sweep, at).kelvin)
-  attenuator.photons_after(@photons(sweep, at), own, @passed(at))
+  photon_kelvin = @tables.groups.get(group)?.photon_kelvin else 0.0
+  own = attenuator.thermal_photons(photon_kelvin, @position(sweep, at).kelvin)
+  attenuator.photons_after(@photons(group, sweep, at), own, passed(@split(group), at))
 }
 
 pub spec fn Job.strain(self, sweep: Int, count: Int) -> F64 {
@@ -251,14 +283,16 @@ pub spec fn Job.kelvin(self, sweep: Int, at: Int) -> F64 {
 pub spec fn Job.outcome(self, max_sweeps: Int) -> Outcome {
   opaque
 
-  claim result.kelvin.size == @size()
+  claim result.kelvin.size == @size() and result.photons.size == @tables.groups.size
 
   (ending, last) = (@ending(max_sweeps), @last_sweep(max_sweeps) else 0)
   is_settled = ending is :settled
   Outcome {
     ending,
     kelvin: range_list(0, @size()).map(at => if is_settled { @kelvin(last, at) } else { 0.0 }),
-    photons: [if is_settled { @photons(last, @size()) } else { 0.0 }],
+    photons: range_list(0, @tables.groups.size).map(group => {
+      if is_settled { @photons(group, last, @size()) } else { 0.0 }
+    }),
     strain: if is_settled { @strain(last, @size()) } else { 0.0 },
   }
 }
@@ -271,14 +305,14 @@ pub proof fn settled_plans_balance(job: Job, max_sweeps: Int, at: Int) {
   require job.outcome(max_sweeps).ending is :settled, 0 <= at < job.size()
 
   spec last = job.last_sweep(max_sweeps) else 0
-  spec (stage, lines) = (job.tables.stages[at], F64(job.lines))
+  spec (stage, copies) = (job.tables.stages[at], job.copies())
   spec (here, demand) = (job.position(last, at), job.demand(last, at))
   spec above = if at == 0 { job.room_heat() } else { job.position(last, at - 1).heat_below }
   spec below = if at + 1 == job.size() { 0.0 } else { job.position(last, at + 1).heat_above }
   spec below_before = job.heat_above(last, at + 1)
-  spec upset = lines * (below - below_before).abs()
+  spec upset = copies * (below - below_before).abs()
   claim identical(job.outcome(max_sweeps).kelvin[at], here.kelvin)
-  claim identical(demand, stage.load + lines * (job.signal_heat(at) + above + below_before))
+  claim identical(demand, stage.load + copies * (job.signal_heat(at) + above + below_before))
   claim not (demand < job.wiring(at).segment_for(demand).low or demand > job.wiring(at).most())
 
   // A demand is a sum of heats, and no file can make one of those negative.

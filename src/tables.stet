@@ -3,16 +3,17 @@
 // A cable carries `H(top) - H(bottom)` down its span, where H is the integral of its conductance.
 // So with its neighbors' temperatures held still, a plate balances where
 //
-//     cooling(T) + lines * (H_above(T) + H_below(T))
-//       == load + lines * (signal heat + H_above(T_above) + H_below(T_below))
+//     cooling(T) + copies * (H_above(T) + H_below(T))
+//       == load + copies * (signal heat + H_above(T_above) + H_below(T_below))
 //
+// Here H and the signal heat are for one copy of a bundle, which has all the groups (bundle.stet).
 // The left side is the plate's *uptake*, which rises with T, and the right side is its *demand*.
 // Each cooling curve is cut into *cells* wherever it or a conductivity bends. Within a cell the
 // uptake is a quadratic, so the balance has a closed form.
 import math
 import ./attenuator
 import ./curve { Curve }
-import ./fridge { Cable, Fridge, Group, Plate }
+import ./fridge { Cable, Fridge, Group }
 
 // A cell begins at `kelvin`, where the plate has `cooling` watts and gains `slope` for each kelvin.
 pub data Cell { kelvin: F64, width: F64, cooling: F64, slope: F64 }
@@ -30,6 +31,8 @@ pub data Stage {
   // The least cooling above zero that the curve has a point for.
   small_cooling: F64,
   cooling_at_limit: F64,
+  // The most kinds of cable, beyond one, that a plan can have in the span above or below.
+  extra_kinds: Size,
   index: CellIndex,
 }
   where cells.size >= 2
@@ -45,7 +48,7 @@ pub fn cooling_never_falls(cells: [Cell]) -> Bool {
 }
 
 pub fn heat_never_falls(pieces: [Piece], cell_count: Size) -> Bool {
-  cell_count > 0 and every at in 1..pieces.size {
+  cell_count > 0 and pieces.size % cell_count == 0 and every at in 1..pieces.size {
     at % cell_count == 0 or 0.0 <= pieces[at - 1].base <= pieces[at].base
   }
 }
@@ -113,7 +116,7 @@ pub data Tables {
 pub fn Tables.new(fridge: Fridge) -> Tables {
   spans = List.filled_by(fridge.plates.size, at => Span(fridge.groups, at))
   Tables {
-    stages: List.filled_by(fridge.plates.size, at => stage(fridge.plates, spans, at)),
+    stages: List.filled_by(fridge.plates.size, at => stage(fridge, spans, at)),
     room: spans[0].cables.flat_map(cable => pieces(cable, fridge.plates[0].length, [fridge.room])),
     groups: List.filled_by(fridge.groups.size, group => {
       photon_kelvin = attenuator.photon_kelvin(fridge.groups[group].frequency)
@@ -153,11 +156,12 @@ fn measurements(cable: Cable) -> List<u64> {
   all
 }
 
-fn stage(plates: [Plate], spans: [Span], at: Size) -> Stage {
-  plate = plates[at]
+fn stage(fridge: Fridge, spans: [Span], at: Size) -> Stage {
+  plate = fridge.plates[at]
   cooling = plate.cooling
   grid = bends(cooling, spans[at..].first_items(2))
-  below = if plates.get(at + 1) is some(next) {
+  above = spans[at].cables.flat_map(cable => pieces(cable, plate.length, grid))
+  below = if fridge.plates.get(at + 1) is some(next) {
     spans[at + 1].cables.flat_map(cable => pieces(cable, next.length, grid))
   } else {
     // The last plate has one kind of cable below it, which carries nothing.
@@ -165,14 +169,16 @@ fn stage(plates: [Plate], spans: [Span], at: Size) -> Stage {
   }
 
   all = cells(cooling, grid)
+  kind_count = max(above.size, below.size) / grid.size
   Stage {
     index: CellIndex(all),
     cells: all,
-    above: spans[at].cables.flat_map(cable => pieces(cable, plate.length, grid)),
+    above,
     below,
     load: plate.load,
     small_cooling: plate.small_cooling(),
     cooling_at_limit: cooling.value_at(plate.limit),
+    extra_kinds: min(fridge.groups.size, kind_count) - 1,
   }
 }
 

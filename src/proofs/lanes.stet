@@ -11,8 +11,8 @@ spec fn CellRow.segment(self, k: Lane) -> Segment {
   }
 }
 
-spec fn PlateRow.wiring(self, k: Lane, stage: Stage, lines: F64) -> Wiring {
-  Wiring { stage, first_above: @first_above[k], first_below: @first_below[k], lines }
+spec fn PlateRow.wiring(self, k: Lane, stage: Stage, copies: F64) -> Wiring {
+  Wiring { stage, upper: @upper[k].strands(), lower: @lower[k].strands(), copies }
 }
 
 spec fn PlateRow.position(self, k: Lane) -> Position {
@@ -40,9 +40,9 @@ proof fn sums_rise(a: F64, next_a: F64, b: F64, next_b: F64) {
   prove a + b <= next_a + b
 }
 
-proof fn products_rise(lines: F64, a: F64, next_a: F64) {
-  require 1.0 <= lines <= 1e9, 0.0 <= a <= next_a
-  claim 0.0 <= lines * a <= lines * next_a
+proof fn products_rise(count: F64, a: F64, next_a: F64) {
+  require 1.0 <= count <= 1e19, 0.0 <= a <= next_a
+  claim 0.0 <= count * a <= count * next_a
 }
 
 proof fn heat_rises(pieces: [Piece], cell_count: Size, cable: Size, at: Int) {
@@ -53,23 +53,44 @@ proof fn heat_rises(pieces: [Piece], cell_count: Size, cable: Size, at: Int) {
   claim 0.0 <= pieces[place - 1].base <= pieces[place].base
 }
 
+proof fn bundle_rises(strands: [Strand], pieces: [Piece], cell_count: Size, at: Int, count: Int) {
+  require pieces.size <= 1 << 48, tables.heat_never_falls(pieces, cell_count), 1 <= at < cell_count
+
+  spec low = bundle.total(strands, pieces, cell_count, at - 1, count)
+  claim 0.0 <= low.base <= bundle.total(strands, pieces, cell_count, at, count).base
+
+  decreases count
+
+  if 0 < count <= strands.size {
+    last = strands[count - 1]
+    place = last.kind * cell_count + at
+    if place < pieces.size { heat_rises(pieces, cell_count, last.kind, at) }
+    prove place != pieces.size
+    (one, next_one) = (pieces.get(place - 1)?.base else 0.0, pieces.get(place)?.base else 0.0)
+    products_rise(F64(last.count), one, next_one)
+    bundle_rises(strands, pieces, cell_count, at, count - 1)
+    others = bundle.total(strands, pieces, cell_count, at - 1, count - 1).base
+    next_others = bundle.total(strands, pieces, cell_count, at, count - 1).base
+    sums_rise(others, next_others, F64(last.count) * one, F64(last.count) * next_one)
+  }
+}
+
 proof fn uptake_rises(job: Job, plate: Int) {
-  require 0 <= plate < job.size(), job.wiring(plate).is_in_stage()
+  require 0 <= plate < job.size()
   claim is_rising(job.wiring(plate))
 
   wiring = job.wiring(plate)
   count = wiring.stage.cells.size
-  cable_below = if plate + 1 < job.size() { job.cables.get(plate + 1) else 0 } else { 0 }
   prove every at in 1..count { wiring.uptake(at - 1) <= wiring.uptake(at) } by {
-    heat_rises(wiring.stage.above, count, job.cables.get(plate) else 0, at)
-    heat_rises(wiring.stage.below, count, cable_below, at)
+    bundle_rises(wiring.upper, wiring.stage.above, count, at, wiring.upper.size)
+    bundle_rises(wiring.lower, wiring.stage.below, count, at, wiring.lower.size)
     (above, next_above) = (wiring.above(at - 1).base, wiring.above(at).base)
     (below, next_below) = (wiring.below(at - 1).base, wiring.below(at).base)
     (heat, next_heat) = (above + below, next_above + next_below)
     sums_rise(above, next_above, below, next_below)
-    products_rise(wiring.lines, heat, next_heat)
+    products_rise(wiring.copies, heat, next_heat)
     (cooling, next_cooling) = (wiring.cell(at - 1).cooling, wiring.cell(at).cooling)
-    sums_rise(cooling, next_cooling, wiring.lines * heat, wiring.lines * next_heat)
+    sums_rise(cooling, next_cooling, wiring.copies * heat, wiring.copies * next_heat)
   }
 
   unfold is_rising(wiring)
@@ -121,28 +142,29 @@ proof fn cell_is_found(wiring: Wiring, demand: F64, at: Int) {
 
 // What putting a plan in a lane sets up.
 
-spec fn are_jobs(jobs: [Job], tables: Tables, lines: Row, room_heat: Row) -> Bool {
+spec fn are_jobs(jobs: [Job], tables: Tables, copies: Row, room_heat: Row) -> Bool {
   every k in 0..width {
     if k < jobs.size {
       identical(jobs[k].tables, tables)
-        and identical(lines[k], F64(jobs[k].lines))
+        and jobs[k].attenuators.size == tables.groups.size
+        and identical(copies[k], jobs[k].copies())
         and identical(room_heat[k], jobs[k].room_heat())
     } else {
-      lines[k] == 0.0
+      copies[k] == 0.0
     }
   }
 }
 
 spec fn PlateRow.has_wiring(self, k: Lane, wiring: Wiring) -> Bool {
-  @first_above[k] == wiring.first_above
-    and @first_below[k] == wiring.first_below
+  @upper[k].strands() == wiring.upper
+    and @lower[k].strands() == wiring.lower
     and identical(@coldest_heat[k], wiring.above(0).base)
     and identical(@most[k], wiring.most())
     and serves(@cell.segment(k), wiring)
 }
 
 spec fn PlateRow.lane_is_wired(self, k: Lane, job: Job, at: Int) -> Bool {
-  0 <= at < job.size() and is_rising(job.wiring(at)) and @has_wiring(k, job.wiring(at))
+  0 <= at < job.size() and @has_wiring(k, job.wiring(at))
 }
 
 spec fn PlateRow.is_wired(self, jobs: [Job], at: Int) -> Bool {
@@ -151,27 +173,18 @@ spec fn PlateRow.is_wired(self, jobs: [Job], at: Int) -> Bool {
   every k in 0..width { k >= jobs.size or @lane_is_wired(k, jobs[k], at) }
 }
 
-spec fn PlateRow.has_attenuators(self, jobs: [Job], count: Int, at: Int) -> Bool {
-  opaque
-
-  every k in 0..width {
-    k >= min(count, jobs.size) or identical(@passed[k], jobs[k].passed(at))
-  }
-}
-
 spec fn PlateRow.has_same_plans(self, before: PlateRow) -> Bool {
-  identical(@first_above, before.first_above)
-    and identical(@first_below, before.first_below)
+  identical(@upper, before.upper)
+    and identical(@lower, before.lower)
     and identical(@coldest_heat, before.coldest_heat)
     and identical(@most, before.most)
-    and identical(@passed, before.passed)
 }
 
 spec fn PlateRow.keeps_wirings_but(self, before: PlateRow, changed: Lane) -> Bool {
   every k in 0..width {
     if k != changed {
-      @first_above[k] == before.first_above[k]
-        and @first_below[k] == before.first_below[k]
+      @upper[k] == before.upper[k]
+        and @lower[k] == before.lower[k]
         and identical(@coldest_heat[k], before.coldest_heat[k])
         and identical(@most[k], before.most[k])
         and identical(@cell.segment(k), before.cell.segment(k))
@@ -187,31 +200,48 @@ proof fn cables_are_set(
   job: Job,
   at: Int,
 ) {
-  require k <= jobs.size, before.is_wired(jobs, at), before.has_attenuators(jobs, k, at)
-  require plate.keeps_wirings_but(before, k), identical(plate.passed, before.passed)
+  require k <= jobs.size, before.is_wired(jobs, at)
+  require plate.keeps_wirings_but(before, k)
   require plate.lane_is_wired(k, job, at)
-
-  spec next = with_job(jobs, k, job)
-  claim plate.is_wired(next, at) and plate.has_attenuators(next, k, at)
+  claim plate.is_wired(with_job(jobs, k, job), at)
 }
 
-proof fn attenuator_is_set(
-  before: PlateRow,
-  plate: PlateRow,
+spec fn GroupRow.has_split(self, k: Lane, signal: F64, split: [Decibels]) -> Bool {
+  identical(@signal[k], signal) and every at, row in @attenuators {
+    identical(row.passed[k], sweeps.passed(split, at))
+      and identical(row.heat[k], sweeps.signal_spent(signal, split, at))
+  }
+}
+
+spec fn GroupRow.is_loaded(self, jobs: [Job], group: Int) -> Bool {
+  opaque
+
+  every k in 0..width {
+    k >= jobs.size or @has_split(k, jobs[k].signal(group), jobs[k].split(group))
+  }
+}
+
+spec fn GroupRow.keeps_splits_but(self, before: GroupRow, changed: Lane) -> Bool {
+  @attenuators.size == before.attenuators.size and every k in 0..width {
+    k == changed
+      or (identical(@signal[k], before.signal[k]) and every at, row in @attenuators {
+        identical(row.passed[k], before.attenuators[at].passed[k])
+          and identical(row.heat[k], before.attenuators[at].heat[k])
+      })
+  }
+}
+
+proof fn attenuators_are_set(
+  before: GroupRow,
+  row: GroupRow,
   jobs: [Job],
   k: Lane,
   job: Job,
-  at: Int,
+  group: Int,
 ) {
-  require k < jobs.size, before.is_wired(jobs, at), before.has_attenuators(jobs, k, at)
-  require identical(job, Job { ..jobs[k], attenuators: job.attenuators })
-  require identical(plate, PlateRow { ..before, passed: plate.passed })
-  require every j in 0..width {
-    identical(plate.passed[j], if j == k { job.passed(at) } else { before.passed[j] })
-  }
-
-  spec next = with_job(jobs, k, job)
-  claim plate.is_wired(next, at) and plate.has_attenuators(next, k + 1, at)
+  require k <= jobs.size, before.is_loaded(jobs, group), row.keeps_splits_but(before, k)
+  require row.has_split(k, job.signal(group), job.split(group))
+  claim row.is_loaded(with_job(jobs, k, job), group)
 }
 
 // Where the lanes are, as the sweeps go on.
@@ -286,13 +316,11 @@ spec fn Batch.is_before(self, sweep: Int) -> Bool {
 }
 
 proof fn plate_has_started(before: PlateRow, plate: PlateRow, jobs: [Job], count: Int, at: Int) {
-  require count <= jobs.size <= width,
-    before.is_wired(jobs, at),
-    before.has_attenuators(jobs, count, at)
+  require count <= jobs.size <= width, before.is_wired(jobs, at)
   require plate.has_same_plans(before), identical(plate.cell, before.cell)
   require identical(plate.heat_above, plate.coldest_heat)
   require every k in 0..count { identical(plate.signal_heat[k], jobs[k].signal_heat(at)) }
-  claim plate.is_wired(jobs, at) and plate.has_attenuators(jobs, count, at)
+  claim plate.is_wired(jobs, at)
   claim plate.is_before(jobs, count, 0, at)
 }
 
@@ -300,7 +328,7 @@ proof fn plate_has_started(before: PlateRow, plate: PlateRow, jobs: [Job], count
 spec data Turn {
   at: Size,
   stage: Stage,
-  lines: Row,
+  copies: Row,
   from_above: Row,
   from_below: Row,
   plate: PlateRow,
@@ -309,7 +337,7 @@ spec data Turn {
 
 spec fn Turn.demand(self, k: Lane) -> F64 {
   if @status[k] != running { return @plate.demand[k] }
-  balance.demand(@stage.load, @lines[k], @plate.signal_heat[k], @from_above[k], @from_below[k])
+  balance.demand(@stage.load, @copies[k], @plate.signal_heat[k], @from_above[k], @from_below[k])
 }
 
 spec fn Turn.next_status(self, k: Lane) -> Int {
@@ -322,7 +350,7 @@ spec fn Turn.is_stray(self, k: Lane) -> Bool {
 
 spec fn Turn.gives_cell(self, k: Lane, segment: Segment) -> Bool {
   if @is_stray(k) {
-    is_found(segment, @plate.wiring(k, @stage, @lines[k]), @demand(k))
+    is_found(segment, @plate.wiring(k, @stage, @copies[k]), @demand(k))
   } else {
     identical(segment, @plate.cell.segment(k))
   }
@@ -332,7 +360,7 @@ spec fn Turn.gives_lane(self, k: Lane, plate: PlateRow, status: IntRow) -> Bool 
   status[k] == @next_status(k)
     and identical(plate.demand[k], @demand(k))
     and @gives_cell(k, plate.cell.segment(k))
-    and identical(plate.position(k), plate.cell.segment(k).position(@lines[k], plate.demand[k]))
+    and identical(plate.position(k), plate.cell.segment(k).position(@copies[k], plate.demand[k]))
 }
 
 spec fn Turn.gives(self, plate: PlateRow, status: IntRow) -> Bool {
@@ -346,7 +374,7 @@ spec fn Turn.is_for(self, k: Lane, job: Job, sweep: Int) -> Bool {
   sweep >= 0
     and @at < job.size()
     and identical(@stage, job.tables.stages[@at])
-    and identical(@lines[k], F64(job.lines))
+    and identical(@copies[k], job.copies())
     and (@status[k] != running
       or (identical(@from_above[k], job.from_above(sweep, @at))
         and identical(@from_below[k], job.heat_above(sweep, @at + 1))))
@@ -367,6 +395,7 @@ proof fn lane_stays_wired(
   claim plate.lane_is_wired(k, job, turn.at)
   claim status[k] != running or identical(plate.cell.segment(k), wiring.segment_for(turn.demand(k)))
 
+  uptake_rises(job, turn.at)
   prove turn.gives_lane(k, plate, status)
 }
 
@@ -401,11 +430,11 @@ proof fn turn_is_right(
 
   require 0 <= count <= jobs.size <= width, turn.gives(plate, status)
   require every k in 0..jobs.size { turn.is_for(k, jobs[k], sweep) }
-  require turn.plate.is_wired(jobs, at), turn.plate.has_attenuators(jobs, count, at)
+  require turn.plate.is_wired(jobs, at)
   require turn.plate.is_before(jobs, count, sweep, at),
     are_statuses(turn.status, jobs, count, sweep, at)
 
-  claim plate.is_wired(jobs, at) and plate.has_attenuators(jobs, count, at)
+  claim plate.is_wired(jobs, at)
   claim plate.is_after(jobs, count, sweep, at) and are_statuses(status, jobs, count, sweep, at + 1)
   claim every k in 0..count {
     if status[k] == running {
@@ -429,9 +458,9 @@ proof fn turn_is_right(
 
 // The end of a sweep.
 
-spec fn PlateRow.holds(self, k: Lane, from_below: Row, lines: Row, stage: Stage) -> Bool {
+spec fn PlateRow.holds(self, k: Lane, from_below: Row, copies: Row, stage: Stage) -> Bool {
   moved = from_below[k] - @from_below[k]
-  balance.holds(moved, lines[k], @demand[k], @cooling[k], stage.small_cooling)
+  balance.holds(moved, copies[k], @demand[k], @cooling[k], stage)
 }
 
 spec fn holds_above(job: Job, sweep: Int, count: Int) -> Bool {
@@ -459,7 +488,7 @@ proof fn lane_holds(batch: Batch, k: Lane, sweep: Int, at: Size, from_below: Row
     if at + 1 < plates.size { plates[at + 1].heat_above } else { zeros },
   )
 
-  claim plates[at].holds(k, from_below, batch.lines, batch.tables.stages[at])
+  claim plates[at].holds(k, from_below, batch.copies, batch.tables.stages[at])
     == jobs[k].holds(sweep, at)
 
   was_running(jobs[k], sweep, at + 1)
@@ -481,12 +510,16 @@ proof fn plate_is_ready(plate: PlateRow, jobs: [Job], count: Int, sweep: Int, at
 
 // The outcome.
 
-spec fn is_measured(job: Job, done: Int, count: Int, photons: F64, strain: F64) -> Bool {
+spec fn is_strain(job: Job, done: Int, count: Int, strain: F64) -> Bool {
   last = job.last_sweep(done) else return true
   0 <= count <= job.size()
-    and (status_of(job, done, 0) != balanced
-      or (identical(photons, job.photons(last, count))
-        and identical(strain, job.strain(last, count))))
+    and (status_of(job, done, 0) != balanced or identical(strain, job.strain(last, count)))
+}
+
+spec fn is_noise(job: Job, group: Int, done: Int, count: Int, photons: F64) -> Bool {
+  last = job.last_sweep(done) else return true
+  0 <= count <= job.size()
+    and (status_of(job, done, 0) != balanced or identical(photons, job.photons(group, last, count)))
 }
 
 spec fn Batch.lane_ending(self, k: Lane) -> Ending {
@@ -502,7 +535,10 @@ proof fn lane_is_solved(batch: Batch, k: Lane, done: Int, max_sweeps: Size) {
   spec job = batch.jobs[k]
 
   require job.last_sweep(max_sweeps) == job.last_sweep(done)
-  require is_measured(job, done, batch.plates.size, batch.photons[k], batch.strain[k])
+  require is_strain(job, done, batch.plates.size, batch.strain[k])
+  require every group, row in batch.photons {
+    is_noise(job, group, done, batch.plates.size, row[k])
+  }
 
   claim identical(batch.outcome(k), job.outcome(max_sweeps))
 

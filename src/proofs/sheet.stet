@@ -13,25 +13,26 @@ spec fn DecibelField.stands_for(self, text: [u8]) -> Bool { @word.le_bytes()[..@
 
 spec fn Source.cables(self, cabling: Int) -> [Size] {
   require 0 <= cabling < @cabling_count()
-  claim layouts.is_cabling(result, @study.plans.levels)
-  claim layouts.cabling_number(0, result, @study.plans.levels) == cabling
+  claim layouts.is_cabling(result, @study.plans.groups[0].levels)
+  claim layouts.cabling_number(0, result, @study.plans.groups[0].levels) == cabling
 
-  @study.plans.get(cabling * @study.plans.split_count).cables
+  @study.plans.groups[0].get(cabling * @study.plans.groups[0].split_count).cables
 }
 
 spec fn Source.job(self, cables: [Size], entry: Int) -> Job {
   Job {
     tables: @study.tables,
-    cables,
-    attenuators: if @shortlist.entries.get(entry) is some(found) { found.split } else { [] },
-    lines: @study.fridge.groups[0].lines,
+    cables: [cables],
+    attenuators: if @shortlist.entries.get(entry) is some(found) { [found.split] } else { [] },
+    lines: @study.lines,
   }
 }
 
 proof fn cables_are_known(source: Source, candidate: Int, cables: [Size]) {
   require 0 <= candidate < source.candidate_count
 
-  spec (cabling, levels) = (candidate / source.shortlist.entries.size, source.study.plans.levels)
+  spec (cabling, levels) =
+    (candidate / source.shortlist.entries.size, source.study.plans.groups[0].levels)
 
   require layouts.is_cabling(cables, levels), layouts.cabling_number(0, cables, levels) == cabling
 
@@ -47,7 +48,7 @@ proof fn next_candidate(source: Source, first: Int, candidate: Int, cabling: Int
   require 0 <= cabling < source.cabling_count(), candidate == cabling * size + entry
 
   spec cables = source.cables(cabling)
-  spec cable_set = shortlist.cables_of_plan(source.study.plans, cables)
+  spec cable_set = shortlist.cables_of_plan(source.study.plans.groups[0], cables)
   spec added = if source.shortlist.may_accept(entry, cable_set) {
     line(source.study, source.job(cables, entry))
   } else {
@@ -62,8 +63,8 @@ spec fn are_cablings(cablings: [Int?; width], jobs: [Job], source: Source) -> Bo
     if cablings[k] is some(cabling) {
       k < jobs.size
         and 0 <= cabling < source.cabling_count()
-        and jobs[k].cables == source.cables(cabling)
-        and jobs[k].lines == source.study.fridge.groups[0].lines
+        and jobs[k].cables[0] == source.cables(cabling)
+        and jobs[k].lines[0] == source.study.fridge.groups[0].lines
     }
   }
 }
@@ -79,7 +80,7 @@ spec fn are_entries(
     if k < min(count, jobs.size) {
       cablings[k] is not none
         and entries[k] < source.shortlist.entries.size
-        and jobs[k].attenuators == source.shortlist.entries[entries[k]].split
+        and jobs[k].attenuators[0] == source.shortlist.entries[entries[k]].split
     }
   }
 }
@@ -110,7 +111,7 @@ spec fn are_columns(
   columns.size == fridge.plates.size and every at, column in columns {
     every k in 0..width {
       if cablings[k] is not none and k < jobs.size {
-        column.has_cable(k, fridge, at, jobs[k].cables.get(at) else 0)
+        column.has_cable(k, fridge, at, jobs[k].cables[0].get(at) else 0)
       }
     }
   }
