@@ -75,6 +75,18 @@ pub fn LayoutSet.new(layouts: Layouts) -> LayoutSet {
   set
 }
 
+// This holds a set's place while it's being divided.
+pub inline fn LayoutSet.blank() -> LayoutSet {
+  LayoutSet {
+    cables: [],
+    attenuators: [],
+    left: 0,
+    first_split: 0,
+    split_count: 0,
+    cabling_count: 0,
+  }
+}
+
 inline fn lightest(order: [Size], count: Size) -> Cables {
   if count == 1 { :only(order[0]) } else { :lightest(count) }
 }

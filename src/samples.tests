@@ -3,6 +3,7 @@ import random { Rng }
 import ./plans { Plan }
 import ./curve { Curve, Point }
 import ./layout_set { Cut, LayoutSet }
+import ./family { Choice, Family }
 import ./fridge { Cable, Choices, Decibels, Fridge, Group, Lines, Plate }
 import ./fridge_file
 import ./heat
@@ -388,6 +389,16 @@ fn generated_cable(edit rng: Rng, name: Str) -> Cable {
   }
 
   Cable { name, area: between(edit rng, 1e-6, 6e-6), conductivity: Curve { points } }
+}
+
+pub fn open_choices(family: Family) -> List<Choice> {
+  var all = List<Choice>()
+  for group, set in family.sets {
+    for at in 0..set.cables.size { all.push(Choice { group, cut: :cable(at) }) }
+    all.push(Choice { group, cut: :attenuator })
+  }
+
+  all.filter(choice => family.is_open(choice))
 }
 
 // Makes the choices in a random order, and returns each family on the way from all the plans to

@@ -1,0 +1,125 @@
+// Why dividing one group's set divides the family.
+part of family
+
+pub spec fn Family.exact_size(self) -> Int { product(@sets) }
+
+pub spec fn Family.is_sound(self, plans: Plans) -> Bool {
+  @sets.size == plans.groups.size
+    and every group in 0..@sets.size { @sets[group].is_sound(plans.groups[group]) }
+}
+
+spec fn Family.has_one_split(self) -> Bool {
+  every set in @sets { set.split_count == 1 }
+}
+
+pub spec fn Family.only_plan(self) -> Plan { Plan { layouts: @sets.map(set => set.only_layout()) } }
+
+spec fn Family.with_set(self, group: Int, set: LayoutSet) -> Family {
+  if 0 <= group < @sets.size { Family { sets: @sets.with_item_at(group, set) } } else { self }
+}
+
+spec fn Family.with_each(self, group: Int, subsets: [LayoutSet]) -> [Family] {
+  subsets.map(subset => @with_set(group, subset))
+}
+
+spec fn product(sets: [LayoutSet]) -> Int {
+  if sets.is_empty() { 1 } else { sets[0].exact_size() * product(sets[1..]) }
+}
+
+spec fn product_without(sets: [LayoutSet], at: Int) -> Int {
+  if not (0 <= at < sets.size) { return 1 }
+  if at == 0 {
+    product(sets[1..])
+  } else {
+    sets[0].exact_size() * product_without(sets[1..], at - 1)
+  }
+}
+
+proof fn size_is_product(sets: [LayoutSet], at: Int, new: LayoutSet) {
+  require 0 <= at < sets.size
+  claim product(sets) == sets[at].exact_size() * product_without(sets, at)
+  claim product(sets.with_item_at(at, new)) == new.exact_size() * product_without(sets, at)
+  decreases at
+
+  if at > 0 {
+    size_is_product(sets[1..], at - 1, new)
+    prove sets.with_item_at(at, new)[1..] == sets[1..].with_item_at(at - 1, new)
+  }
+}
+
+proof fn all_combinations(sets: [LayoutSet], groups: [Layouts]) {
+  require sets.size == groups.size
+  require every at in 0..sets.size { sets[at].exact_size() == groups[at].count }
+  claim product(sets) == combinations(groups)
+  decreases sets.size
+
+  if sets.size > 0 { all_combinations(sets[1..], groups[1..]) }
+}
+
+proof fn product_is_one(sets: [LayoutSet]) {
+  require every at in 0..sets.size { sets[at].exact_size() == 1 }
+  claim product(sets) == 1
+  decreases sets.size
+
+  if sets.size > 0 { product_is_one(sets[1..]) }
+}
+
+proof fn has_one_plan(family: Family, plans: Plans) {
+  spec only = family.only_plan()
+
+  require family.is_sound(plans)
+  require every at, set in family.sets { set.is_just(plans.groups[at], only.layouts[at]) }
+
+  claim family.is_just(plans, only)
+
+  product_is_one(family.sets)
+}
+
+// Whether the family has the plan's layout for each group but one.
+spec fn Family.has_others(self, plans: Plans, plan: Plan, group: Int) -> Bool {
+  plan.layouts.size == @sets.size == plans.groups.size and every at in 0..@sets.size {
+    at == group or @sets[at].has(plans.groups[at], plan.layouts[at])
+  }
+}
+
+proof fn sizes_add_up(whole: Family, group: Size, subsets: [LayoutSet]) {
+  require group < whole.sets.size
+  claim whole.with_each(group, subsets).sum(part => part.exact_size())
+    == subsets.sum(subset => subset.exact_size()) * product_without(whole.sets, group)
+  decreases subsets.size
+
+  if subsets.size > 0 {
+    sizes_add_up(whole, group, subsets[1..])
+    size_is_product(whole.sets, group, subsets[0])
+  }
+}
+
+proof fn counts_agree(whole: Family, plans: Plans, group: Size, subsets: [LayoutSet], plan: Plan) {
+  require group < whole.sets.size
+  claim whole.with_each(group, subsets).count(part => part.has(plans, plan))
+    == if whole.has_others(plans, plan, group) {
+      subsets.count(subset => subset.has(plans.groups[group], plan.layouts[group]))
+    } else {
+      0
+    }
+
+  decreases subsets.size
+
+  if subsets.size > 0 { counts_agree(whole, plans, group, subsets[1..], plan) }
+}
+
+proof fn subsets_divide(whole: Family, plans: Plans, group: Size, subsets: [LayoutSet]) {
+  require whole.is_sound(plans), group < whole.sets.size
+  require whole.sets[group].divides_into(plans.groups[group], subsets)
+
+  spec parts = whole.with_each(group, subsets)
+  claim whole.divides_into(plans, parts)
+
+  sizes_add_up(whole, group, subsets)
+  size_is_product(whole.sets, group, whole.sets[group])
+  prove every plan: Plan {
+    parts.count(part => part.has(plans, plan)) == Int(whole.has(plans, plan))
+  } by {
+    counts_agree(whole, plans, group, subsets, plan)
+  }
+}
