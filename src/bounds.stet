@@ -5,15 +5,22 @@
 // An upper bound holds after every sweep, and a lower one once the plan has balanced.
 import ./attenuator
 import ./balance
+import ./bundle
+import ./family { Family }
+import ./fridge { Decibels, Fridge, Lines }
 import ./layout_set { Cables, LayoutSet }
-import ./fridge { Decibels, Fridge }
+import ./layouts { Level }
 import ./margins { Margin }
-import ./layouts { Layouts }
+import ./plans { Plans }
 import ./tables { Piece, Stage, Tables }
 
 pub data Range { low: F64, high: F64 }
 
 pub inline fn Range.width(self) -> F64 { @high - @low }
+
+inline fn Range.add(edit self, count: F64, other: Range) {
+  (@low, @high) = (@low + count * other.low, @high + count * other.high)
+}
 
 const nothing = Range { low: 0.0, high: 0.0 }
 const anything = Range { low: -F64.infinity(), high: F64.infinity() }
@@ -22,7 +29,7 @@ pub data PlateBounds {
   // The net heat, which may be more or less than the curve has cooling for.
   heat: Range = anything,
   kelvin: Range = anything,
-  // These are for one line, and mean what they do in the plain solver's PlateState.
+  // These are for one bundle, and mean what they do in the plain solver's PlateState.
   signal_heat: Range = anything,
   heat_above: Range = anything,
   heat_below: Range = anything,
@@ -42,7 +49,7 @@ fn Envelope.new(
   if lightest_first.size < 2 { return Envelope { kinds } }
   lightest = pieces.chunk(kinds[lightest_first[0]], cell_count)
   var least = copy lightest, most = List<Piece>()
-  most.reserve_exact(pieces.size - cell_count)
+  most.reserve_exact((kinds.size - 1) * cell_count)
   for cable in lightest_first[1..] {
     for at, piece in pieces.chunk(kinds[cable], cell_count) {
       least[at] = combined(least[at], piece, (a, b) => min(a, b))
@@ -71,63 +78,109 @@ data StageExtremes {
   most_below: Int,
 }
 
-// What bounds need to know of a fridge, beside the solvers' tables.
-pub type Extremes {
-  pub readonly margins: List<Margin>,
-  room: Envelope,
-  lines: F64,
-  stages: List<StageExtremes>,
-}
+// What bounds need to know of one group, which has `lines` lines in each copy of a bundle.
+pub type GroupExtremes { lines: F64, signal: F64, room: Envelope, stages: List<StageExtremes> }
 
-// Returns none if the fridge has no margins.
-pub fn Extremes.of(fridge: Fridge, tables: Tables, plans: Layouts) -> Extremes? {
-  kinds = tables.groups[0].kinds
-  Extremes {
-    margins: try margins.find(tables, F64(fridge.groups[0].lines)),
-    room: Envelope(tables.room, 1, kinds[0], plans.levels[0].cables),
-    lines: F64(fridge.groups[0].lines),
+fn GroupExtremes.new(
+  tables: Tables,
+  lines: [Lines],
+  group: Size,
+  levels: [Level],
+) -> GroupExtremes {
+  kinds = tables.groups[group].kinds
+  GroupExtremes {
+    lines: F64(bundle.per_copy(lines, group)),
+    signal: bundle.signal(tables, lines, group),
+    room: Envelope(tables.room, 1, kinds[0], levels[0].cables),
     stages: List.filled_by(tables.stages.size, at => {
       stage = tables.stages[at]
       StageExtremes {
-        above: Envelope(stage.above, stage.cells.size, kinds[at], plans.levels[at].cables),
-        below: if plans.levels.get(at + 1) is some(next) {
+        above: Envelope(stage.above, stage.cells.size, kinds[at], levels[at].cables),
+        below: if levels.get(at + 1) is some(next) {
           Envelope(stage.below, stage.cells.size, kinds[at + 1], next.cables)
         } else {
           Envelope {}
         },
-        most_here: fridge.groups[0].choices[at].attenuators.max() else 0,
-        most_below: fridge.groups[0].choices[at + 1..].sum(
-          plate => Int(plate.attenuators.max() else 0)
-        ),
+        most_here: levels[at].attenuators.max() else 0,
+        most_below: levels[at + 1..].sum(level => Int(level.attenuators.max() else 0)),
       }
     }),
   }
 }
 
 // Of `left` decibels, these return the most that can go at plate `at`, and below it.
-pub inline fn Extremes.most_here(self, at: Size, left: Decibels) -> Decibels {
+pub inline fn GroupExtremes.most_here(self, at: Size, left: Decibels) -> Decibels {
   min(left, @stages[at].most_here)
 }
 
-pub inline fn Extremes.most_below(self, at: Size, left: Decibels) -> Decibels {
+pub inline fn GroupExtremes.most_below(self, at: Size, left: Decibels) -> Decibels {
   min(left, @stages[at].most_below)
 }
 
-// Returns H at the warm end of the cable that comes down to plate `at`.
+// Passes on each plate, with the bounds on the signal heat that the group leaves there.
+pub inline fn GroupExtremes.each_signal_heat(self, set: LayoutSet, visit: fn(Size, Range)) {
+  var signal = @signal
+  for at, decibels in set.attenuators {
+    passed = if at + 1 == @stages.size { 0.0 } else { attenuator.share_passed(decibels) }
+    visit(at, Range { low: signal * (1.0 - passed), high: signal * (1.0 - passed) })
+    signal *= passed
+  }
+
+  var most_entering = signal
+  for at in set.attenuators.size..@stages.size {
+    visit(at, Range { low: 0.0, high: most_entering })
+    most_entering = signal * attenuator.share_passed(set.left - @most_below(at, set.left))
+  }
+}
+
+// Returns roughly how much H depends on which of `cables` comes down to plate `at`.
+pub fn GroupExtremes.cable_spread(self, cables: Cables, at: Size) -> F64 {
+  :lightest(count) = cables else return 0.0
+  Envelope { least, most, .. } = if at == 0 { @room } else { @stages[at - 1].below }
+  @lines * (most[(count - 1) * least.size - 1].base - least[least.size - 1].base)
+}
+
+// What bounds need to know of a fridge, beside the solvers' tables.
+pub type Extremes {
+  pub readonly margins: List<Margin>,
+  pub readonly copies: F64,
+  pub readonly groups: List<GroupExtremes>,
+}
+
+// Returns none if the fridge has no margins.
+pub fn Extremes.of(fridge: Fridge, tables: Tables, plans: Plans) -> Extremes? {
+  lines = fridge.lines()
+  Extremes {
+    margins: try margins.find(tables, lines),
+    copies: F64(bundle.copies(lines)),
+    groups: List.filled_by(
+      lines.size,
+      at => GroupExtremes(tables, lines, at, plans.groups[at].levels),
+    ),
+  }
+}
+
+// Returns H at the warm end of the cables that come down to plate `at`.
 pub inline fn Extremes.from_above(
   self,
   tables: Tables,
-  family: LayoutSet,
+  family: Family,
   plates: [PlateBounds],
   at: Size,
 ) -> Range {
   if at > 0 { return plates[at - 1].heat_below }
   room = Place { cell: 0, rise: 0.0 }
-  cable_heat(tables.room, @room, family.cables[0], 1, room, room)
+  var heat = nothing
+  for index, group in @groups {
+    cables = family.sets[index].cables[0]
+    heat.add(group.lines, cable_heat(tables.room, group.room, cables, 1, room, room))
+  }
+
+  heat
 }
 
 // Returns the bounds that say only that each plate is somewhere on its curve.
-pub fn Extremes.whole_curves(self, tables: Tables, family: LayoutSet) -> List<PlateBounds> {
+pub fn Extremes.whole_curves(self, tables: Tables, family: Family) -> List<PlateBounds> {
   var plates = List.filled(tables.stages.size, PlateBounds {})
   for at, edit plate in plates { @place(tables.stages[at], family, at, edit plate) }
   plates
@@ -138,31 +191,24 @@ pub fn Extremes.whole_curves(self, tables: Tables, family: LayoutSet) -> List<Pl
 pub fn Extremes.narrow(
   self,
   tables: Tables,
-  family: LayoutSet,
+  family: Family,
   first: Size,
   edit plates: [PlateBounds],
 ) {
-  require plates.size == tables.stages.size, first <= family.attenuators.size
+  require plates.size == tables.stages.size
 
-  // The signal that passes the chosen attenuators, and the most that enters the next plate.
-  var signal = tables.groups[0].signal
-  for decibels in family.attenuators[..first] { signal *= attenuator.share_passed(decibels) }
-  var entering = signal
+  for edit plate in plates[first..] { plate.signal_heat = nothing }
+  for index, group in @groups {
+    group.each_signal_heat(family.sets[index], (at, heat) => {
+      if at >= first { plates[at].signal_heat.add(1.0, heat) }
+    })
+  }
+
   for at in first..plates.size {
     stage = tables.stages[at]
     from_above = @from_above(tables, family, plates, at)
     from_below = plates.get(at + 1)?.heat_above else nothing
     edit plate = plates[at]
-    if family.attenuators.get(at) is some(decibels) {
-      passed = if at + 1 == tables.stages.size { 0.0 } else { attenuator.share_passed(decibels) }
-      plate.signal_heat = Range { low: signal * (1.0 - passed), high: signal * (1.0 - passed) }
-      signal *= passed
-      entering = signal
-    } else {
-      plate.signal_heat = Range { low: 0.0, high: entering }
-      entering = signal * attenuator.share_passed(family.left - @most_below(at, family.left))
-    }
-
     least = plate.signal_heat.low
       + from_above.low
       + from_below.low
@@ -176,8 +222,8 @@ pub fn Extremes.narrow(
     // `most` counts on the plate being no colder than its lower bound. In an early sweep it may be,
     // so the new upper bound can't go below that.
     plate.heat = Range {
-      low: max(plate.heat.low, stage.load + @lines * least - margin),
-      high: min(plate.heat.high, max(plate.heat.low, stage.load + @lines * most + margin)),
+      low: max(plate.heat.low, stage.load + @copies * least - margin),
+      high: min(plate.heat.high, max(plate.heat.low, stage.load + @copies * most + margin)),
     }
 
     @place(stage, family, at, edit plate)
@@ -189,7 +235,7 @@ pub fn Extremes.narrow(
 pub fn Extremes.least_first_heat(
   self,
   tables: Tables,
-  family: LayoutSet,
+  family: Family,
   plates: [PlateBounds],
   last: Size,
 ) -> F64 {
@@ -197,7 +243,7 @@ pub fn Extremes.least_first_heat(
   for at, stage in tables.stages[..last + 1] {
     plate = plates[at]
     least = plate.signal_heat.low + from_above - (plate.heat_above.high + plate.heat_below.high)
-    plate.heat.low = stage.load + @lines * least - @margins[at].watts
+    plate.heat.low = stage.load + @copies * least - @margins[at].watts
     @place(stage, family, at, edit plate)
     from_above = plate.heat_below.low
   }
@@ -218,7 +264,7 @@ inline fn locate(stage: Stage, watts: F64) -> Place {
 }
 
 // Works out the bounds on a plate's temperature and its cables' H, from those on its heat.
-inline fn Extremes.place(self, stage: Stage, family: LayoutSet, at: Size, edit plate: PlateBounds) {
+inline fn Extremes.place(self, stage: Stage, family: Family, at: Size, edit plate: PlateBounds) {
   (low, high) = (locate(stage, plate.heat.low), locate(stage, plate.heat.high))
   margin = @margins[at].kelvin
   plate.kelvin = Range {
@@ -227,12 +273,16 @@ inline fn Extremes.place(self, stage: Stage, family: LayoutSet, at: Size, edit p
   }
 
   count = stage.cells.size
-  plate.heat_above = cable_heat(stage.above, @stages[at].above, family.cables[at], count, low, high)
-  plate.heat_below = if at + 1 == family.cables.size {
-    nothing
-  } else {
-    cable_heat(stage.below, @stages[at].below, family.cables[at + 1], count, low, high)
+  var above = nothing, below = nothing
+  for index, group in @groups {
+    (here, cables) = (group.stages[at], family.sets[index].cables[..])
+    above.add(group.lines, cable_heat(stage.above, here.above, cables[at], count, low, high))
+    if cables.get(at + 1) is some(next) {
+      below.add(group.lines, cable_heat(stage.below, here.below, next, count, low, high))
+    }
   }
+
+  (plate.heat_above, plate.heat_below) = (above, below)
 }
 
 inline fn cable_heat(

@@ -1,18 +1,16 @@
 import ./plain
-import ./plans as all_plans { Plan, Plans }
 import ./samples
 
 fn Range.has(self, amount: F64) -> Bool { @low <= amount <= @high }
 
 test "a plan settles within the bounds of every family that it's in" (seed: u32, path: u32) {
-  for fridge in samples.assorted(seed) {
-    (plans, tables) = (Layouts(fridge, 0), Tables(fridge))
-    extremes =
-      Extremes.of(fridge, tables, Layouts(fridge, 0)) else panic("these fridges aren't extreme")
+  for fridge in samples.assorted(seed) + samples.assorted_groups(seed) {
+    (plans, tables) = (Plans(fridge), Tables(fridge))
+    extremes = Extremes.of(fridge, tables, Plans(fridge)) else panic("these fridges aren't extreme")
     families = samples.lineage(plans, path)
     outcome = plain.solve(
       tables,
-      Plans(fridge).get(families[families.size - 1].0.number(plans)),
+      plans.get(families[families.size - 1].0.number(plans)),
       fridge.lines(),
       1000,
     )
@@ -30,9 +28,9 @@ test "a plan settles within the bounds of every family that it's in" (seed: u32,
 
 test "the bounds on one plan close in on it" {
   fridge = samples.simple([("attenuators 0 10 20", "attenuators 10")])
-  (family, tables) = (LayoutSet(Layouts(fridge, 0)), Tables(fridge))
+  (family, tables) = (Family(Plans(fridge)), Tables(fridge))
   extremes =
-    Extremes.of(fridge, tables, Layouts(fridge, 0)) else panic("the simple fridge isn't extreme")
+    Extremes.of(fridge, tables, Plans(fridge)) else panic("the simple fridge isn't extreme")
   var plates = extremes.whole_curves(tables, family)
   for _ in 0..20 { extremes.narrow(tables, family, 0, edit plates) }
 
@@ -45,9 +43,9 @@ test "the bounds on one plan close in on it" {
 // reach it.
 test "an upper bound doesn't count on the plate having reached its lower one" {
   fridge = samples.simple([("attenuators 0 10 20", "attenuators 10")])
-  (family, tables) = (LayoutSet(Layouts(fridge, 0)), Tables(fridge))
+  (family, tables) = (Family(Plans(fridge)), Tables(fridge))
   extremes =
-    Extremes.of(fridge, tables, Layouts(fridge, 0)) else panic("the simple fridge isn't extreme")
+    Extremes.of(fridge, tables, Plans(fridge)) else panic("the simple fridge isn't extreme")
   var plates = extremes.whole_curves(tables, family)
   plates[0].heat.low = 9.0
   extremes.place(tables.stages[0], family, 0, edit plates[0])
@@ -58,13 +56,15 @@ test "an upper bound doesn't count on the plate having reached its lower one" {
 // Bounds that have closed in as far as they can have only their margins left.
 test "the closest bounds on a plan allow for its rounding" {
   var checked = 0
+  has_groups = each(false, true)
   for seed in 0..4000 {
-    fridge = samples.extreme(u32(seed))
-    (plans, tables) = (Layouts(fridge, 0), Tables(fridge))
+    var fridge = samples.extreme(u32(seed))
+    if has_groups { fridge = samples.grouped(fridge, u32(seed)) }
+    (plans, tables) = (Plans(fridge), Tables(fridge))
     extremes = Extremes.of(fridge, tables, plans) else continue
     families = samples.lineage(plans, u32(seed))
     family = families[families.size - 1].0
-    outcome = plain.solve(tables, Plans(fridge).get(family.number(plans)), fridge.lines(), 1000)
+    outcome = plain.solve(tables, plans.get(family.number(plans)), fridge.lines(), 1000)
     if outcome.ending is not :settled { continue }
     var plates = extremes.whole_curves(tables, family)
     for _ in 0..30 { extremes.narrow(tables, family, 0, edit plates) }
@@ -84,10 +84,10 @@ test "with cables that carry nothing, the bounds still allow for rounding" {
   ])
   for step in 1..200 {
     fridge.plates[0].load = F64(step) / 21.0
-    (plans, tables) = (Layouts(fridge, 0), Tables(fridge))
-    family = LayoutSet(plans)
+    (plans, tables) = (Plans(fridge), Tables(fridge))
+    family = Family(plans)
     extremes = Extremes.of(fridge, tables, plans) else panic("the simple fridge isn't extreme")
-    outcome = plain.solve(tables, Plans(fridge).get(0), fridge.lines(), 1000)
+    outcome = plain.solve(tables, plans.get(0), fridge.lines(), 1000)
     var plates = extremes.whole_curves(tables, family)
     extremes.narrow(tables, family, 0, edit plates)
     heat = plates[0].heat

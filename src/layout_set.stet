@@ -238,28 +238,6 @@ fn LayoutSet.finish_only_split(edit self, layouts: Layouts) {
   }
 }
 
-// Divides the set until no part has more than `size` layouts, and visits each part.
-pub fn LayoutSet.each_small_part(edit self, layouts: Layouts, size: Int, visit: fn(LayoutSet)) {
-  claim self == old self
-
-  if @size() > size and @open_cut() is some(cut) {
-    _ = @each_part(layouts, cut, (edit part) => part.each_small_part(layouts, size, visit))
-  } else {
-    visit(self)
-  }
-}
-
-// Visits each layout as a set of one. Those with the same cables come together, which suits lanes.
-pub fn LayoutSet.each_layout(edit self, layouts: Layouts, visit: fn(LayoutSet)) {
-  claim self == old self
-
-  if (if @cabling_count > 1 { @open_cable() } else { @open_cut() }) is some(cut) {
-    _ = @each_part(layouts, cut, (edit part) => part.each_layout(layouts, visit))
-  } else {
-    visit(self)
-  }
-}
-
 // A set in a few bytes. `cables` has a digit for each span, in base 2n - 1 if it has n choices.
 // That fits, because there are fewer than 2^63 cablings.
 pub type PackedSet {

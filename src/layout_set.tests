@@ -31,13 +31,9 @@ fn members(edit set: LayoutSet, layouts: Layouts, edit rng: Rng) -> List<Int> {
 
 fn check_division(fridge: Fridge, seed: u32) {
   layouts = Layouts(fridge, 0)
-  var set = LayoutSet(layouts), rng = random.new(seed), singles = List<Int>()
+  var set = LayoutSet(layouts), rng = random.new(seed)
   all = List.filled_by(layouts.count, number => number)
   expect members(edit set, layouts, edit rng).sorted() == all
-  set.each_small_part(layouts, 1, part => singles.push(part.number(layouts)))
-  expect singles.take().sorted() == all
-  set.each_layout(layouts, part => singles.push(part.number(layouts)))
-  expect singles.sorted() == all
 }
 
 test "however a set is divided, each layout comes up once, with its own number" (seed: u32) {

@@ -1,12 +1,14 @@
 // How far the solvers can stray from exact arithmetic, and how many sweeps they can take. Bounds on
 // a family's temperatures have to allow for the first, and can't give a verdict without the second.
 import ./balance { tolerance }
-import ./layout_set { LayoutSet }
-import ./layouts { Layouts }
+import ./family { Family }
+import ./fridge { Lines }
+import ./plans { Plans }
 import ./tables { Piece, Stage, Tables }
 
-// Balancing a plate loses less than this share of its demand. It's some ninety roundings' worth.
-const rounding = 1e-14
+// Balancing a plate loses less than this share of its demand. It's some ninety roundings' worth,
+// and another twenty for adding each further group.
+fn rounding(tables: Tables) -> F64 { 1e-14 + F64(tables.groups.size - 1) * 10.0 * F64.epsilon() }
 
 // Where cables outweigh a plate's cooling by more than this, `balance.rise` may cancel badly.
 const max_coupling = 1e4
@@ -24,23 +26,32 @@ pub type Margin {
 
 data PlateLimits { most_demand: F64, kelvin_error: F64, up: Couplings, down: Couplings }
 
-// How the cables on one side of a plate tie it to its neighbor. A cable's share is the most of any
-// change in the plate's demand that it passes on. `most_heat` is the largest H for all the lines.
-data Couplings { shares: List<F64>, largest_share: F64, most_heat: F64 }
+// How the cables on one side of a plate tie it to its neighbor. `ratios` has, for each group and
+// each of its cables, the most that those lines conduct over the slope of the plate's cooling. The
+// cables' *share* is the most of any change in the plate's demand that they pass on. `most_heat` is
+// the largest H for all the lines.
+data Couplings { ratios: List<List<F64>>, largest_share: F64, most_heat: F64 }
 
-fn Couplings.share(self, plans: Layouts, family: LayoutSet, span: Size) -> F64 {
-  var largest = 0.0
-  family.each_cable(plans, span, index => { largest = max(largest, @shares[index]) })
-  largest
+fn share_for(ratio: F64) -> F64 { ratio / (1.0 + ratio) }
+
+fn Couplings.share(self, plans: Plans, family: Family, span: Size) -> F64 {
+  var total = 0.0
+  for group, ratios in @ratios {
+    var largest = 0.0
+    family.sets[group].each_cable(plans.groups[group], span, index => {
+      largest = max(largest, ratios[index])
+    })
+
+    total += largest
+  }
+
+  share_for(total)
 }
 
 // Returns a margin for each plate, or none if the fridge is too extreme to bound.
-pub fn find(tables: Tables, lines: F64) -> List<Margin>? {
+pub fn find(tables: Tables, lines: [Lines]) -> List<Margin>? {
   var plates = List<PlateLimits>()
-  for at, stage in tables.stages {
-    plates.push(try plate_limits(stage, tables.groups[0].kinds[at..], lines))
-  }
-
+  for at in 0..tables.stages.size { plates.push(try plate_limits(tables, at, lines)) }
   List.filled_by(plates.size, at => {
     (plate, stage) = (plates[at], tables.stages[at])
     var conducted = plate.up.most_heat + plate.down.most_heat
@@ -49,7 +60,7 @@ pub fn find(tables: Tables, lines: F64) -> List<Margin>? {
     }
 
     if plates.get(at + 1) is some(below) { conducted += below.up.largest_share * below.most_demand }
-    jitter = rounding * conducted
+    jitter = rounding(tables) * conducted
     Margin {
       watts: 2.0 * tolerance * stage.warm_end().cooling + 4.0 * jitter,
       kelvin: plate.kelvin_error,
@@ -60,52 +71,79 @@ pub fn find(tables: Tables, lines: F64) -> List<Margin>? {
   })
 }
 
-fn plate_limits(stage: Stage, kinds: [List<Size>], lines: F64) -> PlateLimits? {
-  most_demand = stage.warm_end().cooling + lines * (most_heat(stage.above) + most_heat(stage.below))
+// One group's lines on one side of a plate, with the pieces for each of its choices of cable.
+data Side { lines: F64, cables: List<[Piece]> }
+
+fn sides(
+  tables: Tables,
+  lines: [Lines],
+  span: Size,
+  pieces: [Piece],
+  cell_count: Size,
+) -> List<Side> {
+  var all = List<Side>()
+  if span == tables.stages.size { return all }
+  for group, known in tables.groups {
+    var cables = List<[Piece]>()
+    for kind in known.kinds[span] { cables.push(pieces.chunk(kind, cell_count)) }
+    all.push(Side { lines: F64(lines[group]), cables })
+  }
+
+  all
+}
+
+fn plate_limits(tables: Tables, at: Size, lines: [Lines]) -> PlateLimits? {
+  stage = tables.stages[at]
+  above = sides(tables, lines, at, stage.above, stage.cells.size)
+  below = sides(tables, lines, at + 1, stage.below, stage.cells.size)
+  most_demand = stage.warm_end().cooling + most_heat(above) + most_heat(below)
   var least_slope = F64.infinity()
   for cell in stage.cells { least_slope = min(least_slope, cell.slope) }
-  kelvin_error = rounding * (most_demand / least_slope + stage.warm_end().kelvin)
+  kelvin_error = rounding(tables) * (most_demand / least_slope + stage.warm_end().kelvin)
   PlateLimits {
     most_demand,
     kelvin_error,
-    up: try couplings(stage, stage.above, kinds[0], lines, kelvin_error),
-    down: try couplings(stage, stage.below, kinds.get(1) else [], lines, kelvin_error),
+    up: try couplings(stage, above, kelvin_error),
+    down: try couplings(stage, below, kelvin_error),
   }
 }
 
-fn most_heat(pieces: [Piece]) -> F64 {
-  var most = 0.0
-  for piece in pieces { most = max(most, piece.base) }
-  most
-}
-
-fn couplings(
-  stage: Stage,
-  all_pieces: [Piece],
-  kinds: [Size],
-  lines: F64,
-  kelvin_error: F64,
-) -> Couplings? {
-  var shares = List<F64>(), largest_share = 0.0
-  for kind in kinds {
-    pieces = all_pieces.chunk(kind, stage.cells.size)
-    var ratio = 0.0
-    for at in 0..stage.cells.size - 1 {
-      (cell, piece) = (stage.cells[at], pieces[at])
-      bend = 2.0 * lines * piece.square.abs()
-
-      // A conductance has to be all but constant within the rounding of a temperature.
-      if not (bend * kelvin_error * max_coupling <= cell.slope) { return none }
-      ratio = max(ratio, (lines * piece.linear + bend * cell.width) / cell.slope)
+fn most_heat(groups: [Side]) -> F64 {
+  groups.sum(side => {
+    var most = 0.0
+    for pieces in side.cables {
+      for piece in pieces { most = max(most, piece.base) }
     }
 
-    if not (ratio <= max_coupling) { return none }
-    share = ratio / (1.0 + ratio)
-    largest_share = max(largest_share, share)
-    shares.push(share)
+    side.lines * most
+  })
+}
+
+fn couplings(stage: Stage, groups: [Side], kelvin_error: F64) -> Couplings? {
+  var all = List<List<F64>>(), total = 0.0
+  for side in groups {
+    var ratios = List<F64>(), largest = 0.0
+    for pieces in side.cables {
+      var ratio = 0.0
+      for at in 0..stage.cells.size - 1 {
+        (cell, piece) = (stage.cells[at], pieces[at])
+        bend = 2.0 * side.lines * piece.square.abs()
+
+        // The groups' conductance has to be all but constant within the rounding of a temperature.
+        if not (F64(groups.size) * bend * kelvin_error * max_coupling <= cell.slope) { return none }
+        ratio = max(ratio, (side.lines * piece.linear + bend * cell.width) / cell.slope)
+      }
+
+      if not (total + ratio <= max_coupling) { return none }
+      largest = max(largest, ratio)
+      ratios.push(ratio)
+    }
+
+    total += largest
+    all.push(ratios)
   }
 
-  Couplings { shares, largest_share, most_heat: lines * most_heat(all_pieces) }
+  Couplings { ratios: all, largest_share: share_for(total), most_heat: most_heat(groups) }
 }
 
 // Following more sweeps than this would take longer than solving the plans.
@@ -119,8 +157,8 @@ const max_followed = 200
 // only by what its neighbors pass on, and the part that comes from below is its imbalance.
 pub fn is_sure_to_end(
   margins: [Margin],
-  plans: Layouts,
-  family: LayoutSet,
+  plans: Plans,
+  family: Family,
   max_sweeps: Size,
   least_cooling: fn(Size) -> F64,
 ) -> Bool {

@@ -1,10 +1,9 @@
 import ./fridge { Fridge }
 import ./plain
-import ./plans as all_plans { Plan, Plans }
 import ./samples
 
-fn least_sure_sweeps(fridge: Fridge, family: LayoutSet, least_cooling: F64 = 0.0) -> Int? {
-  (margins, plans) = (try find(Tables(fridge), F64(fridge.groups[0].lines)), Layouts(fridge, 0))
+fn least_sure_sweeps(fridge: Fridge, family: Family, least_cooling: F64 = 0.0) -> Int? {
+  (margins, plans) = (try find(Tables(fridge), fridge.lines()), Plans(fridge))
   for sweeps in 0..=max_followed {
     if is_sure_to_end(margins, plans, family, sweeps, _ => least_cooling) { return sweeps }
   }
@@ -12,7 +11,7 @@ fn least_sure_sweeps(fridge: Fridge, family: LayoutSet, least_cooling: F64 = 0.0
   none
 }
 
-fn all_plans(fridge: Fridge) -> LayoutSet { LayoutSet(Layouts(fridge, 0)) }
+fn all_plans(fridge: Fridge) -> Family { Family(Plans(fridge)) }
 
 test "the example is sure to end in a few sweeps" {
   fridge = samples.example()
@@ -20,19 +19,15 @@ test "the example is sure to end in a few sweeps" {
 }
 
 test "a plan ends within the sweeps that it's sure to" (seed: u32, draws: [u16; 8]) {
-  for fridge in samples.assorted(seed) {
-    (plans, tables) = (Layouts(fridge, 0), Tables(fridge))
+  for fridge in samples.assorted(seed) + samples.assorted_groups(seed) {
+    (plans, tables) = (Plans(fridge), Tables(fridge))
     for draw in draws {
       families = samples.lineage(plans, draw).map(((family, _)) => family)
       one = families[families.size - 1]
       for family in [families[0], families[families.size / 2], one] {
         sweeps = least_sure_sweeps(fridge, family) else continue
-        expect plain.solve(
-          tables,
-          Plans(fridge).get(one.number(plans)),
-          fridge.lines(),
-          sweeps,
-        ).ending != :unsettled
+        expect plain.solve(tables, plans.get(one.number(plans)), fridge.lines(), sweeps).ending
+          != :unsettled
       }
     }
   }
@@ -40,7 +35,7 @@ test "a plan ends within the sweeps that it's sure to" (seed: u32, draws: [u16; 
 
 test "cooling that's lost in rounding has no margins" {
   fridge = samples.simple([("1mm2", "1e20m2"), ("120K", "300K"), ("12K", "300K")])
-  expect find(Tables(fridge), 10.0) is none
+  expect find(Tables(fridge), [10]) is none
 }
 
 test "a tolerance that's finer than the rounding is never sure to be met" {
@@ -60,10 +55,10 @@ fn check_tied_plates(cables: Str, choices: Str) {
     ("cooling 20K 0W", "cooling 2K 0W"),
     ("12K 1W", "120K 10W"),
   ])
-  (plans, tables) = (Layouts(fridge, 0), Tables(fridge))
-  sweeps = least_sure_sweeps(fridge, LayoutSet(plans)) else panic("they aren't tied so strongly")
+  (plans, tables) = (Plans(fridge), Tables(fridge))
+  sweeps = least_sure_sweeps(fridge, Family(plans)) else panic("they aren't tied so strongly")
   for number in 0..plans.count {
-    expect plain.solve(tables, Plans(fridge).get(number), fridge.lines(), sweeps).ending == :settled
+    expect plain.solve(tables, plans.get(number), fridge.lines(), sweeps).ending == :settled
   }
 }
 

@@ -2,8 +2,7 @@ import ./bounds { Extremes }
 import ./fridge { Fridge }
 import ./heat
 import ./model { Kind, is_close }
-import ./layouts { Layouts }
-import ./plans as all_plans { Plan, Plans }
+import ./plans { Plans }
 import ./samples
 import ./verdict
 
@@ -47,10 +46,10 @@ test "cooling that's lost in rounding isn't taken for a balance" {
 
 test "heat and cooling balance in the example" {
   fridge = samples.example()
-  (plans, tables) = (Layouts(fridge, 0), Tables(fridge))
+  (plans, tables) = (Plans(fridge), Tables(fridge))
   var settled = 0
   for number in 0..plans.count by 23 {
-    plan = Plans(fridge).get(number)
+    plan = plans.get(number)
     outcome = solve(tables, plan, fridge.lines(), 1000)
     if outcome.ending is not :settled { continue }
     settled += 1
@@ -68,11 +67,11 @@ test "heat and cooling balance in the example" {
 
 // The screen counts on this for a plan that never balances.
 test "no sweep takes a plate past its family's upper bound" (seed: u32, path: u32) {
-  for fridge in samples.assorted(seed) {
-    (plans, tables) = (Layouts(fridge, 0), Tables(fridge))
+  for fridge in samples.assorted(seed) + samples.assorted_groups(seed) {
+    (plans, tables) = (Plans(fridge), Tables(fridge))
     extremes = Extremes.of(fridge, tables, plans) else panic("these fridges aren't extreme")
     families = samples.lineage(plans, path).map(((family, _)) => family)
-    plan = Plans(fridge).get(families[families.size - 1].number(plans))
+    plan = plans.get(families[families.size - 1].number(plans))
     var plates = extremes.whole_curves(tables, families[0])
     for family in families {
       for _ in 0..3 { extremes.narrow(tables, family, 0, edit plates) }

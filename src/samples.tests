@@ -1,8 +1,7 @@
 // Fridges for the tests to share.
 import random { Rng }
-import ./plans { Plan }
+import ./plans { Plan, Plans }
 import ./curve { Curve, Point }
-import ./layout_set { Cut, LayoutSet }
 import ./family { Choice, Family }
 import ./fridge { Cable, Choices, Decibels, Fridge, Group, Lines, Plate }
 import ./fridge_file
@@ -403,15 +402,13 @@ pub fn open_choices(family: Family) -> List<Choice> {
 
 // Makes the choices in a random order, and returns each family on the way from all the plans to
 // one, with the choice that's made next.
-pub fn lineage(plans: Layouts, seed: u32) -> List<(LayoutSet, Cut?)> {
-  var rng = random.new(seed), family = LayoutSet(plans), families = List<(LayoutSet, Cut?)>()
-  choices = List.filled_by(plans.levels.size, at => Cut.cable(at)) + [Cut.attenuator]
+pub fn lineage(plans: Plans, seed: u32) -> List<(Family, Choice?)> {
+  var rng = random.new(seed), family = Family(plans), families = List<(Family, Choice?)>()
   loop {
-    open = choices.filter(choice => family.is_open(choice))
-    chosen: Cut? = rng.choice(open)
+    chosen: Choice? = rng.choice(open_choices(family))
     families.push((family, chosen))
     next = chosen else return families
-    var parts = List<LayoutSet>()
+    var parts = List<Family>()
     _ = family.each_part(plans, next, (edit part) => parts.push(part))
     family = copy parts[rng.below(parts.size)]
   }

@@ -1,17 +1,18 @@
 // Gives a whole family of plans the solvers' verdict, wherever its bounds leave no doubt of it.
 import ./attenuator
 import ./bounds { Extremes, PlateBounds, Range }
-import ./layout_set { Cut, LayoutSet }
+import ./family { Choice, Family }
 import ./fridge { Fridge }
+import ./layout_set { Cut }
 import ./margins
-import ./layouts { Layouts }
+import ./plans { Plans }
 import ./tables { Tables }
 import ./verdict { Verdict }
 
 pub type Screen {
   fridge: read Fridge,
   tables: read Tables,
-  plans: read Layouts,
+  plans: read Plans,
   max_sweeps: Size,
   extremes: Extremes,
   // What's known of all the plans.
@@ -20,9 +21,9 @@ pub type Screen {
 }
 
 // Returns none if there are no plans, or the fridge is too extreme to bound.
-pub fn Screen.of(fridge: Fridge, tables: Tables, plans: Layouts, max_sweeps: Size) -> Screen? {
+pub fn Screen.of(fridge: Fridge, tables: Tables, plans: Plans, max_sweeps: Size) -> Screen? {
   if plans.count == 0 { return none }
-  all = LayoutSet(plans)
+  all = Family(plans)
   extremes = try Extremes.of(fridge, tables, plans)
   var screen = Screen {
     fridge,
@@ -39,52 +40,65 @@ pub fn Screen.of(fridge: Fridge, tables: Tables, plans: Layouts, max_sweeps: Siz
 }
 
 // What's known of every plan in a family. The plates above `first` have the bounds of the family
-// that it was divided from, and `photons` is the noise that comes down from them.
-pub type Bounds { plates: List<PlateBounds>, first: Size, photons: Range, is_sure_to_end: Bool }
+// that it was divided from.
+pub type Bounds {
+  plates: List<PlateBounds>,
+  first: Size,
+  noises: List<Noise>,
+  is_sure_to_end: Bool,
+}
+
+// A group's noise as it comes down to plate `at`. Its attenuators above that are chosen.
+data Noise { at: Size, photons: Range }
+
+fn Screen.room_noise(self, group: Size) -> Noise {
+  photons = @tables.groups[group].room_photons
+  Noise { at: 0, photons: Range { low: photons, high: photons } }
+}
 
 // Each pass down the stack carries what's known of a plate to the one above it.
 const first_passes = 2
 
-pub fn Screen.bounds(self, family: LayoutSet) -> Bounds {
+pub fn Screen.bounds(self, family: Family) -> Bounds {
   var plates = copy @widest
   for _ in 0..first_passes { @extremes.narrow(@tables, family, 0, edit plates) }
   Bounds {
     is_sure_to_end: @do_all_end or @is_sure_to_end(family, plates),
     plates,
     first: 0,
-    photons: Range { low: @tables.groups[0].room_photons, high: @tables.groups[0].room_photons },
+    noises: List.filled_by(family.sets.size, group => @room_noise(group)),
   }
 }
 
 // Readies `closer` for the parts that `choice` divides `family` into. A choice has little effect
 // above the plates that it touches, so the parts share their bounds there.
-pub fn Screen.prepare(self, family: LayoutSet, wider: Bounds, choice: Cut, edit closer: Bounds) {
-  closer.first = family.attenuators.size
-  if choice is :cable(at) { closer.first = min(closer.first, max(at - 1, 0)) }
+pub fn Screen.prepare(self, family: Family, wider: Bounds, choice: Choice, edit closer: Bounds) {
+  closer.first = family.sets[choice.group].attenuators.size
+  if choice.cut is :cable(at) { closer.first = min(closer.first, max(at - 1, 0)) }
   closer.plates[..closer.first].copy_from(wider.plates[..closer.first])
-  var from = wider.first, photons = wider.photons
-  if from > closer.first {
-    (from, photons) =
-      (0, Range { low: @tables.groups[0].room_photons, high: @tables.groups[0].room_photons })
-  }
+  for group, set in family.sets {
+    end = min(closer.first, set.attenuators.size)
+    known = if wider.noises[group].at <= end { wider.noises[group] } else { @room_noise(group) }
+    var photons = known.photons
+    for at in known.at..end {
+      (decibels, kelvin) = (set.attenuators[at], wider.plates[at].kelvin)
+      photons.low = @attenuated(group, photons.low, decibels, kelvin.low)
+      photons.high = @attenuated(group, photons.high, decibels, kelvin.high)
+    }
 
-  for at in from..closer.first {
-    photons.low = @attenuated(photons.low, family.attenuators[at], wider.plates[at].kelvin.low)
-    photons.high = @attenuated(photons.high, family.attenuators[at], wider.plates[at].kelvin.high)
+    closer.noises[group] = Noise { at: end, photons }
   }
-
-  closer.photons = photons
 }
 
 // After `prepare`, makes `closer` the bounds on one of the parts.
-pub fn Screen.narrow(self, part: LayoutSet, wider: Bounds, choice: Cut, edit closer: Bounds) {
+pub fn Screen.narrow(self, part: Family, wider: Bounds, choice: Choice, edit closer: Bounds) {
   closer.plates[closer.first..].copy_from(wider.plates[closer.first..])
   @extremes.narrow(@tables, part, closer.first, edit closer.plates)
   closer.is_sure_to_end =
-    wider.is_sure_to_end or (choice is :cable(_) and @is_sure_to_end(part, closer.plates))
+    wider.is_sure_to_end or (choice.cut is :cable(_) and @is_sure_to_end(part, closer.plates))
 }
 
-fn Screen.is_sure_to_end(self, family: LayoutSet, plates: [PlateBounds]) -> Bool {
+fn Screen.is_sure_to_end(self, family: Family, plates: [PlateBounds]) -> Bool {
   margins.is_sure_to_end(@extremes.margins, @plans, family, @max_sweeps, at => {
     min(plates[at].heat.low, @tables.stages[at].warm_end().cooling)
   })
@@ -92,10 +106,10 @@ fn Screen.is_sure_to_end(self, family: LayoutSet, plates: [PlateBounds]) -> Bool
 
 // If the verdict is in doubt, the choice is the one that's likeliest to decide it. It's none if no
 // choice would help.
-pub type Finding = sure(Verdict) | doubt(Cut?)
+pub type Finding = sure(Verdict) | doubt(Choice?)
 
 // Makes the tests in the order that the solvers and `verdict.judge` do.
-pub fn Screen.judge(self, family: LayoutSet, bounds: Bounds) -> Finding {
+pub fn Screen.judge(self, family: Family, bounds: Bounds) -> Finding {
   if @max_sweeps == 0 { return :sure(:unsettled) }
   (plates, stages) = (bounds.plates[..], @tables.stages[..])
   for at, plate in plates {
@@ -119,10 +133,15 @@ pub fn Screen.judge(self, family: LayoutSet, bounds: Bounds) -> Finding {
     if not (plate.kelvin.high <= limit) { return :doubt(@choice_for_plate(family, plates, at)) }
   }
 
-  limit = @fridge.groups[0].noise_limit else return :sure(:accepted)
-  if @least_photons(family, bounds) > limit { return :sure(:too_noisy(0)) }
-  if @most_photons(family, bounds) <= limit { return :sure(:accepted) }
-  :doubt(@choice_for_noise(family, bounds))
+  for group in 0..family.sets.size {
+    limit = @fridge.groups[group].noise_limit else continue
+    if @least_photons(family, bounds, group) > limit { return :sure(:too_noisy(group)) }
+    if not (@most_photons(family, bounds, group) <= limit) {
+      return :doubt(@choice_for_noise(family, bounds, group))
+    }
+  }
+
+  :sure(:accepted)
 }
 
 inline fn Screen.may_overheat(self, plate: PlateBounds, at: Size) -> Bool {
@@ -131,7 +150,7 @@ inline fn Screen.may_overheat(self, plate: PlateBounds, at: Size) -> Bool {
 
 // Given that no plate above it can, returns true only if plate `at` is the first to pass the end of
 // its curve. Either it has to and no other can, or it does in the very first sweep.
-fn Screen.overheats_first(self, family: LayoutSet, bounds: Bounds, at: Size) -> Bool {
+fn Screen.overheats_first(self, family: Family, bounds: Bounds, at: Size) -> Bool {
   most = @tables.stages[at].warm_end().cooling
   if not (bounds.plates[at].heat.low > most) { return false }
   var is_alone = true
@@ -147,24 +166,25 @@ fn Screen.overheats_first(self, family: LayoutSet, bounds: Bounds, at: Size) -> 
 const noise_rounding = 1e-9
 const noise_underflow = 1e-300
 
-inline fn Screen.attenuated(self, photons: F64, decibels: Int, kelvin: F64) -> F64 {
+inline fn Screen.attenuated(self, group: Size, photons: F64, decibels: Int, kelvin: F64) -> F64 {
   if decibels == 0 { return photons }
-  own = attenuator.thermal_photons(@tables.groups[0].photon_kelvin, kelvin)
+  own = attenuator.thermal_photons(@tables.groups[group].photon_kelvin, kelvin)
   attenuator.photons_after(photons, own, attenuator.share_passed(decibels))
 }
 
 // The decibels that are left do the most good as far down as they can go, provided that no plate is
 // warmer than one above it. So each is taken to be as cold as any open plate above it.
-pub fn Screen.least_photons(self, family: LayoutSet, bounds: Bounds) -> F64 {
-  var photons = bounds.photons.low, left = family.left, kelvin = F64.infinity()
-  for at in bounds.first..bounds.plates.size {
+pub fn Screen.least_photons(self, family: Family, bounds: Bounds, group: Size) -> F64 {
+  (set, known) = (family.sets[group], bounds.noises[group])
+  var photons = known.photons.low, left = set.left, kelvin = F64.infinity()
+  for at in known.at..bounds.plates.size {
     plate = bounds.plates[at]
-    if family.attenuators.get(at) is some(decibels) {
-      photons = @attenuated(photons, decibels, plate.kelvin.low)
+    if set.attenuators.get(at) is some(decibels) {
+      photons = @attenuated(group, photons, decibels, plate.kelvin.low)
     } else {
-      below = @extremes.most_below(at, left)
+      below = @extremes.groups[group].most_below(at, left)
       kelvin = min(kelvin, plate.kelvin.low)
-      (photons, left) = (@attenuated(photons, left - below, kelvin), below)
+      (photons, left) = (@attenuated(group, photons, left - below, kelvin), below)
     }
   }
 
@@ -173,16 +193,17 @@ pub fn Screen.least_photons(self, family: LayoutSet, bounds: Bounds) -> F64 {
 
 // Likewise they do the least good as far up as they can go, with each open plate taken to be as
 // warm as any below it.
-fn Screen.most_photons(self, family: LayoutSet, bounds: Bounds) -> F64 {
-  var photons = bounds.photons.high, left = family.left
-  for at in bounds.first..bounds.plates.size {
+fn Screen.most_photons(self, family: Family, bounds: Bounds, group: Size) -> F64 {
+  (set, known) = (family.sets[group], bounds.noises[group])
+  var photons = known.photons.high, left = set.left
+  for at in known.at..bounds.plates.size {
     var kelvin = bounds.plates[at].kelvin.high
-    if family.attenuators.get(at) is some(decibels) {
-      photons = @attenuated(photons, decibels, kelvin)
+    if set.attenuators.get(at) is some(decibels) {
+      photons = @attenuated(group, photons, decibels, kelvin)
     } else {
-      here = @extremes.most_here(at, left)
+      here = @extremes.groups[group].most_here(at, left)
       for below in bounds.plates[at + 1..] { kelvin = max(kelvin, below.kelvin.high) }
-      (photons, left) = (@attenuated(photons, here, kelvin), left - here)
+      (photons, left) = (@attenuated(group, photons, here, kelvin), left - here)
     }
   }
 
@@ -200,7 +221,7 @@ pub fn Screen.least_strain(self, bounds: Bounds) -> F64 {
 
 // The rest of this file picks the choices. They change how long a search takes, and no answer.
 
-pub fn Screen.choice_for_strain(self, family: LayoutSet, bounds: Bounds) -> Cut? {
+pub fn Screen.choice_for_strain(self, family: Family, bounds: Bounds) -> Choice? {
   tightest = largest(
     bounds.plates.size,
     at => bounds.plates[at].heat.high / @tables.stages[at].cooling_at_limit,
@@ -208,13 +229,15 @@ pub fn Screen.choice_for_strain(self, family: LayoutSet, bounds: Bounds) -> Cut?
   @choice_for_plate(family, bounds.plates, try tightest)
 }
 
-pub fn Screen.choice_for_noise(self, family: LayoutSet, bounds: Bounds) -> Cut? {
-  if family.is_open(:attenuator) { return :attenuator }
-  var below: Int = @fridge.groups[0].attenuation
+pub fn Screen.choice_for_noise(self, family: Family, bounds: Bounds, group: Size) -> Choice? {
+  set = family.sets[group]
+  if set.is_open(:attenuator) { return Choice { group, cut: :attenuator } }
+  var below: Int = @fridge.groups[group].attenuation
   vaguest = largest(bounds.plates.size, at => {
-    (kelvin, decibels) = (bounds.plates[at].kelvin, family.attenuators[at])
+    (kelvin, decibels) = (bounds.plates[at].kelvin, set.attenuators[at])
     below -= decibels
-    spread = @attenuated(0.0, decibels, kelvin.high) - @attenuated(0.0, decibels, kelvin.low)
+    spread =
+      @attenuated(group, 0.0, decibels, kelvin.high) - @attenuated(group, 0.0, decibels, kelvin.low)
     spread * attenuator.share_passed(below)
   })
 
@@ -233,23 +256,51 @@ inline fn largest(count: Size, amount: fn(Size) -> F64) -> Size? {
 }
 
 // Follows the least certain of a plate's sources of heat, up the stack if need be, to a choice.
-fn Screen.choice_for_plate(self, family: LayoutSet, plates: [PlateBounds], doubtful: Size) -> Cut? {
+fn Screen.choice_for_plate(self, family: Family, plates: [PlateBounds], doubtful: Size) -> Choice? {
   for at in reverse 0..doubtful + 1 {
     from_above = @extremes.from_above(@tables, family, plates, at).width()
-    signal = if family.is_open(:attenuator) { plates[at].signal_heat.width() } else { 0.0 }
-    has_open_cable_below = at + 1 < plates.size and family.is_open(:cable(at + 1))
     to_below = plates[at].heat_below.width()
-    if signal > max(max(from_above, to_below), 0.0) { return :attenuator }
-    if has_open_cable_below and to_below > from_above { return :cable(at + 1) }
+    if plates[at].signal_heat.width() > max(max(from_above, to_below), 0.0)
+        and @vaguest(family, :attenuator, at) is some(choice) {
+      return choice
+    }
+
+    cable_below = if at + 1 < plates.size { @vaguest(family, :cable(at + 1), at) } else { none }
+    if cable_below is not none and to_below > from_above { return cable_below }
 
     // Bounds don't close in on a plate whose cables outweigh its cooling.
-    if not has_open_cable_below
-        and F64(@fridge.groups[0].lines) * to_below > @tables.stages[at].warm_end().cooling {
+    if cable_below is none and @extremes.copies * to_below > @tables.stages[at].warm_end().cooling {
       return none
     }
 
-    if family.is_open(:cable(at)) { return :cable(at) }
+    if @vaguest(family, :cable(at), at) is some(choice) { return choice }
   }
 
-  family.open_cut()
+  family.open_choice()
+}
+
+// Of the groups that `cut` can divide, picks the one that it tells the most about plate `at`.
+inline fn Screen.vaguest(self, family: Family, cut: Cut, at: Size) -> Choice? {
+  var found: Size? = none
+  for group, set in family.sets {
+    if not set.is_open(cut) { continue }
+    if found is some(best) and @spread(family, best, cut, at) >= @spread(family, group, cut, at) {
+      continue
+    }
+
+    found = group
+  }
+
+  Choice { group: try found, cut }
+}
+
+fn Screen.spread(self, family: Family, group: Size, cut: Cut, at: Size) -> F64 {
+  (known, set) = (@extremes.groups[group], family.sets[group])
+  if cut is :cable(span) { return known.cable_spread(set.cables[span], span) }
+  var width = 0.0
+  known.each_signal_heat(set, (plate, heat) => {
+    if plate == at { width = heat.width() }
+  })
+
+  width
 }

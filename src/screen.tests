@@ -1,18 +1,17 @@
 import random
 import ./model
 import ./plain
-import ./plans as all_plans { Plan, Plans }
 import ./samples
 
 // Checks all that's said of the families that lead to one plan, and returns its verdict if the
 // screen was ever sure of it.
 fn check_lineage(fridge: Fridge, tables: Tables, path: u32, max_sweeps: Size) -> Verdict? {
-  plans = Layouts(fridge, 0)
+  plans = Plans(fridge)
   screen = try Screen.of(fridge, tables, plans, max_sweeps)
   families = samples.lineage(plans, path)
   outcome = plain.solve(
     tables,
-    Plans(fridge).get(families[families.size - 1].0.number(plans)),
+    plans.get(families[families.size - 1].0.number(plans)),
     fridge.lines(),
     max_sweeps,
   )
@@ -27,9 +26,12 @@ fn check_lineage(fridge: Fridge, tables: Tables, path: u32, max_sweeps: Size) ->
     }
 
     if outcome.ending is :settled {
-      expect screen.least_photons(family, bounds)
-        <= outcome.photons[0]
-        <= screen.most_photons(family, bounds)
+      for group, photons in outcome.photons {
+        expect screen.least_photons(family, bounds, group)
+          <= photons
+          <= screen.most_photons(family, bounds, group)
+      }
+
       expect screen.least_strain(bounds) <= outcome.strain
     }
 
@@ -44,7 +46,7 @@ fn check_lineage(fridge: Fridge, tables: Tables, path: u32, max_sweeps: Size) ->
 }
 
 test "a sure verdict is the plain solver's" (seed: u32, paths: [u32; 8], few_sweeps: u8) {
-  for fridge in samples.assorted(seed) {
+  for fridge in samples.assorted(seed) + samples.assorted_groups(seed) {
     tables = Tables(fridge)
     for path in paths {
       _ = check_lineage(fridge, tables, path, 1000)
@@ -87,18 +89,22 @@ test "a plan that's exactly at a limit, or just past it, is left to a solver" {
     fridge.plates[1].limit = outcome.kelvin[1] * nudge
   }
 
-  (tables, plans) = (Tables(fridge), Layouts(fridge, 0))
-  family = LayoutSet(plans)
+  (tables, plans) = (Tables(fridge), Plans(fridge))
+  family = Family(plans)
   screen = Screen.of(fridge, tables, plans, 1000) else panic("the simple fridge isn't extreme")
   var bounds = screen.bounds(family)
-  for _ in 0..50 { screen.narrow(family, copy bounds, :attenuator, edit bounds) }
+  for _ in 0..50 {
+    screen.narrow(family, copy bounds, Choice { group: 0, cut: :attenuator }, edit bounds)
+  }
+
   expect screen.judge(family, bounds) == :doubt(none)
 }
 
 // This leaves the solvers out, so the plates can be at any temperatures and in any order.
 test "the noise of every split is within its family's bounds" (seed: u32, path: u32) {
-  fridge = samples.overlapping(seed)
-  (plans, tables) = (Layouts(fridge, 0), Tables(fridge))
+  var fridge = samples.overlapping(seed)
+  if each(false, true) { fridge = samples.grouped(fridge, seed) }
+  (plans, tables) = (Plans(fridge), Tables(fridge))
   screen = Screen.of(fridge, tables, plans, 1000) else panic("these fridges aren't extreme")
   var rng = random.new(path)
   for (family, _) in samples.lineage(plans, path) {
@@ -108,9 +114,13 @@ test "the noise of every split is within its family's bounds" (seed: u32, path: 
       plate.kelvin = Range { low: kelvin[at], high: kelvin[at] }
     }
 
-    for split in family.first_split..family.first_split + family.split_count {
-      photons = model.noise(fridge, Plan { layouts: [plans.get(split)] }, kelvin)[0]
-      expect screen.least_photons(family, bounds) <= photons <= screen.most_photons(family, bounds)
+    for at, set in family.sets {
+      (least, most) =
+        (screen.least_photons(family, bounds, at), screen.most_photons(family, bounds, at))
+      for split in set.first_split..set.first_split + set.split_count {
+        layout = plans.groups[at].get(split)
+        expect least <= model.group_noise(fridge.room, fridge.groups[at], layout, kelvin) <= most
+      }
     }
   }
 }
@@ -130,8 +140,8 @@ test "noise that's so faint that it has lost most of its digits" {
   fridge.groups[0].choices[4].attenuators = [0, 1, 2, 3]
   for path in 0..100 {
     fridge.groups[0].frequency = 4.35e15 + F64(path) * 1e11
-    (plans, tables) = (Layouts(fridge, 0), Tables(fridge))
-    expect 0.0 < plain.solve(tables, Plans(fridge).get(0), fridge.lines(), 1000).photons[0] < 1e-315
+    (plans, tables) = (Plans(fridge), Tables(fridge))
+    expect 0.0 < plain.solve(tables, plans.get(0), fridge.lines(), 1000).photons[0] < 1e-315
     _ = check_lineage(fridge, tables, u32(path), 1000)
   }
 }
@@ -140,8 +150,8 @@ test "noise that's so faint that it has lost most of its digits" {
 // on, unless the whole signal reaches it.
 test "a family in which only the warmest plans can settle" {
   fridge = samples.simple([("20K 0W", "110K 9W"), ("12K 1W", "300K 10W"), ("2K 0W", "200K 1e-20W")])
-  (plans, tables) = (Layouts(fridge, 0), Tables(fridge))
-  expect plain.solve(tables, Plans(fridge).get(0), fridge.lines(), 1000).ending == :below_curve(0)
-  expect plain.solve(tables, Plans(fridge).get(1), fridge.lines(), 1000).ending == :unsettled
+  (plans, tables) = (Plans(fridge), Tables(fridge))
+  expect plain.solve(tables, plans.get(0), fridge.lines(), 1000).ending == :below_curve(0)
+  expect plain.solve(tables, plans.get(1), fridge.lines(), 1000).ending == :unsettled
   for path in 0..10 { _ = check_lineage(fridge, tables, u32(path), 1000) }
 }

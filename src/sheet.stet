@@ -116,7 +116,7 @@ pub spec fn Source.lines(self, first: Int, end: Int) -> [u8] {
 
   if not (0 <= first < end <= @candidate_count) { return [] }
   plan = @plan(end - 1)
-  cable_set = shortlist.cables_of_plan(@study.plans.groups[0], plan.cables)
+  cable_set = shortlist.cables_of_layout(@study.plans.groups[0], plan.cables)
   is_listed = @shortlist.may_accept((end - 1) % @shortlist.entries.size, cable_set)
   job = Job.of(@study.tables, Plan { layouts: [plan] }, @study.lines)
   @lines(first, end - 1) + if is_listed { line(@study, job) } else { [] }
@@ -125,7 +125,7 @@ pub spec fn Source.lines(self, first: Int, end: Int) -> [u8] {
 pub fn Source.new(study: Study) -> Source {
   claim identical(result.study, study)
 
-  (plans, listed) = (study.plans.groups[0], Shortlist(study))
+  (plans, listed) = (study.plans.groups[0], copy shortlist.find(study)[0])
   names =
     study.fridge.groups[0].choices.map(plate => plate.cables.map(cable => ShortName(cable.name)))
   longest_names = study.fridge.groups[0].choices.sum(
@@ -209,7 +209,7 @@ pub fn Sheet.fill(edit self, first: Int, end: Int) {
     count = min(end - next, listed.size() - skipped)
     study.plans.groups[0].fill_cables(cabling * study.plans.groups[0].split_count, edit cables)
     proof cables_are_known(source, next, cables)
-    cable_set = shortlist.cables_of_plan(study.plans.groups[0], cables)
+    cable_set = shortlist.cables_of_layout(study.plans.groups[0], cables)
     for entry in skipped..skipped + count {
       invariant @lines() + @waiting() == source.lines(first, next + entry - skipped)
 

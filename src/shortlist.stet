@@ -1,7 +1,10 @@
-// The plans that the screen can't refuse, arranged so that they can be solved in order.
-import ./layout_set { Cut, LayoutSet }
+// Each group's layouts in the plans that the screen can't refuse, arranged so that they can be
+// solved in order.
+import ./family { Choice, Family }
+import ./layout_set { LayoutSet }
 import ./fridge { Decibels }
 import ./layouts { Layouts, is_split }
+import ./plans { Plans }
 import ./screen { Bounds, Screen }
 import ./sieve { Collector, Sieve }
 import ./study { Study }
@@ -11,9 +14,9 @@ import ./verdict { Verdict }
 // which only lets through some plans that a solver then refuses.
 pub type CableSet = u64
 
-fn cable_set(plans: Layouts, bits: fn(Size) -> CableSet) -> CableSet {
+fn cable_set(layouts: Layouts, bits: fn(Size) -> CableSet) -> CableSet {
   var set: CableSet = 0, first = 0
-  for at, level in plans.levels {
+  for at, level in layouts.levels {
     set |= bits(at).rotate_left(first)
     first = (first + level.cables.size) % 64
   }
@@ -23,17 +26,17 @@ fn cable_set(plans: Layouts, bits: fn(Size) -> CableSet) -> CableSet {
 
 fn bit(cable: Size) -> CableSet { u64(1).rotate_left(cable) }
 
-pub fn cables_of_plan(plans: Layouts, cables: [Size]) -> CableSet {
-  require cables.size == plans.levels.size
+pub fn cables_of_layout(layouts: Layouts, cables: [Size]) -> CableSet {
+  require cables.size == layouts.levels.size
   claim never panics
 
-  cable_set(plans, at => bit(cables[at]))
+  cable_set(layouts, at => bit(cables[at]))
 }
 
-fn cables_of_family(plans: Layouts, family: LayoutSet) -> CableSet {
-  cable_set(plans, at => {
+fn cables_of_set(layouts: Layouts, set: LayoutSet) -> CableSet {
+  cable_set(layouts, at => {
     var bits: CableSet = 0
-    family.each_cable(plans, at, cable => { bits |= bit(cable) })
+    set.each_cable(layouts, at, cable => { bits |= bit(cable) })
     bits
   })
 }
@@ -43,19 +46,24 @@ pub data Entry { split: List<Decibels>, cables: CableSet }
 // Has an entry for each split that may be acceptable, in order.
 pub type Shortlist { pub readonly entries: List<Entry> }
 
-pub fn Shortlist.new(study: Study) -> Shortlist {
-  claim every entry in result.entries {
-    is_split(entry.split, study.fridge.groups[0].choices, study.fridge.groups[0].attenuation)
+// Returns a shortlist for each group.
+pub fn find(study: Study) -> List<Shortlist> {
+  claim result.size == study.fridge.groups.size
+  claim every at, group in study.fridge.groups {
+    every entry in result[at].entries { is_split(entry.split, group.choices, group.attenuation) }
   }
 
-  survivors =
-    Sieve(study).sift_all(Survivors {}).by_split.entry_list().sorted_by(entry => entry.key)
+  groups = study.plans.groups
+  survivors = Sieve(study).sift_all(Survivors { groups: List.filled(groups.size, Map()) })
+  List.filled_by(groups.size, at => Shortlist(groups[at], survivors.groups[at]))
+}
+
+fn Shortlist.new(layouts: Layouts, by_split: Map<Int, CableSet>) -> Shortlist {
+  claim every entry in result.entries { layouts.has_split(entry.split) }
+
   var entries = List<Entry>()
-  for survivor in survivors {
-    entries.push(Entry {
-      split: study.plans.groups[0].get(survivor.key).attenuators,
-      cables: survivor.value,
-    })
+  for survivor in by_split.entry_list().sorted_by(entry => entry.key) {
+    entries.push(Entry { split: layouts.get(survivor.key).attenuators, cables: survivor.value })
   }
 
   Shortlist { entries }
@@ -65,17 +73,20 @@ pub fn Shortlist.size(self) -> Size { @entries.size }
 
 pub inline fn Shortlist.split(self, entry: Size) -> [Decibels] { @entries[entry].split }
 
-// Returns false only if the plan with this entry's split and these cables is refused.
+// Returns false only if every plan with this entry's split and these cables is refused.
 pub inline fn Shortlist.may_accept(self, entry: Size, cables: CableSet) -> Bool {
   (@entries[entry].cables & cables) == cables
 }
 
-type Survivors { by_split: Map<Int, CableSet> = Map() }
+// For each group, the cables that may go with each split's number.
+type Survivors { groups: List<Map<Int, CableSet>> }
 
-fn Survivors.add(edit self, plans: Layouts, family: LayoutSet) {
-  cables = cables_of_family(plans, family)
-  first = family.first_split
-  for split in first..first + family.split_count { @by_split.get_or_insert(split, 0) |= cables }
+fn Survivors.add(edit self, plans: Plans, family: Family) {
+  for group, set in family.sets {
+    (cables, first) = (cables_of_set(plans.groups[group], set), set.first_split)
+    edit by_split = @groups[group]
+    for split in first..first + set.split_count { by_split.get_or_insert(split, 0) |= cables }
+  }
 }
 
 Survivors is Collector {
@@ -83,20 +94,20 @@ Survivors is Collector {
     edit self,
     sifter: Sieve,
     _screen: Screen,
-    edit family: LayoutSet,
+    edit family: Family,
     _bounds: Bounds,
-  ) -> Cut? {
-    @add(sifter.study.plans.groups[0], family)
+  ) -> Choice? {
+    @add(sifter.study.plans, family)
     none
   }
 
-  fn add_refused(edit self, _family: LayoutSet, _verdict: Verdict) {}
+  fn add_refused(edit self, _family: Family, _verdict: Verdict) {}
 
-  fn add_doubtful(edit self, study: Study, edit family: LayoutSet) {
-    @add(study.plans.groups[0], family)
-  }
+  fn add_doubtful(edit self, study: Study, edit family: Family) { @add(study.plans, family) }
 
   fn merge(edit self, _study: Study, take other: Survivors) {
-    for split, cables in other.by_split { @by_split.get_or_insert(split, 0) |= cables }
+    for group, by_split in other.groups {
+      for split, cables in by_split { @groups[group].get_or_insert(split, 0) |= cables }
+    }
   }
 }

@@ -4,14 +4,21 @@ import ./samples
 // Checks that no acceptable plan is left out, and returns how many others are let through.
 fn check_shortlist(take fridge: Fridge) -> Int {
   study = Study(fridge)
-  shortlist = Shortlist(study)
-  entries =
-    Map.of_pairs(List.filled_by(shortlist.size(), entry => (copy shortlist.split(entry), entry)))
+  lists = find(study)
+  entries = lists.map(list => {
+    Map.of_pairs(List.filled_by(list.size(), entry => (copy list.split(entry), entry)))
+  })
+
   var needless = 0
   study.try_plans(0, study.plans.count, (_, plan, _, verdict) => {
-    cables = cables_of_plan(study.plans.groups[0], plan.layouts[0].cables)
-    is_listed = entries.get(plan.layouts[0].attenuators) is some(entry)
-      and shortlist.may_accept(entry, cables)
+    var is_listed = true
+    for at, layout in plan.layouts {
+      cables = cables_of_layout(study.plans.groups[at], layout.cables)
+      is_listed = is_listed
+        and entries[at].get(layout.attenuators) is some(entry)
+        and lists[at].may_accept(entry, cables)
+    }
+
     if verdict is :accepted { expect is_listed } else if is_listed { needless += 1 }
   })
 
@@ -23,7 +30,9 @@ test "few of the example's 14,037 refused plans are listed" {
 }
 
 test "no acceptable plan is left out" (seed: u32) {
-  for fridge in samples.assorted(seed) { _ = check_shortlist(fridge) }
+  for fridge in samples.assorted(seed) + samples.assorted_groups(seed) {
+    _ = check_shortlist(fridge)
+  }
 }
 
 test "more cables than a set has bits" {

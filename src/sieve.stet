@@ -1,6 +1,6 @@
 // Divides the plans into families, until the screen is sure of each or it's worth solving.
 import parallel
-import ./layout_set { Cut, LayoutSet, PackedSet }
+import ./family { Choice, Family, PackedFamily }
 import ./screen { Bounds, Finding, Screen }
 import ./study { Study }
 import ./verdict { Verdict }
@@ -12,12 +12,12 @@ pub trait Collector {
     edit self,
     sieve: Sieve,
     screen: Screen,
-    edit family: LayoutSet,
+    edit family: Family,
     bounds: Bounds,
-  ) -> Cut?
+  ) -> Choice?
 
-  add_refused(edit self, family: LayoutSet, verdict: Verdict)
-  add_doubtful(edit self, study: Study, edit family: LayoutSet)
+  add_refused(edit self, family: Family, verdict: Verdict)
+  add_doubtful(edit self, study: Study, edit family: Family)
   merge(edit self, study: Study, take other: Self)
 }
 
@@ -35,21 +35,21 @@ pub type Sieve { pub readonly study: read Study, screen: Screen? }
 pub fn Sieve.new(study: Study) -> Sieve {
   Sieve {
     study,
-    screen: Screen.of(study.fridge, study.tables, study.plans.groups[0], study.method.max_sweeps),
+    screen: Screen.of(study.fridge, study.tables, study.plans, study.method.max_sweeps),
   }
 }
 
 // Sifts all the plans on all cores, each of which begins with a copy of `empty`.
 pub fn Sieve.sift_all<C: Collector + Copy + Owned>(self, empty: C) -> C {
-  plans = @study.plans.groups[0]
-  if plans.count == 0 { empty } else { @sift_each([LayoutSet(plans).pack(plans)], empty) }
+  plans = @study.plans
+  if plans.count == 0 { empty } else { @sift_each([Family(plans).pack(plans)], empty) }
 }
 
 // The same, for only these families.
-pub fn Sieve.sift_each<C: Collector + Copy + Owned>(self, families: [PackedSet], empty: C) -> C {
-  plans = @study.plans.groups[0]
+pub fn Sieve.sift_each<C: Collector + Copy + Owned>(self, families: [PackedFamily], empty: C) -> C {
+  plans = @study.plans
   portion_size = max(plans.count / portion_count, min_portion)
-  var portions = List<PackedSet>()
+  var portions = List<PackedFamily>()
   for packed in families {
     if packed.size <= portion_size {
       portions.push(packed)
@@ -72,8 +72,8 @@ pub fn Sieve.sift_each<C: Collector + Copy + Owned>(self, families: [PackedSet],
   )
 }
 
-pub fn Sieve.sift<C: Collector>(self, packed: PackedSet, edit collector: C) {
-  var family = packed.unpack(@study.plans.groups[0])
+pub fn Sieve.sift<C: Collector>(self, packed: PackedFamily, edit collector: C) {
+  var family = packed.unpack(@study.plans)
   screen = @screen else return collector.add_doubtful(@study, edit family)
   var stack: List<Bounds> = [screen.bounds(family)]
   @sift_family(screen, edit family, edit stack, 0, false, edit collector)
@@ -83,7 +83,7 @@ pub fn Sieve.sift<C: Collector>(self, packed: PackedSet, edit collector: C) {
 fn Sieve.sift_family<C: Collector>(
   self,
   screen: Screen,
-  edit family: LayoutSet,
+  edit family: Family,
   edit stack: List<Bounds>,
   depth: Size,
   is_accepted: Bool,
@@ -102,7 +102,7 @@ fn Sieve.sift_family<C: Collector>(
   if would_crumble(family, choice) { return collector.add_doubtful(@study, edit family) }
   if stack.size == depth + 1 { stack.push(stack[depth]) }
   screen.prepare(family, stack[depth], choice, edit stack[depth + 1])
-  _ = family.each_part(@study.plans.groups[0], choice, (edit part) => {
+  _ = family.each_part(@study.plans, choice, (edit part) => {
     screen.narrow(part, stack[depth], choice, edit stack[depth + 1])
     @sift_family(
       screen,
@@ -116,9 +116,9 @@ fn Sieve.sift_family<C: Collector>(
 }
 
 // With a long list of cables and few plans for each, setting one apart at a time costs too much.
-fn would_crumble(family: LayoutSet, choice: Cut) -> Bool {
-  choice is :cable(at)
-    and family.cables[at] is :lightest(count)
+fn would_crumble(family: Family, choice: Choice) -> Bool {
+  choice.cut is :cable(at)
+    and family.sets[choice.group].cables[at] is :lightest(count)
     and count > few_plans
     and family.size() / count < few_plans
 }

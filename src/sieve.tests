@@ -5,12 +5,9 @@ import ./study { Method }
 // Notes each plan that it's given. It sends some acceptable families back, as a search does.
 type Recorder { study: Frozen<Study>, numbers: List<Int> = [] }
 
-fn Recorder.add(edit self, family: LayoutSet) {
+fn Recorder.add(edit self, family: Family) {
   var whole = copy family, numbers = List<Int>()
-  whole.each_layout(
-    @study.plans.groups[0],
-    plan => numbers.push(plan.number(@study.plans.groups[0])),
-  )
+  whole.each_plan(@study.plans, plan => numbers.push(plan.number(@study.plans)))
   expect numbers.size == family.size()
   @numbers.append(numbers)
 }
@@ -20,17 +17,17 @@ Recorder is Collector {
     edit self,
     _sieve: Sieve,
     _screen: Screen,
-    edit family: LayoutSet,
+    edit family: Family,
     _bounds: Bounds,
-  ) -> Cut? {
-    if family.size() % 3 == 0 { return family.open_cut() }
+  ) -> Choice? {
+    if family.size() % 3 == 0 { return family.open_choice() }
     @add(family)
     none
   }
 
-  fn add_refused(edit self, family: LayoutSet, _verdict: Verdict) { @add(family) }
+  fn add_refused(edit self, family: Family, _verdict: Verdict) { @add(family) }
 
-  fn add_doubtful(edit self, _study: Study, edit family: LayoutSet) { @add(family) }
+  fn add_doubtful(edit self, _study: Study, edit family: Family) { @add(family) }
 
   fn merge(edit self, _study: Study, take other: Recorder) { @numbers.append(other.numbers) }
 }
@@ -42,7 +39,7 @@ fn check_each_comes_once(fridge: Fridge, max_sweeps: Size = 1000) {
 }
 
 test "each plan reaches a collector once" (seed: u32, few_sweeps: u8?) {
-  for fridge in samples.assorted(seed) {
+  for fridge in samples.assorted(seed) + samples.assorted_groups(seed) {
     check_each_comes_once(fridge, few_sweeps.map(sweeps => Int(sweeps % 8)) else 1000)
   }
 }

@@ -92,6 +92,7 @@ fn check_group(study: Study, plan: Plan, group: Size) {
 
 test "every line that's promised fits, and the next doesn't" (seed: u32, is_plain: Bool) {
   check_spare(samples.generated(seed), is_plain)
+  check_spare(samples.grouped(samples.generated(seed), seed), is_plain)
 }
 
 test "the same in the example" { check_spare(samples.example(), false) }

@@ -1,9 +1,8 @@
 // Counts the verdicts on all the plans, and keeps the best plans.
 import parallel
 import ./balance { Outcome }
-import ./layout_set { Cut, LayoutSet, PackedSet }
+import ./family { Choice, Family, PackedFamily }
 import ./lanes { Batch }
-import ./layouts { Layout }
 import ./plans { Plan }
 import ./screen { Bounds, Screen }
 import ./sieve { Collector, Sieve }
@@ -15,6 +14,7 @@ pub type Ranking = noise | heat
 // Lower is better. The plan's number settles a tie, so the order doesn't depend on the cores.
 type Score { first: F64, second: F64, number: Int }
 
+// The noise that counts is the first group's.
 fn score(ranking: Ranking, outcome: Outcome, number: Int) -> Score {
   match ranking {
     :noise => Score { first: outcome.photons[0], second: outcome.strain, number }
@@ -64,7 +64,7 @@ fn Tally.merge(edit self, other: Tally) {
 }
 
 // An acceptable family, in which no plan's first measure is below `least`.
-data Contender { least: F64, family: PackedSet }
+data Contender { least: F64, family: PackedFamily }
 
 const max_contenders = 128
 
@@ -81,7 +81,7 @@ type Search {
   batch: Batch? = none,
   numbers: [Int; lanes.width] = [0; lanes.width],
   // This is scratch space.
-  cables: List<Size> = [],
+  plan: Plan,
 }
 
 fn Search.solve_waiting(edit self, study: Study) {
@@ -138,11 +138,11 @@ Search is Collector {
     edit self,
     sifter: Sieve,
     screen: Screen,
-    edit family: LayoutSet,
+    edit family: Family,
     bounds: Bounds,
-  ) -> Cut? {
+  ) -> Choice? {
     least = match @tally.ranking {
-      :noise => screen.least_photons(family, bounds)
+      :noise => screen.least_photons(family, bounds, 0)
       :heat => screen.least_strain(bounds)
     }
 
@@ -151,11 +151,11 @@ Search is Collector {
     } else if family.size() <= sieve.few_plans {
       @add_doubtful(sifter.study, edit family)
     } else if @may_set_aside {
-      @contenders.push(Contender { least, family: family.pack(sifter.study.plans.groups[0]) })
+      @contenders.push(Contender { least, family: family.pack(sifter.study.plans) })
       if @contenders.size >= max_contenders { @thin_out(sifter, max_contenders / 2) }
     } else {
       choice = match @tally.ranking {
-        :noise => screen.choice_for_noise(family, bounds)
+        :noise => screen.choice_for_noise(family, bounds, 0)
         :heat => screen.choice_for_strain(family, bounds)
       }
 
@@ -166,21 +166,17 @@ Search is Collector {
     none
   }
 
-  fn add_refused(edit self, family: LayoutSet, judged: Verdict) {
+  fn add_refused(edit self, family: Family, judged: Verdict) {
     @tally.add_count(judged, family.size())
   }
 
-  fn add_doubtful(edit self, study: Study, edit family: LayoutSet) {
-    family.each_layout(study.plans.groups[0], plan => {
+  fn add_doubtful(edit self, study: Study, edit family: Family) {
+    family.each_plan(study.plans, single => {
       if @batch is none { @batch = Batch(study.tables) }
       edit batch = @batch else panic("it was just made")
-      @numbers[batch.count] = plan.number(study.plans.groups[0])
-      @cables.clear()
-      for at in 0..plan.cables.size { @cables.push(plan.cable(at)) }
-      batch.push(
-        Plan { layouts: [Layout { cables: copy @cables, attenuators: copy plan.attenuators }] },
-        study.lines,
-      )
+      @numbers[batch.count] = single.number(study.plans)
+      single.fill(edit @plan)
+      batch.push(@plan, study.lines)
       if batch.is_full() { @solve_waiting(study) }
     })
   }
@@ -196,12 +192,12 @@ Search is Collector {
 const first_contenders = 4
 
 fn sifted_tally(study: Study, empty: Tally) -> Tally {
-  sifter = Sieve(study)
-  var search = sifter.sift_all(Search { tally: empty })
+  (sifter, plan) = (Sieve(study), Plan.blank(study.fridge))
+  var search = sifter.sift_all(Search { tally: empty, plan })
   search.solve_waiting(study)
   search.sort_contenders()
   search.thin_out(sifter, search.contenders.size - first_contenders)
-  closing = Search { tally: empty, may_set_aside: false, known_cutoff: search.cutoff() }
+  closing = Search { tally: empty, plan, may_set_aside: false, known_cutoff: search.cutoff() }
   search.merge(
     study,
     sifter.sift_each(search.contenders.map(contender => contender.family), closing),

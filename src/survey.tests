@@ -1,6 +1,5 @@
 import ./fridge { Fridge }
 import ./plain
-import ./layouts { Layouts }
 import ./plans { Plans }
 import ./samples
 import ./study { Method }
@@ -59,6 +58,48 @@ test "plates that cover the same range of temperature" {
   }
 }
 
+test "several groups, which reach every kind of verdict" {
+  var seen = Set<Verdict>()
+  for seed in 0..100 {
+    (top, ranking) = (1 + seed % 5, Ranking.all[seed % 2])
+    max_sweeps = if seed % 7 == 0 { 1 + seed % 3 } else { 1000 }
+    for fridge in samples.assorted_groups(u32(seed)) {
+      found = survey(Study(fridge, Method { max_sweeps }), ranking, top)
+      expect found == slow_survey(fridge, ranking, top, max_sweeps)
+      seen.extend(found.counts.keys())
+    }
+  }
+
+  kinds: List<Verdict> = [:accepted, :unsettled, :above_curve(3), :below_curve(1), :over_limit(3)]
+  expect kinds.all(kind => seen.has(kind))
+  for group in 0..4 { expect seen.has(:too_noisy(group)) }
+}
+
+// The last two groups are alike, so swapping their layouts changes no heat.
+test "plans that swap two groups' layouts tie, and keep their order" {
+  var fridge = samples.example()
+  fridge.groups[0].lines = 7
+  for at, edit choices in fridge.groups[0].choices {
+    choices.attenuators = if at < 2 { [3, 10] } else { [[7, 20, 20][at - 2]] }
+    if at > 2 { choices.cables.truncate(1) }
+  }
+
+  fridge.groups.grow_to(3, fridge.groups[0])
+  fridge.groups[0].lines = 5
+  study = Study(fridge)
+  count = study.plans.groups[1].count
+  var earlier = Set<Int>()
+  for number in survey(study, each(Ranking.all), 2000).best {
+    (second, third) = (number / count % count, number % count)
+    swapped = number + (third - second) * (count - 1)
+    expect study.pick(number).outcome.kelvin == study.pick(swapped).outcome.kelvin
+    expect earlier.has(swapped) == (swapped < number)
+    earlier.add(number)
+  }
+
+  expect earlier.size == 2000
+}
+
 test "plans that tie keep their order" {
   twin = "cable twin\narea 1mm2\nconductivity 1K 100\nconductivity 300K 100\nplate upper"
   fridge = samples.simple([("plate upper", twin), ("cables wire", "cables wire twin")])
@@ -67,20 +108,21 @@ test "plans that tie keep their order" {
 
 test "a family whose bound ties with the cutoff is still solved" {
   study = Study(samples.simple([("attenuators 0 10 20", "attenuators 10")]))
-  screen = Screen.of(study.fridge, study.tables, study.plans.groups[0], 1000)
-    else panic("it isn't extreme")
-  var family = LayoutSet(study.plans.groups[0])
+  screen = Screen.of(study.fridge, study.tables, study.plans, 1000) else panic("it isn't extreme")
+  var family = Family(study.plans)
   bounds = screen.bounds(family)
   tally = Tally { ranking: :heat, top: 1 }
-  var search = Search { tally, known_cutoff: screen.least_strain(bounds) }
+  var search = Search {
+    tally,
+    plan: Plan.blank(study.fridge),
+    known_cutoff: screen.least_strain(bounds),
+  }
+
   expect search.add_accepted(Sieve(study), screen, edit family, bounds) is none
   search.solve_waiting(study)
   expect search.tally.best.size == 1
 
-  search.contenders.push(Contender {
-    least: search.cutoff(),
-    family: family.pack(study.plans.groups[0]),
-  })
+  search.contenders.push(Contender { least: search.cutoff(), family: family.pack(study.plans) })
 
   search.sort_contenders()
   expect search.contenders.size == 1
@@ -96,7 +138,7 @@ test "enough plans for several portions" {
   var fridge = samples.example()
   fridge.groups[0].choices[0].attenuators.append([1, 2, 4])
   ranking = each(Ranking.all)
-  expect Layouts(fridge, 0).count > sieve.min_portion
+  expect Plans(fridge).count > sieve.min_portion
   expect survey(Study(fridge), ranking, 10) == slow_survey(fridge, ranking, 10)
 }
 
@@ -122,8 +164,11 @@ test "no plans" {
 }
 
 test "fridges that strain the arithmetic" {
+  has_groups = each(false, true)
   for seed in 0..4000 {
-    (fridge, ranking) = (samples.extreme(u32(seed)), Ranking.all[seed % 2])
+    var fridge = samples.extreme(u32(seed))
+    if has_groups { fridge = samples.grouped(fridge, u32(seed)) }
+    ranking = Ranking.all[seed % 2]
     max_sweeps = if seed % 3 == 0 { 1 + seed % 7 } else { 1000 }
     expect survey(Study(fridge, Method { max_sweeps }), ranking, 1)
       == slow_survey(fridge, ranking, 1, max_sweeps)

@@ -48,7 +48,7 @@ proof fn next_candidate(source: Source, first: Int, candidate: Int, cabling: Int
   require 0 <= cabling < source.cabling_count(), candidate == cabling * size + entry
 
   spec cables = source.cables(cabling)
-  spec cable_set = shortlist.cables_of_plan(source.study.plans.groups[0], cables)
+  spec cable_set = shortlist.cables_of_layout(source.study.plans.groups[0], cables)
   spec added = if source.shortlist.may_accept(entry, cable_set) {
     line(source.study, source.job(cables, entry))
   } else {
