@@ -128,6 +128,10 @@ pub spec fn Layouts.number_of(self, layout: Layout) -> Int {
   cabling_number(0, layout.cables, @levels) * @split_count + @first_split(layout.attenuators)
 }
 
+pub fn Layouts.cablings(self) -> Int {
+  if @count == 0 { 0 } else { @count / @split_count }
+}
+
 pub data TooManyPlans {}
 
 pub fn Layouts.new(fridge: Fridge, group: Size) -> Layouts {

@@ -12,6 +12,13 @@ pub fn write(study: Study, add: fn([u8]) fails io.Error) -> Bool {
     header.add(",{plate.name} cable,{plate.name} dB,{plate.name} K")
   }
 
+  for group in study.fridge.groups[1..] {
+    header.add(",{group.name} photons")
+    for plate in study.fridge.plates {
+      header.add(",{group.name} {plate.name} cable,{group.name} {plate.name} dB")
+    }
+  }
+
   add("{header}\n")
   if study.method.is_plain { write_plainly(study, add) } else { write_sheets(Source(study)) }
 }
@@ -23,10 +30,12 @@ fn write_plainly(study: Study, add: fn([u8]) fails io.Error) -> Bool {
     is_any_acceptable = true
     line.clear()
     line.add("{outcome.photons[0]},{outcome.strain}")
-    for at, plate in study.fridge.groups[0].choices {
-      line.add(
-        ",{plate.cables[plan.layouts[0].cables[at]].name},{plan.layouts[0].attenuators[at]},{outcome.kelvin[at]}"
-      )
+    for group, layout in plan.layouts {
+      if group > 0 { line.add(",{outcome.photons[group]}") }
+      for at, choices in study.fridge.groups[group].choices {
+        line.add(",{choices.cables[layout.cables[at]].name},{layout.attenuators[at]}")
+        if group == 0 { line.add(",{outcome.kelvin[at]}") }
+      }
     }
 
     line.push('\n')

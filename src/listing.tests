@@ -1,6 +1,6 @@
 import system { FakeStdout }
 import ./plans { Plan }
-import ./fridge { Cable, Fridge }
+import ./fridge { Cable, Fridge, Group }
 import ./heat
 import ./model
 import ./samples
@@ -29,7 +29,9 @@ test "the example, which takes several rounds" {
 
 test "a generated fridge" (seed: u32, few_sweeps: u8?) {
   max_sweeps = few_sweeps.map(sweeps => Int(sweeps % 8)) else 1000
-  for fridge in samples.assorted(seed) { compare(fridge, max_sweeps) }
+  for fridge in samples.assorted(seed) + samples.assorted_groups(seed) {
+    compare(fridge, max_sweeps)
+  }
 }
 
 test "acceptable plans in the first round, and none in the last" {
@@ -43,7 +45,9 @@ test "acceptable plans in the first round, and none in the last" {
 }
 
 test "names of any length" {
-  compare(samples.simple([("wire", "µ".repeat(each(1, 15, 16, 100)))]))
+  fridge = samples.simple([("wire", "µ".repeat(each(1, 15, 16, 100)))])
+  compare(fridge)
+  compare(Fridge { ..fridge, groups: List.filled(3, Group { ..fridge.groups[0], lines: 3 }) })
 }
 
 test "floats that need an exponent, and zeros" {
@@ -59,31 +63,39 @@ fn check_lines(fridge: Fridge) {
   (_, text) = listed(fridge, Method {})
   for line in text.lines()[1..] {
     fields = line.split(',').list()
-    expect fields.size == 2 + 3 * fridge.plates.size
-    var plan = Plan.blank(fridge), kelvin = List<F64>()
-    for at, plate in fridge.plates {
-      (name, decibels) = (fields[2 + 3 * at], fields[3 + 3 * at])
-      plan.layouts[0].cables[at] = fridge.groups[0].choices[at].cables.find_where(
-        cable => cable.name == name
-      ) else panic("{line}")
-      plan.layouts[0].attenuators[at] = fridge.groups[0].choices[at].attenuators.first_where(
-        db => "{db}" == decibels
-      ) else panic("{line}")
-      kelvin.push(fields[4 + 3 * at].to_float() else panic("{line}"))
-      expect plate.cooling.coldest() <= kelvin[at] <= plate.limit
+    var plan = Plan.blank(fridge), kelvin = List<F64>(), noise = List<F64>(), next = 0
+    for index, group in fridge.groups {
+      edit layout = plan.layouts[index]
+      noise.push(fields[next].to_float() else panic("{line}"))
+      next += if index == 0 { 2 } else { 1 }
+      for at, choices in group.choices {
+        (name, decibels) = (fields[next], fields[next + 1])
+        layout.cables[at] =
+          choices.cables.find_where(cable => cable.name == name) else panic("{line}")
+        layout.attenuators[at] =
+          choices.attenuators.first_where(db => "{db}" == decibels) else panic("{line}")
+        if index == 0 {
+          kelvin.push(fields[next + 2].to_float() else panic("{line}"))
+        }
+
+        next += if index == 0 { 3 } else { 2 }
+      }
+
+      expect layout.attenuators.sum(decibels => Int(decibels)) == group.attenuation
     }
 
-    expect plan.layouts[0].attenuators.sum(decibels => Int(decibels))
-      == fridge.groups[0].attenuation
+    expect fields.size == next
+    for at, plate in fridge.plates { expect plate.cooling.coldest() <= kelvin[at] <= plate.limit }
     expect heat.is_balanced(fridge, plan, kelvin)
-    photons = fields[0].to_float() else panic("{line}")
-    expect model.is_close(photons, model.noise(fridge, plan, kelvin)[0])
-    expect photons <= (fridge.groups[0].noise_limit else photons)
+    for at, photons in model.noise(fridge, plan, kelvin) {
+      expect model.is_close(noise[at], photons)
+      expect noise[at] <= (fridge.groups[at].noise_limit else noise[at])
+    }
   }
 }
 
 test "each line is a plan that balances at the line's temperatures" (seed: u32) {
-  for fridge in samples.assorted(seed) { check_lines(fridge) }
+  for fridge in samples.assorted(seed) + samples.assorted_groups(seed) { check_lines(fridge) }
 }
 
 test "the same in the example" { check_lines(samples.example()) }

@@ -16,6 +16,17 @@ pub spec fn Plan.attenuators(self) -> [List<Decibels>] {
   @layouts.map(layout => layout.attenuators)
 }
 
+// Overwrites a plan for the same fridge, without allocating.
+pub fn Plan.copy_from(edit self, other: Plan) {
+  require @layouts.size == other.layouts.size
+  claim self == other
+
+  for group, edit layout in @layouts {
+    layout.cables.copy_from(other.layouts[group].cables)
+    layout.attenuators.copy_from(other.layouts[group].attenuators)
+  }
+}
+
 // A plan that gives each group exactly its own total, from its own choices.
 pub spec fn is_buildable(plan: Plan, fridge: Fridge) -> Bool {
   plan.layouts.size == fridge.groups.size

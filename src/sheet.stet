@@ -3,49 +3,59 @@ part proofs/sheet
 
 import ./balance { Outcome }
 import ./digits { Digits }
-import ./fridge { Decibels, Fridge, max_decibels }
+import ./fridge { Decibels, Fridge, Group, max_decibels }
 import ./lanes { Batch, Lane, width }
-import ./layouts { Layout, is_buildable, is_split }
-import ./plans as all_plans { Plan }
+import ./layouts { Layout, Layouts, is_split }
+import ./plans { Plan, is_buildable }
 import ./shortlist { Shortlist }
 import ./study { Study }
 import ./sweeps { Job }
 import ./verdict
 
 // A plan's line has what was found for that very plan. A plan that isn't acceptable has none.
-pub spec fn line(study: Study, job: Job) -> [u8] {
+pub spec fn line(study: Study, plan: Plan) -> [u8] {
   opaque
 
-  outcome = job.outcome(study.method.max_sweeps)
+  outcome = study.outcome(plan, study.lines)
   if not verdict.is_acceptable(study.fridge, outcome) { return [] }
-  digits.text(outcome.photons[0])
-    + ","
-    + digits.text(outcome.strain)
-    + plate_fields(study.fridge, job, outcome.kelvin, study.fridge.plates.size)
-    + "\n"
+  group_fields(study.fridge, plan, outcome, study.fridge.groups.size) + "\n"
 }
 
-// The fields for the top `count` plates.
-spec fn plate_fields(fridge: Fridge, job: Job, kelvin: [F64], count: Int) -> [u8] {
+// The fields for the first `count` groups. The very first has the budget among them.
+spec fn group_fields(fridge: Fridge, plan: Plan, outcome: Outcome, count: Int) -> [u8] {
+  if count <= 0 { return [] }
+  group = count - 1
+  photons = digits.text(outcome.photons.get(group) else 0.0)
+  group_fields(fridge, plan, outcome, group)
+    + (if group == 0 { photons + "," + digits.text(outcome.strain) } else { "," + photons })
+    + plate_fields(fridge, plan, outcome.kelvin, group, fridge.plates.size)
+}
+
+// A group's fields for the top `count` plates. The first group has the temperatures among them.
+spec fn plate_fields(fridge: Fridge, plan: Plan, kelvin: [F64], group: Int, count: Int) -> [u8] {
+  decreases count
+
+  layout = plan.layouts.get(group) else return []
   if count <= 0 { return [] }
   at = count - 1
-  plate_fields(fridge, job, kelvin, at)
-    + name_field(fridge, at, job.cables[0].get(at) else 0)
-    + decibel_field(job.attenuators[0].get(at) else 0)
-    + digits.text(kelvin.get(at) else 0.0)
+  plate_fields(fridge, plan, kelvin, group, at)
+    + name_field(fridge, group, at, layout.cables.get(at) else 0)
+    + decibel_field(layout.attenuators.get(at) else 0)
+    + if group == 0 { "," + digits.text(kelvin.get(at) else 0.0) } else { [] }
 }
 
-spec fn name_field(fridge: Fridge, at: Int, cable: Int) -> [u8] {
-  plate = fridge.groups[0].choices.get(at) else return []
-  if plate.cables.get(cable) is some(chosen) { ",{chosen.name}," } else { [] }
+spec fn name_field(fridge: Fridge, group: Int, at: Int, cable: Int) -> [u8] {
+  choices = fridge.groups.get(group)?.choices.get(at) else return []
+  if choices.cables.get(cable) is some(chosen) { ",{chosen.name}," } else { [] }
 }
 
-spec fn decibel_field(decibels: Decibels) -> [u8] { "{decibels}," }
+spec fn decibel_field(decibels: Decibels) -> [u8] { "{decibels}" }
 
 // Each field is copied as a block of a fixed size, and the next one overwrites what it doesn't use.
 const name_block = 32
 const decibel_block = 8
-const plate_room = name_block + decibel_block + digits.max_bytes
+const parts_room = name_block + decibel_block
+const float_room = 1 + digits.max_bytes
 
 type NameSize = Int where 0 <= it <= name_block
 type DecibelSize = Int where 0 <= it <= decibel_block
@@ -63,7 +73,7 @@ fn ShortName.new(name: Str) -> ShortName {
   short
 }
 
-// A number of decibels with a comma after it, as a word of text and its size.
+// A number of decibels, as a word of text and its size.
 data DecibelField { word: u64, size: DecibelSize }
 
 type DecibelFields { all: List<DecibelField> }
@@ -72,42 +82,39 @@ type DecibelFields { all: List<DecibelField> }
 
 const decibel_fields = DecibelFields {
   all: List.filled_by(max_decibels + 1, decibels => {
-    text = "{decibels},"
+    text = "{decibels}"
     DecibelField { word: text.bytes.load_le64_padded(), size: DecibelSize(text.size) }
   }),
 }
 
-// What all the sheets read. The *candidates* pair each cabling with each entry of the shortlist.
+// What all the sheets read. The *candidates* combine each cabling and each shortlisted entry of the
+// first group with each of the second's, and so on. Those are the digits of a candidate's number. A
+// *run* of candidates differ only in the last group's entry.
 pub type Source {
   pub readonly study: read Study,
-  shortlist: Shortlist,
+  shortlists: List<Shortlist>,
   pub readonly candidate_count: Int,
-  // For each plate, the names of its choices of cable.
-  names: List<List<ShortName>>,
+  // For each group and plate, the names of its choices of cable.
+  names: List<List<List<ShortName>>>,
   // The most that writing one line can touch.
   line_room: Size,
 }
-  claim every entry in @shortlist.entries {
-    is_split(entry.split, @study.fridge.groups[0].choices, @study.fridge.groups[0].attenuation)
+  claim @shortlists.size == @study.fridge.groups.size
+  claim every at, group in @study.fridge.groups {
+    every entry in @shortlists[at].entries {
+      is_split(entry.split, group.choices, group.attenuation)
+    }
   }
 
-  claim @candidate_count == @cabling_count() * @shortlist.entries.size
+  claim @candidate_count == combinations(@study.plans.groups, @shortlists)
   claim are_names(@names, @study.fridge)
 
-spec fn Source.cabling_count(self) -> Int {
-  if @study.plans.count == 0 { 0 } else { @study.plans.count / @study.plans.groups[0].split_count }
-}
-
 // The plan that a candidate stands for. It's one that the technician could build.
-pub spec fn Source.plan(self, candidate: Int) -> Layout {
+pub spec fn Source.plan(self, candidate: Int) -> Plan {
   require 0 <= candidate < @candidate_count
-  claim is_buildable(result, @study.fridge.groups[0])
+  claim is_buildable(result, @study.fridge)
 
-  size = @shortlist.entries.size
-  Layout {
-    cables: @cables(candidate / size),
-    attenuators: @shortlist.entries[candidate % size].split,
-  }
+  Plan { layouts: range_list(0, @shortlists.size).map(group => @layout(candidate, group)) }
 }
 
 // The lines for the candidates from `first` up to `end`, apart from any that the screen refused.
@@ -115,33 +122,69 @@ pub spec fn Source.lines(self, first: Int, end: Int) -> [u8] {
   decreases end - first
 
   if not (0 <= first < end <= @candidate_count) { return [] }
-  plan = @plan(end - 1)
-  cable_set = shortlist.cables_of_layout(@study.plans.groups[0], plan.cables)
-  is_listed = @shortlist.may_accept((end - 1) % @shortlist.entries.size, cable_set)
-  job = Job.of(@study.tables, Plan { layouts: [plan] }, @study.lines)
-  @lines(first, end - 1) + if is_listed { line(@study, job) } else { [] }
+  is_listed = every group in 0..@shortlists.size { @is_listed(end - 1, group) }
+  @lines(first, end - 1) + if is_listed { line(@study, @plan(end - 1)) } else { [] }
 }
 
 pub fn Source.new(study: Study) -> Source {
   claim identical(result.study, study)
 
-  (plans, listed) = (study.plans.groups[0], copy shortlist.find(study)[0])
-  names =
-    study.fridge.groups[0].choices.map(plate => plate.cables.map(cable => ShortName(cable.name)))
-  longest_names = study.fridge.groups[0].choices.sum(
-    plate => plate.cables.map(cable => cable.name.size).max() else 0
-  )
+  (groups, shortlists) = (study.fridge.groups[..], shortlist.find(study))
+  var candidate_count = 1
+  for at, listed in reverse shortlists {
+    invariant candidate_count == combinations(study.plans.groups[at..], shortlists[at..])
+
+    candidate_count *= study.plans.groups[at].cablings() * listed.size()
+  }
+
   Source {
     study,
-    candidate_count: if plans.count == 0 {
-      0
-    } else {
-      plans.count / plans.split_count * listed.size()
-    },
-    shortlist: listed,
-    line_room: longest_names + (names.size + 2) * plate_room,
-    names,
+    shortlists,
+    candidate_count,
+    names: groups.map(group => {
+      group.choices.map(choices => choices.cables.map(cable => ShortName(cable.name)))
+    }),
+    line_room: groups.sum(group_room) + (study.fridge.plates.size + 1) * float_room,
   }
+}
+
+fn group_room(group: Group) -> Int {
+  float_room + group.choices.sum(choices => {
+    parts_room + (choices.cables.map(cable => cable.name.size).max() else 0)
+  })
+}
+
+// Overwrites `plan` with a candidate's. Returns false if the screen refused its whole run, for the
+// layout of a group before the last.
+fn Source.fill(self, candidate: Int, edit plan: Plan) -> Bool {
+  require 0 <= candidate < @candidate_count, plan.layouts.size == @shortlists.size
+  claim plan == @plan(candidate)
+  claim result == every group in 0..@shortlists.size - 1 { @is_listed(candidate, group) }
+
+  var rest = candidate, is_listed = true
+  for group, listed in reverse @shortlists {
+    invariant rest == @leading_digits(candidate, group)
+    invariant every done in group..@shortlists.size {
+      plan.layouts[done] == @layout(candidate, done)
+    }
+
+    invariant is_listed == every done in group..@shortlists.size - 1 { @is_listed(candidate, done) }
+
+    own = @study.plans.groups[group]
+    edit layout = plan.layouts[group]
+    (entry, cablings) = (rest % listed.size(), own.cablings())
+    rest /= listed.size()
+    own.fill_cables(rest % cablings * own.split_count, edit layout.cables)
+    proof cables_are_known(own, rest % cablings, layout.cables)
+    rest /= cablings
+    layout.attenuators.copy_from(listed.split(entry))
+    if group + 1 < @shortlists.size
+        and not listed.may_accept(entry, shortlist.cables_of_layout(own, layout.cables)) {
+      is_listed = false
+    }
+  }
+
+  is_listed
 }
 
 const sheet_bytes = 300_000
@@ -149,39 +192,34 @@ const sheet_bytes = 300_000
 // Returns how many candidates a sheet should take at once.
 pub fn Source.sheet_size(self) -> Size { max((sheet_bytes / @line_room).round_down(width), 1) }
 
-// One plate's fields, for each lane.
-type Column {
-  cables: [Size; width] = [0; width],
-  names: [ShortName; width] = [ShortName {}; width],
-  kelvin: Digits = Digits(),
-}
-
 // The lines are the first `size` of the bytes.
 pub type Sheet {
   pub readonly source: read Source,
   bytes: List<u8> = [],
   size: Size = 0,
   batch: Batch,
-  // For each lane, its entry in the shortlist and the number of its cabling.
-  entries: [Size; width] = [0; width],
-  cablings: [Int?; width] = [none; width],
+  // For each lane, its plan and the number of that plan's run.
+  plans: List<Plan>,
+  runs: [Int?; width] = [none; width],
   outcome: Outcome,
-  photons: Digits = Digits(),
-  strain: Digits = Digits(),
-  columns: List<Column>,
+  figures: Figures,
 }
   claim identical(@batch.tables, @source.study.tables) and @size <= @bytes.size
   // What the sheet remembers of each lane is true of the plan that's in it.
-  claim are_cablings(@cablings, @batch.jobs, @source)
-  claim are_entries(@entries, @cablings, @batch.jobs, @batch.count, @source)
-  claim are_columns(@columns, @cablings, @batch.jobs, @source.study.fridge)
+  claim @plans.size == width and are_lanes(@plans, @runs, @batch.jobs, @batch.count, @source)
 
 pub fn Sheet.new(source: Source) -> Sheet {
+  fridge = source.study.fridge
   Sheet {
     source,
     batch: Batch(source.study.tables),
+    plans: List.filled(width, Plan.blank(fridge)),
     outcome: Outcome.blank(source.study.tables),
-    columns: List.filled(source.names.size, Column {}),
+    figures: Figures {
+      photons: List.filled(fridge.groups.size, Digits()),
+      strain: Digits(),
+      kelvin: List.filled(fridge.plates.size, Digits()),
+    },
   }
 }
 
@@ -193,8 +231,9 @@ pub fn Sheet.fill(edit self, first: Int, end: Int) {
   claim @lines() == @source.lines(first, end)
 
   source = @source
-  (study, listed) = (source.study, source.shortlist)
-  var cables = List<Size>.filled(source.names.size, 0)
+  (study, last) = (source.study, source.shortlists.size - 1)
+  listed = source.shortlists[last]
+  var plan = Plan.blank(study.fridge)
   @size = 0
   @batch.clear()
 
@@ -205,64 +244,45 @@ pub fn Sheet.fill(edit self, first: Int, end: Int) {
     invariant first <= next <= end and identical(@source, source)
     invariant @lines() + @waiting() == source.lines(first, next)
 
-    (cabling, skipped) = (next / listed.size(), next % listed.size())
+    (start, run, skipped) = (next, next / listed.size(), next % listed.size())
     count = min(end - next, listed.size() - skipped)
-    study.plans.groups[0].fill_cables(cabling * study.plans.groups[0].split_count, edit cables)
-    proof cables_are_known(source, next, cables)
-    cable_set = shortlist.cables_of_layout(study.plans.groups[0], cables)
-    for entry in skipped..skipped + count {
-      invariant @lines() + @waiting() == source.lines(first, next + entry - skipped)
-
-      proof next_candidate(source, first, next + entry - skipped, cabling, entry)
-      if not listed.may_accept(entry, cable_set) { continue }
-      @add(cabling, cables, entry)
-      if @batch.is_full() { @write_batch() }
+    next += count
+    if not source.fill(start, edit plan) {
+      proof run_is_refused(source, first, start, next)
+      continue
     }
 
-    next += count
+    cable_set = shortlist.cables_of_layout(study.plans.groups[last], plan.layouts[last].cables)
+    for entry in skipped..skipped + count {
+      invariant @lines() + @waiting() == source.lines(first, start + entry - skipped)
+
+      proof next_candidate(source, first, start, start + entry - skipped)
+      if not listed.may_accept(entry, cable_set) { continue }
+      @add(run, plan, listed.split(entry))
+      if @batch.is_full() { @write_batch() }
+    }
   }
 
   if @batch.count > 0 { @write_batch() }
 }
 
-// Puts a candidate in the next lane.
-inline fn Sheet.add(edit self, cabling: Int, cables: [Size], entry: Size) {
-  proved require 0 <= cabling < @source.cabling_count() and cables == @source.cables(cabling)
-  proved require entry < @source.shortlist.entries.size
-  spec job = (old @source).job(cables, entry)
+// Puts in the next lane a plan of the run, with `split` in place of its last group's attenuators.
+inline fn Sheet.add(edit self, run: Int, plan: Plan, split: [Decibels]) {
+  proved require @source.is_in_run(plan, run)
+  spec added = with_last_split(plan, split)
   claim identical(@source, old @source) and @lines() == (old self).lines()
-  claim @waiting() == (old self).waiting() + line(@source.study, job)
+  claim @waiting() == (old self).waiting() + line(@source.study, added)
 
-  (source, k) = (@source, Lane(@batch.count))
-  @entries[k] = entry
-  if @cablings[k] == cabling {
-    @batch.push_attenuators(0, source.shortlist.split(entry))
-  } else {
-    @cablings[k] = cabling
-    for at, edit column in @columns {
-      invariant every above in 0..at {
-        @columns[above].has_replaced(
-          (old @columns)[above],
-          k,
-          source.study.fridge,
-          above,
-          cables[above],
-        )
-      }
-
-      invariant every rest in at..@columns.size { identical(@columns[rest], (old @columns)[rest]) }
-
-      (column.cables[k], column.names[k]) = (cables[at], source.names[at][cables[at]])
-    }
-
-    @batch.push(
-      Plan { layouts: [Layout { cables, attenuators: source.shortlist.split(entry) }] },
-      source.study.lines,
-    )
-  }
-
-  prove identical(@batch.jobs, lanes.with_job(old @batch.jobs, k, job))
-  proof same_lines(source.study, @batch.jobs, old @batch.jobs, k)
+  (study, k, last) = (@source.study, Lane(@batch.count), plan.layouts.size - 1)
+  is_same_run = @runs[k] == run
+  edit kept = @plans[k]
+  if not is_same_run { kept.copy_from(plan) }
+  spec before = kept
+  kept.layouts[last].attenuators.copy_from(split)
+  proof split_is_changed(@source, run, plan, before, split, kept)
+  if is_same_run { @batch.push_attenuators(last, split) } else { @batch.push(kept, study.lines) }
+  @runs[k] = run
+  proof same_lines(study, @plans, old @plans, k)
 }
 
 simd fn Sheet.write_batch(edit self) {
@@ -272,90 +292,118 @@ simd fn Sheet.write_batch(edit self) {
   source = @source
   study = source.study
   @batch.settle(study.method.max_sweeps)
-  @photons.set(@batch.photons[0])
-  @strain.set(@batch.strain)
-  for at, edit column in @columns {
-    invariant every above in 0..at { @columns[above].has_kelvin(@batch, above) }
-    invariant every other, each in @columns {
-      identical(each, Column { ..(old @columns)[other], kelvin: each.kelvin })
-    }
-
-    column.kelvin.set(@batch.kelvin(at))
-  }
-
+  @figures.set(@batch)
   @bytes.grow_to(@size + @batch.count * source.line_room, 0)
   for k in 0..@batch.count {
     invariant @size <= @bytes.size
-    invariant @bytes[..@size] == (old self).lines() + lines_of(study, @batch.jobs, k)
+    invariant @bytes[..@size] == (old self).lines() + lines_of(study, @plans, k)
 
     @batch.unload(k, edit @outcome)
-    proof unfold line(study, @batch.jobs[k])
-    if verdict.judge(study.fridge, @outcome) is :accepted { @write_line(k) }
+    prove identical(@outcome, study.outcome(@plans[k], study.lines))
+    proof unfold line(study, @plans[k])
+    if verdict.judge(study.fridge, @outcome) is :accepted {
+      @size += @figures.write_line(k, source, @plans[k], proof_only(@outcome), edit @bytes[@size..])
+    }
   }
 
   @batch.clear()
 }
 
-inline fn Sheet.write_line(edit self, k: Lane) {
-  proved require k < @batch.count and @has_digits(k)
-  spec fridge = (old @source).study.fridge
-  spec job = (old @batch).jobs[k]
-  spec outcome = (old @batch).outcome(k)
-  spec head = digits.text(outcome.photons[0]) + "," + digits.text(outcome.strain)
-  claim @lines()
-    == (old self).lines() + head + plate_fields(fridge, job, outcome.kelvin, @columns.size) + "\n"
+// The text of what each lane has found.
+type Figures { photons: List<Digits>, strain: Digits, kelvin: List<Digits> }
 
-  edit out = @bytes[@size..]
-  var end = @photons.write(k, edit out[..digits.max_bytes])
-  out[end] = ','
-  end += 1
-  end += @strain.write(k, edit out[end..end + digits.max_bytes])
-  prove out[..end] == head
-  split = @source.shortlist.split(@entries[k])[..@columns.size]
-  for at, column in @columns {
-    invariant 0 <= end <= out.size
-    invariant out[..end] == head + plate_fields(fridge, job, outcome.kelvin, at)
+inline fn Figures.set(edit self, batch: Batch) {
+  require @photons.size == batch.photons.size, @kelvin.size == batch.tables.stages.size
+  claim every k in 0..width {
+    batch.outcome(k).ending is not :settled or @spell(k, batch.outcome(k))
+  }
 
-    prove column.has_cable(k, fridge, at, job.cables[0][at]) and split[at] == job.attenuators[0][at]
-    prove column.kelvin.text(k) == digits.text(outcome.kelvin[at])
-    spec (before, start) = (out[..end], end)
-    end += column.write(k, @source.study.fridge, at, split[at], edit out[end..])
-    prove out[..end] == before + out[start..end]
+  for group, edit row in @photons {
+    invariant every done in 0..group { spells(@photons[done], batch.photons[done]) }
+
+    row.set(batch.photons[group])
+  }
+
+  @strain.set(batch.strain)
+  for at, edit row in @kelvin {
+    invariant every above in 0..at { has_kelvin(@kelvin[above], batch, above) }
+
+    row.set(batch.kelvin(at))
+  }
+}
+
+// Writes one lane's line at the start of `out`, and returns its size.
+inline fn Figures.write_line(
+  self,
+  k: Lane,
+  source: Source,
+  plan: Plan,
+  outcome: ProofOnly<Outcome>,
+  edit out: [u8],
+) -> Size {
+  spec fridge = source.study.fridge
+  proved require @spell(k, outcome) and verdict.is_acceptable(fridge, outcome)
+  claim result <= out.size
+    and out[..result] == group_fields(fridge, plan, outcome, fridge.groups.size) + "\n"
+
+  var end = 0
+  for group, names in source.names {
+    invariant 0 <= end <= out.size and out[..end] == group_fields(fridge, plan, outcome, group)
+
+    if group == 0 { end = @photons[0].write(k, edit out[..digits.max_bytes]) }
+    end = add_float(if group == 0 { @strain } else { @photons[group] }, k, end, edit out)
+    spec head = out[..end]
+    Layout { cables, attenuators } = plan.layouts[group]
+    for at, choices in names {
+      invariant 0 <= end <= out.size
+      invariant out[..end] == head + plate_fields(fridge, plan, outcome.kelvin, group, at)
+
+      name = choices[cables[at]]
+      if name.size == 0 {
+        end = add_long_name(source.study.fridge, group, at, cables[at], end, edit out)
+      }
+
+      end = add_parts(name, attenuators[at], end, edit out)
+      if group == 0 { end = add_float(@kelvin[at], k, end, edit out) }
+    }
   }
 
   out[end] = '\n'
-  @size += end + 1
+  end + 1
 }
 
-// Writes one lane's fields at the start of `out`, and returns their size.
-inline fn Column.write(
-  self,
-  k: Lane,
-  fridge: Fridge,
-  at: Size,
-  decibels: Decibels,
-  edit out: [u8],
-) -> Size {
-  spec name_text = name_field(fridge, at, @cables[k])
-  proved require @names[k].stands_for(name_text)
-  claim result <= out.size
-    and out[..result] == name_text + decibel_field(decibels) + @kelvin.text(k)
+// Each of these adds to the first `size` bytes of `out`, and returns their new size.
+inline fn add_float(row: Digits, k: Lane, size: Size, edit out: [u8]) -> Size {
+  claim size <= result <= out.size and out[..result] == (old out)[..size] + "," + row.text(k)
 
-  name = @names[k]
-  first = if name.size == 0 { write_long_name(fridge, at, @cables[k], edit out) } else { 0 }
-  edit room = out[first..first + plate_room]
+  edit room = out[size..size + float_room]
+  room[0] = ','
+  size + 1 + row.write(k, edit room[1..])
+}
+
+inline fn add_parts(name: ShortName, decibels: Decibels, size: Size, edit out: [u8]) -> Size {
+  claim size <= result <= out.size
+    and out[..result] == (old out)[..size] + name.bytes[..name.size] + decibel_field(decibels)
+
+  edit room = out[size..size + parts_room]
   field = decibel_fields.all[decibels]
   room[..name_block].copy_from(name.bytes)
   room.store_le64(name.size, field.word)
-  start = name.size + field.size
-  end = start + @kelvin.write(k, edit room[start..start + digits.max_bytes])
-  first + end
+  size + name.size + field.size
 }
 
-fn write_long_name(fridge: Fridge, at: Size, cable: Size, edit out: [u8]) -> Size {
-  claim result <= out.size and out[..result] == name_field(fridge, at, cable)
+fn add_long_name(
+  fridge: Fridge,
+  group: Size,
+  at: Size,
+  cable: Size,
+  size: Size,
+  edit out: [u8],
+) -> Size {
+  claim size <= result <= out.size
+    and out[..result] == (old out)[..size] + name_field(fridge, group, at, cable)
 
-  text = ",{fridge.groups[0].choices[at].cables[cable].name},"
-  out[..text.size].copy_from(text)
-  text.size
+  text = ",{fridge.groups[group].choices[at].cables[cable].name},"
+  out[size..size + text.size].copy_from(text)
+  size + text.size
 }

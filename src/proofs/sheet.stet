@@ -3,148 +3,246 @@ part of sheet
 
 spec fn ShortName.stands_for(self, text: [u8]) -> Bool { @size == 0 or @bytes[..@size] == text }
 
-spec fn are_names(names: [List<ShortName>], fridge: Fridge) -> Bool {
-  names.size == fridge.plates.size and every at, choices in names {
-    every cable, name in choices { name.stands_for(name_field(fridge, at, cable)) }
+spec fn are_names(names: [List<List<ShortName>>], fridge: Fridge) -> Bool {
+  names.size == fridge.groups.size and every group, own in names {
+    own.size == fridge.plates.size and every at, choices in own {
+      every cable, name in choices { name.stands_for(name_field(fridge, group, at, cable)) }
+    }
   }
 }
 
 spec fn DecibelField.stands_for(self, text: [u8]) -> Bool { @word.le_bytes()[..@size] == text }
 
-spec fn Source.cables(self, cabling: Int) -> [Size] {
-  require 0 <= cabling < @cabling_count()
-  claim layouts.is_cabling(result, @study.plans.groups[0].levels)
-  claim layouts.cabling_number(0, result, @study.plans.groups[0].levels) == cabling
+// What a candidate's number stands for.
 
-  @study.plans.groups[0].get(cabling * @study.plans.groups[0].split_count).cables
+spec fn combinations(groups: [Layouts], lists: [Shortlist]) -> Int {
+  claim result == 0 or every at in 0..min(groups.size, lists.size) {
+    groups[at].cablings() > 0 and lists[at].entries.size > 0
+  }
+
+  decreases groups.size
+
+  if groups.is_empty() or lists.is_empty() { return 1 }
+  combinations(groups[1..], lists[1..]) * (groups[0].cablings() * lists[0].entries.size)
 }
 
-spec fn Source.job(self, cables: [Size], entry: Int) -> Job {
-  Job {
-    tables: @study.tables,
-    cables: [cables],
-    attenuators: if @shortlist.entries.get(entry) is some(found) { [found.split] } else { [] },
-    lines: @study.lines,
+spec fn Source.has_digits(self, group: Int) -> Bool {
+  0 <= group < @shortlists.size
+    and @shortlists[group].entries.size > 0
+    and @study.plans.groups[group].cablings() > 0
+}
+
+// The number that the digits of the first `count` groups make.
+spec fn Source.leading_digits(self, candidate: Int, count: Int) -> Int {
+  claim candidate < 0 or result >= 0
+  decreases @shortlists.size - count
+
+  if not @has_digits(count) { return candidate }
+  @leading_digits(candidate, count + 1) / @shortlists[count].entries.size
+    / @study.plans.groups[count].cablings()
+}
+
+spec fn Source.entry(self, candidate: Int, group: Int) -> Size {
+  require candidate >= 0, @has_digits(group)
+  claim result < @shortlists[group].entries.size
+
+  @leading_digits(candidate, group + 1) % @shortlists[group].entries.size
+}
+
+spec fn Source.layout(self, candidate: Int, group: Int) -> Layout {
+  claim if candidate >= 0 and @has_digits(group) {
+    layouts.is_buildable(result, @study.fridge.groups[group])
+  }
+
+  if not (candidate >= 0 and @has_digits(group)) { return Layout { cables: [], attenuators: [] } }
+  (own, entries) = (@study.plans.groups[group], @shortlists[group].entries)
+  Layout {
+    cables: cables_of(own, @leading_digits(candidate, group + 1) / entries.size % own.cablings()),
+    attenuators: entries[@entry(candidate, group)].split,
   }
 }
 
-proof fn cables_are_known(source: Source, candidate: Int, cables: [Size]) {
-  require 0 <= candidate < source.candidate_count
-
-  spec (cabling, levels) =
-    (candidate / source.shortlist.entries.size, source.study.plans.groups[0].levels)
-
-  require layouts.is_cabling(cables, levels), layouts.cabling_number(0, cables, levels) == cabling
-
-  claim 0 <= cabling < source.cabling_count() and cables == source.cables(cabling)
-
-  layouts.cablings_differ(0, cables, 0, source.cables(cabling), levels)
+spec fn Source.is_listed(self, candidate: Int, group: Int) -> Bool {
+  if not (candidate >= 0 and @has_digits(group)) { return false }
+  cables = shortlist.cables_of_layout(@study.plans.groups[group], @layout(candidate, group).cables)
+  @shortlists[group].may_accept(@entry(candidate, group), cables)
 }
 
-proof fn next_candidate(source: Source, first: Int, candidate: Int, cabling: Int, entry: Int) {
-  spec size = source.shortlist.entries.size
+spec fn cables_of(own: Layouts, cabling: Int) -> [Size] {
+  require 0 <= cabling < own.cablings()
+  claim layouts.is_cabling(result, own.levels)
+  claim layouts.cabling_number(0, result, own.levels) == cabling
 
-  require 0 <= first <= candidate < source.candidate_count, 0 <= entry < size
-  require 0 <= cabling < source.cabling_count(), candidate == cabling * size + entry
+  own.get(cabling * own.split_count).cables
+}
 
-  spec cables = source.cables(cabling)
-  spec cable_set = shortlist.cables_of_layout(source.study.plans.groups[0], cables)
-  spec added = if source.shortlist.may_accept(entry, cable_set) {
-    line(source.study, source.job(cables, entry))
+proof fn cables_are_known(own: Layouts, cabling: Int, cables: [Size]) {
+  require 0 <= cabling < own.cablings(), layouts.is_cabling(cables, own.levels)
+  require layouts.cabling_number(0, cables, own.levels) == cabling
+  claim cables == cables_of(own, cabling)
+
+  layouts.cablings_differ(0, cables, 0, cables_of(own, cabling), own.levels)
+}
+
+// What the candidates of a run share.
+
+spec fn with_last_split(plan: Plan, split: [Decibels]) -> Plan {
+  last = plan.layouts.last() else return plan
+  if split.size > 1 << 48 { return plan }
+  layout = Layout { ..last, attenuators: split }
+  Plan { layouts: plan.layouts.with_item_at(plan.layouts.size - 1, layout) }
+}
+
+spec fn Source.run_size(self) -> Int { @shortlists[@shortlists.size - 1].entries.size }
+
+spec fn Source.is_in_run(self, plan: Plan, run: Int) -> Bool {
+  opaque
+
+  0 <= run * @run_size() < @candidate_count
+    and with_last_split(plan, []) == with_last_split(@plan(run * @run_size()), [])
+}
+
+spec fn Source.are_in_one_run(self, a: Int, b: Int) -> Bool {
+  0 <= a <= b < @candidate_count and @run_size() > 0 and b - a < @run_size() - a % @run_size()
+}
+
+proof fn same_digits(source: Source, a: Int, b: Int, count: Int) {
+  require source.are_in_one_run(a, b), 0 <= count < source.shortlists.size
+  require a / source.run_size() == b / source.run_size()
+  claim source.leading_digits(a, count) == source.leading_digits(b, count)
+  decreases source.shortlists.size - count
+
+  if count + 1 < source.shortlists.size { same_digits(source, a, b, count + 1) }
+}
+
+proof fn same_quotient(a: Int, b: Int, size: Int) {
+  require 0 <= a <= b, size > 0, b - a < size - a % size
+  claim a / size == b / size and b % size == a % size + b - a
+}
+
+proof fn same_run(source: Source, a: Int, b: Int) {
+  require source.are_in_one_run(a, b)
+
+  spec (last, entry) = (source.shortlists.size - 1, a % source.run_size() + b - a)
+  claim source.entry(b, last) == entry
+  claim source.plan(b)
+    == with_last_split(source.plan(a), source.shortlists[last].entries[entry].split)
+  claim every group in 0..last { source.is_listed(a, group) == source.is_listed(b, group) }
+
+  same_quotient(a, b, source.run_size())
+  prove source.layout(a, last).cables == source.layout(b, last).cables
+  prove every group in 0..last {
+    source.layout(a, group) == source.layout(b, group)
+      and source.is_listed(a, group) == source.is_listed(b, group)
+  } by {
+    same_digits(source, a, b, group + 1)
+  }
+}
+
+proof fn run_is_refused(source: Source, first: Int, start: Int, end: Int) {
+  require 0 <= first <= start, source.are_in_one_run(start, end - 1)
+  require not every group in 0..source.shortlists.size - 1 { source.is_listed(start, group) }
+  claim source.lines(first, end) == source.lines(first, start)
+  decreases end - start
+
+  same_run(source, start, end - 1)
+  if start < end - 1 { run_is_refused(source, first, start, end - 1) }
+}
+
+proof fn next_candidate(source: Source, first: Int, start: Int, candidate: Int) {
+  spec last = source.shortlists.size - 1
+
+  require 0 <= first <= start, source.are_in_one_run(start, candidate)
+  require every group in 0..last { source.is_listed(start, group) }
+
+  spec (plan, listed) = (source.plan(start), source.shortlists[last])
+  spec (run, entry) = (start / source.run_size(), start % source.run_size() + candidate - start)
+  spec cable_set =
+    shortlist.cables_of_layout(source.study.plans.groups[last], plan.layouts[last].cables)
+  spec added = if listed.may_accept(entry, cable_set) {
+    line(source.study, with_last_split(plan, listed.entries[entry].split))
   } else {
     []
   }
 
   claim source.lines(first, candidate + 1) == source.lines(first, candidate) + added
+  claim source.is_in_run(plan, run)
+
+  same_run(source, start, candidate)
+  same_run(source, run * source.run_size(), start)
 }
 
-spec fn are_cablings(cablings: [Int?; width], jobs: [Job], source: Source) -> Bool {
-  every k in 0..width {
-    if cablings[k] is some(cabling) {
-      k < jobs.size
-        and 0 <= cabling < source.cabling_count()
-        and jobs[k].cables[0] == source.cables(cabling)
-        and jobs[k].lines[0] == source.study.fridge.groups[0].lines
-    }
-  }
+proof fn split_is_changed(
+  source: Source,
+  run: Int,
+  plan: Plan,
+  before: Plan,
+  split: [Decibels],
+  after: Plan,
+) {
+  require source.is_in_run(plan, run), source.is_in_run(before, run)
+  require split.size <= 1 << 48, after == with_last_split(before, split)
+
+  spec (tables, lines) = (source.study.tables, source.study.lines)
+  claim after == with_last_split(plan, split) and source.is_in_run(after, run)
+  claim identical(
+    Job.of(tables, after, lines),
+    Job.of(tables, before, lines).with_split(plan.layouts.size - 1, split),
+  )
 }
 
-spec fn are_entries(
-  entries: [Size; width],
-  cablings: [Int?; width],
+// What's in the lanes.
+
+spec fn are_lanes(
+  kept: [Plan],
+  runs: [Int?; width],
   jobs: [Job],
   count: Int,
   source: Source,
 ) -> Bool {
   every k in 0..width {
-    if k < min(count, jobs.size) {
-      cablings[k] is not none
-        and entries[k] < source.shortlist.entries.size
-        and jobs[k].attenuators[0] == source.shortlist.entries[entries[k]].split
+    match runs[k] {
+      none => k >= count
+      some(run) => k < min(jobs.size, kept.size)
+        and kept[k].layouts.size == source.shortlists.size
+        and source.is_in_run(kept[k], run)
+        and identical(jobs[k], Job.of(source.study.tables, kept[k], source.study.lines))
     }
   }
 }
 
-spec fn Column.has_cable(self, k: Lane, fridge: Fridge, at: Int, cable: Int) -> Bool {
-  @cables[k] == cable and @names[k].stands_for(name_field(fridge, at, cable))
+spec fn spells(row: Digits, values: [F64; width]) -> Bool {
+  every k in 0..width { row.text(k) == digits.text(values[k]) }
 }
 
-spec fn Column.has_replaced(
-  self,
-  before: Column,
-  k: Lane,
-  fridge: Fridge,
-  at: Int,
-  cable: Int,
-) -> Bool {
-  @has_cable(k, fridge, at, cable) and every j in 0..width {
-    j == k or (@cables[j] == before.cables[j] and identical(@names[j], before.names[j]))
-  }
+spec fn has_kelvin(row: Digits, batch: Batch, at: Int) -> Bool {
+  every k in 0..width { row.text(k) == digits.text(batch.kelvin_at(at, k)) }
 }
 
-spec fn are_columns(
-  columns: [Column],
-  cablings: [Int?; width],
-  jobs: [Job],
-  fridge: Fridge,
-) -> Bool {
-  columns.size == fridge.plates.size and every at, column in columns {
-    every k in 0..width {
-      if cablings[k] is not none and k < jobs.size {
-        column.has_cable(k, fridge, at, jobs[k].cables[0].get(at) else 0)
-      }
-    }
-  }
-}
-
-spec fn Column.has_kelvin(self, batch: Batch, at: Int) -> Bool {
-  every k in 0..width { @kelvin.text(k) == digits.text(batch.kelvin_at(at, k)) }
-}
-
-spec fn Sheet.has_digits(self, k: Lane) -> Bool {
-  outcome = @batch.outcome(k)
-  outcome.kelvin.size == @columns.size
-    and @photons.text(k) == digits.text(outcome.photons[0])
+spec fn Figures.spell(self, k: Lane, outcome: Outcome) -> Bool {
+  outcome.kelvin.size == @kelvin.size
+    and outcome.photons.size == @photons.size
     and @strain.text(k) == digits.text(outcome.strain)
-    and every at, column in @columns { column.kelvin.text(k) == digits.text(outcome.kelvin[at]) }
+    and (every group, row in @photons { row.text(k) == digits.text(outcome.photons[group]) })
+    and every at, row in @kelvin { row.text(k) == digits.text(outcome.kelvin[at]) }
 }
 
-// The lines of the first `count` jobs.
-spec fn lines_of(study: Study, jobs: [Job], count: Int) -> [u8] {
-  if 0 < count <= jobs.size {
-    lines_of(study, jobs, count - 1) + line(study, jobs[count - 1])
+// The lines of the first `count` plans.
+spec fn lines_of(study: Study, kept: [Plan], count: Int) -> [u8] {
+  if 0 < count <= kept.size {
+    lines_of(study, kept, count - 1) + line(study, kept[count - 1])
   } else {
     []
   }
 }
 
 // The lines that are owed for the plans in the lanes.
-spec fn Sheet.waiting(self) -> [u8] { lines_of(@source.study, @batch.jobs, @batch.count) }
+spec fn Sheet.waiting(self) -> [u8] { lines_of(@source.study, @plans, @batch.count) }
 
-proof fn same_lines(study: Study, jobs: [Job], others: [Job], count: Int) {
-  require 0 <= count <= min(jobs.size, others.size)
-  require every k in 0..count { identical(jobs[k], others[k]) }
-  claim lines_of(study, jobs, count) == lines_of(study, others, count)
+proof fn same_lines(study: Study, kept: [Plan], others: [Plan], count: Int) {
+  require 0 <= count <= min(kept.size, others.size)
+  require every k in 0..count { kept[k] == others[k] }
+  claim lines_of(study, kept, count) == lines_of(study, others, count)
 
-  if count > 0 { same_lines(study, jobs, others, count - 1) }
+  if count > 0 { same_lines(study, kept, others, count - 1) }
 }
