@@ -7,9 +7,10 @@ import ./units { Quantity }
 pub fn parse(text: Str) -> Fridge {
   all = sections.split(text)
   top = all[0]
-  top.allow_only(["room", "lines", "signal", "frequency", "attenuation", "noise"])
+  top.allow_only(["name", "room", "lines", "signal", "frequency", "attenuation", "noise"])
   room = top.positive("room", :temperature)
-  var first = read_settings("main", top)
+  first_name: Text = if top.optional("name") is some(entry) { read_name(entry) } else { "main" }
+  var first = read_settings(first_name, top)
   var cables = Map<Text, Cable>(), plates = List<Plate>()
   for section in all {
     if section.heading is some(heading) and heading.key == "cable" {
@@ -34,7 +35,44 @@ pub fn parse(text: Str) -> Fridge {
   }
 
   if plates.is_empty() { fail top.mistake("there's no plate") }
-  Fridge { room, plates, groups: [first] }
+  var groups: List<Group> = [first], names = Set.of([first_name])
+  for section in all {
+    if section.heading is some(heading) and heading.key == "group" {
+      name = read_name(heading)
+      if names.has(name) { fail heading.mistake("there's already a group named {name}") }
+      names.add(name)
+      section.allow_only([
+        "lines", "signal", "frequency", "attenuation", "noise", "cables", "attenuators",
+      ])
+      var group = Group { ..read_settings(name, section), choices: copy groups[0].choices }
+      for at, entry in plate_lists(section, "cables", plates) {
+        group.choices[at].cables = read_cables(entry, entry.values[1..], cables)
+        check_coverage(entry, group.choices[at].cables, plates[..at + 1], room)
+      }
+
+      for at, entry in plate_lists(section, "attenuators", plates) {
+        group.choices[at].attenuators = read_attenuators(entry, entry.values[1..])
+      }
+
+      groups.push(group)
+    }
+  }
+
+  Fridge { room, plates, groups }
+}
+
+// Returns a group's entries for `key`, by the plate that each names before its choices.
+fn plate_lists(section: Section, key: Str, plates: [Plate]) -> Map<Size, Entry> {
+  var lists = Map<Size, Entry>()
+  for entry in section.all(key) {
+    name = entry.values.first() else fail entry.mistake("`{key}` takes a plate and its choices")
+    at = plates.find_where(plate => plate.name == name)
+      else fail entry.mistake("there's no plate named {name}")
+    if lists.has(at) { fail entry.mistake("`{key}` is given twice for {name}") }
+    lists[at] = entry
+  }
+
+  lists
 }
 
 // Returns a group that has no choices yet.

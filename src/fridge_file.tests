@@ -78,3 +78,71 @@ test "mistakes in a plate" {
   expect complaint("12K 1W", "12K 1W\nlimit {each("2K", "13K")}")
     == "22: the limit has to be on the cooling curve, above its first point"
 }
+
+const pump = "group pump\nlines 3\nsignal 1mW\nfrequency 8GHz\nattenuation 10dB"
+
+test "the first group is main, unless it's named" {
+  expect samples.simple().groups[0].name == "main"
+  expect samples.simple([("lines 10", "lines 10\nname drive")]).groups[0].name == "drive"
+}
+
+test "a group has the plates' lists, but for those that it replaces, wherever it comes" {
+  rope = "cable rope\narea 2mm2\nconductivity 1K 1\nconductivity 120K 1"
+  own = "{pump}\nnoise 7\ncables lower rope wire\nattenuators upper 3 10dB"
+  before = each("cable wire", "plate upper", "plate lower")
+  text = samples.simple_text_with([(before, "{own}\n{before}"), ("20dB", "20dB\nnoise 99")])
+  [first, second, third] = parse("{text}\n{pump.replace("pump", "flux")}\n{rope}").groups
+    else panic("expected three groups")
+
+  expect first == Group { ..samples.simple().groups[0], noise_limit: 99.0 }
+  expect third == Group {
+    name: "flux",
+    lines: 3,
+    signal: 0.001,
+    frequency: 8e9,
+    attenuation: 10,
+    noise_limit: none,
+    choices: first.choices,
+  }
+
+  expect second.name == "pump" and second.noise_limit == 7.0
+  expect second.choices[0] == Choices { ..first.choices[0], attenuators: [3, 10] }
+  expect second.choices[1].cables.map(cable => cable.name).join(" ") == "rope wire"
+  expect second.choices[1].attenuators == [0, 10, 20]
+}
+
+// Returns what's said of `text`, which begins at line 22.
+fn complaint_of(text: Str) -> Text { complaint("12K 1W", "12K 1W\n{text}") }
+
+test "mistakes in a group's name or settings" {
+  expect complaint_of("{pump}\n{pump}") == "27: there's already a group named pump"
+  expect complaint_of(pump.replace("pump", "main")) == "22: there's already a group named main"
+  expect complaint("20dB", "20dB\nname pump\n{pump}") == "7: there's already a group named pump"
+  expect complaint("20dB", "20dB\nname drive\n{pump.replace("pump", "main")}") == "no mistake"
+  expect complaint("20dB", "20dB\nname a,b").starts_with("6: a name can't have")
+  expect complaint_of("group a,b").starts_with("22: a name can't have")
+  expect complaint_of("group") == "22: `group` takes one value"
+  expect complaint_of(pump.replace("lines 3", "lines 0")).starts_with("23: expected a whole number")
+  expect complaint_of("{pump}\nlines 4") == "27: `lines` is given twice"
+  expect complaint_of("{pump}\nroom 4K").ends_with("cables, attenuators, but found `room`")
+  key = each("lines", "signal", "frequency", "attenuation")
+  expect complaint_of(pump.replace(key, "#")) == "22: `{key}` is missing"
+}
+
+test "mistakes in a group's lists" {
+  expect complaint_of("{pump}\ncables upper rope") == "27: there's no cable named rope"
+  expect complaint_of("{pump}\nattenuators upper 1001").starts_with("27: expected whole decibels")
+  rope = "cable rope\narea 2mm2\nconductivity 3K 1\nconductivity 120K 1"
+  expect complaint_of("{pump}\ncables upper wire rope\n{rope}")
+    == "27: rope's conductivity has to cover 20.00 K to 300.0 K"
+  expect complaint_of("{pump}\ncables lower rope\n{rope}")
+    == "27: rope's conductivity has to cover 2.000 K to 120.0 K"
+
+  (key, choice) = each(("cables", "wire"), ("attenuators", "10"))
+  expect complaint_of("{pump}\n{key}") == "27: `{key}` takes a plate and its choices"
+  expect complaint_of("{pump}\n{key} still {choice}") == "27: there's no plate named still"
+  expect complaint_of("{pump}\n{key} upper") == "27: `{key}` needs at least one choice"
+  expect complaint_of("{pump}\n{key} upper {choice} {choice}") == "27: a choice is listed twice"
+  expect complaint_of("{pump}\n{key} upper {choice}\n{key} lower {choice}\n{key} upper {choice}")
+    == "29: `{key}` is given twice for upper"
+}

@@ -1,4 +1,5 @@
-// The layout of a fridge file: lines of words, in sections that begin at `cable` or `plate`.
+// The layout of a fridge file: lines of words, in sections that begin at `cable`, `plate` or
+// `group`.
 import ./units { Quantity }
 
 // A mistake in the file. It has no line if something is missing from the settings at the top.
@@ -6,7 +7,7 @@ pub data Mistake { line: Int?, message: Text }
 
 pub data Entry { line: Int, key: Text, values: List<Text> }
 
-// The first section has the settings for the whole fridge, and no heading.
+// The first section has the settings for the room and the first group, and no heading.
 pub data Section { heading: Entry?, entries: List<Entry> }
 
 pub fn split(text: Str) -> List<Section> {
@@ -17,7 +18,7 @@ pub fn split(text: Str) -> List<Section> {
     words = line.cut('#').0.words().map(word => copy word)
     key = words.first() else continue
     entry = Entry { line: index + 1, key, values: copy words[1..] }
-    if key == "cable" or key == "plate" {
+    if key == "cable" or key == "plate" or key == "group" {
       sections.push(replace(edit section, Section { heading: entry, entries: [] }))
     } else {
       section.entries.push(entry)
