@@ -44,7 +44,8 @@ fn write_output(study: Study, options: Options, add: fn([u8]) fails io.Error) ->
   for first in 0..found.best.size by plans_at_once {
     texts = parallel.filled_by(min(plans_at_once, found.best.size - first), at => {
       pick = study.pick(found.best[first + at])
-      report.plan(study.fridge, first + at + 1, pick, spare.find(study, pick.plan, 0))
+      spares = List.filled_by(study.lines.size, group => spare.find(study, pick.plan, group))
+      report.plan(study.fridge, first + at + 1, pick, spares)
     })
 
     for text in texts { add(text) }

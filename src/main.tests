@@ -190,3 +190,229 @@ test "a reader that goes away ends the tool with 141" with scenarios {
     expect process.wait_for_exit(1m) == 141
   })
 }
+
+const drive = """
+  name drive
+  room 295K
+  lines 24
+  signal -12dBm
+  frequency 6GHz
+  attenuation 60dB
+  noise 0.01
+  cable steel
+    area 1.8mm2
+    conductivity 5mK 0.0003
+    conductivity 4K 0.27
+    conductivity 50K 5.8
+    conductivity 300K 15.3
+  cable NbTi
+    area 1.8mm2
+    conductivity 5mK 0.0000004
+    conductivity 1K 0.015
+    conductivity 4K 0.2
+    conductivity 10K 0.7
+  plate 4K
+    length 500mm
+    cables steel
+    attenuators 10 20
+    load 200mW
+    limit 4.2K
+    cooling 2.5K 0W
+    cooling 4.2K 1.5W
+    cooling 6K 3.2W
+  plate cold
+    length 400mm
+    cables steel NbTi
+    attenuators 0 10 20
+    load 20uW
+    limit 140mK
+    cooling 60mK 0W
+    cooling 100mK 80uW
+    cooling 140mK 200uW
+    cooling 200mK 450uW
+  plate mixing
+    length 140mm
+    cables steel
+    attenuators 0 20 30
+    load 1uW
+    limit 20mK
+    cooling 7mK 0W
+    cooling 20mK 19uW
+    cooling 50mK 130uW
+
+  """
+
+const flux = """
+  group flux
+    lines 12
+    signal -13dBm
+    frequency 500MHz
+    attenuation 20dB
+    noise 400
+
+  """
+
+const pump = """
+  group pump
+    lines 4
+    signal -3dBm
+    frequency 8GHz
+    attenuation 50dB
+    noise 0.05
+    cables cold NbTi
+    attenuators 4K 17 20 30
+    attenuators cold 0 10 13
+    attenuators mixing 10 20
+
+  """
+
+test "a report on two groups" with scenarios {
+  with_tool(() => {
+    write_file("fridge.txt", drive + flux)
+    expect run_command("fridge.txt -n 2{each("", " --plain")}") == CommandResult {
+      stdout: """
+        Tried 24 plans for 36 lines in 2 groups:
+          17  acceptable
+           7  over the temperature limit at cold
+
+        Plan 1: 1.261e-3 photons of noise, 99% of the tightest heat budget
+          plate   drive  dB  flux   dB  settles at  net heat  budget  main heat sources
+          4K      steel  10  steel  20     3.126 K  552.0 mW     37%  drive cables from above 42%, fixed load 36%, flux cables from above 21%
+          cold    NbTi   20  NbTi    0    139.5 mK  198.5 uW     99%  drive attenuators 75%, fixed load 10%, drive cables from above 10%
+          mixing  steel  30  steel   0    13.04 mK  8.828 uW     46%  flux delivered signal 68%, drive attenuators 17%, fixed load 11%
+          drive: 1.261e-3 photons. 0 more lines would fit. With 25 lines, it's over the temperature limit at cold.
+          flux: 2.514e2 photons. 1 more line would fit. With 14 lines, it's over the temperature limit at cold.
+
+        Plan 2: 2.090e-3 photons of noise, 46% of the tightest heat budget
+          plate   drive  dB  flux   dB  settles at  net heat  budget  main heat sources
+          4K      steel  20  steel  20     3.126 K  552.2 mW     37%  drive cables from above 42%, fixed load 36%, flux cables from above 21%
+          cold    NbTi   10  NbTi    0    91.22 mK  62.44 uW     31%  fixed load 32%, drive cables from above 31%, drive attenuators 22%, flux cables from above 15%
+          mixing  steel  30  steel   0    12.92 mK  8.655 uW     46%  flux delivered signal 69%, drive attenuators 17%, fixed load 12%
+          drive: 2.090e-3 photons. 62 more lines would fit. With 87 lines, it's over the temperature limit at cold.
+          flux: 2.514e2 photons. 20 more lines would fit. With 33 lines, it's over the temperature limit at mixing.
+
+        """,
+    }
+  })
+}
+
+test "three groups, one with lists of its own" with scenarios {
+  with_tool(() => {
+    write_file("fridge.txt", drive.replace("cable steel", "{flux}{pump}cable steel"))
+    expect run_command("fridge.txt -n 1 --rank heat{each("", " --plain")}") == CommandResult {
+      stdout: """
+        Tried 96 plans for 40 lines in 3 groups:
+          32  acceptable
+          32  over the noise limit on pump
+          32  over the temperature limit at cold
+
+        Plan 1: 2.693e-3 photons of noise, 49% of the tightest heat budget
+          plate   drive  dB  flux   dB  pump   dB  settles at  net heat  budget  main heat sources
+          4K      steel  20  steel  20  steel  20     3.172 K  593.0 mW     40%  drive cables from above 39%, fixed load 34%, flux cables from above 20%, pump cables from above 7%
+          cold    NbTi   20  NbTi    0  NbTi   10    102.1 mK  86.24 uW     43%  drive cables from above 23%, fixed load 23%, pump attenuators 21%, drive attenuators 17%, flux cables from above 12%
+          mixing  steel  20  steel   0  steel  20    13.39 mK  9.346 uW     49%  flux delivered signal 64%, pump attenuators 21%, fixed load 11%
+          drive: 2.693e-3 photons. 51 more lines would fit. With 76 lines, it's over the temperature limit at cold.
+          flux: 2.533e2 photons. 19 more lines would fit. With 32 lines, it's over the temperature limit at mixing.
+          pump: 1.559e-2 photons. 18 more lines would fit. With 23 lines, it's over the temperature limit at mixing.
+
+        """,
+    }
+  })
+}
+
+test "another group's noise stops the count of more lines" with scenarios {
+  with_tool(() => {
+    write_file(
+      "fridge.txt",
+      drive.trim_prefix("name drive\n")
+          .replace("lines 24", "lines 26")
+          .replace("noise 0.01", "noise 0.00215")
+        + flux,
+    )
+    expect run_command("fridge.txt -n 1{each("", " --plain")}") == CommandResult {
+      stdout: """
+        Tried 24 plans for 38 lines in 2 groups:
+          7  acceptable
+          9  over the noise limit on main
+          8  over the temperature limit at cold
+
+        Plan 1: 2.100e-3 photons of noise, 46% of the tightest heat budget
+          plate   main   dB  flux   dB  settles at  net heat  budget  main heat sources
+          4K      steel  20  steel  20     3.148 K  571.7 mW     38%  main cables from above 44%, fixed load 35%, flux cables from above 20%
+          cold    NbTi   10  NbTi    0    92.86 mK  65.73 uW     33%  main cables from above 32%, fixed load 30%, main attenuators 22%, flux cables from above 15%
+          mixing  steel  30  steel   0    13.02 mK  8.793 uW     46%  flux delivered signal 68%, main attenuators 19%, fixed load 11%
+          main: 2.100e-3 photons. 9 more lines would fit. With 36 lines, it's over the noise limit on main.
+          flux: 2.523e2 photons. 10 more lines would fit. With 23 lines, it's over the noise limit on main.
+
+        """,
+    }
+  })
+}
+
+test "a lone group's name isn't shown" with scenarios {
+  with_tool(() => {
+    write_file("fridge.txt", drive)
+    expect run_command("fridge.txt -n 1{each("", " --plain")}") == CommandResult {
+      stdout: """
+        Tried 6 plans for 24 lines with 60 dB of attenuation:
+          5  acceptable
+          1  over the temperature limit at cold
+
+        Plan 1: 1.248e-3 photons of noise, 93% of the tightest heat budget
+          plate   cable  dB  settles at  net heat  budget  main heat sources
+          4K      steel  10     2.993 K  434.7 mW     29%  cables from above 54%, fixed load 46%
+          cold    NbTi   20    135.7 mK  187.0 uW     93%  attenuators 80%, fixed load 11%, cables from above 9%
+          mixing  steel  30    8.850 mK  2.704 uW     14%  attenuators 56%, fixed load 37%, cables from above 7%
+          1 more line would fit. With 26 lines, it's over the temperature limit at cold.
+
+        """,
+    }
+  })
+}
+
+test "the first group whose total can't be made is named" with scenarios {
+  with_tool(() => {
+    write_file("fridge.txt", drive + flux.replace("20dB", "25dB") + pump.replace("50dB", "3dB"))
+    expect run_command("fridge.txt -n 3{each("", " --plain")}") == CommandResult {
+      exit_code: 1,
+      stdout: """
+        No choice of attenuators adds up to 25 dB on flux.
+
+        """,
+    }
+  })
+}
+
+test "each further group adds columns to the CSV" with scenarios {
+  with_tool(() => {
+    write_file("fridge.txt", drive + flux.replace("lines 12", "lines 60"))
+    expect run_command("fridge.txt --csv{each("", " --plain")}") == CommandResult {
+      exit_code: 1,
+      stdout: """
+        photons,budget,4K cable,4K dB,4K K,cold cable,cold dB,cold K,mixing cable,mixing dB,mixing K,flux photons,flux 4K cable,flux 4K dB,flux cold cable,flux cold dB,flux mixing cable,flux mixing dB
+
+        """,
+    }
+  })
+}
+
+test "a mistake in a group's list exits with 2" with scenarios {
+  with_tool(() => {
+    expect run_command("", input: "{drive}{flux}  cables 4K steel NbTi\n")
+      == refused("line 54: NbTi's conductivity has to cover 2.500 K to 295.0 K")
+    expect run_command("", input: "{drive}{flux}  attenuators still 0 10\n")
+      == refused("line 54: there's no plate named still")
+  })
+}
+
+test "with many groups, no heat source may be a main one" with scenarios {
+  with_tool(() => {
+    var text =
+      samples.simple_text_with([("lines 10", "lines 1"), ("100mW", "0W"), ("1mm2", "0.1mm2")])
+    for at in 0..24 {
+      text.add("\ngroup g{at}\nlines 1\nsignal 0W\nfrequency 1GHz\nattenuation 0dB")
+    }
+
+    expect run_command("-n 1", input: text).stdout.count("%  none\n") == 2
+  })
+}

@@ -11,11 +11,13 @@ import ./verdict { Verdict }
 // Says how many plans there are, and what became of them.
 pub fn summary(study: Study, survey: Survey) -> Text {
   fridge = study.fridge
-  if study.plans.count == 0 {
-    return "No choice of attenuators adds up to {fridge.groups[0].attenuation} dB.\n"
+  if study.plans.groups.find_where(group => group.count == 0) is some(at) {
+    total = fridge.groups[at].attenuation
+    return "No choice of attenuators adds up to {total} dB{on_group(fridge, at)}.\n"
   }
 
-  var verdicts: List<Verdict> = [:accepted, :too_noisy(0)]
+  var verdicts: List<Verdict> = [:accepted]
+  for group in 0..fridge.groups.size { verdicts.push(:too_noisy(group)) }
   for at in 0..fridge.plates.size {
     verdicts.append([:over_limit(at), :above_curve(at), :below_curve(at)])
   }
@@ -24,15 +26,30 @@ pub fn summary(study: Study, survey: Survey) -> Text {
   verdicts.retain(verdict => verdict is :accepted or survey.count(verdict) > 0)
   rows =
     verdicts.map(verdict => row([survey.count(verdict).with_commas(), wording(fridge, verdict)]))
-  "Tried {counted(study.plans.count, "plan")} for {counted(fridge.groups[0].lines, "line")} "
-    + "with {fridge.groups[0].attenuation} dB of attenuation:\n"
+  lines = counted(fridge.groups.sum(group => Int(group.lines)), "line")
+  scope = if fridge.groups is [only] {
+    "with {only.attenuation} dB of attenuation"
+  } else {
+    "in {counted(fridge.groups.size, "group")}"
+  }
+
+  "Tried {counted(study.plans.count, "plan")} for {lines} {scope}:\n"
     + indented(unicode.format_table(rows, [:right]))
+}
+
+// A lone group is never named.
+fn shown_name(fridge: Fridge, group: Size) -> Str? {
+  if fridge.groups.size == 1 { none } else { fridge.groups[group].name }
+}
+
+fn on_group(fridge: Fridge, group: Size) -> Text {
+  if shown_name(fridge, group) is some(name) { " on {name}" } else { "" }
 }
 
 fn wording(fridge: Fridge, verdict: Verdict) -> Text {
   match verdict {
     :accepted => "acceptable"
-    :too_noisy(_) => "over the noise limit"
+    :too_noisy(group) => "over the noise limit{on_group(fridge, group)}"
     :over_limit(at) => "over the temperature limit at {fridge.plates[at].name}"
     :above_curve(at) => "warmer than the cooling curve at {fridge.plates[at].name}"
     :below_curve(at) => "colder than the cooling curve at {fridge.plates[at].name}"
@@ -40,49 +57,72 @@ fn wording(fridge: Fridge, verdict: Verdict) -> Text {
   }
 }
 
-// Describes an acceptable plan, plate by plate.
-pub fn plan(fridge: Fridge, rank: Int, pick: Pick, spare: Spare) -> Text {
-  var rows: List<List<Text>> = [
-    row(["plate", "cable", "dB", "settles at", "net heat", "budget", "main heat sources"]),
-  ]
+// Describes an acceptable plan, plate by plate. There's one of `spares` for each group.
+pub fn plan(fridge: Fridge, rank: Int, pick: Pick, spares: [Spare]) -> Text {
+  var headings = row(["plate"]), sides: List<unicode.Align> = [:left], closing = ""
+  for group, spare in spares {
+    headings.append([shown_name(fridge, group) else "cable", "dB"])
+    sides.append([:left, :right])
+    if shown_name(fridge, group) is some(name) {
+      closing.add("{name}: {units.scientific(pick.outcome.photons[group])} photons. ")
+    }
 
+    closing.add("{room_left(fridge, group, spare)}\n")
+  }
+
+  headings.append(["settles at", "net heat", "budget", "main heat sources"])
+  sides.append([:right, :right, :right])
+  var rows: List<List<Text>> = [headings]
   for at, plate in fridge.plates {
+    var cells = row([plate.name])
+    for group, layout in pick.plan.layouts {
+      cable = fridge.groups[group].choices[at].cables[layout.cables[at]]
+      cells.append([cable.name, "{layout.attenuators[at]}"])
+    }
+
     kelvin = pick.outcome.kelvin[at]
     watts = plate.cooling.value_at(kelvin)
-    rows.push([
-      plate.name,
-      fridge.groups[0].choices[at].cables[pick.plan.layouts[0].cables[at]].name,
-      "{pick.plan.layouts[0].attenuators[at]}",
+    cells.append([
       units.show(kelvin, "K"),
       units.show(watts, "W"),
       percent(watts / plate.cooling.value_at(plate.limit)),
-      main_sources(heat.flows(fridge, pick.plan, pick.outcome.kelvin, at)),
+      main_sources(fridge, heat.flows(fridge, pick.plan, pick.outcome.kelvin, at)),
     ])
+
+    rows.push(cells)
   }
 
   "\nPlan {rank}: {units.scientific(pick.outcome.photons[0])} photons of noise, "
     + "{percent(pick.outcome.strain)} of the tightest heat budget\n"
-    + indented(unicode.format_table(rows, [:left, :left, :right, :right, :right, :right]))
-    + indented(room_left(fridge, spare))
+    + indented(unicode.format_table(rows, sides))
+    + indented(closing)
 }
 
-fn room_left(fridge: Fridge, spare: Spare) -> Text {
+fn room_left(fridge: Fridge, group: Size, spare: Spare) -> Text {
   more = counted(spare.lines, "more line")
   obstacle = spare.obstacle else return "At least {more} would fit."
-  refused = counted(fridge.groups[0].lines + spare.lines + 1, "line")
+  refused = counted(fridge.groups[group].lines + spare.lines + 1, "line")
   "{more} would fit. With {refused}, it's {wording(fridge, obstacle)}."
 }
 
 const main_share = 0.05
 
 // Lists the sources that bring at least `main_share` of the heat that enters a plate.
-fn main_sources(flows: [Flow]) -> Text {
+fn main_sources(fridge: Fridge, flows: [Flow]) -> Text {
   entering = flows.filter(flow => flow.watts > 0.0)
-  if entering.is_empty() { return "none" }
   var total = 0.0
   for flow in entering { total += flow.watts }
   largest = entering.filter(flow => flow.watts / total >= main_share)
-  largest.map(flow => "{flow.source.label} {percent(flow.watts / total)}").join(", ")
+  if largest.is_empty() { return "none" }
+  largest.map(flow => "{label(fridge, flow)} {percent(flow.watts / total)}").join(", ")
+}
+
+fn label(fridge: Fridge, flow: Flow) -> Text {
+  if flow.group is some(group) and shown_name(fridge, group) is some(name) {
+    return "{name} {flow.source.label}"
+  }
+
+  flow.source.label
 }
 
 fn percent(share: F64) -> Text { "{(100.0 * share).to_fixed(0)}%" }
