@@ -10,7 +10,7 @@ test "a plan settles within the bounds of every family that it's in" (seed: u32,
     families = samples.lineage(plans, path)
     outcome = plain.solve(
       tables,
-      plans.get(families[families.size - 1].0.number(plans)),
+      plans.get(samples.member(families[families.size - 1].0).number(plans)),
       fridge.lines(),
       1000,
     )
@@ -64,7 +64,8 @@ test "the closest bounds on a plan allow for its rounding" {
     extremes = Extremes.of(fridge, tables, plans) else continue
     families = samples.lineage(plans, u32(seed))
     family = families[families.size - 1].0
-    outcome = plain.solve(tables, plans.get(family.number(plans)), fridge.lines(), 1000)
+    outcome =
+      plain.solve(tables, plans.get(samples.member(family).number(plans)), fridge.lines(), 1000)
     if outcome.ending is not :settled { continue }
     var plates = extremes.whole_curves(tables, family)
     for _ in 0..30 { extremes.narrow(tables, family, 0, edit plates) }

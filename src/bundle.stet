@@ -32,22 +32,62 @@ pub type Bundle { first: Strand = Strand {}, rest: List<Strand> = [] }
 
 pub spec fn Bundle.strands(self) -> [Strand] { [@first] + @rest }
 
-// This is what's below the last plate, where the tables' only kind carries nothing.
 pub inline fn Bundle.blank() -> Bundle { Bundle {} }
+
+// Returns the strand that a span's bundle begins with, before the other groups are added. Below
+// the last plate, that's the tables' only kind, which carries nothing.
+pub inline fn first_strand(tables: Tables, plan: Plan, lines: [Lines], span: Size) -> Strand {
+  claim result == first_of(tables, plan.cables(), lines, span)
+
+  if span == tables.stages.size { Strand {} } else { strand(tables, plan, lines, span, 0) }
+}
 
 pub inline fn Bundle.new(tables: Tables, plan: Plan, lines: [Lines], span: Size) -> Bundle {
   require tables.groups.size > 0
   claim result.strands() == in_span(tables, plan.cables(), lines, span)
 
-  if span == tables.stages.size { return Bundle.blank() }
-  var bundle = Bundle { first: strand(tables, plan, lines, span, 0) }
-  for group in 1..tables.groups.size {
-    invariant bundle.strands() == gathered(tables, plan.cables(), lines, span, group)
-
-    bundle.add(strand(tables, plan, lines, span, group))
-  }
-
+  first = first_strand(tables, plan, lines, span)
+  if tables.groups.size == 1 { return Bundle { first } }
+  var bundle = Bundle { first }
+  bundle.add_other_groups(tables, plan, lines, span)
   bundle
+}
+
+// Overwrites the bundle, so that a lane needn't allocate. Returns true only if it's unchanged.
+pub inline fn Bundle.refill(
+  edit self,
+  first: Strand,
+  tables: Tables,
+  plan: Plan,
+  lines: [Lines],
+  span: Size,
+  is_single: Bool,
+) -> Bool {
+  proved require not is_single or is_lone(tables, lines)
+  require tables.groups.size > 0
+  proved require first == first_of(tables, plan.cables(), lines, span)
+  claim @strands() == in_span(tables, plan.cables(), lines, span)
+  claim not is_single or @is_single()
+  claim if result { @strands() == (old self).strands() }
+
+  if is_single and @is_single() { return replace(edit @first.kind, first.kind) == first.kind }
+  @first = first
+  @add_other_groups(tables, plan, lines, span)
+  false
+}
+
+fn Bundle.add_other_groups(edit self, tables: Tables, plan: Plan, lines: [Lines], span: Size) {
+  proved require tables.groups.size > 0
+  proved require @first == first_of(tables, plan.cables(), lines, span)
+  claim @strands() == in_span(tables, plan.cables(), lines, span)
+
+  @rest.clear()
+  if span == tables.stages.size { return }
+  for group in 1..tables.groups.size {
+    invariant @strands() == gathered(tables, plan.cables(), lines, span, group)
+
+    @add(strand(tables, plan, lines, span, group))
+  }
 }
 
 inline fn strand(tables: Tables, plan: Plan, lines: [Lines], span: Size, group: Size) -> Strand {
@@ -74,14 +114,54 @@ fn Bundle.add(edit self, new: Strand) {
   }
 }
 
-// Returns the H of the bundles above and below a plate, in one of its cells.
-pub inline fn in_cell(stage: Stage, upper: Bundle, lower: Bundle, cell: Size) -> (Piece, Piece) {
+pub inline fn is_lone(tables: Tables, lines: [Lines]) -> Bool {
+  tables.groups.size == lines.size == 1
+}
+
+// Returns whether the bundle is one cable, as a lone group's are.
+pub inline fn Bundle.is_single(self) -> Bool { @first.count == 1 and @rest.is_empty() }
+
+pub inline fn are_single(upper: Bundle, lower: Bundle) -> Bool {
+  upper.is_single() and lower.is_single()
+}
+
+// Returns the H of the bundles above and below a plate, in one of its cells. The solvers search the
+// cells with a literal for `is_single`, so that a lone group gets code that adds nothing up.
+pub inline fn in_cell(
+  stage: Stage,
+  upper: Bundle,
+  lower: Bundle,
+  cell: Size,
+  is_single: Bool = false,
+) -> (Piece, Piece) {
+  proved require not is_single or are_single(upper, lower)
+  claim identical(
+    result.0,
+    total(upper.strands(), stage.above, stage.cells.size, cell, upper.strands().size),
+  )
+  claim identical(
+    result.1,
+    total(lower.strands(), stage.below, stage.cells.size, cell, lower.strands().size),
+  )
+
   count = stage.cells.size
+  if is_single {
+    return (
+      stage.above[upper.first.kind * count + cell],
+      stage.below[lower.first.kind * count + cell],
+    )
+  }
+
   (upper.piece(stage.above, count, cell), lower.piece(stage.below, count, cell))
 }
 
 // This is for the top span's bundle.
-pub inline fn Bundle.room_heat(self, tables: Tables) -> F64 { @piece(tables.room, 1, 0).base }
+pub inline fn Bundle.room_heat(self, tables: Tables, is_single: Bool = false) -> F64 {
+  proved require not is_single or @is_single()
+  claim identical(result, total(@strands(), tables.room, 1, 0, @strands().size).base)
+
+  if is_single { tables.room[@first.kind].base } else { @piece(tables.room, 1, 0).base }
+}
 
 // Returns the whole bundle's H in a cell, from a list that has `cell_count` pieces for each kind.
 inline fn Bundle.piece(self, pieces: [Piece], cell_count: Size, cell: Size) -> Piece {
@@ -113,6 +193,10 @@ pub spec fn in_span(tables: Tables, cables: [List<Size>], lines: [Lines], span: 
 
   if span == tables.stages.size { return [Strand {}] }
   gathered(tables, cables, lines, span, tables.groups.size)
+}
+
+pub spec fn first_of(tables: Tables, cables: [List<Size>], lines: [Lines], span: Int) -> Strand {
+  if span == tables.stages.size { Strand {} } else { strand_of(tables, cables, lines, span, 0) }
 }
 
 // The strands of the first `count` groups.

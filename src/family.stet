@@ -54,42 +54,14 @@ pub fn Family.size(self) -> Int {
   size
 }
 
-// These two are for a family of one plan.
-pub fn Family.number(self, plans: Plans) -> Int {
-  claim if @is_sound(plans) and @has_one_split() {
-    @is_just(plans, @only_plan()) and result == plans.number_of(@only_plan())
-  }
-
-  spec chosen = @only_plan().layouts
-  var number = 0
-  for at, group in plans.groups {
-    invariant if @is_sound(plans) and @has_one_split() {
-      plan_number(number, chosen[at..], plans.groups[at..]) == plan_number(0, chosen, plans.groups)
-        and every done in 0..at { @sets[done].is_just(plans.groups[done], chosen[done]) }
-    }
-
-    number = number * group.count + @sets[at].number(group)
-  }
-
-  proof if @is_sound(plans) and @has_one_split() { has_one_plan(self, plans) }
-  number
+pub inline fn Family.is_open(self, choice: Choice) -> Bool {
+  @sets[choice.group].is_open(choice.cut)
 }
-
-pub fn Family.fill(self, edit plan: Plan) {
-  for group, edit layout in plan.layouts {
-    set = @sets[group]
-    for at, edit cable in layout.cables { cable = set.cable(at) }
-    layout.attenuators.copy_from(set.attenuators)
-  }
-}
-
-pub fn Family.is_open(self, choice: Choice) -> Bool { @sets[choice.group].is_open(choice.cut) }
 
 // Returns a choice that's still open, unless the family has only one plan.
-pub fn Family.open_choice(self) -> Choice? { @open_attenuator() else @open_cable() }
-
-fn Family.open_attenuator(self) -> Choice? {
-  Choice { group: try @sets.find_where(set => set.is_open(:attenuator)), cut: :attenuator }
+pub fn Family.open_choice(self) -> Choice? {
+  group = @sets.find_where(set => set.is_open(:attenuator)) else return @open_cable()
+  Choice { group, cut: :attenuator }
 }
 
 pub fn Family.open_cable(self) -> Choice? {
@@ -142,15 +114,47 @@ pub fn Family.each_small_part(edit self, plans: Plans, size: Int, visit: fn(Fami
   }
 }
 
-// Visits each plan as a family of one. Those with the same cables come together, which suits lanes.
-pub fn Family.each_plan(edit self, plans: Plans, visit: fn(Family)) {
+// Visits each plan. Those that differ only in the last group's layout come together.
+pub fn Family.each_plan(edit self, plans: Plans, visit: fn(Member)) {
   claim self == old self
 
-  if (@open_cable() else @open_attenuator()) is some(choice) {
-    _ = @each_part(plans, choice, (edit part) => part.each_plan(plans, visit))
+  last = @sets.size - 1
+  if @sets[..last].find_where(set => set.size() > 1) is some(group) {
+    cut = @sets[group].open_cut() else panic("a set of several layouts can be cut")
+    _ = @each_part(plans, Choice { group, cut }, (edit part) => part.each_plan(plans, visit))
   } else {
-    visit(self)
+    var set = replace(edit @sets[last], LayoutSet.blank())
+    set.each_layout(plans.groups[last], one => visit(Member { earlier: @sets[..last], last: one }))
+    @sets[last] = set
   }
+}
+
+// A family of one plan. Its last set is apart, so that it can change without the others.
+pub data Member { earlier: [LayoutSet], last: read LayoutSet }
+
+pub inline fn Member.number(self, plans: Plans) -> Int {
+  claim every family: Family {
+    if family.sets == @earlier + [@last] and family.is_sound(plans) and family.has_one_split() {
+      family.is_just(plans, family.only_plan()) and result == plans.number_of(family.only_plan())
+    }
+  }
+
+  var number = 0
+  for at, set in @earlier {
+    invariant is_numbered(@earlier + [@last], plans, at, number)
+
+    number = number * plans.groups[at].count + set.number(plans.groups[at])
+  }
+
+  own = plans.groups[@earlier.size]
+  number = number * own.count + @last.number(own)
+  proof has_one_plan(@earlier + [@last], plans, number)
+  number
+}
+
+pub inline fn Member.fill(self, edit plan: Plan) {
+  for at, set in @earlier { set.fill(edit plan.layouts[at]) }
+  @last.fill(edit plan.layouts[@earlier.size])
 }
 
 // A family in a few bytes for each group.

@@ -16,9 +16,9 @@ fn members(edit family: Family, plans: Plans, edit rng: Rng) -> List<Int> {
     expect family == before
   } else {
     var plan = plans.get(0)
-    family.fill(edit plan)
-    expect plan == plans.get(family.number(plans))
-    numbers.push(family.number(plans))
+    samples.member(family).fill(edit plan)
+    expect plan == plans.get(samples.member(family).number(plans))
+    numbers.push(samples.member(family).number(plans))
   }
 
   expect numbers.size == family.size()
@@ -30,7 +30,7 @@ fn check_division(fridge: Fridge, seed: u32) {
   var family = Family(plans), rng = random.new(seed), singles = List<Int>()
   all = List.filled_by(plans.count, number => number)
   expect members(edit family, plans, edit rng).sorted() == all
-  family.each_small_part(plans, 1, part => singles.push(part.number(plans)))
+  family.each_small_part(plans, 1, part => singles.push(samples.member(part).number(plans)))
   expect singles.take().sorted() == all
   family.each_plan(plans, part => singles.push(part.number(plans)))
   expect singles.sorted() == all

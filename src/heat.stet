@@ -19,9 +19,12 @@ pub data Flow { group: Size?, source: Source, watts: F64 }
 // Returns the flows into plate `at`, with the largest first. Ties go to the fixed load, and then by
 // the groups' order.
 pub fn flows(fridge: Fridge, plan: Plan, kelvin: [F64], at: Size) -> List<Flow> {
-  var all: List<Flow> = [Flow { group: none, source: :fixed_load, watts: fridge.plates[at].load }]
+  var all = List<Flow>()
+  all.reserve_exact(1 + 3 * fridge.groups.size)
+  all.push(Flow { group: none, source: :fixed_load, watts: fridge.plates[at].load })
   for group in 0..fridge.groups.size { all.extend(group_flows(fridge, plan, group, kelvin, at)) }
-  all.sorted_by(flow => -flow.watts)
+  all.sort_by(flow => -flow.watts)
+  all
 }
 
 // These are for all of a group's lines together.

@@ -118,33 +118,47 @@ pub spec fn with_job(jobs: [Job], k: Size, job: Job) -> [Job] {
 
 // Puts a plan in the next lane, with these many lines in its groups.
 pub inline fn Batch.push(edit self, plan: Plan, lines: [Lines]) {
+  claim @has_added(old self, Job.of(old @tables, plan, lines))
+
+  // With a literal, a lone group gets code of its own.
+  if bundle.is_lone(@tables, lines) {
+    @load(plan, lines, is_lone: true)
+  } else {
+    @load(plan, lines, is_lone: false)
+  }
+}
+
+inline fn Batch.load(edit self, plan: Plan, lines: [Lines], is_lone: Bool) {
+  proved require not is_lone or bundle.is_lone(@tables, lines)
   require not @is_full(), plan.layouts.size == @groups.size
   spec job = Job.of(old @tables, plan, lines)
   claim @has_added(old self, job)
 
   (k, copies) = (Lane(@count), F64(bundle.copies(lines)))
   has_same_copies = @copies[k] == copies
-  var upper = Bundle(@tables, plan, lines, 0)
-  (@copies[k], @room_heat[k]) = (copies, upper.room_heat(@tables))
+  var first = bundle.first_strand(@tables, plan, lines, 0)
   spec jobs = with_job(@jobs, k, job)
   for at, stage in @tables.stages {
-    invariant @plates.size == job.size() and upper.strands() == job.strands(at)
+    invariant @plates.size == job.size()
+    invariant first == bundle.first_of(@tables, plan.cables(), lines, at)
     invariant every done in 0..at { @plates[done].is_wired(jobs, done) }
     invariant every rest in at..@plates.size { identical(@plates[rest], (old @plates)[rest]) }
 
     edit plate = @plates[at]
-    lower = Bundle(@tables, plan, lines, at + 1)
+    has_same_upper = plate.upper[k].refill(first, @tables, plan, lines, at, is_lone)
+    first = bundle.first_strand(@tables, plan, lines, at + 1)
+    has_same_lower = plate.lower[k].refill(first, @tables, plan, lines, at + 1, is_lone)
 
     // A plate whose cables and lines haven't changed keeps its cell, which the next plan often
     // needs too.
-    if not (has_same_copies and upper == plate.upper[k] and lower == plate.lower[k]) {
-      plate.wire(k, stage, copies, upper, lower)
+    if not (has_same_copies and has_same_upper and has_same_lower) {
+      plate.wire(k, stage, copies, is_lone)
     }
 
     proof cables_are_set((old @plates)[at], plate, @jobs, k, job, at)
-    upper = lower
   }
 
+  (@copies[k], @room_heat[k]) = (copies, @plates[0].upper[k].room_heat(@tables, is_lone))
   for group, edit row in @groups {
     invariant every done in 0..group { @groups[done].is_loaded(jobs, done) }
     invariant every rest in group..@groups.size { identical(@groups[rest], (old @groups)[rest]) }
@@ -197,20 +211,12 @@ inline fn GroupRow.load(edit self, k: Lane, entering: F64, split: [Decibels]) {
   }
 }
 
-inline fn PlateRow.wire(
-  edit self,
-  k: Lane,
-  stage: Stage,
-  copies: F64,
-  take upper: Bundle,
-  lower: Bundle,
-) {
-  spec wiring = Wiring { stage, upper: (old upper).strands(), lower: lower.strands(), copies }
-  claim @has_wiring(k, wiring) and @keeps_wirings_but(old self, k)
+inline fn PlateRow.wire(edit self, k: Lane, stage: Stage, copies: F64, is_single: Bool) {
+  proved require not is_single or bundle.are_single(@upper[k], @lower[k])
+  claim @has_wiring(k, (old self).wiring(k, stage, copies)) and @keeps_wirings_but(old self, k)
 
-  @coldest_heat[k] = bundle.in_cell(stage, upper, lower, 0).0.base
-  (@upper[k], @lower[k]) = (upper, lower)
-  @most[k] = @uptake(k, stage, copies, stage.cells.size - 1)
+  @coldest_heat[k] = bundle.in_cell(stage, @upper[k], @lower[k], 0, is_single).0.base
+  @most[k] = @uptake(k, stage, copies, stage.cells.size - 1, is_single)
 
   // No demand is below this, so the first sweep looks for the cell.
   @cell.high[k] = -F64.infinity()
@@ -419,10 +425,18 @@ inline fn PlateRow.take_turn(
   @meet(copies)
 }
 
-inline fn PlateRow.uptake(self, k: Lane, stage: Stage, copies: F64, cell: Size) -> F64 {
+inline fn PlateRow.uptake(
+  self,
+  k: Lane,
+  stage: Stage,
+  copies: F64,
+  cell: Size,
+  is_single: Bool,
+) -> F64 {
+  proved require not is_single or bundle.are_single(@upper[k], @lower[k])
   claim identical(result, @wiring(k, stage, copies).uptake(cell))
 
-  (above, below) = bundle.in_cell(stage, @upper[k], @lower[k], cell)
+  (above, below) = bundle.in_cell(stage, @upper[k], @lower[k], cell, is_single)
   balance.uptake(stage.cells[cell].cooling, copies, above.base, below.base)
 }
 
@@ -450,11 +464,16 @@ inline fn PlateRow.find_cells(edit self, strays: u32, stage: Stage, copies: Row)
 
     k: Lane = masks.first_set_bit(left)
     left = masks.clear_first_set_bit(left)
-    @find_cell(k, stage, copies[k])
+    if bundle.are_single(@upper[k], @lower[k]) {
+      @find_cell(k, stage, copies[k], is_single: true)
+    } else {
+      @find_cell(k, stage, copies[k], is_single: false)
+    }
   }
 }
 
-inline fn PlateRow.find_cell(edit self, k: Lane, stage: Stage, copies: F64) {
+inline fn PlateRow.find_cell(edit self, k: Lane, stage: Stage, copies: F64, is_single: Bool) {
+  proved require not is_single or bundle.are_single(@upper[k], @lower[k])
   claim is_found(@cell.segment(k), @wiring(k, stage, copies), @demand[k])
   claim every j in 0..width {
     j == k or identical(@cell.segment(j), (old @cell).segment(j))
@@ -462,9 +481,10 @@ inline fn PlateRow.find_cell(edit self, k: Lane, stage: Stage, copies: F64) {
 
   demand = @demand[k]
   likely_cooling = demand - copies * (@heat_above[k] + @heat_below[k])
-  at = stage.find_cell(likely_cooling, cell => @uptake(k, stage, copies, cell) <= demand)
-  (low, high) = (@uptake(k, stage, copies, at), @uptake(k, stage, copies, at + 1))
-  (above, below) = bundle.in_cell(stage, @upper[k], @lower[k], at)
+  at = stage.find_cell(likely_cooling, cell => @uptake(k, stage, copies, cell, is_single) <= demand)
+  (low, high) =
+    (@uptake(k, stage, copies, at, is_single), @uptake(k, stage, copies, at + 1, is_single))
+  (above, below) = bundle.in_cell(stage, @upper[k], @lower[k], at, is_single)
   cell = stage.cells[at]
   (@cell.low[k], @cell.high[k]) = (low, high)
   (@cell.kelvin[k], @cell.width[k]) = (cell.kelvin, cell.width)

@@ -105,10 +105,16 @@ pub inline fn LayoutSet.each_cable(self, layouts: Layouts, at: Size, visit: fn(S
   }
 }
 
-// These two are for a set of one layout.
+// These three are for a set of one layout.
 pub fn LayoutSet.cable(self, at: Size) -> Size {
   :only(index) = @cables[at] else panic("the cable has been chosen")
   index
+}
+
+pub inline fn LayoutSet.fill(self, edit layout: Layout) {
+  for at in 0..layout.cables.size {
+    (layout.cables[at], layout.attenuators[at]) = (@cable(at), @attenuators[at])
+  }
 }
 
 pub fn LayoutSet.number(self, layouts: Layouts) -> Int {
@@ -235,6 +241,17 @@ fn LayoutSet.finish_only_split(edit self, layouts: Layouts) {
     is_last = at + 1 == layouts.levels.size
     @add_attenuator(layouts, if is_last { @left } else { layouts.levels[at].choose(@left, 0).0 })
     proof if before.has_run(layouts) { only_run(wider, layouts, @attenuators[at], self) }
+  }
+}
+
+// Visits each layout as a set of one. Those with the same cables come together, which suits lanes.
+pub fn LayoutSet.each_layout(edit self, layouts: Layouts, visit: fn(LayoutSet)) {
+  claim self == old self
+
+  if (if @cabling_count > 1 { @open_cable() } else { @open_cut() }) is some(cut) {
+    _ = @each_part(layouts, cut, (edit part) => part.each_layout(layouts, visit))
+  } else {
+    visit(self)
   }
 }
 

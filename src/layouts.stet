@@ -11,6 +11,14 @@ pub fn Layout.blank(plate_count: Size) -> Layout {
   Layout { cables: List.filled(plate_count, 0), attenuators: List.filled(plate_count, 0) }
 }
 
+// For so few items, this loop is quicker than `copy_from`.
+pub inline fn Layout.set_split(edit self, split: [Decibels]) {
+  require split.size == @attenuators.size
+  claim @attenuators == split
+
+  for at, edit decibels in @attenuators { decibels = split[at] }
+}
+
 // A split shares the total among the plates, with one of its own choices for each.
 pub spec fn is_split(split: [Decibels], plates: [Choices], total: Int) -> Bool {
   split.size == plates.size and is_chosen(split, plates) and split.sum() == total

@@ -45,7 +45,8 @@ fn write_plainly(study: Study, add: fn([u8]) fails io.Error) -> Bool {
   is_any_acceptable
 }
 
-const sheets_per_round = 6
+// Three cores can share these evenly, and so can four.
+const sheets_per_round = 12
 
 // In each round, one core writes out the last round's sheets while the others fill the next.
 // `add` can't be called there, but it's `io.with_stdout`'s, which reports any output that was lost.

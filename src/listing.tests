@@ -20,11 +20,15 @@ fn compare(fridge: Fridge, max_sweeps: Size = 1000) {
     == listed(fridge, Method { max_sweeps, is_plain: true })
 }
 
-test "the example, which takes several rounds" {
-  study = Study(samples.example())
+test "the example" { compare(samples.example()) }
+
+test "the example with more attenuators, which takes several rounds" {
+  var fridge = samples.example()
+  fridge.groups[0].choices[0].attenuators.append([1, 2, 4, 7])
+  study = Study(fridge)
   source = Source(study)
   expect source.candidate_count > source.sheet_size() * sheets_per_round
-  compare(samples.example())
+  compare(fridge)
 }
 
 test "a generated fridge" (seed: u32, few_sweeps: u8?) {

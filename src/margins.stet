@@ -146,6 +146,9 @@ fn couplings(stage: Stage, groups: [Side], kelvin_error: F64) -> Couplings? {
   Couplings { ratios: all, largest_share: share_for(total), most_heat: most_heat(groups) }
 }
 
+// The most that a sweep changes a plate's demand, and the shares of it that its cables pass on.
+data Change { watts: F64, share_up: F64, share_down: F64 }
+
 // Following more sweeps than this would take longer than solving the plans.
 const max_followed = 200
 
@@ -162,20 +165,28 @@ pub fn is_sure_to_end(
   max_sweeps: Size,
   least_cooling: fn(Size) -> F64,
 ) -> Bool {
-  var changes = margins.map(margin => margin.plate.most_demand)
+  var plates = List.filled_by(margins.size, at => Change {
+    watts: margins[at].plate.most_demand,
+    share_up: margins[at].plate.up.share(plans, family, at),
+    share_down: margins[at].plate.down.share(plans, family, at + 1),
+  })
+
   for _ in 0..min(max_sweeps, max_followed) {
     var is_balanced = true
     for at, margin in margins {
-      var from_above = 0.0, from_below = 0.0
-      if at > 0 {
-        from_above = margins[at - 1].plate.down.share(plans, family, at) * changes[at - 1]
+      from_above = if plates.get(at - 1) is some(above) {
+        above.share_down * above.watts
+      } else {
+        0.0
       }
 
-      if at + 1 < margins.size {
-        from_below = margins[at + 1].plate.up.share(plans, family, at + 1) * changes[at + 1]
+      from_below = if plates.get(at + 1) is some(below) {
+        below.share_up * below.watts
+      } else {
+        0.0
       }
 
-      changes[at] = from_above + from_below + margin.jitter
+      plates[at].watts = from_above + from_below + margin.jitter
 
       // The other half of the tolerance covers the rounding of the plate's own cooling.
       allowed = tolerance / 2.0 * max(margin.small_cooling, least_cooling(at))

@@ -26,8 +26,12 @@ test "a plan ends within the sweeps that it's sure to" (seed: u32, draws: [u16; 
       one = families[families.size - 1]
       for family in [families[0], families[families.size / 2], one] {
         sweeps = least_sure_sweeps(fridge, family) else continue
-        expect plain.solve(tables, plans.get(one.number(plans)), fridge.lines(), sweeps).ending
-          != :unsettled
+        expect plain.solve(
+          tables,
+          plans.get(samples.member(one).number(plans)),
+          fridge.lines(),
+          sweeps,
+        ).ending != :unsettled
       }
     }
   }

@@ -93,13 +93,19 @@ spec fn are_before(states: [PlateState], job: Job, sweep: Int) -> Bool {
   }
 }
 
-fn cold_start(tables: Tables, plan: Plan, lines: [Lines], job: ProofOnly<Job>) -> List<PlateState> {
+inline fn cold_start(
+  tables: Tables,
+  plan: Plan,
+  lines: [Lines],
+  job: ProofOnly<Job>,
+) -> List<PlateState> {
   proved require identical(job, Job.of(tables, plan, lines))
   claim are_before(result, job, 0)
 
   var states = List.filled_by(tables.stages.size, at => {
     (upper, lower) = (Bundle(tables, plan, lines, at), Bundle(tables, plan, lines, at + 1))
-    (above, below) = bundle.in_cell(tables.stages[at], upper, lower, 0)
+    is_single = bundle.are_single(upper, lower)
+    (above, below) = bundle.in_cell(tables.stages[at], upper, lower, 0, is_single)
     PlateState { upper, lower, heat_above: above.base, heat_below: below.base }
   })
 
@@ -124,7 +130,7 @@ fn cold_start(tables: Tables, plan: Plan, lines: [Lines], job: ProofOnly<Job>) -
   states
 }
 
-fn settle(
+inline fn settle(
   stages: [Stage],
   room_heat: F64,
   copies: F64,
@@ -153,7 +159,13 @@ fn settle(
       demand = balance.demand(stage.load, copies, signal_heat, from_above, from_below)
       prove identical(from_above, job.from_above(sweep, at))
       prove identical(from_below, job.heat_above(sweep, at + 1))
-      if not states[at].meet(stage, copies, demand) {
+      is_met = if bundle.are_single(states[at].upper, states[at].lower) {
+        states[at].meet(stage, copies, demand, is_single: true)
+      } else {
+        states[at].meet(stage, copies, demand, is_single: false)
+      }
+
+      if not is_met {
         proof sweeps.stays_overheated(job, sweep, at + 1, job.size())
         proof sweeps.stays_ended(job, sweep + 1, max_sweeps)
         return :above_curve(at)
@@ -197,7 +209,14 @@ fn is_balanced(
 
 // Moves the plate to where its uptake meets `demand`, or returns false if that's above its curve.
 // If it's below the curve, the plate waits at the cold end, since its neighbors may yet warm it.
-fn PlateState.meet(edit self, stage: Stage, copies: F64, demand: F64) -> Bool {
+inline fn PlateState.meet(
+  edit self,
+  stage: Stage,
+  copies: F64,
+  demand: F64,
+  is_single: Bool,
+) -> Bool {
+  proved require not is_single or bundle.are_single(@upper, @lower)
   spec wiring = (old self).wiring(stage, copies)
   claim result == not (demand > wiring.most())
   claim if result {
@@ -207,10 +226,10 @@ fn PlateState.meet(edit self, stage: Stage, copies: F64, demand: F64) -> Bool {
   }
 
   last = stage.cells.size - 1
-  if demand > @uptake(stage, copies, last) { return false }
+  if demand > @uptake(stage, copies, last, is_single) { return false }
 
   var at = 0
-  while at + 1 < last and @uptake(stage, copies, at + 1) <= demand {
+  while at + 1 < last and @uptake(stage, copies, at + 1, is_single) <= demand {
     invariant wiring.cell_for(demand, at) == wiring.cell_for(demand, 0)
 
     at += 1
@@ -220,8 +239,8 @@ fn PlateState.meet(edit self, stage: Stage, copies: F64, demand: F64) -> Bool {
 
   proof unfold wiring.segment(at).position(copies, demand)
   cell = stage.cells[at]
-  (above, below) = bundle.in_cell(stage, @upper, @lower, at)
-  shortfall = demand - @uptake(stage, copies, at)
+  (above, below) = bundle.in_cell(stage, @upper, @lower, at, is_single)
+  shortfall = demand - @uptake(stage, copies, at, is_single)
   linear = balance.uptake(cell.slope, copies, above.linear, below.linear)
   rise = balance.rise(shortfall, linear, copies * (above.square + below.square), cell.width)
   @kelvin = cell.kelvin + rise
@@ -233,9 +252,10 @@ fn PlateState.meet(edit self, stage: Stage, copies: F64, demand: F64) -> Bool {
   true
 }
 
-fn PlateState.uptake(self, stage: Stage, copies: F64, cell: Size) -> F64 {
+inline fn PlateState.uptake(self, stage: Stage, copies: F64, cell: Size, is_single: Bool) -> F64 {
+  proved require not is_single or bundle.are_single(@upper, @lower)
   claim identical(result, @wiring(stage, copies).uptake(cell))
 
-  (above, below) = bundle.in_cell(stage, @upper, @lower, cell)
+  (above, below) = bundle.in_cell(stage, @upper, @lower, cell, is_single)
   balance.uptake(stage.cells[cell].cooling, copies, above.base, below.base)
 }

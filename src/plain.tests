@@ -71,7 +71,7 @@ test "no sweep takes a plate past its family's upper bound" (seed: u32, path: u3
     (plans, tables) = (Plans(fridge), Tables(fridge))
     extremes = Extremes.of(fridge, tables, plans) else panic("these fridges aren't extreme")
     families = samples.lineage(plans, path).map(((family, _)) => family)
-    plan = plans.get(families[families.size - 1].number(plans))
+    plan = plans.get(samples.member(families[families.size - 1]).number(plans))
     var plates = extremes.whole_curves(tables, families[0])
     for family in families {
       for _ in 0..3 { extremes.narrow(tables, family, 0, edit plates) }

@@ -89,8 +89,15 @@ pub fn Plans.fill(self, number: Int, edit plan: Plan) {
     invariant rest >= 0 and are_layouts(plan.layouts[at..], @groups[at..])
     invariant plan_number(rest, plan.layouts[at..], @groups[at..]) == number
 
-    group.fill(rest % group.count, edit plan.layouts[at])
-    rest /= group.count
+    // Dividing is slow, and what's left for the first group is always less than its count.
+    (before, own) = if rest < group.count {
+      (0, rest)
+    } else {
+      (rest / group.count, rest % group.count)
+    }
+
+    group.fill(own, edit plan.layouts[at])
+    rest = before
   }
 
   proof number_is_in_range(rest, plan.layouts, @groups)

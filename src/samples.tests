@@ -2,7 +2,7 @@
 import random { Rng }
 import ./plans { Plan, Plans }
 import ./curve { Curve, Point }
-import ./family { Choice, Family }
+import ./family { Choice, Family, Member }
 import ./fridge { Cable, Choices, Decibels, Fridge, Group, Lines, Plate }
 import ./fridge_file
 import ./heat
@@ -388,6 +388,12 @@ fn generated_cable(edit rng: Rng, name: Str) -> Cable {
   }
 
   Cable { name, area: between(edit rng, 1e-6, 6e-6), conductivity: Curve { points } }
+}
+
+// This is for a family of one plan.
+pub fn member(family: Family) -> Member {
+  last = family.sets.size - 1
+  Member { earlier: family.sets[..last], last: family.sets[last] }
 }
 
 pub fn open_choices(family: Family) -> List<Choice> {

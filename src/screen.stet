@@ -281,17 +281,15 @@ fn Screen.choice_for_plate(self, family: Family, plates: [PlateBounds], doubtful
 
 // Of the groups that `cut` can divide, picks the one that it tells the most about plate `at`.
 inline fn Screen.vaguest(self, family: Family, cut: Cut, at: Size) -> Choice? {
-  var found: Size? = none
-  for group, set in family.sets {
-    if not set.is_open(cut) { continue }
-    if found is some(best) and @spread(family, best, cut, at) >= @spread(family, group, cut, at) {
-      continue
+  var best = try family.sets.find_where(set => set.is_open(cut))
+  for group in best + 1..family.sets.size {
+    if family.sets[group].is_open(cut)
+        and @spread(family, group, cut, at) > @spread(family, best, cut, at) {
+      best = group
     }
-
-    found = group
   }
 
-  Choice { group: try found, cut }
+  Choice { group: best, cut }
 }
 
 fn Screen.spread(self, family: Family, group: Size, cut: Cut, at: Size) -> F64 {

@@ -11,7 +11,7 @@ fn check_lineage(fridge: Fridge, tables: Tables, path: u32, max_sweeps: Size) ->
   families = samples.lineage(plans, path)
   outcome = plain.solve(
     tables,
-    plans.get(families[families.size - 1].0.number(plans)),
+    plans.get(samples.member(families[families.size - 1].0).number(plans)),
     fridge.lines(),
     max_sweeps,
   )

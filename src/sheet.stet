@@ -201,7 +201,6 @@ pub type Sheet {
   // For each lane, its plan and the number of that plan's run.
   plans: List<Plan>,
   runs: [Int?; width] = [none; width],
-  outcome: Outcome,
   figures: Figures,
 }
   claim identical(@batch.tables, @source.study.tables) and @size <= @bytes.size
@@ -214,7 +213,6 @@ pub fn Sheet.new(source: Source) -> Sheet {
     source,
     batch: Batch(source.study.tables),
     plans: List.filled(width, Plan.blank(fridge)),
-    outcome: Outcome.blank(source.study.tables),
     figures: Figures {
       photons: List.filled(fridge.groups.size, Digits()),
       strain: Digits(),
@@ -233,7 +231,9 @@ pub fn Sheet.fill(edit self, first: Int, end: Int) {
   source = @source
   (study, last) = (source.study, source.shortlists.size - 1)
   listed = source.shortlists[last]
-  var plan = Plan.blank(study.fridge)
+
+  // Scratch space is made here, so that it doesn't share a cache line with another core's.
+  var plan = Plan.blank(study.fridge), outcome = Outcome.blank(study.tables)
   @size = 0
   @batch.clear()
 
@@ -259,11 +259,11 @@ pub fn Sheet.fill(edit self, first: Int, end: Int) {
       proof next_candidate(source, first, start, start + entry - skipped)
       if not listed.may_accept(entry, cable_set) { continue }
       @add(run, plan, listed.split(entry))
-      if @batch.is_full() { @write_batch() }
+      if @batch.is_full() { @write_batch(edit outcome) }
     }
   }
 
-  if @batch.count > 0 { @write_batch() }
+  if @batch.count > 0 { @write_batch(edit outcome) }
 }
 
 // Puts in the next lane a plan of the run, with `split` in place of its last group's attenuators.
@@ -278,14 +278,14 @@ inline fn Sheet.add(edit self, run: Int, plan: Plan, split: [Decibels]) {
   edit kept = @plans[k]
   if not is_same_run { kept.copy_from(plan) }
   spec before = kept
-  kept.layouts[last].attenuators.copy_from(split)
+  kept.layouts[last].set_split(split)
   proof split_is_changed(@source, run, plan, before, split, kept)
   if is_same_run { @batch.push_attenuators(last, split) } else { @batch.push(kept, study.lines) }
   @runs[k] = run
   proof same_lines(study, @plans, old @plans, k)
 }
 
-simd fn Sheet.write_batch(edit self) {
+simd fn Sheet.write_batch(edit self, edit outcome: Outcome) {
   claim identical(@source, old @source) and @batch.count == 0
   claim @lines() == (old self).lines() + (old self).waiting()
 
@@ -298,11 +298,11 @@ simd fn Sheet.write_batch(edit self) {
     invariant @size <= @bytes.size
     invariant @bytes[..@size] == (old self).lines() + lines_of(study, @plans, k)
 
-    @batch.unload(k, edit @outcome)
-    prove identical(@outcome, study.outcome(@plans[k], study.lines))
+    @batch.unload(k, edit outcome)
+    prove identical(outcome, study.outcome(@plans[k], study.lines))
     proof unfold line(study, @plans[k])
-    if verdict.judge(study.fridge, @outcome) is :accepted {
-      @size += @figures.write_line(k, source, @plans[k], proof_only(@outcome), edit @bytes[@size..])
+    if verdict.judge(study.fridge, outcome) is :accepted {
+      @size += @figures.write_line(k, source, @plans[k], proof_only(outcome), edit @bytes[@size..])
     }
   }
 

@@ -65,10 +65,12 @@ pub fn Study.try_plans<E>(
   end: Int,
   visit: fn(Int, Plan, Outcome, Verdict) fails E,
 ) {
+  // The study's list of lines is so small that it may share a cache line that another core writes.
+  lines = @fridge.lines()
   var plan = Plan.blank(@fridge)
   for number in first..end {
     @plans.fill(number, edit plan)
-    outcome = @solve_plainly(plan, @lines)
+    outcome = @solve_plainly(plan, lines)
     visit(number, plan, outcome, verdict.judge(@fridge, outcome))
   }
 }

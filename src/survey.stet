@@ -1,9 +1,10 @@
 // Counts the verdicts on all the plans, and keeps the best plans.
 import parallel
 import ./balance { Outcome }
-import ./family { Choice, Family, PackedFamily }
+import ./family { Choice, Family, Member, PackedFamily }
+import ./fridge { Lines }
 import ./lanes { Batch }
-import ./plans { Plan }
+import ./plans { Plan, Plans }
 import ./screen { Bounds, Screen }
 import ./sieve { Collector, Sieve }
 import ./study { Study }
@@ -77,24 +78,53 @@ type Search {
   may_set_aside: Bool = true,
   // Other searches have found enough plans whose first measure is no more than this.
   known_cutoff: F64 = F64.infinity(),
-  // Plans wait in the batch until it's full, and `numbers` says which is in each lane.
-  batch: Batch? = none,
+  queue: Queue? = none,
+}
+
+// Plans wait in the batch until it's full, and `numbers` says which is in each lane. The core that
+// uses a queue makes it, so that its small lists share no cache line with another core's.
+type Queue {
+  batch: Batch,
   numbers: [Int; lanes.width] = [0; lanes.width],
-  // This is scratch space.
+  // For each lane, the first plan that differs from its own only in the last group's attenuators.
+  runs: [Int?; lanes.width] = [none; lanes.width],
+  lines: List<Lines>,
+  // These are scratch space.
   plan: Plan,
+  outcome: Outcome,
+}
+
+fn Queue.new(study: Study) -> Queue {
+  Queue {
+    batch: Batch(study.tables),
+    lines: study.lines,
+    plan: Plan.blank(study.fridge),
+    outcome: Outcome.blank(study.tables),
+  }
+}
+
+inline fn Queue.add(edit self, plans: Plans, member: Member) {
+  (k, last) = (@batch.count, member.earlier.size)
+  @numbers[k] = member.number(plans)
+  run = @numbers[k] - member.last.first_split
+  if replace(edit @runs[k], run) == run {
+    @batch.push_attenuators(last, member.last.attenuators)
+  } else {
+    member.fill(edit @plan)
+    @batch.push(@plan, @lines)
+  }
 }
 
 fn Search.solve_waiting(edit self, study: Study) {
-  edit batch = @batch else return
-  if batch.count == 0 { return }
-  var outcome = Outcome.blank(study.tables)
-  batch.settle(study.method.max_sweeps)
-  for k in 0..batch.count {
-    batch.unload(k, edit outcome)
-    @tally.add(@numbers[k], outcome, verdict.judge(study.fridge, outcome))
+  edit queue = @queue else return
+  if queue.batch.count == 0 { return }
+  queue.batch.settle(study.method.max_sweeps)
+  for k in 0..queue.batch.count {
+    queue.batch.unload(k, edit queue.outcome)
+    @tally.add(queue.numbers[k], queue.outcome, verdict.judge(study.fridge, queue.outcome))
   }
 
-  batch.clear()
+  queue.batch.clear()
 }
 
 fn Search.cutoff(self) -> F64 { min(@known_cutoff, @tally.cutoff()) }
@@ -171,13 +201,11 @@ Search is Collector {
   }
 
   fn add_doubtful(edit self, study: Study, edit family: Family) {
-    family.each_plan(study.plans, single => {
-      if @batch is none { @batch = Batch(study.tables) }
-      edit batch = @batch else panic("it was just made")
-      @numbers[batch.count] = single.number(study.plans)
-      single.fill(edit @plan)
-      batch.push(@plan, study.lines)
-      if batch.is_full() { @solve_waiting(study) }
+    family.each_plan(study.plans, member => {
+      if @queue is none { @queue = Queue(study) }
+      edit queue = @queue else panic("it was just made")
+      queue.add(study.plans, member)
+      if queue.batch.is_full() { @solve_waiting(study) }
     })
   }
 
@@ -192,12 +220,12 @@ Search is Collector {
 const first_contenders = 4
 
 fn sifted_tally(study: Study, empty: Tally) -> Tally {
-  (sifter, plan) = (Sieve(study), Plan.blank(study.fridge))
-  var search = sifter.sift_all(Search { tally: empty, plan })
+  sifter = Sieve(study)
+  var search = sifter.sift_all(Search { tally: empty })
   search.solve_waiting(study)
   search.sort_contenders()
   search.thin_out(sifter, search.contenders.size - first_contenders)
-  closing = Search { tally: empty, plan, may_set_aside: false, known_cutoff: search.cutoff() }
+  closing = Search { tally: empty, may_set_aside: false, known_cutoff: search.cutoff() }
   search.merge(
     study,
     sifter.sift_each(search.contenders.map(contender => contender.family), closing),

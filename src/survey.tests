@@ -112,11 +112,7 @@ test "a family whose bound ties with the cutoff is still solved" {
   var family = Family(study.plans)
   bounds = screen.bounds(family)
   tally = Tally { ranking: :heat, top: 1 }
-  var search = Search {
-    tally,
-    plan: Plan.blank(study.fridge),
-    known_cutoff: screen.least_strain(bounds),
-  }
+  var search = Search { tally, known_cutoff: screen.least_strain(bounds) }
 
   expect search.add_accepted(Sieve(study), screen, edit family, bounds) is none
   search.solve_waiting(study)

@@ -64,15 +64,26 @@ proof fn product_is_one(sets: [LayoutSet]) {
   if sets.size > 0 { product_is_one(sets[1..]) }
 }
 
-proof fn has_one_plan(family: Family, plans: Plans) {
-  spec only = family.only_plan()
+// If each set has one layout, `number` is what the first `count` of them make.
+spec fn is_numbered(sets: [LayoutSet], plans: Plans, count: Int, number: Int) -> Bool {
+  (groups, chosen) = (plans.groups, sets.map(set => set.only_layout()))
+  are_single = sets.size == groups.size
+    and every at, set in sets { set.is_sound(groups[at]) and set.split_count == 1 }
+  if not are_single { return true }
+  0 <= count <= sets.size
+    and plan_number(number, chosen[count..], groups[count..]) == plan_number(0, chosen, groups)
+    and every at in 0..count { sets[at].is_just(groups[at], chosen[at]) }
+}
 
-  require family.is_sound(plans)
-  require every at, set in family.sets { set.is_just(plans.groups[at], only.layouts[at]) }
-
-  claim family.is_just(plans, only)
-
-  product_is_one(family.sets)
+proof fn has_one_plan(sets: [LayoutSet], plans: Plans, number: Int) {
+  require is_numbered(sets, plans, sets.size, number)
+  claim every family: Family {
+    if family.sets == sets and family.is_sound(plans) and family.has_one_split() {
+      family.is_just(plans, family.only_plan()) and number == plans.number_of(family.only_plan())
+    }
+  } by {
+    product_is_one(family.sets)
+  }
 }
 
 // Whether the family has the plan's layout for each group but one.
