@@ -79,6 +79,7 @@ pub inline fn holds(moved: F64, copies: F64, demand: F64, cooling: F64, stage: S
 
   scale = if cooling < stage.small_cooling { stage.small_cooling } else { cooling }
   lost = rounding + F64(stage.extra_kinds) * F64.epsilon()
+  prove 0.0 < lost < 100.0
   copies * moved.abs() + lost * demand <= tolerance * scale
 }
 

@@ -134,15 +134,10 @@ pub inline fn in_cell(
   cell: Size,
   is_single: Bool = false,
 ) -> (Piece, Piece) {
-  proved require not is_single or are_single(upper, lower)
-  claim identical(
-    result.0,
-    total(upper.strands(), stage.above, stage.cells.size, cell, upper.strands().size),
-  )
-  claim identical(
-    result.1,
-    total(lower.strands(), stage.below, stage.cells.size, cell, lower.strands().size),
-  )
+  claim if not is_single or are_single(upper, lower) {
+    identical(result.0, upper.total(stage.above, stage.cells.size, cell))
+      and identical(result.1, lower.total(stage.below, stage.cells.size, cell))
+  }
 
   count = stage.cells.size
   if is_single {
@@ -158,14 +153,14 @@ pub inline fn in_cell(
 // This is for the top span's bundle.
 pub inline fn Bundle.room_heat(self, tables: Tables, is_single: Bool = false) -> F64 {
   proved require not is_single or @is_single()
-  claim identical(result, total(@strands(), tables.room, 1, 0, @strands().size).base)
+  claim identical(result, @total(tables.room, 1, 0).base)
 
   if is_single { tables.room[@first.kind].base } else { @piece(tables.room, 1, 0).base }
 }
 
 // Returns the whole bundle's H in a cell, from a list that has `cell_count` pieces for each kind.
 inline fn Bundle.piece(self, pieces: [Piece], cell_count: Size, cell: Size) -> Piece {
-  claim identical(result, total(@strands(), pieces, cell_count, cell, @strands().size))
+  claim identical(result, @total(pieces, cell_count, cell))
 
   var sum = times(@first.count, pieces[@first.kind * cell_count + cell])
   for at, next in @rest {
@@ -178,6 +173,7 @@ inline fn Bundle.piece(self, pieces: [Piece], cell_count: Size, cell: Size) -> P
 }
 
 inline fn times(count: Count, piece: Piece) -> Piece {
+  if count == 1 { return piece }
   n = F64(count)
   Piece { base: n * piece.base, linear: n * piece.linear, square: n * piece.square }
 }
@@ -242,6 +238,14 @@ spec fn with_strand(strands: [Strand], new: Strand) -> [Strand] {
 
 const no_piece = Piece { base: 0.0, linear: 0.0, square: 0.0 }
 
+pub spec fn Strand.piece(self, pieces: [Piece], cell_count: Int, cell: Int) -> Piece {
+  times(@count, pieces.get(@kind * cell_count + cell) else no_piece)
+}
+
+spec fn Bundle.total(self, pieces: [Piece], cell_count: Int, cell: Int) -> Piece {
+  total(@strands(), pieces, cell_count, cell, @strands().size)
+}
+
 // The H of the first `count` strands.
 pub spec fn total(
   strands: [Strand],
@@ -253,8 +257,7 @@ pub spec fn total(
   decreases count
 
   if not (0 < count <= strands.size) { return no_piece }
-  last = strands[count - 1]
-  piece = times(last.count, pieces.get(last.kind * cell_count + cell) else no_piece)
+  piece = strands[count - 1].piece(pieces, cell_count, cell)
   if count == 1 {
     piece
   } else {

@@ -140,6 +140,7 @@ inline fn Batch.load(edit self, plan: Plan, lines: [Lines], is_lone: Bool) {
   spec jobs = with_job(@jobs, k, job)
   for at, stage in @tables.stages {
     invariant @plates.size == job.size()
+    invariant if is_lone and at > 0 { @plates[0].upper[k].is_single() }
     invariant first == bundle.first_of(@tables, plan.cables(), lines, at)
     invariant every done in 0..at { @plates[done].is_wired(jobs, done) }
     invariant every rest in at..@plates.size { identical(@plates[rest], (old @plates)[rest]) }
@@ -433,8 +434,9 @@ inline fn PlateRow.uptake(
   cell: Size,
   is_single: Bool,
 ) -> F64 {
-  proved require not is_single or bundle.are_single(@upper[k], @lower[k])
-  claim identical(result, @wiring(k, stage, copies).uptake(cell))
+  claim if not is_single or bundle.are_single(@upper[k], @lower[k]) {
+    identical(result, @wiring(k, stage, copies).uptake(cell))
+  }
 
   (above, below) = bundle.in_cell(stage, @upper[k], @lower[k], cell, is_single)
   balance.uptake(stage.cells[cell].cooling, copies, above.base, below.base)

@@ -47,6 +47,10 @@ pub fn solve(tables: Tables, plan: Plan, lines: [Lines], max_sweeps: Size) -> Ou
   }
 
   for group, known in tables.groups {
+    invariant every done in 0..group {
+      identical(outcome.photons[done], job.photons(done, last, states.size))
+    }
+
     var photons = known.room_photons
     for at, state in states {
       invariant identical(photons, job.photons(group, last, at))

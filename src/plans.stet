@@ -68,11 +68,17 @@ pub fn Plans.new(fridge: Fridge) -> Plans {
   claim if succeeds { result.are_for(fridge) }
 
   var groups = List<Layouts>()
-  for group in 0..fridge.groups.size { groups.push(Layouts(fridge, group)) }
+  for group in 0..fridge.groups.size {
+    invariant groups.size == group and every at, own in groups { own.are_for(fridge.groups[at]) }
+
+    groups.push(Layouts(fridge, group))
+  }
 
   // A group with no layouts leaves no plans, however many the others have.
   var count = Int(groups.all(group => group.count > 0))
-  for group in reverse groups {
+  for at, group in reverse groups {
+    invariant count == if combinations(groups) > 0 { combinations(groups[at..]) } else { 0 }
+
     count = count.checked_mul(group.count) else fail TooManyPlans {}
   }
 

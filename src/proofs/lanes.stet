@@ -53,6 +53,19 @@ proof fn heat_rises(pieces: [Piece], cell_count: Size, cable: Size, at: Int) {
   claim 0.0 <= pieces[place - 1].base <= pieces[place].base
 }
 
+proof fn strand_rises(strand: Strand, pieces: [Piece], cell_count: Size, at: Int) {
+  require pieces.size <= 1 << 48, tables.heat_never_falls(pieces, cell_count), 1 <= at < cell_count
+
+  spec low = strand.piece(pieces, cell_count, at - 1)
+  claim 0.0 <= low.base <= strand.piece(pieces, cell_count, at).base
+
+  place = strand.kind * cell_count + at
+  prove place != pieces.size
+  if place < pieces.size { heat_rises(pieces, cell_count, strand.kind, at) }
+  (one, next_one) = (pieces.get(place - 1)?.base else 0.0, pieces.get(place)?.base else 0.0)
+  products_rise(F64(strand.count), one, next_one)
+}
+
 proof fn bundle_rises(strands: [Strand], pieces: [Piece], cell_count: Size, at: Int, count: Int) {
   require pieces.size <= 1 << 48, tables.heat_never_falls(pieces, cell_count), 1 <= at < cell_count
 
@@ -63,15 +76,12 @@ proof fn bundle_rises(strands: [Strand], pieces: [Piece], cell_count: Size, at: 
 
   if 0 < count <= strands.size {
     last = strands[count - 1]
-    place = last.kind * cell_count + at
-    if place < pieces.size { heat_rises(pieces, cell_count, last.kind, at) }
-    prove place != pieces.size
-    (one, next_one) = (pieces.get(place - 1)?.base else 0.0, pieces.get(place)?.base else 0.0)
-    products_rise(F64(last.count), one, next_one)
+    strand_rises(last, pieces, cell_count, at)
     bundle_rises(strands, pieces, cell_count, at, count - 1)
     others = bundle.total(strands, pieces, cell_count, at - 1, count - 1).base
     next_others = bundle.total(strands, pieces, cell_count, at, count - 1).base
-    sums_rise(others, next_others, F64(last.count) * one, F64(last.count) * next_one)
+    own = last.piece(pieces, cell_count, at - 1).base
+    sums_rise(others, next_others, own, last.piece(pieces, cell_count, at).base)
   }
 }
 
