@@ -195,6 +195,34 @@ pub spec fn first_of(tables: Tables, cables: [List<Size>], lines: [Lines], span:
   if span == tables.stages.size { Strand {} } else { strand_of(tables, cables, lines, span, 0) }
 }
 
+// No group's lines are lost or counted twice: a bundle has just as many of each kind as the groups
+// do. With a billion groups or fewer, no count can overflow.
+pub proof fn each_line_is_counted(
+  tables: Tables,
+  cables: [List<Size>],
+  lines: [Lines],
+  span: Int,
+  groups: Int,
+  kind: Size,
+) {
+  require 0 <= groups <= 1_000_000_000
+
+  spec found = gathered(tables, cables, lines, span, groups).sum(one => one.lines_of(kind))
+  claim found == range_list(0, groups)
+    .sum(group => strand_of(tables, cables, lines, span, group).lines_of(kind))
+  claim found <= groups * fridge.max_lines
+
+  decreases groups
+
+  if groups > 0 {
+    each_line_is_counted(tables, cables, lines, span, groups - 1, kind)
+  }
+}
+
+spec fn Strand.lines_of(self, kind: Size) -> Int {
+  if @kind == kind { @count } else { 0 }
+}
+
 // The strands of the first `count` groups.
 spec fn gathered(
   tables: Tables,
