@@ -23,8 +23,9 @@ fridge() {
   }'
 }
 
+more_groups=
 compare() {
-  fridge "$@" > fridge
+  { fridge "$@"; echo "$more_groups"; } > fridge
   for output in '--top 3' --csv; do
     "$PROGRAM" fridge $output > fast
     "$PROGRAM" fridge $output --plain > plain
@@ -40,3 +41,13 @@ done
 
 # Each cable has enough plans for the sieve to go through the whole list.
 compare 29000 0.01 4 "$(seq -s ' ' 0 20)"
+
+# A group before the last is divided by other code. The second group has the short list.
+more_groups='group pump
+lines 1
+signal 1mW
+frequency 8GHz
+attenuation 20dB
+cables upper c0'
+compare 29000 0.000001 1 10
+compare 29000 0.01 1 '0 10 20'
