@@ -2,12 +2,13 @@
 
 Finds the temperatures that a dilution refrigerator's plates settle at, for every way of wiring it
 from your parts. It lists the best plans, where each plate's heat comes from, and how many more lines
-would fit. A plan is one cable for each span and one attenuator for each plate, on every line.
+would fit. A plan gives each group of lines one cable for each span and one attenuator for each plate.
 
     stet build                                     # writes tmp/main
     tmp/main examples/fridge.txt --top 1           # the plan with the least noise
     tmp/main examples/fridge.txt --rank heat       # the three with the most cooling left over
     tmp/main examples/fridge.txt --csv             # every acceptable plan
+    tmp/main examples/groups.txt                   # drive, flux and pump lines together
 
 The first of those runs prints:
 
@@ -38,13 +39,14 @@ input and 3 if output was lost.
 
 ## The fridge file
 
-Start from [examples/fridge.txt](examples/fridge.txt). The settings come first, and then the `cable`
-and `plate` sections, with the plates from the top down. `#` starts a comment.
+Start from [examples/fridge.txt](examples/fridge.txt). The settings come first, and then the `cable`,
+`plate` and `group` sections, with the plates from the top down. `#` starts a comment.
 
 | Where | Line | Meaning |
 |-|-|-|
 | top | `room 295K` | the temperature where the lines begin |
-| | `lines 48` | how many lines there are |
+| | `name drive` | optional: the first group's name, or else `main` |
+| | `lines 48` | how many lines the first group has |
 | | `signal -8dBm` | the average power that enters each line |
 | | `frequency 6GHz` | where the noise is counted |
 | | `attenuation 60dB` | what each line's attenuators add up to, in whole decibels |
@@ -57,20 +59,43 @@ and `plate` sections, with the plates from the top down. `#` starts a comment.
 | | `cooling 20mK 19uW` | a point. Give two or more, with both numbers rising |
 | | `load 1uW` | optional: heat from everything but the lines |
 | | `limit 20mK` | optional: the warmest that it may be, or else the end of its curve |
+| `group NAME` | `lines`, `signal`, `frequency`, `attenuation` | as at the top, for a further group |
+| | `noise 0.05` | optional: without it, this group has no noise limit |
+| | `cables cold NbTi` | optional: replaces that plate's list, for this group alone |
+| | `attenuators 4K 17 20 30` | the same |
 
 The units are K, mK; W, mW, uW, nW, pW, dBm; m, cm, mm; m2, mm2; and Hz, kHz, MHz, GHz.
 
 Curves run straight between their points, so give plenty where they bend. They're never extended: a
 cable's conductivity has to cover the cooling curves at both its ends, or the room at the top.
 
+## Several groups
+
+Lines are wired alike within a group, and every combination of the groups' wirings is a plan. The
+settings at the top and the plates' lists describe the first group. See
+[examples/groups.txt](examples/groups.txt).
+
+With two or more groups, the report names the group in each cable column, heat source and refusal
+for noise. A plan's heading and `--rank noise` go by the first group's noise. Each group gets a
+closing line, with its noise and how many more of its lines would fit if the others stay as they are:
+
+```
+  drive: 1.328e-3 photons. 9 more lines would fit. With 58 lines, it's over the temperature limit at mixing.
+  flux: 3.605e2 photons. 15 more lines would fit. With 40 lines, it's over the temperature limit at mixing.
+  pump: 4.932e-2 photons. 3 more lines would fit. With 16 lines, it's over the temperature limit at mixing.
+```
+
+In the CSV, each further group appends `NAME photons`, and then `NAME PLATE cable` and `NAME PLATE dB`
+for each plate.
+
 ## The physics
 
 A plate settles where its cooling equals its fixed load, plus the heat that its attenuators make and
-the cables bring from above, less what the cables carry on down. A cable carries `area / length`
-times the integral of its conductivity between its ends' temperatures. An attenuator that passes a
-share `p` turns `n` photons of noise into `p n + (1 - p) n(T)`, where `n(T)` is the Bose-Einstein
-number at its plate. [src/tables.stet](src/tables.stet) and [src/plain.stet](src/plain.stet) explain
-the method.
+the cables bring from above, less what the cables carry on down, for all the groups together. A cable
+carries `area / length` times the integral of its conductivity between its ends' temperatures. An
+attenuator that passes a share `p` turns `n` photons of noise into `p n + (1 - p) n(T)`, where `n(T)`
+is the Bose-Einstein number at its plate and its group's frequency.
+[src/tables.stet](src/tables.stet) and [src/plain.stet](src/plain.stet) explain the method.
 
 Most plans needn't be solved. The search bounds the temperatures and noise of a whole family of plans,
 allowing for rounding, and counts the family if they must all get the same verdict. Otherwise it
@@ -82,13 +107,16 @@ settled in a SIMD lane. See [src/sieve.stet](src/sieve.stet) and [src/screen.ste
 `stet prove` proves these, for every call that returns. That the program doesn't panic is only
 tested.
 
-- **Every plan has one number.** Each plan that you could build, with exactly the total attenuation
-  that you asked for, has just one number below the count of plans, and each number is such a plan.
-  ([src/layouts.stet](src/layouts.stet))
+- **Every plan has one number.** Each combination that gives every group exactly its own total, from
+  its own choices, has just one number below the count of plans, and each number is such a plan.
+  ([src/plans.stet](src/plans.stet), [src/layouts.stet](src/layouts.stet))
 - **Dividing a family loses no plan and repeats none.** The first family has every plan. Each plan
   of a family is in just one of its parts, and their sizes add up to its own. A family of one has
   its plan's number, and packing a family for another core doesn't change it. That the search then
-  passes every part on is only tested. ([src/layout_set.stet](src/layout_set.stet))
+  passes every part on is only tested. ([src/family.stet](src/family.stet))
+- **The solvers count each group's cables once.** In each span, they have just as many lines of each
+  kind of cable as the groups do, for up to a billion groups. Sorting the cables into kinds is only
+  tested. ([src/bundle.stet](src/bundle.stet))
 - **The SIMD solver gives the plain solver's answer,** to the last bit, whatever is in the other
   lanes. So it accepts the same plans. Both are proved equal to one definition, which shares their
   arithmetic for a single plate, so this doesn't show that the arithmetic is right.
@@ -99,15 +127,16 @@ tested.
   this heat isn't negative. It stops at the solvers' tables and their formula for one plate's
   temperature. ([src/sweeps.stet](src/sweeps.stet))
 - **An answer is accepted if, and only if,** the plan settled, every temperature is on its cooling
-  curve and within its limit, and the noise is within its limit.
+  curve and within its limit, and each group's noise is within its own limit.
   ([src/verdict.stet](src/verdict.stet))
 - **Each line of the CSV is an acceptable plan that you could build,** with that very plan's cables
   and attenuators, and the temperatures, noise and budget that the plain solver would find for it.
-  A sheet of lines leaves out no acceptable plan that the bounds let through. That no plan is listed
-  twice, that a float's digits are the right ones, that the sheets are all written out in order, and
-  the CSV of `--plain`, are only tested. ([src/sheet.stet](src/sheet.stet))
-- **Every number of lines up to the promised count is acceptable,** and one more is refused for the
-  reason that's given, unless the report says "at least". ([src/spare.stet](src/spare.stet))
+  A sheet of lines leaves out no acceptable plan that the bounds let through. That the sheets together
+  take each plan once, that a float's digits are the right ones, that the sheets are all written out
+  in order, and the CSV of `--plain`, are only tested. ([src/sheet.stet](src/sheet.stet))
+- **Every number of lines up to the promised count is acceptable,** if they're added to that group
+  alone. One more is refused for the reason that's given, unless the report says "at least".
+  ([src/spare.stet](src/spare.stet))
 
 Checked on every run, which panics if one fails:
 - The report's counts add up to the number of plans.
@@ -122,14 +151,14 @@ Only tested:
 - **The bounds are sound,** though they decide most verdicts. A family that's counted by its bounds
   gets the verdict that the plain solver gives each of its plans, has none of the best, and takes no
   acceptable plan from the CSV. The tests compare with solving every plan, on fridges like the
-  example, on plates that cover the same range of temperature, and on extreme amounts. `--plain`
-  uses no bounds.
+  example, on plates that cover the same range of temperature, and on extreme amounts, each with one
+  to four groups. `--plain` uses no bounds.
 - The physics. Temperatures, noise and verdicts agree with a separate model that bisects, on the
-  example and on generated fridges.
+  example and on generated fridges of one to four groups.
 - That heat and cooling agree to a billionth on your own curves, give or take the rounding of the
   temperatures. The tests include plates that settle at sharp bends, and curves of 100,000 points.
 - Reading the file, the search's record of which plan is in which lane, the count under each
-  verdict, the ranking, the heat sources and the report's text.
+  verdict, the ranking and its ties, the heat sources and the report's text.
 
 ## Speed
 
@@ -140,17 +169,37 @@ These times are for four cores with AVX-512. The catalogue is what
 |-|-|-|
 | The example, with 19,080 plans | 1.3 ms | 2.6 MB |
 | The ten best of a catalogue's 16 to 24 million | 3 to 7 ms | 3.4 MB |
-| The same with `--plain` | 2 to 3 s | 2.9 MB |
-| Its 549,038 acceptable plans, as a CSV file of 114 MB | 65 ms, or 90 ms with AVX2 | 4.7 MB |
+| The same with `--plain` | 2 to 4 s | 2.9 MB |
+| Its 549,038 acceptable plans, as a CSV file of 114 MB | 60 ms | 7 MB |
+| The example plus 12 pump lines with the same lists: 337,944,960 plans | 10 ms, or 50 ms with `--rank heat` | 3.7 MB |
+| The same with `--plain` | 80 s | 3 MB |
+| Its 45,752,072 acceptable plans, as 12.7 GB of CSV in a pipe | 6 s | 7 MB |
+| examples/groups.txt, with 2,216,332,800 plans | 0.15 s | 3.9 MB |
+| Three groups that all have the example's lists: 1.4 trillion plans | 8 to 11 s | 3.9 MB |
 
 Bounds decide less where a cable outweighs a plate's cooling, as copper does, where most plans tie, or
-where `--sweeps` is too low for them to settle. If they decide nothing, the catalogue takes about 1.3 s.
+where `--sweeps` is too low for them to settle. If they decide nothing, the catalogue takes about 1.4 s.
 A report's memory doesn't grow with the number of plans. A CSV's grows with the ways to share out the
 attenuation that may be acceptable, unless it's written with `--plain`. With more than 30,000 choices
-of cable in all, every run is a plain one.
+of cable in all the groups together, every run is a plain one.
 
 | What takes much memory | It grows with | Example |
 |-|-|-|
 | A CSV, before its first plan | the ways to share out the attenuation | 3.9 GB for 37 million |
 | Cables measured at different temperatures | a span's cables times all their points | 1.5 GB for 1,000 cables of 40 points |
-| Plates | their square | 90 MB for 1,000 |
+| Plates | their square, times the groups | 90 MB for 1,000, or over 5 GB for 2,900 with 10 groups |
+| Groups, in a CSV | their number, times the plates | 120 MB for 1,000 |
+
+### Narrowing a search that's too large
+
+Plans multiply with each group, and 2^63 or more are refused. `--sweeps 0` gives the count of plans
+without settling any. To bring it down:
+- Give each group only the cables that you'd use for it, as in `cables cold NbTi`. Cutting one list
+  from three cables to one leaves a third of the plans.
+- Do the same for attenuators. `attenuators mixing 0` keeps a group's attenuators off that plate.
+- Plan two groups first. Then fix their wiring with lists of one choice, and add the next group. That
+  can miss a better plan for all of them together.
+- Narrow the search before you ask for `--csv`, which lists every acceptable plan, or `--plain`.
+
+Put lines that you'll wire alike in one group. Finding the room for more lines grows with the square
+of the groups: each plan in the report takes about 15 ms with 100 groups, and can take 30 s with 1,000.
