@@ -83,11 +83,7 @@ fn Bundle.add_other_groups(edit self, tables: Tables, plan: Plan, lines: [Lines]
 
   @rest.clear()
   if span == tables.stages.size { return }
-  for group in 1..tables.groups.size {
-    invariant @strands() == gathered(tables, plan.cables(), lines, span, group)
-
-    @add(strand(tables, plan, lines, span, group))
-  }
+  for group in 1..tables.groups.size { @add(strand(tables, plan, lines, span, group)) }
 }
 
 inline fn strand(tables: Tables, plan: Plan, lines: [Lines], span: Size, group: Size) -> Strand {

@@ -45,11 +45,7 @@ pub fn Family.size(self) -> Int {
   claim result == @exact_size()
 
   var size = 1
-  for at, set in reverse @sets {
-    invariant size == product(@sets[at..])
-
-    size *= set.size()
-  }
+  for set in reverse @sets { size *= set.size() }
 
   size
 }

@@ -141,7 +141,6 @@ inline fn Batch.load(edit self, plan: Plan, lines: [Lines], is_lone: Bool) {
   for at, stage in @tables.stages {
     invariant @plates.size == job.size()
     invariant if is_lone and at > 0 { @plates[0].upper[k].is_single() }
-    invariant first == bundle.first_of(@tables, plan.cables(), lines, at)
     invariant every done in 0..at { @plates[done].is_wired(jobs, done) }
     invariant every rest in at..@plates.size { identical(@plates[rest], (old @plates)[rest]) }
 
@@ -162,10 +161,8 @@ inline fn Batch.load(edit self, plan: Plan, lines: [Lines], is_lone: Bool) {
   (@copies[k], @room_heat[k]) = (copies, @plates[0].upper[k].room_heat(@tables, is_lone))
   for group, edit row in @groups {
     invariant every done in 0..group { @groups[done].is_loaded(jobs, done) }
-    invariant every rest in group..@groups.size { identical(@groups[rest], (old @groups)[rest]) }
 
     row.load(k, bundle.signal(@tables, lines, group), plan.layouts[group].attenuators)
-    proof attenuators_are_set((old @groups)[group], row, @jobs, k, job, group)
   }
 
   @jobs = proof_only(jobs)
@@ -184,13 +181,7 @@ pub inline fn Batch.push_attenuators(edit self, group: Size, attenuators: [Decib
   spec jobs = with_job(@jobs, k, job)
   edit row = @groups[group]
   row.load(k, row.signal[k], attenuators)
-  prove every other, each in @groups { each.is_loaded(jobs, other) } by {
-    attenuators_are_set((old @groups)[other], each, @jobs, k, job, other)
-  }
-
-  prove every at, plate in @plates { plate.is_wired(jobs, at) } by {
-    cables_are_set(plate, plate, @jobs, k, job, at)
-  }
+  prove every other, each in @groups { each.is_loaded(jobs, other) }
 
   @jobs = proof_only(jobs)
   @count += 1
@@ -362,9 +353,6 @@ inline fn Batch.sweep(edit self, sweep: ProofOnly<Size>) {
     }
 
     from_below = if at + 1 < stages.size { @plates[at + 1].heat_above } else { zeros }
-    prove every k in 0..@count {
-      if status[k] == running { identical(from_below[k], @jobs[k].heat_above(sweep, at + 1)) }
-    }
 
     edit plate = @plates[at]
     spec turn = Turn { at, stage, copies, from_above, from_below, plate, status }
@@ -553,11 +541,7 @@ inline fn Batch.retire_balanced(edit self, sweep: ProofOnly<Size>) -> Bool {
     any_running |= Int(@status[k] == running)
   }
 
-  prove every k in 0..@count { @status[k] == status_of(@jobs[k], sweep + 1, 0) }
-
-  prove every at, plate in @plates { plate.is_before(@jobs, @count, sweep + 1, at) } by {
-    plate_is_ready(plate, @jobs, @count, sweep, at)
-  }
+  prove every at, plate in @plates { plate.is_before(@jobs, @count, sweep + 1, at) }
 
   any_running != 0
 }

@@ -154,8 +154,6 @@ inline fn settle(
 
     for at, stage in stages {
       invariant job.overheated(sweep, at) is none
-      invariant every other, state in states { state.is_for(job, other) }
-      invariant every above in 0..at { states[above].is_after(job, sweep, above) }
 
       from_above = if at == 0 { room_heat } else { states[at - 1].heat_below }
       from_below = states.get(at + 1)?.heat_above else 0.0
@@ -241,7 +239,6 @@ inline fn PlateState.meet(
 
   prove identical(wiring.segment_for(demand), wiring.segment(at))
 
-  proof unfold wiring.segment(at).position(copies, demand)
   cell = stage.cells[at]
   (above, below) = bundle.in_cell(stage, @upper, @lower, at, is_single)
   shortfall = demand - @uptake(stage, copies, at, is_single)

@@ -92,7 +92,6 @@ pub fn Plans.fill(self, number: Int, edit plan: Plan) {
 
   var rest = number
   for at, group in reverse @groups {
-    invariant rest >= 0 and are_layouts(plan.layouts[at..], @groups[at..])
     invariant plan_number(rest, plan.layouts[at..], @groups[at..]) == number
 
     // Dividing is slow, and what's left for the first group is always less than its count.

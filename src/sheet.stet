@@ -242,6 +242,8 @@ pub fn Sheet.fill(edit self, first: Int, end: Int) {
   var next = first
   while next < end {
     invariant first <= next <= end and identical(@source, source)
+
+    // Each line so far is either written or waiting in a lane.
     invariant @lines() + @waiting() == source.lines(first, next)
 
     (start, run, skipped) = (next, next / listed.size(), next % listed.size())
@@ -295,11 +297,9 @@ simd fn Sheet.write_batch(edit self, edit outcome: Outcome) {
   @figures.set(@batch)
   @bytes.grow_to(@size + @batch.count * source.line_room, 0)
   for k in 0..@batch.count {
-    invariant @size <= @bytes.size
     invariant @bytes[..@size] == (old self).lines() + lines_of(study, @plans, k)
 
     @batch.unload(k, edit outcome)
-    prove identical(outcome, study.outcome(@plans[k], study.lines))
     proof unfold line(study, @plans[k])
     if verdict.judge(study.fridge, outcome) is :accepted {
       @size += @figures.write_line(k, source, @plans[k], proof_only(outcome), edit @bytes[@size..])

@@ -85,9 +85,6 @@ fn settle_counts(
   batch.clear()
   for k in 0..min(lanes.width, most - fewer) {
     invariant batch.count == k and identical(batch.tables, study.tables)
-    invariant every j in 0..k {
-      identical(batch.jobs[j], Job.of(study.tables, plan, study.lines_with(group, fewer + j + 1)))
-    }
 
     trial[group] = fewer + k + 1
     batch.push(plan, trial)

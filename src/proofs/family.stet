@@ -41,10 +41,7 @@ proof fn size_is_product(sets: [LayoutSet], at: Int, new: LayoutSet) {
   claim product(sets.with_item_at(at, new)) == new.exact_size() * product_without(sets, at)
   decreases at
 
-  if at > 0 {
-    size_is_product(sets[1..], at - 1, new)
-    prove sets.with_item_at(at, new)[1..] == sets[1..].with_item_at(at - 1, new)
-  }
+  if at > 0 { size_is_product(sets[1..], at - 1, new) }
 }
 
 proof fn all_combinations(sets: [LayoutSet], groups: [Layouts]) {

@@ -45,14 +45,6 @@ proof fn products_rise(count: F64, a: F64, next_a: F64) {
   claim 0.0 <= count * a <= count * next_a
 }
 
-proof fn heat_rises(pieces: [Piece], cell_count: Size, cable: Size, at: Int) {
-  require pieces.size <= 1 << 48, tables.heat_never_falls(pieces, cell_count)
-  require 1 <= at < cell_count, cable * cell_count + at < pieces.size
-
-  spec place = cable * cell_count + at
-  claim 0.0 <= pieces[place - 1].base <= pieces[place].base
-}
-
 proof fn strand_rises(strand: Strand, pieces: [Piece], cell_count: Size, at: Int) {
   require pieces.size <= 1 << 48, tables.heat_never_falls(pieces, cell_count), 1 <= at < cell_count
 
@@ -60,8 +52,6 @@ proof fn strand_rises(strand: Strand, pieces: [Piece], cell_count: Size, at: Int
   claim 0.0 <= low.base <= strand.piece(pieces, cell_count, at).base
 
   place = strand.kind * cell_count + at
-  prove place != pieces.size
-  if place < pieces.size { heat_rises(pieces, cell_count, strand.kind, at) }
   (one, next_one) = (pieces.get(place - 1)?.base else 0.0, pieces.get(place)?.base else 0.0)
   products_rise(F64(strand.count), one, next_one)
 }
@@ -241,19 +231,6 @@ spec fn GroupRow.keeps_splits_but(self, before: GroupRow, changed: Lane) -> Bool
   }
 }
 
-proof fn attenuators_are_set(
-  before: GroupRow,
-  row: GroupRow,
-  jobs: [Job],
-  k: Lane,
-  job: Job,
-  group: Int,
-) {
-  require k <= jobs.size, before.is_loaded(jobs, group), row.keeps_splits_but(before, k)
-  require row.has_split(k, job.signal(group), job.split(group))
-  claim row.is_loaded(with_job(jobs, k, job), group)
-}
-
 // Where the lanes are, as the sweeps go on.
 
 // A job's status once the top `count` plates have had their turn in a sweep.
@@ -409,25 +386,6 @@ proof fn lane_stays_wired(
   prove turn.gives_lane(k, plate, status)
 }
 
-proof fn lane_takes_turn(
-  turn: Turn,
-  plate: PlateRow,
-  status: IntRow,
-  k: Lane,
-  job: Job,
-  sweep: Int,
-) {
-  require turn.gives(plate, status), turn.is_for(k, job, sweep)
-  require turn.plate.lane_is_wired(k, job, turn.at),
-    turn.plate.lane_is_before(k, job, sweep, turn.at)
-  require turn.status[k] == status_of(job, sweep, turn.at)
-  claim plate.lane_is_after(k, job, sweep, turn.at)
-    and status[k] == status_of(job, sweep, turn.at + 1)
-  claim status[k] != running or identical(plate.heat_below[k], job.from_above(sweep, turn.at + 1))
-
-  lane_stays_wired(turn, plate, status, k, job, sweep)
-}
-
 proof fn turn_is_right(
   turn: Turn,
   plate: PlateRow,
@@ -461,8 +419,6 @@ proof fn turn_is_right(
       and status[k] == status_of(jobs[k], sweep, at + 1)
       and (status[k] != running
         or identical(plate.heat_below[k], jobs[k].from_above(sweep, at + 1)))
-  } by {
-    lane_takes_turn(turn, plate, status, k, jobs[k], sweep)
   }
 }
 
@@ -502,20 +458,9 @@ proof fn lane_holds(batch: Batch, k: Lane, sweep: Int, at: Size, from_below: Row
     == jobs[k].holds(sweep, at)
 
   was_running(jobs[k], sweep, at + 1)
-  unfold plates[at].is_after(jobs, batch.count, sweep, at)
   prove plates[at].lane_is_after(k, jobs[k], sweep, at)
-  if at + 1 < plates.size { was_running(jobs[k], sweep, at + 2) }
 
   prove identical(from_below[k], jobs[k].heat_above(sweep + 1, at + 1))
-}
-
-proof fn plate_is_ready(plate: PlateRow, jobs: [Job], count: Int, sweep: Int, at: Int) {
-  require count <= jobs.size <= width, plate.is_after(jobs, count, sweep, at)
-  claim plate.is_before(jobs, count, sweep + 1, at)
-
-  prove every k in 0..count { plate.lane_is_before(k, jobs[k], sweep + 1, at) } by {
-    if status_of(jobs[k], sweep, jobs[k].size()) == running { was_running(jobs[k], sweep, at + 1) }
-  }
 }
 
 // The outcome.

@@ -47,7 +47,6 @@ proof fn numbers_differ(before: Int, a: [Layout], other: Int, b: [Layout], group
     next_b = other * group.count + group.number_of(b[0])
     numbers_differ(next_a, a[1..], next_b, b[1..], groups[1..])
     layouts.number_is_in_range(group, a[0])
-    layouts.number_is_in_range(group, b[0])
     layouts.numbers_differ(group, a[0], b[0])
   }
 }
