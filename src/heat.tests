@@ -188,3 +188,15 @@ test "however many points the curves have, and however thick the cables are" {
 
   expect settled > 50
 }
+
+test "a plate that's barely cooled, under a thousand groups" {
+  var fridge = fridge_file.parse(barely_cooled.replace("1mm2", "0.001mm2"))
+  fridge.groups.grow_to(1000, fridge.groups[0])
+  expect check_accepted_plans(fridge) == 1
+
+  // Adding up a thousand kinds of cable may lose more than this plate's tolerance.
+  for at, edit group in fridge.groups { group.choices[0].cables[0].area *= 1.0 + F64(at) * 1e-9 }
+  expect check_accepted_plans(fridge) == 0
+  fridge.plates[0].cooling.points[1].value = 1e-3
+  expect check_accepted_plans(fridge) == 1
+}
