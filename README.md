@@ -199,7 +199,9 @@ without settling any. To bring it down:
 - Do the same for attenuators. `attenuators mixing 0` keeps a group's attenuators off that plate.
 - Plan two groups first. Then fix their wiring with lists of one choice, and add the next group. That
   can miss a better plan for all of them together.
-- Narrow the search before you ask for `--csv`, which lists every acceptable plan, or `--plain`.
+- Narrow the search before you ask for `--csv` or `--plain`. The CSV solves every combination of
+  wirings that may each be in some acceptable plan, so a tight limit that the groups share saves less
+  than shorter lists do. One such run took 25 s to list 2.7 million of 2.2 billion plans.
 
 Put lines that you'll wire alike in one group. Finding the room for more lines grows with the square
 of the groups: each plan in the report takes about 15 ms with 100 groups, and can take 30 s with 1,000.
