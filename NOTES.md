@@ -3,12 +3,12 @@
 ## Open questions
 These are the readings that the program follows, for the owner to confirm.
 
-- **Is the limit of a billion lines for each group?** Yes, both in the file and for more lines.
-- **What if one group's total can't be made, and another has 2^63 wirings or more by itself?** The
-  file is refused, since the limits apply to each group. If it's only the groups' product that would
-  be too large, the report names the total that can't be made.
-- **What if no heat source brings 5%?** That can happen with seven groups or more. The report says
-  "none".
+- **What if a whole loom is acceptable, but a part of it isn't?** That's rare, but more lines can
+  cool a plate off its curve, and still more bring it back. Rule 6 holds, so neither that loom nor a
+  later one is counted. The whole loom's verdict wouldn't say what stops it, so the second sentence
+  gives the first count that's refused, and its reason.
+- **What if not even one loom ends within a billion lines?** None is considered, so the report says
+  "At least 0 more lines would fit, in 0 looms of 12."
 
 ## Rules that must always hold
 1. Every plan that I'm offered gives each group exactly its own total attenuation, from its own
@@ -22,6 +22,9 @@ These are the readings that the program follows, for the owner to confirm.
    a count, a ranking or a digit: I get the same output with `--plain`.
 6. If I'm told that N more of a group's lines fit, I can add any number up to N to that group alone,
    and the whole plan stays acceptable.
+7. If I add the looms that I'm told would fit, the whole plan stays acceptable.
+8. A loom changes only its own group's closing line. The counts, the ranking, the CSV and the exit
+   code are as without it, and `--plain` prints the same.
 
 ## Other rules
 - A plan gives each group one cable for each span and one attenuator for each plate. Lines are wired
@@ -60,10 +63,17 @@ These are the readings that the program follows, for the owner to confirm.
 - More lines are wired like the others of their group, and stop at the first count that's refused for
   any reason, including another group's noise. After 100,000 more, or at a billion in the group, the
   report says "at least".
+- A group with a loom, even of 1, has that room in whole looms, counted from its present lines. What
+  stops the next loom is the verdict with all of it added. Only looms that end within those two limits
+  are considered, and if they all fit, the report says "at least".
 - A main heat source brings at least 5% of the heat that enters its plate. Each group's sources count
-  separately. Ties go to the fixed load, and then by the groups' order.
+  separately. Ties go to the fixed load, and then by the groups' order. If no source brings 5%, the
+  report says "none".
 - Amounts are zero or from 1e-30 to 1e30 in SI units, decibels are at most 1,000, and a group's lines
   at most a billion, so that the arithmetic can't overflow. A file with 2^63 plans or more is refused.
+- Those limits apply to each group. So one with 2^63 wirings or more by itself is refused, even if
+  another's total can't be made. If it's only the groups' product that would be too large, the report
+  names the total that can't be made.
 - A choice can't be listed twice, and a name can't have a comma, a quote or a control character.
 - A name may begin with `=`, `+`, `-` or `@`. The CSV has it unchanged, so a spreadsheet may take it
   for a formula.
