@@ -3,9 +3,11 @@ import ./curve { Curve }
 
 pub const max_decibels = 1000
 pub const max_lines = 1_000_000_000
+pub const max_loom = 1000
 
 pub type Decibels = Int where 0 <= it <= max_decibels
 pub type Lines = Int where 1 <= it <= max_lines
+pub type Loom = Int where 1 <= it <= max_loom
 
 pub data Cable { name: Text, area: F64, conductivity: Curve }
 
@@ -38,7 +40,8 @@ pub fn has_no_repeats(choices: [Decibels]) -> Bool {
 pub data Group {
   name: Text,
   lines: Lines,
-  signal: F64,  // the average power that enters each line
+  loom: Loom? = none,  // how many lines are ordered at a time
+  signal: F64,         // the average power that enters each line
   frequency: F64,
   attenuation: Decibels,   // what each line's attenuators have to add up to
   noise_limit: F64?,       // in thermal photons

@@ -1,13 +1,15 @@
 // Reads a fridge file, and refuses one that the solvers would have to guess about.
 import ./curve { Curve, Point }
-import ./fridge { Cable, Choices, Decibels, Fridge, Group, Lines, Plate, max_decibels, max_lines }
+import ./fridge {
+  Cable, Choices, Decibels, Fridge, Group, Plate, max_decibels, max_lines, max_loom,
+}
 import ./sections { Entry, Section }
 import ./units { Quantity }
 
 pub fn parse(text: Str) -> Fridge {
   all = sections.split(text)
   top = all[0]
-  top.allow_only(["name", "room", "lines", "signal", "frequency", "attenuation", "noise"])
+  top.allow_only(["name", "room", "lines", "loom", "signal", "frequency", "attenuation", "noise"])
   room = top.positive("room", :temperature)
   first_name: Text = if top.optional("name") is some(entry) { read_name(entry) } else { "main" }
   var first = read_settings(first_name, top)
@@ -42,7 +44,7 @@ pub fn parse(text: Str) -> Fridge {
       if names.has(name) { fail heading.mistake("there's already a group named {name}") }
       names.add(name)
       section.allow_only([
-        "lines", "signal", "frequency", "attenuation", "noise", "cables", "attenuators",
+        "lines", "loom", "signal", "frequency", "attenuation", "noise", "cables", "attenuators",
       ])
       var group = Group { ..read_settings(name, section), choices: copy groups[0].choices }
       for at, entry in plate_lists(section, "cables", plates) {
@@ -77,7 +79,8 @@ fn plate_lists(section: Section, key: Str, plates: [Plate]) -> Map<Size, Entry> 
 
 // Returns a group that has no choices yet.
 fn read_settings(name: Str, section: Section) -> Group {
-  lines = read_lines(section.required("lines"))
+  lines = read_count(section.required("lines"), max_lines)
+  loom = if section.optional("loom") is some(entry) { read_count(entry, max_loom) } else { none }
   signal = read_amount(section.required("signal"), :power)
   frequency = section.positive("frequency", :frequency)
   total = section.required("attenuation")
@@ -88,7 +91,7 @@ fn read_settings(name: Str, section: Section) -> Group {
     none
   }
 
-  Group { name, lines, signal, frequency, attenuation, noise_limit, choices: [] }
+  Group { name, lines, loom, signal, frequency, attenuation, noise_limit, choices: [] }
 }
 
 fn read_cable(name: Str, section: Section) -> Cable {
@@ -209,9 +212,9 @@ fn read_name(heading: Entry) -> Str {
 
 fn read_amount(entry: Entry, quantity: Quantity) -> F64 { entry.amount(entry.value(), quantity) }
 
-fn read_lines(entry: Entry) -> Lines {
-  if entry.value().to_int() is some(number) and Lines.of(number) is some(lines) { return lines }
-  fail entry.mistake("expected a whole number from 1 to {max_lines.with_commas()}")
+fn read_count(entry: Entry, most: Int) -> Int {
+  if entry.value().to_int() is some(count) and 1 <= count <= most { return count }
+  fail entry.mistake("expected a whole number from 1 to {most.with_commas()}")
 }
 
 fn read_decibels(entry: Entry, word: Str) -> Decibels {

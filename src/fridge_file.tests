@@ -146,3 +146,34 @@ test "mistakes in a group's lists" {
   expect complaint_of("{pump}\n{key} upper {choice}\n{key} lower {choice}\n{key} upper {choice}")
     == "29: `{key}` is given twice for upper"
 }
+
+test "a loom is for its own group alone" {
+  size = each(1, 12, 1000)
+  top = samples.simple([("lines 10", "lines 10\nloom {size}"), ("12K 1W", "12K 1W\n{pump}")])
+  expect top.groups[0].loom == size and top.groups[1].loom is none
+  further = samples.simple([("12K 1W", "12K 1W\n{pump}\nloom {size}")])
+  expect further.groups[0].loom is none and further.groups[1].loom == size
+}
+
+test "mistakes in a loom" {
+  (values, message) = each(
+    ("0", "expected a whole number from 1 to 1,000"),
+    ("-12", "expected a whole number from 1 to 1,000"),
+    ("1001", "expected a whole number from 1 to 1,000"),
+    ("1.5", "expected a whole number from 1 to 1,000"),
+    ("99999999999999999999", "expected a whole number from 1 to 1,000"),
+    ("", "`loom` takes one value"),
+    ("12 24", "`loom` takes one value"),
+  )
+
+  expect complaint("lines 10", "lines 10\nloom {values}") == "3: {message}"
+  expect complaint_of("{pump}\nloom {values}") == "27: {message}"
+}
+
+test "a second loom, or one that's in no group" {
+  expect complaint("lines 10", "loom 12\nlines 10\nloom 12") == "4: `loom` is given twice"
+  expect complaint_of("{pump}\nloom 12\nloom 24") == "28: `loom` is given twice"
+  expect complaint("1mm2", "1mm2\nloom 12")
+    == "8: expected one of area, conductivity, but found `loom`"
+  expect complaint_of("loom 12").starts_with("22: expected one of length,")
+}

@@ -416,3 +416,17 @@ test "with many groups, no heat source may be a main one" with scenarios {
     expect run_command("-n 1", input: text).stdout.count("%  none\n") == 2
   })
 }
+
+// The drive lines with a loom, and no name.
+fn lone_loom(size: Int) -> Text {
+  drive.trim_prefix("name drive\n").replace("lines 24", "lines 24\nloom {size}")
+}
+
+test "a mistake in a loom exits with 2" with scenarios {
+  with_tool(() => {
+    expect run_command("", input: lone_loom(0))
+      == refused("line 3: expected a whole number from 1 to 1,000")
+    expect run_command("", input: "{drive}{flux}  loom 1001\n")
+      == refused("line 54: expected a whole number from 1 to 1,000")
+  })
+}
