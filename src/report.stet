@@ -99,10 +99,13 @@ pub fn plan(fridge: Fridge, rank: Int, pick: Pick, spares: [Spare]) -> Text {
 }
 
 fn room_left(fridge: Fridge, group: Size, spare: Spare) -> Text {
-  more = counted(spare.lines, "more line")
-  obstacle = spare.obstacle else return "At least {more} would fit."
-  refused = counted(fridge.groups[group].lines + spare.lines + 1, "line")
-  "{more} would fit. With {refused}, it's {wording(fridge, obstacle)}."
+  var room = "{counted(spare.lines, "more line")} would fit"
+  if fridge.groups[group].loom is some(loom) {
+    room.add(", in {counted(spare.lines / loom, "loom")} of {loom.with_commas()}")
+  }
+
+  obstacle = spare.obstacle else return "At least {room}."
+  "{room}. With {counted(obstacle.lines, "line")}, it's {wording(fridge, obstacle.reason)}."
 }
 
 const main_share = 0.05

@@ -3,7 +3,7 @@ import random { Rng }
 import ./plans { Plan, Plans }
 import ./curve { Curve, Point }
 import ./family { Choice, Family, Member }
-import ./fridge { Cable, Choices, Decibels, Fridge, Group, Lines, Plate }
+import ./fridge { Cable, Choices, Decibels, Fridge, Group, Lines, Loom, Plate }
 import ./fridge_file
 import ./heat
 import ./layouts { Layout, Layouts }
@@ -57,6 +57,11 @@ pub const even = Plan { layouts: [Layout { cables: [0, 0], attenuators: [10, 10]
 
 pub fn with_lines(take fridge: Fridge, group: Size, lines: Lines) -> Fridge {
   fridge.groups[group].lines = lines
+  fridge
+}
+
+pub fn with_loom(take fridge: Fridge, group: Size, loom: Loom) -> Fridge {
+  fridge.groups[group].loom = loom
   fridge
 }
 

@@ -10,12 +10,40 @@ import ./verdict { Verdict }
 // With thin enough cables, lines could be added all but forever.
 const max_search = 100_000
 
-// `obstacle` is the verdict on one line more. It's none if the search ended without finding one.
-pub data Spare { lines: Int, obstacle: Verdict? }
+// With these many lines in the group, the plan is refused.
+pub data Obstacle { lines: Lines, reason: Verdict }
+
+// `obstacle` is what stops the next loom. It's none if the search ended without finding one.
+pub data Spare { lines: Int, obstacle: Obstacle? }
+
+// Finds the room in whole looms. A group with no loom takes its lines one at a time.
+pub fn find(study: Study, plan: Plan, group: Size, search: Size = max_search) -> Spare {
+  require group < study.fridge.groups.size
+
+  present = study.fridge.groups[group].lines
+  loom = study.fridge.groups[group].loom else 1
+  most = min(search, max_lines - present)
+  singly = find_singly(study, plan, group, most - most % loom)
+  first = singly.obstacle else return singly
+  fitting = singly.lines - singly.lines % loom
+  next = present + fitting + loom
+  if next == first.lines { return Spare { lines: fitting, obstacle: first } }
+
+  // The whole loom may be acceptable, though a part of it isn't. Then that part is what stops it.
+  Spare { lines: fitting, obstacle: obstacle_at(study, plan, group, next) else first }
+}
+
+// Returns none if the plan is acceptable with these many lines in the group.
+fn obstacle_at(study: Study, plan: Plan, group: Size, lines: Lines) -> Obstacle? {
+  var trial = copy study.lines
+  trial[group] = lines
+  reason = verdict.judge(study.fridge, study.solve_plainly(plan, trial))
+  if reason is :accepted { none } else { Obstacle { lines, reason } }
+}
 
 // Tries each count in turn, with one in each lane. Bisection could step over a count that's
 // refused, since more lines can cool a plate as well as warm it.
-pub fn find(study: Study, plan: Plan, group: Size, search: Size = max_search) -> Spare {
+fn find_singly(study: Study, plan: Plan, group: Size, search: Size) -> Spare {
   require group < study.fridge.groups.size
   spec total = study.fridge.groups[group].lines + result.lines
 
@@ -26,9 +54,10 @@ pub fn find(study: Study, plan: Plan, group: Size, search: Size = max_search) ->
 
   // One more doesn't, unless the search has gone as far as it may.
   claim match result.obstacle {
-    some(reason) => study.fridge.groups[group].lines <= total < max_lines
+    some(obstacle) => study.fridge.groups[group].lines <= total < max_lines
+      and obstacle.lines == total + 1
       and not study.accepts(plan, group, total + 1)
-      and reason
+      and obstacle.reason
         == verdict.judge(study.fridge, study.outcome(plan, study.lines_with(group, total + 1)))
     none => total == min(study.fridge.groups[group].lines + search, max_lines)
   }
@@ -61,8 +90,10 @@ pub fn find(study: Study, plan: Plan, group: Size, search: Size = max_search) ->
       batch.unload(extra % lanes.width, edit outcome)
     }
 
-    judged = verdict.judge(study.fridge, outcome)
-    if judged is not :accepted { return Spare { lines: extra, obstacle: judged } }
+    reason = verdict.judge(study.fridge, outcome)
+    if reason is not :accepted {
+      return Spare { lines: extra, obstacle: Obstacle { lines: present + extra + 1, reason } }
+    }
   }
 
   Spare { lines: most, obstacle: none }
