@@ -1,5 +1,7 @@
 // These tests run the real main on a simulated machine.
+import system { FakeStdout }
 import server/scenarios { CommandResult, run_command, start_command, write_file }
+import ./fridge { Loom }
 import ./plans { Plan }
 import ./model
 import ./samples
@@ -608,4 +610,34 @@ test "every loom within a billion lines fits" with scenarios {
         """,
     }
   })
+}
+
+// Returns whether any plan is acceptable, and what's printed.
+fn output_of(fridge: Fridge, options: Options) -> (Bool, Text) {
+  study = Study(fridge, Method { is_plain: options.plain })
+  with Stdout = FakeStdout.new() {
+    is_any_acceptable = write_output(study, options, bytes => Stdout.write(bytes))
+    (is_any_acceptable, Stdout.out.utf8_lossy())
+  }
+}
+
+test "a loom changes only its own group's closing line" (seed: u32, loom: Loom, rank: Ranking) {
+  fridge = samples.grouped(samples.generated(seed), seed)
+  group = Int(seed) % fridge.groups.size
+  loomed = samples.with_loom(fridge, group, loom)
+  for csv in [false, true] {
+    options = Options { file: none, rank, csv, plain: false }
+    (before, after) = (output_of(fridge, options), output_of(loomed, options))
+    expect after == output_of(loomed, Options { ..options, plain: true })
+    (old_lines, new_lines) = (before.1.lines(), after.1.lines())
+    expect after.0 == before.0 and new_lines.size == old_lines.size
+    for at, line in new_lines {
+      if line.starts_with("  {fridge.groups[group].name}: ") {
+        expect line.cut_text("photons. ").0 == old_lines[at].cut_text("photons. ").0
+        expect line.contains(" of {loom.with_commas()}.")
+      } else {
+        expect line == old_lines[at]
+      }
+    }
+  }
 }

@@ -130,3 +130,37 @@ test "a refused count stops a loom, even if the whole of it is accepted" {
   expect in_looms(fridge, plan, 19) == stopped(0, 2, :below_curve(1))
   expect in_looms(fridge, plan, 2) == stopped(0, 3, :below_curve(1))
 }
+
+// Adds one loom after another, and solves the plan afresh with each of its lines.
+fn slowly(fridge: Fridge, plan: Plan, group: Size, loom: Loom, search: Size) -> Spare {
+  present = fridge.groups[group].lines
+  var more = 0
+  while more + loom <= search {
+    whole = verdict_with(fridge, plan, group, present + more + loom)
+    if whole != :accepted { return stopped(more, present + more + loom, whole) }
+    for lines in present + more + 1..present + more + loom {
+      partial = verdict_with(fridge, plan, group, lines)
+      if partial != :accepted { return stopped(more, lines, partial) }
+    }
+
+    more += loom
+  }
+
+  Spare { lines: more, obstacle: none }
+}
+
+test "the room is what adding one loom after another finds" (seed: u32, size: u8, is_plain: Bool) {
+  unloomed = samples.grouped(samples.generated(seed), seed)
+  loom = 1 + Int(size) % 20
+  for group in 0..unloomed.groups.size {
+    study = Study(samples.with_loom(unloomed, group, loom), Method { is_plain })
+    for number in survey.survey(study, :heat, 1).best {
+      plan = study.pick(number).plan
+      spare = find(study, plan, group, search: 60)
+      expect spare == slowly(unloomed, plan, group, loom, 60)
+      most = unloomed.groups[group].lines + spare.lines
+      fullest = model.answer(samples.with_lines(unloomed, group, most), plan)
+      expect fullest.is_close_call or fullest.kind == :accepted
+    }
+  }
+}

@@ -34,3 +34,12 @@ for output in '--top 20' '--top 20 --rank heat' --csv; do
 done
 awk -F, 'NR > 1 && !($4 + $7 + $10 + $13 + $16 == 60 && $20 + $22 + $24 + $26 + $28 == 20 &&
   $31 + $33 + $35 + $37 + $39 == 50) { exit 1 }' fast
+
+# A loom changes its own group's closing lines alone.
+awk '{ print } /^group pump/ { print "loom 4" }' narrowed > loomed
+"$PROGRAM" loomed --csv | cmp - fast
+"$PROGRAM" loomed --top 20 > report
+"$PROGRAM" loomed --top 20 --plain | cmp - report
+[ "$(grep -c '^  pump: .* looms* of 4\. ' report)" = 20 ]
+"$PROGRAM" narrowed --top 20 | grep -v '^  pump: ' > others
+grep -v '^  pump: ' report | cmp - others
