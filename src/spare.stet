@@ -13,12 +13,37 @@ const max_search = 100_000
 // With these many lines in the group, the plan is refused.
 pub data Obstacle { lines: Lines, reason: Verdict }
 
+spec fn Obstacle.is_real(self, study: Study, plan: Plan, group: Size) -> Bool {
+  not study.accepts(plan, group, @lines)
+    and @reason == verdict.judge(study.fridge, study.outcome(plan, study.lines_with(group, @lines)))
+}
+
 // `obstacle` is what stops the next loom. It's none if the search ended without finding one.
 pub data Spare { lines: Int, obstacle: Obstacle? }
 
 // Finds the room in whole looms. A group with no loom takes its lines one at a time.
 pub fn find(study: Study, plan: Plan, group: Size, search: Size = max_search) -> Spare {
   require group < study.fridge.groups.size
+  spec start = study.fridge.groups[group].lines
+  spec step = study.fridge.groups[group].loom else 1
+  spec total = start + result.lines
+  spec limit = min(start + search, max_lines)
+
+  // The room is in whole looms, and any number of lines up to the promised count fits.
+  claim start <= total <= limit and result.lines % step == 0
+  claim every lines in start + 1..=total { study.accepts(plan, group, lines) }
+
+  // The next loom has a count that's refused, unless it would end beyond the limit.
+  claim (result.obstacle is none) == (total + step > limit)
+  claim if result.obstacle is some(obstacle) {
+    total < obstacle.lines <= total + step and obstacle.is_real(study, plan, group)
+  }
+
+  // The count that's given is the whole loom's if that's refused, or else the first that is.
+  claim if result.obstacle is some(obstacle) and obstacle.lines < total + step {
+    study.accepts(plan, group, total + step)
+      and every lines in start + 1..obstacle.lines { study.accepts(plan, group, lines) }
+  }
 
   present = study.fridge.groups[group].lines
   loom = study.fridge.groups[group].loom else 1
@@ -35,6 +60,11 @@ pub fn find(study: Study, plan: Plan, group: Size, search: Size = max_search) ->
 
 // Returns none if the plan is acceptable with these many lines in the group.
 fn obstacle_at(study: Study, plan: Plan, group: Size, lines: Lines) -> Obstacle? {
+  claim match result {
+    some(obstacle) => obstacle.lines == lines and obstacle.is_real(study, plan, group)
+    none => study.accepts(plan, group, lines)
+  }
+
   var trial = copy study.lines
   trial[group] = lines
   reason = verdict.judge(study.fridge, study.solve_plainly(plan, trial))
@@ -54,11 +84,9 @@ fn find_singly(study: Study, plan: Plan, group: Size, search: Size) -> Spare {
 
   // One more doesn't, unless the search has gone as far as it may.
   claim match result.obstacle {
-    some(obstacle) => study.fridge.groups[group].lines <= total < max_lines
+    some(obstacle) => 0 <= result.lines < search
       and obstacle.lines == total + 1
-      and not study.accepts(plan, group, total + 1)
-      and obstacle.reason
-        == verdict.judge(study.fridge, study.outcome(plan, study.lines_with(group, total + 1)))
+      and obstacle.is_real(study, plan, group)
     none => total == min(study.fridge.groups[group].lines + search, max_lines)
   }
 
