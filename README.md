@@ -47,6 +47,7 @@ Start from [examples/fridge.txt](examples/fridge.txt). The settings come first, 
 | top | `room 295K` | the temperature where the lines begin |
 | | `name drive` | optional: the first group's name, or else `main` |
 | | `lines 48` | how many lines the first group has |
+| | `loom 12` | optional: how many of the first group's lines come in a loom, from 1 to 1,000 |
 | | `signal -8dBm` | the average power that enters each line |
 | | `frequency 6GHz` | where the noise is counted |
 | | `attenuation 60dB` | what each line's attenuators add up to, in whole decibels |
@@ -61,6 +62,7 @@ Start from [examples/fridge.txt](examples/fridge.txt). The settings come first, 
 | | `limit 20mK` | optional: the warmest that it may be, or else the end of its curve |
 | `group NAME` | `lines`, `signal`, `frequency`, `attenuation` | as at the top, for a further group |
 | | `noise 0.05` | optional: without it, this group has no noise limit |
+| | `loom 16` | optional: without it, this group has no loom |
 | | `cables cold NbTi` | optional: replaces that plate's list, for this group alone |
 | | `attenuators 4K 17 20 30` | the same |
 
@@ -87,6 +89,22 @@ closing line, with its noise and how many more of its lines would fit if the oth
 
 In the CSV, each further group appends `NAME photons`, and then `NAME PLATE cable` and `NAME PLATE dB`
 for each plate.
+
+## Looms
+
+If you order a group's lines in looms, give it a `loom`, and its room is given in whole looms. Its
+present lines needn't be a multiple of that. With `loom 5` at the top, the first report above ends:
+
+```
+  10 more lines would fit, in 2 looms of 5. With 63 lines, it's over the temperature limit at cold.
+```
+
+The second sentence is the verdict with the whole next loom added. Rarely, that's acceptable though a
+part of the loom isn't. The loom then isn't counted, and the sentence gives the first refused count.
+
+Only looms that end within 100,000 more lines, and a billion in the group, are considered. If they all
+fit, the line is like `At least 99,996 more lines would fit, in 8,333 looms of 12.` A loom changes
+nothing but its own group's closing line.
 
 ## The physics
 
@@ -135,8 +153,10 @@ tested.
   take each plan once, that a float's digits are the right ones, that the sheets are all written out
   in order, and the CSV of `--plain`, are only tested. ([src/sheet.stet](src/sheet.stet))
 - **Every number of lines up to the promised count is acceptable,** if they're added to that group
-  alone. One more is refused for the reason that's given, unless the report says "at least".
-  ([src/spare.stet](src/spare.stet))
+  alone. The count is a whole number of looms, or of single lines if the group has no loom. The next
+  loom is refused for the reason that's given: the whole of it, or if that's acceptable, the first
+  count in it that isn't. No reason is given if, and only if, that loom would end beyond the limits.
+  Putting these figures into the closing line is only tested. ([src/spare.stet](src/spare.stet))
 
 Checked on every run, which panics if one fails:
 - The report's counts add up to the number of plans.
@@ -157,6 +177,7 @@ Only tested:
   example and on generated fridges of one to four groups.
 - That heat and cooling agree to a billionth on your own curves, give or take the rounding of the
   temperatures. The tests include plates that settle at sharp bends, and curves of 100,000 points.
+- That a loom changes only its own group's closing line.
 - Reading the file, the search's record of which plan is in which lane, the count under each
   verdict, the ranking and its ties, the heat sources and the report's text.
 
