@@ -122,43 +122,46 @@ settled in a SIMD lane. See [src/sieve.stet](src/sieve.stet) and [src/screen.ste
 
 ## What's proved, and what isn't
 
-`stet prove` proves these, for every call that returns. That the program doesn't panic is only
-tested.
+`stet prove` proves the rules below. They share three gaps, which are only tested:
+- **The bounds.** Most plans are counted from bounds, and never solved. So it isn't proved that a run
+  has the same counts, best plans and CSV as it would with `--plain`.
+- **The physics.** "Settled" and "acceptable" go by the solvers' own figures. It isn't proved that
+  those are the right temperatures and noise for your file.
+- **Crashes.** The rules hold when the program gives an answer. It isn't proved that it always does.
 
-- **Every plan has one number.** Each combination that gives every group exactly its own total, from
-  its own choices, has just one number below the count of plans, and each number is such a plan.
+The rules:
+- **The plans are exactly those that you could build.** Each combination that gives every group its
+  own total, from its own choices, is numbered just once, and nothing else is.
   ([src/plans.stet](src/plans.stet), [src/layouts.stet](src/layouts.stet))
-- **Dividing a family loses no plan and repeats none.** The first family has every plan. Each plan
-  of a family is in just one of its parts, and their sizes add up to its own. A family of one has
-  its plan's number, and packing a family for another core doesn't change it. That the search then
-  passes every part on is only tested. ([src/family.stet](src/family.stet))
+- **Dividing a family of plans loses none and repeats none.** The first family has every plan, and each
+  plan of a family is in just one of its parts. That the search then visits every part is only tested.
+  ([src/family.stet](src/family.stet))
 - **The solvers count each group's cables once.** In each span, they have just as many lines of each
-  kind of cable as the groups do, for up to a billion groups. Sorting the cables into kinds is only
+  kind of cable as the groups do. Telling which cables conduct alike, and so are of one kind, is only
   tested. ([src/bundle.stet](src/bundle.stet))
-- **The SIMD solver gives the plain solver's answer,** to the last bit, whatever is in the other
-  lanes. So it accepts the same plans. Both are proved equal to one definition, which shares their
-  arithmetic for a single plate, so this doesn't show that the arithmetic is right.
+- **For any plan, the SIMD solver gives the plain solver's answer,** to the last bit, whatever is in
+  the other lanes. They share their arithmetic, so a mistake in it would be in both.
   ([src/sweeps.stet](src/sweeps.stet), [src/lanes.stet](src/lanes.stet))
 - **A plan is called settled only when its plates have stopped upsetting each other.** The heat that
-  each plate was balanced against is what its neighbors finally give it, to a billionth of its
-  cooling, or of its curve's smallest cooling above zero if that's more. The proof takes it that
-  this heat isn't negative. It stops at the solvers' tables and their formula for one plate's
-  temperature. ([src/sweeps.stet](src/sweeps.stet))
-- **An answer is accepted if, and only if,** the plan settled, every temperature is on its cooling
-  curve and within its limit, and each group's noise is within its own limit.
+  each plate was balanced against is what it finally gets, to a billionth of its cooling, or of its
+  curve's smallest cooling above zero if that's more. The proof assumes that this heat isn't negative.
+  That a plan does settle when it should is only tested. ([src/sweeps.stet](src/sweeps.stet))
+- **A plan that's been solved is accepted if, and only if,** it settled, every temperature is on its
+  cooling curve and within its limit, and each group's noise is within its own limit.
   ([src/verdict.stet](src/verdict.stet))
 - **Each line of the CSV is an acceptable plan that you could build,** with that very plan's cables
   and attenuators, and the temperatures, noise and budget that the plain solver would find for it.
-  A sheet of lines leaves out no acceptable plan that the bounds let through. That the sheets together
-  take each plan once, that a float's digits are the right ones, that the sheets are all written out
-  in order, and the CSV of `--plain`, are only tested. ([src/sheet.stet](src/sheet.stet))
-- **Every number of lines up to the promised count is acceptable,** if they're added to that group
-  alone. The count is a whole number of looms, or of single lines if the group has no loom. The next
-  loom is refused for the reason that's given: the whole of it, or if that's acceptable, the first
-  count in it that isn't. No reason is given if, and only if, that loom would end beyond the limits.
-  Putting these figures into the closing line is only tested. ([src/spare.stet](src/spare.stet))
+  It's only tested that every acceptable plan is listed, once and in order, and that the headings and
+  the printed digits are right. The CSV of a plain run is only tested too.
+  ([src/sheet.stet](src/sheet.stet))
+- **You can add the lines that you're told would fit,** or any fewer, to that group alone, and the plan
+  stays acceptable. With a loom, they make whole looms. ([src/spare.stet](src/spare.stet))
+- **The next line or loom is refused for the reason that's given.** The reason is the whole loom's, or
+  if that's acceptable, the first refused count's. There's always a reason, unless that line or loom
+  would end beyond the search. That the search goes to 100,000 more lines is only tested.
+  ([src/spare.stet](src/spare.stet))
 
-Checked on every run, which panics if one fails:
+Checked as the program runs, and it panics if one fails:
 - The report's counts add up to the number of plans.
 - Each plan in the report is solved again by the plain solver, and has to be accepted again.
 - In each plan in the report, heat and cooling agree to a millionth on every plate, give or take the
@@ -179,7 +182,7 @@ Only tested:
   temperatures. The tests include plates that settle at sharp bends, and curves of 100,000 points.
 - That a loom changes only its own group's closing line.
 - Reading the file, the search's record of which plan is in which lane, the count under each
-  verdict, the ranking and its ties, the heat sources and the report's text.
+  verdict, the ranking and its ties, the heat sources, and the report's text, with its closing lines.
 
 ## Speed
 
