@@ -74,3 +74,55 @@ Each of these follows README.md or NOTES.md, but could hurt a user.
 - **A cable named `=1+1` reaches the CSV unchanged,** where a spreadsheet may run it.
 - **That the accepted plans are the plain solver's isn't proved for an ordinary run,** since the bounds
   are only tested. I found no fault in them.
+
+## 2027-01-08, a second review, at 1f1fd91
+
+I found no wrong answer and no panic. Both bugs below are about time, on four cores. README.md warns
+of both kinds of slowness, but with far smaller figures. The code hasn't changed since the review
+above, so its bugs still stand.
+
+### What I tried
+- 2,215 larger generated fridges against `--plain`, as a CSV and with both rankings, and against my own
+  count of plans. They had up to 14 plates, 10 groups and 140 cables, with crossing conductivities, long
+  names and limits exactly at a plan's figures. Nearly half had over 20,000 plans, which the cores share.
+- 167 more, with the report's order and digits checked against the sorted CSV, and each list of choices
+  shuffled. I wrote 570 of their closing lines' counts back into the file, and each got the verdict that
+  was promised. Shuffling changed no acceptable plan, though 25 CSVs of several groups changed in their
+  figures.
+- The exact ties that NOTES.md promises, with three or four groups swapping cables or attenuators.
+- About 50 changes to examples/groups.txt, timed: loads, limits, lengths, signals, shorter and wider
+  curves, 20,000 points for each stretch of a curve, a fourth group, and `--top` up to 100,000.
+- Counts of plans on both sides of 2^63, 1,000 plates, 1,000 dB, and odd options, numbers and units.
+- One to four cores, a limit on the output file's size, and an output pipe that doesn't block.
+
+### Bugs
+1. **A first group with no attenuation turns 3 s into more than nine minutes.**
+   - Input: examples/groups.txt, with output lines put first. Move the settings of drive into a section
+     `group drive` at the end. At the top, put `name out`, `lines 8`, `signal 0W`, `frequency 6GHz` and
+     `attenuation 0dB`. Give no options.
+   - Right: the report that `--rank heat` prints in 2 to 4 s. At 0 dB every plan has the room's noise,
+     and ties go by the other measure, so the two rankings are the same. With out as the last group,
+     the same plans take 2 s. README.md's only time for plans that tie is 1.4 s, for one group, and it
+     doesn't say that the groups' order matters.
+   - Did: printed nothing in 580 s, when I stopped it.
+2. **A CSV with no plans in it takes more than nine minutes, where the report takes 2 s.**
+   - Input: examples/groups.txt, with `lines 500` in the group flux. Add a `group out` at the end, with
+     `lines 8`, `signal 0W`, `frequency 6GHz` and `attenuation 0dB`. Run it with `--csv`.
+   - Right: the heading and exit 1, in seconds, since the report finds in 1.8 s that no plan is
+     acceptable. README.md does say to narrow a search before asking for `--csv`, but its slow case
+     takes 25 s and lists 2.7 million plans.
+   - Did: printed the heading, and was still running after 560 s, when I stopped it. Without the group
+     out, it takes 10 s to list nothing, against 0.08 s for the report.
+
+### For the owner to decide
+Each of these looks deliberate, but could hurt a user.
+- **`--rank heat` goes by the tightest plate alone, so it can put a nearly full plan first.** In
+  examples/groups.txt, change `load 8W` to `load 25W`, so that the 50K plate uses 90% of its budget.
+  Plan 1 then has the mixing plate at 90% too, and room for 3 more pump lines. Plan 3 shows the same 90%
+  in its heading, but has that plate at 63%, and room for 95. README.md, NOTES.md and `--help` say only
+  that this ranking goes by the most cooling left over.
+- **The groups' rooms can't be added up, and the report doesn't say so.** The best plan for
+  examples/groups.txt offers 9, 15 and 3 more lines. With all three added, it's over the temperature
+  limit at mixing. README.md explains this, but someone who orders from the report could miss it.
+- **A cable's own loss is left out, and only NOTES.md says so.** Real coax attenuates, so a line that's
+  built to a plan will have more than its total, and a file has no way to give that loss.
