@@ -1,14 +1,7 @@
 # Notes
 
 ## Open questions
-These are the readings that the program follows, for the owner to confirm.
-
-- **What if a whole loom is acceptable, but a part of it isn't?** That's rare, but more lines can
-  cool a plate off its curve, and still more bring it back. Rule 6 holds, so neither that loom nor a
-  later one is counted. The whole loom's verdict wouldn't say what stops it, so the second sentence
-  gives the first count that's refused, and its reason.
-- **What if not even one loom ends within a billion lines?** None is considered, so the report says
-  "At least 0 more lines would fit, in 0 looms of 12."
+There are none.
 
 ## Rules that must always hold
 1. Every plan that I'm offered gives each group exactly its own total attenuation, from its own
@@ -65,7 +58,11 @@ These are the readings that the program follows, for the owner to confirm.
   report says "at least".
 - A group with a loom, even of 1, has that room in whole looms, counted from its present lines. What
   stops the next loom is the verdict with all of it added. Only looms that end within those two limits
-  are considered, and if they all fit, the report says "at least".
+  are considered, and if they all fit, the report says "at least". If not even one loom ends within
+  them, it says "At least 0 more lines would fit, in 0 looms of 12."
+- A whole loom may be acceptable though a part of it isn't, since more lines can cool a plate off its
+  curve, and still more bring it back. By rule 6, neither that loom nor a later one is counted, and the
+  report gives the first count that's refused, and its reason.
 - A main heat source brings at least 5% of the heat that enters its plate. Each group's sources count
   separately. Ties go to the fixed load, and then by the groups' order. If no source brings 5%, the
   report says "none".
