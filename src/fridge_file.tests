@@ -177,3 +177,49 @@ test "a second loom, or one that's in no group" {
     == "8: expected one of area, conductivity, but found `loom`"
   expect complaint_of("loom 12").starts_with("22: expected one of length,")
 }
+
+// Any of these may be in a name, though a # can't come first.
+const marks = "#;%/\\!*=+-@&|:'()[]<>?$~^_.aµ"
+
+type Picks = List<u8> where it.size <= 6
+
+fn spelled(picks: Picks) -> Text {
+  (all, hash) = (marks.char_list(), '#')
+  picks.map(pick => "{if pick % 3 == 0 { hash } else { all[Int(pick) % all.size] }}").join("")
+}
+
+test "names and lists are read whole, and comments not at all" (tail: Picks, remark: Picks) {
+  (end, comment) = (spelled(tail), "#{spelled(remark)} 7")
+  text = samples.simple_text_with([
+    ("lines 10", "lines 10\nname drive"),
+    ("cables wire", "cables wire rope"),
+    ("12K 1W", "12K 1W\n{pump}\ncables lower rope wire\nattenuators upper 3 10"),
+    ("plate upper", "cable rope\narea 2mm2\nconductivity 1K 1\nconductivity 300K 1\nplate upper"),
+  ])
+
+  var renamed = copy text, expected = parse(text)
+  for name in ["drive", "pump", "wire", "rope", "upper", "lower"] {
+    renamed = renamed.replace(name, name + end)
+  }
+
+  for edit plate in expected.plates { plate.name.add(end) }
+  for edit group in expected.groups {
+    group.name.add(end)
+    for edit choices in group.choices {
+      for edit cable in choices.cables { cable.name.add(end) }
+    }
+  }
+
+  expect parse(renamed.replace("\n", "{each(" ", "\t", "\n", "\n  ")}{comment}\n")) == expected
+}
+
+test "nothing that's joined to the end of a word is ignored" (tail: Picks, last: u8) {
+  text = "{samples.simple_text}\n{pump}\ncables lower wire\nattenuators upper 3 10\n"
+  (whole, end) = (parse(text), spelled(tail) + spelled([last]))
+  for at in 1..text.size {
+    // A point after a whole number doesn't change it.
+    if text[at - 1].is_space() or not text[at].is_space() or end == "." { continue }
+    changed = parse("{text[..at]}{end}{text[at..]}") catch _ { continue }
+    expect changed != whole
+  }
+}
