@@ -18,6 +18,7 @@ There are none.
 7. If I add the looms that I'm told would fit, the whole plan stays acceptable.
 8. A loom changes only its own group's closing line. The counts, the ranking, the CSV and the exit
    code are as without it, and `--plain` prints the same.
+9. No choice that I list outside a comment is dropped. The file is read whole, or refused.
 
 ## Other rules
 - A plan gives each group one cable for each span and one attenuator for each plate. Lines are wired
@@ -72,6 +73,7 @@ There are none.
   another's total can't be made. If it's only the groups' product that would be too large, the report
   names the total that can't be made.
 - A choice can't be listed twice, and a name can't have a comma, a quote or a control character.
+- White space is ASCII's. A no-break space is part of a word, so a `#` after one starts no comment.
 - A name may begin with `=`, `+`, `-` or `@`. The CSV has it unchanged, so a spreadsheet may take it
   for a formula.
 - A closed output pipe ends the program quietly, with 141.

@@ -40,7 +40,10 @@ input and 3 if output was lost.
 ## The fridge file
 
 Start from [examples/fridge.txt](examples/fridge.txt). The settings come first, and then the `cable`,
-`plate` and `group` sections, with the plates from the top down. `#` starts a comment.
+`plate` and `group` sections, with the plates from the top down.
+
+`#` starts a comment only where it begins a word: at the start of a line, or after white space.
+Anywhere else it's part of the word. So `SS#304` is a name, and `10#20` is refused as a bad number.
 
 | Where | Line | Meaning |
 |-|-|-|

@@ -15,7 +15,7 @@ pub fn split(text: Str) -> List<Section> {
 
   var sections = List<Section>(), section = Section { heading: none, entries: [] }
   for index, line in text.trim_prefix("\u{feff}").lines() {
-    words = line.cut('#').0.words().map(word => copy word)
+    words = words_before_comment(line)
     key = words.first() else continue
     entry = Entry { line: index + 1, key, values: copy words[1..] }
     if key == "cable" or key == "plate" or key == "group" {
@@ -27,6 +27,17 @@ pub fn split(text: Str) -> List<Section> {
 
   sections.push(section)
   sections
+}
+
+// A `#` starts a comment only where it begins a word.
+fn words_before_comment(line: Str) -> List<Text> {
+  var words = List<Text>()
+  for word in line.words() {
+    if word.starts_with("#") { break }
+    words.push(word)
+  }
+
+  words
 }
 
 pub fn Entry.mistake(self, message: Str) -> Mistake { Mistake { line: @line, message } }
