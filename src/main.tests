@@ -687,3 +687,64 @@ test "a # within a number is a mistake" with scenarios {
       == refused("line 31: expected whole decibels from 0 to 1000, but found `10#20`")
   })
 }
+
+// The example's plates, with one plan for two like groups. The first has 3 dB at each of the top
+// two plates, and the second has 6 dB at the top.
+fn twins(signal: Str, at_cold: Int) -> Text {
+  settings = "lines 1\nsignal {signal}\nfrequency 6GHz\nattenuation {6 + at_cold}dB"
+  example = samples.example_text()
+  var text = "room 295K\n{settings}\n", decibels: List<Int> = [3, 3, 0, at_cold, 0]
+  for line in example[example.find_bytes("cable stainless") else panic("it has one")..].lines() {
+    text.add(match line.words().first() else "" {
+      "cables" => "cables stainless\n"
+      "attenuators" => "attenuators {decibels.remove(0)}\n"
+      else => "{line}\n"
+    })
+  }
+
+  "{text}group second\n{settings}\nattenuators 50K 6\nattenuators 4K 0\n"
+}
+
+test "attenuators that tie come in the groups' order" with scenarios {
+  with_tool(() => {
+    expect run_command("-n 1{each("", " --plain")}", input: twins("-8dBm", 30)) == CommandResult {
+      stdout: """
+        Tried 1 plan for 2 lines in 2 groups:
+          1  acceptable
+
+        Plan 1: 3.628e-1 photons of noise, 50% of the tightest heat budget
+          plate   main       dB  second     dB  settles at  net heat  budget  main heat sources
+          50K     stainless   3  stainless   6     33.35 K   8.051 W     27%  fixed load 99%
+          4K      stainless   3  stainless   0     2.876 K  300.8 mW     20%  fixed load 100%
+          still   stainless   0  stainless   0    857.2 mK  12.00 mW     30%  fixed load 100%
+          cold    stainless  30  stainless  30    106.7 mK  100.1 uW     50%  main attenuators 40%, second attenuators 40%, fixed load 20%
+          mixing  stainless   0  stainless   0    8.166 mK  1.088 uW      6%  fixed load 92%
+          main: 3.628e-1 photons. 2 more lines would fit. With 4 lines, it's over the temperature limit at cold.
+          second: 4.156e-1 photons. 2 more lines would fit. With 4 lines, it's over the temperature limit at cold.
+
+        """,
+    }
+  })
+}
+
+test "delivered signals that tie come in the groups' order" with scenarios {
+  with_tool(() => {
+    expect run_command("-n 1{each("", " --plain")}", input: twins("-20dBm", 0)) == CommandResult {
+      stdout: """
+        Tried 1 plan for 2 lines in 2 groups:
+          1  acceptable
+
+        Plan 1: 2.908e2 photons of noise, 32% of the tightest heat budget
+          plate   main       dB  second     dB  settles at  net heat  budget  main heat sources
+          50K     stainless   3  stainless   6     33.35 K   8.051 W     27%  fixed load 99%
+          4K      stainless   3  stainless   0     2.876 K  300.7 mW     20%  fixed load 100%
+          still   stainless   0  stainless   0    857.2 mK  12.00 mW     30%  fixed load 100%
+          cold    stainless   0  stainless   0    71.73 mK  20.53 uW     10%  fixed load 97%
+          mixing  stainless   0  stainless   0    12.41 mK  6.028 uW     32%  main delivered signal 42%, second delivered signal 42%, fixed load 17%
+          main: 2.908e2 photons. 5 more lines would fit. With 7 lines, it's over the temperature limit at mixing.
+          second: 3.436e2 photons. 5 more lines would fit. With 7 lines, it's over the temperature limit at mixing.
+
+        """,
+    }
+  })
+}
