@@ -1,4 +1,6 @@
+import random { Rng }
 import ./balance { Outcome }
+import ./fridge { Decibels }
 import ./fridge_file
 import ./lanes { Batch }
 import ./samples
@@ -32,6 +34,40 @@ test "each group has its own flows, and ties go to the fixed load and then by gr
   all = flows(fridge, Plan.blank(fridge), [50.0, 10.0], 1)
   expect all[..5].map(flow => "{flow.group else -1} {units.show(flow.watts, "W")}").join(", ")
     == "2 10.00 W, -1 5.000 W, 0 5.000 W, 1 5.000 W, 2 800.0 mW"
+}
+
+// Shares `total` decibels out at random.
+fn share_out(edit rng: Rng, total: Int, edit split: [Decibels]) {
+  var left = total
+  for at, edit decibels in split {
+    decibels = if at == 0 { 0 } else { rng.below(left + 1) }
+    left -= decibels
+  }
+
+  if left > 0 { split[0] = left }
+}
+
+test "like groups tie, however their decibels are shared out" (seed: u32, totals: [u8; 3]) {
+  var rng = random.new(seed), fridge = samples.catalogue(seed)
+  fridge.groups.grow_to(4, fridge.groups[0])
+  (kelvin, last) = (fridge.plates.map(plate => plate.limit), fridge.plates.size - 1)
+  (source, at) = each((Source.attenuators, rng.below(last + 1)), (Source.spent_signal, last))
+  var plan = Plan.blank(fridge)
+  for edit layout in plan.layouts {
+    edit split = layout.attenuators
+    if source is :spent_signal {
+      share_out(edit rng, totals[0], edit split)
+    } else {
+      if at > 0 { share_out(edit rng, totals[0], edit split[..at]) }
+      split[at] = totals[1]
+      if at < last {
+        share_out(edit rng, rng.below(Int(totals[2]) + 1), edit split[at + 1..])
+      }
+    }
+  }
+
+  tied = flows(fridge, plan, kelvin, at).filter(flow => flow.source == source)
+  expect tied == List.filled_by(4, group => Flow { group, source, watts: tied[0].watts })
 }
 
 test "the simple fridge balances where it does by hand, and nowhere near" {
