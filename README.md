@@ -90,6 +90,11 @@ closing line, with its noise and how many more of its lines would fit if the oth
   pump: 4.932e-2 photons. 3 more lines would fit. With 16 lines, it's over the temperature limit at mixing.
 ```
 
+Heat sources that tie come in the groups' order. Groups with the same lines and signal tie on a plate's
+attenuators if they have the same total above it and the same attenuator on it, and on delivered signal
+if they have the same total. Other sources go by the program's figures, so two that differ only by
+rounding may come in either order.
+
 In the CSV, each further group appends `NAME photons`, and then `NAME PLATE cable` and `NAME PLATE dB`
 for each plate.
 

@@ -1,7 +1,7 @@
 // Where a plate's heat comes from at given temperatures. This reads the curves as they were
 // supplied, and shares none of the solvers' tables.
 import ./attenuator
-import ./fridge { Fridge }
+import ./fridge { Decibels, Fridge }
 import ./plans { Plan }
 
 pub table Source | label: Str {
@@ -30,14 +30,14 @@ pub fn flows(fridge: Fridge, plan: Plan, kelvin: [F64], at: Size) -> List<Flow> 
 // These are for all of a group's lines together.
 fn group_flows(fridge: Fridge, plan: Plan, group: Size, kelvin: [F64], at: Size) -> [Flow; 3] {
   (lines, attenuators) = (F64(fridge.groups[group].lines), plan.layouts[group].attenuators[..])
-  var arriving = lines * fridge.groups[group].signal
-  for decibels in attenuators[..at] { arriving *= attenuator.share_passed(decibels) }
+  signal = lines * fridge.groups[group].signal
+  arriving = signal_after(signal, attenuators[..at])
   passed = attenuator.share_passed(attenuators[at])
   last_flow = if at + 1 < fridge.plates.size {
     carried_on = lines * conducted(fridge, plan, group, kelvin, at + 1)
     Flow { group, source: :cables_below, watts: -carried_on }
   } else {
-    Flow { group, source: :spent_signal, watts: arriving * passed }
+    Flow { group, source: :spent_signal, watts: signal_after(signal, attenuators) }
   }
 
   brought = lines * conducted(fridge, plan, group, kelvin, at)
@@ -46,6 +46,11 @@ fn group_flows(fridge: Fridge, plan: Plan, group: Size, kelvin: [F64], at: Size)
     Flow { group, source: :attenuators, watts: arriving * (1.0 - passed) },
     last_flow,
   ]
+}
+
+// This goes by the total, so that it's rounded alike however the decibels are shared out.
+fn signal_after(signal: F64, attenuators: [Decibels]) -> F64 {
+  signal * attenuator.share_passed(attenuators.sum(decibels => Int(decibels)))
 }
 
 // Returns whether each plate's heat matches its cooling to within `share`, give or take a share

@@ -1,6 +1,5 @@
 import random { Rng }
 import ./balance { Outcome }
-import ./fridge { Decibels }
 import ./fridge_file
 import ./lanes { Batch }
 import ./samples
