@@ -52,3 +52,51 @@ test "the same when each core takes several portions" {
   expect Study(fridge).plans.count > collector_count * min_portion
   check_each_comes_once(fridge)
 }
+
+// Counts the families that it's given, and the plans that would have to be solved.
+type Meter { families: Int = 0, doubtful: Int = 0 }
+
+Meter is Collector {
+  fn add_accepted(
+    edit self,
+    _sieve: Sieve,
+    _screen: Screen,
+    edit _family: Family,
+    _bounds: Bounds,
+  ) -> Choice? {
+    @families += 1
+    none
+  }
+
+  fn add_refused(edit self, _family: Family, _verdict: Verdict) { @families += 1 }
+
+  fn add_doubtful(edit self, _study: Study, edit family: Family) {
+    @families += 1
+    @doubtful += family.size()
+  }
+
+  fn merge(edit self, _study: Study, take other: Meter) {
+    @families += other.families
+    @doubtful += other.doubtful
+  }
+}
+
+fn check_counted_at_once(fridge: Fridge) {
+  study = Study(fridge, Method { max_sweeps: 0 })
+  expect not study.method.is_plain
+  expect Sieve(study).sift_all(Meter {}) == Meter { families: min(study.plans.count, 1) }
+}
+
+test "with no sweeps, all the plans are counted at once" (seed: u32) {
+  for fridge in samples.assorted(seed) + [samples.extreme(seed), samples.at_bends(seed)] {
+    check_counted_at_once(fridge)
+    check_counted_at_once(samples.grouped(fridge, seed))
+  }
+}
+
+test "the same with more cables than a search can divide" {
+  var fridge = samples.simple()
+  edit cables = fridge.groups[0].choices[0].cables
+  cables.grow_to(40_000, cables[0])
+  check_counted_at_once(fridge)
+}
