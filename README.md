@@ -213,7 +213,7 @@ Bounds decide less where a cable outweighs a plate's cooling, as copper does, wh
 where `--sweeps` is too low for them to settle. If they decide nothing, the catalogue takes about 1.4 s.
 A report's memory doesn't grow with the number of plans. A CSV's grows with the ways to share out the
 attenuation that may be acceptable, unless it's written with `--plain`. With more than 30,000 choices
-of cable in all the groups together, every run is a plain one.
+of cable in all the groups together, every run but one with `--sweeps 0` is a plain one.
 
 | What takes much memory | It grows with | Example |
 |-|-|-|
@@ -225,7 +225,7 @@ of cable in all the groups together, every run is a plain one.
 ### Narrowing a search that's too large
 
 Plans multiply with each group, and 2^63 or more are refused. `--sweeps 0` gives the count of plans
-without settling any. To bring it down:
+at once, unless `--plain` has it go through them. To bring the count down:
 - Give each group only the cables that you'd use for it, as in `cables cold NbTi`. Cutting one list
   from three cables to one leaves a third of the plans.
 - Do the same for attenuators. `attenuators mixing 0` keeps a group's attenuators off that plate.

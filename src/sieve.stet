@@ -40,9 +40,14 @@ pub fn Sieve.new(study: Study) -> Sieve {
 }
 
 // Sifts all the plans on all cores, each of which begins with a copy of `empty`.
-pub fn Sieve.sift_all<C: Collector + Copy + Owned>(self, empty: C) -> C {
+pub fn Sieve.sift_all<C: Collector + Copy + Owned>(self, take empty: C) -> C {
   plans = @study.plans
-  if plans.count == 0 { empty } else { @sift_each([Family(plans).pack(plans)], empty) }
+  if plans.count == 0 { return empty }
+  if @study.method.max_sweeps > 0 { return @sift_each([Family(plans).pack(plans)], empty) }
+
+  // No plan can settle without a sweep, or leave a curve.
+  empty.add_refused(Family(plans), :unsettled)
+  empty
 }
 
 // The same, for only these families.

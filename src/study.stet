@@ -23,7 +23,7 @@ pub type Study {
   claim @tables.groups.size == @fridge.groups.size and @lines == @fridge.lines()
 
 // The search can nest a few calls for each choice of cable. With more than this many, that might
-// not fit on a stack, so every plan is solved plainly.
+// not fit on a stack, so every plan is solved plainly. With no sweeps, there is no search.
 const max_cables = 30_000
 
 pub fn Study.new(take fridge: Fridge, method: Method = Method {}) -> Study {
@@ -33,7 +33,7 @@ pub fn Study.new(take fridge: Fridge, method: Method = Method {}) -> Study {
   plans = Plans(fridge)
   tables = Frozen.of(Tables(fridge))
   cable_count = fridge.groups.sum(group => group.choices.sum(choices => choices.cables.size))
-  is_plain = method.is_plain or cable_count > max_cables
+  is_plain = method.is_plain or (cable_count > max_cables and method.max_sweeps > 0)
   Study { lines: fridge.lines(), fridge, plans, tables, method: Method { ..method, is_plain } }
 }
 
