@@ -24,3 +24,38 @@ none_acceptable flat --sweeps 0 > report
 cmp report expected
 none_acceptable flat --sweeps 0 --csv > listed
 [ "$(wc -l < listed)" -eq 1 ]
+
+# Output lines come first. They have no attenuation, so every plan has the same noise.
+{
+  printf 'name out\nlines 8\nsignal 0W\nfrequency 6GHz\nattenuation 0dB\n'
+  sed '/^name drive/,/^noise/d' "$example"
+  sed -n 's/^name drive/group drive/; /^group drive/,/^noise/p' "$example"
+} > outputs
+awk '1
+/^group (flux|pump)/ { print "cables 50K stainless\ncables 4K stainless" }
+/^group pump/ { print "cables still NbTi\ncables mixing NbTi" }' outputs > fewer
+
+cat > expected <<END
+Tried 1,662,249,600 plans for 92 lines in 4 groups:
+  123,169,624  acceptable
+  115,770,001  over the noise limit on flux
+  591,376,084  over the noise limit on pump
+  327,298,992  over the noise limit on drive
+   56,299,433  over the temperature limit at cold
+  275,996,160  warmer than the cooling curve at cold
+  167,984,746  over the temperature limit at mixing
+    4,354,560  warmer than the cooling curve at mixing
+
+Plan 1: 1.024e3 photons of noise, 34% of the tightest heat budget
+  plate   out          dB  flux       dB  pump       dB  drive        dB  settles at  net heat  budget  main heat sources
+  50K     stainless     0  stainless   0  stainless   0  stainless     0     34.29 K   10.29 W     34%  fixed load 77%, drive cables from above 12%, flux cables from above 6%
+  4K      cupronickel   0  stainless   0  stainless  17  cupronickel  10     2.990 K  392.4 mW     26%  fixed load 76%, drive cables from above 14%
+  still   cupronickel   0  NbTi       20  NbTi       10  cupronickel  20    888.2 mK  13.45 mW     34%  fixed load 89%, drive attenuators 6%
+  cold    stainless     0  NbTi        0  NbTi       13  stainless    10    89.18 mK  55.66 uW     28%  fixed load 36%, drive cables from above 24%, pump attenuators 20%, drive attenuators 12%
+  mixing  stainless     0  NbTi        0  NbTi       10  stainless    20    11.59 mK  4.934 uW     26%  flux delivered signal 49%, fixed load 20%, drive attenuators 15%, pump attenuators 11%
+  out: 1.024e3 photons. 453 more lines would fit. With 462 lines, it's over the temperature limit at cold.
+  flux: 1.591e2 photons. 140 more lines would fit. With 165 lines, it's over the temperature limit at mixing.
+  pump: 2.091e-2 photons. 144 more lines would fit. With 157 lines, it's over the temperature limit at cold.
+  drive: 4.069e-3 photons. 295 more lines would fit. With 344 lines, it's over the temperature limit at cold.
+END
+quickly fewer -n 1 | cmp - expected
