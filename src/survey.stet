@@ -35,6 +35,8 @@ type Tally {
   top: Size,
   counts: Map<Verdict, Int> = Map(),
   best: Heap<Score> = Heap(),
+  // How many of the plans went through a solver. Tests measure a search's work by it.
+  solved: Int = 0,
 }
 
 fn Tally.add_count(edit self, judged: Verdict, count: Int) {
@@ -43,6 +45,7 @@ fn Tally.add_count(edit self, judged: Verdict, count: Int) {
 
 fn Tally.add(edit self, number: Int, outcome: Outcome, judged: Verdict) {
   @counts.increment(judged)
+  @solved += 1
   if judged is :accepted { @offer(score(@ranking, outcome, number)) }
 }
 
@@ -61,6 +64,7 @@ fn Tally.cutoff(self) -> F64 {
 
 fn Tally.merge(edit self, other: Tally) {
   for judged, count in other.counts { @add_count(judged, count) }
+  @solved += other.solved
   for candidate in other.best.unordered() { @offer(candidate) }
 }
 

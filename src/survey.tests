@@ -1,3 +1,4 @@
+import random
 import ./fridge { Fridge }
 import ./plain
 import ./plans { Plans }
@@ -128,6 +129,34 @@ test "plans that all have no noise, so that no bound tells them apart" {
   var fridge = samples.example()
   fridge.groups[0].frequency = 1e18
   expect survey(Study(fridge), :noise, 10) == slow_survey(fridge, :noise, 10)
+}
+
+// Puts lines before the fridge's own, whose noise is all but the same in every plan. They have no
+// attenuation, or have it where it gives off next to nothing.
+fn with_tied_noise(take fridge: Fridge, seed: u32) -> Fridge {
+  var rng = random.new(seed), first = copy fridge.groups[0]
+  (first.name, first.lines, first.signal, first.noise_limit) = ("out", 1 + rng.below(8), 0.0, none)
+  (first.frequency, first.attenuation) = ([6e9, 2e10, 2e14, 1e18][rng.below(4)], 0)
+  for at, edit choices in first.choices {
+    is_silent = at + 1 == fridge.plates.size or first.frequency > 1e14
+    choices.attenuators = [if is_silent { [0, 3, 10][rng.below(3)] } else { 0 }]
+    choices.cables.truncate(1)
+    first.attenuation += choices.attenuators[0]
+  }
+
+  fridge.groups.insert(0, first)
+  fridge
+}
+
+test "plans that tie on noise are ranked as if all were solved" (seed: u32, top: u8) {
+  fridge = with_tied_noise(samples.catalogue(seed), seed)
+  expect survey(Study(fridge), :noise, top % 12) == slow_survey(fridge, :noise, top % 12)
+}
+
+test "few of the plans that tie on noise are solved" (seed: u32, ranking: Ranking, top: u8) {
+  study = Study(with_tied_noise(samples.example(), seed))
+  tally = sifted_tally(study, Tally { ranking, top: 1 + top % 3 })
+  expect tally.solved < (tally.counts.get(:accepted) else 0) / 4
 }
 
 test "enough plans for several portions" {
