@@ -82,7 +82,7 @@ pub fn Screen.prepare(self, family: Family, wider: Bounds, choice: Choice, edit 
     var photons = known.photons
     for at in known.at..end {
       (decibels, kelvin) = (set.attenuators[at], wider.plates[at].kelvin)
-      photons.low = @attenuated(group, photons.low, decibels, kelvin.low)
+      photons.low = @least_attenuated(group, photons.low, decibels, kelvin.low)
       photons.high = @attenuated(group, photons.high, decibels, kelvin.high)
     }
 
@@ -172,6 +172,24 @@ inline fn Screen.attenuated(self, group: Size, photons: F64, decibels: Int, kelv
   attenuator.photons_after(photons, own, attenuator.share_passed(decibels))
 }
 
+// This makes the solvers' very operations, on amounts that are no larger than theirs. So only the
+// attenuator's own noise needs a margin, and if that's too faint to count, the bound is exact.
+inline fn Screen.least_attenuated(
+  self,
+  group: Size,
+  photons: F64,
+  decibels: Int,
+  kelvin: F64,
+) -> F64 {
+  if decibels == 0 { return photons }
+  own = attenuator.thermal_photons(@tables.groups[group].photon_kelvin, kelvin)
+  attenuator.photons_after(photons, rounded_down(own), attenuator.share_passed(decibels))
+}
+
+inline fn rounded_down(photons: F64) -> F64 {
+  max(photons * (1.0 - noise_rounding) - noise_underflow, 0.0)
+}
+
 // The decibels that are left do the most good as far down as they can go, provided that no plate is
 // warmer than one above it. So each is taken to be as cold as any open plate above it.
 pub fn Screen.least_photons(self, family: Family, bounds: Bounds, group: Size) -> F64 {
@@ -180,7 +198,7 @@ pub fn Screen.least_photons(self, family: Family, bounds: Bounds, group: Size) -
   for at in known.at..bounds.plates.size {
     plate = bounds.plates[at]
     if set.attenuators.get(at) is some(decibels) {
-      photons = @attenuated(group, photons, decibels, plate.kelvin.low)
+      photons = @least_attenuated(group, photons, decibels, plate.kelvin.low)
     } else {
       below = @extremes.groups[group].most_below(at, left)
       kelvin = min(kelvin, plate.kelvin.low)
@@ -188,7 +206,7 @@ pub fn Screen.least_photons(self, family: Family, bounds: Bounds, group: Size) -
     }
   }
 
-  photons * (1.0 - noise_rounding) - noise_underflow
+  if set.attenuators.size == bounds.plates.size { photons } else { rounded_down(photons) }
 }
 
 // Likewise they do the least good as far up as they can go, with each open plate taken to be as

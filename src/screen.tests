@@ -119,7 +119,10 @@ test "the noise of every split is within its family's bounds" (seed: u32, path: 
         (screen.least_photons(family, bounds, at), screen.most_photons(family, bounds, at))
       for split in set.first_split..set.first_split + set.split_count {
         layout = plans.groups[at].get(split)
-        expect least <= model.group_noise(fridge.room, fridge.groups[at], layout, kelvin) <= most
+        photons = model.group_noise(fridge.room, fridge.groups[at], layout, kelvin)
+
+        // The lower bound may be the solvers' very figure, and the model rounds differently.
+        expect least <= photons * (1.0 + 1e-12) and photons <= most
       }
     }
   }

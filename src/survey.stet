@@ -29,6 +29,9 @@ fn is_worse(a: Score, b: Score) -> Bool {
   a.number > b.number
 }
 
+const best_score = Score { first: -F64.infinity(), second: 0.0, number: 0 }
+const worst_score = Score { first: F64.infinity(), second: 0.0, number: 0 }
+
 // The heap has the `top` best plans so far, with the worst of them first.
 type Tally {
   ranking: Ranking,
@@ -57,9 +60,9 @@ fn Tally.offer(edit self, candidate: Score) {
   }
 }
 
-// A plan whose first measure is above this can't be among the best.
-fn Tally.cutoff(self) -> F64 {
-  if @best.size < @top { F64.infinity() } else { @best.peek()?.first else -F64.infinity() }
+// A plan that's worse than this can't be among the best.
+fn Tally.cutoff(self) -> Score {
+  if @best.size < @top { worst_score } else { @best.peek() else best_score }
 }
 
 fn Tally.merge(edit self, other: Tally) {
@@ -68,8 +71,8 @@ fn Tally.merge(edit self, other: Tally) {
   for candidate in other.best.unordered() { @offer(candidate) }
 }
 
-// An acceptable family, in which no plan's first measure is below `least`.
-data Contender { least: F64, family: PackedFamily }
+// An acceptable family, in which no plan has any part of its score below that of `least`.
+data Contender { least: Score, family: PackedFamily }
 
 const max_contenders = 128
 
@@ -80,8 +83,8 @@ type Search {
   tally: Tally,
   contenders: List<Contender> = [],
   may_set_aside: Bool = true,
-  // Other searches have found enough plans whose first measure is no more than this.
-  known_cutoff: F64 = F64.infinity(),
+  // Other searches have found enough plans that are no worse than this.
+  known_cutoff: Score = worst_score,
   queue: Queue? = none,
 }
 
@@ -131,16 +134,25 @@ fn Search.solve_waiting(edit self, study: Study) {
   queue.batch.clear()
 }
 
-fn Search.cutoff(self) -> F64 { min(@known_cutoff, @tally.cutoff()) }
+fn Search.cutoff(self) -> Score {
+  own = @tally.cutoff()
+  if is_worse(own, @known_cutoff) { @known_cutoff } else { own }
+}
 
-// Returns whether no plan whose first measure is `least` or more can be among the best. One that
-// ties with the cutoff can still win on its second measure, or on its number.
-fn is_beaten(least: F64, cutoff: F64) -> Bool {
+// Returns whether no plan whose measures are both `least` or more can be among the best. One that
+// ties with the cutoff on both can still win on its number.
+fn is_beaten(least: Score, cutoff: Score) -> Bool {
   claim every last: Score, other: Score {
-    if result and last.first <= cutoff and least <= other.first { is_worse(other, last) }
+    if result
+        and last.first <= cutoff.first
+        and (last.first < cutoff.first or last.second <= cutoff.second)
+        and least.first <= other.first
+        and least.second <= other.second {
+      is_worse(other, last)
+    }
   }
 
-  least > cutoff
+  least.first > cutoff.first or (least.first == cutoff.first and least.second > cutoff.second)
 }
 
 // Counts the contenders that have been beaten, and puts the most promising of the rest last.
@@ -151,7 +163,7 @@ fn Search.sort_contenders(edit self) {
   }
 
   @contenders.retain(contender => not is_beaten(contender.least, cutoff))
-  @contenders.sort_by(contender => -contender.least)
+  @contenders.sort_by(contender => (-contender.least.first, -contender.least.second))
 }
 
 // Divides the most promising contenders to the end, until no more than `count` are left unbeaten.
@@ -175,12 +187,13 @@ Search is Collector {
     edit family: Family,
     bounds: Bounds,
   ) -> Choice? {
+    (strain, cutoff) = (screen.least_strain(bounds), @cutoff())
     least = match @tally.ranking {
-      :noise => screen.least_photons(family, bounds, 0)
-      :heat => screen.least_strain(bounds)
+      :noise => Score { first: screen.least_photons(family, bounds, 0), second: strain, number: 0 }
+      :heat => Score { first: strain, second: 0.0, number: 0 }
     }
 
-    if is_beaten(least, @cutoff()) {
+    if is_beaten(least, cutoff) {
       @tally.add_count(:accepted, family.size())
     } else if family.size() <= sieve.few_plans {
       @add_doubtful(sifter.study, edit family)
@@ -188,11 +201,10 @@ Search is Collector {
       @contenders.push(Contender { least, family: family.pack(sifter.study.plans) })
       if @contenders.size >= max_contenders { @thin_out(sifter, max_contenders / 2) }
     } else {
-      choice = match @tally.ranking {
-        :noise => screen.choice_for_noise(family, bounds, 0)
-        :heat => screen.choice_for_strain(family, bounds)
-      }
-
+      // Where the noise ties, it's the strain that decides.
+      goes_by_noise = @tally.ranking is :noise and least.first < cutoff.first
+      by_noise = if goes_by_noise { screen.choice_for_noise(family, bounds, 0) } else { none }
+      choice = by_noise else screen.choice_for_strain(family, bounds)
       if choice is not none { return choice }
       @add_doubtful(sifter.study, edit family)
     }

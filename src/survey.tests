@@ -113,7 +113,8 @@ test "a family whose bound ties with the cutoff is still solved" {
   var family = Family(study.plans)
   bounds = screen.bounds(family)
   tally = Tally { ranking: :heat, top: 1 }
-  var search = Search { tally, known_cutoff: screen.least_strain(bounds) }
+  tie = Score { first: screen.least_strain(bounds), second: 0.0, number: 0 }
+  var search = Search { tally, known_cutoff: tie }
 
   expect search.add_accepted(Sieve(study), screen, edit family, bounds) is none
   search.solve_waiting(study)
