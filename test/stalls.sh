@@ -59,3 +59,44 @@ Plan 1: 1.024e3 photons of noise, 34% of the tightest heat budget
   drive: 4.069e-3 photons. 295 more lines would fit. With 344 lines, it's over the temperature limit at cold.
 END
 quickly fewer -n 1 | cmp - expected
+
+# The flux lines may be copper on their last span, which ties the last two plates together.
+sed 's/cables mixing NbTi/& copper/' "$example" > copper
+cat >> copper <<END
+cable copper
+  area 1.8mm2
+  conductivity 5mK 0.8
+  conductivity 4K 640
+  conductivity 20K 2400
+  conductivity 50K 1000
+  conductivity 100K 460
+  conductivity 300K 400
+END
+awk '1; /^group pump/ { print "cables 50K stainless\ncables 4K stainless" }' copper > fewer
+
+cat > expected <<END
+Tried 1,108,166,400 plans for 84 lines in 3 groups:
+   42,105,864  acceptable
+  263,234,043  over the noise limit on drive
+   12,464,438  over the noise limit on flux
+   70,045,973  over the noise limit on pump
+   16,688,954  over the temperature limit at cold
+  121,271,040  warmer than the cooling curve at cold
+  251,162,936  colder than the cooling curve at cold
+  206,846,131  over the temperature limit at mixing
+  124,347,021  warmer than the cooling curve at mixing
+
+Plan 1: 1.328e-3 photons of noise, 92% of the tightest heat budget
+  plate   drive      dB  flux       dB  pump       dB  settles at  net heat  budget  main heat sources
+  50K     stainless   0  stainless  10  stainless   6     34.22 K   10.13 W     34%  fixed load 79%, drive cables from above 12%, flux cables from above 6%
+  4K      stainless  10  stainless  10  stainless  20     2.926 K  341.0 mW     23%  fixed load 88%, drive cables from above 5%
+  still   NbTi        7  NbTi        0  NbTi        4    872.2 mK  12.70 mW     32%  fixed load 94%
+  cold    NbTi       13  NbTi        0  NbTi        0    129.2 mK  167.5 uW     84%  drive attenuators 86%, fixed load 12%
+  mixing  stainless  30  NbTi        0  stainless  20    19.16 mK  17.41 uW     92%  drive attenuators 44%, pump attenuators 34%, flux delivered signal 14%, fixed load 6%
+  drive: 1.328e-3 photons. 9 more lines would fit. With 58 lines, it's over the temperature limit at mixing.
+  flux: 3.605e2 photons. 15 more lines would fit. With 40 lines, it's over the temperature limit at mixing.
+  pump: 4.932e-2 photons. 3 more lines would fit. With 16 lines, it's over the temperature limit at mixing.
+END
+quickly fewer -n 1 | cmp - expected
+quickly copper > report
+grep -qx '  *167,996,312  acceptable' report
