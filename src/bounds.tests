@@ -4,7 +4,7 @@ import ./samples
 fn Range.has(self, amount: F64) -> Bool { @low <= amount <= @high }
 
 test "a plan settles within the bounds of every family that it's in" (seed: u32, path: u32) {
-  for fridge in samples.assorted(seed) + samples.assorted_groups(seed) {
+  for fridge in samples.assorted(seed) + samples.assorted_groups(seed) + samples.awkward(seed) {
     (plans, tables) = (Plans(fridge), Tables(fridge))
     extremes = Extremes.of(fridge, tables, Plans(fridge)) else panic("these fridges aren't extreme")
     families = samples.lineage(plans, path)

@@ -311,6 +311,38 @@ pub fn refined(coarse: Curve, count: Int) -> Curve {
   Curve { points }
 }
 
+// The example, with a second group that has no attenuators on the last two plates.
+pub fn with_flux() -> Fridge {
+  fridge_file.parse(
+    example_text() + """
+
+      group flux
+        lines 24
+        signal -20dBm
+        frequency 500MHz
+        attenuation 20dB
+        cables 50K stainless
+        cables 4K stainless
+        cables still NbTi
+        cables cold NbTi
+        cables mixing NbTi
+        attenuators cold 0
+        attenuators mixing 0
+      """
+  )
+}
+
+// Gives one group a further choice for one span, which may conduct as well as thick copper.
+pub fn with_heavy_cable(take fridge: Fridge, seed: u32) -> Fridge {
+  var rng = random.new(seed)
+  edit choices = fridge.groups[rng.below(fridge.groups.size)].choices
+  edit cables = choices[max(rng.below(choices.size), rng.below(choices.size))].cables
+  points = [(0.001, 0.16), (4.0, 640.0), (20.0, 2400.0), (100.0, 460.0), (2000.0, 400.0)]
+  conductivity = Curve { points: points.map(((kelvin, value)) => Point { kelvin, value }) }
+  cables.push(Cable { name: "copper", area: between(edit rng, 2e-8, 1e-5), conductivity })
+  fridge
+}
+
 // Returns one fridge of each ordinary kind that can be made up.
 pub fn assorted(seed: u32) -> List<Fridge> { [generated(seed), catalogue(seed), overlapping(seed)] }
 
@@ -334,6 +366,17 @@ pub fn grouped(take fridge: Fridge, seed: u32) -> Fridge {
 
 pub fn assorted_groups(seed: u32) -> List<Fridge> {
   assorted(seed).map(one => grouped(copy one, seed))
+}
+
+// Returns fridges that are hard to bound, with one group and with several.
+pub fn awkward(seed: u32) -> List<Fridge> {
+  var all = List<Fridge>()
+  for fridge in take assorted(seed) {
+    heavy = with_heavy_cable(fridge, seed)
+    all.append([grouped(heavy, seed), heavy])
+  }
+
+  all
 }
 
 fn varied(edit rng: Rng, take group: Group, name: Str) -> Group {

@@ -46,7 +46,7 @@ fn check_lineage(fridge: Fridge, tables: Tables, path: u32, max_sweeps: Size) ->
 }
 
 test "a sure verdict is the plain solver's" (seed: u32, paths: [u32; 8], few_sweeps: u8) {
-  for fridge in samples.assorted(seed) + samples.assorted_groups(seed) {
+  for fridge in samples.assorted(seed) + samples.assorted_groups(seed) + samples.awkward(seed) {
     tables = Tables(fridge)
     for path in paths {
       _ = check_lineage(fridge, tables, path, 1000)

@@ -100,3 +100,16 @@ test "the same with more cables than a search can divide" {
   cables.grow_to(40_000, cables[0])
   check_counted_at_once(fridge)
 }
+
+// Bounding a family takes about as long as solving a plan.
+fn check_little_work(take fridge: Fridge) {
+  study = Study(fridge)
+  meter = Sieve(study).sift_all(Meter {})
+  expect meter.families + meter.doubtful < study.plans.count / 20
+}
+
+test "a heavy cable in any span leaves little to solve" {
+  for seed in 0..60 {
+    check_little_work(samples.with_heavy_cable(samples.with_flux(), u32(seed)))
+  }
+}

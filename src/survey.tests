@@ -76,6 +76,17 @@ test "several groups, which reach every kind of verdict" {
   for group in 0..4 { expect seen.has(:too_noisy(group)) }
 }
 
+test "fridges that are hard to bound" {
+  for seed in 0..60 {
+    (top, ranking) = (1 + seed % 5, Ranking.all[seed % 2])
+    max_sweeps = if seed % 3 == 0 { 1 + seed % 20 } else { 1000 }
+    for fridge in samples.awkward(u32(seed)) {
+      expect survey(Study(fridge, Method { max_sweeps }), ranking, top)
+        == slow_survey(fridge, ranking, top, max_sweeps)
+    }
+  }
+}
+
 // The last two groups are alike, so swapping their layouts changes no heat.
 test "plans that swap two groups' layouts tie, and keep their order" {
   var fridge = samples.example()
