@@ -3,6 +3,9 @@
 // They begin as the whole cooling curves. Given the bounds on a plate and its neighbors, interval
 // arithmetic bounds its net heat, and its curve turns that into closer bounds on its temperature.
 // An upper bound holds after every sweep, and a lower one once the plan has balanced.
+//
+// A plate is *tied* if its cables' H changes about as much as its cooling does. Bounds on its net
+// heat then don't close in by themselves, so they go by where it balances, as the solvers do.
 import ./attenuator
 import ./balance
 import ./bundle
@@ -35,6 +38,10 @@ pub data PlateBounds {
   heat_below: Range = anything,
 }
 
+inline fn PlateBounds.own_heat(self) -> Range {
+  Range { low: @heat_above.low + @heat_below.low, high: @heat_above.high + @heat_below.high }
+}
+
 // One group's choices for a span. `least` has a quadratic for each cell that's below every cable's.
 // `most` has one that's above the two lightest cables' for each cell, then one for the three
 // lightest, and so on.
@@ -62,7 +69,25 @@ fn Envelope.new(
   Envelope { kinds, least, most }
 }
 
-fn combined(a: Piece, b: Piece, pick: fn(F64, F64) -> F64) -> Piece {
+type Extreme = least | most
+
+// Returns a quadratic that's below or above the H of each of `cables`, within a cell.
+inline fn Envelope.piece(
+  self,
+  pieces: [Piece],
+  cables: Cables,
+  cell_count: Size,
+  cell: Size,
+  extreme: Extreme,
+) -> Piece {
+  match cables {
+    :only(index) => pieces[@kinds[index] * cell_count + cell]
+    :lightest(_) if extreme is :least => @least[cell]
+    :lightest(count) => @most[(count - 2) * cell_count + cell]
+  }
+}
+
+inline fn combined(a: Piece, b: Piece, pick: fn(F64, F64) -> F64) -> Piece {
   Piece {
     base: pick(a.base, b.base),
     linear: pick(a.linear, b.linear),
@@ -145,12 +170,18 @@ pub type Extremes {
   pub readonly margins: List<Margin>,
   pub readonly copies: F64,
   pub readonly groups: List<GroupExtremes>,
+  // For each plate, whether any of its cables can tie it, anywhere on its curve.
+  may_be_tied: List<Bool> = [],
 }
+
+// A plate counts as tied if its H changes by more than this share of its cooling. That changes how
+// long a search takes, and no answer.
+const tying_ratio = 0.25
 
 // Returns none if the fridge has no margins.
 pub fn Extremes.of(fridge: Fridge, tables: Tables, plans: Plans) -> Extremes? {
   lines = fridge.lines()
-  Extremes {
+  var extremes = Extremes {
     margins: try margins.find(tables, lines),
     copies: F64(bundle.copies(lines)),
     groups: List.filled_by(
@@ -158,6 +189,19 @@ pub fn Extremes.of(fridge: Fridge, tables: Tables, plans: Plans) -> Extremes? {
       at => GroupExtremes(tables, lines, at, plans.groups[at].levels),
     ),
   }
+
+  all = Family(plans)
+  extremes.may_be_tied = List.filled_by(tables.stages.size, at => {
+    stage = tables.stages[at]
+    (up, down) = extremes.ratios(stage, all, at, 0, stage.cells.size - 1)
+    up + down > tying_ratio
+  })
+
+  extremes
+}
+
+pub inline fn Extremes.is_tied(self, plate: PlateBounds, at: Size) -> Bool {
+  @may_be_tied[at] and @copies * plate.own_heat().width() > tying_ratio * plate.heat.width()
 }
 
 // Returns H at the warm end of the cables that come down to plate `at`.
@@ -177,6 +221,20 @@ pub inline fn Extremes.from_above(
   }
 
   heat
+}
+
+// Returns the part of plate `at`'s demand that its lines bring, for one bundle.
+pub inline fn Extremes.entering(
+  self,
+  tables: Tables,
+  family: Family,
+  plates: [PlateBounds],
+  at: Size,
+) -> Range {
+  var sum = plates[at].signal_heat
+  sum.add(1.0, @from_above(tables, family, plates, at))
+  if plates.get(at + 1) is some(below) { sum.add(1.0, below.heat_above) }
+  sum
 }
 
 // Returns the bounds that say only that each plate is somewhere on its curve.
@@ -205,51 +263,150 @@ pub fn Extremes.narrow(
   }
 
   for at in first..plates.size {
-    stage = tables.stages[at]
-    from_above = @from_above(tables, family, plates, at)
-    from_below = plates.get(at + 1)?.heat_above else nothing
+    (stage, entering) = (tables.stages[at], @entering(tables, family, plates, at))
     edit plate = plates[at]
-    least = plate.signal_heat.low
-      + from_above.low
-      + from_below.low
-      - (plate.heat_above.high + plate.heat_below.high)
-    most = plate.signal_heat.high
-      + from_above.high
-      + from_below.high
-      - (plate.heat_above.low + plate.heat_below.low)
-    margin = @margins[at].watts
+    own = if @is_tied(plate, at) {
+      @own_heat_at_balance(stage, family, at, entering)
+    } else {
+      plate.own_heat()
+    }
 
-    // `most` counts on the plate being no colder than its lower bound. In an early sweep it may be,
-    // so the new upper bound can't go below that.
+    // `heat.high` may count on the plate being no colder than its lower bound. In an early sweep it
+    // may be, so the new upper bound can't go below that.
+    heat = @net_heat(stage, at, entering, own)
     plate.heat = Range {
-      low: max(plate.heat.low, stage.load + @copies * least - margin),
-      high: min(plate.heat.high, max(plate.heat.low, stage.load + @copies * most + margin)),
+      low: max(plate.heat.low, heat.low),
+      high: min(plate.heat.high, max(plate.heat.low, heat.high)),
     }
 
     @place(stage, family, at, edit plate)
   }
 }
 
-// Returns the least net heat that the first sweep can bring to plate `last`. It leaves out the heat
-// from below, since those plates are still at their coldest.
-pub fn Extremes.least_first_heat(
+// These two follow the solvers, with bounds that hold at just that point in the sweeps. Each plate
+// starts at the cold end of its curve, with the signal heat that it has in `known`.
+pub fn Extremes.cold_start(
   self,
   tables: Tables,
   family: Family,
-  plates: [PlateBounds],
-  last: Size,
-) -> F64 {
-  var from_above = @from_above(tables, family, plates, 0).low, plate = plates[0]
-  for at, stage in tables.stages[..last + 1] {
-    plate = plates[at]
-    least = plate.signal_heat.low + from_above - (plate.heat_above.high + plate.heat_below.high)
-    plate.heat.low = stage.load + @copies * least - @margins[at].watts
-    @place(stage, family, at, edit plate)
-    from_above = plate.heat_below.low
+  known: [PlateBounds],
+) -> List<PlateBounds> {
+  var plates = copy known
+  for at, edit plate in plates {
+    plate.heat = Range { low: -F64.infinity(), high: -F64.infinity() }
+    @place(tables.stages[at], family, at, edit plate)
   }
 
-  plate.heat.low
+  plates
 }
+
+pub fn Extremes.take_turn(
+  self,
+  tables: Tables,
+  family: Family,
+  at: Size,
+  edit plates: [PlateBounds],
+) {
+  (stage, entering) = (tables.stages[at], @entering(tables, family, plates, at))
+  own = @own_heat_at_balance(stage, family, at, entering)
+  plates[at].heat = @net_heat(stage, at, entering, own)
+  @place(stage, family, at, edit plates[at])
+}
+
+// `own.high` is the H of the plate's own cables when the least enters, and `own.low` when the most
+// does.
+inline fn Extremes.net_heat(self, stage: Stage, at: Size, entering: Range, own: Range) -> Range {
+  margin = @margins[at].watts
+  Range {
+    low: stage.load + @copies * (entering.low - own.high) - margin,
+    high: stage.load + @copies * (entering.high - own.low) + margin,
+  }
+}
+
+// No plan is warmer than where the most heat balances with the lightest cables, or colder than
+// where the least does with the heaviest. This returns their H at those two places.
+fn Extremes.own_heat_at_balance(
+  self,
+  stage: Stage,
+  family: Family,
+  at: Size,
+  entering: Range,
+) -> Range {
+  Range {
+    low: @balance_plate(stage, family, at, entering.high, :least),
+    high: @balance_plate(stage, family, at, entering.low, :most),
+  }
+}
+
+// Returns the H of the cables on both sides, where the plate's uptake meets its demand.
+inline fn Extremes.balance_plate(
+  self,
+  stage: Stage,
+  family: Family,
+  at: Size,
+  entering: F64,
+  extreme: Extreme,
+) -> F64 {
+  demand = stage.load + @copies * entering
+  found = stage.find_cell(demand, cell => {
+    (above, below) = @bundles(stage, family, at, cell, extreme)
+    balance.uptake(stage.cells[cell].cooling, @copies, above.base, below.base) <= demand
+  })
+
+  (cell, (above, below)) = (stage.cells[found], @bundles(stage, family, at, found, extreme))
+  shortfall = demand - balance.uptake(cell.cooling, @copies, above.base, below.base)
+  linear = balance.uptake(cell.slope, @copies, above.linear, below.linear)
+  rise = balance.rise(shortfall, linear, @copies * (above.square + below.square), cell.width)
+  balance.heat_at(above, rise) + balance.heat_at(below, rise)
+}
+
+// Returns the least or the most H of the bundles above and below a plate, in one of its cells.
+inline fn Extremes.bundles(
+  self,
+  stage: Stage,
+  family: Family,
+  at: Size,
+  cell: Size,
+  extreme: Extreme,
+) -> (Piece, Piece) {
+  count = stage.cells.size
+  var above = Piece { base: 0.0, linear: 0.0, square: 0.0 }, below = above
+  for index, group in @groups {
+    (here, cables) = (group.stages[at], family.sets[index].cables[..])
+    upper = here.above.piece(stage.above, cables[at], count, cell, extreme)
+    above = combined(above, upper, (sum, one) => sum + group.lines * one)
+    if cables.get(at + 1) is some(next) {
+      lower = here.below.piece(stage.below, next, count, cell, extreme)
+      below = combined(below, lower, (sum, one) => sum + group.lines * one)
+    }
+  }
+
+  (above, below)
+}
+
+// Returns the most that the cables above a plate conduct, over the slope of its cooling, in the
+// cells from `first` to `last`. Then returns the same for the cables below it.
+fn Extremes.ratios(
+  self,
+  stage: Stage,
+  family: Family,
+  at: Size,
+  first: Size,
+  last: Size,
+) -> (F64, F64) {
+  // The end of the curve has no width, and counts as the cell before it.
+  end = stage.cells.size - 2
+  var up = 0.0, down = 0.0
+  for index in min(first, end)..=min(last, end) {
+    (cell, (above, below)) = (stage.cells[index], @bundles(stage, family, at, index, :most))
+    up = max(up, steepest(above, cell.width) / cell.slope)
+    down = max(down, steepest(below, cell.width) / cell.slope)
+  }
+
+  (@copies * up, @copies * down)
+}
+
+fn steepest(piece: Piece, width: F64) -> F64 { piece.linear + 2.0 * max(piece.square, 0.0) * width }
 
 // A point on a cooling curve, as a rise above the beginning of a cell.
 data Place { cell: Size, rise: F64 }
@@ -293,14 +450,7 @@ inline fn cable_heat(
   low: Place,
   high: Place,
 ) -> Range {
-  (least, most) = match cables {
-    :only(index) => {
-      first = envelope.kinds[index] * cell_count
-      (pieces[first + low.cell], pieces[first + high.cell])
-    }
-    :lightest(count) =>
-      (envelope.least[low.cell], envelope.most[(count - 2) * cell_count + high.cell])
-  }
-
+  least = envelope.piece(pieces, cables, cell_count, low.cell, :least)
+  most = envelope.piece(pieces, cables, cell_count, high.cell, :most)
   Range { low: balance.heat_at(least, low.rise), high: balance.heat_at(most, high.rise) }
 }

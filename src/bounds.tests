@@ -39,6 +39,23 @@ test "the bounds on one plan close in on it" {
   expect plates.all(plate => plate.kelvin.width() < 1e-6)
 }
 
+test "they close in on plates whose cables outweigh their cooling" {
+  fridge = samples.simple([
+    ("attenuators 0 10 20", "attenuators 10"),
+    ("1mm2", "10mm2"),
+    ("120K 10W", "300K 10W"),
+    ("12K 1W", "300K 10W"),
+  ])
+  (plans, tables) = (Plans(fridge), Tables(fridge))
+  (family, outcome) = (Family(plans), plain.solve(tables, plans.get(0), fridge.lines(), 1000))
+  extremes = Extremes.of(fridge, tables, plans) else panic("the simple fridge isn't extreme")
+  var plates = extremes.whole_curves(tables, family)
+  for _ in 0..40 { extremes.narrow(tables, family, 0, edit plates) }
+  for at, plate in plates {
+    expect plate.kelvin.has(outcome.kelvin[at]) and plate.kelvin.width() < 1e-5
+  }
+}
+
 // A lower bound holds only once the plan has balanced, so one that runs out of sweeps may never
 // reach it.
 test "an upper bound doesn't count on the plate having reached its lower one" {
@@ -93,7 +110,9 @@ test "with cables that carry nothing, the bounds still allow for rounding" {
     extremes.narrow(tables, family, 0, edit plates)
     heat = plates[0].heat
     expect heat.low / 10.0 <= outcome.strain <= heat.high / 10.0
-    expect extremes.least_first_heat(tables, family, plates, 0) / 10.0 <= outcome.strain
+    var first_sweep = extremes.cold_start(tables, family, plates)
+    extremes.take_turn(tables, family, 0, edit first_sweep)
+    expect first_sweep[0].heat.low / 10.0 <= outcome.strain
 
     // Even if the heat were known exactly, the temperature wouldn't be.
     plates[0].heat = Range { low: outcome.strain * 10.0, high: outcome.strain * 10.0 }

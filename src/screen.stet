@@ -71,10 +71,15 @@ pub fn Screen.bounds(self, family: Family) -> Bounds {
 }
 
 // Readies `closer` for the parts that `choice` divides `family` into. A choice has little effect
-// above the plates that it touches, so the parts share their bounds there.
+// above the plates that it touches and those that are tied to them, so the parts share their bounds
+// there.
 pub fn Screen.prepare(self, family: Family, wider: Bounds, choice: Choice, edit closer: Bounds) {
   closer.first = family.sets[choice.group].attenuators.size
   if choice.cut is :cable(at) { closer.first = min(closer.first, max(at - 1, 0)) }
+  while closer.first > 0 and @extremes.is_tied(wider.plates[closer.first - 1], closer.first - 1) {
+    closer.first -= 1
+  }
+
   closer.plates[..closer.first].copy_from(wider.plates[..closer.first])
   for group, set in family.sets {
     end = min(closer.first, set.attenuators.size)
@@ -110,13 +115,9 @@ pub type Finding = sure(Verdict) | doubt(Choice?)
 
 // Makes the tests in the order that the solvers and `verdict.judge` do.
 pub fn Screen.judge(self, family: Family, bounds: Bounds) -> Finding {
-  if @max_sweeps == 0 { return :sure(:unsettled) }
   (plates, stages) = (bounds.plates[..], @tables.stages[..])
   for at, plate in plates {
-    if @may_overheat(plate, at) {
-      if @overheats_first(family, bounds, at) { return :sure(:above_curve(at)) }
-      return :doubt(@choice_for_plate(family, plates, at))
-    }
+    if @may_overheat(plate, at) { return @judge_overheating(family, bounds, at) }
   }
 
   if not bounds.is_sure_to_end { return :doubt(family.open_cable()) }
@@ -148,18 +149,42 @@ inline fn Screen.may_overheat(self, plate: PlateBounds, at: Size) -> Bool {
   not (plate.kelvin.high < @tables.stages[at].warm_end().kelvin)
 }
 
-// Given that no plate above it can, returns true only if plate `at` is the first to pass the end of
-// its curve. Either it has to and no other can, or it does in the very first sweep.
-fn Screen.overheats_first(self, family: Family, bounds: Bounds, at: Size) -> Bool {
-  most = @tables.stages[at].warm_end().cooling
-  if not (bounds.plates[at].heat.low > most) { return false }
+inline fn Screen.must_overheat(self, plate: PlateBounds, at: Size) -> Bool {
+  plate.heat.low > @tables.stages[at].warm_end().cooling
+}
+
+// A plan that overheats nearly always does so within this many sweeps.
+const early_sweeps = 20
+
+// The verdict names the first plate to pass the end of its curve. None above `highest` can.
+fn Screen.judge_overheating(self, family: Family, bounds: Bounds, highest: Size) -> Finding {
+  if not @must_overheat(bounds.plates[highest], highest) {
+    return :doubt(@choice_for_plate(family, bounds.plates, highest))
+  }
+
   var is_alone = true
-  for below in at + 1..bounds.plates.size {
+  for below in highest + 1..bounds.plates.size {
     if @may_overheat(bounds.plates[below], below) { is_alone = false }
   }
 
-  (is_alone and bounds.is_sure_to_end)
-    or @extremes.least_first_heat(@tables, family, bounds.plates, at) > most
+  if is_alone and bounds.is_sure_to_end { return :sure(:above_curve(highest)) }
+
+  // No plan can balance, so each goes on sweeping until a plate overheats.
+  var plates = @extremes.cold_start(@tables, family, bounds.plates), suspect: Size? = none
+  for _ in 0..min(@max_sweeps, early_sweeps) {
+    for at in 0..plates.size {
+      @extremes.take_turn(@tables, family, at, edit plates)
+      if not @may_overheat(plates[at], at) { continue }
+      if suspect is some(earlier) and earlier != at {
+        return :doubt(@choice_for_plate(family, plates, earlier))
+      }
+
+      if @must_overheat(plates[at], at) { return :sure(:above_curve(at)) }
+      suspect = at
+    }
+  }
+
+  :doubt(@choice_for_plate(family, plates, suspect else highest))
 }
 
 // The noise may be off by this share for rounding, and by this much for underflow.

@@ -137,6 +137,16 @@ test "a plate that has to overheat may run out of sweeps first" {
   expect check_lineage(fridge, tables, 0, 1000) == :above_curve(0)
 }
 
+// The upper plate would overheat in the second sweep, but the lower one does in the first.
+test "of two plates that have to overheat, the lower may be the first" {
+  fridge = samples.simple([
+    ("attenuators 0 10 20", "attenuators 10"),
+    ("120K 10W", "49.5K 2.95W"),
+    ("12K 1W", "7K 0.5W"),
+  ])
+  expect check_lineage(fridge, Tables(fridge), 0, 1000) == :above_curve(1)
+}
+
 test "noise that's so faint that it has lost most of its digits" {
   var fridge = samples.example()
   (fridge.groups[0].attenuation, fridge.groups[0].signal) = (90, 0.0)
