@@ -36,6 +36,9 @@ pub data PlateBounds {
   signal_heat: Range = anything,
   heat_above: Range = anything,
   heat_below: Range = anything,
+  // The plate is in one of the cells from the first to the last.
+  first_cell: Size = 0,
+  last_cell: Size = 0,
 }
 
 inline fn PlateBounds.own_heat(self) -> Range {
@@ -158,11 +161,12 @@ pub inline fn GroupExtremes.each_signal_heat(self, set: LayoutSet, visit: fn(Siz
   }
 }
 
-// Returns roughly how much H depends on which of `cables` comes down to plate `at`.
-pub fn GroupExtremes.cable_spread(self, cables: Cables, at: Size) -> F64 {
+// Returns roughly how much H depends on which of `cables` comes down to plate `at`, if their upper
+// end is at the beginning of `cell`.
+pub inline fn GroupExtremes.cable_spread(self, cables: Cables, at: Size, cell: Size) -> F64 {
   :lightest(count) = cables else return 0.0
   Envelope { least, most, .. } = if at == 0 { @room } else { @stages[at - 1].below }
-  @lines * (most[(count - 1) * least.size - 1].base - least[least.size - 1].base)
+  @lines * (most[(count - 2) * least.size + cell].base - least[cell].base)
 }
 
 // What bounds need to know of a fridge, beside the solvers' tables.
@@ -423,6 +427,7 @@ inline fn locate(stage: Stage, watts: F64) -> Place {
 // Works out the bounds on a plate's temperature and its cables' H, from those on its heat.
 inline fn Extremes.place(self, stage: Stage, family: Family, at: Size, edit plate: PlateBounds) {
   (low, high) = (locate(stage, plate.heat.low), locate(stage, plate.heat.high))
+  (plate.first_cell, plate.last_cell) = (low.cell, high.cell)
   margin = @margins[at].kelvin
   plate.kelvin = Range {
     low: stage.cells[low.cell].kelvin + max(low.rise - margin, 0.0),

@@ -298,36 +298,63 @@ inline fn largest(count: Size, amount: fn(Size) -> F64) -> Size? {
   found
 }
 
-// Follows the least certain of a plate's sources of heat, up the stack if need be, to a choice.
+// A cut that would tell more about `plate`, and roughly how much heat in doubt depends on it.
+data Lead { cut: Cut = :attenuator, plate: Size? = none, watts: F64 = 0.0 }
+
+// Finds the choice that a plate's heat depends on most. It looks up the stack and then down, and
+// `share` is how much of the doubt about another plate's heat the cables bring to this one.
 fn Screen.choice_for_plate(self, family: Family, plates: [PlateBounds], doubtful: Size) -> Choice? {
+  var best = Lead {}, share = 1.0
   for at in reverse 0..doubtful + 1 {
-    from_above = @extremes.from_above(@tables, family, plates, at).width()
-    to_below = plates[at].heat_below.width()
-    if plates[at].signal_heat.width() > max(max(from_above, to_below), 0.0)
-        and @vaguest(family, :attenuator, at) is some(choice) {
-      return choice
-    }
-
-    cable_below = if at + 1 < plates.size { @vaguest(family, :cable(at + 1), at) } else { none }
-    if cable_below is not none and to_below > from_above { return cable_below }
-
-    // Bounds don't close in on a plate whose cables outweigh its cooling.
-    if cable_below is none and @extremes.copies * to_below > @tables.stages[at].warm_end().cooling {
-      return none
-    }
-
-    if @vaguest(family, :cable(at), at) is some(choice) { return choice }
+    spread = @cable_spread(family, plates, at)
+    best.consider(family, :attenuator, at, share * plates[at].signal_heat.width())
+    best.consider(family, :cable(at), at, share * spread)
+    if at == 0 { break }
+    brought = share * (plates[at - 1].heat_below.width() - spread)
+    if not (brought > best.watts) { break }
+    share = min(share, brought / @extremes.entering(@tables, family, plates, at - 1).width())
   }
 
-  family.open_choice()
+  share = 1.0
+  for at in doubtful + 1..plates.size {
+    if share * plates[at - 1].heat_below.width() > best.watts {
+      best.consider(family, :cable(at), at, share * @cable_spread(family, plates, at))
+    }
+
+    brought = share * plates[at].heat_above.width()
+    if not (brought > best.watts) { break }
+    share = min(share, brought / @extremes.entering(@tables, family, plates, at).width())
+    best.consider(family, :attenuator, at, share * plates[at].signal_heat.width())
+  }
+
+  plate = best.plate else return family.open_choice()
+  @vaguest(family, plates, best.cut, plate)
+}
+
+inline fn Lead.consider(edit self, family: Family, cut: Cut, plate: Size, watts: F64) {
+  if watts > @watts and family.sets.any(set => set.is_open(cut)) {
+    self = Lead { cut, plate, watts }
+  }
+}
+
+inline fn Screen.cable_spread(self, family: Family, plates: [PlateBounds], span: Size) -> F64 {
+  var total = 0.0
+  for group in 0..family.sets.size { total += @spread(family, plates, group, :cable(span), span) }
+  total
 }
 
 // Of the groups that `cut` can divide, picks the one that it tells the most about plate `at`.
-inline fn Screen.vaguest(self, family: Family, cut: Cut, at: Size) -> Choice? {
+inline fn Screen.vaguest(
+  self,
+  family: Family,
+  plates: [PlateBounds],
+  cut: Cut,
+  at: Size,
+) -> Choice? {
   var best = try family.sets.find_where(set => set.is_open(cut))
   for group in best + 1..family.sets.size {
     if family.sets[group].is_open(cut)
-        and @spread(family, group, cut, at) > @spread(family, best, cut, at) {
+        and @spread(family, plates, group, cut, at) > @spread(family, plates, best, cut, at) {
       best = group
     }
   }
@@ -335,9 +362,21 @@ inline fn Screen.vaguest(self, family: Family, cut: Cut, at: Size) -> Choice? {
   Choice { group: best, cut }
 }
 
-fn Screen.spread(self, family: Family, group: Size, cut: Cut, at: Size) -> F64 {
+inline fn Screen.spread(
+  self,
+  family: Family,
+  plates: [PlateBounds],
+  group: Size,
+  cut: Cut,
+  at: Size,
+) -> F64 {
   (known, set) = (@extremes.groups[group], family.sets[group])
-  if cut is :cable(span) { return known.cable_spread(set.cables[span], span) }
+  if cut is :cable(span) {
+    above = plates.get(span - 1) else return known.cable_spread(set.cables[span], span, 0)
+    cell = min(above.last_cell + 1, @tables.stages[span - 1].cells.size - 1)
+    return known.cable_spread(set.cables[span], span, cell)
+  }
+
   var width = 0.0
   known.each_signal_heat(set, (plate, heat) => {
     if plate == at { width = heat.width() }

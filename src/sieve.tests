@@ -105,7 +105,7 @@ test "the same with more cables than a search can divide" {
 fn check_little_work(take fridge: Fridge) {
   study = Study(fridge)
   meter = Sieve(study).sift_all(Meter {})
-  expect meter.families + meter.doubtful < study.plans.count / 20
+  expect meter.families + meter.doubtful < study.plans.count / 100
 }
 
 test "a heavy cable in any span leaves little to solve" {

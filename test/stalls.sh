@@ -100,3 +100,11 @@ END
 quickly fewer -n 1 | cmp - expected
 quickly copper > report
 grep -qx '  *167,996,312  acceptable' report
+
+# Other thicknesses, and the spans above.
+for choice in mixing:0.5 mixing:5 cold:0.03 cold:1.8 still:1.8; do
+  sed -e 's/NbTi copper/NbTi/' \
+    -e "/^group flux/,/^$/s/cables ${choice%:*} NbTi/& copper/" \
+    -e "/^cable copper/,\$s/1.8mm2/${choice#*:}mm2/" copper > other
+  quickly other | grep -q '^Tried 4,432,665,600 plans'
+done
