@@ -17,6 +17,30 @@ awk '/cooling 30K 0W/ { print "cooling 25K 0W"; $0 = "cooling 30K 1uW" } 1' "$ex
 
 cat > expected <<END
 Tried 2,216,332,800 plans for 84 lines in 3 groups:
+    167,996,312  acceptable
+  1,053,077,823  over the noise limit on drive
+     49,843,300  over the noise limit on flux
+    280,482,217  over the noise limit on pump
+     66,757,475  over the temperature limit at cold
+    367,994,880  warmer than the cooling curve at cold
+    224,374,713  over the temperature limit at mixing
+      5,806,080  warmer than the cooling curve at mixing
+
+Plan 1: 1.328e-3 photons of noise, 92% of the tightest heat budget
+  plate   drive      dB  flux       dB  pump       dB  settles at  net heat  budget  main heat sources
+  50K     stainless   0  stainless  10  stainless   6     34.22 K   10.13 W     34%  fixed load 79%, drive cables from above 12%, flux cables from above 6%
+  4K      stainless  10  stainless  10  stainless  20     2.926 K  341.0 mW     23%  fixed load 88%, drive cables from above 5%
+  still   NbTi        7  NbTi        0  NbTi        4    872.2 mK  12.70 mW     32%  fixed load 94%
+  cold    NbTi       13  NbTi        0  NbTi        0    129.2 mK  167.5 uW     84%  drive attenuators 86%, fixed load 12%
+  mixing  stainless  30  NbTi        0  stainless  20    19.16 mK  17.41 uW     92%  drive attenuators 44%, pump attenuators 34%, flux delivered signal 14%, fixed load 6%
+  drive: 1.328e-3 photons. 9 more lines would fit. With 58 lines, it's over the temperature limit at mixing.
+  flux: 3.605e2 photons. 15 more lines would fit. With 40 lines, it's over the temperature limit at mixing.
+  pump: 4.932e-2 photons. 3 more lines would fit. With 16 lines, it's over the temperature limit at mixing.
+END
+quickly flat -n 1 | cmp - expected
+
+cat > expected <<END
+Tried 2,216,332,800 plans for 84 lines in 3 groups:
               0  acceptable
   2,216,332,800  not settled
 END
