@@ -343,6 +343,28 @@ pub fn with_heavy_cable(take fridge: Fridge, seed: u32) -> Fridge {
   fridge
 }
 
+// Gives some of the cooling curves a nearly flat stretch: before the first point if that has no
+// cooling, after the last, or between two.
+pub fn with_flat_stretches(take fridge: Fridge, seed: u32) -> Fridge {
+  var rng = random.new(seed)
+  for _ in 0..1 + rng.below(2 * fridge.plates.size) {
+    edit points = fridge.plates[rng.below(fridge.plates.size)].cooling.points
+    (at, gain) = ([0, rng.below(points.size)][rng.below(2)], between(edit rng, 1e-14, 1e-3))
+    (here, next) = (points[at], points.get(at + 1) else Point { kelvin: 0.0, value: 0.0 })
+    if here.value == 0.0 {
+      points[0].value = gain * next.value
+      points.insert(0, Point { kelvin: 0.99 * here.kelvin, value: 0.0 })
+    } else if at + 1 == points.size {
+      points.push(Point { kelvin: 1.1 * here.kelvin, value: here.value * (1.0 + gain) })
+    } else if next.value > here.value * (1.0 + gain) {
+      kelvin = (here.kelvin + next.kelvin) / 2.0
+      points.insert(at + 1, Point { kelvin, value: here.value * (1.0 + gain) })
+    }
+  }
+
+  fridge
+}
+
 // Returns one fridge of each ordinary kind that can be made up.
 pub fn assorted(seed: u32) -> List<Fridge> { [generated(seed), catalogue(seed), overlapping(seed)] }
 
@@ -373,7 +395,8 @@ pub fn awkward(seed: u32) -> List<Fridge> {
   var all = List<Fridge>()
   for fridge in take assorted(seed) {
     heavy = with_heavy_cable(fridge, seed)
-    all.append([grouped(heavy, seed), heavy])
+    flat = with_flat_stretches(if seed % 2 == 0 { copy heavy } else { fridge }, seed)
+    all.append([grouped(heavy, seed), heavy, grouped(flat, seed), flat])
   }
 
   all

@@ -113,3 +113,9 @@ test "a heavy cable in any span leaves little to solve" {
     check_little_work(samples.with_heavy_cable(samples.with_flux(), u32(seed)))
   }
 }
+
+test "so do nearly flat stretches of the cooling curves" {
+  for seed in 0..60 {
+    check_little_work(samples.with_flat_stretches(samples.with_flux(), u32(seed)))
+  }
+}
