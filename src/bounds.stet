@@ -13,7 +13,7 @@ import ./family { Family }
 import ./fridge { Decibels, Fridge, Lines }
 import ./layout_set { Cables, LayoutSet }
 import ./layouts { Level }
-import ./margins { Margin }
+import ./margins { Coupling, Margin, Side }
 import ./plans { Plans }
 import ./tables { Piece, Stage, Tables }
 
@@ -171,8 +171,8 @@ pub inline fn GroupExtremes.cable_spread(self, cables: Cables, at: Size, cell: S
 
 // What bounds need to know of a fridge, beside the solvers' tables.
 pub type Extremes {
-  pub readonly margins: List<Margin>,
-  pub readonly copies: F64,
+  margins: List<Margin>,
+  copies: F64,
   pub readonly groups: List<GroupExtremes>,
   // For each plate, whether any of its cables can tie it, anywhere on its curve.
   may_be_tied: List<Bool> = [],
@@ -182,11 +182,10 @@ pub type Extremes {
 // long a search takes, and no answer.
 const tying_ratio = 0.25
 
-// Returns none if the fridge has no margins.
-pub fn Extremes.of(fridge: Fridge, tables: Tables, plans: Plans) -> Extremes? {
+pub fn Extremes.new(fridge: Fridge, tables: Tables, plans: Plans) -> Extremes {
   lines = fridge.lines()
   var extremes = Extremes {
-    margins: try margins.find(tables, lines),
+    margins: margins.find(tables, lines),
     copies: F64(bundle.copies(lines)),
     groups: List.filled_by(
       lines.size,
@@ -317,10 +316,33 @@ pub fn Extremes.take_turn(
   @place(stage, family, at, edit plates[at])
 }
 
+// No sweep leaves a plate colder than the first can, or warmer than its upper bound. So the rest of
+// its curve has no bearing on how soon the plans end, however flat it is.
+pub fn Extremes.couplings(
+  self,
+  tables: Tables,
+  family: Family,
+  plates: [PlateBounds],
+) -> List<Coupling> {
+  var first_sweep = @cold_start(tables, family, plates)
+  List.filled_by(plates.size, at => {
+    (stage, plate) = (tables.stages[at], plates[at])
+    @take_turn(tables, family, at, edit first_sweep)
+    (up, down) = @ratios(stage, family, at, first_sweep[at].first_cell, plate.last_cell)
+    most = stage.warm_end().cooling
+    Coupling {
+      up: Side { heat: @copies * plate.heat_above.high, ratio: up },
+      down: Side { heat: @copies * plate.heat_below.high, ratio: down },
+      least_cooling: min(plate.heat.low, most),
+      most_cooling: plate.heat.high.clamp(stage.cells[0].cooling, most),
+    }
+  })
+}
+
 // `own.high` is the H of the plate's own cables when the least enters, and `own.low` when the most
 // does.
 inline fn Extremes.net_heat(self, stage: Stage, at: Size, entering: Range, own: Range) -> Range {
-  margin = @margins[at].watts
+  margin = @margins[at].heat
   Range {
     low: stage.load + @copies * (entering.low - own.high) - margin,
     high: stage.load + @copies * (entering.high - own.low) + margin,
@@ -426,12 +448,12 @@ inline fn locate(stage: Stage, watts: F64) -> Place {
 
 // Works out the bounds on a plate's temperature and its cables' H, from those on its heat.
 inline fn Extremes.place(self, stage: Stage, family: Family, at: Size, edit plate: PlateBounds) {
-  (low, high) = (locate(stage, plate.heat.low), locate(stage, plate.heat.high))
+  margin = @margins[at].cooling
+  (low, high) = (locate(stage, plate.heat.low - margin), locate(stage, plate.heat.high + margin))
   (plate.first_cell, plate.last_cell) = (low.cell, high.cell)
-  margin = @margins[at].kelvin
   plate.kelvin = Range {
-    low: stage.cells[low.cell].kelvin + max(low.rise - margin, 0.0),
-    high: stage.cells[high.cell].kelvin + high.rise + margin,
+    low: stage.cells[low.cell].kelvin + low.rise,
+    high: stage.cells[high.cell].kelvin + high.rise,
   }
 
   count = stage.cells.size

@@ -6,7 +6,7 @@ fn Range.has(self, amount: F64) -> Bool { @low <= amount <= @high }
 test "a plan settles within the bounds of every family that it's in" (seed: u32, path: u32) {
   for fridge in samples.assorted(seed) + samples.assorted_groups(seed) + samples.awkward(seed) {
     (plans, tables) = (Plans(fridge), Tables(fridge))
-    extremes = Extremes.of(fridge, tables, Plans(fridge)) else panic("these fridges aren't extreme")
+    extremes = Extremes(fridge, tables, Plans(fridge))
     families = samples.lineage(plans, path)
     outcome = plain.solve(
       tables,
@@ -29,8 +29,7 @@ test "a plan settles within the bounds of every family that it's in" (seed: u32,
 test "the bounds on one plan close in on it" {
   fridge = samples.simple([("attenuators 0 10 20", "attenuators 10")])
   (family, tables) = (Family(Plans(fridge)), Tables(fridge))
-  extremes =
-    Extremes.of(fridge, tables, Plans(fridge)) else panic("the simple fridge isn't extreme")
+  extremes = Extremes(fridge, tables, Plans(fridge))
   var plates = extremes.whole_curves(tables, family)
   for _ in 0..20 { extremes.narrow(tables, family, 0, edit plates) }
 
@@ -48,7 +47,7 @@ test "they close in on plates whose cables outweigh their cooling" {
   ])
   (plans, tables) = (Plans(fridge), Tables(fridge))
   (family, outcome) = (Family(plans), plain.solve(tables, plans.get(0), fridge.lines(), 1000))
-  extremes = Extremes.of(fridge, tables, plans) else panic("the simple fridge isn't extreme")
+  extremes = Extremes(fridge, tables, plans)
   var plates = extremes.whole_curves(tables, family)
   for _ in 0..40 { extremes.narrow(tables, family, 0, edit plates) }
   for at, plate in plates {
@@ -61,8 +60,7 @@ test "they close in on plates whose cables outweigh their cooling" {
 test "an upper bound doesn't count on the plate having reached its lower one" {
   fridge = samples.simple([("attenuators 0 10 20", "attenuators 10")])
   (family, tables) = (Family(Plans(fridge)), Tables(fridge))
-  extremes =
-    Extremes.of(fridge, tables, Plans(fridge)) else panic("the simple fridge isn't extreme")
+  extremes = Extremes(fridge, tables, Plans(fridge))
   var plates = extremes.whole_curves(tables, family)
   plates[0].heat.low = 9.0
   extremes.place(tables.stages[0], family, 0, edit plates[0])
@@ -78,7 +76,7 @@ test "the closest bounds on a plan allow for its rounding" {
     var fridge = samples.extreme(u32(seed))
     if has_groups { fridge = samples.grouped(fridge, u32(seed)) }
     (plans, tables) = (Plans(fridge), Tables(fridge))
-    extremes = Extremes.of(fridge, tables, plans) else continue
+    extremes = Extremes(fridge, tables, plans)
     families = samples.lineage(plans, u32(seed))
     family = families[families.size - 1].0
     outcome =
@@ -104,7 +102,7 @@ test "with cables that carry nothing, the bounds still allow for rounding" {
     fridge.plates[0].load = F64(step) / 21.0
     (plans, tables) = (Plans(fridge), Tables(fridge))
     family = Family(plans)
-    extremes = Extremes.of(fridge, tables, plans) else panic("the simple fridge isn't extreme")
+    extremes = Extremes(fridge, tables, plans)
     outcome = plain.solve(tables, plans.get(0), fridge.lines(), 1000)
     var plates = extremes.whole_curves(tables, family)
     extremes.narrow(tables, family, 0, edit plates)

@@ -1,11 +1,23 @@
+import ./bounds { Extremes }
+import ./family { Family }
 import ./fridge { Fridge }
 import ./plain
+import ./plans { Plans }
 import ./samples
 
-fn least_sure_sweeps(fridge: Fridge, family: Family, least_cooling: F64 = 0.0) -> Int? {
-  (margins, plans) = (try find(Tables(fridge), fridge.lines()), Plans(fridge))
+// `least_cooling` replaces what the bounds say of it.
+fn least_sure_sweeps(fridge: Fridge, family: Family, least_cooling: F64? = none) -> Int? {
+  tables = Tables(fridge)
+  extremes = Extremes(fridge, tables, Plans(fridge))
+  var plates = extremes.whole_curves(tables, family)
+  for _ in 0..3 { extremes.narrow(tables, family, 0, edit plates) }
+  couplings = extremes.couplings(tables, family, plates).map(plate => {
+    Coupling { ..plate, least_cooling: least_cooling else plate.least_cooling }
+  })
+
+  if slowest_plate(tables, couplings, max_followed) is not none { return none }
   for sweeps in 0..=max_followed {
-    if is_sure_to_end(margins, plans, family, sweeps, _ => least_cooling) { return sweeps }
+    if slowest_plate(tables, couplings, sweeps) is none { return sweeps }
   }
 
   none
@@ -37,14 +49,22 @@ test "a plan ends within the sweeps that it's sure to" (seed: u32, draws: [u16; 
   }
 }
 
-test "cooling that's lost in rounding has no margins" {
+test "cooling that's lost in rounding is never sure to balance" {
   fridge = samples.simple([("1mm2", "1e20m2"), ("120K", "300K"), ("12K", "300K")])
-  expect find(Tables(fridge), [10]) is none
+  expect least_sure_sweeps(fridge, all_plans(fridge)) is none
+}
+
+test "flat stretches that every plan passes in its first sweep don't count" {
+  fridge = samples.simple([
+    ("cooling 20K 0W", "cooling 10K 0W\ncooling 20K 1e-20W"),
+    ("cooling 2K 0W", "cooling 1K 0W\ncooling 2K 1e-20W"),
+  ])
+  expect least_sure_sweeps(fridge, all_plans(fridge)) is some(sweeps) and sweeps <= 10
 }
 
 test "a tolerance that's finer than the rounding is never sure to be met" {
   fridge = samples.simple([("2K 0W", "2K 1e-20W")])
-  expect least_sure_sweeps(fridge, all_plans(fridge)) is none
+  expect least_sure_sweeps(fridge, all_plans(fridge), least_cooling: 0.0) is none
   expect least_sure_sweeps(fridge, all_plans(fridge), least_cooling: 0.1) is not none
 }
 

@@ -65,11 +65,46 @@ test "heat and cooling balance in the example" {
   expect settled > 100
 }
 
+// The screen counts on this to tell which plate overheats first, and how soon the plans end.
+test "each sweep is within the bounds that follow it" (seed: u32, path: u32) {
+  extreme = samples.extreme(seed)
+  for fridge in samples.awkward(seed) + [samples.grouped(extreme, seed), samples.at_bends(seed)] {
+    (plans, tables) = (Plans(fridge), Tables(fridge))
+    if plans.count == 0 { continue }
+    extremes = Extremes(fridge, tables, plans)
+    families = samples.lineage(plans, path).map(((family, _)) => family)
+    plan = plans.get(samples.member(families[families.size - 1]).number(plans))
+    family = families[max(families.size - 1 - Int(path) % 4, 0)]
+    var known = extremes.whole_curves(tables, family)
+    extremes.narrow(tables, family, 0, edit known)
+    var plates = extremes.cold_start(tables, family, known), coldest = List<F64>()
+    for count in 1..6 {
+      for at in 0..plates.size { extremes.take_turn(tables, family, at, edit plates) }
+      if count == 1 { coldest = plates.map(plate => plate.kelvin.low) }
+      job: ProofOnly<Job> = proof_only(Job.of(tables, plan, fridge.lines()))
+      var states = cold_start(tables, plan, fridge.lines(), job)
+      (room_heat, copies) = (states[0].upper.room_heat(tables), F64(bundle.copies(fridge.lines())))
+      ending = settle(tables.stages, room_heat, copies, count, edit states, job)
+      if ending is :above_curve(at) {
+        expect plates[at].kelvin.high >= fridge.plates[at].cooling.warmest()
+        break
+      }
+
+      for at, state in states {
+        expect max(coldest[at], plates[at].kelvin.low) <= state.kelvin <= plates[at].kelvin.high
+        expect plates[at].heat.low <= tables.stages[at].warm_end().cooling
+      }
+
+      if ending is not :unsettled { break }
+    }
+  }
+}
+
 // The screen counts on this for a plan that never balances.
 test "no sweep takes a plate past its family's upper bound" (seed: u32, path: u32) {
-  for fridge in samples.assorted(seed) + samples.assorted_groups(seed) {
+  for fridge in samples.assorted(seed) + samples.assorted_groups(seed) + samples.awkward(seed) {
     (plans, tables) = (Plans(fridge), Tables(fridge))
-    extremes = Extremes.of(fridge, tables, plans) else panic("these fridges aren't extreme")
+    extremes = Extremes(fridge, tables, plans)
     families = samples.lineage(plans, path).map(((family, _)) => family)
     plan = plans.get(samples.member(families[families.size - 1]).number(plans))
     var plates = extremes.whole_curves(tables, families[0])

@@ -15,27 +15,30 @@ pub type Screen {
   plans: read Plans,
   max_sweeps: Size,
   extremes: Extremes,
+  // Finding out whether a family is sure to end takes about as long as solving this many plans.
+  check_cost: Int,
   // What's known of all the plans.
   widest: List<PlateBounds>,
   do_all_end: Bool = false,
 }
 
-// Returns none if there are no plans, or the fridge is too extreme to bound.
+// Returns none if there are no plans.
 pub fn Screen.of(fridge: Fridge, tables: Tables, plans: Plans, max_sweeps: Size) -> Screen? {
   if plans.count == 0 { return none }
   all = Family(plans)
-  extremes = try Extremes.of(fridge, tables, plans)
+  extremes = Extremes(fridge, tables, plans)
   var screen = Screen {
     fridge,
     tables,
     plans,
     max_sweeps,
+    check_cost: tables.stages.sum(stage => stage.cells.size) / 4,
     widest: extremes.whole_curves(tables, all),
     extremes,
   }
 
   known = screen.bounds(all)
-  (screen.widest, screen.do_all_end) = (known.plates, known.is_sure_to_end)
+  (screen.widest, screen.do_all_end) = (known.plates, known.slowest is none)
   screen
 }
 
@@ -45,7 +48,8 @@ pub type Bounds {
   plates: List<PlateBounds>,
   first: Size,
   noises: List<Noise>,
-  is_sure_to_end: Bool,
+  // This is none if every plan is sure to balance or leave a curve before the sweeps run out.
+  slowest: Size?,
 }
 
 // A group's noise as it comes down to plate `at`. Its attenuators above that are chosen.
@@ -63,7 +67,7 @@ pub fn Screen.bounds(self, family: Family) -> Bounds {
   var plates = copy @widest
   for _ in 0..first_passes { @extremes.narrow(@tables, family, 0, edit plates) }
   Bounds {
-    is_sure_to_end: @do_all_end or @is_sure_to_end(family, plates),
+    slowest: if @do_all_end { none } else { @slowest_plate(family, plates) },
     plates,
     first: 0,
     noises: List.filled_by(family.sets.size, group => @room_noise(group)),
@@ -96,17 +100,17 @@ pub fn Screen.prepare(self, family: Family, wider: Bounds, choice: Choice, edit 
 }
 
 // After `prepare`, makes `closer` the bounds on one of the parts.
-pub fn Screen.narrow(self, part: Family, wider: Bounds, choice: Choice, edit closer: Bounds) {
+pub fn Screen.narrow(self, part: Family, wider: Bounds, _choice: Choice, edit closer: Bounds) {
   closer.plates[closer.first..].copy_from(wider.plates[closer.first..])
   @extremes.narrow(@tables, part, closer.first, edit closer.plates)
-  closer.is_sure_to_end =
-    wider.is_sure_to_end or (choice.cut is :cable(_) and @is_sure_to_end(part, closer.plates))
+  closer.slowest = wider.slowest
+  if wider.slowest is not none and part.size() > @check_cost {
+    closer.slowest = @slowest_plate(part, closer.plates)
+  }
 }
 
-fn Screen.is_sure_to_end(self, family: Family, plates: [PlateBounds]) -> Bool {
-  margins.is_sure_to_end(@extremes.margins, @plans, family, @max_sweeps, at => {
-    min(plates[at].heat.low, @tables.stages[at].warm_end().cooling)
-  })
+fn Screen.slowest_plate(self, family: Family, plates: [PlateBounds]) -> Size? {
+  margins.slowest_plate(@tables, @extremes.couplings(@tables, family, plates), @max_sweeps)
 }
 
 // If the verdict is in doubt, the choice is the one that's likeliest to decide it. It's none if no
@@ -120,7 +124,7 @@ pub fn Screen.judge(self, family: Family, bounds: Bounds) -> Finding {
     if @may_overheat(plate, at) { return @judge_overheating(family, bounds, at) }
   }
 
-  if not bounds.is_sure_to_end { return :doubt(family.open_cable()) }
+  if bounds.slowest is some(at) { return :doubt(@choice_for_ending(family, plates, at)) }
 
   for at, plate in plates {
     least = stages[at].cells[0].cooling
@@ -167,7 +171,7 @@ fn Screen.judge_overheating(self, family: Family, bounds: Bounds, highest: Size)
     if @may_overheat(bounds.plates[below], below) { is_alone = false }
   }
 
-  if is_alone and bounds.is_sure_to_end { return :sure(:above_curve(highest)) }
+  if is_alone and bounds.slowest is none { return :sure(:above_curve(highest)) }
 
   // No plan can balance, so each goes on sweeping until a plate overheats.
   var plates = @extremes.cold_start(@tables, family, bounds.plates), suspect: Size? = none
@@ -263,6 +267,12 @@ pub fn Screen.least_strain(self, bounds: Bounds) -> F64 {
 }
 
 // The rest of this file picks the choices. They change how long a search takes, and no answer.
+
+// A part may be sure to end, if it has no heavy cable or keeps off a flat stretch. But perhaps none
+// is, so this divides only a family that would take far longer to solve than to check.
+fn Screen.choice_for_ending(self, family: Family, plates: [PlateBounds], slowest: Size) -> Choice? {
+  if family.size() > 100 * @check_cost { @choice_for_plate(family, plates, slowest) } else { none }
+}
 
 pub fn Screen.choice_for_strain(self, family: Family, bounds: Bounds) -> Choice? {
   tightest = largest(

@@ -91,7 +91,7 @@ test "a plan that's exactly at a limit, or just past it, is left to a solver" {
 
   (tables, plans) = (Tables(fridge), Plans(fridge))
   family = Family(plans)
-  screen = Screen.of(fridge, tables, plans, 1000) else panic("the simple fridge isn't extreme")
+  screen = Screen.of(fridge, tables, plans, 1000) else panic("there are plans")
   var bounds = screen.bounds(family)
   for _ in 0..50 {
     screen.narrow(family, copy bounds, Choice { group: 0, cut: :attenuator }, edit bounds)
@@ -105,7 +105,7 @@ test "the noise of every split is within its family's bounds" (seed: u32, path: 
   var fridge = samples.overlapping(seed)
   if each(false, true) { fridge = samples.grouped(fridge, seed) }
   (plans, tables) = (Plans(fridge), Tables(fridge))
-  screen = Screen.of(fridge, tables, plans, 1000) else panic("these fridges aren't extreme")
+  screen = Screen.of(fridge, tables, plans, 1000) else panic("there are plans")
   var rng = random.new(path)
   for (family, _) in samples.lineage(plans, path) {
     var bounds = screen.bounds(family)

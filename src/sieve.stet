@@ -29,7 +29,7 @@ const collector_count = 8
 const portion_count = 16
 pub const min_portion = 20_000
 
-// Without a screen, every plan is doubtful.
+// It has a screen unless there are no plans.
 pub type Sieve { pub readonly study: read Study, screen: Screen? }
 
 pub fn Sieve.new(study: Study) -> Sieve {
@@ -79,7 +79,7 @@ pub fn Sieve.sift_each<C: Collector + Copy + Owned>(self, families: [PackedFamil
 
 pub fn Sieve.sift<C: Collector>(self, packed: PackedFamily, edit collector: C) {
   var family = packed.unpack(@study.plans)
-  screen = @screen else return collector.add_doubtful(@study, edit family)
+  screen = @screen else panic("a family has plans")
   var stack: List<Bounds> = [screen.bounds(family)]
   @sift_family(screen, edit family, edit stack, 0, false, edit collector)
 }

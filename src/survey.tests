@@ -120,7 +120,7 @@ test "plans that tie keep their order" {
 
 test "a family whose bound ties with the cutoff is still solved" {
   study = Study(samples.simple([("attenuators 0 10 20", "attenuators 10")]))
-  screen = Screen.of(study.fridge, study.tables, study.plans, 1000) else panic("it isn't extreme")
+  screen = Screen.of(study.fridge, study.tables, study.plans, 1000) else panic("there are plans")
   var family = Family(study.plans)
   bounds = screen.bounds(family)
   tally = Tally { ranking: :heat, top: 1 }
@@ -179,7 +179,7 @@ test "enough plans for several portions" {
   expect survey(Study(fridge), ranking, 10) == slow_survey(fridge, ranking, 10)
 }
 
-test "a fridge that's too extreme to bound" {
+test "a fridge whose cooling is lost in rounding" {
   fridge = samples.simple([("1mm2", "1e20m2"), ("120K", "300K"), ("12K", "300K")])
   expect survey(Study(fridge), :heat, 3) == slow_survey(fridge, :heat, 3)
 }
