@@ -248,21 +248,24 @@ pub fn Extremes.whole_curves(self, tables: Tables, family: Family) -> List<Plate
 }
 
 // Goes down the stack once from plate `first`, and narrows bounds that hold for `family` or a
-// family that includes it.
-pub fn Extremes.narrow(
+// family that includes it. Unless it `has_new_attenuators`, they keep their signal heat.
+pub simd fn Extremes.narrow(
   self,
   tables: Tables,
   family: Family,
   first: Size,
   edit plates: [PlateBounds],
+  has_new_attenuators: Bool = true,
 ) {
   require plates.size == tables.stages.size
 
-  for edit plate in plates[first..] { plate.signal_heat = nothing }
-  for index, group in @groups {
-    group.each_signal_heat(family.sets[index], (at, heat) => {
-      if at >= first { plates[at].signal_heat.add(1.0, heat) }
-    })
+  if has_new_attenuators {
+    for edit plate in plates[first..] { plate.signal_heat = nothing }
+    for index, group in @groups {
+      group.each_signal_heat(family.sets[index], (at, heat) => {
+        if at >= first { plates[at].signal_heat.add(1.0, heat) }
+      })
+    }
   }
 
   for at in first..plates.size {

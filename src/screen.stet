@@ -50,6 +50,8 @@ pub type Bounds {
   noises: List<Noise>,
   // This is none if every plan is sure to balance or leave a curve before the sweeps run out.
   slowest: Size?,
+  // This many of the first groups are known to be within their noise limits.
+  quiet_groups: Size = 0,
 }
 
 // A group's noise as it comes down to plate `at`. Its attenuators above that are chosen.
@@ -86,6 +88,8 @@ pub fn Screen.prepare(self, family: Family, wider: Bounds, choice: Choice, edit 
 
   closer.plates[..closer.first].copy_from(wider.plates[..closer.first])
   for group, set in family.sets {
+    // Only a limit or the ranking asks for a group's noise.
+    if group > 0 and @fridge.groups[group].noise_limit is none { continue }
     end = min(closer.first, set.attenuators.size)
     known = if wider.noises[group].at <= end { wider.noises[group] } else { @room_noise(group) }
     var photons = known.photons
@@ -100,10 +104,10 @@ pub fn Screen.prepare(self, family: Family, wider: Bounds, choice: Choice, edit 
 }
 
 // After `prepare`, makes `closer` the bounds on one of the parts.
-pub fn Screen.narrow(self, part: Family, wider: Bounds, _choice: Choice, edit closer: Bounds) {
+pub fn Screen.narrow(self, part: Family, wider: Bounds, choice: Choice, edit closer: Bounds) {
   closer.plates[closer.first..].copy_from(wider.plates[closer.first..])
-  @extremes.narrow(@tables, part, closer.first, edit closer.plates)
-  closer.slowest = wider.slowest
+  @extremes.narrow(@tables, part, closer.first, edit closer.plates, choice.cut is :attenuator)
+  (closer.slowest, closer.quiet_groups) = (wider.slowest, wider.quiet_groups)
   if wider.slowest is not none and part.size() > @check_cost {
     closer.slowest = @slowest_plate(part, closer.plates)
   }
@@ -118,7 +122,7 @@ fn Screen.slowest_plate(self, family: Family, plates: [PlateBounds]) -> Size? {
 pub type Finding = sure(Verdict) | doubt(Choice?)
 
 // Makes the tests in the order that the solvers and `verdict.judge` do.
-pub fn Screen.judge(self, family: Family, bounds: Bounds) -> Finding {
+pub fn Screen.judge(self, family: Family, edit bounds: Bounds) -> Finding {
   (plates, stages) = (bounds.plates[..], @tables.stages[..])
   for at, plate in plates {
     if @may_overheat(plate, at) { return @judge_overheating(family, bounds, at) }
@@ -138,10 +142,11 @@ pub fn Screen.judge(self, family: Family, bounds: Bounds) -> Finding {
     if not (plate.kelvin.high <= limit) { return :doubt(@choice_for_plate(family, plates, at)) }
   }
 
-  for group in 0..family.sets.size {
+  for group in bounds.quiet_groups..family.sets.size {
     limit = @fridge.groups[group].noise_limit else continue
     if @least_photons(family, bounds, group) > limit { return :sure(:too_noisy(group)) }
     if not (@most_photons(family, bounds, group) <= limit) {
+      bounds.quiet_groups = group
       return :doubt(@choice_for_noise(family, bounds, group))
     }
   }

@@ -17,7 +17,7 @@ fn check_lineage(fridge: Fridge, tables: Tables, path: u32, max_sweeps: Size) ->
   )
   var bounds = screen.bounds(families[0].0), found: Verdict? = none
   for at, (family, made) in families {
-    match screen.judge(family, bounds) {
+    match screen.judge(family, edit bounds) {
       :sure(judged) => {
         expect judged == verdict.judge(fridge, outcome)
         found = judged
@@ -97,7 +97,7 @@ test "a plan that's exactly at a limit, or just past it, is left to a solver" {
     screen.narrow(family, copy bounds, Choice { group: 0, cut: :attenuator }, edit bounds)
   }
 
-  expect screen.judge(family, bounds) == :doubt(none)
+  expect screen.judge(family, edit bounds) == :doubt(none)
 }
 
 // This leaves the solvers out, so the plates can be at any temperatures and in any order.

@@ -96,7 +96,12 @@ fn Sieve.sift_family<C: Collector>(
 ) {
   claim family == old family
 
-  finding = if is_accepted { Finding.sure(:accepted) } else { screen.judge(family, stack[depth]) }
+  finding = if is_accepted {
+    Finding.sure(:accepted)
+  } else {
+    screen.judge(family, edit stack[depth])
+  }
+
   choice = match finding {
     :sure(:accepted) => collector.add_accepted(self, screen, edit family, stack[depth]) else return
     :sure(verdict) => return collector.add_refused(family, verdict)
