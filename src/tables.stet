@@ -83,14 +83,22 @@ pub inline fn Stage.find_cell(self, cooling: F64, is_reached: fn(Size) -> Bool) 
   end = @cells.size - 1
   var low: Size = @index.cells[step], high = low + 1, reach = 1
   while low > 0 and not is_reached(low) {
+    invariant low < high <= end
+    invariant high == low + 1 or not is_reached(high)
+
     (low, high, reach) = (max(low - reach, 0), low, 2 * reach)
   }
 
   while high < end and is_reached(high) {
+    invariant low < high <= end and (low == 0 or is_reached(low))
+
     (low, high, reach) = (high, min(high + reach, end), 2 * reach)
   }
 
   while high - low > 1 {
+    invariant low < high <= end and (low == 0 or is_reached(low))
+    invariant high == end or not is_reached(high)
+
     middle = (low + high) / 2
     if is_reached(middle) { low = middle } else { high = middle }
   }
