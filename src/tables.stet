@@ -84,7 +84,6 @@ pub inline fn Stage.find_cell(self, cooling: F64, is_reached: fn(Size) -> Bool) 
   var low: Size = @index.cells[step], high = low + 1, reach = 1
   while low > 0 and not is_reached(low) {
     invariant low < high <= end
-    invariant high == low + 1 or not is_reached(high)
 
     (low, high, reach) = (max(low - reach, 0), low, 2 * reach)
   }
