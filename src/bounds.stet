@@ -208,7 +208,7 @@ pub inline fn Extremes.is_tied(self, plate: PlateBounds, at: Size) -> Bool {
 }
 
 // Returns H at the warm end of the cables that come down to plate `at`.
-pub inline fn Extremes.from_above(
+inline fn Extremes.from_above(
   self,
   tables: Tables,
   family: Family,

@@ -60,7 +60,7 @@ pub fn Family.open_choice(self) -> Choice? {
   Choice { group, cut: :attenuator }
 }
 
-pub fn Family.open_cable(self) -> Choice? {
+fn Family.open_cable(self) -> Choice? {
   for group, set in @sets {
     if set.open_cable() is some(cut) { return Choice { group, cut } }
   }

@@ -187,6 +187,7 @@ Search is Collector {
     edit family: Family,
     bounds: Bounds,
   ) -> Choice? {
+    // The bound on strain is never exact, so it can't show a tie for the noise to settle.
     (strain, cutoff) = (screen.least_strain(bounds), @cutoff())
     least = match @tally.ranking {
       :noise => Score { first: screen.least_photons(family, bounds, 0), second: strain, number: 0 }
