@@ -1,7 +1,10 @@
 # Notes
 
 ## Open questions
-There are none.
+This is the reading that the program follows, for the owner to confirm.
+
+- **Should `--sweeps 0` be instant with `--plain` too?** It isn't. `--plain` takes no shortcuts, so it
+  still goes through every plan, and prints the same count.
 
 ## Rules that must always hold
 1. Every plan that I'm offered gives each group exactly its own total attenuation, from its own

@@ -182,15 +182,17 @@ Only tested:
 - **The bounds are sound,** though they decide most verdicts. A family that's counted by its bounds
   gets the verdict that the plain solver gives each of its plans, has none of the best, and takes no
   acceptable plan from the CSV. The tests compare with solving every plan, on fridges like the
-  example, on plates that cover the same range of temperature, and on extreme amounts, each with one
-  to four groups. `--plain` uses no bounds.
+  example, on plates that cover the same range of temperature, on heavy cables, on nearly flat
+  stretches of cooling and on extreme amounts, each with one to four groups. `--plain` uses no bounds.
+- That few plans are left to solve where a cable is heavy, a curve has a flat stretch or the noise ties.
 - The physics. Temperatures, noise and verdicts agree with a separate model that bisects, on the
   example and on generated fridges of one to four groups.
 - That heat and cooling agree to a billionth on your own curves, give or take the rounding of the
   temperatures. The tests include plates that settle at sharp bends, and curves of 100,000 points.
 - That a loom changes only its own group's closing line.
 - Reading the file, the search's record of which plan is in which lane, the count under each
-  verdict, the ranking and its ties, the heat sources, and the report's text, with its closing lines.
+  verdict, the ranking and its ties, the heat sources and theirs, and the report's text, with its
+  closing lines.
 
 ## Speed
 
@@ -207,10 +209,22 @@ These times are for four cores with AVX-512. The catalogue is what
 | The same with `--plain` | 80 s | 3 MB |
 | Its 45,752,072 acceptable plans, as 12.7 GB of CSV in a pipe | 6 s | 7 MB |
 | examples/groups.txt, with 2,216,332,800 plans | 0.15 s | 3.9 MB |
+| The same with a nearly flat stretch that no plan settles near | 0.2 s | 3.5 MB |
+| Or with a choice of copper for the flux lines' last span, which doubles the plans | 0.2 s | 3.7 MB |
+| Or with 0 dB output lines as a first group: 160 billion plans | 4 s, with either ranking | 4.2 MB |
 | Three groups that all have the example's lists: 1.4 trillion plans | 8 to 11 s | 3.9 MB |
 
-Bounds decide less where a cable outweighs a plate's cooling, as copper does, where most plans tie, or
-where `--sweeps` is too low for them to settle. If they decide nothing, the catalogue takes about 1.4 s.
+Some kinds of fridge still take minutes. In the first three, the bounds can't tell that the plans will
+settle, so each is solved. Before you run one of them, see how to narrow a search, below.
+
+| Kind | Example | Time |
+|-|-|-|
+| Many plans end where a plate has next to no cooling: on a nearly flat stretch, or colder than a curve whose first step is tiny | The copper above, with 1.1 billion plans. It pulls the cold plate onto a stretch from `50mK 0W` to `60mK 1nW` | 90 s |
+| `--sweeps` is too low for some plans to settle | examples/groups.txt with `--sweeps 2` | 340 s |
+| Plates are tied together far more strongly than they're cooled | Five plates that cover the same range, joined by cables of 10,000 mm2 or more | 2 to 5 s for each million plans |
+| A CSV of many groups, even with no plan to list | examples/groups.txt with 500 flux lines, and the output lines as a last group | stopped after 240 s |
+| Many groups, each with room for very many more lines | 100 groups of one thin line | 60 to 90 s for each plan in the report |
+
 A report's memory doesn't grow with the number of plans. A CSV's grows with the ways to share out the
 attenuation that may be acceptable, unless it's written with `--plain`. With more than 30,000 choices
 of cable in all the groups together, every run but one with `--sweeps 0` is a plain one.
@@ -236,4 +250,5 @@ at once, unless `--plain` has it go through them. To bring the count down:
   than shorter lists do. One such run took 25 s to list 2.7 million of 2.2 billion plans.
 
 Put lines that you'll wire alike in one group. Finding the room for more lines grows with the square
-of the groups: each plan in the report takes about 15 ms with 100 groups, and can take 30 s with 1,000.
+of the groups: with little room, each plan in the report takes about 15 ms with 100 groups, and can
+take 30 s with 1,000.
