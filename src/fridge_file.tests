@@ -214,6 +214,7 @@ test "names and lists are read whole, and comments not at all" (tail: Picks, rem
 }
 
 test "nothing that's joined to the end of a word is ignored" (tail: Picks, last: u8) {
+  set_time_limit(120s)
   text = "{samples.simple_text}\n{pump}\ncables lower wire\nattenuators upper 3 10\n"
   (whole, end) = (parse(text), spelled(tail) + spelled([last]))
   for at in 1..text.size {

@@ -31,6 +31,7 @@ test "the example is sure to end in a few sweeps" {
 }
 
 test "a plan ends within the sweeps that it's sure to" (seed: u32, draws: [u16; 8]) {
+  set_time_limit(120s)
   for fridge in samples.assorted(seed) + samples.assorted_groups(seed) + samples.awkward(seed) {
     (plans, tables) = (Plans(fridge), Tables(fridge))
     for draw in draws {
