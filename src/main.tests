@@ -1,7 +1,7 @@
 // The tests of the whole command are in command/, by topic. These are about how main writes its
 // output, and most need its private parts.
 import system { FakeStdout }
-import server/scenarios { run_command, start_command }
+import server/scenarios { CommandResult, run_command, start_command, write_file }
 import ./fridge { Loom }
 import ./plans { Plan }
 import ./model
@@ -11,6 +11,15 @@ import ./units
 // Runs the real main on a simulated machine, which has the simple fridge in the file `simple`.
 pub fn with_tool(scene: fn()) {
   scenarios.run(main, autostart: false, files: [("simple", samples.simple_text)], scene)
+}
+
+// Checks all that's printed for the fridge file `text`, both with --plain and without.
+pub fn check_output(text: Str, options: Str, stdout: Str, exit_code: u8 = 0) {
+  with_tool(() => {
+    write_file("fridge.txt", text)
+    expect run_command("fridge.txt {options}{each("", " --plain")}")
+      == CommandResult { exit_code, stdout }
+  })
 }
 
 test "a reader that goes away ends the tool with 141" with scenarios {

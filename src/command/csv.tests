@@ -1,6 +1,6 @@
 // What --csv prints.
-import server/scenarios { CommandResult, run_command, write_file }
-import /src/main { with_tool }
+import server/scenarios { CommandResult, run_command }
+import /src/main { check_output, with_tool }
 import ./fridges { drive, flux }
 
 const csv_header = "photons,budget,upper cable,upper dB,upper K,lower cable,lower dB,lower K"
@@ -23,14 +23,11 @@ test "CSV has every acceptable plan, whatever --top says" with scenarios {
 }
 
 test "each further group adds columns to the CSV" with scenarios {
-  with_tool(() => {
-    write_file("fridge.txt", drive + flux.replace("lines 12", "lines 60"))
-    expect run_command("fridge.txt --csv{each("", " --plain")}") == CommandResult {
-      exit_code: 1,
-      stdout: """
-        photons,budget,4K cable,4K dB,4K K,cold cable,cold dB,cold K,mixing cable,mixing dB,mixing K,flux photons,flux 4K cable,flux 4K dB,flux cold cable,flux cold dB,flux mixing cable,flux mixing dB
+  text = drive + flux.replace("lines 12", "lines 60")
+  expected = """
+    photons,budget,4K cable,4K dB,4K K,cold cable,cold dB,cold K,mixing cable,mixing dB,mixing K,flux photons,flux 4K cable,flux 4K dB,flux cold cable,flux cold dB,flux mixing cable,flux mixing dB
 
-        """,
-    }
-  })
+    """
+
+  check_output(text, "--csv", expected, exit_code: 1)
 }

@@ -1,74 +1,61 @@
 // The report on several groups, and the order of their heat sources.
-import server/scenarios { CommandResult, run_command, write_file }
-import /src/main { with_tool }
+import server/scenarios { CommandResult, run_command }
+import /src/main { check_output, with_tool }
 import /src/samples
 import ./fridges { drive, flux, pump, twins }
 
 test "a report on two groups" with scenarios {
-  with_tool(() => {
-    write_file("fridge.txt", drive + flux)
-    expect run_command("fridge.txt -n 2{each("", " --plain")}") == CommandResult {
-      stdout: """
-        Tried 24 plans for 36 lines in 2 groups:
-          17  acceptable
-           7  over the temperature limit at cold
+  expected = """
+    Tried 24 plans for 36 lines in 2 groups:
+      17  acceptable
+       7  over the temperature limit at cold
 
-        Plan 1: 1.261e-3 photons of noise, 99% of the tightest heat budget
-          plate   drive  dB  flux   dB  settles at  net heat  budget  main heat sources
-          4K      steel  10  steel  20     3.126 K  552.0 mW     37%  drive cables from above 42%, fixed load 36%, flux cables from above 21%
-          cold    NbTi   20  NbTi    0    139.5 mK  198.5 uW     99%  drive attenuators 75%, fixed load 10%, drive cables from above 10%
-          mixing  steel  30  steel   0    13.04 mK  8.828 uW     46%  flux delivered signal 68%, drive attenuators 17%, fixed load 11%
-          drive: 1.261e-3 photons. 0 more lines would fit. With 25 lines, it's over the temperature limit at cold.
-          flux: 2.514e2 photons. 1 more line would fit. With 14 lines, it's over the temperature limit at cold.
+    Plan 1: 1.261e-3 photons of noise, 99% of the tightest heat budget
+      plate   drive  dB  flux   dB  settles at  net heat  budget  main heat sources
+      4K      steel  10  steel  20     3.126 K  552.0 mW     37%  drive cables from above 42%, fixed load 36%, flux cables from above 21%
+      cold    NbTi   20  NbTi    0    139.5 mK  198.5 uW     99%  drive attenuators 75%, fixed load 10%, drive cables from above 10%
+      mixing  steel  30  steel   0    13.04 mK  8.828 uW     46%  flux delivered signal 68%, drive attenuators 17%, fixed load 11%
+      drive: 1.261e-3 photons. 0 more lines would fit. With 25 lines, it's over the temperature limit at cold.
+      flux: 2.514e2 photons. 1 more line would fit. With 14 lines, it's over the temperature limit at cold.
 
-        Plan 2: 2.090e-3 photons of noise, 46% of the tightest heat budget
-          plate   drive  dB  flux   dB  settles at  net heat  budget  main heat sources
-          4K      steel  20  steel  20     3.126 K  552.2 mW     37%  drive cables from above 42%, fixed load 36%, flux cables from above 21%
-          cold    NbTi   10  NbTi    0    91.22 mK  62.44 uW     31%  fixed load 32%, drive cables from above 31%, drive attenuators 22%, flux cables from above 15%
-          mixing  steel  30  steel   0    12.92 mK  8.655 uW     46%  flux delivered signal 69%, drive attenuators 17%, fixed load 12%
-          drive: 2.090e-3 photons. 62 more lines would fit. With 87 lines, it's over the temperature limit at cold.
-          flux: 2.514e2 photons. 20 more lines would fit. With 33 lines, it's over the temperature limit at mixing.
+    Plan 2: 2.090e-3 photons of noise, 46% of the tightest heat budget
+      plate   drive  dB  flux   dB  settles at  net heat  budget  main heat sources
+      4K      steel  20  steel  20     3.126 K  552.2 mW     37%  drive cables from above 42%, fixed load 36%, flux cables from above 21%
+      cold    NbTi   10  NbTi    0    91.22 mK  62.44 uW     31%  fixed load 32%, drive cables from above 31%, drive attenuators 22%, flux cables from above 15%
+      mixing  steel  30  steel   0    12.92 mK  8.655 uW     46%  flux delivered signal 69%, drive attenuators 17%, fixed load 12%
+      drive: 2.090e-3 photons. 62 more lines would fit. With 87 lines, it's over the temperature limit at cold.
+      flux: 2.514e2 photons. 20 more lines would fit. With 33 lines, it's over the temperature limit at mixing.
 
-        """,
-    }
-  })
+    """
+
+  check_output(drive + flux, "-n 2", expected)
 }
 
 test "three groups, one with lists of its own" with scenarios {
-  with_tool(() => {
-    write_file("fridge.txt", drive.replace("cable steel", "{flux}{pump}cable steel"))
-    expect run_command("fridge.txt -n 1 --rank heat{each("", " --plain")}") == CommandResult {
-      stdout: """
-        Tried 96 plans for 40 lines in 3 groups:
-          32  acceptable
-          32  over the noise limit on pump
-          32  over the temperature limit at cold
+  text = drive.replace("cable steel", "{flux}{pump}cable steel")
+  expected = """
+    Tried 96 plans for 40 lines in 3 groups:
+      32  acceptable
+      32  over the noise limit on pump
+      32  over the temperature limit at cold
 
-        Plan 1: 2.693e-3 photons of noise, 49% of the tightest heat budget
-          plate   drive  dB  flux   dB  pump   dB  settles at  net heat  budget  main heat sources
-          4K      steel  20  steel  20  steel  20     3.172 K  593.0 mW     40%  drive cables from above 39%, fixed load 34%, flux cables from above 20%, pump cables from above 7%
-          cold    NbTi   20  NbTi    0  NbTi   10    102.1 mK  86.24 uW     43%  drive cables from above 23%, fixed load 23%, pump attenuators 21%, drive attenuators 17%, flux cables from above 12%
-          mixing  steel  20  steel   0  steel  20    13.39 mK  9.346 uW     49%  flux delivered signal 64%, pump attenuators 21%, fixed load 11%
-          drive: 2.693e-3 photons. 51 more lines would fit. With 76 lines, it's over the temperature limit at cold.
-          flux: 2.533e2 photons. 19 more lines would fit. With 32 lines, it's over the temperature limit at mixing.
-          pump: 1.559e-2 photons. 18 more lines would fit. With 23 lines, it's over the temperature limit at mixing.
+    Plan 1: 2.693e-3 photons of noise, 49% of the tightest heat budget
+      plate   drive  dB  flux   dB  pump   dB  settles at  net heat  budget  main heat sources
+      4K      steel  20  steel  20  steel  20     3.172 K  593.0 mW     40%  drive cables from above 39%, fixed load 34%, flux cables from above 20%, pump cables from above 7%
+      cold    NbTi   20  NbTi    0  NbTi   10    102.1 mK  86.24 uW     43%  drive cables from above 23%, fixed load 23%, pump attenuators 21%, drive attenuators 17%, flux cables from above 12%
+      mixing  steel  20  steel   0  steel  20    13.39 mK  9.346 uW     49%  flux delivered signal 64%, pump attenuators 21%, fixed load 11%
+      drive: 2.693e-3 photons. 51 more lines would fit. With 76 lines, it's over the temperature limit at cold.
+      flux: 2.533e2 photons. 19 more lines would fit. With 32 lines, it's over the temperature limit at mixing.
+      pump: 1.559e-2 photons. 18 more lines would fit. With 23 lines, it's over the temperature limit at mixing.
 
-        """,
-    }
-  })
+    """
+
+  check_output(text, "-n 1 --rank heat", expected)
 }
 
 test "the first group whose total can't be made is named" with scenarios {
-  with_tool(() => {
-    write_file("fridge.txt", drive + flux.replace("20dB", "25dB") + pump.replace("50dB", "3dB"))
-    expect run_command("fridge.txt -n 3{each("", " --plain")}") == CommandResult {
-      exit_code: 1,
-      stdout: """
-        No choice of attenuators adds up to 25 dB on flux.
-
-        """,
-    }
-  })
+  text = drive + flux.replace("20dB", "25dB") + pump.replace("50dB", "3dB")
+  check_output(text, "-n 3", "No choice of attenuators adds up to 25 dB on flux.\n", exit_code: 1)
 }
 
 test "with many groups, no heat source may be a main one" with scenarios {

@@ -1,6 +1,6 @@
 // The report on one group: its counts, its plans and their order.
-import server/scenarios { CommandResult, run_command, write_file }
-import /src/main { with_tool }
+import server/scenarios { CommandResult, run_command }
+import /src/main { check_output, with_tool }
 import /src/samples
 import ./fridges { drive }
 
@@ -52,24 +52,21 @@ test "the report in the README" with scenarios {
 }
 
 test "a lone group's name isn't shown" with scenarios {
-  with_tool(() => {
-    write_file("fridge.txt", drive)
-    expect run_command("fridge.txt -n 1{each("", " --plain")}") == CommandResult {
-      stdout: """
-        Tried 6 plans for 24 lines with 60 dB of attenuation:
-          5  acceptable
-          1  over the temperature limit at cold
+  expected = """
+    Tried 6 plans for 24 lines with 60 dB of attenuation:
+      5  acceptable
+      1  over the temperature limit at cold
 
-        Plan 1: 1.248e-3 photons of noise, 93% of the tightest heat budget
-          plate   cable  dB  settles at  net heat  budget  main heat sources
-          4K      steel  10     2.993 K  434.7 mW     29%  cables from above 54%, fixed load 46%
-          cold    NbTi   20    135.7 mK  187.0 uW     93%  attenuators 80%, fixed load 11%, cables from above 9%
-          mixing  steel  30    8.850 mK  2.704 uW     14%  attenuators 56%, fixed load 37%, cables from above 7%
-          1 more line would fit. With 26 lines, it's over the temperature limit at cold.
+    Plan 1: 1.248e-3 photons of noise, 93% of the tightest heat budget
+      plate   cable  dB  settles at  net heat  budget  main heat sources
+      4K      steel  10     2.993 K  434.7 mW     29%  cables from above 54%, fixed load 46%
+      cold    NbTi   20    135.7 mK  187.0 uW     93%  attenuators 80%, fixed load 11%, cables from above 9%
+      mixing  steel  30    8.850 mK  2.704 uW     14%  attenuators 56%, fixed load 37%, cables from above 7%
+      1 more line would fit. With 26 lines, it's over the temperature limit at cold.
 
-        """,
-    }
-  })
+    """
+
+  check_output(drive, "-n 1", expected)
 }
 
 test "the two rankings" with scenarios {
