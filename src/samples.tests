@@ -55,6 +55,45 @@ pub fn simple(edits: [(Str, Str)] = []) -> Fridge { fridge_file.parse(simple_tex
 // The simple fridge's plan with 10 dB at each plate.
 pub const even = Plan { layouts: [Layout { cables: [0, 0], attenuators: [10, 10] }] }
 
+// The simple fridge, with a second choice of cable that conducts just as the first does.
+pub fn twin_cables_text() -> Text {
+  twin = "cable twin\narea 1mm2\nconductivity 1K 100\nconductivity 300K 100\nplate upper"
+  simple_text_with([("plate upper", twin), ("cables wire", "cables wire twin")])
+}
+
+// The middle plate is drained by the cold plate below it, until the top plate warms enough to
+// bring it back onto its curve.
+pub const dipping_text = """
+  room 300K
+  lines 1
+  signal 0W
+  frequency 6GHz
+  attenuation 0dB
+  cable wire
+    area 1mm2
+    conductivity 1K 100
+    conductivity 300K 100
+  plate top
+    length 10cm
+    cables wire
+    attenuators 0
+    cooling 20K 0W
+    cooling 220K 20W
+  plate middle
+    length 10cm
+    cables wire
+    attenuators 0
+    load 1W
+    cooling 19.8K 0.98W
+    cooling 210K 20W
+  plate bottom
+    length 10cm
+    cables wire
+    attenuators 0
+    cooling 2K 0W
+    cooling 12K 100W
+  """
+
 pub fn with_lines(take fridge: Fridge, group: Size, lines: Lines) -> Fridge {
   fridge.groups[group].lines = lines
   fridge

@@ -27,41 +27,8 @@ test "the search can end before the room does" {
     == Spare { lines: 100_000, obstacle: none }
 }
 
-// The middle plate is drained by the cold plate below it, until the top plate warms enough to
-// bring it back onto its curve.
-const dipping = """
-  room 300K
-  lines 1
-  signal 0W
-  frequency 6GHz
-  attenuation 0dB
-  cable wire
-    area 1mm2
-    conductivity 1K 100
-    conductivity 300K 100
-  plate top
-    length 10cm
-    cables wire
-    attenuators 0
-    cooling 20K 0W
-    cooling 220K 20W
-  plate middle
-    length 10cm
-    cables wire
-    attenuators 0
-    load 1W
-    cooling 19.8K 0.98W
-    cooling 210K 20W
-  plate bottom
-    length 10cm
-    cables wire
-    attenuators 0
-    cooling 2K 0W
-    cooling 12K 100W
-  """
-
 test "a refused count ends the room, even if larger ones are accepted" {
-  fridge = fridge_file.parse(dipping)
+  fridge = fridge_file.parse(samples.dipping_text)
   study = Study(fridge)
   plan = study.pick(0).plan
   expect find(study, plan, 0) == stopped(0, 2, :below_curve(1))
@@ -124,7 +91,7 @@ test "a loom may end at a billion lines, but not beyond" {
 }
 
 test "a refused count stops a loom, even if the whole of it is accepted" {
-  fridge = fridge_file.parse(dipping)
+  fridge = fridge_file.parse(samples.dipping_text)
   plan = Plan.blank(fridge)
   expect verdict_with(fridge, plan, 0, 20) == :accepted
   expect in_looms(fridge, plan, 19) == stopped(0, 2, :below_curve(1))

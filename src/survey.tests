@@ -1,5 +1,6 @@
 import random
 import ./fridge { Fridge }
+import ./fridge_file
 import ./plain
 import ./plans { Plans }
 import ./samples
@@ -113,8 +114,7 @@ test "plans that swap two groups' layouts tie, and keep their order" {
 }
 
 test "plans that tie keep their order" {
-  twin = "cable twin\narea 1mm2\nconductivity 1K 100\nconductivity 300K 100\nplate upper"
-  fridge = samples.simple([("plate upper", twin), ("cables wire", "cables wire twin")])
+  fridge = fridge_file.parse(samples.twin_cables_text())
   expect survey(Study(fridge), :noise, 5).best == [1, 4, 7, 10, 2]
 }
 

@@ -121,3 +121,13 @@ pub fn twins(signal: Str, at_cold: Int) -> Text {
 
   "{text}group second\n{settings}\nattenuators 50K 6\nattenuators 4K 0\n"
 }
+
+// The simple fridge with `count` groups, each of which doubles the plans.
+pub fn doubling_groups(count: Int) -> Text {
+  var text = samples.simple_text_with([("20dB", "10dB")])
+  for at in 2..=count {
+    text.add("\ngroup g{at}\nlines 10\nsignal 0W\nfrequency 6GHz\nattenuation 10dB")
+  }
+
+  text
+}

@@ -69,6 +69,24 @@ test "a lone group's name isn't shown" with scenarios {
   check_output(drive, "-n 1", expected)
 }
 
+test "heat that flows up is named among a plate's sources" with scenarios {
+  text =
+    samples.simple_text_with([("cooling 2K 0W", "load 3W\ncooling 80K 0W"), ("12K 1W", "180K 10W")])
+  expected = """
+    Tried 3 plans for 10 lines with 20 dB of attenuation:
+      3  acceptable
+
+    Plan 1: 2.117e2 photons of noise, 39% of the tightest heat budget
+      plate  cable  dB  settles at  net heat  budget  main heat sources
+      upper  wire   20     58.70 K   3.870 W     39%  cables from above 62%, attenuators 26%, cables from below 12%
+      lower  wire    0     105.4 K   2.543 W     25%  fixed load 100%
+      26 more lines would fit. With 37 lines, it's warmer than the cooling curve at upper.
+
+    """
+
+  check_output(text, "-n 1", expected)
+}
+
 test "the two rankings" with scenarios {
   with_tool(() => {
     by_noise = run_command("simple").stdout
@@ -76,6 +94,47 @@ test "the two rankings" with scenarios {
     by_heat = run_command("simple --rank heat").stdout
     expect by_heat.contains("Plan 1: 1.834e2") and by_heat.contains("Plan 2: 4.814e1")
   })
+}
+
+test "plans that tie are listed in the file's order" with scenarios {
+  expected = """
+    Tried 12 plans for 10 lines with 20 dB of attenuation:
+      8  acceptable
+      4  warmer than the cooling curve at lower
+
+    Plan 1: 1.834e2 photons of noise, 45% of the tightest heat budget
+      plate  cable  dB  settles at  net heat  budget  main heat sources
+      upper  wire   20     50.46 K   3.046 W     30%  cables from above 72%, attenuators 28%
+      lower  wire    0     6.496 K  449.6 mW     45%  cables from above 98%
+      7 more lines would fit. With 18 lines, it's warmer than the cooling curve at lower.
+
+    Plan 2: 1.834e2 photons of noise, 45% of the tightest heat budget
+      plate  cable  dB  settles at  net heat  budget  main heat sources
+      upper  wire   20     50.46 K   3.046 W     30%  cables from above 72%, attenuators 28%
+      lower  twin    0     6.496 K  449.6 mW     45%  cables from above 98%
+      7 more lines would fit. With 18 lines, it's warmer than the cooling curve at lower.
+
+    Plan 3: 1.834e2 photons of noise, 45% of the tightest heat budget
+      plate  cable  dB  settles at  net heat  budget  main heat sources
+      upper  twin   20     50.46 K   3.046 W     30%  cables from above 72%, attenuators 28%
+      lower  wire    0     6.496 K  449.6 mW     45%  cables from above 98%
+      7 more lines would fit. With 18 lines, it's warmer than the cooling curve at lower.
+
+    Plan 4: 1.834e2 photons of noise, 45% of the tightest heat budget
+      plate  cable  dB  settles at  net heat  budget  main heat sources
+      upper  twin   20     50.46 K   3.046 W     30%  cables from above 72%, attenuators 28%
+      lower  twin    0     6.496 K  449.6 mW     45%  cables from above 98%
+      7 more lines would fit. With 18 lines, it's warmer than the cooling curve at lower.
+
+    Plan 5: 4.814e1 photons of noise, 53% of the tightest heat budget
+      plate  cable  dB  settles at  net heat  budget  main heat sources
+      upper  wire   10     49.77 K   2.977 W     30%  cables from above 74%, attenuators 26%
+      lower  wire   10     7.252 K  525.2 mW     53%  cables from above 81%, attenuators 17%
+      6 more lines would fit. With 17 lines, it's warmer than the cooling curve at lower.
+
+    """
+
+  check_output(samples.twin_cables_text(), "-n 5 --rank heat", expected)
 }
 
 test "every kind of refusal is counted" with scenarios {

@@ -147,6 +147,25 @@ test "the whole loom's verdict stops it, and not its first refused line's" with 
   check_output(lone_loom(96), "-n 1", expected)
 }
 
+test "a loom that fits whole isn't counted if a part of it doesn't" with scenarios {
+  text =
+    samples.dipping_text.replace("1mm2", "0.1mm2").replace("19.8K 0.98W", "19.71324K 0.971324W")
+  expected = """
+    Tried 1 plan for 1 line with 0 dB of attenuation:
+      1  acceptable
+
+    Plan 1: 1.041e3 photons of noise, 5% of the tightest heat budget
+      plate   cable  dB  settles at  net heat  budget  main heat sources
+      top     wire    0     20.28 K  27.94 mW      0%  cables from above 100%
+      middle  wire    0     19.98 K  998.2 mW      5%  fixed load 100%
+      bottom  wire    0     2.000 K  1.798 mW      0%  cables from above 100%
+      24 more lines would fit, in 1 loom of 24. With 31 lines, it's colder than the cooling curve at middle.
+
+    """
+
+  check_output("loom 24\n{text}", "-n 1", expected)
+}
+
 test "every loom within 100,000 more lines fits" with scenarios {
   expected = """
     Tried 1 plan for 10 lines with 20 dB of attenuation:
@@ -175,6 +194,27 @@ test "every loom within a billion lines fits" with scenarios {
       plate  cable  dB  settles at  net heat  budget  main heat sources
       4K     hair   20     2.778 K  245.4 mW     16%  fixed load 81%, cables from above 18%
       At least 2,000 more lines would fit, in 2 looms of 1,000.
+
+    """
+
+  check_output(text, "-n 1", expected)
+}
+
+test "no loom ends within a billion lines" with scenarios {
+  text = samples.simple_text_with([
+    ("lines 10", "lines 999999995\nloom 12"),
+    ("1mm2", "1e-9mm2"),
+    ("100mW", "0W"),
+  ])
+  expected = """
+    Tried 3 plans for 999,999,995 lines with 20 dB of attenuation:
+      3  acceptable
+
+    Plan 1: 1.751e1 photons of noise, 3% of the tightest heat budget
+      plate  cable  dB  settles at  net heat  budget  main heat sources
+      upper  wire    0     22.57 K  257.1 mW      3%  cables from above 100%
+      lower  wire   20     2.204 K  20.37 mW      2%  cables from above 100%
+      At least 0 more lines would fit, in 0 looms of 12.
 
     """
 
