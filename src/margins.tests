@@ -1,58 +1,45 @@
-import ./bounds { Extremes }
 import ./family { Family }
-import ./fridge { Fridge }
-import ./plain
-import ./plans { Plans }
+import ./rig { Rig }
 import ./samples
 
 // `least_cooling` replaces what the bounds say of it.
-fn least_sure_sweeps(fridge: Fridge, family: Family, least_cooling: F64? = none) -> Int? {
-  tables = Tables(fridge)
-  extremes = Extremes(fridge, tables, Plans(fridge))
-  var plates = extremes.whole_curves(tables, family)
-  for _ in 0..3 { extremes.narrow(tables, family, 0, edit plates) }
-  couplings = extremes.couplings(tables, family, plates).map(plate => {
+fn least_sure_sweeps(rig: Rig, family: Family, least_cooling: F64? = none) -> Int? {
+  plates = rig.bounds(family, passes: 3)
+  couplings = rig.extremes.couplings(rig.tables, family, plates).map(plate => {
     Coupling { ..plate, least_cooling: least_cooling else plate.least_cooling }
   })
 
-  if slowest_plate(tables, couplings, max_followed) is not none { return none }
+  if slowest_plate(rig.tables, couplings, max_followed) is not none { return none }
   for sweeps in 0..=max_followed {
-    if slowest_plate(tables, couplings, sweeps) is none { return sweeps }
+    if slowest_plate(rig.tables, couplings, sweeps) is none { return sweeps }
   }
 
   none
 }
 
-fn all_plans(fridge: Fridge) -> Family { Family(Plans(fridge)) }
-
 test "the example is sure to end in a few sweeps" {
-  fridge = samples.example()
-  expect least_sure_sweeps(fridge, all_plans(fridge)) is some(sweeps) and 3 <= sweeps <= 6
+  rig = Rig(samples.example())
+  expect least_sure_sweeps(rig, Family(rig.plans)) is some(sweeps) and 3 <= sweeps <= 6
 }
 
 test "a plan ends within the sweeps that it's sure to" (seed: u32, draws: [u16; 8]) {
   set_time_limit(120s)
   for fridge in samples.assorted(seed) + samples.assorted_groups(seed) + samples.awkward(seed) {
-    (plans, tables) = (Plans(fridge), Tables(fridge))
+    rig = Rig(fridge)
     for draw in draws {
-      families = samples.lineage(plans, draw).map(((family, _)) => family)
-      one = families[families.size - 1]
-      for family in [families[0], families[families.size / 2], one] {
-        sweeps = least_sure_sweeps(fridge, family) else continue
-        expect plain.solve(
-          tables,
-          plans.get(samples.member(one).number(plans)),
-          fridge.lines(),
-          sweeps,
-        ).ending != :unsettled
+      lineage = samples.lineage(rig.plans, draw)
+      families = lineage.families
+      for family in [families[0], families[families.size / 2], lineage.last()] {
+        sweeps = least_sure_sweeps(rig, family) else continue
+        expect rig.solve(lineage.plan, sweeps).ending != :unsettled
       }
     }
   }
 }
 
 test "cooling that's lost in rounding is never sure to balance" {
-  fridge = samples.simple([("1mm2", "1e20m2"), ("120K", "300K"), ("12K", "300K")])
-  expect least_sure_sweeps(fridge, all_plans(fridge)) is none
+  rig = Rig(samples.simple([("1mm2", "1e20m2"), ("120K", "300K"), ("12K", "300K")]))
+  expect least_sure_sweeps(rig, Family(rig.plans)) is none
 }
 
 test "flat stretches that every plan passes in its first sweep don't count" {
@@ -60,13 +47,14 @@ test "flat stretches that every plan passes in its first sweep don't count" {
     ("cooling 20K 0W", "cooling 10K 0W\ncooling 20K 1e-20W"),
     ("cooling 2K 0W", "cooling 1K 0W\ncooling 2K 1e-20W"),
   ])
-  expect least_sure_sweeps(fridge, all_plans(fridge)) is some(sweeps) and sweeps <= 10
+  rig = Rig(fridge)
+  expect least_sure_sweeps(rig, Family(rig.plans)) is some(sweeps) and sweeps <= 10
 }
 
 test "a tolerance that's finer than the rounding is never sure to be met" {
-  fridge = samples.simple([("2K 0W", "2K 1e-20W")])
-  expect least_sure_sweeps(fridge, all_plans(fridge), least_cooling: 0.0) is none
-  expect least_sure_sweeps(fridge, all_plans(fridge), least_cooling: 0.1) is not none
+  rig = Rig(samples.simple([("2K 0W", "2K 1e-20W")]))
+  expect least_sure_sweeps(rig, Family(rig.plans), least_cooling: 0.0) is none
+  expect least_sure_sweeps(rig, Family(rig.plans), least_cooling: 0.1) is not none
 }
 
 // Both plates cover the same range, so a strong cable between them makes a plan settle slowly.
@@ -80,10 +68,10 @@ fn check_tied_plates(cables: Str, choices: Str) {
     ("cooling 20K 0W", "cooling 2K 0W"),
     ("12K 1W", "120K 10W"),
   ])
-  (plans, tables) = (Plans(fridge), Tables(fridge))
-  sweeps = least_sure_sweeps(fridge, Family(plans)) else panic("they aren't tied so strongly")
-  for number in 0..plans.count {
-    expect plain.solve(tables, plans.get(number), fridge.lines(), sweeps).ending == :settled
+  rig = Rig(fridge)
+  sweeps = least_sure_sweeps(rig, Family(rig.plans)) else panic("they aren't tied so strongly")
+  for number in 0..rig.plans.count {
+    expect rig.solve(rig.plans.get(number), sweeps).ending == :settled
   }
 }
 

@@ -1,8 +1,8 @@
-import ./bounds { Extremes }
 import ./fridge { Fridge }
 import ./heat
 import ./model { Kind, is_close }
 import ./plans { Plans }
+import ./rig { Rig }
 import ./samples
 import ./verdict
 
@@ -65,26 +65,29 @@ test "heat and cooling balance in the example" {
   expect settled > 100
 }
 
+// Returns how a plan ends with `max_sweeps`, and where that leaves its plates, settled or not.
+fn after_sweeps(rig: Rig, plan: Plan, max_sweeps: Size) -> (Ending, List<PlateState>) {
+  (tables, lines) = (rig.tables, rig.fridge.lines())
+  job: ProofOnly<Job> = proof_only(Job.of(tables, plan, lines))
+  var states = cold_start(tables, plan, lines, job)
+  (room_heat, copies) = (states[0].upper.room_heat(tables), F64(bundle.copies(lines)))
+  ending = settle(tables.stages, room_heat, copies, max_sweeps, edit states, job)
+  (ending, states)
+}
+
 // The screen counts on this to tell which plate overheats first, and how soon the plans end.
 test "each sweep is within the bounds that follow it" (seed: u32, path: u32) {
   extreme = samples.extreme(seed)
   for fridge in samples.awkward(seed) + [samples.grouped(extreme, seed), samples.at_bends(seed)] {
-    (plans, tables) = (Plans(fridge), Tables(fridge))
-    if plans.count == 0 { continue }
-    extremes = Extremes(fridge, tables, plans)
-    families = samples.lineage(plans, path).map(((family, _)) => family)
-    plan = plans.get(samples.member(families[families.size - 1]).number(plans))
-    family = families[max(families.size - 1 - Int(path) % 4, 0)]
-    var known = extremes.whole_curves(tables, family)
-    extremes.narrow(tables, family, 0, edit known)
-    var plates = extremes.cold_start(tables, family, known), coldest = List<F64>()
+    rig = Rig(fridge)
+    lineage = samples.lineage(rig.plans, path)
+    family = lineage.families[max(lineage.families.size - 1 - Int(path) % 4, 0)]
+    var plates = rig.extremes.cold_start(rig.tables, family, rig.bounds(family, passes: 1))
+    var coldest = List<F64>()
     for count in 1..6 {
-      for at in 0..plates.size { extremes.take_turn(tables, family, at, edit plates) }
+      for at in 0..plates.size { rig.extremes.take_turn(rig.tables, family, at, edit plates) }
       if count == 1 { coldest = plates.map(plate => plate.kelvin.low) }
-      job: ProofOnly<Job> = proof_only(Job.of(tables, plan, fridge.lines()))
-      var states = cold_start(tables, plan, fridge.lines(), job)
-      (room_heat, copies) = (states[0].upper.room_heat(tables), F64(bundle.copies(fridge.lines())))
-      ending = settle(tables.stages, room_heat, copies, count, edit states, job)
+      (ending, states) = after_sweeps(rig, lineage.plan, count)
       if ending is :above_curve(at) {
         expect plates[at].kelvin.high >= fridge.plates[at].cooling.warmest()
         break
@@ -92,7 +95,7 @@ test "each sweep is within the bounds that follow it" (seed: u32, path: u32) {
 
       for at, state in states {
         expect max(coldest[at], plates[at].kelvin.low) <= state.kelvin <= plates[at].kelvin.high
-        expect plates[at].heat.low <= tables.stages[at].warm_end().cooling
+        expect plates[at].heat.low <= rig.tables.stages[at].warm_end().cooling
       }
 
       if ending is not :unsettled { break }
@@ -103,27 +106,12 @@ test "each sweep is within the bounds that follow it" (seed: u32, path: u32) {
 // The screen counts on this for a plan that never balances.
 test "no sweep takes a plate past its family's upper bound" (seed: u32, path: u32) {
   for fridge in samples.assorted(seed) + samples.assorted_groups(seed) + samples.awkward(seed) {
-    (plans, tables) = (Plans(fridge), Tables(fridge))
-    extremes = Extremes(fridge, tables, plans)
-    families = samples.lineage(plans, path).map(((family, _)) => family)
-    plan = plans.get(samples.member(families[families.size - 1]).number(plans))
-    var plates = extremes.whole_curves(tables, families[0])
-    for family in families {
-      for _ in 0..3 { extremes.narrow(tables, family, 0, edit plates) }
-    }
-
+    rig = Rig(fridge)
+    lineage = samples.lineage(rig.plans, path)
+    var plates = rig.bounds(lineage.families[0], passes: 0)
+    for family in lineage.families { rig.narrow(family, edit plates, passes: 3) }
     for count in 1..6 {
-      job: ProofOnly<Job> = proof_only(Job.of(tables, plan, fridge.lines()))
-      var states = cold_start(tables, plan, fridge.lines(), job)
-      room_heat = states[0].upper.room_heat(tables)
-      ending = settle(
-        tables.stages,
-        room_heat,
-        F64(bundle.copies(fridge.lines())),
-        count,
-        edit states,
-        job,
-      )
+      (ending, states) = after_sweeps(rig, lineage.plan, count)
       for at, state in states { expect state.kelvin <= plates[at].kelvin.high }
       if ending is :above_curve(at) {
         expect plates[at].kelvin.high >= fridge.plates[at].cooling.warmest()

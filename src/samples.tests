@@ -55,6 +55,11 @@ pub fn simple(edits: [(Str, Str)] = []) -> Fridge { fridge_file.parse(simple_tex
 // The simple fridge's plan with 10 dB at each plate.
 pub const even = Plan { layouts: [Layout { cables: [0, 0], attenuators: [10, 10] }] }
 
+// The simple fridge with no plan but that one, and any further edits.
+pub fn one_plan(edits: [(Str, Str)] = []) -> Fridge {
+  simple([("attenuators 0 10 20", "attenuators 10")] + edits)
+}
+
 // The simple fridge, with a second choice of cable that conducts just as the first does.
 pub fn twin_cables_text() -> Text {
   twin = "cable twin\narea 1mm2\nconductivity 1K 100\nconductivity 300K 100\nplate upper"
@@ -516,16 +521,23 @@ pub fn open_choices(family: Family) -> List<Choice> {
   all.filter(choice => family.is_open(choice))
 }
 
-// Makes the choices in a random order, and returns each family on the way from all the plans to
-// one, with the choice that's made next.
-pub fn lineage(plans: Plans, seed: u32) -> List<(Family, Choice?)> {
-  var rng = random.new(seed), family = Family(plans), families = List<(Family, Choice?)>()
-  loop {
-    chosen: Choice? = rng.choice(open_choices(family))
-    families.push((family, chosen))
-    next = chosen else return families
+// The families on the way from all the plans to just `plan`. Each of the choices divides a family,
+// and the next family is one of its parts.
+pub data Lineage { families: List<Family>, choices: List<Choice>, plan: Plan }
+
+pub fn Lineage.last(self) -> read Family { @families[@families.size - 1] }
+
+// Makes the choices in a random order, and takes a random part each time.
+pub fn lineage(plans: Plans, seed: u32) -> Lineage {
+  var rng = random.new(seed), family = Family(plans)
+  var families: List<Family> = [family], choices = List<Choice>()
+  while rng.choice(open_choices(family)) is some(choice) {
     var parts = List<Family>()
-    _ = family.each_part(plans, next, (edit part) => parts.push(part))
+    _ = family.each_part(plans, choice, (edit part) => parts.push(part))
     family = copy parts[rng.below(parts.size)]
+    choices.push(choice)
+    families.push(family)
   }
+
+  Lineage { families, choices, plan: plans.get(member(family).number(plans)) }
 }

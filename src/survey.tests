@@ -119,7 +119,7 @@ test "plans that tie keep their order" {
 }
 
 test "a family whose bound ties with the cutoff is still solved" {
-  study = Study(samples.simple([("attenuators 0 10 20", "attenuators 10")]))
+  study = Study(samples.one_plan())
   screen = Screen.of(study.fridge, study.tables, study.plans, 1000) else panic("there are plans")
   var family = Family(study.plans)
   bounds = screen.bounds(family)
