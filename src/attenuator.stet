@@ -23,7 +23,7 @@ pub inline fn photons_after(entering: F64, own: F64, passed: F64) -> F64 {
   entering * passed + own * (1.0 - passed)
 }
 
-test "shares" {
+test "an attenuator passes a tenth for each 10 dB" {
   expect share_passed(0) == 1.0
   expect share_passed(3).is_near(0.501187, 1e-6)
   expect share_passed(20).is_near(0.01, 1e-17)

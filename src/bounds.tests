@@ -29,7 +29,7 @@ test "the bounds on one plan close in on it" {
   expect plates.all(plate => plate.kelvin.width() < 1e-6)
 }
 
-test "they close in on plates whose cables outweigh their cooling" {
+test "the bounds close in on plates whose cables outweigh their cooling" {
   fridge = samples.one_plan([("1mm2", "10mm2"), ("120K 10W", "300K 10W"), ("12K 1W", "300K 10W")])
   rig = Rig(fridge)
   outcome = rig.solve(samples.even)

@@ -19,7 +19,7 @@ test "a span has every line once, with the kinds in order" (groups: Wired) {
     == expected.filter(((_, count)) => count > 0)
 }
 
-test "its heat is that of all its lines" {
+test "a bundle's heat is that of all its lines" {
   pieces = List.filled_by(6, at => Piece { base: F64(at), linear: 1.0, square: F64(-10 * at) })
   bundle = Bundle { first: Strand { kind: 0, count: 3 }, rest: [Strand { kind: 2, count: 4 }] }
   expect bundle.piece(pieces, 2, 1) == Piece { base: 23.0, linear: 7.0, square: -230.0 }

@@ -17,16 +17,18 @@ fn check_around(x: F64) {
   _ = check_row(k => F64.from_bits(x.bits() +% u64(k) -% width / 2))
 }
 
-test "any float" (x: F64) { check_around(x) }
+test "any float is written as the standard library writes it" (x: F64) { check_around(x) }
 
-test "zero, and floats that aren't finite" { check_around(each(0.0, -0.0, F64.infinity(), -1.5)) }
+test "zero, negative and infinite floats get the standard library's text" {
+  check_around(each(0.0, -0.0, F64.infinity(), -1.5))
+}
 
-test "powers of ten and of two" {
+test "powers of ten and of two get the standard library's digits" {
   for power in -12..24 { check_around(F64.from_decimal(1, power)) }
   for power in -30..30 { check_around(F64(1).ldexp(power)) }
 }
 
-test "short decimals and binary fractions, which can tie" (seed: u32) {
+test "short decimals and binary fractions get the standard library's digits" (seed: u32) {
   var rng = random.new(seed)
   for count in 1..=17 {
     check_around(F64.from_decimal(rng.below(Int(10).pow(count)), rng.below(16) - 7 - count))

@@ -41,4 +41,6 @@ test "however a family is divided, each plan comes up once, with its own number"
   check_division(samples.grouped(samples.generated(seed), seed), seed)
 }
 
-test "the same in the example" { check_division(samples.example(), 1) }
+test "dividing the example's plans gives each once, with its own number" {
+  check_division(samples.example(), 1)
+}

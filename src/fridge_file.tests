@@ -1,7 +1,7 @@
 import ./samples
 import ./sections { Mistake }
 
-test "the example" {
+test "the example's settings, plates and cables are read" {
   example = samples.example()
   [group] = example.groups else panic("expected one group")
   expect (example.room, group.lines, group.frequency) == (295.0, 48, 6e9)
@@ -23,7 +23,7 @@ test "what's left out has a default" {
   expect (simple.plates[0].load, simple.plates[0].limit) == (0.0, 120.0)
 }
 
-test "a file from another editor" {
+test "a byte-order mark, tabs and CR LF don't change what's read" {
   text = "\u{feff}" + samples.simple_text.replace("\n", "\r\n").replace(" ", "\t")
   expect parse(text) == samples.simple()
 }

@@ -100,12 +100,12 @@ test "every acceptable plan balances" (seed: u32) {
   _ = check_accepted_plans(samples.extreme(seed))
 }
 
-test "so does each that has several groups" (seed: u32) {
+test "every acceptable plan of several groups balances" (seed: u32) {
   for fridge in take samples.assorted_groups(seed) { _ = check_accepted_plans(fridge) }
   _ = check_accepted_plans(samples.grouped(samples.extreme(seed), seed))
 }
 
-test "so do those of fridges that strain the arithmetic" {
+test "every acceptable plan balances, even with extreme amounts" {
   var count = 0
   for seed in 0..4000 { count += check_accepted_plans(samples.extreme(u32(seed))) }
   expect count > 1000

@@ -25,7 +25,7 @@ fn compare(fridge: Fridge, trials: [Trial], max_sweeps: Size = 1000) -> List<End
   outcomes.map(outcome => outcome.ending)
 }
 
-test "every plan of the example" {
+test "the lanes match the plain solver on every plan of the example" {
   fridge = samples.example()
   plans = Plans(fridge)
   trials = List.filled_by(plans.count, n => Trial { plan: plans.get(n), lines: fridge.lines() })
@@ -41,18 +41,18 @@ fn mixed_trials(fridge: Fridge, count: Size) -> List<Trial> {
   })
 }
 
-test "any number of trials, with any number of sweeps" (seed: u32, count: u8, max_sweeps: u8) {
+test "the lanes match the plain solver on one group" (seed: u32, count: u8, max_sweeps: u8) {
   fridge = samples.generated(seed)
   _ = compare(fridge, mixed_trials(fridge, count), max_sweeps)
 }
 
-test "the same with several groups" (seed: u32, count: u8, max_sweeps: u8) {
+test "the lanes match the plain solver on several groups" (seed: u32, count: u8, max_sweeps: u8) {
   for fridge in samples.assorted_groups(seed) {
     _ = compare(fridge, mixed_trials(fridge, count), max_sweeps)
   }
 }
 
-test "every ending comes up" {
+test "the lanes match the plain solver on every kind of ending" {
   var endings = List<Ending>()
   for seed in 0..100 {
     fridge = samples.generated(u32(seed))
@@ -63,7 +63,7 @@ test "every ending comes up" {
   for kind in kinds { expect endings.count(ending => ending == kind) >= 10 }
 }
 
-test "the largest and smallest amounts that a file may have" {
+test "the lanes match the plain solver on the largest and smallest amounts that a file may have" {
   fridge = samples.simple([
     ("1mm2", each("1e-30m2", "1mm2", "1e30m2")),
     ("10cm", each("1e-30m", "1e30m")),

@@ -40,4 +40,6 @@ test "however a set is divided, each layout comes up once, with its own number" 
   check_division(samples.generated(seed), seed)
 }
 
-test "the same in the example" { check_division(samples.example(), 1) }
+test "dividing the example's layouts gives each once, with its own number" {
+  check_division(samples.example(), 1)
+}

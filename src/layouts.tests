@@ -67,13 +67,13 @@ test "each layout that can be built comes up exactly once" (
   expect found.map(layout => "{layout}").sorted() == built.map(layout => "{layout}").sorted()
 }
 
-test "more layouts than can be numbered" {
+test "more layouts than can be numbered are refused" {
   example = samples.example()
   plates = List.filled(64, example.groups[0].choices[0])
   expect Layouts(stacked(plates, 0), 0) fails TooManyPlans {}
 }
 
-test "more splits than can be numbered, unless the total rules them out" {
+test "more splits than can be numbered are refused, unless the total rules them out" {
   simple = samples.simple()
   plates = List.filled(70, Choices { ..simple.groups[0].choices[0], attenuators: [0, 1] })
   expect Layouts(stacked(plates, 35), 0) fails TooManyPlans {}

@@ -20,9 +20,9 @@ fn compare(fridge: Fridge, max_sweeps: Size = 1000) {
     == listed(fridge, Method { max_sweeps, is_plain: true })
 }
 
-test "the example" { compare(samples.example()) }
+test "the example's CSV is the plain one" { compare(samples.example()) }
 
-test "the example with more attenuators, which takes several rounds" {
+test "a CSV that takes several rounds is the plain one" {
   var fridge = samples.example()
   fridge.groups[0].choices[0].attenuators.append([1, 2, 4, 7])
   study = Study(fridge)
@@ -31,7 +31,7 @@ test "the example with more attenuators, which takes several rounds" {
   compare(fridge)
 }
 
-test "a generated fridge" (seed: u32, few_sweeps: u8?) {
+test "a generated fridge's CSV is the plain one" (seed: u32, few_sweeps: u8?) {
   max_sweeps = few_sweeps.map(sweeps => Int(sweeps % 8)) else 1000
   for fridge in samples.assorted(seed) + samples.assorted_groups(seed) {
     compare(fridge, max_sweeps)
@@ -48,17 +48,17 @@ test "acceptable plans in the first round, and none in the last" {
   expect listed(fridge, Method {}).0
 }
 
-test "names of any length" {
+test "a CSV with names of any length is the plain one" {
   fridge = samples.simple([("wire", "µ".repeat(each(1, 15, 16, 100)))])
   compare(fridge)
   compare(Fridge { ..fridge, groups: List.filled(3, Group { ..fridge.groups[0], lines: 3 }) })
 }
 
-test "floats that need an exponent, and zeros" {
+test "a CSV with exponents and zeros is the plain one" {
   compare(samples.simple([("6GHz", each("1e-30Hz", "1e5GHz", "1e30Hz"))]))
 }
 
-test "no plans, or none that's acceptable" {
+test "a CSV with no plans, or none that's acceptable, is the plain one" {
   compare(samples.simple([("20dB", each("19dB", "20dB\nnoise 0"))]))
 }
 
@@ -102,4 +102,4 @@ test "each line is a plan that balances at the line's temperatures" (seed: u32) 
   for fridge in samples.assorted(seed) + samples.assorted_groups(seed) { check_lines(fridge) }
 }
 
-test "the same in the example" { check_lines(samples.example()) }
+test "each line of the example's CSV is a plan that balances" { check_lines(samples.example()) }

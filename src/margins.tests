@@ -75,11 +75,11 @@ fn check_tied_plates(cables: Str, choices: Str) {
   }
 }
 
-test "a cable that conducts far more at the warm end of a cell than at its beginning" {
+test "the sure sweeps suffice for a cable that conducts far more at the warm end of a cell" {
   check_tied_plates("cable steep\narea 1mm2\nconductivity 2K 1e-6\nconductivity 300K 9000", "steep")
 }
 
-test "a cable that counts as the lighter one, but ties the plates more strongly" {
+test "the sure sweeps suffice for a cable that counts as the lighter one, but conducts more" {
   falling = "conductivity 2K 3000\nconductivity 119K 3000\nconductivity 120K 1"
   check_tied_plates("cable falling\narea 1mm2\n{falling}", "wire falling")
 }

@@ -23,7 +23,7 @@ test "the simple fridge, by hand" {
   expect outcome.photons[0].is_near(10.4133 + 0.09 * 172.34 + 0.9 * 24.687, 0.002)
 }
 
-test "a plan that would settle off a curve" {
+test "a plan that would settle off a curve names the plate and the end" {
   expect solved(samples.simple([("lines 10", "lines 30")])).ending == :above_curve(1)
   expect solved(samples.simple([("120K 10W", "40K 2W")])).ending == :above_curve(0)
   expect solved(samples.simple([("2K 0W", "8K 0.6W")])).ending == :below_curve(1)
@@ -160,7 +160,7 @@ test "a generated fridge agrees with the model" (seed: u32) {
   _ = compare_with_model(samples.overlapping(seed), step: 29)
 }
 
-test "so does one with several groups" (seed: u32) {
+test "a generated fridge with several groups agrees with the model" (seed: u32) {
   for fridge in samples.assorted_groups(seed) {
     _ = compare_with_model(fridge, step: 1 + Plans(fridge).count / 7)
   }

@@ -137,7 +137,7 @@ test "of two plates that have to overheat, the lower may be the first" {
   expect check_lineage(Rig(fridge), 0, 1000) == :above_curve(1)
 }
 
-test "noise that's so faint that it has lost most of its digits" {
+test "the bounds hold for noise that's so faint that it has lost most of its digits" {
   var fridge = samples.example()
   (fridge.groups[0].attenuation, fridge.groups[0].signal) = (90, 0.0)
   fridge.groups[0].choices[4].attenuators = [0, 1, 2, 3]
@@ -151,7 +151,7 @@ test "noise that's so faint that it has lost most of its digits" {
 
 // The upper plate is below its curve in every plan. The lower one has too little cooling to settle
 // on, unless the whole signal reaches it.
-test "a family in which only the warmest plans can settle" {
+test "a family in which only the warmest plans can settle gets no wrong verdict" {
   fridge = samples.simple([("20K 0W", "110K 9W"), ("12K 1W", "300K 10W"), ("2K 0W", "200K 1e-20W")])
   rig = Rig(fridge)
   expect rig.solve(rig.plans.get(0)).ending == :below_curve(0)

@@ -35,7 +35,7 @@ test "no acceptable plan is left out" (seed: u32) {
   }
 }
 
-test "more cables than a set has bits" {
+test "no acceptable plan is left out with more cables than a set has bits" {
   var fridge = samples.simple()
   for edit choices in fridge.groups[0].choices {
     choices.cables = List.filled(40, choices.cables[0])

@@ -44,7 +44,7 @@ test "each plan reaches a collector once" (seed: u32, few_sweeps: u8?) {
   }
 }
 
-test "the same when each core takes several portions" {
+test "each plan reaches a collector once when each core takes several portions" {
   var fridge = samples.example()
   fridge.groups[0].choices[0].attenuators.append([1, 2, 4, 5, 7, 8, 9])
   fridge.groups[0].choices[1].attenuators.append([2, 4])
@@ -94,7 +94,7 @@ test "with no sweeps, all the plans are counted at once" (seed: u32) {
   }
 }
 
-test "the same with more cables than a search can divide" {
+test "with no sweeps, even more cables than a search can divide are counted at once" {
   var fridge = samples.simple()
   edit cables = fridge.groups[0].choices[0].cables
   cables.grow_to(40_000, cables[0])
@@ -114,7 +114,7 @@ test "a heavy cable in any span leaves little to solve" {
   }
 }
 
-test "so do nearly flat stretches of the cooling curves" {
+test "nearly flat stretches of the cooling curves leave little to solve" {
   for seed in 0..60 {
     check_little_work(samples.with_flat_stretches(samples.with_flux(), u32(seed)))
   }

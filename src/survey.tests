@@ -26,7 +26,7 @@ fn slow_survey(fridge: Fridge, ranking: Ranking, top: Size, max_sweeps: Size = 1
   Survey { counts, best: accepted.first_items(top).map(((number, _)) => number) }
 }
 
-test "the example, which takes several runs" {
+test "the survey matches the slow one on the example" {
   fridge = samples.example()
   ranking = each(Ranking.all)
   study = Study(fridge)
@@ -34,7 +34,12 @@ test "the example, which takes several runs" {
   expect survey(study, ranking, 300) == slow_survey(fridge, ranking, 300)
 }
 
-test "a generated fridge" (seed: u32, ranking: Ranking, top: u8, is_plain: Bool) {
+test "a generated survey matches the slow one" (
+  seed: u32,
+  ranking: Ranking,
+  top: u8,
+  is_plain: Bool,
+) {
   fridge = samples.generated(seed)
   study = Study(fridge, Method { is_plain })
   found = survey(study, ranking, top)
@@ -42,7 +47,7 @@ test "a generated fridge" (seed: u32, ranking: Ranking, top: u8, is_plain: Bool)
   for number in found.best { expect study.pick(number).plan == study.plans.get(number) }
 }
 
-test "a generated catalogue" (seed: u32, ranking: Ranking, top: u8, few_sweeps: u8?) {
+test "a catalogue matches the slow survey" (seed: u32, ranking: Ranking, top: u8, few_sweeps: u8?) {
   fridge = samples.catalogue(seed)
   max_sweeps = few_sweeps.map(sweeps => Int(sweeps % 8)) else 1000
   expect survey(Study(fridge, Method { max_sweeps }), ranking, top % 12)
@@ -50,7 +55,7 @@ test "a generated catalogue" (seed: u32, ranking: Ranking, top: u8, few_sweeps: 
 }
 
 // The seeds are fixed, so that even a quick run tries enough of them to catch an unsound bound.
-test "plates that cover the same range of temperature" {
+test "the survey matches the slow one on plates that cover the same range of temperature" {
   ranking = each(Ranking.all)
   for seed in 0..150 {
     fridge = samples.overlapping(u32(seed))
@@ -60,7 +65,7 @@ test "plates that cover the same range of temperature" {
   }
 }
 
-test "several groups, which reach every kind of verdict" {
+test "the survey matches the slow one on several groups, with every kind of verdict" {
   var seen = Set<Verdict>()
   for seed in 0..100 {
     (top, ranking) = (1 + seed % 5, Ranking.all[seed % 2])
@@ -77,7 +82,7 @@ test "several groups, which reach every kind of verdict" {
   for group in 0..4 { expect seen.has(:too_noisy(group)) }
 }
 
-test "fridges that are hard to bound" {
+test "the survey matches the slow one on fridges that are hard to bound" {
   for seed in 0..60 {
     (top, ranking) = (1 + seed % 5, Ranking.all[seed % 2])
     max_sweeps = if seed % 3 == 0 { 1 + seed % 20 } else { 1000 }
@@ -137,7 +142,7 @@ test "a family whose bound ties with the cutoff is still solved" {
   expect search.contenders.size == 1
 }
 
-test "plans that all have no noise, so that no bound tells them apart" {
+test "the survey matches the slow one when no plan has any noise" {
   var fridge = samples.example()
   fridge.groups[0].frequency = 1e18
   expect survey(Study(fridge), :noise, 10) == slow_survey(fridge, :noise, 10)
@@ -171,7 +176,7 @@ test "few of the plans that tie on noise are solved" (seed: u32, ranking: Rankin
   expect tally.solved < (tally.counts.get(:accepted) else 0) / 4
 }
 
-test "enough plans for several portions" {
+test "the survey matches the slow one with enough plans for several portions" {
   var fridge = samples.example()
   fridge.groups[0].choices[0].attenuators.append([1, 2, 4])
   ranking = each(Ranking.all)
@@ -179,12 +184,12 @@ test "enough plans for several portions" {
   expect survey(Study(fridge), ranking, 10) == slow_survey(fridge, ranking, 10)
 }
 
-test "a fridge whose cooling is lost in rounding" {
+test "the survey matches the slow one when the cooling is lost in rounding" {
   fridge = samples.simple([("1mm2", "1e20m2"), ("120K", "300K"), ("12K", "300K")])
   expect survey(Study(fridge), :heat, 3) == slow_survey(fridge, :heat, 3)
 }
 
-test "a long list of cables" {
+test "the survey matches the slow one on a long list of cables" {
   var fridge = samples.simple()
   for edit choices in fridge.groups[0].choices {
     choices.cables = List.filled(30, choices.cables[0])
@@ -195,12 +200,12 @@ test "a long list of cables" {
   expect survey(Study(fridge), ranking, 10) == slow_survey(fridge, ranking, 10)
 }
 
-test "no plans" {
+test "a survey of no plans is empty" {
   expect survey(Study(samples.simple([("20dB", "19dB")])), :noise, 5)
     == Survey { counts: Map(), best: [] }
 }
 
-test "fridges that strain the arithmetic" {
+test "the survey matches the slow one on extreme amounts" {
   has_groups = each(false, true)
   for seed in 0..4000 {
     var fridge = samples.extreme(u32(seed))

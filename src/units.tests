@@ -1,4 +1,4 @@
-test "each unit" {
+test "each unit is read as its amount in SI" {
   expect parse("4.2K", :temperature) == 4.2
   expect parse("4.2mK", :temperature) == 0.0042
   expect parse("1.5W", :power) == 1.5
@@ -22,7 +22,7 @@ test "dBm counts from a milliwatt" {
   expect parse("-20dBm", :power) is some(watts) and watts.is_near(1e-5, 1e-20)
 }
 
-test "what isn't a temperature" {
+test "what isn't a temperature is refused" {
   word = each("", "K", "4", "4W", "4dBm", "-4K", "4eK", "4.2.1K", "nanK", "1e31K", "1e-31K", "4Ké")
   expect parse(word, :temperature) is none
 }
@@ -43,7 +43,7 @@ test "an amount is read just if it's zero or in range, whatever its exponent" {
   }
 }
 
-test "four digits and a prefix" {
+test "an amount is shown with four digits and a prefix" {
   expect show(0.0125, "K") == "12.50 mK"
   expect show(300.0, "K") == "300.0 K"
   expect show(0.99996, "K") == "1.000 K"

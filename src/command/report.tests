@@ -87,7 +87,7 @@ test "heat that flows up is named among a plate's sources" with scenarios {
   check_output(text, "-n 1", expected)
 }
 
-test "the two rankings" with scenarios {
+test "the two rankings put different plans first" with scenarios {
   with_tool(() => {
     by_noise = run_command("simple").stdout
     expect by_noise.contains("Plan 1: 4.814e1") and by_noise.contains("Plan 2: 1.834e2")
