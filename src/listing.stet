@@ -20,7 +20,11 @@ pub fn write(study: Study, add: fn([u8]) fails io.Error) -> Bool {
   }
 
   add("{header}\n")
-  if study.method.is_plain { write_plainly(study, add) } else { write_sheets(Source(study)) }
+  match study.approach {
+    :plain => write_plainly(study, add)
+    :sifted => write_sheets(Source(study))
+    :no_plans | :no_sweeps => false
+  }
 }
 
 fn write_plainly(study: Study, add: fn([u8]) fails io.Error) -> Bool {

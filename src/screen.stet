@@ -12,7 +12,6 @@ import ./verdict { Verdict }
 pub type Screen {
   fridge: read Fridge,
   tables: read Tables,
-  plans: read Plans,
   max_sweeps: Size,
   extremes: Extremes,
   // Finding out whether a family is sure to end takes about as long as solving this many plans.
@@ -22,15 +21,14 @@ pub type Screen {
   do_all_end: Bool = false,
 }
 
-// Returns none if there are no plans.
-pub fn Screen.of(fridge: Fridge, tables: Tables, plans: Plans, max_sweeps: Size) -> Screen? {
-  if plans.count == 0 { return none }
+pub fn Screen.new(fridge: Fridge, tables: Tables, plans: Plans, max_sweeps: Size) -> Screen {
+  require plans.count > 0
+
   all = Family(plans)
   extremes = Extremes(fridge, tables, plans)
   var screen = Screen {
     fridge,
     tables,
-    plans,
     max_sweeps,
     check_cost: tables.stages.sum(stage => stage.cells.size) / 4,
     widest: extremes.whole_curves(tables, all),

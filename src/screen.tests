@@ -4,7 +4,7 @@ import ./rig { Rig }
 import ./samples
 
 fn screen_for(rig: Rig, max_sweeps: Size = 1000) -> Screen {
-  Screen.of(rig.fridge, rig.tables, rig.plans, max_sweeps) else panic("there are plans")
+  Screen(rig.fridge, rig.tables, rig.plans, max_sweeps)
 }
 
 // Checks all that's said of the families that lead to one plan, and returns its verdict if the

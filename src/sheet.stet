@@ -293,7 +293,7 @@ simd fn Sheet.write_batch(edit self, edit outcome: Outcome) {
 
   source = @source
   study = source.study
-  @batch.settle(study.method.max_sweeps)
+  @batch.settle(study.max_sweeps)
   @figures.set(@batch)
   @bytes.grow_to(@size + @batch.count * source.line_room, 0)
   for k in 0..@batch.count {

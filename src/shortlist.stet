@@ -5,7 +5,7 @@ import ./layout_set { LayoutSet }
 import ./fridge { Decibels }
 import ./layouts { Layouts, is_split }
 import ./plans { Plans }
-import ./screen { Bounds, Screen }
+import ./screen { Bounds }
 import ./sieve { Collector, Sieve }
 import ./study { Study }
 import ./verdict { Verdict }
@@ -90,13 +90,7 @@ fn Survivors.add(edit self, plans: Plans, family: Family) {
 }
 
 Survivors is Collector {
-  fn add_accepted(
-    edit self,
-    sifter: Sieve,
-    _screen: Screen,
-    edit family: Family,
-    _bounds: Bounds,
-  ) -> Choice? {
+  fn add_accepted(edit self, sifter: Sieve, edit family: Family, _bounds: Bounds) -> Choice? {
     @add(sifter.study.plans, family)
     none
   }

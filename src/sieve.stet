@@ -8,13 +8,7 @@ import ./verdict { Verdict }
 // Every plan reaches a collector once, in a family that it adds in one of three ways.
 pub trait Collector {
   // This may instead return a choice, to have the family divided by it and be offered the parts.
-  add_accepted(
-    edit self,
-    sieve: Sieve,
-    screen: Screen,
-    edit family: Family,
-    bounds: Bounds,
-  ) -> Choice?
+  add_accepted(edit self, sieve: Sieve, edit family: Family, bounds: Bounds) -> Choice?
 
   add_refused(edit self, family: Family, verdict: Verdict)
   add_doubtful(edit self, study: Study, edit family: Family)
@@ -29,25 +23,18 @@ const collector_count = 8
 const portion_count = 16
 pub const min_portion = 20_000
 
-// It has a screen unless there are no plans.
-pub type Sieve { pub readonly study: read Study, screen: Screen? }
+pub type Sieve { pub readonly study: read Study, pub readonly screen: Screen }
 
 pub fn Sieve.new(study: Study) -> Sieve {
-  Sieve {
-    study,
-    screen: Screen.of(study.fridge, study.tables, study.plans, study.method.max_sweeps),
-  }
+  require study.plans.count > 0
+
+  Sieve { study, screen: Screen(study.fridge, study.tables, study.plans, study.max_sweeps) }
 }
 
 // Sifts all the plans on all cores, each of which begins with a copy of `empty`.
 pub fn Sieve.sift_all<C: Collector + Copy + Owned>(self, take empty: C) -> C {
   plans = @study.plans
-  if plans.count == 0 { return empty }
-  if @study.method.max_sweeps > 0 { return @sift_each([Family(plans).pack(plans)], empty) }
-
-  // No plan can settle without a sweep, or leave a curve.
-  empty.add_refused(Family(plans), :unsettled)
-  empty
+  @sift_each([Family(plans).pack(plans)], empty)
 }
 
 // The same, for only these families.
@@ -79,15 +66,13 @@ pub fn Sieve.sift_each<C: Collector + Copy + Owned>(self, families: [PackedFamil
 
 pub fn Sieve.sift<C: Collector>(self, packed: PackedFamily, edit collector: C) {
   var family = packed.unpack(@study.plans)
-  screen = @screen else panic("a family has plans")
-  var stack: List<Bounds> = [screen.bounds(family)]
-  @sift_family(screen, edit family, edit stack, 0, false, edit collector)
+  var stack: List<Bounds> = [@screen.bounds(family)]
+  @sift_family(edit family, edit stack, 0, false, edit collector)
 }
 
 // The family's bounds are `stack[depth]`, and those after them are scratch space.
 fn Sieve.sift_family<C: Collector>(
   self,
-  screen: Screen,
   edit family: Family,
   edit stack: List<Bounds>,
   depth: Size,
@@ -99,11 +84,11 @@ fn Sieve.sift_family<C: Collector>(
   finding = if is_accepted {
     Finding.sure(:accepted)
   } else {
-    screen.judge(family, edit stack[depth])
+    @screen.judge(family, edit stack[depth])
   }
 
   choice = match finding {
-    :sure(:accepted) => collector.add_accepted(self, screen, edit family, stack[depth]) else return
+    :sure(:accepted) => collector.add_accepted(self, edit family, stack[depth]) else return
     :sure(verdict) => return collector.add_refused(family, verdict)
     :doubt(some(next)) if family.size() > few_plans => next
     :doubt(_) => return collector.add_doubtful(@study, edit family)
@@ -111,17 +96,10 @@ fn Sieve.sift_family<C: Collector>(
 
   if would_crumble(family, choice) { return collector.add_doubtful(@study, edit family) }
   if stack.size == depth + 1 { stack.push(stack[depth]) }
-  screen.prepare(family, stack[depth], choice, edit stack[depth + 1])
+  @screen.prepare(family, stack[depth], choice, edit stack[depth + 1])
   _ = family.each_part(@study.plans, choice, (edit part) => {
-    screen.narrow(part, stack[depth], choice, edit stack[depth + 1])
-    @sift_family(
-      screen,
-      edit part,
-      edit stack,
-      depth + 1,
-      finding is :sure(:accepted),
-      edit collector,
-    )
+    @screen.narrow(part, stack[depth], choice, edit stack[depth + 1])
+    @sift_family(edit part, edit stack, depth + 1, finding is :sure(:accepted), edit collector)
   })
 }
 

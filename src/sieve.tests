@@ -13,13 +13,7 @@ fn Recorder.add(edit self, family: Family) {
 }
 
 Recorder is Collector {
-  fn add_accepted(
-    edit self,
-    _sieve: Sieve,
-    _screen: Screen,
-    edit family: Family,
-    _bounds: Bounds,
-  ) -> Choice? {
+  fn add_accepted(edit self, _sieve: Sieve, edit family: Family, _bounds: Bounds) -> Choice? {
     if family.size() % 3 == 0 { return family.open_choice() }
     @add(family)
     none
@@ -57,13 +51,7 @@ test "each plan reaches a collector once when each core takes several portions" 
 type Meter { families: Int = 0, doubtful: Int = 0 }
 
 Meter is Collector {
-  fn add_accepted(
-    edit self,
-    _sieve: Sieve,
-    _screen: Screen,
-    edit _family: Family,
-    _bounds: Bounds,
-  ) -> Choice? {
+  fn add_accepted(edit self, _sieve: Sieve, edit _family: Family, _bounds: Bounds) -> Choice? {
     @families += 1
     none
   }
@@ -79,26 +67,6 @@ Meter is Collector {
     @families += other.families
     @doubtful += other.doubtful
   }
-}
-
-fn check_counted_at_once(fridge: Fridge) {
-  study = Study(fridge, Method { max_sweeps: 0 })
-  expect not study.method.is_plain
-  expect Sieve(study).sift_all(Meter {}) == Meter { families: min(study.plans.count, 1) }
-}
-
-test "with no sweeps, all the plans are counted at once" (seed: u32) {
-  for fridge in samples.assorted(seed) + [samples.extreme(seed), samples.at_bends(seed)] {
-    check_counted_at_once(fridge)
-    check_counted_at_once(samples.grouped(fridge, seed))
-  }
-}
-
-test "with no sweeps, even more cables than a search can divide are counted at once" {
-  var fridge = samples.simple()
-  edit cables = fridge.groups[0].choices[0].cables
-  cables.grow_to(40_000, cables[0])
-  check_counted_at_once(fridge)
 }
 
 // Bounding a family takes about as long as solving a plan.

@@ -96,7 +96,7 @@ fn find_singly(study: Study, plan: Plan, group: Size, search: Size) -> Spare {
   for extra in 0..most {
     // No count is skipped, since one that's refused may lie between two that fit.
     invariant every lines in present + 1..=present + extra { study.accepts(plan, group, lines) }
-    invariant study.method.is_plain
+    invariant study.approach is :plain
       or extra % lanes.width == 0
       or has_counts(
         batch,
@@ -107,7 +107,7 @@ fn find_singly(study: Study, plan: Plan, group: Size, search: Size) -> Spare {
         present + most,
       )
 
-    if study.method.is_plain {
+    if study.approach is :plain {
       trial[group] = present + extra + 1
       outcome = study.solve_plainly(plan, trial)
     } else {
@@ -149,7 +149,7 @@ fn settle_counts(
     batch.push(plan, trial)
   }
 
-  batch.settle(study.method.max_sweeps)
+  batch.settle(study.max_sweeps)
 }
 
 spec fn has_counts(

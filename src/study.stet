@@ -10,36 +10,53 @@ import ./verdict { Verdict }
 
 pub const default_sweeps = 1000
 
+// What the technician asks of the solvers.
 pub data Method { is_plain: Bool = false, max_sweeps: Size = default_sweeps }
+
+// How a run finds its plans' verdicts.
+pub type Approach =
+  | plain      // The plain solver takes every plan.
+  | sifted     // The sieve counts whole families, and the lanes take the rest.
+  | no_plans   // Some group's total can't be made.
+  | no_sweeps  // Without a sweep, no plan can settle or leave a curve.
+
+// The sieve can nest a few calls for each choice of cable. With more than this many, that might
+// not fit on a stack.
+const max_cables = 30_000
+
+fn approach_for(fridge: Fridge, plans: Plans, method: Method) -> Approach {
+  if method.is_plain { return :plain }
+  if plans.count == 0 { return :no_plans }
+  if method.max_sweeps == 0 { return :no_sweeps }
+  cable_count = fridge.groups.sum(group => group.choices.sum(choices => choices.cables.size))
+  if cable_count > max_cables { :plain } else { :sifted }
+}
 
 pub type Study {
   pub readonly fridge: Fridge,
   pub readonly lines: List<Lines>,
   pub readonly plans: Plans,
   pub readonly tables: Frozen<Tables>,
-  pub readonly method: Method,
+  pub readonly max_sweeps: Size,
+  pub readonly approach: Approach,
 }
   claim @plans.are_for(@fridge) and @tables.stages.size == @fridge.plates.size
   claim @tables.groups.size == @fridge.groups.size and @lines == @fridge.lines()
 
-// The search can nest a few calls for each choice of cable. With more than this many, that might
-// not fit on a stack, so every plan is solved plainly. With no sweeps, there is no search.
-const max_cables = 30_000
-
 pub fn Study.new(take fridge: Fridge, method: Method = Method {}) -> Study {
   claim if succeeds { identical(result.fridge, old fridge) }
-  claim if succeeds and method.is_plain { result.method == method }
+  claim if succeeds { result.max_sweeps == method.max_sweeps }
+  claim if succeeds and method.is_plain { result.approach is :plain }
 
   plans = Plans(fridge)
   tables = Frozen.of(Tables(fridge))
-  cable_count = fridge.groups.sum(group => group.choices.sum(choices => choices.cables.size))
-  is_plain = method.is_plain or (cable_count > max_cables and method.max_sweeps > 0)
-  Study { lines: fridge.lines(), fridge, plans, tables, method: Method { ..method, is_plain } }
+  approach = approach_for(fridge, plans, method)
+  Study { lines: fridge.lines(), fridge, plans, tables, max_sweeps: method.max_sweeps, approach }
 }
 
 // What either solver finds for a plan with these many lines in its groups.
 pub spec fn Study.outcome(self, plan: Plan, lines: [Lines]) -> Outcome {
-  Job.of(@tables, plan, lines).outcome(@method.max_sweeps)
+  Job.of(@tables, plan, lines).outcome(@max_sweeps)
 }
 
 // The groups' lines, if one group alone had `count`.
@@ -55,7 +72,7 @@ pub spec fn Study.accepts(self, plan: Plan, group: Size, lines: Int) -> Bool {
 pub fn Study.solve_plainly(self, plan: Plan, lines: [Lines]) -> Outcome {
   claim identical(result, @outcome(plan, lines))
 
-  plain.solve(@tables, plan, lines, @method.max_sweeps)
+  plain.solve(@tables, plan, lines, @max_sweeps)
 }
 
 // Tries the plans numbered from `first` up to `end`, in order, with the plain solver.

@@ -5,7 +5,7 @@ import ./family { Choice, Family, Member, PackedFamily }
 import ./fridge { Lines }
 import ./lanes { Batch }
 import ./plans { Plan, Plans }
-import ./screen { Bounds, Screen }
+import ./screen { Bounds }
 import ./sieve { Collector, Sieve }
 import ./study { Study }
 import ./verdict { Verdict }
@@ -125,7 +125,7 @@ inline fn Queue.add(edit self, plans: Plans, member: Member) {
 fn Search.solve_waiting(edit self, study: Study) {
   edit queue = @queue else return
   if queue.batch.count == 0 { return }
-  queue.batch.settle(study.method.max_sweeps)
+  queue.batch.settle(study.max_sweeps)
   for k in 0..queue.batch.count {
     queue.batch.unload(k, edit queue.outcome)
     @tally.add(queue.numbers[k], queue.outcome, verdict.judge(study.fridge, queue.outcome))
@@ -180,13 +180,9 @@ fn Search.thin_out(edit self, sifter: Sieve, count: Int) {
 }
 
 Search is Collector {
-  fn add_accepted(
-    edit self,
-    sifter: Sieve,
-    screen: Screen,
-    edit family: Family,
-    bounds: Bounds,
-  ) -> Choice? {
+  fn add_accepted(edit self, sifter: Sieve, edit family: Family, bounds: Bounds) -> Choice? {
+    screen = sifter.screen
+
     // The bound on strain is never exact, so it can't show a tie for the noise to settle.
     (strain, cutoff) = (screen.least_strain(bounds), @cutoff())
     least = match @tally.ranking {
@@ -277,10 +273,11 @@ pub fn survey(study: Study, ranking: Ranking, top: Size) -> Survey {
   claim result.counts.values().sum() == study.plans.count
 
   empty = Tally { ranking, top }
-  var tally = if study.method.is_plain {
-    plain_tally(study, empty)
-  } else {
-    sifted_tally(study, empty)
+  var tally = match study.approach {
+    :plain => plain_tally(study, empty)
+    :sifted => sifted_tally(study, empty)
+    :no_plans => empty
+    :no_sweeps => Tally { ..empty, counts: Map.of_pairs([(Verdict.unsettled, study.plans.count)]) }
   }
 
   if tally.counts.values().sum() != study.plans.count {

@@ -125,14 +125,15 @@ test "plans that tie keep their order" {
 
 test "a family whose bound ties with the cutoff is still solved" {
   study = Study(samples.one_plan())
-  screen = Screen.of(study.fridge, study.tables, study.plans, 1000) else panic("there are plans")
+  sifter = Sieve(study)
+  screen = sifter.screen
   var family = Family(study.plans)
   bounds = screen.bounds(family)
   tally = Tally { ranking: :heat, top: 1 }
   tie = Score { first: screen.least_strain(bounds), second: 0.0, number: 0 }
   var search = Search { tally, known_cutoff: tie }
 
-  expect search.add_accepted(Sieve(study), screen, edit family, bounds) is none
+  expect search.add_accepted(sifter, edit family, bounds) is none
   search.solve_waiting(study)
   expect search.tally.best.size == 1
 
@@ -215,4 +216,26 @@ test "the survey matches the slow one on extreme amounts" {
     expect survey(Study(fridge, Method { max_sweeps }), ranking, 1)
       == slow_survey(fridge, ranking, 1, max_sweeps)
   }
+}
+
+// The approach is what says that no family is bounded, and no plan solved.
+fn check_counted_at_once(fridge: Fridge) {
+  study = Study(fridge, Method { max_sweeps: 0 })
+  expect study.approach == :no_sweeps
+  found = survey(study, :noise, 3)
+  expect found.count(:unsettled) == study.plans.count and found.best.is_empty()
+}
+
+test "with no sweeps, all the plans are counted at once" (seed: u32) {
+  for fridge in samples.assorted(seed) + [samples.extreme(seed), samples.at_bends(seed)] {
+    check_counted_at_once(fridge)
+    check_counted_at_once(samples.grouped(fridge, seed))
+  }
+}
+
+test "with no sweeps, even more cables than a search can divide are counted at once" {
+  var fridge = samples.simple()
+  edit cables = fridge.groups[0].choices[0].cables
+  cables.grow_to(40_000, cables[0])
+  check_counted_at_once(fridge)
 }
