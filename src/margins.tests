@@ -5,7 +5,7 @@ import ./samples
 // `least_cooling` replaces what the bounds say of it.
 fn least_sure_sweeps(rig: Rig, family: Family, least_cooling: F64? = none) -> Int? {
   plates = rig.bounds(family, passes: 3)
-  couplings = rig.extremes.couplings(rig.tables, family, plates).map(plate => {
+  couplings = rig.bounder.couplings(rig.tables, family, plates).map(plate => {
     Coupling { ..plate, least_cooling: least_cooling else plate.least_cooling }
   })
 

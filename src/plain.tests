@@ -82,10 +82,10 @@ test "each sweep is within the bounds that follow it" (seed: u32, path: u32) {
     rig = Rig(fridge)
     lineage = samples.lineage(rig.plans, path)
     family = lineage.families[max(lineage.families.size - 1 - Int(path) % 4, 0)]
-    var plates = rig.extremes.cold_start(rig.tables, family, rig.bounds(family, passes: 1))
+    var plates = rig.bounder.cold_start(rig.tables, family, rig.bounds(family, passes: 1))
     var coldest = List<F64>()
     for count in 1..6 {
-      for at in 0..plates.size { rig.extremes.take_turn(rig.tables, family, at, edit plates) }
+      for at in 0..plates.size { rig.bounder.take_turn(rig.tables, family, at, edit plates) }
       if count == 1 { coldest = plates.map(plate => plate.kelvin.low) }
       (ending, states) = after_sweeps(rig, lineage.plan, count)
       if ending is :above_curve(at) {

@@ -1,6 +1,7 @@
 // Gives a whole family of plans the solvers' verdict, wherever its bounds leave no doubt of it.
 import ./attenuator
-import ./bounds { Extremes, PlateBounds, Range }
+import ./bounder { Bounder }
+import ./bounds { Bounds, NoiseBounds, PlateBounds, Range }
 import ./family { Choice, Family }
 import ./fridge { Fridge }
 import ./layout_set { Cut }
@@ -13,7 +14,7 @@ pub type Screen {
   fridge: read Fridge,
   tables: read Tables,
   max_sweeps: Size,
-  extremes: Extremes,
+  bounder: Bounder,
   // Finding out whether a family is sure to end takes about as long as solving this many plans.
   check_cost: Int,
   // What's known of all the plans.
@@ -25,14 +26,14 @@ pub fn Screen.new(fridge: Fridge, tables: Tables, plans: Plans, max_sweeps: Size
   require plans.count > 0
 
   all = Family(plans)
-  extremes = Extremes(fridge, tables, plans)
+  bounder = Bounder(fridge, tables, plans)
   var screen = Screen {
     fridge,
     tables,
     max_sweeps,
     check_cost: tables.stages.sum(stage => stage.cells.size) / 4,
-    widest: extremes.whole_curves(tables, all),
-    extremes,
+    widest: bounder.whole_curves(tables, all),
+    bounder,
   }
 
   known = screen.bounds(all)
@@ -40,24 +41,9 @@ pub fn Screen.new(fridge: Fridge, tables: Tables, plans: Plans, max_sweeps: Size
   screen
 }
 
-// What's known of every plan in a family. The plates above `first` have the bounds of the family
-// that it was divided from.
-pub type Bounds {
-  plates: List<PlateBounds>,
-  first: Size,
-  noises: List<Noise>,
-  // This is none if every plan is sure to balance or leave a curve before the sweeps run out.
-  slowest: Size?,
-  // This many of the first groups are known to be within their noise limits.
-  quiet_groups: Size = 0,
-}
-
-// A group's noise as it comes down to plate `at`. Its attenuators above that are chosen.
-data Noise { at: Size, photons: Range }
-
-fn Screen.room_noise(self, group: Size) -> Noise {
+fn Screen.room_noise(self, group: Size) -> NoiseBounds {
   photons = @tables.groups[group].room_photons
-  Noise { at: 0, photons: Range { low: photons, high: photons } }
+  NoiseBounds { at: 0, photons: Range { low: photons, high: photons } }
 }
 
 // Each pass down the stack carries what's known of a plate to the one above it.
@@ -65,7 +51,7 @@ const first_passes = 2
 
 pub fn Screen.bounds(self, family: Family) -> Bounds {
   var plates = copy @widest
-  for _ in 0..first_passes { @extremes.narrow(@tables, family, 0, edit plates) }
+  for _ in 0..first_passes { @bounder.narrow(@tables, family, 0, edit plates) }
   Bounds {
     slowest: if @do_all_end { none } else { @slowest_plate(family, plates) },
     plates,
@@ -80,7 +66,7 @@ pub fn Screen.bounds(self, family: Family) -> Bounds {
 pub fn Screen.prepare(self, family: Family, wider: Bounds, choice: Choice, edit closer: Bounds) {
   closer.first = family.sets[choice.group].attenuators.size
   if choice.cut is :cable(at) { closer.first = min(closer.first, max(at - 1, 0)) }
-  while closer.first > 0 and @extremes.is_tied(wider.plates[closer.first - 1], closer.first - 1) {
+  while closer.first > 0 and @bounder.is_tied(wider.plates[closer.first - 1], closer.first - 1) {
     closer.first -= 1
   }
 
@@ -97,14 +83,14 @@ pub fn Screen.prepare(self, family: Family, wider: Bounds, choice: Choice, edit 
       photons.high = @attenuated(group, photons.high, decibels, kelvin.high)
     }
 
-    closer.noises[group] = Noise { at: end, photons }
+    closer.noises[group] = NoiseBounds { at: end, photons }
   }
 }
 
 // After `prepare`, makes `closer` the bounds on one of the parts.
 pub fn Screen.narrow(self, part: Family, wider: Bounds, choice: Choice, edit closer: Bounds) {
   closer.plates[closer.first..].copy_from(wider.plates[closer.first..])
-  @extremes.narrow(@tables, part, closer.first, edit closer.plates, choice.cut is :attenuator)
+  @bounder.narrow(@tables, part, closer.first, edit closer.plates, choice.cut is :attenuator)
   (closer.slowest, closer.quiet_groups) = (wider.slowest, wider.quiet_groups)
   if wider.slowest is not none and part.size() > @check_cost {
     closer.slowest = @slowest_plate(part, closer.plates)
@@ -112,7 +98,7 @@ pub fn Screen.narrow(self, part: Family, wider: Bounds, choice: Choice, edit clo
 }
 
 fn Screen.slowest_plate(self, family: Family, plates: [PlateBounds]) -> Size? {
-  margins.slowest_plate(@tables, @extremes.couplings(@tables, family, plates), @max_sweeps)
+  margins.slowest_plate(@tables, @bounder.couplings(@tables, family, plates), @max_sweeps)
 }
 
 // If the verdict is in doubt, the choice is the one that's likeliest to decide it. It's none if no
@@ -177,10 +163,10 @@ fn Screen.judge_overheating(self, family: Family, bounds: Bounds, highest: Size)
   if is_alone and bounds.slowest is none { return :sure(:above_curve(highest)) }
 
   // No plan can balance, so each goes on sweeping until a plate overheats.
-  var plates = @extremes.cold_start(@tables, family, bounds.plates), suspect: Size? = none
+  var plates = @bounder.cold_start(@tables, family, bounds.plates), suspect: Size? = none
   for _ in 0..min(@max_sweeps, early_sweeps) {
     for at in 0..plates.size {
-      @extremes.take_turn(@tables, family, at, edit plates)
+      @bounder.take_turn(@tables, family, at, edit plates)
       if not @may_overheat(plates[at], at) { continue }
       if suspect is some(earlier) and earlier != at {
         return :doubt(@choice_for_plate(family, plates, earlier))
@@ -232,7 +218,7 @@ pub fn Screen.least_photons(self, family: Family, bounds: Bounds, group: Size) -
     if set.attenuators.get(at) is some(decibels) {
       photons = @least_attenuated(group, photons, decibels, plate.kelvin.low)
     } else {
-      below = @extremes.groups[group].most_below(at, left)
+      below = @bounder.groups[group].most_below(at, left)
       kelvin = min(kelvin, plate.kelvin.low)
       (photons, left) = (@attenuated(group, photons, left - below, kelvin), below)
     }
@@ -251,7 +237,7 @@ fn Screen.most_photons(self, family: Family, bounds: Bounds, group: Size) -> F64
     if set.attenuators.get(at) is some(decibels) {
       photons = @attenuated(group, photons, decibels, kelvin)
     } else {
-      here = @extremes.groups[group].most_here(at, left)
+      here = @bounder.groups[group].most_here(at, left)
       for below in bounds.plates[at + 1..] { kelvin = max(kelvin, below.kelvin.high) }
       (photons, left) = (@attenuated(group, photons, here, kelvin), left - here)
     }
@@ -325,7 +311,7 @@ fn Screen.choice_for_plate(self, family: Family, plates: [PlateBounds], doubtful
     if at == 0 { break }
     brought = share * (plates[at - 1].heat_below.width() - spread)
     if not (brought > best.watts) { break }
-    share = min(share, brought / @extremes.entering(@tables, family, plates, at - 1).width())
+    share = min(share, brought / @bounder.entering(@tables, family, plates, at - 1).width())
   }
 
   share = 1.0
@@ -336,7 +322,7 @@ fn Screen.choice_for_plate(self, family: Family, plates: [PlateBounds], doubtful
 
     brought = share * plates[at].heat_above.width()
     if not (brought > best.watts) { break }
-    share = min(share, brought / @extremes.entering(@tables, family, plates, at).width())
+    share = min(share, brought / @bounder.entering(@tables, family, plates, at).width())
     best.consider(family, :attenuator, at, share * plates[at].signal_heat.width())
   }
 
@@ -383,7 +369,7 @@ inline fn Screen.spread(
   cut: Cut,
   at: Size,
 ) -> F64 {
-  (known, set) = (@extremes.groups[group], family.sets[group])
+  (known, set) = (@bounder.groups[group], family.sets[group])
   if cut is :cable(span) {
     above = plates.get(span - 1) else return known.cable_spread(set.cables[span], span, 0)
     cell = min(above.last_cell + 1, @tables.stages[span - 1].cells.size - 1)

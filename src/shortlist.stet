@@ -1,11 +1,11 @@
 // Each group's layouts in the plans that the screen can't refuse, arranged so that they can be
 // solved in order.
+import ./bounds { Bounds }
 import ./family { Choice, Family }
 import ./layout_set { LayoutSet }
 import ./fridge { Decibels }
 import ./layouts { Layouts, is_split }
 import ./plans { Plans }
-import ./screen { Bounds }
 import ./sieve { Collector, Sieve }
 import ./study { Study }
 import ./verdict { Verdict }

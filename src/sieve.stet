@@ -1,7 +1,8 @@
 // Divides the plans into families, until the screen is sure of each or it's worth solving.
 import parallel
+import ./bounds { Bounds }
 import ./family { Choice, Family, PackedFamily }
-import ./screen { Bounds, Finding, Screen }
+import ./screen { Finding, Screen }
 import ./study { Study }
 import ./verdict { Verdict }
 

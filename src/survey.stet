@@ -1,11 +1,11 @@
 // Counts the verdicts on all the plans, and keeps the best plans.
 import parallel
 import ./balance { Outcome }
+import ./bounds { Bounds }
 import ./family { Choice, Family, Member, PackedFamily }
 import ./fridge { Lines }
 import ./lanes { Batch }
 import ./plans { Plan, Plans }
-import ./screen { Bounds }
 import ./sieve { Collector, Sieve }
 import ./study { Study }
 import ./verdict { Verdict }

@@ -45,7 +45,7 @@ test "an upper bound doesn't count on the plate having reached its lower one" {
   family = Family(rig.plans)
   var plates = rig.bounds(family, passes: 0)
   plates[0].heat.low = 9.0
-  rig.extremes.place(rig.tables.stages[0], family, 0, edit plates[0])
+  rig.bounder.place(rig.tables.stages[0], family, 0, edit plates[0])
   rig.narrow(family, edit plates, passes: 1)
   expect plates[0].kelvin.high >= 6520.0 / 131.0
 }
@@ -79,13 +79,13 @@ test "with cables that carry nothing, the bounds still allow for rounding" {
     var plates = rig.bounds(family, passes: 1)
     heat = plates[0].heat
     expect heat.low / 10.0 <= outcome.strain <= heat.high / 10.0
-    var first_sweep = rig.extremes.cold_start(rig.tables, family, plates)
-    rig.extremes.take_turn(rig.tables, family, 0, edit first_sweep)
+    var first_sweep = rig.bounder.cold_start(rig.tables, family, plates)
+    rig.bounder.take_turn(rig.tables, family, 0, edit first_sweep)
     expect first_sweep[0].heat.low / 10.0 <= outcome.strain
 
     // Even if the heat were known exactly, the temperature wouldn't be.
     plates[0].heat = Range { low: outcome.strain * 10.0, high: outcome.strain * 10.0 }
-    rig.extremes.place(rig.tables.stages[0], family, 0, edit plates[0])
+    rig.bounder.place(rig.tables.stages[0], family, 0, edit plates[0])
     expect plates[0].kelvin.has(outcome.kelvin[0])
   }
 }
