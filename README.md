@@ -221,7 +221,7 @@ settle, so each is solved. Before you run one of them, see how to narrow a searc
 |-|-|-|
 | Many plans end where a plate has next to no cooling: on a nearly flat stretch, or colder than a curve whose first step is tiny | The copper above, with 1.1 billion plans. It pulls the cold plate onto a stretch from `50mK 0W` to `60mK 1nW` | 90 s |
 | `--sweeps` is too low for some plans to settle | examples/groups.txt with `--sweeps 2` | 340 s |
-| Plates are tied together far more strongly than they're cooled | Five plates that cover the same range, joined by cables of 10,000 mm2 or more | 2 to 5 s for each million plans |
+| Plates are coupled far more strongly than they're cooled | Five plates that cover the same range, joined by cables of 10,000 mm2 or more | 2 to 5 s for each million plans |
 | A CSV of many groups, even with no plan to list | examples/groups.txt with 500 flux lines, and the output lines as a last group | stopped after 240 s |
 | Many groups, each with room for very many more lines | 100 groups of one thin line | 60 to 90 s for each plan in the report |
 

@@ -4,8 +4,9 @@
 // arithmetic bounds its net heat, and its curve turns that into closer bounds on its temperature.
 // An upper bound holds after every sweep, and a lower one once the plan has balanced.
 //
-// A plate is *tied* if its cables' H changes about as much as its cooling does. Bounds on its net
-// heat then don't close in by themselves, so they go by where it balances, as the solvers do.
+// A plate is *strongly coupled* if its cables' H changes about as much as its cooling does. Bounds
+// on its net heat then don't close in by themselves, so they go by where it balances, as the
+// solvers do.
 import ./attenuator
 import ./balance
 import ./bounds { PlateBounds, Range }
@@ -145,13 +146,13 @@ pub type Bounder {
   margins: List<Margin>,
   copies: F64,
   pub readonly groups: List<GroupBounder>,
-  // For each plate, whether any of its cables can tie it, anywhere on its curve.
-  may_be_tied: List<Bool> = [],
+  // For each plate, whether any of its cables can couple it strongly, anywhere on its curve.
+  may_couple_strongly: List<Bool> = [],
 }
 
-// A plate counts as tied if its H changes by more than this share of its cooling. That changes how
-// long a search takes, and no answer.
-const tying_ratio = 0.25
+// A coupling is strong if the plate's H changes by more than this share of its cooling. That
+// changes how long a search takes, and no answer.
+const strong_ratio = 0.25
 
 pub fn Bounder.new(fridge: Fridge, tables: Tables, plans: Plans) -> Bounder {
   lines = fridge.lines()
@@ -165,17 +166,18 @@ pub fn Bounder.new(fridge: Fridge, tables: Tables, plans: Plans) -> Bounder {
   }
 
   all = Family(plans)
-  bounder.may_be_tied = List.filled_by(tables.stages.size, at => {
+  bounder.may_couple_strongly = List.filled_by(tables.stages.size, at => {
     stage = tables.stages[at]
     (up, down) = bounder.ratios(stage, all, at, 0, stage.cells.size - 1)
-    up + down > tying_ratio
+    up + down > strong_ratio
   })
 
   bounder
 }
 
-pub inline fn Bounder.is_tied(self, plate: PlateBounds, at: Size) -> Bool {
-  @may_be_tied[at] and @copies * plate.own_heat().width() > tying_ratio * plate.heat.width()
+pub inline fn Bounder.is_strongly_coupled(self, plate: PlateBounds, at: Size) -> Bool {
+  @may_couple_strongly[at]
+    and @copies * plate.own_heat().width() > strong_ratio * plate.heat.width()
 }
 
 // Returns H at the warm end of the cables that come down to plate `at`.
@@ -242,15 +244,15 @@ pub simd fn Bounder.narrow(
   for at in first..plates.size {
     (stage, entering) = (tables.stages[at], @entering(tables, family, plates, at))
     edit plate = plates[at]
-    own = if @is_tied(plate, at) {
-      @own_heat_at_balance(stage, family, at, entering)
+    heat = if @is_strongly_coupled(plate, at) {
+      @net_heat_at_balance(stage, family, at, entering)
     } else {
-      plate.own_heat()
+      own = plate.own_heat()
+      @net_heat(stage, at, entering.low - own.high, entering.high - own.low)
     }
 
     // `heat.high` may count on the plate being no colder than its lower bound. In an early sweep it
     // may be, so the new upper bound can't go below that.
-    heat = @net_heat(stage, at, entering, own)
     plate.heat = Range {
       low: max(plate.heat.low, heat.low),
       high: min(plate.heat.high, max(plate.heat.low, heat.high)),
@@ -285,8 +287,7 @@ pub fn Bounder.take_turn(
   edit plates: [PlateBounds],
 ) {
   (stage, entering) = (tables.stages[at], @entering(tables, family, plates, at))
-  own = @own_heat_at_balance(stage, family, at, entering)
-  plates[at].heat = @net_heat(stage, at, entering, own)
+  plates[at].heat = @net_heat_at_balance(stage, family, at, entering)
   @place(stage, family, at, edit plates[at])
 }
 
@@ -313,33 +314,28 @@ pub fn Bounder.couplings(
   })
 }
 
-// `own.high` is the H of the plate's own cables when the least enters, and `own.low` when the most
-// does.
-inline fn Bounder.net_heat(self, stage: Stage, at: Size, entering: Range, own: Range) -> Range {
+// Bounds a plate's net heat, given the least and the most that one bundle leaves there.
+inline fn Bounder.net_heat(self, stage: Stage, at: Size, least: F64, most: F64) -> Range {
   margin = @margins[at].heat
-  Range {
-    low: stage.load + @copies * (entering.low - own.high) - margin,
-    high: stage.load + @copies * (entering.high - own.low) + margin,
-  }
+  Range { low: stage.load + @copies * least - margin, high: stage.load + @copies * most + margin }
 }
 
-// No plan is warmer than where the most heat balances with the lightest cables, or colder than
-// where the least does with the heaviest. This returns their H at those two places.
-fn Bounder.own_heat_at_balance(
+// No plan is colder than where the least heat balances with the heaviest cables, or warmer than
+// where the most does with the lightest.
+fn Bounder.net_heat_at_balance(
   self,
   stage: Stage,
   family: Family,
   at: Size,
   entering: Range,
 ) -> Range {
-  Range {
-    low: @balance_plate(stage, family, at, entering.high, :least),
-    high: @balance_plate(stage, family, at, entering.low, :most),
-  }
+  least = entering.low - @own_heat_at_balance(stage, family, at, entering.low, :most)
+  most = entering.high - @own_heat_at_balance(stage, family, at, entering.high, :least)
+  @net_heat(stage, at, least, most)
 }
 
 // Returns the H of the cables on both sides, where the plate's uptake meets its demand.
-inline fn Bounder.balance_plate(
+inline fn Bounder.own_heat_at_balance(
   self,
   stage: Stage,
   family: Family,

@@ -162,7 +162,8 @@ test "a plate that settles exactly at the end of its curve" {
   expect check_accepted_plans(fridge_file.parse(full_load)) == 1
 }
 
-// Two neighbors on flat stretches are tied more strongly than they're cooled, and need many sweeps.
+// Two neighbors on flat stretches are coupled more strongly than they're cooled, and need many
+// sweeps.
 test "a plan that settles at the bends of its curves is accepted, and balances" {
   for seed in 0..20_000 {
     expect check_accepted_plans(samples.at_bends(u32(seed)), Method { max_sweeps: 1_000_000 }) == 1

@@ -58,7 +58,7 @@ test "a tolerance that's finer than the rounding is never sure to be met" {
 }
 
 // Both plates cover the same range, so a strong cable between them makes a plan settle slowly.
-fn check_tied_plates(cables: Str, choices: Str) {
+fn check_coupled_plates(cables: Str, choices: Str) {
   fridge = samples.simple([
     ("plate upper", "{cables}\nplate upper"),
     (
@@ -69,17 +69,20 @@ fn check_tied_plates(cables: Str, choices: Str) {
     ("12K 1W", "120K 10W"),
   ])
   rig = Rig(fridge)
-  sweeps = least_sure_sweeps(rig, Family(rig.plans)) else panic("they aren't tied so strongly")
+  sweeps = least_sure_sweeps(rig, Family(rig.plans)) else panic("they aren't coupled so strongly")
   for number in 0..rig.plans.count {
     expect rig.solve(rig.plans.get(number), sweeps).ending == :settled
   }
 }
 
 test "the sure sweeps suffice for a cable that conducts far more at the warm end of a cell" {
-  check_tied_plates("cable steep\narea 1mm2\nconductivity 2K 1e-6\nconductivity 300K 9000", "steep")
+  check_coupled_plates(
+    "cable steep\narea 1mm2\nconductivity 2K 1e-6\nconductivity 300K 9000",
+    "steep",
+  )
 }
 
 test "the sure sweeps suffice for a cable that counts as the lighter one, but conducts more" {
   falling = "conductivity 2K 3000\nconductivity 119K 3000\nconductivity 120K 1"
-  check_tied_plates("cable falling\narea 1mm2\n{falling}", "wire falling")
+  check_coupled_plates("cable falling\narea 1mm2\n{falling}", "wire falling")
 }

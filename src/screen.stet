@@ -61,12 +61,13 @@ pub fn Screen.bounds(self, family: Family) -> Bounds {
 }
 
 // Readies `closer` for the parts that `choice` divides `family` into. A choice has little effect
-// above the plates that it touches and those that are tied to them, so the parts share their bounds
-// there.
+// above the plates that it touches and those that are strongly coupled to them, so the parts share
+// their bounds there.
 pub fn Screen.prepare(self, family: Family, wider: Bounds, choice: Choice, edit closer: Bounds) {
   closer.first = family.sets[choice.group].attenuators.size
   if choice.cut is :cable(at) { closer.first = min(closer.first, max(at - 1, 0)) }
-  while closer.first > 0 and @bounder.is_tied(wider.plates[closer.first - 1], closer.first - 1) {
+  while closer.first > 0
+      and @bounder.is_strongly_coupled(wider.plates[closer.first - 1], closer.first - 1) {
     closer.first -= 1
   }
 

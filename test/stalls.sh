@@ -84,7 +84,7 @@ Plan 1: 1.024e3 photons of noise, 34% of the tightest heat budget
 END
 quickly fewer -n 1 | cmp - expected
 
-# The flux lines may be copper on their last span, which ties the last two plates together.
+# The flux lines may be copper on their last span, which couples the last two plates strongly.
 sed 's/cables mixing NbTi/& copper/' "$example" > copper
 cat >> copper <<END
 cable copper
