@@ -18,7 +18,7 @@ pub data Outcome {
   // The noise that reaches the device, on each group.
   photons: List<F64>,
   // The largest share that any plate uses of the cooling that it would have at its limit.
-  strain: F64,
+  budget: F64,
 }
 
 pub fn Outcome.blank(tables: Tables) -> Outcome {
@@ -26,7 +26,7 @@ pub fn Outcome.blank(tables: Tables) -> Outcome {
     ending: :unsettled,
     kelvin: List.filled(tables.stages.size, 0.0),
     photons: List.filled(tables.groups.size, 0.0),
-    strain: 0.0,
+    budget: 0.0,
   }
 }
 

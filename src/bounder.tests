@@ -78,13 +78,13 @@ test "with cables that carry nothing, the bounds still allow for rounding" {
     (family, outcome) = (Family(rig.plans), rig.solve(samples.even))
     var plates = rig.bounds(family, passes: 1)
     heat = plates[0].heat
-    expect heat.low / 10.0 <= outcome.strain <= heat.high / 10.0
+    expect heat.low / 10.0 <= outcome.budget <= heat.high / 10.0
     var first_sweep = rig.bounder.cold_start(rig.tables, family, plates)
     rig.bounder.take_turn(rig.tables, family, 0, edit first_sweep)
-    expect first_sweep[0].heat.low / 10.0 <= outcome.strain
+    expect first_sweep[0].heat.low / 10.0 <= outcome.budget
 
     // Even if the heat were known exactly, the temperature wouldn't be.
-    plates[0].heat = Range { low: outcome.strain * 10.0, high: outcome.strain * 10.0 }
+    plates[0].heat = Range { low: outcome.budget * 10.0, high: outcome.budget * 10.0 }
     rig.bounder.place(rig.tables.stages[0], family, 0, edit plates[0])
     expect plates[0].kelvin.has(outcome.kelvin[0])
   }

@@ -84,7 +84,7 @@ pub type Batch {
   status: IntRow = [running; width],
   // These, and the temperatures, mean something only in a lane that has settled.
   pub readonly photons: List<Row>,
-  pub readonly strain: Row = zeros,
+  pub readonly budget: Row = zeros,
 }
   claim @count <= @jobs.size <= width and @plates.size == @tables.stages.size
   claim are_jobs(@jobs, @tables, @copies, @room_heat)
@@ -232,7 +232,7 @@ pub spec fn Batch.outcome(self, k: Lane) -> Outcome {
     ending,
     kelvin: range_list(0, @plates.size).map(at => if is_settled { @kelvin_at(at, k) } else { 0.0 }),
     photons: @photons.map(row => if is_settled { row[k] } else { 0.0 }),
-    strain: if is_settled { @strain[k] } else { 0.0 },
+    budget: if is_settled { @budget[k] } else { 0.0 },
   }
 }
 
@@ -250,7 +250,7 @@ pub fn Batch.unload(self, k: Lane, edit outcome: Outcome) {
     outcome.photons[group] = if is_settled { row[k] } else { 0.0 }
   }
 
-  outcome.strain = if is_settled { @strain[k] } else { 0.0 }
+  outcome.budget = if is_settled { @budget[k] } else { 0.0 }
 }
 
 fn Batch.ending(self, k: Lane) -> Ending {
@@ -280,7 +280,7 @@ pub simd fn Batch.settle(edit self, max_sweeps: Size) {
     if done < max_sweeps { sweeps.stays_ended(@jobs[k], done, max_sweeps) }
   }
 
-  @strain = @measure_strain(proof_only(done))
+  @budget = @measure_budget(proof_only(done))
   for group in 0..@groups.size {
     invariant every earlier in 0..group {
       every k in 0..@count {
@@ -546,23 +546,23 @@ inline fn Batch.retire_balanced(edit self, sweep: ProofOnly<Size>) -> Bool {
   any_running != 0
 }
 
-inline fn Batch.measure_strain(self, done: ProofOnly<Size>) -> Row {
+inline fn Batch.measure_budget(self, done: ProofOnly<Size>) -> Row {
   proved require @is_before(done)
-  claim every k in 0..@count { is_strain(@jobs[k], done, @plates.size, result[k]) }
+  claim every k in 0..@count { is_budget(@jobs[k], done, @plates.size, result[k]) }
 
-  var strain = zeros
+  var budget = zeros
   for at, stage in @tables.stages {
-    invariant every k in 0..@count { is_strain(@jobs[k], done, at, strain[k]) }
+    invariant every k in 0..@count { is_budget(@jobs[k], done, at, budget[k]) }
 
     plate = @plates[at]
     for k in 0..width {
-      strain[k] = max(strain[k], plate.cooling[k] / stage.cooling_at_limit)
+      budget[k] = max(budget[k], plate.cooling[k] / stage.cooling_at_limit)
     }
 
     proof unfold plate.is_before(@jobs, @count, done, at)
   }
 
-  strain
+  budget
 }
 
 inline fn Batch.measure_noise(self, group: Size, done: ProofOnly<Size>) -> Row {

@@ -33,7 +33,7 @@ fn write_plainly(study: Study, add: fn([u8]) fails io.Error) -> Bool {
     if verdict is not :accepted { return }
     is_any_acceptable = true
     line.clear()
-    line.add("{outcome.photons[0]},{outcome.strain}")
+    line.add("{outcome.photons[0]},{outcome.budget}")
     for group, layout in plan.layouts {
       if group > 0 { line.add(",{outcome.photons[group]}") }
       for at, choices in study.fridge.groups[group].choices {

@@ -12,7 +12,7 @@ pub data Answer {
   kind: Kind,
   kelvin: List<F64>,
   photons: List<F64>,
-  strain: F64,
+  budget: F64,
   is_close_call: Bool,
 }
 
@@ -115,7 +115,7 @@ pub fn noise(fridge: Fridge, plan: Plan, kelvin: [F64]) -> List<F64> {
 pub fn answer(fridge: Fridge, plan: Plan) -> Answer {
   kelvin = temperatures(fridge, plan)
   photons = noise(fridge, plan, kelvin)
-  var is_off_curve = false, is_over_limit = false, is_close_call = false, strain = 0.0
+  var is_off_curve = false, is_over_limit = false, is_close_call = false, budget = 0.0
   for at, plate in fridge.plates {
     points = plate.cooling.points
     (first, last) = (points[0], points[points.size - 1])
@@ -125,7 +125,7 @@ pub fn answer(fridge: Fridge, plan: Plan) -> Answer {
     if min(at_first.abs(), at_last.abs()) < 1e-6 * last.value { is_close_call = true }
     if kelvin[at] > plate.limit { is_over_limit = true }
     if plate.limit < last.kelvin and is_close(kelvin[at], plate.limit) { is_close_call = true }
-    strain = max(strain, value(points, kelvin[at]) / value(points, plate.limit))
+    budget = max(budget, value(points, kelvin[at]) / value(points, plate.limit))
   }
 
   var is_too_noisy = false
@@ -145,5 +145,5 @@ pub fn answer(fridge: Fridge, plan: Plan) -> Answer {
     :accepted
   }
 
-  Answer { kind, kelvin, photons, strain, is_close_call }
+  Answer { kind, kelvin, photons, budget, is_close_call }
 }

@@ -40,10 +40,10 @@ pub fn solve(tables: Tables, plan: Plan, lines: [Lines], max_sweeps: Size) -> Ou
 
   spec last = job.last_sweep(max_sweeps) else 0
   for at, state in states {
-    invariant identical(outcome.strain, job.strain(last, at))
+    invariant identical(outcome.budget, job.budget(last, at))
 
     outcome.kelvin[at] = state.kelvin
-    outcome.strain = max(outcome.strain, state.cooling / tables.stages[at].cooling_at_limit)
+    outcome.budget = max(outcome.budget, state.cooling / tables.stages[at].cooling_at_limit)
   }
 
   for group, known in tables.groups {

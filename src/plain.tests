@@ -17,7 +17,7 @@ test "the simple fridge, by hand" {
   (upper, lower) = (6520.0 / 131.0, 950.0 / 131.0)
   expect outcome.ending == :settled
   expect outcome.kelvin[0].is_near(upper, 1e-7) and outcome.kelvin[1].is_near(lower, 1e-7)
-  expect outcome.strain.is_near((lower - 2.0) / 10.0, 1e-8)
+  expect outcome.budget.is_near((lower - 2.0) / 10.0, 1e-8)
 
   // 1041.33 photons at 300 K, 172.34 at the upper plate and 24.687 at the lower.
   expect outcome.photons[0].is_near(10.4133 + 0.09 * 172.34 + 0.9 * 24.687, 0.002)
@@ -131,7 +131,7 @@ fn compare_with_model(fridge: Fridge, step: Int = 1) -> List<Kind> {
     if outcome.ending is :settled {
       for at, kelvin in outcome.kelvin { expect is_close(kelvin, expected.kelvin[at]) }
       for at, photons in expected.photons { expect is_close(outcome.photons[at], photons) }
-      expect outcome.strain.is_near(expected.strain, 1e-6)
+      expect outcome.budget.is_near(expected.budget, 1e-6)
     }
 
     if expected.is_close_call { continue }

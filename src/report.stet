@@ -93,7 +93,7 @@ pub fn plan(fridge: Fridge, rank: Int, pick: Pick, spares: [Spare]) -> Text {
   }
 
   "\nPlan {rank}: {units.scientific(pick.outcome.photons[0])} photons of noise, "
-    + "{percent(pick.outcome.strain)} of the tightest heat budget\n"
+    + "{percent(pick.outcome.budget)} of the tightest heat budget\n"
     + indented(unicode.format_table(rows, sides))
     + indented(closing)
 }

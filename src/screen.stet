@@ -247,13 +247,13 @@ fn Screen.most_photons(self, family: Family, bounds: Bounds, group: Size) -> F64
   photons * (1.0 + noise_rounding) + noise_underflow
 }
 
-pub fn Screen.least_strain(self, bounds: Bounds) -> F64 {
-  var strain = 0.0
+pub fn Screen.least_budget(self, bounds: Bounds) -> F64 {
+  var budget = 0.0
   for at, plate in bounds.plates {
-    strain = max(strain, plate.heat.low / @tables.stages[at].cooling_at_limit)
+    budget = max(budget, plate.heat.low / @tables.stages[at].cooling_at_limit)
   }
 
-  strain
+  budget
 }
 
 // The rest of this file picks the choices. They change how long a search takes, and no answer.
@@ -264,7 +264,7 @@ fn Screen.choice_for_ending(self, family: Family, plates: [PlateBounds], slowest
   if family.size() > 100 * @check_cost { @choice_for_plate(family, plates, slowest) } else { none }
 }
 
-pub fn Screen.choice_for_strain(self, family: Family, bounds: Bounds) -> Choice? {
+pub fn Screen.choice_for_budget(self, family: Family, bounds: Bounds) -> Choice? {
   tightest = largest(
     bounds.plates.size,
     at => bounds.plates[at].heat.high / @tables.stages[at].cooling_at_limit,

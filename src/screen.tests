@@ -30,7 +30,7 @@ fn check_lineage(rig: Rig, path: u32, max_sweeps: Size) -> Verdict? {
           <= screen.most_photons(family, bounds, group)
       }
 
-      expect screen.least_strain(bounds) <= outcome.strain
+      expect screen.least_budget(bounds) <= outcome.budget
     }
 
     if lineage.choices.get(at) is some(choice) {

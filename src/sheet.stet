@@ -27,7 +27,7 @@ spec fn group_fields(fridge: Fridge, plan: Plan, outcome: Outcome, count: Int) -
   group = count - 1
   photons = digits.text(outcome.photons.get(group) else 0.0)
   group_fields(fridge, plan, outcome, group)
-    + (if group == 0 { photons + "," + digits.text(outcome.strain) } else { "," + photons })
+    + (if group == 0 { photons + "," + digits.text(outcome.budget) } else { "," + photons })
     + plate_fields(fridge, plan, outcome.kelvin, group, fridge.plates.size)
 }
 
@@ -215,7 +215,7 @@ pub fn Sheet.new(source: Source) -> Sheet {
     plans: List.filled(width, Plan.blank(fridge)),
     figures: Figures {
       photons: List.filled(fridge.groups.size, Digits()),
-      strain: Digits(),
+      budget: Digits(),
       kelvin: List.filled(fridge.plates.size, Digits()),
     },
   }
@@ -310,7 +310,7 @@ simd fn Sheet.write_batch(edit self, edit outcome: Outcome) {
 }
 
 // The text of what each lane has found.
-type Figures { photons: List<Digits>, strain: Digits, kelvin: List<Digits> }
+type Figures { photons: List<Digits>, budget: Digits, kelvin: List<Digits> }
 
 inline fn Figures.set(edit self, batch: Batch) {
   require @photons.size == batch.photons.size, @kelvin.size == batch.tables.stages.size
@@ -324,7 +324,7 @@ inline fn Figures.set(edit self, batch: Batch) {
     row.set(batch.photons[group])
   }
 
-  @strain.set(batch.strain)
+  @budget.set(batch.budget)
   for at, edit row in @kelvin {
     invariant every above in 0..at { has_kelvin(@kelvin[above], batch, above) }
 
@@ -351,7 +351,7 @@ inline fn Figures.write_line(
     invariant 0 <= end <= out.size and out[..end] == group_fields(fridge, plan, outcome, group)
 
     if group == 0 { end = @photons[0].write(k, edit out[..digits.max_bytes]) }
-    end = add_float(if group == 0 { @strain } else { @photons[group] }, k, end, edit out)
+    end = add_float(if group == 0 { @budget } else { @photons[group] }, k, end, edit out)
     spec head = out[..end]
     Layout { cables, attenuators } = plan.layouts[group]
     for at, choices in names {

@@ -18,8 +18,8 @@ type Score { first: F64, second: F64, number: Int }
 // The noise that counts is the first group's.
 fn score(ranking: Ranking, outcome: Outcome, number: Int) -> Score {
   match ranking {
-    :noise => Score { first: outcome.photons[0], second: outcome.strain, number }
-    :heat => Score { first: outcome.strain, second: outcome.photons[0], number }
+    :noise => Score { first: outcome.photons[0], second: outcome.budget, number }
+    :heat => Score { first: outcome.budget, second: outcome.photons[0], number }
   }
 }
 
@@ -183,11 +183,11 @@ Search is Collector {
   fn add_accepted(edit self, sifter: Sieve, edit family: Family, bounds: Bounds) -> Choice? {
     screen = sifter.screen
 
-    // The bound on strain is never exact, so it can't show a tie for the noise to settle.
-    (strain, cutoff) = (screen.least_strain(bounds), @cutoff())
+    // The bound on the budget is never exact, so it can't show a tie for the noise to settle.
+    (budget, cutoff) = (screen.least_budget(bounds), @cutoff())
     least = match @tally.ranking {
-      :noise => Score { first: screen.least_photons(family, bounds, 0), second: strain, number: 0 }
-      :heat => Score { first: strain, second: 0.0, number: 0 }
+      :noise => Score { first: screen.least_photons(family, bounds, 0), second: budget, number: 0 }
+      :heat => Score { first: budget, second: 0.0, number: 0 }
     }
 
     if is_beaten(least, cutoff) {
@@ -198,10 +198,10 @@ Search is Collector {
       @contenders.push(Contender { least, family: family.pack(sifter.study.plans) })
       if @contenders.size >= max_contenders { @thin_out(sifter, max_contenders / 2) }
     } else {
-      // Where the noise ties, it's the strain that decides.
+      // Where the noise ties, it's the budget that decides.
       goes_by_noise = @tally.ranking is :noise and least.first < cutoff.first
       by_noise = if goes_by_noise { screen.choice_for_noise(family, bounds, 0) } else { none }
-      choice = by_noise else screen.choice_for_strain(family, bounds)
+      choice = by_noise else screen.choice_for_budget(family, bounds)
       if choice is not none { return choice }
       @add_doubtful(sifter.study, edit family)
     }

@@ -19,8 +19,8 @@ fn slow_survey(fridge: Fridge, ranking: Ranking, top: Size, max_sweeps: Size = 1
   }
 
   accepted.sort_by(((_, outcome)) => match ranking {
-    :noise => (outcome.photons[0], outcome.strain)
-    :heat => (outcome.strain, outcome.photons[0])
+    :noise => (outcome.photons[0], outcome.budget)
+    :heat => (outcome.budget, outcome.photons[0])
   })
 
   Survey { counts, best: accepted.first_items(top).map(((number, _)) => number) }
@@ -130,7 +130,7 @@ test "a family whose bound ties with the cutoff is still solved" {
   var family = Family(study.plans)
   bounds = screen.bounds(family)
   tally = Tally { ranking: :heat, top: 1 }
-  tie = Score { first: screen.least_strain(bounds), second: 0.0, number: 0 }
+  tie = Score { first: screen.least_budget(bounds), second: 0.0, number: 0 }
   var search = Search { tally, known_cutoff: tie }
 
   expect search.add_accepted(sifter, edit family, bounds) is none

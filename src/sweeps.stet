@@ -257,7 +257,7 @@ pub spec fn Job.ending(self, max_sweeps: Int) -> Ending {
   if @too_cold(last, @size()) is some(at) { :below_curve(at) } else { :settled }
 }
 
-// A group's noise that leaves the top `count` plates, and the greatest strain on any of them.
+// A group's noise that leaves the top `count` plates, and the largest budget of any of them.
 pub spec fn Job.photons(self, group: Int, sweep: Int, count: Int) -> F64 {
   require sweep >= 0, 0 <= count <= @size()
 
@@ -268,12 +268,12 @@ pub spec fn Job.photons(self, group: Int, sweep: Int, count: Int) -> F64 {
   attenuator.photons_after(@photons(group, sweep, at), own, passed(@split(group), at))
 }
 
-pub spec fn Job.strain(self, sweep: Int, count: Int) -> F64 {
+pub spec fn Job.budget(self, sweep: Int, count: Int) -> F64 {
   require sweep >= 0, 0 <= count <= @size()
 
   if count == 0 { return 0.0 }
   at = count - 1
-  max(@strain(sweep, at), @position(sweep, at).cooling / @tables.stages[at].cooling_at_limit)
+  max(@budget(sweep, at), @position(sweep, at).cooling / @tables.stages[at].cooling_at_limit)
 }
 
 pub spec fn Job.kelvin(self, sweep: Int, at: Int) -> F64 {
@@ -293,7 +293,7 @@ pub spec fn Job.outcome(self, max_sweeps: Int) -> Outcome {
     photons: range_list(0, @tables.groups.size).map(group => {
       if is_settled { @photons(group, last, @size()) } else { 0.0 }
     }),
-    strain: if is_settled { @strain(last, @size()) } else { 0.0 },
+    budget: if is_settled { @budget(last, @size()) } else { 0.0 },
   }
 }
 

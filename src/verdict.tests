@@ -3,7 +3,7 @@ import ./samples
 
 fn judged(upper: F64, lower: F64, photons: F64 = 1.0, ending: Ending = :settled) -> Verdict {
   fridge = samples.simple([("20dB", "20dB\nnoise 50"), ("12K 1W", "12K 1W\nlimit 8K")])
-  judge(fridge, Outcome { ending, kelvin: [upper, lower], photons: [photons], strain: 0.5 })
+  judge(fridge, Outcome { ending, kelvin: [upper, lower], photons: [photons], budget: 0.5 })
 }
 
 test "a limit or the end of a curve is itself allowed" {
@@ -29,7 +29,7 @@ test "each group has its own noise limit, and the first that's over it is named"
   var fridge = samples.simple([("20dB", "20dB\nnoise 50")])
   fridge.groups.grow_to(3, fridge.groups[0])
   (fridge.groups[1].noise_limit, fridge.groups[2].noise_limit) = (none, 5.0)
-  quiet = Outcome { ending: :settled, kelvin: [50.0, 5.0], photons: [50.0, 1e9, 5.0], strain: 0.5 }
+  quiet = Outcome { ending: :settled, kelvin: [50.0, 5.0], photons: [50.0, 1e9, 5.0], budget: 0.5 }
   expect judge(fridge, quiet) == :accepted
   expect judge(fridge, Outcome { ..quiet, photons: [6.0, 6.0, 6.0] }) == :too_noisy(2)
   expect judge(fridge, Outcome { ..quiet, photons: [51.0, 6.0, 99.0] }) == :too_noisy(0)

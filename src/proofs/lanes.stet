@@ -465,10 +465,10 @@ proof fn lane_holds(batch: Batch, k: Lane, sweep: Int, at: Size, from_below: Row
 
 // The outcome.
 
-spec fn is_strain(job: Job, done: Int, count: Int, strain: F64) -> Bool {
+spec fn is_budget(job: Job, done: Int, count: Int, budget: F64) -> Bool {
   last = job.last_sweep(done) else return true
   0 <= count <= job.size()
-    and (status_of(job, done, 0) != balanced or identical(strain, job.strain(last, count)))
+    and (status_of(job, done, 0) != balanced or identical(budget, job.budget(last, count)))
 }
 
 spec fn is_noise(job: Job, group: Int, done: Int, count: Int, photons: F64) -> Bool {
@@ -490,7 +490,7 @@ proof fn lane_is_solved(batch: Batch, k: Lane, done: Int, max_sweeps: Size) {
   spec job = batch.jobs[k]
 
   require job.last_sweep(max_sweeps) == job.last_sweep(done)
-  require is_strain(job, done, batch.plates.size, batch.strain[k])
+  require is_budget(job, done, batch.plates.size, batch.budget[k])
   require every group, row in batch.photons {
     is_noise(job, group, done, batch.plates.size, row[k])
   }

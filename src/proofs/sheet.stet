@@ -222,7 +222,7 @@ spec fn has_kelvin(row: Digits, batch: Batch, at: Int) -> Bool {
 spec fn Figures.spell(self, k: Lane, outcome: Outcome) -> Bool {
   outcome.kelvin.size == @kelvin.size
     and outcome.photons.size == @photons.size
-    and @strain.text(k) == digits.text(outcome.strain)
+    and @budget.text(k) == digits.text(outcome.budget)
     and (every group, row in @photons { row.text(k) == digits.text(outcome.photons[group]) })
     and every at, row in @kelvin { row.text(k) == digits.text(outcome.kelvin[at]) }
 }
