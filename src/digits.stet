@@ -89,9 +89,9 @@ const zero_point_zeros: u64 = 0x3030_3030_3030_2e30
 
 // A float's text in three words, before its trailing zeros are dropped. `middle` and `last` are its
 // last sixteen digits, and `places` is how many come after the point, or 0 if it's a close call.
-data Layout { words: (u64, u64, u64), full_size: FullSize, middle: u64, last: u64, places: Int }
+data FullText { words: (u64, u64, u64), full_size: FullSize, middle: u64, last: u64, places: Int }
 
-inline fn lay_out(x: F64) -> Layout {
+inline fn full_text(x: F64) -> FullText {
   Shortest { upper, lower, exponent, is_sure } = shortest(x)
   leading = ((upper + 0.5) * 1e-8).floor()
   (middle, last) = (spread(leading.mul_add(-1e8, upper)), spread(lower))
@@ -103,7 +103,7 @@ inline fn lay_out(x: F64) -> Layout {
   point = 8 * (exponent + 1).clamp(1, 7)
   integer = front & ((u64(1) << point) - 1)
   above_one = ((integer | ((front ^ integer) <<% 8)) | ascii_zeros) ^ (u64('0' ^ '.') << point)
-  Layout {
+  FullText {
     words: (
       if exponent < 0 { zero_point_zeros | (front <<% up) } else { above_one },
       (middle >> down) | ((last <<% 8) <<% up) | ascii_zeros,
@@ -126,7 +126,7 @@ inline fn short_size(full_size: FullSize, middle: u64, last: u64, places: Int) -
 pub spec fn text(x: F64) -> [u8] {
   opaque
 
-  Layout { words, full_size, middle, last, places } = lay_out(x)
+  FullText { words, full_size, middle, last, places } = full_text(x)
   text_from(x, words, short_size(full_size, middle, last, places))
 }
 
@@ -146,10 +146,10 @@ pub simd fn Digits.set(edit self, values: Row) {
   var middles: WordRow = [0; width], lasts: WordRow = [0; width]
   var full_sizes: [FullSize; width] = [24; width], places = [0; width]
   for k in 0..width {
-    layout = lay_out(values[k])
-    (@first_words[k], @second_words[k], @third_words[k]) = layout.words
-    (middles[k], lasts[k]) = (layout.middle, layout.last)
-    (full_sizes[k], places[k]) = (layout.full_size, layout.places)
+    full = full_text(values[k])
+    (@first_words[k], @second_words[k], @third_words[k]) = full.words
+    (middles[k], lasts[k]) = (full.middle, full.last)
+    (full_sizes[k], places[k]) = (full.full_size, full.places)
   }
 
   // This has a loop of its own because AVX2 can't count bits in lanes.

@@ -10,7 +10,7 @@ import ./balance { Ending, Outcome, Sum }
 import ./bundle { Bundle, Strand }
 import ./fridge { Decibels, Lines }
 import ./plans { Plan }
-import ./sweeps { Job, Position, Segment, Wiring }
+import ./sweeps { Job, Position, Segment, CabledPlate }
 import ./tables { Cell, GroupTable, Piece, Stage, Tables }
 
 pub const width = 16
@@ -205,7 +205,7 @@ inline fn GroupRow.load(edit self, k: Lane, entering: F64, split: [Decibels]) {
 
 inline fn PlateRow.wire(edit self, k: Lane, stage: Stage, copies: F64, is_single: Bool) {
   proved require not is_single or bundle.are_single(@upper[k], @lower[k])
-  claim @has_wiring(k, (old self).wiring(k, stage, copies)) and @keeps_wirings_but(old self, k)
+  claim @is_cabled_as(k, (old self).cabled(k, stage, copies)) and @keeps_cables_but(old self, k)
 
   @coldest_heat[k] = bundle.in_cell(stage, @upper[k], @lower[k], 0, is_single).0.base
   @most[k] = @uptake(k, stage, copies, stage.cells.size - 1, is_single)
@@ -423,7 +423,7 @@ inline fn PlateRow.uptake(
   is_single: Bool,
 ) -> F64 {
   claim if not is_single or bundle.are_single(@upper[k], @lower[k]) {
-    identical(result, @wiring(k, stage, copies).uptake(cell))
+    identical(result, @cabled(k, stage, copies).uptake(cell))
   }
 
   (above, below) = bundle.in_cell(stage, @upper[k], @lower[k], cell, is_single)
@@ -434,7 +434,7 @@ inline fn PlateRow.uptake(
 inline fn PlateRow.find_cells(edit self, strays: u32, stage: Stage, copies: Row) {
   claim every k in 0..width {
     if has_bit(strays, k) {
-      is_found(@cell.segment(k), @wiring(k, stage, copies[k]), @demand[k])
+      is_found(@cell.segment(k), @cabled(k, stage, copies[k]), @demand[k])
     } else {
       identical(@cell.segment(k), (old @cell).segment(k))
     }
@@ -444,7 +444,7 @@ inline fn PlateRow.find_cells(edit self, strays: u32, stage: Stage, copies: Row)
   while left != 0 {
     invariant every j in 0..width {
       if has_bit(strays, j) and not has_bit(left, j) {
-        is_found(@cell.segment(j), @wiring(j, stage, copies[j]), @demand[j])
+        is_found(@cell.segment(j), @cabled(j, stage, copies[j]), @demand[j])
       } else {
         identical(@cell.segment(j), (old @cell).segment(j))
       }
@@ -464,7 +464,7 @@ inline fn PlateRow.find_cells(edit self, strays: u32, stage: Stage, copies: Row)
 
 inline fn PlateRow.find_cell(edit self, k: Lane, stage: Stage, copies: F64, is_single: Bool) {
   proved require not is_single or bundle.are_single(@upper[k], @lower[k])
-  claim is_found(@cell.segment(k), @wiring(k, stage, copies), @demand[k])
+  claim is_found(@cell.segment(k), @cabled(k, stage, copies), @demand[k])
   claim every j in 0..width {
     j == k or identical(@cell.segment(j), (old @cell).segment(j))
   }
@@ -481,7 +481,7 @@ inline fn PlateRow.find_cell(edit self, k: Lane, stage: Stage, copies: F64, is_s
   (@cell.cooling[k], @cell.slope[k]) = (cell.cooling, cell.slope)
   @cell.above.set(k, above)
   @cell.below.set(k, below)
-  proof cell_is_found(@wiring(k, stage, copies), demand, at)
+  proof cell_is_found(@cabled(k, stage, copies), demand, at)
 }
 
 inline fn PlateRow.meet(edit self, copies: Row) {

@@ -8,7 +8,7 @@ import ./balance { Ending, Outcome, Sum }
 import ./bundle { Bundle }
 import ./fridge { Lines }
 import ./plans { Plan }
-import ./sweeps { Job, Position, Wiring }
+import ./sweeps { Job, Position, CabledPlate }
 import ./tables { Stage, Tables }
 
 type PlateState {
@@ -69,7 +69,7 @@ pub fn solve(tables: Tables, plan: Plan, lines: [Lines], max_sweeps: Size) -> Ou
 // These two say that a state is plate `at` of the job, and that it's where a sweep left it.
 spec fn PlateState.is_for(self, job: Job, at: Int) -> Bool {
   0 <= at < job.size()
-    and identical(@wiring(job.tables.stages[at], job.copies()), job.wiring(at))
+    and identical(@cabled(job.tables.stages[at], job.copies()), job.cabled(at))
     and identical(@signal_heat.value(), job.signal_heat(at))
 }
 
@@ -82,8 +82,8 @@ spec fn PlateState.is_after(self, job: Job, sweep: Int, at: Int) -> Bool {
     and @is_below_curve == job.is_below_curve(sweep, at)
 }
 
-spec fn PlateState.wiring(self, stage: Stage, copies: F64) -> Wiring {
-  Wiring { stage, upper: @upper.strands(), lower: @lower.strands(), copies }
+spec fn PlateState.cabled(self, stage: Stage, copies: F64) -> CabledPlate {
+  CabledPlate { stage, upper: @upper.strands(), lower: @lower.strands(), copies }
 }
 
 spec fn PlateState.position(self) -> Position {
@@ -219,12 +219,12 @@ inline fn PlateState.meet(
   is_single: Bool,
 ) -> Bool {
   proved require not is_single or bundle.are_single(@upper, @lower)
-  spec wiring = (old self).wiring(stage, copies)
-  claim result == not (demand > wiring.most())
+  spec cabled = (old self).cabled(stage, copies)
+  claim result == not (demand > cabled.most())
   claim if result {
     identical(@demand, demand)
-      and identical(@position(), wiring.position(demand))
-      and @is_below_curve == (demand < wiring.segment_for(demand).low)
+      and identical(@position(), cabled.position(demand))
+      and @is_below_curve == (demand < cabled.segment_for(demand).low)
   }
 
   last = stage.cells.size - 1
@@ -232,12 +232,12 @@ inline fn PlateState.meet(
 
   var at = 0
   while at + 1 < last and @uptake(stage, copies, at + 1, is_single) <= demand {
-    invariant wiring.cell_for(demand, at) == wiring.cell_for(demand, 0)
+    invariant cabled.cell_for(demand, at) == cabled.cell_for(demand, 0)
 
     at += 1
   }
 
-  prove identical(wiring.segment_for(demand), wiring.segment(at))
+  prove identical(cabled.segment_for(demand), cabled.segment(at))
 
   cell = stage.cells[at]
   (above, below) = bundle.in_cell(stage, @upper, @lower, at, is_single)
@@ -255,7 +255,7 @@ inline fn PlateState.meet(
 
 inline fn PlateState.uptake(self, stage: Stage, copies: F64, cell: Size, is_single: Bool) -> F64 {
   proved require not is_single or bundle.are_single(@upper, @lower)
-  claim identical(result, @wiring(stage, copies).uptake(cell))
+  claim identical(result, @cabled(stage, copies).uptake(cell))
 
   (above, below) = bundle.in_cell(stage, @upper, @lower, cell, is_single)
   balance.uptake(stage.cells[cell].cooling, copies, above.base, below.base)

@@ -1,4 +1,4 @@
-// The layout of a fridge file: lines of words, in sections that begin at `cable`, `plate` or
+// The form of a fridge file: lines of words, in sections that begin at `cable`, `plate` or
 // `group`.
 import ./units { Quantity }
 

@@ -8,7 +8,7 @@ import ./plans { Plan }
 import ./tables { Cell, Piece, Stage, Tables }
 
 // A plate with the bundles above and below it.
-pub spec data Wiring { stage: Stage, upper: List<Strand>, lower: List<Strand>, copies: F64 }
+pub spec data CabledPlate { stage: Stage, upper: List<Strand>, lower: List<Strand>, copies: F64 }
 
 // A cell with its cables' pieces. The uptake runs from `low` to `high` across it.
 pub spec data Segment { low: F64, high: F64, cell: Cell, above: Piece, below: Piece }
@@ -18,31 +18,31 @@ pub spec data Position { kelvin: F64, cooling: F64, heat_above: F64, heat_below:
 
 const no_cell = Cell { kelvin: 0.0, width: 0.0, cooling: 0.0, slope: 0.0 }
 
-pub spec fn Wiring.cell(self, at: Int) -> Cell { @stage.cells.get(at) else no_cell }
+pub spec fn CabledPlate.cell(self, at: Int) -> Cell { @stage.cells.get(at) else no_cell }
 
-pub spec fn Wiring.above(self, at: Int) -> Piece {
+pub spec fn CabledPlate.above(self, at: Int) -> Piece {
   bundle.total(@upper, @stage.above, @stage.cells.size, at, @upper.size)
 }
 
-pub spec fn Wiring.below(self, at: Int) -> Piece {
+pub spec fn CabledPlate.below(self, at: Int) -> Piece {
   bundle.total(@lower, @stage.below, @stage.cells.size, at, @lower.size)
 }
 
-pub spec fn Wiring.uptake(self, at: Int) -> F64 {
+pub spec fn CabledPlate.uptake(self, at: Int) -> F64 {
   balance.uptake(@cell(at).cooling, @copies, @above(at).base, @below(at).base)
 }
 
-pub spec fn Wiring.most(self) -> F64 { @uptake(@stage.cells.size - 1) }
+pub spec fn CabledPlate.most(self) -> F64 { @uptake(@stage.cells.size - 1) }
 
 // Goes up the curve from cell `at`, until the next cell begins above `demand`.
-pub spec fn Wiring.cell_for(self, demand: F64, at: Int) -> Int {
+pub spec fn CabledPlate.cell_for(self, demand: F64, at: Int) -> Int {
   decreases @stage.cells.size - at
 
   is_passed = at + 2 < @stage.cells.size and @uptake(at + 1) <= demand
   if is_passed { @cell_for(demand, at + 1) } else { at }
 }
 
-pub spec fn Wiring.segment(self, at: Int) -> Segment {
+pub spec fn CabledPlate.segment(self, at: Int) -> Segment {
   Segment {
     low: @uptake(at),
     high: @uptake(at + 1),
@@ -52,7 +52,7 @@ pub spec fn Wiring.segment(self, at: Int) -> Segment {
   }
 }
 
-pub spec fn Wiring.segment_for(self, demand: F64) -> Segment {
+pub spec fn CabledPlate.segment_for(self, demand: F64) -> Segment {
   opaque
 
   @segment(@cell_for(demand, 0))
@@ -72,7 +72,7 @@ pub spec fn Segment.position(self, copies: F64, demand: F64) -> Position {
   }
 }
 
-pub spec fn Wiring.position(self, demand: F64) -> Position {
+pub spec fn CabledPlate.position(self, demand: F64) -> Position {
   @segment_for(demand).position(@copies, demand)
 }
 
@@ -104,11 +104,11 @@ pub spec fn Job.strands(self, span: Int) -> [Strand] {
   bundle.in_span(@tables, @cables, @lines, span)
 }
 
-pub spec fn Job.wiring(self, at: Int) -> Wiring {
+pub spec fn Job.cabled(self, at: Int) -> CabledPlate {
   require 0 <= at < @size()
 
   (upper, lower) = (@strands(at), @strands(at + 1))
-  Wiring { stage: @tables.stages[at], upper, lower, copies: @copies() }
+  CabledPlate { stage: @tables.stages[at], upper, lower, copies: @copies() }
 }
 
 pub spec fn Job.room_heat(self) -> F64 {
@@ -169,7 +169,7 @@ pub spec fn Job.from_above(self, sweep: Int, at: Int) -> F64 {
   require sweep >= 0, 0 <= at <= @size()
   decreases (sweep, 2 * at)
 
-  if at == 0 { @room_heat() } else { @wiring(at - 1).position(@demand(sweep, at - 1)).heat_below }
+  if at == 0 { @room_heat() } else { @cabled(at - 1).position(@demand(sweep, at - 1)).heat_below }
 }
 
 // A plate's H_above as a sweep begins. It starts at the cold end of its curve.
@@ -178,14 +178,14 @@ pub spec fn Job.heat_above(self, sweep: Int, at: Int) -> F64 {
   decreases (sweep, 0)
 
   if at == @size() { return 0.0 }
-  if sweep == 0 { return @wiring(at).above(0).base }
-  @wiring(at).position(@demand(sweep - 1, at)).heat_above
+  if sweep == 0 { return @cabled(at).above(0).base }
+  @cabled(at).position(@demand(sweep - 1, at)).heat_above
 }
 
 pub spec fn Job.position(self, sweep: Int, at: Int) -> Position {
   require sweep >= 0, 0 <= at < @size()
 
-  @wiring(at).position(@demand(sweep, at))
+  @cabled(at).position(@demand(sweep, at))
 }
 
 // The first of the top `count` plates that a sweep takes past the end of its curve.
@@ -195,7 +195,7 @@ pub spec fn Job.overheated(self, sweep: Int, count: Int) -> Size? {
   if count == 0 { return none }
   at = count - 1
   if @overheated(sweep, at) is some(earlier) { return earlier }
-  if @demand(sweep, at) > @wiring(at).most() { Size(at) } else { none }
+  if @demand(sweep, at) > @cabled(at).most() { Size(at) } else { none }
 }
 
 // Whether a plate is still in balance at the end of a sweep.
@@ -232,7 +232,7 @@ pub spec fn Job.last_sweep(self, count: Int) -> Int? {
 pub spec fn Job.is_below_curve(self, sweep: Int, at: Int) -> Bool {
   require sweep >= 0, 0 <= at < @size()
 
-  @demand(sweep, at) < @wiring(at).segment_for(@demand(sweep, at)).low
+  @demand(sweep, at) < @cabled(at).segment_for(@demand(sweep, at)).low
 }
 
 // The first of the top `count` plates that a sweep leaves below its curve.
@@ -313,7 +313,7 @@ pub proof fn settled_plans_balance(job: Job, max_sweeps: Int, at: Int) {
   spec upset = copies * (below - below_before).abs()
   claim identical(job.outcome(max_sweeps).kelvin[at], here.kelvin)
   claim identical(demand, stage.load + copies * (job.signal_heat(at) + above + below_before))
-  claim not (demand < job.wiring(at).segment_for(demand).low or demand > job.wiring(at).most())
+  claim not (demand < job.cabled(at).segment_for(demand).low or demand > job.cabled(at).most())
 
   // A demand is a sum of heats, and no file can make one of those negative.
   claim demand < 0.0 or balance.is_within_a_billionth(upset, here.cooling, stage.small_cooling)

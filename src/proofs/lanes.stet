@@ -11,8 +11,8 @@ spec fn CellRow.segment(self, k: Lane) -> Segment {
   }
 }
 
-spec fn PlateRow.wiring(self, k: Lane, stage: Stage, copies: F64) -> Wiring {
-  Wiring { stage, upper: @upper[k].strands(), lower: @lower[k].strands(), copies }
+spec fn PlateRow.cabled(self, k: Lane, stage: Stage, copies: F64) -> CabledPlate {
+  CabledPlate { stage, upper: @upper[k].strands(), lower: @lower[k].strands(), copies }
 }
 
 spec fn PlateRow.position(self, k: Lane) -> Position {
@@ -27,10 +27,10 @@ spec fn PlateRow.position(self, k: Lane) -> Position {
 // A lane searches for its cell from a guess, and keeps it for as long as it will do. The plain
 // solver goes up from the first. They agree because the uptake never falls.
 
-spec fn is_rising(wiring: Wiring) -> Bool {
+spec fn is_rising(cabled: CabledPlate) -> Bool {
   opaque
 
-  every at in 1..wiring.stage.cells.size { wiring.uptake(at - 1) <= wiring.uptake(at) }
+  every at in 1..cabled.stage.cells.size { cabled.uptake(at - 1) <= cabled.uptake(at) }
 }
 
 proof fn sums_rise(a: F64, next_a: F64, b: F64, next_b: F64) {
@@ -77,66 +77,66 @@ proof fn bundle_rises(strands: [Strand], pieces: [Piece], cell_count: Size, at: 
 
 proof fn uptake_rises(job: Job, plate: Int) {
   require 0 <= plate < job.size()
-  claim is_rising(job.wiring(plate))
+  claim is_rising(job.cabled(plate))
 
-  wiring = job.wiring(plate)
-  count = wiring.stage.cells.size
-  prove every at in 1..count { wiring.uptake(at - 1) <= wiring.uptake(at) } by {
-    bundle_rises(wiring.upper, wiring.stage.above, count, at, wiring.upper.size)
-    bundle_rises(wiring.lower, wiring.stage.below, count, at, wiring.lower.size)
-    (above, next_above) = (wiring.above(at - 1).base, wiring.above(at).base)
-    (below, next_below) = (wiring.below(at - 1).base, wiring.below(at).base)
+  cabled = job.cabled(plate)
+  count = cabled.stage.cells.size
+  prove every at in 1..count { cabled.uptake(at - 1) <= cabled.uptake(at) } by {
+    bundle_rises(cabled.upper, cabled.stage.above, count, at, cabled.upper.size)
+    bundle_rises(cabled.lower, cabled.stage.below, count, at, cabled.lower.size)
+    (above, next_above) = (cabled.above(at - 1).base, cabled.above(at).base)
+    (below, next_below) = (cabled.below(at - 1).base, cabled.below(at).base)
     (heat, next_heat) = (above + below, next_above + next_below)
     sums_rise(above, next_above, below, next_below)
-    products_rise(wiring.copies, heat, next_heat)
-    (cooling, next_cooling) = (wiring.cell(at - 1).cooling, wiring.cell(at).cooling)
-    sums_rise(cooling, next_cooling, wiring.copies * heat, wiring.copies * next_heat)
+    products_rise(cabled.copies, heat, next_heat)
+    (cooling, next_cooling) = (cabled.cell(at - 1).cooling, cabled.cell(at).cooling)
+    sums_rise(cooling, next_cooling, cabled.copies * heat, cabled.copies * next_heat)
   }
 
-  unfold is_rising(wiring)
+  unfold is_rising(cabled)
 }
 
 // Whether `demand` is in cell `at`, or beyond the end of the curve that it's at.
-spec fn is_in_cell(wiring: Wiring, demand: F64, at: Int) -> Bool {
-  0 <= at < wiring.stage.cells.size - 1
-    and (at == 0 or wiring.uptake(at) <= demand)
-    and (at + 2 == wiring.stage.cells.size or not (wiring.uptake(at + 1) <= demand))
+spec fn is_in_cell(cabled: CabledPlate, demand: F64, at: Int) -> Bool {
+  0 <= at < cabled.stage.cells.size - 1
+    and (at == 0 or cabled.uptake(at) <= demand)
+    and (at + 2 == cabled.stage.cells.size or not (cabled.uptake(at + 1) <= demand))
 }
 
-proof fn search_ends_at(wiring: Wiring, demand: F64, from: Int, at: Int) {
-  require is_rising(wiring), is_in_cell(wiring, demand, at), 0 <= from <= at
-  claim wiring.cell_for(demand, from) == at and (from == 0 or wiring.uptake(from) <= demand)
+proof fn search_ends_at(cabled: CabledPlate, demand: F64, from: Int, at: Int) {
+  require is_rising(cabled), is_in_cell(cabled, demand, at), 0 <= from <= at
+  claim cabled.cell_for(demand, from) == at and (from == 0 or cabled.uptake(from) <= demand)
   decreases at - from
 
-  if from < at { search_ends_at(wiring, demand, from + 1, at) }
+  if from < at { search_ends_at(cabled, demand, from + 1, at) }
 }
 
 // A segment that's kept is the right one for every demand that it would be kept for.
-spec fn serves(segment: Segment, wiring: Wiring) -> Bool {
+spec fn serves(segment: Segment, cabled: CabledPlate) -> Bool {
   opaque
 
   every demand: F64 {
-    if segment.low <= demand < segment.high { identical(segment, wiring.segment_for(demand)) }
+    if segment.low <= demand < segment.high { identical(segment, cabled.segment_for(demand)) }
   }
 }
 
-spec fn is_found(segment: Segment, wiring: Wiring, demand: F64) -> Bool {
-  not is_rising(wiring)
-    or (serves(segment, wiring) and identical(segment, wiring.segment_for(demand)))
+spec fn is_found(segment: Segment, cabled: CabledPlate, demand: F64) -> Bool {
+  not is_rising(cabled)
+    or (serves(segment, cabled) and identical(segment, cabled.segment_for(demand)))
 }
 
-proof fn cell_is_found(wiring: Wiring, demand: F64, at: Int) {
-  require is_in_cell(wiring, demand, at)
-  claim is_found(wiring.segment(at), wiring, demand)
+proof fn cell_is_found(cabled: CabledPlate, demand: F64, at: Int) {
+  require is_in_cell(cabled, demand, at)
+  claim is_found(cabled.segment(at), cabled, demand)
 
-  if is_rising(wiring) {
+  if is_rising(cabled) {
     prove every other: F64 {
-      if is_in_cell(wiring, other, at) { identical(wiring.segment(at), wiring.segment_for(other)) }
+      if is_in_cell(cabled, other, at) { identical(cabled.segment(at), cabled.segment_for(other)) }
     } by {
-      search_ends_at(wiring, other, 0, at)
+      search_ends_at(cabled, other, 0, at)
     }
 
-    unfold serves(wiring.segment(at), wiring)
+    unfold serves(cabled.segment(at), cabled)
   }
 }
 
@@ -155,16 +155,16 @@ spec fn are_jobs(jobs: [Job], tables: Tables, copies: Row, room_heat: Row) -> Bo
   }
 }
 
-spec fn PlateRow.has_wiring(self, k: Lane, wiring: Wiring) -> Bool {
-  @upper[k].strands() == wiring.upper
-    and @lower[k].strands() == wiring.lower
-    and identical(@coldest_heat[k], wiring.above(0).base)
-    and identical(@most[k], wiring.most())
-    and serves(@cell.segment(k), wiring)
+spec fn PlateRow.is_cabled_as(self, k: Lane, cabled: CabledPlate) -> Bool {
+  @upper[k].strands() == cabled.upper
+    and @lower[k].strands() == cabled.lower
+    and identical(@coldest_heat[k], cabled.above(0).base)
+    and identical(@most[k], cabled.most())
+    and serves(@cell.segment(k), cabled)
 }
 
 spec fn PlateRow.lane_is_wired(self, k: Lane, job: Job, at: Int) -> Bool {
-  0 <= at < job.size() and @has_wiring(k, job.wiring(at))
+  0 <= at < job.size() and @is_cabled_as(k, job.cabled(at))
 }
 
 spec fn PlateRow.is_wired(self, jobs: [Job], at: Int) -> Bool {
@@ -180,7 +180,7 @@ spec fn PlateRow.has_same_plans(self, before: PlateRow) -> Bool {
     and identical(@most, before.most)
 }
 
-spec fn PlateRow.keeps_wirings_but(self, before: PlateRow, changed: Lane) -> Bool {
+spec fn PlateRow.keeps_cables_but(self, before: PlateRow, changed: Lane) -> Bool {
   every k in 0..width {
     if k != changed {
       @upper[k] == before.upper[k]
@@ -201,7 +201,7 @@ proof fn cables_are_set(
   at: Int,
 ) {
   require k <= jobs.size, before.is_wired(jobs, at)
-  require plate.keeps_wirings_but(before, k)
+  require plate.keeps_cables_but(before, k)
   require plate.lane_is_wired(k, job, at)
   claim plate.is_wired(with_job(jobs, k, job), at)
 }
@@ -254,7 +254,7 @@ spec fn PlateRow.is_at(self, k: Lane, job: Job, sweep: Int, at: Int) -> Bool {
   sweep >= 0
     and 0 <= at < job.size()
     and identical(@demand[k], job.demand(sweep, at))
-    and identical(@cell.segment(k), job.wiring(at).segment_for(job.demand(sweep, at)))
+    and identical(@cell.segment(k), job.cabled(at).segment_for(job.demand(sweep, at)))
     and identical(@position(k), job.position(sweep, at))
 }
 
@@ -337,7 +337,7 @@ spec fn Turn.is_stray(self, k: Lane) -> Bool {
 
 spec fn Turn.gives_cell(self, k: Lane, segment: Segment) -> Bool {
   if @is_stray(k) {
-    is_found(segment, @plate.wiring(k, @stage, @copies[k]), @demand(k))
+    is_found(segment, @plate.cabled(k, @stage, @copies[k]), @demand(k))
   } else {
     identical(segment, @plate.cell.segment(k))
   }
@@ -378,9 +378,9 @@ proof fn lane_stays_wired(
   require turn.gives(plate, status), turn.is_for(k, job, sweep)
   require turn.plate.lane_is_wired(k, job, turn.at)
 
-  spec wiring = job.wiring(turn.at)
+  spec cabled = job.cabled(turn.at)
   claim plate.lane_is_wired(k, job, turn.at)
-  claim status[k] != running or identical(plate.cell.segment(k), wiring.segment_for(turn.demand(k)))
+  claim status[k] != running or identical(plate.cell.segment(k), cabled.segment_for(turn.demand(k)))
 
   uptake_rises(job, turn.at)
   prove turn.gives_lane(k, plate, status)
