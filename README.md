@@ -140,7 +140,7 @@ settled in a SIMD lane. See [src/sieve.stet](src/sieve.stet) and [src/screen.ste
 The rules:
 - **The plans are exactly those that you could build.** Each combination that gives every group its
   own total, from its own choices, is numbered just once, and nothing else is.
-  ([src/plans.stet](src/plans.stet), [src/layouts.stet](src/layouts.stet))
+  ([src/plans.stet](src/plans.stet), [src/wirings.stet](src/wirings.stet))
 - **Dividing a family of plans loses none and repeats none.** The first family has every plan, and each
   plan of a family is in just one of its parts. That the search then visits every part is only tested.
   ([src/family.stet](src/family.stet))

@@ -13,11 +13,11 @@ import ./bounds { PlateBounds, Range }
 import ./bundle
 import ./family { Family }
 import ./fridge { Decibels, Fridge, Lines }
-import ./layout_set { Cables, LayoutSet }
-import ./layouts { Level }
 import ./margins { Coupling, Margin, Side }
 import ./plans { Plans }
 import ./tables { Piece, Stage, Tables }
+import ./wiring_set { Cables, WiringSet }
+import ./wirings { Level }
 
 const nothing = Range { low: 0.0, high: 0.0 }
 
@@ -118,7 +118,7 @@ pub inline fn GroupBounder.most_below(self, at: Size, left: Decibels) -> Decibel
 }
 
 // Passes on each plate, with the bounds on the signal heat that the group leaves there.
-pub inline fn GroupBounder.each_signal_heat(self, set: LayoutSet, visit: fn(Size, Range)) {
+pub inline fn GroupBounder.each_signal_heat(self, set: WiringSet, visit: fn(Size, Range)) {
   var signal = @signal
   for at, decibels in set.attenuators {
     passed = if at + 1 == @stages.size { 0.0 } else { attenuator.share_passed(decibels) }

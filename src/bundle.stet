@@ -89,7 +89,7 @@ fn Bundle.add_other_groups(edit self, tables: Tables, plan: Plan, lines: [Lines]
 inline fn strand(tables: Tables, plan: Plan, lines: [Lines], span: Size, group: Size) -> Strand {
   claim result == strand_of(tables, plan.cables(), lines, span, group)
 
-  kind = tables.groups[group].kinds[span][plan.layouts[group].cables[span]]
+  kind = tables.groups[group].kinds[span][plan.wirings[group].cables[span]]
   Strand { kind, count: per_copy(lines, group) }
 }
 

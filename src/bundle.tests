@@ -1,5 +1,5 @@
-import ./layouts { Layout }
 import ./samples
+import ./wirings { Wiring }
 
 type StillCable = Int where 0 <= it < 3
 type Wired = List<(StillCable, Lines)> where it.size > 0
@@ -7,9 +7,9 @@ type Wired = List<(StillCable, Lines)> where it.size > 0
 test "a span has every line once, with the kinds in order" (groups: Wired) {
   var fridge = samples.example()
   fridge.groups.grow_to(groups.size, fridge.groups[0])
-  chosen = groups.map(((cable, _)) => Layout { ..Layout.blank(5), cables: [0, 0, cable, 0, 0] })
+  chosen = groups.map(((cable, _)) => Wiring { ..Wiring.blank(5), cables: [0, 0, cable, 0, 0] })
   lines = groups.map(((_, count)) => count)
-  found = Bundle(Tables(fridge), Plan { layouts: chosen }, lines, 2)
+  found = Bundle(Tables(fridge), Plan { wirings: chosen }, lines, 2)
   expected = List.filled_by(3, kind => {
     (kind, groups.sum(((cable, count)) => if cable == kind { Int(count) } else { 0 }))
   })

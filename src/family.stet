@@ -1,19 +1,19 @@
 // The plans that agree on some of their choices, and have every possibility for the rest.
 part proofs/family
 
-import ./layout_set { Cut, LayoutSet, PackedSet }
-import ./layouts { Layouts }
 import ./plans { Plan, Plans, combinations, plan_number }
+import ./wiring_set { Cut, WiringSet, PackedSet }
+import ./wirings { Wirings }
 
-// A family has every combination of one layout from each group's set.
-pub type Family { pub readonly sets: List<LayoutSet> }
+// A family has every combination of one wiring from each group's set.
+pub type Family { pub readonly sets: List<WiringSet> }
 
 // A family is divided by cutting one group's set.
 pub data Choice { group: Size, cut: Cut }
 
 pub spec fn Family.has(self, plans: Plans, plan: Plan) -> Bool {
-  plan.layouts.size == @sets.size == plans.groups.size
-    and every group in 0..@sets.size { @sets[group].has(plans.groups[group], plan.layouts[group]) }
+  plan.wirings.size == @sets.size == plans.groups.size
+    and every group in 0..@sets.size { @sets[group].has(plans.groups[group], plan.wirings[group]) }
 }
 
 // No plan is lost or counted twice: each of the family's is in just one part, and no other is in
@@ -36,7 +36,7 @@ pub fn Family.new(plans: Plans) -> Family {
   claim result.is_sound(plans) and result.exact_size() == plans.count
   claim every plan: Plan { result.has(plans, plan) == plans.has(plan) }
 
-  sets = plans.groups.map(group => LayoutSet(group))
+  sets = plans.groups.map(group => WiringSet(group))
   proof all_combinations(sets, plans.groups)
   Family { sets }
 }
@@ -84,7 +84,7 @@ pub inline fn Family.each_part(
   claim if whole.is_sound(plans) { whole.divides_into(plans, result) }
 
   group = choice.group
-  var set = replace(edit @sets[group], LayoutSet.blank())
+  var set = replace(edit @sets[group], WiringSet.blank())
   subsets = set.each_part(plans.groups[group], choice.cut, (edit subset) => {
     swap(edit subset, edit @sets[group])
 
@@ -110,23 +110,23 @@ pub fn Family.each_small_part(edit self, plans: Plans, size: Int, visit: fn(Fami
   }
 }
 
-// Visits each plan. Those that differ only in the last group's layout come together.
+// Visits each plan. Those that differ only in the last group's wiring come together.
 pub fn Family.each_plan(edit self, plans: Plans, visit: fn(Member)) {
   claim self == old self
 
   last = @sets.size - 1
   if @sets[..last].find_where(set => set.size() > 1) is some(group) {
-    cut = @sets[group].open_cut() else panic("a set of several layouts can be cut")
+    cut = @sets[group].open_cut() else panic("a set of several wirings can be cut")
     _ = @each_part(plans, Choice { group, cut }, (edit part) => part.each_plan(plans, visit))
   } else {
-    var set = replace(edit @sets[last], LayoutSet.blank())
-    set.each_layout(plans.groups[last], one => visit(Member { earlier: @sets[..last], last: one }))
+    var set = replace(edit @sets[last], WiringSet.blank())
+    set.each_wiring(plans.groups[last], one => visit(Member { earlier: @sets[..last], last: one }))
     @sets[last] = set
   }
 }
 
 // A family of one plan. Its last set is apart, so that it can change without the others.
-pub data Member { earlier: [LayoutSet], last: read LayoutSet }
+pub data Member { earlier: [WiringSet], last: read WiringSet }
 
 pub inline fn Member.number(self, plans: Plans) -> Int {
   claim every family: Family {
@@ -149,8 +149,8 @@ pub inline fn Member.number(self, plans: Plans) -> Int {
 }
 
 pub inline fn Member.fill(self, edit plan: Plan) {
-  for at, set in @earlier { set.fill(edit plan.layouts[at]) }
-  @last.fill(edit plan.layouts[@earlier.size])
+  for at, set in @earlier { set.fill(edit plan.wirings[at]) }
+  @last.fill(edit plan.wirings[@earlier.size])
 }
 
 // A family in a few bytes for each group.

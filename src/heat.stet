@@ -29,7 +29,7 @@ pub fn flows(fridge: Fridge, plan: Plan, kelvin: [F64], at: Size) -> List<Flow> 
 
 // These are for all of a group's lines together.
 fn group_flows(fridge: Fridge, plan: Plan, group: Size, kelvin: [F64], at: Size) -> [Flow; 3] {
-  (lines, attenuators) = (F64(fridge.groups[group].lines), plan.layouts[group].attenuators[..])
+  (lines, attenuators) = (F64(fridge.groups[group].lines), plan.wirings[group].attenuators[..])
   signal = lines * fridge.groups[group].signal
   arriving = signal_after(signal, attenuators[..at])
   passed = attenuator.share_passed(attenuators[at])
@@ -92,7 +92,7 @@ fn excess(fridge: Fridge, plan: Plan, others: [F64], at: Size, own: F64) -> F64 
 // Returns the heat that one of a group's cables carries down to plate `at`.
 fn conducted(fridge: Fridge, plan: Plan, group: Size, kelvin: [F64], at: Size) -> F64 {
   plate = fridge.plates[at]
-  cable = fridge.groups[group].choices[at].cables[plan.layouts[group].cables[at]]
+  cable = fridge.groups[group].choices[at].cables[plan.wirings[group].cables[at]]
   top = if at == 0 { fridge.room } else { kelvin[at - 1] }
   cable.area / plate.length * cable.conductivity.integral(kelvin[at], top)
 }

@@ -52,8 +52,8 @@ test "like groups tie, however their decibels are shared out" (seed: u32, totals
   (kelvin, last) = (fridge.plates.map(plate => plate.limit), fridge.plates.size - 1)
   (source, at) = each((Source.attenuators, rng.below(last + 1)), (Source.spent_signal, last))
   var plan = Plan.blank(fridge)
-  for edit layout in plan.layouts {
-    edit split = layout.attenuators
+  for edit wiring in plan.wirings {
+    edit split = wiring.attenuators
     if source is :spent_signal {
       share_out(edit rng, totals[0], edit split)
     } else {

@@ -130,7 +130,7 @@ pub inline fn Batch.push(edit self, plan: Plan, lines: [Lines]) {
 
 inline fn Batch.load(edit self, plan: Plan, lines: [Lines], is_lone: Bool) {
   proved require not is_lone or bundle.is_lone(@tables, lines)
-  require not @is_full(), plan.layouts.size == @groups.size
+  require not @is_full(), plan.wirings.size == @groups.size
   spec job = Job.of(old @tables, plan, lines)
   claim @has_added(old self, job)
 
@@ -162,7 +162,7 @@ inline fn Batch.load(edit self, plan: Plan, lines: [Lines], is_lone: Bool) {
   for group, edit row in @groups {
     invariant every done in 0..group { @groups[done].is_loaded(jobs, done) }
 
-    row.load(k, bundle.signal(@tables, lines, group), plan.layouts[group].attenuators)
+    row.load(k, bundle.signal(@tables, lines, group), plan.wirings[group].attenuators)
   }
 
   @jobs = proof_only(jobs)

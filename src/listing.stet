@@ -34,10 +34,10 @@ fn write_plainly(study: Study, add: fn([u8]) fails io.Error) -> Bool {
     is_any_acceptable = true
     line.clear()
     line.add("{outcome.photons[0]},{outcome.budget}")
-    for group, layout in plan.layouts {
+    for group, wiring in plan.wirings {
       if group > 0 { line.add(",{outcome.photons[group]}") }
       for at, choices in study.fridge.groups[group].choices {
-        line.add(",{choices.cables[layout.cables[at]].name},{layout.attenuators[at]}")
+        line.add(",{choices.cables[wiring.cables[at]].name},{wiring.attenuators[at]}")
         if group == 0 { line.add(",{outcome.kelvin[at]}") }
       }
     }

@@ -1,8 +1,8 @@
 import system { FakeStdout }
-import ./plans { Plan }
 import ./fridge { Cable, Fridge, Group }
 import ./heat
 import ./model
+import ./plans { Plan }
 import ./samples
 import ./study { Method }
 
@@ -69,14 +69,14 @@ fn check_lines(fridge: Fridge) {
     fields = line.split(',').list()
     var plan = Plan.blank(fridge), kelvin = List<F64>(), noise = List<F64>(), next = 0
     for index, group in fridge.groups {
-      edit layout = plan.layouts[index]
+      edit wiring = plan.wirings[index]
       noise.push(fields[next].to_float() else panic("{line}"))
       next += if index == 0 { 2 } else { 1 }
       for at, choices in group.choices {
         (name, decibels) = (fields[next], fields[next + 1])
-        layout.cables[at] =
+        wiring.cables[at] =
           choices.cables.find_where(cable => cable.name == name) else panic("{line}")
-        layout.attenuators[at] =
+        wiring.attenuators[at] =
           choices.attenuators.first_where(db => "{db}" == decibels) else panic("{line}")
         if index == 0 {
           kelvin.push(fields[next + 2].to_float() else panic("{line}"))
@@ -85,7 +85,7 @@ fn check_lines(fridge: Fridge) {
         next += if index == 0 { 3 } else { 2 }
       }
 
-      expect layout.attenuators.sum(decibels => Int(decibels)) == group.attenuation
+      expect wiring.attenuators.sum(decibels => Int(decibels)) == group.attenuation
     }
 
     expect fields.size == next

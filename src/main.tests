@@ -3,8 +3,8 @@
 import system { FakeStdout }
 import server/scenarios { CommandResult, run_command, start_command, write_file }
 import ./fridge { Loom }
-import ./plans { Plan }
 import ./model
+import ./plans { Plan }
 import ./samples
 import ./units
 
@@ -36,14 +36,14 @@ fn read_plan(fridge: Fridge, rank: Int, paragraph: Str) -> Plan {
   rows = lines[2..lines.size - 1].map(line => line.words().list())
   var plan = Plan.blank(fridge)
   for at, plate in fridge.plates {
-    plan.layouts[0].cables[at] = fridge.groups[0].choices[at].cables.find_where(
+    plan.wirings[0].cables[at] = fridge.groups[0].choices[at].cables.find_where(
       cable => cable.name == rows[at][1]
     ) else panic("{paragraph}")
-    plan.layouts[0].attenuators[at] = rows[at][2].to_int() else panic("{paragraph}")
-    expect fridge.groups[0].choices[at].attenuators.has(plan.layouts[0].attenuators[at])
+    plan.wirings[0].attenuators[at] = rows[at][2].to_int() else panic("{paragraph}")
+    expect fridge.groups[0].choices[at].attenuators.has(plan.wirings[0].attenuators[at])
   }
 
-  expect plan.layouts[0].attenuators.sum(decibels => Int(decibels)) == fridge.groups[0].attenuation
+  expect plan.wirings[0].attenuators.sum(decibels => Int(decibels)) == fridge.groups[0].attenuation
   answer = model.answer(fridge, plan)
   expect answer.kind == :accepted
   expect lines[0].starts_with("Plan {rank}: {units.scientific(answer.photons[0])} photons")

@@ -2,8 +2,8 @@
 // the solvers start cold, and bisects where they use a closed form.
 import ./curve { Point }
 import ./fridge { Fridge, Group }
-import ./layouts { Layout }
 import ./plans { Plan }
+import ./wirings { Wiring }
 
 pub type Kind = accepted | off_curve | over_limit | too_noisy
 
@@ -40,12 +40,12 @@ fn area(points: [Point], from: F64, to: F64) -> F64 {
 fn ratio(decibels: Int) -> F64 { F64(10).pow(F64(decibels) / 10.0) }
 
 fn conducted(fridge: Fridge, plan: Plan, group: Int, span: Int, top: F64, bottom: F64) -> F64 {
-  cable = fridge.groups[group].choices[span].cables[plan.layouts[group].cables[span]]
+  cable = fridge.groups[group].choices[span].cables[plan.wirings[group].cables[span]]
   area(cable.conductivity.points, bottom, top) * cable.area / fridge.plates[span].length
 }
 
-fn signal_into(group: Group, layout: Layout, at: Int) -> F64 {
-  group.signal / ratio(layout.attenuators[..at].sum(decibels => Int(decibels)))
+fn signal_into(group: Group, wiring: Wiring, at: Int) -> F64 {
+  group.signal / ratio(wiring.attenuators[..at].sum(decibels => Int(decibels)))
 }
 
 // Returns how much the heat exceeds the cooling, if plate `at` were at `trial`.
@@ -53,11 +53,11 @@ fn excess(fridge: Fridge, plan: Plan, kelvin: [F64], at: Int, trial: F64) -> F64
   top = if at == 0 { fridge.room } else { kelvin[at - 1] }
   var heat = fridge.plates[at].load
   for index, group in fridge.groups {
-    layout = plan.layouts[index]
-    var watts = conducted(fridge, plan, index, at, top, trial) + signal_into(group, layout, at)
+    wiring = plan.wirings[index]
+    var watts = conducted(fridge, plan, index, at, top, trial) + signal_into(group, wiring, at)
     if at + 1 < kelvin.size {
       watts -= conducted(fridge, plan, index, at + 1, trial, kelvin[at + 1])
-      watts -= signal_into(group, layout, at + 1)
+      watts -= signal_into(group, wiring, at + 1)
     }
 
     heat += F64(group.lines) * watts
@@ -94,10 +94,10 @@ fn bose_einstein(frequency: F64, kelvin: F64) -> F64 {
 pub fn is_close(a: F64, b: F64, share: F64 = 1e-6) -> Bool { (a - b).abs() <= share * b.abs() }
 
 // Each source of noise is cut by all the attenuators below it.
-pub fn group_noise(room: F64, group: Group, layout: Layout, kelvin: [F64]) -> F64 {
+pub fn group_noise(room: F64, group: Group, wiring: Wiring, kelvin: [F64]) -> F64 {
   var below = Int(group.attenuation)
   var photons = bose_einstein(group.frequency, room) / ratio(below)
-  for at, decibels in layout.attenuators {
+  for at, decibels in wiring.attenuators {
     below -= decibels
     emitted = 1.0 - 1.0 / ratio(decibels)
     photons += emitted * bose_einstein(group.frequency, kelvin[at]) / ratio(below)
@@ -108,7 +108,7 @@ pub fn group_noise(room: F64, group: Group, layout: Layout, kelvin: [F64]) -> F6
 
 pub fn noise(fridge: Fridge, plan: Plan, kelvin: [F64]) -> List<F64> {
   List.filled_by(fridge.groups.size, at => {
-    group_noise(fridge.room, fridge.groups[at], plan.layouts[at], kelvin)
+    group_noise(fridge.room, fridge.groups[at], plan.wirings[at], kelvin)
   })
 }
 

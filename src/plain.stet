@@ -56,7 +56,7 @@ pub fn solve(tables: Tables, plan: Plan, lines: [Lines], max_sweeps: Size) -> Ou
       invariant identical(photons, job.photons(group, last, at))
 
       own = attenuator.thermal_photons(known.photon_kelvin, state.kelvin)
-      passed = attenuator.share_passed(plan.layouts[group].attenuators[at])
+      passed = attenuator.share_passed(plan.wirings[group].attenuators[at])
       photons = attenuator.photons_after(photons, own, passed)
     }
 
@@ -119,7 +119,7 @@ inline fn cold_start(
       identical(state, PlateState { ..wired[at], signal_heat: job.signal_sum(at, group) })
     }
 
-    split = plan.layouts[group].attenuators
+    split = plan.wirings[group].attenuators
     var signal = bundle.signal(tables, lines, group)
     for at, edit state in states {
       invariant identical(signal, sweeps.signal_into(job.signal(group), split, at))

@@ -75,9 +75,9 @@ pub fn plan(fridge: Fridge, rank: Int, pick: Pick, spares: [Spare]) -> Text {
   var rows: List<List<Text>> = [headings]
   for at, plate in fridge.plates {
     var cells = row([plate.name])
-    for group, layout in pick.plan.layouts {
-      cable = fridge.groups[group].choices[at].cables[layout.cables[at]]
-      cells.append([cable.name, "{layout.attenuators[at]}"])
+    for group, wiring in pick.plan.wirings {
+      cable = fridge.groups[group].choices[at].cables[wiring.cables[at]]
+      cells.append([cable.name, "{wiring.attenuators[at]}"])
     }
 
     kelvin = pick.outcome.kelvin[at]

@@ -1,12 +1,12 @@
 // Fridges for the tests to share.
 import random { Rng }
-import ./plans { Plan, Plans }
 import ./curve { Curve, Point }
 import ./family { Choice, Family, Member }
 import ./fridge { Cable, Choices, Decibels, Fridge, Group, Lines, Loom, Plate }
 import ./fridge_file
 import ./heat
-import ./layouts { Layout, Layouts }
+import ./plans { Plan, Plans }
+import ./wirings { Wiring, Wirings }
 
 const example_bytes: [u8] = embed "../examples/fridge.txt"
 
@@ -53,7 +53,7 @@ pub fn simple_text_with(edits: [(Str, Str)]) -> Text {
 pub fn simple(edits: [(Str, Str)] = []) -> Fridge { fridge_file.parse(simple_text_with(edits)) }
 
 // The simple fridge's plan with 10 dB at each plate.
-pub const even = Plan { layouts: [Layout { cables: [0, 0], attenuators: [10, 10] }] }
+pub const even = Plan { wirings: [Wiring { cables: [0, 0], attenuators: [10, 10] }] }
 
 // The simple fridge with no plan but that one, and any further edits.
 pub fn one_plan(edits: [(Str, Str)] = []) -> Fridge {
@@ -424,7 +424,7 @@ pub fn grouped(take fridge: Fridge, seed: u32) -> Fridge {
 
   while plan_count(fridge) > 3000.0 {
     group = rng.below(count)
-    drop_choice(edit rng, Layouts(fridge, group).get(0), edit fridge.groups[group])
+    drop_choice(edit rng, Wirings(fridge, group).get(0), edit fridge.groups[group])
   }
 
   fridge
@@ -465,12 +465,12 @@ fn varied(edit rng: Rng, take group: Group, name: Str) -> Group {
 
 fn plan_count(fridge: Fridge) -> F64 {
   var size = 1.0
-  for group in 0..fridge.groups.size { size *= F64(Layouts(fridge, group).count) }
+  for group in 0..fridge.groups.size { size *= F64(Wirings(fridge, group).count) }
   size
 }
 
-// May drop one of the group's choices, but not one that its first layout has.
-fn drop_choice(edit rng: Rng, first: Layout, edit group: Group) {
+// May drop one of the group's choices, but not one that its first wiring has.
+fn drop_choice(edit rng: Rng, first: Wiring, edit group: Group) {
   at = rng.below(group.choices.size)
   edit choices = group.choices[at]
   if rng.below(2) == 0 {

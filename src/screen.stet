@@ -4,11 +4,11 @@ import ./bounder { Bounder }
 import ./bounds { Bounds, NoiseBounds, PlateBounds, Range }
 import ./family { Choice, Family }
 import ./fridge { Fridge }
-import ./layout_set { Cut }
 import ./margins
 import ./plans { Plans }
 import ./tables { Tables }
 import ./verdict { Verdict }
+import ./wiring_set { Cut }
 
 pub type Screen {
   fridge: read Fridge,

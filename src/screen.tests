@@ -113,8 +113,8 @@ test "the noise of every split is within its family's bounds" (seed: u32, path: 
       (least, most) =
         (screen.least_photons(family, bounds, at), screen.most_photons(family, bounds, at))
       for split in set.first_split..set.first_split + set.split_count {
-        layout = rig.plans.groups[at].get(split)
-        photons = model.group_noise(fridge.room, fridge.groups[at], layout, kelvin)
+        wiring = rig.plans.groups[at].get(split)
+        photons = model.group_noise(fridge.room, fridge.groups[at], wiring, kelvin)
 
         // The lower bound may be the solvers' very figure, and the model rounds differently.
         expect least <= photons * (1.0 + 1e-12) and photons <= most

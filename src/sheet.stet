@@ -5,12 +5,12 @@ import ./balance { Outcome }
 import ./digits { Digits }
 import ./fridge { Decibels, Fridge, Group, max_decibels }
 import ./lanes { Batch, Lane, width }
-import ./layouts { Layout, Layouts, is_split }
 import ./plans { Plan, is_buildable }
 import ./shortlist { Shortlist }
 import ./study { Study }
 import ./sweeps { Job }
 import ./verdict
+import ./wirings { Wiring, Wirings, is_split }
 
 // A plan's line has what was found for that very plan. A plan that isn't acceptable has none.
 pub spec fn line(study: Study, plan: Plan) -> [u8] {
@@ -35,12 +35,12 @@ spec fn group_fields(fridge: Fridge, plan: Plan, outcome: Outcome, count: Int) -
 spec fn plate_fields(fridge: Fridge, plan: Plan, kelvin: [F64], group: Int, count: Int) -> [u8] {
   decreases count
 
-  layout = plan.layouts.get(group) else return []
+  wiring = plan.wirings.get(group) else return []
   if count <= 0 { return [] }
   at = count - 1
   plate_fields(fridge, plan, kelvin, group, at)
-    + name_field(fridge, group, at, layout.cables.get(at) else 0)
-    + decibel_field(layout.attenuators.get(at) else 0)
+    + name_field(fridge, group, at, wiring.cables.get(at) else 0)
+    + decibel_field(wiring.attenuators.get(at) else 0)
     + if group == 0 { "," + digits.text(kelvin.get(at) else 0.0) } else { [] }
 }
 
@@ -114,7 +114,7 @@ pub spec fn Source.plan(self, candidate: Int) -> Plan {
   require 0 <= candidate < @candidate_count
   claim is_buildable(result, @study.fridge)
 
-  Plan { layouts: range_list(0, @shortlists.size).map(group => @layout(candidate, group)) }
+  Plan { wirings: range_list(0, @shortlists.size).map(group => @wiring(candidate, group)) }
 }
 
 // The lines for the candidates from `first` up to `end`, apart from any that the screen refused.
@@ -155,9 +155,9 @@ fn group_room(group: Group) -> Int {
 }
 
 // Overwrites `plan` with a candidate's. Returns false if the screen refused its whole run, for the
-// layout of a group before the last.
+// wiring of a group before the last.
 fn Source.fill(self, candidate: Int, edit plan: Plan) -> Bool {
-  require 0 <= candidate < @candidate_count, plan.layouts.size == @shortlists.size
+  require 0 <= candidate < @candidate_count, plan.wirings.size == @shortlists.size
   claim plan == @plan(candidate)
   claim result == every group in 0..@shortlists.size - 1 { @is_listed(candidate, group) }
 
@@ -165,21 +165,21 @@ fn Source.fill(self, candidate: Int, edit plan: Plan) -> Bool {
   for group, listed in reverse @shortlists {
     invariant rest == @leading_digits(candidate, group)
     invariant every done in group..@shortlists.size {
-      plan.layouts[done] == @layout(candidate, done)
+      plan.wirings[done] == @wiring(candidate, done)
     }
 
     invariant is_listed == every done in group..@shortlists.size - 1 { @is_listed(candidate, done) }
 
     own = @study.plans.groups[group]
-    edit layout = plan.layouts[group]
+    edit wiring = plan.wirings[group]
     (entry, cablings) = (rest % listed.size(), own.cablings())
     rest /= listed.size()
-    own.fill_cables(rest % cablings * own.split_count, edit layout.cables)
-    proof cables_are_known(own, rest % cablings, layout.cables)
+    own.fill_cables(rest % cablings * own.split_count, edit wiring.cables)
+    proof cables_are_known(own, rest % cablings, wiring.cables)
     rest /= cablings
-    layout.attenuators.copy_from(listed.split(entry))
+    wiring.attenuators.copy_from(listed.split(entry))
     if group + 1 < @shortlists.size
-        and not listed.may_accept(entry, shortlist.cables_of_layout(own, layout.cables)) {
+        and not listed.may_accept(entry, shortlist.cables_of_wiring(own, wiring.cables)) {
       is_listed = false
     }
   }
@@ -254,7 +254,7 @@ pub fn Sheet.fill(edit self, first: Int, end: Int) {
       continue
     }
 
-    cable_set = shortlist.cables_of_layout(study.plans.groups[last], plan.layouts[last].cables)
+    cable_set = shortlist.cables_of_wiring(study.plans.groups[last], plan.wirings[last].cables)
     for entry in skipped..skipped + count {
       invariant @lines() + @waiting() == source.lines(first, start + entry - skipped)
 
@@ -275,12 +275,12 @@ inline fn Sheet.add(edit self, run: Int, plan: Plan, split: [Decibels]) {
   claim identical(@source, old @source) and @lines() == (old self).lines()
   claim @waiting() == (old self).waiting() + line(@source.study, added)
 
-  (study, k, last) = (@source.study, Lane(@batch.count), plan.layouts.size - 1)
+  (study, k, last) = (@source.study, Lane(@batch.count), plan.wirings.size - 1)
   is_same_run = @runs[k] == run
   edit kept = @plans[k]
   if not is_same_run { kept.copy_from(plan) }
   spec before = kept
-  kept.layouts[last].set_split(split)
+  kept.wirings[last].set_split(split)
   proof split_is_changed(@source, run, plan, before, split, kept)
   if is_same_run { @batch.push_attenuators(last, split) } else { @batch.push(kept, study.lines) }
   @runs[k] = run
@@ -353,7 +353,7 @@ inline fn Figures.write_line(
     if group == 0 { end = @photons[0].write(k, edit out[..digits.max_bytes]) }
     end = add_float(if group == 0 { @budget } else { @photons[group] }, k, end, edit out)
     spec head = out[..end]
-    Layout { cables, attenuators } = plan.layouts[group]
+    Wiring { cables, attenuators } = plan.wirings[group]
     for at, choices in names {
       invariant 0 <= end <= out.size
       invariant out[..end] == head + plate_fields(fridge, plan, outcome.kelvin, group, at)

@@ -1,22 +1,22 @@
-// Each group's layouts in the plans that the screen can't refuse, arranged so that they can be
+// Each group's wirings in the plans that the screen can't refuse, arranged so that they can be
 // solved in order.
 import ./bounds { Bounds }
 import ./family { Choice, Family }
-import ./layout_set { LayoutSet }
 import ./fridge { Decibels }
-import ./layouts { Layouts, is_split }
 import ./plans { Plans }
 import ./sieve { Collector, Sieve }
 import ./study { Study }
 import ./verdict { Verdict }
+import ./wiring_set { WiringSet }
+import ./wirings { Wirings, is_split }
 
 // Has a bit for each choice of cable in each span. If there are more than 64, they share bits,
 // which only lets through some plans that a solver then refuses.
 pub type CableSet = u64
 
-fn cable_set(layouts: Layouts, bits: fn(Size) -> CableSet) -> CableSet {
+fn cable_set(wirings: Wirings, bits: fn(Size) -> CableSet) -> CableSet {
   var set: CableSet = 0, first = 0
-  for at, level in layouts.levels {
+  for at, level in wirings.levels {
     set |= bits(at).rotate_left(first)
     first = (first + level.cables.size) % 64
   }
@@ -26,17 +26,17 @@ fn cable_set(layouts: Layouts, bits: fn(Size) -> CableSet) -> CableSet {
 
 fn bit(cable: Size) -> CableSet { u64(1).rotate_left(cable) }
 
-pub fn cables_of_layout(layouts: Layouts, cables: [Size]) -> CableSet {
-  require cables.size == layouts.levels.size
+pub fn cables_of_wiring(wirings: Wirings, cables: [Size]) -> CableSet {
+  require cables.size == wirings.levels.size
   claim never panics
 
-  cable_set(layouts, at => bit(cables[at]))
+  cable_set(wirings, at => bit(cables[at]))
 }
 
-fn cables_of_set(layouts: Layouts, set: LayoutSet) -> CableSet {
-  cable_set(layouts, at => {
+fn cables_of_set(wirings: Wirings, set: WiringSet) -> CableSet {
+  cable_set(wirings, at => {
     var bits: CableSet = 0
-    set.each_cable(layouts, at, cable => { bits |= bit(cable) })
+    set.each_cable(wirings, at, cable => { bits |= bit(cable) })
     bits
   })
 }
@@ -58,12 +58,12 @@ pub fn find(study: Study) -> List<Shortlist> {
   List.filled_by(groups.size, at => Shortlist(groups[at], survivors.groups[at]))
 }
 
-fn Shortlist.new(layouts: Layouts, by_split: Map<Int, CableSet>) -> Shortlist {
-  claim every entry in result.entries { layouts.has_split(entry.split) }
+fn Shortlist.new(wirings: Wirings, by_split: Map<Int, CableSet>) -> Shortlist {
+  claim every entry in result.entries { wirings.has_split(entry.split) }
 
   var entries = List<Entry>()
   for survivor in by_split.entry_list().sorted_by(entry => entry.key) {
-    entries.push(Entry { split: layouts.get(survivor.key).attenuators, cables: survivor.value })
+    entries.push(Entry { split: wirings.get(survivor.key).attenuators, cables: survivor.value })
   }
 
   Shortlist { entries }

@@ -12,10 +12,10 @@ fn check_shortlist(take fridge: Fridge) -> Int {
   var needless = 0
   study.try_plans(0, study.plans.count, (_, plan, _, verdict) => {
     var is_listed = true
-    for at, layout in plan.layouts {
-      cables = cables_of_layout(study.plans.groups[at], layout.cables)
+    for at, wiring in plan.wirings {
+      cables = cables_of_wiring(study.plans.groups[at], wiring.cables)
       is_listed = is_listed
-        and entries[at].get(layout.attenuators) is some(entry)
+        and entries[at].get(wiring.attenuators) is some(entry)
         and lists[at].may_accept(entry, cables)
     }
 

@@ -93,8 +93,8 @@ test "the survey matches the slow one on fridges that are hard to bound" {
   }
 }
 
-// The last two groups are alike, so swapping their layouts changes no heat.
-test "plans that swap two groups' layouts tie, and keep their order" {
+// The last two groups are alike, so swapping their wirings changes no heat.
+test "plans that swap two groups' wirings tie, and keep their order" {
   var fridge = samples.example()
   fridge.groups[0].lines = 7
   for at, edit choices in fridge.groups[0].choices {

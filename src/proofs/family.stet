@@ -12,21 +12,21 @@ spec fn Family.has_one_split(self) -> Bool {
   every set in @sets { set.split_count == 1 }
 }
 
-pub spec fn Family.only_plan(self) -> Plan { Plan { layouts: @sets.map(set => set.only_layout()) } }
+pub spec fn Family.only_plan(self) -> Plan { Plan { wirings: @sets.map(set => set.only_wiring()) } }
 
-spec fn Family.with_set(self, group: Int, set: LayoutSet) -> Family {
+spec fn Family.with_set(self, group: Int, set: WiringSet) -> Family {
   if 0 <= group < @sets.size { Family { sets: @sets.with_item_at(group, set) } } else { self }
 }
 
-spec fn Family.with_each(self, group: Int, subsets: [LayoutSet]) -> [Family] {
+spec fn Family.with_each(self, group: Int, subsets: [WiringSet]) -> [Family] {
   subsets.map(subset => @with_set(group, subset))
 }
 
-spec fn product(sets: [LayoutSet]) -> Int {
+spec fn product(sets: [WiringSet]) -> Int {
   if sets.is_empty() { 1 } else { sets[0].exact_size() * product(sets[1..]) }
 }
 
-spec fn product_without(sets: [LayoutSet], at: Int) -> Int {
+spec fn product_without(sets: [WiringSet], at: Int) -> Int {
   if not (0 <= at < sets.size) { return 1 }
   if at == 0 {
     product(sets[1..])
@@ -35,7 +35,7 @@ spec fn product_without(sets: [LayoutSet], at: Int) -> Int {
   }
 }
 
-proof fn size_is_product(sets: [LayoutSet], at: Int, new: LayoutSet) {
+proof fn size_is_product(sets: [WiringSet], at: Int, new: WiringSet) {
   require 0 <= at < sets.size
   claim product(sets) == sets[at].exact_size() * product_without(sets, at)
   claim product(sets.with_item_at(at, new)) == new.exact_size() * product_without(sets, at)
@@ -44,7 +44,7 @@ proof fn size_is_product(sets: [LayoutSet], at: Int, new: LayoutSet) {
   if at > 0 { size_is_product(sets[1..], at - 1, new) }
 }
 
-proof fn all_combinations(sets: [LayoutSet], groups: [Layouts]) {
+proof fn all_combinations(sets: [WiringSet], groups: [Wirings]) {
   require sets.size == groups.size
   require every at in 0..sets.size { sets[at].exact_size() == groups[at].count }
   claim product(sets) == combinations(groups)
@@ -53,7 +53,7 @@ proof fn all_combinations(sets: [LayoutSet], groups: [Layouts]) {
   if sets.size > 0 { all_combinations(sets[1..], groups[1..]) }
 }
 
-proof fn product_is_one(sets: [LayoutSet]) {
+proof fn product_is_one(sets: [WiringSet]) {
   require every at in 0..sets.size { sets[at].exact_size() == 1 }
   claim product(sets) == 1
   decreases sets.size
@@ -61,9 +61,9 @@ proof fn product_is_one(sets: [LayoutSet]) {
   if sets.size > 0 { product_is_one(sets[1..]) }
 }
 
-// If each set has one layout, `number` is what the first `count` of them make.
-spec fn is_numbered(sets: [LayoutSet], plans: Plans, count: Int, number: Int) -> Bool {
-  (groups, chosen) = (plans.groups, sets.map(set => set.only_layout()))
+// If each set has one wiring, `number` is what the first `count` of them make.
+spec fn is_numbered(sets: [WiringSet], plans: Plans, count: Int, number: Int) -> Bool {
+  (groups, chosen) = (plans.groups, sets.map(set => set.only_wiring()))
   are_single = sets.size == groups.size
     and every at, set in sets { set.is_sound(groups[at]) and set.split_count == 1 }
   if not are_single { return true }
@@ -72,7 +72,7 @@ spec fn is_numbered(sets: [LayoutSet], plans: Plans, count: Int, number: Int) ->
     and every at in 0..count { sets[at].is_just(groups[at], chosen[at]) }
 }
 
-proof fn has_one_plan(sets: [LayoutSet], plans: Plans, number: Int) {
+proof fn has_one_plan(sets: [WiringSet], plans: Plans, number: Int) {
   require is_numbered(sets, plans, sets.size, number)
   claim every family: Family {
     if family.sets == sets and family.is_sound(plans) and family.has_one_split() {
@@ -83,14 +83,14 @@ proof fn has_one_plan(sets: [LayoutSet], plans: Plans, number: Int) {
   }
 }
 
-// Whether the family has the plan's layout for each group but one.
+// Whether the family has the plan's wiring for each group but one.
 spec fn Family.has_others(self, plans: Plans, plan: Plan, group: Int) -> Bool {
-  plan.layouts.size == @sets.size == plans.groups.size and every at in 0..@sets.size {
-    at == group or @sets[at].has(plans.groups[at], plan.layouts[at])
+  plan.wirings.size == @sets.size == plans.groups.size and every at in 0..@sets.size {
+    at == group or @sets[at].has(plans.groups[at], plan.wirings[at])
   }
 }
 
-proof fn sizes_add_up(whole: Family, group: Size, subsets: [LayoutSet]) {
+proof fn sizes_add_up(whole: Family, group: Size, subsets: [WiringSet]) {
   require group < whole.sets.size
   claim whole.with_each(group, subsets).sum(part => part.exact_size())
     == subsets.sum(subset => subset.exact_size()) * product_without(whole.sets, group)
@@ -102,11 +102,11 @@ proof fn sizes_add_up(whole: Family, group: Size, subsets: [LayoutSet]) {
   }
 }
 
-proof fn counts_agree(whole: Family, plans: Plans, group: Size, subsets: [LayoutSet], plan: Plan) {
+proof fn counts_agree(whole: Family, plans: Plans, group: Size, subsets: [WiringSet], plan: Plan) {
   require group < whole.sets.size
   claim whole.with_each(group, subsets).count(part => part.has(plans, plan))
     == if whole.has_others(plans, plan, group) {
-      subsets.count(subset => subset.has(plans.groups[group], plan.layouts[group]))
+      subsets.count(subset => subset.has(plans.groups[group], plan.wirings[group]))
     } else {
       0
     }
@@ -116,7 +116,7 @@ proof fn counts_agree(whole: Family, plans: Plans, group: Size, subsets: [Layout
   if subsets.size > 0 { counts_agree(whole, plans, group, subsets[1..], plan) }
 }
 
-proof fn subsets_divide(whole: Family, plans: Plans, group: Size, subsets: [LayoutSet]) {
+proof fn subsets_divide(whole: Family, plans: Plans, group: Size, subsets: [WiringSet]) {
   require whole.is_sound(plans), group < whole.sets.size
   require whole.sets[group].divides_into(plans.groups[group], subsets)
 

@@ -1,8 +1,8 @@
-// Why each layout has just one number.
+// Why each wiring has just one number.
 //
 // A *head* is the attenuators of the top few plates. The splits that begin with a head have a run
 // of numbers, which the next plate's choices share out in order. A whole split's run is one number.
-part of layouts
+part of wirings
 
 pub spec fn Level.is_sound(self) -> Bool {
   @cables.size > 0 and is_order(@cables) and every j in 0..@attenuators.size {
@@ -61,16 +61,16 @@ pub spec fn are_counted(levels: [Level], total: Int) -> Bool {
   every at, level in levels { are_ways(level.ways, levels.get(at + 1), total) }
 }
 
-pub spec fn Layouts.has_head(self, head: [Decibels]) -> Bool {
+pub spec fn Wirings.has_head(self, head: [Decibels]) -> Bool {
   head.size <= @levels.size and every at in 0..head.size { @levels[at].attenuators.has(head[at]) }
 }
 
-pub spec fn Layouts.has_split(self, split: [Decibels]) -> Bool {
+pub spec fn Wirings.has_split(self, split: [Decibels]) -> Bool {
   split.size == @levels.size and @has_head(split) and split.sum() == @total
 }
 
 // These two give a head's run of numbers.
-pub spec fn Layouts.first_split(self, head: [Decibels]) -> Int {
+pub spec fn Wirings.first_split(self, head: [Decibels]) -> Int {
   claim result >= 0
 
   if not (0 < head.size <= @levels.size) { return 0 }
@@ -78,70 +78,70 @@ pub spec fn Layouts.first_split(self, head: [Decibels]) -> Int {
   @first_split(head[..at]) + @levels[at].ways_ahead_of(head[at], @total - head[..at].sum())
 }
 
-pub spec fn Layouts.splits_with(self, head: [Decibels]) -> Int {
+pub spec fn Wirings.splits_with(self, head: [Decibels]) -> Int {
   if not (0 < head.size <= @levels.size) { return @split_count }
   @levels[head.size - 1].ways_of(0, @total - head.sum())
 }
 
-pub proof fn next_head(layouts: Layouts, head: [Decibels], choice: Decibels) {
-  require layouts.has_head(head), head.size < layouts.levels.size
-  require layouts.levels[head.size].attenuators.has(choice)
+pub proof fn next_head(wirings: Wirings, head: [Decibels], choice: Decibels) {
+  require wirings.has_head(head), head.size < wirings.levels.size
+  require wirings.levels[head.size].attenuators.has(choice)
 
-  spec level = layouts.levels[head.size]
-  spec left = layouts.total - head.sum()
-  claim layouts.has_head(head + [choice])
-  claim layouts.splits_with(head + [choice]) == level.ways_of(choice, left)
-  claim layouts.first_split(head + [choice])
-    == layouts.first_split(head) + level.ways_ahead_of(choice, left)
+  spec level = wirings.levels[head.size]
+  spec left = wirings.total - head.sum()
+  claim wirings.has_head(head + [choice])
+  claim wirings.splits_with(head + [choice]) == level.ways_of(choice, left)
+  claim wirings.first_split(head + [choice])
+    == wirings.first_split(head) + level.ways_ahead_of(choice, left)
   claim level.ways_ahead_of(choice, left) + level.ways_of(choice, left) <= ways_from(level, left)
 
   ways_grow(level, level.attenuators.find(choice) else 0, level.attenuators.size, left)
 }
 
-pub proof fn whole_head(layouts: Layouts, head: [Decibels]) {
-  require head.size == layouts.levels.size
-  claim layouts.splits_with(head) == Int(head.sum() == layouts.total)
+pub proof fn whole_head(wirings: Wirings, head: [Decibels]) {
+  require head.size == wirings.levels.size
+  claim wirings.splits_with(head) == Int(head.sum() == wirings.total)
 }
 
 // A head's run is among the splits' numbers. So its count isn't one that was too large to keep.
-pub proof fn run_is_exact(layouts: Layouts, head: [Decibels]) {
-  require layouts.has_head(head), head.sum() <= layouts.total
-  claim layouts.first_split(head) + layouts.splits_with(head) <= layouts.split_count
-  claim layouts.splits_with(head)
-    == ways_from(layouts.levels.get(head.size), layouts.total - head.sum())
+pub proof fn run_is_exact(wirings: Wirings, head: [Decibels]) {
+  require wirings.has_head(head), head.sum() <= wirings.total
+  claim wirings.first_split(head) + wirings.splits_with(head) <= wirings.split_count
+  claim wirings.splits_with(head)
+    == ways_from(wirings.levels.get(head.size), wirings.total - head.sum())
   decreases head.size
 
   if head.size > 0 {
     at = head.size - 1
-    run_is_exact(layouts, head[..at])
-    next_head(layouts, head[..at], head[at])
+    run_is_exact(wirings, head[..at])
+    next_head(wirings, head[..at], head[at])
   }
 }
 
 // A split's number is in the run of each of its heads.
-pub proof fn split_is_in_run(layouts: Layouts, split: [Decibels], at: Int) {
-  require layouts.has_split(split), 0 <= at <= split.size
+pub proof fn split_is_in_run(wirings: Wirings, split: [Decibels], at: Int) {
+  require wirings.has_split(split), 0 <= at <= split.size
 
-  spec first = layouts.first_split(split[..at])
-  claim first <= layouts.first_split(split) < first + layouts.splits_with(split[..at])
-  claim split[..at].sum() <= layouts.total
+  spec first = wirings.first_split(split[..at])
+  claim first <= wirings.first_split(split) < first + wirings.splits_with(split[..at])
+  claim split[..at].sum() <= wirings.total
 
   decreases split.size - at
 
   if at < split.size {
-    split_is_in_run(layouts, split, at + 1)
-    next_head(layouts, split[..at], split[at])
-    run_is_exact(layouts, split[..at])
+    split_is_in_run(wirings, split, at + 1)
+    next_head(wirings, split[..at], split[at])
+    run_is_exact(wirings, split[..at])
   }
 }
 
 // It's in the run of no other head.
-pub proof fn run_has_no_others(layouts: Layouts, split: [Decibels], head: [Decibels]) {
-  require layouts.has_split(split), layouts.has_head(head), head.sum() <= layouts.total
+pub proof fn run_has_no_others(wirings: Wirings, split: [Decibels], head: [Decibels]) {
+  require wirings.has_split(split), wirings.has_head(head), head.sum() <= wirings.total
 
-  spec first = layouts.first_split(head)
+  spec first = wirings.first_split(head)
 
-  require first <= layouts.first_split(split) < first + layouts.splits_with(head)
+  require first <= wirings.first_split(split) < first + wirings.splits_with(head)
 
   claim split[..head.size] == head
 
@@ -149,12 +149,12 @@ pub proof fn run_has_no_others(layouts: Layouts, split: [Decibels], head: [Decib
 
   if head.size > 0 {
     at = head.size - 1
-    run_is_exact(layouts, head[..at])
-    next_head(layouts, head[..at], head[at])
-    run_has_no_others(layouts, split, head[..at])
-    split_is_in_run(layouts, split, at + 1)
-    next_head(layouts, head[..at], split[at])
-    (level, left) = (layouts.levels[at], layouts.total - head[..at].sum())
+    run_is_exact(wirings, head[..at])
+    next_head(wirings, head[..at], head[at])
+    run_has_no_others(wirings, split, head[..at])
+    split_is_in_run(wirings, split, at + 1)
+    next_head(wirings, head[..at], split[at])
+    (level, left) = (wirings.levels[at], wirings.total - head[..at].sum())
     (i, j) = (level.attenuators.find(head[at]) else 0, level.attenuators.find(split[at]) else 0)
     if i < j { ways_grow(level, i, j, left) }
     if j < i { ways_grow(level, j, i, left) }
@@ -206,28 +206,28 @@ pub proof fn cablings_differ(above: Int, a: [Size], other: Int, b: [Size], level
   }
 }
 
-pub proof fn split_is_in_range(layouts: Layouts, split: [Decibels]) {
-  require layouts.has_split(split)
-  claim layouts.first_split(split) < layouts.split_count
+pub proof fn split_is_in_range(wirings: Wirings, split: [Decibels]) {
+  require wirings.has_split(split)
+  claim wirings.first_split(split) < wirings.split_count
 
-  split_is_in_run(layouts, split, 0)
+  split_is_in_run(wirings, split, 0)
 }
 
-pub proof fn number_is_in_range(layouts: Layouts, layout: Layout) {
-  require layouts.has(layout)
-  claim 0 <= layouts.number_of(layout) < layouts.count
+pub proof fn number_is_in_range(wirings: Wirings, wiring: Wiring) {
+  require wirings.has(wiring)
+  claim 0 <= wirings.number_of(wiring) < wirings.count
 
-  split_is_in_range(layouts, layout.attenuators)
-  cabling_is_in_range(0, layout.cables, layouts.levels)
+  split_is_in_range(wirings, wiring.attenuators)
+  cabling_is_in_range(0, wiring.cables, wirings.levels)
 }
 
-pub proof fn numbers_differ(layouts: Layouts, a: Layout, b: Layout) {
-  require layouts.has(a), layouts.has(b), layouts.number_of(a) == layouts.number_of(b)
+pub proof fn numbers_differ(wirings: Wirings, a: Wiring, b: Wiring) {
+  require wirings.has(a), wirings.has(b), wirings.number_of(a) == wirings.number_of(b)
   claim a == b
 
-  split_is_in_range(layouts, a.attenuators)
-  split_is_in_range(layouts, b.attenuators)
-  cablings_differ(0, a.cables, 0, b.cables, layouts.levels)
-  whole_head(layouts, b.attenuators)
-  run_has_no_others(layouts, a.attenuators, b.attenuators)
+  split_is_in_range(wirings, a.attenuators)
+  split_is_in_range(wirings, b.attenuators)
+  cablings_differ(0, a.cables, 0, b.cables, wirings.levels)
+  whole_head(wirings, b.attenuators)
+  run_has_no_others(wirings, a.attenuators, b.attenuators)
 }

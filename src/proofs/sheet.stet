@@ -15,7 +15,7 @@ spec fn DecibelField.stands_for(self, text: [u8]) -> Bool { @word.le_bytes()[..@
 
 // What a candidate's number stands for.
 
-spec fn combinations(groups: [Layouts], lists: [Shortlist]) -> Int {
+spec fn combinations(groups: [Wirings], lists: [Shortlist]) -> Int {
   claim result == 0 or every at in 0..min(groups.size, lists.size) {
     groups[at].cablings() > 0 and lists[at].entries.size > 0
   }
@@ -49,14 +49,14 @@ spec fn Source.entry(self, candidate: Int, group: Int) -> Size {
   @leading_digits(candidate, group + 1) % @shortlists[group].entries.size
 }
 
-spec fn Source.layout(self, candidate: Int, group: Int) -> Layout {
+spec fn Source.wiring(self, candidate: Int, group: Int) -> Wiring {
   claim if candidate >= 0 and @has_digits(group) {
-    layouts.is_buildable(result, @study.fridge.groups[group])
+    wirings.is_buildable(result, @study.fridge.groups[group])
   }
 
-  if not (candidate >= 0 and @has_digits(group)) { return Layout { cables: [], attenuators: [] } }
+  if not (candidate >= 0 and @has_digits(group)) { return Wiring { cables: [], attenuators: [] } }
   (own, entries) = (@study.plans.groups[group], @shortlists[group].entries)
-  Layout {
+  Wiring {
     cables: cables_of(own, @leading_digits(candidate, group + 1) / entries.size % own.cablings()),
     attenuators: entries[@entry(candidate, group)].split,
   }
@@ -64,33 +64,33 @@ spec fn Source.layout(self, candidate: Int, group: Int) -> Layout {
 
 spec fn Source.is_listed(self, candidate: Int, group: Int) -> Bool {
   if not (candidate >= 0 and @has_digits(group)) { return false }
-  cables = shortlist.cables_of_layout(@study.plans.groups[group], @layout(candidate, group).cables)
+  cables = shortlist.cables_of_wiring(@study.plans.groups[group], @wiring(candidate, group).cables)
   @shortlists[group].may_accept(@entry(candidate, group), cables)
 }
 
-spec fn cables_of(own: Layouts, cabling: Int) -> [Size] {
+spec fn cables_of(own: Wirings, cabling: Int) -> [Size] {
   require 0 <= cabling < own.cablings()
-  claim layouts.is_cabling(result, own.levels)
-  claim layouts.cabling_number(0, result, own.levels) == cabling
+  claim wirings.is_cabling(result, own.levels)
+  claim wirings.cabling_number(0, result, own.levels) == cabling
 
   own.get(cabling * own.split_count).cables
 }
 
-proof fn cables_are_known(own: Layouts, cabling: Int, cables: [Size]) {
-  require 0 <= cabling < own.cablings(), layouts.is_cabling(cables, own.levels)
-  require layouts.cabling_number(0, cables, own.levels) == cabling
+proof fn cables_are_known(own: Wirings, cabling: Int, cables: [Size]) {
+  require 0 <= cabling < own.cablings(), wirings.is_cabling(cables, own.levels)
+  require wirings.cabling_number(0, cables, own.levels) == cabling
   claim cables == cables_of(own, cabling)
 
-  layouts.cablings_differ(0, cables, 0, cables_of(own, cabling), own.levels)
+  wirings.cablings_differ(0, cables, 0, cables_of(own, cabling), own.levels)
 }
 
 // What the candidates of a run share.
 
 spec fn with_last_split(plan: Plan, split: [Decibels]) -> Plan {
-  last = plan.layouts.last() else return plan
+  last = plan.wirings.last() else return plan
   if split.size > 1 << 48 { return plan }
-  layout = Layout { ..last, attenuators: split }
-  Plan { layouts: plan.layouts.with_item_at(plan.layouts.size - 1, layout) }
+  wiring = Wiring { ..last, attenuators: split }
+  Plan { wirings: plan.wirings.with_item_at(plan.wirings.size - 1, wiring) }
 }
 
 spec fn Source.run_size(self) -> Int { @shortlists[@shortlists.size - 1].entries.size }
@@ -130,9 +130,9 @@ proof fn same_run(source: Source, a: Int, b: Int) {
   claim every group in 0..last { source.is_listed(a, group) == source.is_listed(b, group) }
 
   same_quotient(a, b, source.run_size())
-  prove source.layout(a, last).cables == source.layout(b, last).cables
+  prove source.wiring(a, last).cables == source.wiring(b, last).cables
   prove every group in 0..last {
-    source.layout(a, group) == source.layout(b, group)
+    source.wiring(a, group) == source.wiring(b, group)
       and source.is_listed(a, group) == source.is_listed(b, group)
   } by {
     same_digits(source, a, b, group + 1)
@@ -158,7 +158,7 @@ proof fn next_candidate(source: Source, first: Int, start: Int, candidate: Int) 
   spec (plan, listed) = (source.plan(start), source.shortlists[last])
   spec (run, entry) = (start / source.run_size(), start % source.run_size() + candidate - start)
   spec cable_set =
-    shortlist.cables_of_layout(source.study.plans.groups[last], plan.layouts[last].cables)
+    shortlist.cables_of_wiring(source.study.plans.groups[last], plan.wirings[last].cables)
   spec added = if listed.may_accept(entry, cable_set) {
     line(source.study, with_last_split(plan, listed.entries[entry].split))
   } else {
@@ -187,7 +187,7 @@ proof fn split_is_changed(
   claim after == with_last_split(plan, split) and source.is_in_run(after, run)
   claim identical(
     Job.of(tables, after, lines),
-    Job.of(tables, before, lines).with_split(plan.layouts.size - 1, split),
+    Job.of(tables, before, lines).with_split(plan.wirings.size - 1, split),
   )
 }
 
@@ -204,7 +204,7 @@ spec fn are_lanes(
     match runs[k] {
       none => k >= count
       some(run) => k < min(jobs.size, kept.size)
-        and kept[k].layouts.size == source.shortlists.size
+        and kept[k].wirings.size == source.shortlists.size
         and source.is_in_run(kept[k], run)
         and identical(jobs[k], Job.of(source.study.tables, kept[k], source.study.lines))
     }

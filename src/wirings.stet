@@ -5,14 +5,14 @@ part proofs/numbering
 import ./fridge { Cable, Choices, Decibels, Fridge, Group, Plate, has_no_repeats }
 
 // For each plate, the index of its cable among that plate's choices, and its attenuator.
-pub data Layout { cables: List<Size>, attenuators: List<Decibels> }
+pub data Wiring { cables: List<Size>, attenuators: List<Decibels> }
 
-pub fn Layout.blank(plate_count: Size) -> Layout {
-  Layout { cables: List.filled(plate_count, 0), attenuators: List.filled(plate_count, 0) }
+pub fn Wiring.blank(plate_count: Size) -> Wiring {
+  Wiring { cables: List.filled(plate_count, 0), attenuators: List.filled(plate_count, 0) }
 }
 
 // For so few items, this loop is quicker than `copy_from`.
-pub inline fn Layout.set_split(edit self, split: [Decibels]) {
+pub inline fn Wiring.set_split(edit self, split: [Decibels]) {
   require split.size == @attenuators.size
   claim @attenuators == split
 
@@ -28,26 +28,26 @@ spec fn is_chosen(head: [Decibels], plates: [Choices]) -> Bool {
   head.size <= plates.size and every at in 0..head.size { plates[at].attenuators.has(head[at]) }
 }
 
-// A layout that the technician could build, with the total that was asked for.
-pub spec fn is_buildable(layout: Layout, group: Group) -> Bool {
-  is_split(layout.attenuators, group.choices, group.attenuation)
-    and layout.cables.size == group.choices.size
-    and every at, choices in group.choices { layout.cables[at] < choices.cables.size }
+// A wiring that the technician could build, with the total that was asked for.
+pub spec fn is_buildable(wiring: Wiring, group: Group) -> Bool {
+  is_split(wiring.attenuators, group.choices, group.attenuation)
+    and wiring.cables.size == group.choices.size
+    and every at, choices in group.choices { wiring.cables[at] < choices.cables.size }
 }
 
-// No layout is overlooked or counted twice: each one that can be built has just one number.
-pub proof fn each_layout_has_one_number(layouts: Layouts, group: Group, layout: Layout) {
-  require layouts.are_for(group), is_buildable(layout, group)
-  claim 0 <= layouts.number_of(layout) < layouts.count
-  claim every number in 0..layouts.count {
-    (layouts.get(number) == layout) == (number == layouts.number_of(layout))
+// No wiring is overlooked or counted twice: each one that can be built has just one number.
+pub proof fn each_wiring_has_one_number(wirings: Wirings, group: Group, wiring: Wiring) {
+  require wirings.are_for(group), is_buildable(wiring, group)
+  claim 0 <= wirings.number_of(wiring) < wirings.count
+  claim every number in 0..wirings.count {
+    (wirings.get(number) == wiring) == (number == wirings.number_of(wiring))
   }
 
-  number_is_in_range(layouts, layout)
-  prove every number in 0..layouts.count {
-    if number == layouts.number_of(layout) { layouts.get(number) == layout }
+  number_is_in_range(wirings, wiring)
+  prove every number in 0..wirings.count {
+    if number == wirings.number_of(wiring) { wirings.get(number) == wiring }
   } by {
-    numbers_differ(layouts, layouts.get(number), layout)
+    numbers_differ(wirings, wirings.get(number), wiring)
   }
 }
 
@@ -104,9 +104,9 @@ fn levels(choices: [Choices], plates: [Plate], total: Decibels) -> List<Level> {
   all
 }
 
-// The layouts are numbered from 0, in the order of their cables and then of their attenuators, from
-// the top down. None is stored, since counting the ways to finish a layout is enough to find any.
-pub type Layouts {
+// The wirings are numbered from 0, in the order of their cables and then of their attenuators, from
+// the top down. None is stored, since counting the ways to finish a wiring is enough to find any.
+pub type Wirings {
   pub readonly count: Int,
   pub readonly split_count: Int,
   pub readonly total: Decibels,
@@ -117,7 +117,7 @@ pub type Layouts {
   claim @split_count == ways_from(@levels.first(), @total)
   claim @count == @split_count * cabling_count(@levels)
 
-pub spec fn Layouts.are_for(self, group: Group) -> Bool {
+pub spec fn Wirings.are_for(self, group: Group) -> Bool {
   @total == group.attenuation
     and @levels.size == group.choices.size
     and every at, level in @levels { level.is_for(group.choices[at]) }
@@ -127,22 +127,22 @@ pub spec fn Level.is_for(self, choices: Choices) -> Bool {
   @attenuators == choices.attenuators and @cables.size == choices.cables.size and is_order(@cables)
 }
 
-// This is `is_buildable`, for the group that the layouts are for.
-pub spec fn Layouts.has(self, layout: Layout) -> Bool {
-  @has_split(layout.attenuators) and is_cabling(layout.cables, @levels)
+// This is `is_buildable`, for the group that the wirings are for.
+pub spec fn Wirings.has(self, wiring: Wiring) -> Bool {
+  @has_split(wiring.attenuators) and is_cabling(wiring.cables, @levels)
 }
 
-pub spec fn Layouts.number_of(self, layout: Layout) -> Int {
-  cabling_number(0, layout.cables, @levels) * @split_count + @first_split(layout.attenuators)
+pub spec fn Wirings.number_of(self, wiring: Wiring) -> Int {
+  cabling_number(0, wiring.cables, @levels) * @split_count + @first_split(wiring.attenuators)
 }
 
-pub fn Layouts.cablings(self) -> Int {
+pub fn Wirings.cablings(self) -> Int {
   if @count == 0 { 0 } else { @count / @split_count }
 }
 
 pub data TooManyPlans {}
 
-pub fn Layouts.new(fridge: Fridge, group: Size) -> Layouts {
+pub fn Wirings.new(fridge: Fridge, group: Size) -> Wirings {
   claim if succeeds { result.are_for(fridge.groups[group]) }
 
   total = fridge.groups[group].attenuation
@@ -155,7 +155,7 @@ pub fn Layouts.new(fridge: Fridge, group: Size) -> Layouts {
     count = count.checked_mul(level.cables.size) else fail TooManyPlans {}
   }
 
-  Layouts { count, split_count, total, levels: all }
+  Wirings { count, split_count, total, levels: all }
 }
 
 // Of the ways to make `left` decibels from this plate down, takes the one at `rank`. Returns its
@@ -176,8 +176,8 @@ pub inline fn Level.choose(self, left: Int, rank: u64) -> (Decibels, u64) {
   panic("a rank is less than the number of ways")
 }
 
-// Overwrites `attenuators` with those of layout `number`.
-pub fn Layouts.fill_attenuators(self, number: Int, edit attenuators: [Decibels]) {
+// Overwrites `attenuators` with those of wiring `number`.
+pub fn Wirings.fill_attenuators(self, number: Int, edit attenuators: [Decibels]) {
   require 0 <= number < @count
   require attenuators.size == @levels.size
   claim never panics
@@ -198,8 +198,8 @@ pub fn Layouts.fill_attenuators(self, number: Int, edit attenuators: [Decibels])
   proof whole_head(self, attenuators)
 }
 
-// Overwrites `cables` with those of layout `number`.
-pub fn Layouts.fill_cables(self, number: Int, edit cables: [Size]) {
+// Overwrites `cables` with those of wiring `number`.
+pub fn Wirings.fill_cables(self, number: Int, edit cables: [Size]) {
   require 0 <= number < @count
   require cables.size == @levels.size
   claim is_cabling(cables, @levels) and cabling_number(0, cables, @levels) == number / @split_count
@@ -216,20 +216,20 @@ pub fn Layouts.fill_cables(self, number: Int, edit cables: [Size]) {
   proof cabling_is_in_range(rest, cables, @levels)
 }
 
-// Overwrites `layout`, so that a survey needn't allocate for each one.
-pub fn Layouts.fill(self, number: Int, edit layout: Layout) {
-  claim @has(layout) and @number_of(layout) == number
+// Overwrites `wiring`, so that a survey needn't allocate for each one.
+pub fn Wirings.fill(self, number: Int, edit wiring: Wiring) {
+  claim @has(wiring) and @number_of(wiring) == number
 
-  @fill_attenuators(number, edit layout.attenuators)
-  @fill_cables(number, edit layout.cables)
+  @fill_attenuators(number, edit wiring.attenuators)
+  @fill_cables(number, edit wiring.cables)
 }
 
-pub fn Layouts.get(self, number: Int) -> Layout {
+pub fn Wirings.get(self, number: Int) -> Wiring {
   require 0 <= number < @count
   claim never panics
   claim @has(result) and @number_of(result) == number
 
-  var layout = Layout.blank(@levels.size)
-  @fill(number, edit layout)
-  layout
+  var wiring = Wiring.blank(@levels.size)
+  @fill(number, edit wiring)
+  wiring
 }

@@ -1,22 +1,22 @@
 import ./samples
 
-fn all_layouts(fridge: Fridge) -> List<Layout> {
-  layouts = Layouts(fridge, 0)
-  List.filled_by(layouts.count, number => layouts.get(number))
+fn all_wirings(fridge: Fridge) -> List<Wiring> {
+  wirings = Wirings(fridge, 0)
+  List.filled_by(wirings.count, number => wirings.get(number))
 }
 
-test "the simple fridge has three layouts" {
-  expect all_layouts(samples.simple()).map(layout => "{layout.attenuators}").join(" ")
+test "the simple fridge has three wirings" {
+  expect all_wirings(samples.simple()).map(wiring => "{wiring.attenuators}").join(" ")
     == "[0, 20] [10, 10] [20, 0]"
 }
 
-test "a total that no parts add up to has no layouts" {
-  expect Layouts(samples.simple([("20dB", each("19dB", "41dB"))]), 0).count == 0
+test "a total that no parts add up to has no wirings" {
+  expect Wirings(samples.simple([("20dB", each("19dB", "41dB"))]), 0).count == 0
 }
 
-test "a total of nothing has one layout" {
-  expect all_layouts(samples.simple([("20dB", "0dB")]))
-    == [Layout { cables: [0, 0], attenuators: [0, 0] }]
+test "a total of nothing has one wiring" {
+  expect all_wirings(samples.simple([("20dB", "0dB")]))
+    == [Wiring { cables: [0, 0], attenuators: [0, 0] }]
 }
 
 // Returns a fridge with a plate for each of `choices`.
@@ -33,7 +33,7 @@ type Small = Int where 0 <= it <= 4
 data Parts { more_cables: Bool, attenuators: [Small; 3] }
 type Stack = List<Parts> where 1 <= it.size <= 4
 
-test "each layout that can be built comes up exactly once" (
+test "each wiring that can be built comes up exactly once" (
   stack: Stack,
   total: Small,
   more: Small,
@@ -45,15 +45,15 @@ test "each layout that can be built comes up exactly once" (
   })
 
   // Build every combination, and only then look at the totals.
-  var built: List<Layout> = [Layout.blank(0)]
+  var built: List<Wiring> = [Wiring.blank(0)]
   for plate in plates {
-    var longer = List<Layout>()
-    for layout in built {
+    var longer = List<Wiring>()
+    for wiring in built {
       for cable in 0..plate.cables.size {
         for decibels in plate.attenuators {
-          longer.push(Layout {
-            cables: layout.cables + [cable],
-            attenuators: layout.attenuators + [decibels],
+          longer.push(Wiring {
+            cables: wiring.cables + [cable],
+            attenuators: wiring.attenuators + [decibels],
           })
         }
       }
@@ -62,24 +62,24 @@ test "each layout that can be built comes up exactly once" (
     built = longer
   }
 
-  built.retain(layout => layout.attenuators.sum(decibels => Int(decibels)) == total + more)
-  found = all_layouts(stacked(plates, total + more))
-  expect found.map(layout => "{layout}").sorted() == built.map(layout => "{layout}").sorted()
+  built.retain(wiring => wiring.attenuators.sum(decibels => Int(decibels)) == total + more)
+  found = all_wirings(stacked(plates, total + more))
+  expect found.map(wiring => "{wiring}").sorted() == built.map(wiring => "{wiring}").sorted()
 }
 
-test "more layouts than can be numbered are refused" {
+test "more wirings than can be numbered are refused" {
   example = samples.example()
   plates = List.filled(64, example.groups[0].choices[0])
-  expect Layouts(stacked(plates, 0), 0) fails TooManyPlans {}
+  expect Wirings(stacked(plates, 0), 0) fails TooManyPlans {}
 }
 
 test "more splits than can be numbered are refused, unless the total rules them out" {
   simple = samples.simple()
   plates = List.filled(70, Choices { ..simple.groups[0].choices[0], attenuators: [0, 1] })
-  expect Layouts(stacked(plates, 35), 0) fails TooManyPlans {}
-  layouts = Layouts(stacked(plates, 69), 0)
-  expect layouts.count == 70
-  for number in 0..70 { expect layouts.get(number).attenuators.find(0) == number }
+  expect Wirings(stacked(plates, 35), 0) fails TooManyPlans {}
+  wirings = Wirings(stacked(plates, 69), 0)
+  expect wirings.count == 70
+  for number in 0..70 { expect wirings.get(number).attenuators.find(0) == number }
 }
 
 // Lists the splits a plate at a time, and drops a head as soon as it can't reach the total.
@@ -138,8 +138,8 @@ fn extended(
 
 test "the numbers follow the list of splits" (seed: u32) {
   for fridge in [samples.example(), samples.generated(seed)] {
-    layouts = Layouts(fridge, 0)
-    expect List.filled_by(layouts.split_count, number => layouts.get(number).attenuators)
+    wirings = Wirings(fridge, 0)
+    expect List.filled_by(wirings.split_count, number => wirings.get(number).attenuators)
       == splits(fridge.groups[0].choices, fridge.groups[0].attenuation)
   }
 }
