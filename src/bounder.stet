@@ -9,7 +9,7 @@
 // solvers do.
 import ./attenuator
 import ./balance
-import ./bounds { PlateBounds, Range }
+import ./bounds { Extreme, PlateBounds, Range }
 import ./bundle
 import ./family { Family }
 import ./fridge { Decibels, Fridge, Lines }
@@ -47,8 +47,6 @@ fn Envelope.new(
 
   Envelope { kinds, least, most }
 }
-
-type Extreme = least | most
 
 // Returns a quadratic that's below or above the H of each of `cables`, within a cell.
 inline fn Envelope.piece(

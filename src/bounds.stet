@@ -2,6 +2,12 @@
 
 pub data Range { low: F64, high: F64 }
 
+pub type Extreme = least | most
+
+pub inline fn Range.end(self, extreme: Extreme) -> F64 {
+  if extreme is :least { @low } else { @high }
+}
+
 pub inline fn Range.width(self) -> F64 { @high - @low }
 
 pub inline fn Range.add(edit self, count: F64, other: Range) {

@@ -5,6 +5,7 @@ import ./bounds { Bounds, NoiseBounds, PlateBounds, Range }
 import ./family { Choice, Family }
 import ./fridge { Fridge }
 import ./margins
+import ./noise { GroupNoise }
 import ./plans { Plans }
 import ./tables { Tables }
 import ./verdict { Verdict }
@@ -41,11 +42,6 @@ pub fn Screen.new(fridge: Fridge, tables: Tables, plans: Plans, max_sweeps: Size
   screen
 }
 
-fn Screen.room_noise(self, group: Size) -> NoiseBounds {
-  photons = @tables.groups[group].room_photons
-  NoiseBounds { at: 0, photons: Range { low: photons, high: photons } }
-}
-
 // Each pass down the stack carries what's known of a plate to the one above it.
 const first_passes = 2
 
@@ -56,7 +52,7 @@ pub fn Screen.bounds(self, family: Family) -> Bounds {
     slowest: if @do_all_end { none } else { @slowest_plate(family, plates) },
     plates,
     first: 0,
-    noises: List.filled_by(family.sets.size, group => @room_noise(group)),
+    noises: @tables.groups.map(table => noise.in_room(table)),
   }
 }
 
@@ -72,19 +68,10 @@ pub fn Screen.prepare(self, family: Family, wider: Bounds, choice: Choice, edit 
   }
 
   closer.plates[..closer.first].copy_from(wider.plates[..closer.first])
-  for group, set in family.sets {
+  for group in 0..family.sets.size {
     // Only a limit or the ranking asks for a group's noise.
     if group > 0 and @fridge.groups[group].noise_limit is none { continue }
-    end = min(closer.first, set.attenuators.size)
-    known = if wider.noises[group].at <= end { wider.noises[group] } else { @room_noise(group) }
-    var photons = known.photons
-    for at in known.at..end {
-      (decibels, kelvin) = (set.attenuators[at], wider.plates[at].kelvin)
-      photons.low = @least_attenuated(group, photons.low, decibels, kelvin.low)
-      photons.high = @attenuated(group, photons.high, decibels, kelvin.high)
-    }
-
-    closer.noises[group] = NoiseBounds { at: end, photons }
+    closer.noises[group] = @noise(family, wider, group).down_to(closer.first)
   }
 }
 
@@ -129,8 +116,8 @@ pub fn Screen.judge(self, family: Family, edit bounds: Bounds) -> Finding {
 
   for group in bounds.quiet_groups..family.sets.size {
     limit = @fridge.groups[group].noise_limit else continue
-    if @least_photons(family, bounds, group) > limit { return :sure(:too_noisy(group)) }
-    if not (@most_photons(family, bounds, group) <= limit) {
+    if @noise(family, bounds, group).least() > limit { return :sure(:too_noisy(group)) }
+    if not (@noise(family, bounds, group).most() <= limit) {
       bounds.quiet_groups = group
       return :doubt(@choice_for_noise(family, bounds, group))
     }
@@ -181,70 +168,14 @@ fn Screen.judge_overheating(self, family: Family, bounds: Bounds, highest: Size)
   :doubt(@choice_for_plate(family, plates, suspect else highest))
 }
 
-// The noise may be off by this share for rounding, and by this much for underflow.
-const noise_rounding = 1e-9
-const noise_underflow = 1e-300
-
-inline fn Screen.attenuated(self, group: Size, photons: F64, decibels: Int, kelvin: F64) -> F64 {
-  if decibels == 0 { return photons }
-  own = attenuator.thermal_photons(@tables.groups[group].photon_kelvin, kelvin)
-  attenuator.photons_after(photons, own, attenuator.share_passed(decibels))
-}
-
-// This makes the solvers' very operations, on amounts that are no larger than theirs. So only the
-// attenuator's own noise needs a margin, and if that's too faint to count, the bound is exact.
-inline fn Screen.least_attenuated(
-  self,
-  group: Size,
-  photons: F64,
-  decibels: Int,
-  kelvin: F64,
-) -> F64 {
-  if decibels == 0 { return photons }
-  own = attenuator.thermal_photons(@tables.groups[group].photon_kelvin, kelvin)
-  attenuator.photons_after(photons, rounded_down(own), attenuator.share_passed(decibels))
-}
-
-inline fn rounded_down(photons: F64) -> F64 {
-  max(photons * (1.0 - noise_rounding) - noise_underflow, 0.0)
-}
-
-// The decibels that are left do the most good as far down as they can go, provided that no plate is
-// warmer than one above it. So each is taken to be as cold as any open plate above it.
-pub fn Screen.least_photons(self, family: Family, bounds: Bounds, group: Size) -> F64 {
-  (set, known) = (family.sets[group], bounds.noises[group])
-  var photons = known.photons.low, left = set.left, kelvin = F64.infinity()
-  for at in known.at..bounds.plates.size {
-    plate = bounds.plates[at]
-    if set.attenuators.get(at) is some(decibels) {
-      photons = @least_attenuated(group, photons, decibels, plate.kelvin.low)
-    } else {
-      below = @bounder.groups[group].most_below(at, left)
-      kelvin = min(kelvin, plate.kelvin.low)
-      (photons, left) = (@attenuated(group, photons, left - below, kelvin), below)
-    }
+pub inline fn Screen.noise(self, family: Family, bounds: Bounds, group: Size) -> GroupNoise {
+  GroupNoise {
+    table: @tables.groups[group],
+    bounder: @bounder.groups[group],
+    set: family.sets[group],
+    plates: bounds.plates,
+    so_far: bounds.noises[group],
   }
-
-  if set.attenuators.size == bounds.plates.size { photons } else { rounded_down(photons) }
-}
-
-// Likewise they do the least good as far up as they can go, with each open plate taken to be as
-// warm as any below it.
-fn Screen.most_photons(self, family: Family, bounds: Bounds, group: Size) -> F64 {
-  (set, known) = (family.sets[group], bounds.noises[group])
-  var photons = known.photons.high, left = set.left
-  for at in known.at..bounds.plates.size {
-    var kelvin = bounds.plates[at].kelvin.high
-    if set.attenuators.get(at) is some(decibels) {
-      photons = @attenuated(group, photons, decibels, kelvin)
-    } else {
-      here = @bounder.groups[group].most_here(at, left)
-      for below in bounds.plates[at + 1..] { kelvin = max(kelvin, below.kelvin.high) }
-      (photons, left) = (@attenuated(group, photons, here, kelvin), left - here)
-    }
-  }
-
-  photons * (1.0 + noise_rounding) + noise_underflow
 }
 
 pub fn Screen.least_budget(self, bounds: Bounds) -> F64 {
@@ -275,13 +206,15 @@ pub fn Screen.choice_for_budget(self, family: Family, bounds: Bounds) -> Choice?
 pub fn Screen.choice_for_noise(self, family: Family, bounds: Bounds, group: Size) -> Choice? {
   set = family.sets[group]
   if set.is_open(:attenuator) { return Choice { group, cut: :attenuator } }
+  photon_kelvin = @tables.groups[group].photon_kelvin
   var below: Int = @fridge.groups[group].attenuation
   vaguest = largest(bounds.plates.size, at => {
     (kelvin, decibels) = (bounds.plates[at].kelvin, set.attenuators[at])
     below -= decibels
-    spread =
-      @attenuated(group, 0.0, decibels, kelvin.high) - @attenuated(group, 0.0, decibels, kelvin.low)
-    spread * attenuator.share_passed(below)
+    if decibels == 0 { return 0.0 }
+    own_width = attenuator.thermal_photons(photon_kelvin, kelvin.high)
+      - attenuator.thermal_photons(photon_kelvin, kelvin.low)
+    own_width * (1.0 - attenuator.share_passed(decibels)) * attenuator.share_passed(below)
   })
 
   @choice_for_plate(family, bounds.plates, try vaguest)

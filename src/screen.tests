@@ -25,9 +25,8 @@ fn check_lineage(rig: Rig, path: u32, max_sweeps: Size) -> Verdict? {
 
     if outcome.ending is :settled {
       for group, photons in outcome.photons {
-        expect screen.least_photons(family, bounds, group)
-          <= photons
-          <= screen.most_photons(family, bounds, group)
+        bounded = screen.noise(family, bounds, group)
+        expect bounded.least() <= photons <= bounded.most()
       }
 
       expect screen.least_budget(bounds) <= outcome.budget
@@ -110,8 +109,8 @@ test "the noise of every split is within its family's bounds" (seed: u32, path: 
     }
 
     for at, set in family.sets {
-      (least, most) =
-        (screen.least_photons(family, bounds, at), screen.most_photons(family, bounds, at))
+      bounded = screen.noise(family, bounds, at)
+      (least, most) = (bounded.least(), bounded.most())
       for split in set.first_split..set.first_split + set.split_count {
         wiring = rig.plans.groups[at].get(split)
         photons = model.group_noise(fridge.room, fridge.groups[at], wiring, kelvin)

@@ -186,7 +186,7 @@ Search is Collector {
     // The bound on the budget is never exact, so it can't show a tie for the noise to settle.
     (budget, cutoff) = (screen.least_budget(bounds), @cutoff())
     least = match @tally.ranking {
-      :noise => Score { first: screen.least_photons(family, bounds, 0), second: budget, number: 0 }
+      :noise => Score { first: screen.noise(family, bounds, 0).least(), second: budget, number: 0 }
       :heat => Score { first: budget, second: 0.0, number: 0 }
     }
 
