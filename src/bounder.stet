@@ -131,11 +131,16 @@ pub inline fn GroupBounder.each_signal_heat(self, set: WiringSet, visit: fn(Size
   }
 }
 
-// Returns roughly how much H depends on which of `cables` comes down to plate `at`, if their upper
-// end is at the beginning of `cell`.
-pub inline fn GroupBounder.cable_spread(self, cables: Cables, at: Size, cell: Size) -> F64 {
-  :lightest(count) = cables else return 0.0
-  Envelope { least, most, .. } = if at == 0 { @room } else { @stages[at - 1].below }
+// Returns roughly how much more H the set's heaviest cables in a span have than its lightest, if
+// their upper end is at the beginning of `cell`.
+pub inline fn GroupBounder.heaviest_less_lightest(
+  self,
+  set: WiringSet,
+  span: Size,
+  cell: Size,
+) -> F64 {
+  :lightest(count) = set.cables[span] else return 0.0
+  Envelope { least, most, .. } = if span == 0 { @room } else { @stages[span - 1].below }
   @lines * (most[(count - 2) * least.size + cell].base - least[cell].base)
 }
 
@@ -261,14 +266,14 @@ pub simd fn Bounder.narrow(
 }
 
 // These two follow the solvers, with bounds that hold at just that point in the sweeps. Each plate
-// starts at the cold end of its curve, with the signal heat that it has in `known`.
+// starts at the cold end of its curve, with the signal heat that it has in `balanced`.
 pub fn Bounder.cold_start(
   self,
   tables: Tables,
   family: Family,
-  known: [PlateBounds],
+  balanced: [PlateBounds],
 ) -> List<PlateBounds> {
-  var plates = copy known
+  var plates = copy balanced
   for at, edit plate in plates {
     plate.heat = Range { low: -F64.infinity(), high: -F64.infinity() }
     @place(tables.stages[at], family, at, edit plate)

@@ -33,9 +33,9 @@ pub fn find(tables: Tables, lines: [Lines]) -> List<Margin> {
 fn most_heat(tables: Tables, lines: [Lines], span: Size, pieces: [Piece], cell_count: Size) -> F64 {
   if span == tables.stages.size { return 0.0 }
   var total = 0.0
-  for group, known in tables.groups {
+  for group, table in tables.groups {
     var most = 0.0
-    for kind in known.kinds[span] { most = max(most, pieces[(kind + 1) * cell_count - 1].base) }
+    for kind in table.kinds[span] { most = max(most, pieces[(kind + 1) * cell_count - 1].base) }
     total += F64(lines[group]) * most
   }
 

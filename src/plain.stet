@@ -46,16 +46,16 @@ pub fn solve(tables: Tables, plan: Plan, lines: [Lines], max_sweeps: Size) -> Ou
     outcome.budget = max(outcome.budget, state.cooling / tables.stages[at].cooling_at_limit)
   }
 
-  for group, known in tables.groups {
+  for group, table in tables.groups {
     invariant every done in 0..group {
       identical(outcome.photons[done], job.photons(done, last, states.size))
     }
 
-    var photons = known.room_photons
+    var photons = table.room_photons
     for at, state in states {
       invariant identical(photons, job.photons(group, last, at))
 
-      own = attenuator.thermal_photons(known.photon_kelvin, state.kelvin)
+      own = attenuator.thermal_photons(table.photon_kelvin, state.kelvin)
       passed = attenuator.share_passed(plan.wirings[group].attenuators[at])
       photons = attenuator.photons_after(photons, own, passed)
     }

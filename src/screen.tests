@@ -1,4 +1,6 @@
 import random
+import ./bounds { Range }
+import ./guess
 import ./model
 import ./rig { Rig }
 import ./samples
@@ -20,7 +22,9 @@ fn check_lineage(rig: Rig, path: u32, max_sweeps: Size) -> Verdict? {
         expect judged == verdict.judge(rig.fridge, outcome)
         found = judged
       }
-      :doubt(choice) => if choice is some(next) { expect family.is_open(next) }
+      :doubt(doubt) => if guess.for_doubt(screen, family, bounds.plates, doubt) is some(next) {
+        expect family.is_open(next)
+      }
     }
 
     if outcome.ending is :settled {
@@ -91,7 +95,8 @@ test "a plan that's exactly at a limit, or just past it, is left to a solver" {
     screen.narrow(family, copy bounds, Choice { group: 0, cut: :attenuator }, edit bounds)
   }
 
-  expect screen.judge(family, edit bounds) == :doubt(none)
+  expect screen.judge(family, edit bounds) is :doubt(doubt)
+    and guess.for_doubt(screen, family, bounds.plates, doubt) is none
 }
 
 // This leaves the solvers out, so the plates can be at any temperatures and in any order.

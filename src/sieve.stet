@@ -2,6 +2,7 @@
 import parallel
 import ./bounds { Bounds }
 import ./family { Choice, Family, PackedFamily }
+import ./guess
 import ./screen { Finding, Screen }
 import ./study { Study }
 import ./verdict { Verdict }
@@ -91,7 +92,9 @@ fn Sieve.sift_family<C: Collector>(
   choice = match finding {
     :sure(:accepted) => collector.add_accepted(self, edit family, stack[depth]) else return
     :sure(verdict) => return collector.add_refused(family, verdict)
-    :doubt(some(next)) if family.size() > few_plans => next
+    :doubt(doubt)
+      if family.size() > few_plans
+        and guess.for_doubt(@screen, family, stack[depth].plates, doubt) is some(next) => next
     :doubt(_) => return collector.add_doubtful(@study, edit family)
   }
 

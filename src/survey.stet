@@ -4,6 +4,7 @@ import ./balance { Outcome }
 import ./bounds { Bounds }
 import ./family { Choice, Family, Member, PackedFamily }
 import ./fridge { Lines }
+import ./guess
 import ./lanes { Batch }
 import ./plans { Plan, Plans }
 import ./sieve { Collector, Sieve }
@@ -200,8 +201,13 @@ Search is Collector {
     } else {
       // Where the noise ties, it's the budget that decides.
       goes_by_noise = @tally.ranking is :noise and least.first < cutoff.first
-      by_noise = if goes_by_noise { screen.choice_for_noise(family, bounds, 0) } else { none }
-      choice = by_noise else screen.choice_for_budget(family, bounds)
+      by_noise = if goes_by_noise {
+        guess.for_noise(screen, family, bounds.plates, 0)
+      } else {
+        none
+      }
+
+      choice = by_noise else guess.for_budget(screen, family, bounds.plates)
       if choice is not none { return choice }
       @add_doubtful(sifter.study, edit family)
     }
