@@ -9,11 +9,12 @@ import system
 import ./fridge { Fridge }
 import ./fridge_file
 import ./listing
+import ./ranking { Ranking }
 import ./report
 import ./sections { Mistake }
 import ./spare
 import ./study { Method, Study, default_sweeps }
-import ./survey { Ranking }
+import ./survey
 import ./wirings { TooManyPlans }
 
 // Settles a dilution refrigerator's plates for every wiring plan, and lists the best plans.

@@ -7,38 +7,21 @@ import ./fridge { Lines }
 import ./guess
 import ./lanes { Batch }
 import ./plans { Plan, Plans }
+import ./ranking { Rank, Ranking, Score, best_score, is_beaten, is_worse, worst_score }
+import ./screen { Screen }
 import ./sieve { Collector, Sieve }
 import ./study { Study }
 import ./verdict { Verdict }
 
-pub type Ranking = noise | heat
-
-// Lower is better. The plan's number settles a tie, so the order doesn't depend on the cores.
-type Score { first: F64, second: F64, number: Int }
-
-// The noise that counts is the first group's.
-fn score(ranking: Ranking, outcome: Outcome, number: Int) -> Score {
-  match ranking {
-    :noise => Score { first: outcome.photons[0], second: outcome.budget, number }
-    :heat => Score { first: outcome.budget, second: outcome.photons[0], number }
-  }
-}
-
-fn is_worse(a: Score, b: Score) -> Bool {
-  if a.first != b.first { return a.first > b.first }
-  if a.second != b.second { return a.second > b.second }
-  a.number > b.number
-}
-
-const best_score = Score { first: -F64.infinity(), second: 0.0, number: 0 }
-const worst_score = Score { first: F64.infinity(), second: 0.0, number: 0 }
+// The noise that ranks a plan is the first group's.
+const ranked_group = 0
 
 // The heap has the `top` best plans so far, with the worst of them first.
 type Tally {
   ranking: Ranking,
   top: Size,
   counts: Map<Verdict, Int> = Map(),
-  best: Heap<Score> = Heap(),
+  best: Heap<Rank> = Heap(),
   // How many of the plans went through a solver. Tests measure a search's work by it.
   solved: Int = 0,
 }
@@ -50,10 +33,12 @@ fn Tally.add_count(edit self, judged: Verdict, count: Int) {
 fn Tally.add(edit self, number: Int, outcome: Outcome, judged: Verdict) {
   @counts.increment(judged)
   @solved += 1
-  if judged is :accepted { @offer(score(@ranking, outcome, number)) }
+  if judged is :accepted {
+    @offer(Rank { score: @ranking.score(outcome.photons[ranked_group], outcome.budget), number })
+  }
 }
 
-fn Tally.offer(edit self, candidate: Score) {
+fn Tally.offer(edit self, candidate: Rank) {
   if @best.size < @top {
     @best.push(candidate, is_worse)
   } else if @best.peek() is some(worst) and is_worse(worst, candidate) {
@@ -61,9 +46,9 @@ fn Tally.offer(edit self, candidate: Score) {
   }
 }
 
-// A plan that's worse than this can't be among the best.
+// A plan that scores worse than this can't be among the best.
 fn Tally.cutoff(self) -> Score {
-  if @best.size < @top { worst_score } else { @best.peek() else best_score }
+  if @best.size < @top { worst_score } else { @best.peek()?.score else best_score }
 }
 
 fn Tally.merge(edit self, other: Tally) {
@@ -137,23 +122,7 @@ fn Search.solve_waiting(edit self, study: Study) {
 
 fn Search.cutoff(self) -> Score {
   own = @tally.cutoff()
-  if is_worse(own, @known_cutoff) { @known_cutoff } else { own }
-}
-
-// Returns whether no plan whose measures are both `least` or more can be among the best. One that
-// ties with the cutoff on both can still win on its number.
-fn is_beaten(least: Score, cutoff: Score) -> Bool {
-  claim every last: Score, other: Score {
-    if result
-        and last.first <= cutoff.first
-        and (last.first < cutoff.first or last.second <= cutoff.second)
-        and least.first <= other.first
-        and least.second <= other.second {
-      is_worse(other, last)
-    }
-  }
-
-  least.first > cutoff.first or (least.first == cutoff.first and least.second > cutoff.second)
+  if is_beaten(own, @known_cutoff) { @known_cutoff } else { own }
 }
 
 // Counts the contenders that have been beaten, and puts the most promising of the rest last.
@@ -180,36 +149,47 @@ fn Search.thin_out(edit self, sifter: Sieve, count: Int) {
   @may_set_aside = true
 }
 
+// No plan in the family has any part of its score below this one's. The bound on the budget is
+// never exact, so it can't show a tie. A noise that only settles ties is therefore not worth
+// bounding.
+fn least_score(ranking: Ranking, screen: Screen, family: Family, bounds: Bounds) -> Score {
+  var photons = 0.0
+  if ranking.is_noise_first { photons = screen.noise(family, bounds, ranked_group).least() }
+  ranking.score(photons, screen.least_budget(bounds))
+}
+
+// What's done with a family whose plans are all acceptable.
+type Treatment = count | solve | set_aside | divide
+
+fn Search.treatment(self, family: Family, least: Score) -> Treatment {
+  if is_beaten(least, @cutoff()) { return :count }
+  if family.size() <= sieve.few_plans { return :solve }
+  if @may_set_aside { :set_aside } else { :divide }
+}
+
+// Guesses the choice that will do most to rank the family's plans. Where the noise ties with the
+// cutoff's, it's the budget that decides.
+fn Search.choice(self, screen: Screen, family: Family, bounds: Bounds, least: Score) -> Choice? {
+  if @tally.ranking.is_noise_first and least.first < @cutoff().first {
+    if guess.for_noise(screen, family, bounds.plates, ranked_group) is some(found) { return found }
+  }
+
+  guess.for_budget(screen, family, bounds.plates)
+}
+
+fn Search.set_aside(edit self, sifter: Sieve, family: Family, least: Score) {
+  @contenders.push(Contender { least, family: family.pack(sifter.study.plans) })
+  if @contenders.size >= max_contenders { @thin_out(sifter, max_contenders / 2) }
+}
+
 Search is Collector {
   fn add_accepted(edit self, sifter: Sieve, edit family: Family, bounds: Bounds) -> Choice? {
-    screen = sifter.screen
-
-    // The bound on the budget is never exact, so it can't show a tie for the noise to settle.
-    (budget, cutoff) = (screen.least_budget(bounds), @cutoff())
-    least = match @tally.ranking {
-      :noise => Score { first: screen.noise(family, bounds, 0).least(), second: budget, number: 0 }
-      :heat => Score { first: budget, second: 0.0, number: 0 }
-    }
-
-    if is_beaten(least, cutoff) {
-      @tally.add_count(:accepted, family.size())
-    } else if family.size() <= sieve.few_plans {
-      @add_doubtful(sifter.study, edit family)
-    } else if @may_set_aside {
-      @contenders.push(Contender { least, family: family.pack(sifter.study.plans) })
-      if @contenders.size >= max_contenders { @thin_out(sifter, max_contenders / 2) }
-    } else {
-      // Where the noise ties, it's the budget that decides.
-      goes_by_noise = @tally.ranking is :noise and least.first < cutoff.first
-      by_noise = if goes_by_noise {
-        guess.for_noise(screen, family, bounds.plates, 0)
-      } else {
-        none
-      }
-
-      choice = by_noise else guess.for_budget(screen, family, bounds.plates)
-      if choice is not none { return choice }
-      @add_doubtful(sifter.study, edit family)
+    least = least_score(@tally.ranking, sifter.screen, family, bounds)
+    match @treatment(family, least) {
+      :count => @tally.add_count(:accepted, family.size())
+      :set_aside => @set_aside(sifter, family, least)
+      :divide if @choice(sifter.screen, family, bounds, least) is some(choice) => return choice
+      :divide | :solve => @add_doubtful(sifter.study, edit family)
     }
 
     none

@@ -130,7 +130,7 @@ test "a family whose bound ties with the cutoff is still solved" {
   var family = Family(study.plans)
   bounds = screen.bounds(family)
   tally = Tally { ranking: :heat, top: 1 }
-  tie = Score { first: screen.least_budget(bounds), second: 0.0, number: 0 }
+  tie = Score { first: screen.least_budget(bounds), second: 0.0 }
   var search = Search { tally, known_cutoff: tie }
 
   expect search.add_accepted(sifter, edit family, bounds) is none
