@@ -3,64 +3,71 @@ import ./curve { Curve, Point }
 import ./fridge {
   Cable, Choices, Decibels, Fridge, Group, Plate, max_decibels, max_lines, max_loom,
 }
-import ./sections { Entry, Section }
+import ./sections { Entry, Mistake, Section }
 import ./units { Quantity }
+
+// Every group has these settings. The first group's are at the top of the file.
+const group_keys: List<Str> = ["lines", "loom", "signal", "frequency", "attenuation", "noise"]
 
 pub fn parse(text: Str) -> Fridge {
   all = sections.split(text)
   top = all[0]
-  top.allow_only(["name", "room", "lines", "loom", "signal", "frequency", "attenuation", "noise"])
+  top.allow_only(["name", "room"] + group_keys)
   room = top.positive("room", :temperature)
   first_name: Text = if top.optional("name") is some(entry) { read_name(entry) } else { "main" }
   var first = read_settings(first_name, top)
-  var cables = Map<Text, Cable>(), plates = List<Plate>()
-  for section in all {
-    if section.heading is some(heading) and heading.key == "cable" {
-      name = read_name(heading)
-      if cables.has(name) { fail heading.mistake("there's already a cable named {name}") }
-      cables[name] = read_cable(name, section)
-    }
-  }
 
-  for section in all {
-    if section.heading is some(heading) and heading.key == "plate" {
-      name = read_name(heading)
-      if plates.any(plate => plate.name == name) {
-        fail heading.mistake("there's already a plate named {name}")
-      }
+  var cables = Map<Text, Cable>()
+  each_named(all, "cable", [], (name, section) => { cables[name] = read_cable(name, section) })
 
-      (plate, choices) = read_plate(name, section, cables)
-      plates.push(plate)
-      check_coverage(section.required("cables"), choices.cables, plates, room)
-      first.choices.push(choices)
-    }
-  }
+  var plates = List<Plate>()
+  each_named(all, "plate", [], (name, section) => {
+    (plate, choices) = read_plate(name, section, cables)
+    plates.push(plate)
+    check_coverage(section.required("cables"), choices.cables, plates, room)
+    first.choices.push(choices)
+  })
 
   if plates.is_empty() { fail top.mistake("there's no plate") }
-  var groups: List<Group> = [first], names = Set.of([first_name])
+  var fridge = Fridge { room, plates, groups: [first] }, further = List<Group>()
+  each_named(all, "group", [first_name], (name, section) => {
+    further.push(read_group(name, section, fridge, cables))
+  })
+
+  fridge.groups.append(further)
+  fridge
+}
+
+// Passes on each section of one kind, with its name. Refuses a name that's repeated, or `taken`.
+fn each_named(all: [Section], kind: Str, taken: [Text], visit: fn(Str, Section) fails Mistake) {
+  var names = Set.of(taken)
   for section in all {
-    if section.heading is some(heading) and heading.key == "group" {
+    if section.heading is some(heading) and heading.key == kind {
       name = read_name(heading)
-      if names.has(name) { fail heading.mistake("there's already a group named {name}") }
+      if names.has(name) {
+        fail heading.mistake("there's already a {kind} named {name}")
+      }
+
       names.add(name)
-      section.allow_only([
-        "lines", "loom", "signal", "frequency", "attenuation", "noise", "cables", "attenuators",
-      ])
-      var group = Group { ..read_settings(name, section), choices: copy groups[0].choices }
-      for at, entry in plate_lists(section, "cables", plates) {
-        group.choices[at].cables = read_cables(entry, entry.values[1..], cables)
-        check_coverage(entry, group.choices[at].cables, plates[..at + 1], room)
-      }
-
-      for at, entry in plate_lists(section, "attenuators", plates) {
-        group.choices[at].attenuators = read_attenuators(entry, entry.values[1..])
-      }
-
-      groups.push(group)
+      visit(name, section)
     }
   }
+}
 
-  Fridge { room, plates, groups }
+// A further group has the first group's choices, but for the lists that it replaces.
+fn read_group(name: Str, section: Section, fridge: Fridge, known: Map<Text, Cable>) -> Group {
+  section.allow_only(group_keys + ["cables", "attenuators"])
+  var group = Group { ..read_settings(name, section), choices: copy fridge.groups[0].choices }
+  for at, entry in plate_lists(section, "cables", fridge.plates) {
+    group.choices[at].cables = read_cables(entry, entry.values[1..], known)
+    check_coverage(entry, group.choices[at].cables, fridge.plates[..at + 1], fridge.room)
+  }
+
+  for at, entry in plate_lists(section, "attenuators", fridge.plates) {
+    group.choices[at].attenuators = read_attenuators(entry, entry.values[1..])
+  }
+
+  group
 }
 
 // Returns a group's entries for `key`, by the plate that each names before its choices.
