@@ -30,8 +30,6 @@ These are the rules that neither SPEC.md nor README.md gives.
 - White space is ASCII's. A no-break space is part of a word, so a `#` after one starts no comment.
 
 ### Heat and verdicts
-- A cable doesn't attenuate. The total counts only the attenuators.
-- Plates that are coupled far more strongly than they're cooled settle slowly, and may need `--sweeps`.
 - All the signal that passes the last attenuator heats the coldest plate. That overstates the heat of
   a line whose signal is reflected, which is the safe side.
 - A plan isn't refused just because a plate settles warmer than the one above. Heat then flows up.
@@ -61,5 +59,4 @@ These are the rules that neither SPEC.md nor README.md gives.
   report says "at least".
 - If not even one loom ends within the limits of the search for room, the report says "At least 0
   more lines would fit, in 0 looms of 12." A loom of 1 is worded like any other.
-- The memory that README.md's last table describes isn't limited.
 - A closed output pipe ends the program quietly, with 141.

@@ -1,16 +1,33 @@
 # heatbudget
 
-Finds the temperatures that a dilution refrigerator's plates settle at, for every way of wiring it
-from your parts. It lists the best plans, where each plate's heat comes from, and how many more lines
-would fit. A plan gives each group of lines one cable for each span and one attenuator for each plate.
+heatbudget helps a technician decide how to wire a dilution refrigerator. Such a fridge is a stack of
+ever colder plates, and signal lines run down it from the room to a device at the bottom. Each cable
+carries heat down. Each attenuator cuts the noise that reaches the device, but turns signal into heat
+on its plate.
 
-    stet build                                     # writes tmp/main
-    tmp/main examples/fridge.txt --top 1           # the plan with the least noise
-    tmp/main examples/fridge.txt --rank heat       # the three with the most cooling left over
-    tmp/main examples/fridge.txt --csv             # every acceptable plan
-    tmp/main examples/groups.txt                   # drive, flux and pump lines together
+You give the program your plates' cooling curves, and the cables and attenuators that you could use.
+It finds which ways of wiring the fridge stay within your limits. It then lists the best of them, with
+each plate's temperature, where its heat comes from, and how many more lines would fit.
 
-The first of those runs prints:
+This page uses a few words in a particular way:
+- A **span** is the stretch of a line that comes down to a plate, from the plate above or the room.
+- A **group** is a set of lines that are wired alike, such as all the drive lines.
+- A **wiring** gives a group one cable for each span and one attenuator for each plate. Its attenuators
+  add up to exactly the total that you ask for.
+- A **plan** gives each group a wiring.
+- A **sweep** is one pass of the calculation down the stack, which balances each plate's heat against
+  its cooling. A plan has **settled** when a sweep leaves all the plates in balance.
+- A plan is **acceptable** if it settles with every plate on its cooling curve, and no temperature or
+  noise is over a limit that you set. Its **verdict** is either that, or the reason that it's refused.
+
+## Running it
+
+From the top of the project, build the program and ask for the example's best plan:
+
+    stet build
+    tmp/main examples/fridge.txt --top 1
+
+It prints this report:
 
 ```
 Tried 19,080 plans for 48 lines with 60 dB of attenuation:
@@ -30,12 +47,24 @@ Plan 1: 1.326e-3 photons of noise, 83% of the tightest heat budget
   11 more lines would fit. With 60 lines, it's over the temperature limit at cold.
 ```
 
-*Budget* is a plate's net heat, as a share of the cooling that it has at its temperature limit.
+The report first counts the plans by their verdicts. Each plan that it lists has a row for each plate,
+with the cable that comes down to it and its attenuator. A plate's *budget* is its net heat, as a share
+of the cooling that it has at its temperature limit, and the *tightest* plate is the one whose budget
+is highest. The *closing line* says how many more lines would fit, and what stops the next one.
 
-With no file, it reads standard input. `--plain` solves every plan, one at a time, with no SIMD and no
-shortcuts, and prints the same. `--sweeps N` gives plans more or fewer than 1,000 passes down the
-stack to settle. The exit code is 0 if some plan is acceptable, 1 if none is, 2 for a mistake in the
-input and 3 if output was lost.
+With no file, the program reads standard input. It takes these options:
+
+| Option | What it does |
+|-|-|
+| `--top N` or `-n N` | It lists the N best plans, in place of three. |
+| `--rank noise` | It puts the plans with the least noise first. This is the default. |
+| `--rank heat` | It puts first the plans whose tightest plate has the lowest budget. |
+| `--csv` | It prints every acceptable plan as CSV, in place of the report. |
+| `--sweeps N` | It gives each plan N sweeps to settle, in place of 1,000. |
+| `--plain` | It solves every plan, one at a time and with no shortcuts. The output is the same, so this is a slow way to check a run. |
+
+The exit code is 0 if some plan is acceptable, 1 if none is, 2 for a mistake in the input and 3 if
+output was lost.
 
 ## The fridge file
 
@@ -76,9 +105,11 @@ cable's conductivity has to cover the cooling curves at both its ends, or the ro
 
 ## Several groups
 
-Lines are wired alike within a group, and every combination of the groups' wirings is a plan. The
-settings at the top and the plates' lists describe the first group. See
-[examples/groups.txt](examples/groups.txt).
+Every combination of the groups' wirings is a plan. The settings at the top and the plates' lists
+describe the first group, and each `group` section adds another.
+[examples/groups.txt](examples/groups.txt) has drive, flux and pump lines:
+
+    tmp/main examples/groups.txt --top 1
 
 With two or more groups, the report names the group in each cable column, heat source and refusal
 for noise. A plan's heading and `--rank noise` go by the first group's noise. Each group gets a
@@ -100,44 +131,87 @@ for each plate.
 
 ## Looms
 
-If you order a group's lines in looms, give it a `loom`, and its room is given in whole looms. Its
-present lines needn't be a multiple of that. With `loom 5` at the top, the first report above ends:
+A loom is a set number of lines that are ordered together. If you give a group a `loom`, its room is
+counted in whole looms from its present lines, which needn't be a multiple of that.
+With `loom 5` at the top, the first report above ends:
 
 ```
   10 more lines would fit, in 2 looms of 5. With 63 lines, it's over the temperature limit at cold.
 ```
 
 The second sentence is the verdict with the whole next loom added. Rarely, that's acceptable though a
-part of the loom isn't. The loom then isn't counted, and the sentence gives the first refused count.
+part of the loom isn't, since more lines can cool a plate off its curve and still more bring it back.
+Neither that loom nor a later one is then counted, and the sentence gives the first refused count.
 
 Only looms that end within 100,000 more lines, and a billion in the group, are considered. If they all
 fit, the line is like `At least 99,996 more lines would fit, in 8,333 looms of 12.` A loom changes
 nothing but its own group's closing line.
 
-## The physics
+## Limits to keep in mind
+
+- **A cable's own loss is left out.** A total counts only the attenuators, so a real line has more
+  attenuation than its total.
+- **`--rank heat` goes by the tightest plate alone,** so its first plan may leave less room than a later
+  one. In examples/groups.txt with `load 25W` for `load 8W`, plan 1 has room for 3 more pump lines, and
+  plan 3 for 95.
+- **"It's not settled" in a closing line can understate the room,** and more `--sweeps` may find more.
+  Plates settle slowly if their cables couple them far more strongly than they're cooled.
+
+## Narrowing a search that's too large
+
+Plans multiply with each group, and 2^63 or more are refused. `--sweeps 0` gives the count of plans
+at once, though with `--plain` it still goes through every plan. You can bring the count down in these
+ways:
+- Give each group only the cables that you'd use for it, as in `cables cold NbTi`. Cutting one list
+  from three cables to one leaves a third of the plans.
+- Do the same for attenuators. `attenuators mixing 0` keeps a group's attenuators off that plate.
+- Plan two groups first. Then fix their wiring with lists of one choice, and add the next group. That
+  can miss a better plan for all of them together.
+- Narrow the search before you ask for `--csv` or `--plain`. The CSV solves every combination of
+  wirings that may each be in some acceptable plan, so a tight limit that the groups share saves less
+  than shorter lists do. One such run took 25 s to list 2.7 million of 2.2 billion plans.
+
+Put lines that you'll wire alike in one group. Finding the room for more lines grows with the square
+of the groups: with little room, each plan in the report takes about 15 ms with 100 groups, and can
+take 30 s with 1,000.
+
+## How it works
 
 A plate settles where its cooling equals its fixed load, plus the heat that its attenuators make and
 the cables bring from above, less what the cables carry on down, for all the groups together. A cable
 carries `area / length` times the integral of its conductivity between its ends' temperatures. An
 attenuator that passes a share `p` turns `n` photons of noise into `p n + (1 - p) n(T)`, where `n(T)`
 is the Bose-Einstein number at its plate and its group's frequency.
-[src/tables.stet](src/tables.stet) and [src/plain.stet](src/plain.stet) explain the method.
 
-Most plans needn't be solved. The search bounds the temperatures and noise of a whole family of plans,
-allowing for rounding, and counts the family if they must all get the same verdict. Otherwise it
-divides the family. Each plan that's left in doubt, may be among the best or goes in the CSV is then
-settled in a SIMD lane. See [src/sieve.stet](src/sieve.stet) and [src/screen.stet](src/screen.stet).
+There are two solvers. The **plain solver** takes one plan at a time, and sweeps it until it settles,
+passes the end of a curve or runs out of sweeps. The **SIMD solver** uses the processor's vector
+instructions to sweep several plans at once. A **lane** is the place in those vectors that holds one
+plan.
+
+Most plans needn't be solved at all. A **family** is all the plans that agree on some of their choices.
+The search works out **bounds** on the temperatures and noise of a whole family, allowing for rounding,
+and counts the family if its plans must all get the same verdict. Otherwise it divides the family by
+one more choice. Each plan that's left in doubt, may be among the best or goes in the CSV is then
+settled in a lane.
+
+| To learn about | Begin with |
+|-|-|
+| The equations and the solvers | [src/tables.stet](src/tables.stet), [src/plain.stet](src/plain.stet) and [src/lanes.stet](src/lanes.stet) |
+| The search, and how it keeps the best plans | [src/sieve.stet](src/sieve.stet) and [src/survey.stet](src/survey.stet) |
+| The bounds, and the verdicts that they give | [src/bounder.stet](src/bounder.stet), [src/noise.stet](src/noise.stet) and [src/screen.stet](src/screen.stet) |
+| Which choice divides a family, which affects only the speed | [src/guess.stet](src/guess.stet) |
 
 ## What's proved, and what isn't
 
-`stet prove` proves the rules below. They share three gaps, which are only tested:
+`stet prove` checks the proofs, which hold for every input. `stet test --scripts` runs the tests, which
+try particular inputs. The proofs share three gaps, which are only tested:
 - **The bounds.** Most plans are counted from bounds, and never solved. So it isn't proved that a run
   has the same counts, best plans and CSV as it would with `--plain`.
 - **The physics.** "Settled" and "acceptable" go by the solvers' own figures. It isn't proved that
   those are the right temperatures and noise for your file.
 - **Crashes.** The rules hold when the program gives an answer. It isn't proved that it always does.
 
-The rules:
+These rules are proved:
 - **The plans are exactly those that you could build.** Each combination that gives every group its
   own total, from its own choices, is numbered just once, and nothing else is.
   ([src/plans.stet](src/plans.stet), [src/wirings.stet](src/wirings.stet))
@@ -169,7 +243,7 @@ The rules:
   would end beyond the search. That the search goes to 100,000 more lines is only tested.
   ([src/spare.stet](src/spare.stet))
 
-Checked as the program runs, and it panics if one fails:
+These are checked as the program runs, and it stops with an error if one fails:
 - The report's counts add up to the number of plans.
 - Each plan in the report is solved again by the plain solver, and has to be accepted again.
 - In each plan in the report, heat and cooling agree to a millionth on every plate, give or take the
@@ -178,21 +252,21 @@ Checked as the program runs, and it panics if one fails:
 - The tables' cooling and heat never fall as the temperature rises, which the proof of the SIMD
   solver needs.
 
-Only tested:
+These are only tested:
 - **The bounds are sound,** though they decide most verdicts. A family that's counted by its bounds
   gets the verdict that the plain solver gives each of its plans, has none of the best, and takes no
   acceptable plan from the CSV. The tests compare with solving every plan, on fridges like the
   example, on plates that cover the same range of temperature, on heavy cables, on nearly flat
   stretches of cooling and on extreme amounts, each with one to four groups. `--plain` uses no bounds.
-- That few plans are left to solve where a cable is heavy, a curve has a flat stretch or the noise ties.
-- The physics. Temperatures, noise and verdicts agree with a separate model that bisects, on the
-  example and on generated fridges of one to four groups.
-- That heat and cooling agree to a billionth on your own curves, give or take the rounding of the
+- Few plans are left to solve where a cable is heavy, a curve has a flat stretch or the noise ties.
+- The temperatures, noise and verdicts agree with a separate model of the physics, on the example and
+  on generated fridges of one to four groups.
+- Heat and cooling agree to a billionth on your own curves, give or take the rounding of the
   temperatures. The tests include plates that settle at sharp bends, and curves of 100,000 points.
-- That a loom changes only its own group's closing line.
-- Reading the file, the search's record of which plan is in which lane, the count under each
-  verdict, the ranking and its ties, the heat sources and theirs, and the report's text, with its
-  closing lines.
+- A loom changes only its own group's closing line.
+- The file is read as this page describes, and the search keeps track of which plan is in which lane.
+- The report has the right count under each verdict, the right order of plans and of heat sources,
+  even where they tie, and the right text, including its closing lines.
 
 ## Speed
 
@@ -215,7 +289,8 @@ These times are for four cores with AVX-512. The catalogue is what
 | Three groups that all have the example's lists: 1.4 trillion plans | 8 to 11 s | 3.9 MB |
 
 Some kinds of fridge still take minutes. In the first three, the bounds can't tell that the plans will
-settle, so each is solved. Before you run one of them, see how to narrow a search, below.
+settle, so each is solved. Before you run one of them, see
+[how to narrow a search](#narrowing-a-search-thats-too-large).
 
 | Kind | Example | Time |
 |-|-|-|
@@ -229,26 +304,11 @@ A report's memory doesn't grow with the number of plans. A CSV's grows with the 
 attenuation that may be acceptable, unless it's written with `--plain`. With more than 30,000 choices
 of cable in all the groups together, every run but one with `--sweeps 0` is a plain one.
 
+A few kinds of input take much memory, and the program sets no limit on it:
+
 | What takes much memory | It grows with | Example |
 |-|-|-|
 | A CSV, before its first plan | the ways to share out the attenuation | 3.9 GB for 37 million |
 | Cables measured at different temperatures | a span's cables times all their points | 1.5 GB for 1,000 cables of 40 points |
 | Plates | their square, times the groups | 90 MB for 1,000, or over 5 GB for 2,900 with 10 groups |
 | Groups, in a CSV | their number, times the plates | 120 MB for 1,000 |
-
-### Narrowing a search that's too large
-
-Plans multiply with each group, and 2^63 or more are refused. `--sweeps 0` gives the count of plans
-at once, unless `--plain` has it go through them. To bring the count down:
-- Give each group only the cables that you'd use for it, as in `cables cold NbTi`. Cutting one list
-  from three cables to one leaves a third of the plans.
-- Do the same for attenuators. `attenuators mixing 0` keeps a group's attenuators off that plate.
-- Plan two groups first. Then fix their wiring with lists of one choice, and add the next group. That
-  can miss a better plan for all of them together.
-- Narrow the search before you ask for `--csv` or `--plain`. The CSV solves every combination of
-  wirings that may each be in some acceptable plan, so a tight limit that the groups share saves less
-  than shorter lists do. One such run took 25 s to list 2.7 million of 2.2 billion plans.
-
-Put lines that you'll wire alike in one group. Finding the room for more lines grows with the square
-of the groups: with little room, each plan in the report takes about 15 ms with 100 groups, and can
-take 30 s with 1,000.

@@ -24,6 +24,10 @@ for ranking in noise heat; do
   grep -qx 'Tried 2,216,332,800 plans for 84 lines in 3 groups:' report
 done
 
+# README.md's example of a first plan that has less room than a later one.
+sed 's/load 8W/load 25W/' "$examples/groups.txt" | "$PROGRAM" --rank heat > report
+[ "$(awk '$1 == "pump:" { printf "%s ", $4 }' report)" = '3 3 95 ' ]
+
 # With fewer choices, --plain can solve every plan of the three groups.
 sed -e 's/stainless cupronickel$/stainless/' -e 's/stainless cupronickel NbTi/stainless NbTi/' \
   -e 's/0 1 2 3 4 6 7 10 20/0 7 10/' "$examples/groups.txt" > narrowed

@@ -17,6 +17,14 @@ test "a fridge that's full, and one that won't fill" with scenarios {
   })
 }
 
+test "too few sweeps understate the room" with scenarios {
+  with_tool(() => {
+    (hurried, patient) = (run_command("simple -n 1 --sweeps 5"), run_command("simple -n 1"))
+    expect hurried.stdout.ends_with("  5 more lines would fit. With 16 lines, it's not settled.\n")
+    expect patient.stdout.contains("  6 more lines would fit.")
+  })
+}
+
 test "another group's noise stops the count of more lines" with scenarios {
   text = drive.trim_prefix("name drive\n")
       .replace("lines 24", "lines 26")
