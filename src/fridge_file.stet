@@ -7,12 +7,14 @@ import ./sections { Entry, Mistake, Section }
 import ./units { Quantity }
 
 // Every group has these settings. The first group's are at the top of the file.
-const group_keys: List<Str> = ["lines", "loom", "signal", "frequency", "attenuation", "noise"]
+const setting_keys: List<Str> = ["lines", "loom", "signal", "frequency", "attenuation", "noise"]
+const top_keys: List<Str> = ["name", "room"] + setting_keys
+const group_keys: List<Str> = setting_keys + ["cables", "attenuators"]
 
 pub fn parse(text: Str) -> Fridge {
   all = sections.split(text)
   top = all[0]
-  top.allow_only(["name", "room"] + group_keys)
+  top.allow_only(top_keys)
   room = top.positive("room", :temperature)
   first_name: Text = if top.optional("name") is some(entry) { read_name(entry) } else { "main" }
   var first = read_settings(first_name, top)
@@ -56,7 +58,7 @@ fn each_named(all: [Section], kind: Str, taken: [Text], visit: fn(Str, Section) 
 
 // A further group has the first group's choices, but for the lists that it replaces.
 fn read_group(name: Str, section: Section, fridge: Fridge, known: Map<Text, Cable>) -> Group {
-  section.allow_only(group_keys + ["cables", "attenuators"])
+  section.allow_only(group_keys)
   var group = Group { ..read_settings(name, section), choices: copy fridge.groups[0].choices }
   for at, entry in plate_lists(section, "cables", fridge.plates) {
     group.choices[at].cables = read_cables(entry, entry.values[1..], known)

@@ -161,7 +161,6 @@ fn Screen.judge_overheating(self, family: Family, bounds: Bounds, highest: Size)
       @bounder.take_turn(@tables, family, at, edit plates)
       if not @may_overheat(plates[at], at) { continue }
       if suspect is some(earlier) and earlier != at { return :doubt(:overheating(earlier, plates)) }
-
       if @must_overheat(plates[at], at) { return :sure(:above_curve(at)) }
       suspect = at
     }
