@@ -12,6 +12,7 @@ each plate's temperature, where its heat comes from, and how many more lines wou
 This page uses a few words in a particular way:
 - A **span** is the stretch of a line that comes down to a plate, from the plate above or the room.
 - A **group** is a set of lines that are wired alike, such as all the drive lines.
+- A **loom** is a set number of a group's lines that are ordered together.
 - A **wiring** gives a group one cable for each span and one attenuator for each plate. Its attenuators
   add up to exactly the total that you ask for.
 - A **plan** gives each group a wiring.
@@ -131,9 +132,8 @@ for each plate.
 
 ## Looms
 
-A loom is a set number of lines that are ordered together. If you give a group a `loom`, its room is
-counted in whole looms from its present lines, which needn't be a multiple of that.
-With `loom 5` at the top, the first report above ends:
+If you give a group a `loom`, its room is counted in whole looms from its present lines, which needn't
+be a multiple of that. With `loom 5` at the top, the first report above ends:
 
 ```
   10 more lines would fit, in 2 looms of 5. With 63 lines, it's over the temperature limit at cold.
